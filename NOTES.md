@@ -1,0 +1,25 @@
+# Notes
+
+## Open questions about the spec
+- **How much is a "run"?** Taken as all the subtitles that are near enough to crowd each other: a
+  run ends only at a pause of at least the minimum gap plus twice the allowed shift. So one
+  impossible subtitle keeps its whole run as it was, and a larger shift makes longer runs. The
+  report names the subtitle at which the run gets stuck.
+- **Is flicker forbidden, or only discouraged?** Taken as forbidden. A run that can't avoid it is
+  listed and left alone, even if its reading speeds and gaps could have been mended.
+- **Must a flickering boundary land on the cut?** No. It goes to the cut or away from it, whichever
+  moves the subtitles less. A start just after a cut, or an end just before one, is left alone.
+- **Is there a shortest time on screen, or a last frame of the video?** The spec passes neither. A
+  subtitle of very few characters may be shortened to what they take to read, and the last
+  subtitle may be lengthened past the end of the video, each within the allowed shift.
+
+## What must always hold
+1. My subtitles stay in their order, and one that was adjusted never shares the screen with another.
+2. No start or end moves farther than I allowed.
+3. Every subtitle outside the listed runs can be read in time, has its gap after it, and doesn't
+   flicker at a cut.
+4. A listed run keeps its exact times, and so does everything if my input is refused.
+5. A run is only listed if no timing of it meets the rules.
+6. Nothing moves more than it has to: no timing that meets the rules moves fewer frames in all.
+
+## Other rules
