@@ -1,0 +1,38 @@
+// The house rules, which say how a subtitle may be timed.
+
+// Frames are numbered from 0, and this is the last that a u32 can name.
+pub const last_frame = 4_294_967_295
+
+// So many frames or characters in so many seconds, such as 24,000 frames in 1,001 seconds.
+pub data Rate { count: u32, seconds: u32 }
+
+pub data Rules {
+  frame_rate: Rate,
+  // The most characters that a viewer is asked to read.
+  reading_speed: Rate,
+  // The fewest blank frames between a subtitle and the next.
+  min_gap: u32,
+  // The most frames that a start or an end may move, either way.
+  max_shift: u32,
+  // A subtitle flickers if it appears this many frames before a cut, or fewer.
+  before_cut: u32,
+  // A subtitle flickers if it vanishes this many frames after a cut, or fewer.
+  after_cut: u32,
+}
+
+pub fn Rate.is_valid(self) -> Bool { @count > 0 and @seconds > 0 }
+
+// A number of frames. The largest is longer than any subtitle can be.
+pub type Length = Int where 0 <= it <= last_frame + 1
+
+// Returns the fewest frames that a subtitle may last. Even one with no characters needs a frame.
+pub fn Rules.frames_to_read(self, chars: u32) -> Length {
+  require @frame_rate.is_valid(), @reading_speed.is_valid()
+
+  dividend = i128(chars) * i128(@reading_speed.seconds) * i128(@frame_rate.count)
+  divisor = i128(@reading_speed.count) * i128(@frame_rate.seconds)
+  frames = (dividend + divisor - 1) / divisor
+
+  // Every length past the last frame is equally impossible, so one stands for them all.
+  if frames > last_frame { last_frame + 1 } else { max(Int(frames), 1) }
+}
