@@ -1,0 +1,25 @@
+// Finds how a frame lies among the shot changes. A cut is the first frame of a new shot.
+
+// How far a boundary has to keep from the cuts on each side of it, unless it's exactly on one.
+pub data Margin { behind: u32, ahead: u32 }
+
+pub type Footing = on_cut | clear | flickers
+
+pub type Cuts { pub readonly frames: List<u32> }
+
+// The frames may be in any order, and may repeat.
+pub fn Cuts.new(frames: [u32]) -> Cuts { Cuts { frames: frames.sorted() } }
+
+// Returns the last cut before `frame`, and the first that's on it or after it.
+fn Cuts.around(self, frame: Int) -> (u32?, u32?) {
+  at = @frames.partition_point(cut => cut < frame)
+  (@frames.get(at - 1), @frames.get(at))
+}
+
+pub fn Cuts.footing(self, frame: Int, margin: Margin) -> Footing {
+  (previous, next) = @around(frame)
+  if next is some(cut) and cut == frame { return :on_cut }
+  if next is some(cut) and cut - frame <= margin.ahead { return :flickers }
+  if previous is some(cut) and frame - cut <= margin.behind { return :flickers }
+  :clear
+}
