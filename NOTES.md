@@ -23,3 +23,9 @@
 6. Nothing moves more than it has to: no timing that meets the rules moves fewer frames in all.
 
 ## Other rules
+- An end is the first frame without the subtitle, and a cut is the first frame of the new shot.
+- A boundary that's exactly on a cut never flickers, however near another cut is.
+- Every adjusted subtitle lasts at least one frame, even with no characters.
+- Nothing moves before frame 0 or past frame 4,294,967,295.
+- Among timings that move equally little, the one with the most boundaries on cuts wins, and then
+  the latest. So a subtitle that's too quick to read stays longer before it starts sooner.

@@ -1,0 +1,82 @@
+import ./house { Rate, last_frame }
+
+// At these rates, a character takes one frame to read.
+const usual = Rules {
+  frame_rate: Rate { count: 24, seconds: 1 },
+  reading_speed: Rate { count: 24, seconds: 1 },
+  min_gap: 2,
+  max_shift: 6,
+  before_cut: 8,
+  after_cut: 8,
+}
+
+data Snapped { times: List<(u32, u32)>, unmet: List<Run> = [] }
+
+// Each subtitle is its start, its end and its count of characters.
+fn snapped(subtitles: [(u32, u32, u32)], cuts: [u32] = [], rules: Rules = usual) -> Snapped {
+  var starts = subtitles.map(subtitle => subtitle.0), ends = subtitles.map(subtitle => subtitle.1)
+  unmet = snap(edit starts, edit ends, subtitles.map(subtitle => subtitle.2), cuts, rules)
+  Snapped { times: List.filled_by(starts.size, i => (starts[i], ends[i])), unmet }
+}
+
+test "subtitles that meet the rules aren't touched" {
+  expect snapped([], [5]) == Snapped { times: [] }
+  expect snapped([(101, 150, 49), (152, 199, 20)], [100, 200])
+    == Snapped { times: [(101, 150), (152, 199)] }
+}
+
+test "a start just before a cut and an end just after one snap to them" {
+  expect snapped([(97, 202, 30)], [200, 100]) == Snapped { times: [(100, 200)] }
+}
+
+test "a boundary moves away from a cut if that's the shorter way" {
+  expect snapped([(93, 207, 30)], [100, 200]) == Snapped { times: [(91, 209)] }
+}
+
+test "a subtitle that's too quick to read stays longer, and pushes the next one" {
+  expect snapped([(100, 120, 30), (124, 180, 30)]) == Snapped { times: [(94, 124), (126, 180)] }
+}
+
+test "overlapping subtitles are parted" {
+  expect snapped([(100, 150, 30), (147, 200, 30)]) == Snapped { times: [(100, 150), (152, 200)] }
+}
+
+test "a run that can't meet the rules keeps its times, and the others are adjusted" {
+  subtitles: List<(u32, u32, u32)> = [
+    (10, 40, 32),
+    (97, 130, 10),
+    (131, 150, 60),
+    (150, 180, 10),
+    (297, 340, 10),
+  ]
+
+  expect snapped(subtitles, [100, 300]) == Snapped {
+    times: [(10, 42), (97, 130), (131, 150), (150, 180), (300, 340)],
+    unmet: [Run { first: 1, end: 4, stuck_at: 2 }],
+  }
+}
+
+test "with no shift allowed, what breaks a rule is only listed" {
+  expect snapped([(10, 40, 5), (42, 60, 5), (97, 130, 5)], [100], Rules { ..usual, max_shift: 0 })
+    == Snapped {
+      times: [(10, 40), (42, 60), (97, 130)],
+      unmet: [Run { first: 2, end: 3, stuck_at: 2 }],
+    }
+}
+
+test "a subtitle at the first or the last frame grows inward" {
+  expect snapped([(0, 0, 4), (last_frame, last_frame, 4)])
+    == Snapped { times: [(0, 4), (last_frame - 4, last_frame)] }
+}
+
+test "refused input is left as it was" {
+  var starts: List<u32> = [97, 50], ends: List<u32> = [130, 60]
+  expect snap(edit starts, edit ends, [5, 5], [100], usual) fails :out_of_order(1)
+  expect starts == [97, 50] and ends == [130, 60]
+}
+
+test "a rate with a zero in it is refused" {
+  rate = each(Rate { count: 0, seconds: 1 }, Rate { count: 24, seconds: 0 })
+  expect snapped([], [], Rules { ..usual, frame_rate: rate }) fails :zero_rate
+  expect snapped([], [], Rules { ..usual, reading_speed: rate }) fails :zero_rate
+}
