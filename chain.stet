@@ -33,16 +33,43 @@ const origin = Choice { frame: 0, free_from: 0, moved: 0, on_cuts: 0, previous: 
 // Of the placements that move least, this returns the one with the most boundaries on cuts, and of
 // those the latest.
 pub fn place(chain: [Boundary], cuts: Cuts, max_shift: u32) -> Outcome {
+  lows = pushed_earlier(chain, cuts, max_shift)
+  highs = pushed_later(chain, cuts, max_shift)
   var rows: List<List<Choice>> = [[origin]]
   for at, boundary in chain {
-    low = max(Int(boundary.frame) - max_shift, 0)
-    high = min(Int(boundary.frame) + max_shift, last_frame)
-    row = choices(rows[at], boundary, cuts, u32(low), u32(high))
+    row = choices(rows[at], boundary, cuts, lows[at], highs[at])
     if row.is_empty() { return :stuck(at) }
     rows.push(row)
   }
 
   :placed(trace_back(rows))
+}
+
+// Returns how late each boundary would go if every conflict were settled by moving later. Going
+// later still never helps, so the work depends on the movement that's needed, not what's allowed.
+fn pushed_later(chain: [Boundary], cuts: Cuts, max_shift: u32) -> List<u32> {
+  var frames = List<u32>(), free_from = 0
+  for boundary in chain {
+    pushed = cuts.safe_from(max(Int(boundary.frame), free_from), boundary.margin)
+    frame = min(pushed, min(Int(boundary.frame) + max_shift, last_frame))
+    frames.push(u32(frame))
+    free_from = frame + boundary.room
+  }
+
+  frames
+}
+
+// Returns how early each boundary would go if every conflict were settled by moving earlier.
+fn pushed_earlier(chain: [Boundary], cuts: Cuts, max_shift: u32) -> List<u32> {
+  var frames = chain.map(boundary => boundary.frame)
+  for at, boundary in reverse chain {
+    var wanted = Int(boundary.frame)
+    if at + 1 < chain.size { wanted = min(wanted, frames[at + 1] - boundary.room) }
+    pushed = cuts.safe_until(wanted, boundary.margin)
+    frames[at] = u32(max(pushed, max(Int(boundary.frame) - max_shift, 0)))
+  }
+
+  frames
 }
 
 // Weighs each frame from `low` to `high` for a boundary, given the choices for the one before it.

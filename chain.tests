@@ -39,3 +39,9 @@ test "nothing moves before the first frame or past the last" {
   expect outcome([boundary(last_frame - 4, 7), boundary(last_frame, 0)])
     == :placed([last_frame - 7, last_frame])
 }
+
+test "a shift without limit costs no more than the movement that's needed" {
+  chain = List.filled_by(1_000, i => boundary(u32(2_000_000_000 + 100 * i), 10, ahead: 4))
+  :placed(frames) = outcome(chain, [2_000_000_001], last_frame) else panic("stuck")
+  expect frames[..2] == [2_000_000_001, 2_000_000_100]
+}

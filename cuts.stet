@@ -23,3 +23,17 @@ pub fn Cuts.footing(self, frame: Int, margin: Margin) -> Footing {
   if previous is some(cut) and frame - cut <= margin.behind { return :flickers }
   :clear
 }
+
+// Returns the first frame from `frame` on that doesn't flicker.
+pub fn Cuts.safe_from(self, frame: Int, margin: Margin) -> Int {
+  (previous, next) = @around(frame)
+  past = if previous is some(cut) { max(frame, Int(cut) + margin.behind + 1) } else { frame }
+  if next is some(cut) and cut - past <= margin.ahead { cut } else { past }
+}
+
+// Returns the last frame up to and including `frame` that doesn't flicker. It may be negative.
+pub fn Cuts.safe_until(self, frame: Int, margin: Margin) -> Int {
+  (previous, next) = @around(frame + 1)
+  short = if next is some(cut) { min(frame, Int(cut) - margin.ahead - 1) } else { frame }
+  if previous is some(cut) and short - cut <= margin.behind { cut } else { short }
+}

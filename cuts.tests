@@ -21,3 +21,21 @@ test "cuts may be unsorted, repeated or absent" {
   expect flickering([30, 1, 30], start_margin) == [0, 27, 28, 29]
   expect flickering([], start_margin).is_empty()
 }
+
+type Small = u32 where it <= 20
+
+test "the safe frame on each side is the nearest" (
+  frames: List<Small>,
+  behind: Small,
+  ahead: Small,
+) {
+  cuts = Cuts.new(frames.map(frame => u32(frame)))
+  margin = Margin { behind, ahead }
+  for frame in -3..30 {
+    var later = frame, earlier = frame
+    while cuts.footing(later, margin) is :flickers { later += 1 }
+    while cuts.footing(earlier, margin) is :flickers { earlier -= 1 }
+    expect cuts.safe_from(frame, margin) == later
+    expect cuts.safe_until(frame, margin) == earlier
+  }
+}
