@@ -1,0 +1,161 @@
+// Package cutsnap moves subtitles as little as possible to meet shot changes, reading speeds and
+// minimum gaps. The work is done by a Stet library, which has to be built into lib/ first.
+package cutsnap
+
+// #cgo LDFLAGS: ${SRCDIR}/lib/libcutsnap.a
+// #include <stdlib.h>
+// #include "lib/cutsnap.h"
+import "C"
+
+import (
+	"cmp"
+	_ "embed"
+	"errors"
+	"fmt"
+	"runtime"
+	"slices"
+	"unsafe"
+)
+
+// Go's build cache ignores an archive in LDFLAGS, so this makes it notice a rebuilt library.
+//
+//go:embed lib/libcutsnap.a
+var _ string
+
+// A Track has one item in each slice for each subtitle, in the order of their starts.
+// The slices must not share memory.
+type Track struct {
+	Starts []uint32 // The first frame with the subtitle.
+	Ends   []uint32 // The first frame without it.
+	Chars  []uint32 // How many characters there are to read.
+}
+
+// A Rate is so many frames or characters in so many seconds, such as 24000 frames in 1001.
+type Rate struct{ Count, Seconds uint32 }
+
+// Rules are the house rules. Their distances are in frames.
+type Rules struct {
+	FrameRate    Rate
+	ReadingSpeed Rate   // The most characters that a viewer is asked to read.
+	MinGap       uint32 // The fewest blank frames between a subtitle and the next.
+	MaxShift     uint32 // The farthest that a start or an end may move, either way.
+	BeforeCut    uint32 // A start flickers if it's this far before a cut, or nearer.
+	AfterCut     uint32 // An end flickers if it's this far after a cut, or nearer.
+
+	// MaxMemory is the most bytes that the library may use in a call. 0 means DefaultMaxMemory.
+	MaxMemory uint
+}
+
+// DefaultMaxMemory keeps absurd input, with a very large MaxShift, from exhausting the process.
+const DefaultMaxMemory = 1 << 30
+
+// A Run is the subtitles from First up to, but not including, End, which can't meet the rules.
+type Run struct {
+	First, End int
+	StuckAt    int // The first subtitle that can't meet the rules along with those before it.
+}
+
+// The reasons that Snap gives for changing nothing. Test for them with errors.Is.
+var (
+	ErrZeroRate        = errors.New("the frame rate and the reading speed can't have a zero")
+	ErrSizesDiffer     = errors.New("Starts, Ends and Chars differ in length")
+	ErrEndsBeforeStart = errors.New("ends before it starts")
+	ErrOutOfOrder      = errors.New("starts before the previous subtitle does")
+	ErrOutOfMemory     = errors.New("needs more memory than MaxMemory or the machine allows")
+)
+
+// A SubtitleError wraps ErrEndsBeforeStart or ErrOutOfOrder, and names the first subtitle at fault.
+type SubtitleError struct {
+	Index int
+	Err   error
+}
+
+func (e *SubtitleError) Error() string { return fmt.Sprintf("subtitle %d %v", e.Index, e.Err) }
+func (e *SubtitleError) Unwrap() error { return e.Err }
+
+// Snap rewrites the track's Starts and Ends to meet the rules, and returns the runs that can't, in
+// order. Those keep their times, and so does the whole track if there's an error. Each of the cuts
+// is the first frame of a shot, and they may be in any order.
+//
+// Any number of goroutines may call Snap at once, each with a track of its own.
+func Snap(track Track, cuts []uint32, rules Rules) ([]Run, error) {
+	// The reason that a call stopped is kept by its thread.
+	runtime.LockOSThread()
+	defer runtime.UnlockOSThread()
+
+	// The library points into its heap, so that can't be Go's memory. Freeing it frees the result.
+	heap := (*C.cutsnap_Heap)(C.calloc(1, C.sizeof_cutsnap_Heap))
+	if heap == nil {
+		return nil, ErrOutOfMemory
+	}
+	defer C.free(unsafe.Pointer(heap))
+	defer C.cutsnap_free_heap(heap)
+	heap.limit = C.size_t(cmp.Or(rules.MaxMemory, DefaultMaxMemory))
+
+	// A call that stops may leave anything in what it was editing, so it edits copies.
+	starts, ends := slices.Clone(track.Starts), slices.Clone(track.Ends)
+	var result C.cutsnap_RunListOrRefusal
+	status := C.cutsnap_try_snap(heap, toEdit(starts), toEdit(ends), toRead(track.Chars),
+		toRead(cuts), rules.toC(), &result)
+
+	switch {
+	case status == C.cutsnap_OUT_OF_MEMORY:
+		return nil, ErrOutOfMemory
+	case status != C.cutsnap_RETURNED:
+		return nil, fmt.Errorf("the library stopped: %s", C.GoString(C.cutsnap_stopped()))
+	case result.kind == C.cutsnap_RunListOrRefusal_failed:
+		return nil, toError((*C.cutsnap_Refusal)(unsafe.Pointer(&result.anon0)))
+	}
+
+	copy(track.Starts, starts)
+	copy(track.Ends, ends)
+	return toRuns((*C.cutsnap_RunList)(unsafe.Pointer(&result.anon0))), nil
+}
+
+func toRead(numbers []uint32) C.cutsnap_U32Slice {
+	data := (*C.uint32_t)(unsafe.SliceData(numbers))
+	return C.cutsnap_U32Slice{data: data, size: C.size_t(len(numbers))}
+}
+
+func toEdit(numbers []uint32) C.cutsnap_MutableU32Slice {
+	data := (*C.uint32_t)(unsafe.SliceData(numbers))
+	return C.cutsnap_MutableU32Slice{data: data, size: C.size_t(len(numbers))}
+}
+
+func (r Rate) toC() C.cutsnap_Rate {
+	return C.cutsnap_Rate{count: C.uint32_t(r.Count), seconds: C.uint32_t(r.Seconds)}
+}
+
+func (r Rules) toC() *C.cutsnap_Rules {
+	return &C.cutsnap_Rules{
+		frame_rate:    r.FrameRate.toC(),
+		reading_speed: r.ReadingSpeed.toC(),
+		min_gap:       C.uint32_t(r.MinGap),
+		max_shift:     C.uint32_t(r.MaxShift),
+		before_cut:    C.uint32_t(r.BeforeCut),
+		after_cut:     C.uint32_t(r.AfterCut),
+	}
+}
+
+func toRuns(list *C.cutsnap_RunList) []Run {
+	var runs []Run
+	for _, run := range unsafe.Slice(list.data, list.size) {
+		runs = append(runs, Run{First: int(run.first), End: int(run.end), StuckAt: int(run.stuck_at)})
+	}
+	return runs
+}
+
+func toError(refusal *C.cutsnap_Refusal) error {
+	index := (*C.int64_t)(unsafe.Pointer(&refusal.anon0))
+	switch refusal.kind {
+	case C.cutsnap_Refusal_zero_rate:
+		return ErrZeroRate
+	case C.cutsnap_Refusal_sizes_differ:
+		return ErrSizesDiffer
+	case C.cutsnap_Refusal_ends_before_start:
+		return &SubtitleError{Index: int(*index), Err: ErrEndsBeforeStart}
+	case C.cutsnap_Refusal_out_of_order:
+		return &SubtitleError{Index: int(*index), Err: ErrOutOfOrder}
+	}
+	panic(fmt.Sprintf("cutsnap: unknown refusal %d", refusal.kind))
+}

@@ -1,0 +1,77 @@
+package cutsnap
+
+import (
+	"errors"
+	"math"
+	"reflect"
+	"slices"
+	"testing"
+)
+
+// Every field differs, so that a mix-up on the way to the library shows.
+var house = Rules{
+	FrameRate:    Rate{24000, 1001},
+	ReadingSpeed: Rate{35, 2},
+	MinGap:       3,
+	MaxShift:     12,
+	BeforeCut:    10,
+	AfterCut:     6,
+}
+
+func (t Track) clone() Track {
+	return Track{slices.Clone(t.Starts), slices.Clone(t.Ends), slices.Clone(t.Chars)}
+}
+
+func TestRewritesTimesAndListsRuns(t *testing.T) {
+	track := Track{
+		Starts: []uint32{91, 300, 332, 500, 541, 700},
+		Ends:   []uint32{206, 330, 400, 540, 560, 750},
+		Chars:  []uint32{20, 35, 20, 10, 80, 10},
+	}
+	want := Track{
+		Starts: []uint32{89, 288, 339, 500, 541, 700},
+		Ends:   []uint32{207, 336, 400, 540, 560, 750},
+		Chars:  slices.Clone(track.Chars),
+	}
+	runs, err := Snap(track, []uint32{200, 100}, house)
+	if err != nil || !reflect.DeepEqual(track, want) || !slices.Equal(runs, []Run{{3, 5, 4}}) {
+		t.Fatalf("got %v, %v, %v", track, runs, err)
+	}
+}
+
+func TestEmptyTrack(t *testing.T) {
+	if runs, err := Snap(Track{}, nil, house); runs != nil || err != nil {
+		t.Fatalf("got %v, %v", runs, err)
+	}
+}
+
+func TestAnErrorChangesNothing(t *testing.T) {
+	unlimited := house
+	unlimited.MaxShift, unlimited.MaxMemory = math.MaxUint32, 1<<20
+	type frames = []uint32
+	for _, c := range []struct {
+		track Track
+		rules Rules
+		want  error
+		index int // -1 if the error names no subtitle
+	}{
+		{Track{frames{99}, frames{150}, frames{5}}, Rules{}, ErrZeroRate, -1},
+		{Track{frames{99}, frames{150}, nil}, house, ErrSizesDiffer, -1},
+		{Track{frames{99, 200}, frames{150, 199}, frames{5, 5}}, house, ErrEndsBeforeStart, 1},
+		{Track{frames{99, 200, 160}, frames{150, 250, 190}, frames{5, 5, 5}}, house, ErrOutOfOrder, 2},
+		{Track{frames{99, 2e9}, frames{150, 2e9}, frames{5, 1e9}}, unlimited, ErrOutOfMemory, -1},
+	} {
+		track := c.track.clone()
+		runs, err := Snap(track, frames{100}, c.rules)
+		index := -1
+		if fault := (*SubtitleError)(nil); errors.As(err, &fault) {
+			index = fault.Index
+		}
+		if !errors.Is(err, c.want) || index != c.index || runs != nil {
+			t.Errorf("wanted %q at %d, got %v, %v", c.want, c.index, runs, err)
+		}
+		if !reflect.DeepEqual(track, c.track) {
+			t.Errorf("%q left %v", c.want, track)
+		}
+	}
+}

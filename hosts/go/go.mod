@@ -1,0 +1,3 @@
+module cutsnap
+
+go 1.22

@@ -1,0 +1,2 @@
+#include "lib/cutsnap_rt.c"
+#include "lib/cutsnap_try.c"
