@@ -1,0 +1,63 @@
+// Snapdemo reads a track, its cuts and the house rules as JSON on standard input, and prints what
+// becomes of each subtitle. It exits with 1 if a run can't meet the rules, and 2 for bad input.
+package main
+
+import (
+	"bufio"
+	"encoding/json"
+	"fmt"
+	"io"
+	"os"
+	"slices"
+
+	"cutsnap"
+)
+
+type job struct {
+	cutsnap.Track
+	Cuts  []uint32
+	Rules cutsnap.Rules
+}
+
+func main() { os.Exit(run(os.Stdin, os.Stdout, os.Stderr)) }
+
+func run(input io.Reader, output, problems io.Writer) int {
+	unmet, err := report(input, output)
+	if err != nil {
+		fmt.Fprintln(problems, "snapdemo:", err)
+		return 2
+	}
+	if len(unmet) > 0 {
+		return 1
+	}
+	return 0
+}
+
+func report(input io.Reader, output io.Writer) ([]cutsnap.Run, error) {
+	// A misspelled rule would otherwise be taken as 0.
+	decoder := json.NewDecoder(input)
+	decoder.DisallowUnknownFields()
+	var j job
+	if err := decoder.Decode(&j); err != nil {
+		return nil, fmt.Errorf("reading the job: %w", err)
+	}
+
+	oldStarts, oldEnds := slices.Clone(j.Starts), slices.Clone(j.Ends)
+	unmet, err := cutsnap.Snap(j.Track, j.Cuts, j.Rules)
+	if err != nil {
+		return nil, err
+	}
+
+	out := bufio.NewWriter(output)
+	for i, start := range j.Starts {
+		fmt.Fprintf(out, "%d: %d-%d", i, oldStarts[i], oldEnds[i])
+		if start != oldStarts[i] || j.Ends[i] != oldEnds[i] {
+			fmt.Fprintf(out, " -> %d-%d", start, j.Ends[i])
+		}
+		fmt.Fprintln(out)
+	}
+	for _, r := range unmet {
+		fmt.Fprintf(out, "can't meet the rules: %d to %d, stuck at %d\n", r.First, r.End-1, r.StuckAt)
+	}
+	return unmet, out.Flush()
+}

@@ -1,0 +1,40 @@
+package main
+
+import (
+	_ "embed"
+	"strings"
+	"testing"
+)
+
+//go:embed scene.json
+var scene string
+
+const sceneReport = `0: 97-202 -> 100-200
+1: 300-330 -> 290-330
+2: 332-400
+3: 500-540
+4: 541-560
+5: 700-750
+can't meet the rules: 3 to 4, stuck at 4
+`
+
+func TestReportsAndExitCodes(t *testing.T) {
+	const rules = `"rules": {"frameRate": {"count": 24, "seconds": 1}, "maxShift": 5,
+		"readingSpeed": {"count": 12, "seconds": 1}}`
+	for _, c := range []struct {
+		input, output, problems string
+		code                    int
+	}{
+		{scene, sceneReport, "", 1},
+		{`{"starts": [0], "ends": [8], "chars": [5], ` + rules + `}`, "0: 0-8 -> 0-10\n", "", 0},
+		{`{"starts": [9], "ends": [8], "chars": [5], ` + rules + `}`, "",
+			"snapdemo: subtitle 0 ends before it starts\n", 2},
+		{`{"rules": {"gap": 2}}`, "", "snapdemo: reading the job: json: unknown field \"gap\"\n", 2},
+	} {
+		var output, problems strings.Builder
+		code := run(strings.NewReader(c.input), &output, &problems)
+		if code != c.code || output.String() != c.output || problems.String() != c.problems {
+			t.Errorf("%s\ngave %d, %q, %q", c.input, code, &output, &problems)
+		}
+	}
+}
