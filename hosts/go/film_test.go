@@ -1,0 +1,124 @@
+package cutsnap
+
+import (
+	"math"
+	"math/rand"
+	"reflect"
+	"slices"
+	"sync"
+	"testing"
+)
+
+// makeFilm returns bursts of dialogue, some of it too quick, with a cut every few seconds.
+func makeFilm(seed int64, subtitles int) (track Track, cuts []uint32) {
+	rng := rand.New(rand.NewSource(seed))
+	frame := 0
+	for range subtitles {
+		length := 20 + rng.Intn(100)
+		track.Starts = append(track.Starts, uint32(frame))
+		track.Ends = append(track.Ends, uint32(frame+length))
+		track.Chars = append(track.Chars, uint32(length*(30+rng.Intn(55))/100))
+		frame += length + rng.Intn(8) - 1
+		if rng.Intn(4) == 0 {
+			frame += rng.Intn(200)
+		}
+	}
+	for cut := 0; cut < frame; cut += 5 + rng.Intn(180) {
+		cuts = append(cuts, uint32(cut))
+	}
+	return track, cuts
+}
+
+// checkRules fails unless each listed subtitle kept its times and each other one meets the rules.
+// It returns how many were listed.
+func checkRules(t *testing.T, before, after Track, cuts []uint32, rules Rules, runs []Run) int {
+	t.Helper()
+	listed := map[int]bool{}
+	for _, run := range runs {
+		for i := run.First; i < run.End; i++ {
+			listed[i] = true
+		}
+	}
+	hasCut := func(low, high int64) bool {
+		at, _ := slices.BinarySearch(cuts, uint32(max(low, 0)))
+		return at < len(cuts) && int64(cuts[at]) <= high
+	}
+
+	for i, chars := range before.Chars {
+		start, end := int64(after.Starts[i]), int64(after.Ends[i])
+		oldStart, oldEnd := int64(before.Starts[i]), int64(before.Ends[i])
+		shift := max(start-oldStart, oldStart-start, end-oldEnd, oldEnd-end)
+		fps, cps := rules.FrameRate, rules.ReadingSpeed
+		switch {
+		case listed[i] && shift != 0:
+			t.Fatalf("%d is listed, but moved", i)
+		case listed[i]:
+		case shift > int64(rules.MaxShift):
+			t.Fatalf("%d moved by %d", i, shift)
+		case (end-start)*int64(fps.Seconds*cps.Count) < int64(chars)*int64(fps.Count*cps.Seconds):
+			t.Fatalf("%d is too quick to read", i)
+		case i+1 < len(after.Starts) && int64(after.Starts[i+1])-end < int64(rules.MinGap):
+			t.Fatalf("%d lacks its gap", i)
+		case !hasCut(start, start) && hasCut(start, start+int64(rules.BeforeCut)),
+			!hasCut(end, end) && hasCut(end-int64(rules.AfterCut), end):
+			t.Fatalf("%d flickers", i)
+		}
+	}
+	return len(listed)
+}
+
+// A million subtitles is some 500 films. With no limit on the shift, they're all one run.
+func TestAMillionSubtitles(t *testing.T) {
+	const count = 1_000_000
+	before, cuts := makeFilm(1, count)
+	for shift, mostListed := range map[uint32]int{12: count / 10, math.MaxUint32: 0} {
+		rules, track := house, before.clone()
+		rules.MaxShift = shift
+		runs, err := Snap(track, cuts, rules)
+		if err != nil {
+			t.Fatal(err)
+		}
+		if listed := checkRules(t, before, track, cuts, rules, runs); listed > mostListed {
+			t.Errorf("with a shift of %d, %d were listed", shift, listed)
+		}
+	}
+}
+
+func TestCallsAtOnceAgreeWithOneAlone(t *testing.T) {
+	before, cuts := makeFilm(2, 2000)
+	want := before.clone()
+	wantRuns, err := Snap(want, cuts, house)
+	if err != nil {
+		t.Fatal(err)
+	}
+
+	starved := house
+	starved.MaxMemory = 1000
+	var group sync.WaitGroup
+	for range 16 {
+		group.Add(1)
+		go func() {
+			defer group.Done()
+			for range 20 {
+				track := before.clone()
+				if _, err := Snap(track, cuts, starved); err != ErrOutOfMemory {
+					t.Errorf("with no memory, got %v", err)
+				}
+				runs, err := Snap(track, cuts, house)
+				if err != nil || !reflect.DeepEqual(track, want) || !slices.Equal(runs, wantRuns) {
+					t.Errorf("the answer differs, with error %v", err)
+				}
+			}
+		}()
+	}
+	group.Wait()
+}
+
+func BenchmarkFilm(b *testing.B) {
+	before, cuts := makeFilm(3, 2000)
+	for range b.N {
+		if _, err := Snap(before.clone(), cuts, house); err != nil {
+			b.Fatal(err)
+		}
+	}
+}
