@@ -22,12 +22,23 @@ pub data Rules {
 
 pub fn Rate.is_valid(self) -> Bool { @count > 0 and @seconds > 0 }
 
+// Whether a subtitle that lasts so many frames is seen at all, and no faster than the reading
+// speed.
+pub spec fn Rules.is_readable(self, chars: Int, frames: Int) -> Bool {
+  frames >= 1
+    and chars * @reading_speed.seconds * @frame_rate.count
+      <= frames * (@reading_speed.count * @frame_rate.seconds)
+}
+
 // A number of frames. The largest is longer than any subtitle can be.
 pub type Length = Int where 0 <= it <= last_frame + 1
 
 // Returns the fewest frames that a subtitle may last. Even one with no characters needs a frame.
 pub fn Rules.frames_to_read(self, chars: u32) -> Length {
   require @frame_rate.is_valid(), @reading_speed.is_valid()
+  claim every frames in -last_frame..=last_frame {
+    @is_readable(chars, frames) == (frames >= result)
+  }
 
   dividend = i128(chars) * i128(@reading_speed.seconds) * i128(@frame_rate.count)
   divisor = i128(@reading_speed.count) * i128(@frame_rate.seconds)
