@@ -1,7 +1,9 @@
 // Places a chain of boundaries, each of which needs some room before the next, so that they move
 // as little as possible in all. Starts and ends differ only in their room and their margin.
 
-import ./cuts { Cuts, Margin }
+part proofs/chain
+
+import ./cuts { Cuts, Margin, flickers }
 import ./house { Length, last_frame }
 
 pub data Boundary {
@@ -14,6 +16,44 @@ pub data Boundary {
 
 // A frame for each boundary, or else the first boundary that can't follow those before it.
 pub type Outcome = placed(List<u32>) | stuck(Size)
+
+// Any placement that a claim compares with the one that was found.
+pub spec data Rival { frames: List<Int> }
+
+pub spec fn Boundary.allows(self, frame: Int, cuts: Cuts, max_shift: u32) -> Bool {
+  0 <= frame <= last_frame
+    and (frame - @frame).abs() <= max_shift
+    and not flickers(cuts.frames, frame, @margin)
+}
+
+// Whether the first `count` boundaries may be at these frames.
+pub spec fn fits(chain: [Boundary], cuts: Cuts, max_shift: u32, frames: [Int], count: Int) -> Bool {
+  0 <= count <= min(chain.size, frames.size)
+    and (every at in 0..count { chain[at].allows(frames[at], cuts, max_shift) })
+    and every at in 1..count { frames[at - 1] + chain[at - 1].room <= frames[at] }
+}
+
+// How far the first `count` boundaries move in all.
+pub spec fn movement(chain: [Boundary], frames: [Int], count: Int) -> Int {
+  if not (0 < count <= min(chain.size, frames.size)) { return 0 }
+  movement(chain, frames, count - 1) + (frames[count - 1] - chain[count - 1].frame).abs()
+}
+
+pub spec fn as_ints(frames: [u32]) -> [Int] { frames.map(frame => Int(frame)) }
+
+// Whether no placement of the chain moves fewer than `moved` frames.
+pub spec fn is_least(chain: [Boundary], cuts: Cuts, max_shift: u32, moved: Int) -> Bool {
+  every rival: Rival {
+    if fits(chain, cuts, max_shift, rival.frames, chain.size) {
+      moved <= movement(chain, rival.frames, chain.size)
+    }
+  }
+}
+
+// Whether there's no way to place the first `count` boundaries.
+pub spec fn is_impossible(chain: [Boundary], cuts: Cuts, max_shift: u32, count: Int) -> Bool {
+  every rival: Rival { not fits(chain, cuts, max_shift, rival.frames, count) }
+}
 
 // The best way to place the chain so far, given the frame of its last boundary.
 data Choice {
@@ -33,23 +73,49 @@ const origin = Choice { frame: 0, free_from: 0, moved: 0, on_cuts: 0, previous: 
 // Of the placements that move least, this returns the one with the most boundaries on cuts, and of
 // those the latest.
 pub fn place(chain: [Boundary], cuts: Cuts, max_shift: u32) -> Outcome {
+  claim if result is :placed(frames) {
+    frames.size == chain.size
+      and fits(chain, cuts, max_shift, as_ints(frames), chain.size)
+      and is_least(chain, cuts, max_shift, movement(chain, as_ints(frames), chain.size))
+  }
+
+  claim if result is :stuck(at) {
+    at < chain.size and is_impossible(chain, cuts, max_shift, at + 1)
+  }
+
   lows = pushed_earlier(chain, cuts, max_shift)
   highs = pushed_later(chain, cuts, max_shift)
   var rows: List<List<Choice>> = [[origin]]
   for at, boundary in chain {
+    invariant rows.size == at + 1 and rows[at].size > 0 and is_ordered(rows[at])
+    invariant is_table(rows, chain, cuts, lows, highs)
+
     row = choices(rows[at], boundary, cuts, lows[at], highs[at])
-    if row.is_empty() { return :stuck(at) }
+    proof table_grows(rows, row, chain, cuts, lows, highs)
     rows.push(row)
+    if rows[at + 1].is_empty() {
+      proof empty_row_is_impossible(rows, chain, cuts, max_shift, lows, highs)
+      return :stuck(at)
+    }
   }
 
-  :placed(trace_back(rows))
+  frames = trace_back(rows)
+  proof trail_fits(rows, chain, cuts, max_shift, lows, highs, frames, chain.size)
+  proof last_choice_is_least(rows, chain, cuts, max_shift, lows, highs)
+  :placed(frames)
 }
 
 // Returns how late each boundary would go if every conflict were settled by moving later. Going
 // later still never helps, so the work depends on the movement that's needed, not what's allowed.
 fn pushed_later(chain: [Boundary], cuts: Cuts, max_shift: u32) -> List<u32> {
+  claim result.size == chain.size
+  claim every at in 0..chain.size { is_ceiling(chain, cuts, max_shift, result, at) }
+
   var frames = List<u32>(), free_from = 0
-  for boundary in chain {
+  for at, boundary in chain {
+    invariant frames.size == at and (at == 0 or free_from == frames[at - 1] + chain[at - 1].room)
+    invariant every done in 0..at { is_ceiling(chain, cuts, max_shift, frames, done) }
+
     pushed = cuts.safe_from(max(Int(boundary.frame), free_from), boundary.margin)
     frame = min(pushed, min(Int(boundary.frame) + max_shift, last_frame))
     frames.push(u32(frame))
@@ -61,8 +127,14 @@ fn pushed_later(chain: [Boundary], cuts: Cuts, max_shift: u32) -> List<u32> {
 
 // Returns how early each boundary would go if every conflict were settled by moving earlier.
 fn pushed_earlier(chain: [Boundary], cuts: Cuts, max_shift: u32) -> List<u32> {
+  claim result.size == chain.size
+  claim every at in 0..chain.size { is_floor(chain, cuts, max_shift, result, at) }
+
   var frames = chain.map(boundary => boundary.frame)
   for at, boundary in reverse chain {
+    invariant frames.size == chain.size
+    invariant every done in at..chain.size { is_floor(chain, cuts, max_shift, frames, done) }
+
     var wanted = Int(boundary.frame)
     if at + 1 < chain.size { wanted = min(wanted, frames[at + 1] - boundary.room) }
     pushed = cuts.safe_until(wanted, boundary.margin)
@@ -76,9 +148,30 @@ fn pushed_earlier(chain: [Boundary], cuts: Cuts, max_shift: u32) -> List<u32> {
 // A later frame leaves less room for the rest of the chain, so it's only kept if it's as good as
 // every earlier one. That makes the best choice to follow simply the last that leaves enough room.
 fn choices(earlier: [Choice], boundary: Boundary, cuts: Cuts, low: u32, high: u32) -> List<Choice> {
+  proved require is_ordered(earlier), low <= high
+  claim is_ordered(result)
+  claim is_sound(result, earlier, boundary, cuts, low, high)
+  claim is_complete(result, earlier, boundary, cuts, low, high)
+
   var row = List<Choice>(), usable = 0
   for frame in Int(low)..Int(high) + 1 {
-    while usable < earlier.size and earlier[usable].free_from <= frame { usable += 1 }
+    invariant 0 <= usable <= earlier.size
+      and (usable == 0 or earlier[usable - 1].free_from <= frame)
+    invariant is_ordered(row)
+    invariant is_sound(row, earlier, boundary, cuts, low, frame - 1)
+    invariant is_complete(row, earlier, boundary, cuts, low, frame - 1)
+
+    while usable < earlier.size and earlier[usable].free_from <= frame {
+      invariant 0 <= usable <= earlier.size
+        and (usable == 0 or earlier[usable - 1].free_from <= frame)
+
+      usable += 1
+    }
+
+    prove every other in earlier {
+      if other.free_from <= frame { usable > 0 and earlier[usable - 1].moved <= other.moved }
+    }
+
     footing = cuts.footing(frame, boundary.margin)
     if usable == 0 or footing is :flickers { continue }
 
@@ -91,8 +184,14 @@ fn choices(earlier: [Choice], boundary: Boundary, cuts: Cuts, low: u32, high: u3
       previous,
     }
 
-    if row.last() is some(best) and best.is_better_than(choice) { continue }
-    row.push(choice)
+    spec before = row
+    is_beaten = row.last() is some(best) and best.is_better_than(choice)
+    if not is_beaten { row.push(choice) }
+    prove reaches(row, choice.free_from, choice.moved) by {
+      item_reaches(row, row.size - 1, choice.free_from, choice.moved)
+    }
+
+    proof stays_complete(before, row, earlier, boundary, cuts, low, frame, choice)
   }
 
   row
@@ -104,9 +203,18 @@ fn Choice.is_better_than(self, other: Choice) -> Bool {
 
 // Returns the frames that led to the last row's best choice. The first row is the origin's.
 fn trace_back(rows: [List<Choice>]) -> List<u32> {
+  proved require is_linked(rows), rows[rows.size - 1].size > 0
+  claim result.size == rows.size - 1
+  claim every at in 0..result.size { rows[at + 1].get(trail(rows, at + 1))?.frame == result[at] }
+
   count = rows.size - 1
   var frames = List.filled(count, u32(0)), chosen = rows[count].size - 1
   for at in reverse 0..count {
+    invariant frames.size == count and chosen == trail(rows, at) and 0 <= chosen < rows[at].size
+    invariant every done in at..count {
+      rows[done + 1].get(trail(rows, done + 1))?.frame == frames[done]
+    }
+
     choice = rows[at + 1][chosen]
     frames[at] = choice.frame
     chosen = choice.previous

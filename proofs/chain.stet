@@ -1,0 +1,343 @@
+// Why `place` finds the least movement. Any rival can be pulled between the pushed frames without
+// moving farther, and each row then has a choice that's no later and no worse than the rival's.
+
+part of chain
+
+// A ceiling is as late as is allowed, or else is a safe frame that follows the previous ceiling.
+spec fn is_ceiling(chain: [Boundary], cuts: Cuts, max_shift: u32, highs: [u32], at: Int) -> Bool {
+  if not (0 <= at < min(chain.size, highs.size)) { return false }
+  limit = min(chain[at].frame + max_shift, last_frame)
+  has_room = at == 0 or highs[at - 1] + chain[at - 1].room <= highs[at]
+  chain[at].frame <= highs[at] <= limit
+    and (highs[at] == limit
+      or (has_room and not flickers(cuts.frames, highs[at], chain[at].margin)))
+}
+
+spec fn is_floor(chain: [Boundary], cuts: Cuts, max_shift: u32, lows: [u32], at: Int) -> Bool {
+  if not (0 <= at < chain.size and lows.size == chain.size) { return false }
+  limit = max(chain[at].frame - max_shift, 0)
+  has_room = at + 1 == chain.size or lows[at] + chain[at].room <= lows[at + 1]
+  limit <= lows[at] <= chain[at].frame
+    and (lows[at] == limit or (has_room and not flickers(cuts.frames, lows[at], chain[at].margin)))
+}
+
+spec fn are_bounds(
+  chain: [Boundary],
+  cuts: Cuts,
+  max_shift: u32,
+  lows: [u32],
+  highs: [u32],
+) -> Bool {
+  lows.size == chain.size
+    and highs.size == chain.size
+    and (every at in 0..chain.size { is_floor(chain, cuts, max_shift, lows, at) })
+    and every at in 0..chain.size { is_ceiling(chain, cuts, max_shift, highs, at) }
+}
+
+spec fn is_ordered(row: [Choice]) -> Bool {
+  every i in 0..row.size {
+    every j in i..row.size {
+      row[i].free_from <= row[j].free_from and row[i].moved >= row[j].moved
+    }
+  }
+}
+
+// Each choice in the row is a real way to place the boundary.
+spec fn is_sound(
+  row: [Choice],
+  earlier: [Choice],
+  boundary: Boundary,
+  cuts: Cuts,
+  low: Int,
+  high: Int,
+) -> Bool {
+  every choice in row {
+    low <= choice.frame <= high
+      and not flickers(cuts.frames, choice.frame, boundary.margin)
+      and choice.free_from == choice.frame + boundary.room
+      and choice.previous < earlier.size
+      and earlier[choice.previous].free_from <= choice.frame
+      and choice.moved
+        == earlier[choice.previous].moved + (Int(choice.frame) - boundary.frame).abs()
+  }
+}
+
+spec fn reaches(row: [Choice], free_from: Int, moved: Int) -> Bool {
+  any choice in row { choice.free_from <= free_from and choice.moved <= moved }
+}
+
+// Each real way to place the boundary is matched by a choice in the row.
+spec fn is_complete(
+  row: [Choice],
+  earlier: [Choice],
+  boundary: Boundary,
+  cuts: Cuts,
+  low: Int,
+  high: Int,
+) -> Bool {
+  every frame in low..=high {
+    every other in earlier {
+      if other.free_from <= frame and not flickers(cuts.frames, frame, boundary.margin) {
+        reaches(row, frame + boundary.room, other.moved + (frame - boundary.frame).abs())
+      }
+    }
+  }
+}
+
+spec fn is_table(
+  rows: [List<Choice>],
+  chain: [Boundary],
+  cuts: Cuts,
+  lows: [u32],
+  highs: [u32],
+) -> Bool {
+  1 <= rows.size <= chain.size + 1
+    and lows.size == chain.size
+    and highs.size == chain.size
+    and rows[0] == [origin]
+    and every at in 0..rows.size - 1 {
+      is_sound(rows[at + 1], rows[at], chain[at], cuts, lows[at], highs[at])
+        and is_complete(rows[at + 1], rows[at], chain[at], cuts, lows[at], highs[at])
+    }
+}
+
+spec fn is_linked(rows: [List<Choice>]) -> Bool {
+  rows.size > 0 and every at in 0..rows.size - 1 {
+    every choice in rows[at + 1] { choice.previous < rows[at].size }
+  }
+}
+
+// Which choice in row `at` leads to the last choice of the last row.
+spec fn trail(rows: [List<Choice>], at: Int) -> Int {
+  decreases rows.size - at
+
+  if not (0 <= at < rows.size) { return 0 }
+  if at == rows.size - 1 { return rows[at].size - 1 }
+  next = trail(rows, at + 1)
+  if 0 <= next < rows[at + 1].size { rows[at + 1][next].previous } else { 0 }
+}
+
+proof fn item_reaches(row: [Choice], at: Int, free_from: Int, moved: Int) {
+  require 0 <= at < row.size, row[at].free_from <= free_from, row[at].moved <= moved
+  claim reaches(row, free_from, moved)
+}
+
+proof fn still_reaches(
+  before: [Choice],
+  row: [Choice],
+  choice: Choice,
+  free_from: Int,
+  moved: Int,
+) {
+  require row == before or row == before + [choice], reaches(before, free_from, moved)
+  claim reaches(row, free_from, moved)
+
+  if before.find_where(other => other.free_from <= free_from and other.moved <= moved) is some(at) {
+    item_reaches(row, at, free_from, moved)
+  }
+}
+
+proof fn stays_complete(
+  before: [Choice],
+  row: [Choice],
+  earlier: [Choice],
+  boundary: Boundary,
+  cuts: Cuts,
+  low: Int,
+  high: Int,
+  choice: Choice,
+) {
+  require row == before or row == before + [choice]
+  require is_complete(before, earlier, boundary, cuts, low, high - 1)
+  require choice.free_from == high + boundary.room, reaches(row, choice.free_from, choice.moved)
+  require every other in earlier {
+    if other.free_from <= high { choice.moved <= other.moved + (high - boundary.frame).abs() }
+  }
+
+  claim is_complete(row, earlier, boundary, cuts, low, high)
+
+  prove every frame in low..=high {
+    every other in earlier {
+      if other.free_from <= frame and not flickers(cuts.frames, frame, boundary.margin) {
+        reaches(row, frame + boundary.room, other.moved + (frame - boundary.frame).abs())
+      }
+    }
+  } by {
+    spec moved = other.moved + (frame - boundary.frame).abs()
+    if frame < high {
+      still_reaches(before, row, choice, frame + boundary.room, moved)
+    }
+  }
+}
+
+proof fn table_grows(
+  rows: [List<Choice>],
+  row: [Choice],
+  chain: [Boundary],
+  cuts: Cuts,
+  lows: [u32],
+  highs: [u32],
+) {
+  spec at = rows.size - 1
+
+  require is_table(rows, chain, cuts, lows, highs), at < chain.size
+  require is_sound(row, rows[at], chain[at], cuts, lows[at], highs[at])
+  require is_complete(row, rows[at], chain[at], cuts, lows[at], highs[at])
+
+  claim is_table(rows + [row], chain, cuts, lows, highs)
+}
+
+// The nearest frame to `frame` that's between a boundary's floor and its ceiling.
+spec fn pulled(frame: Int, low: Int, high: Int) -> Int { max(min(frame, high), low) }
+
+proof fn pulled_rival_fits(
+  chain: [Boundary],
+  cuts: Cuts,
+  max_shift: u32,
+  lows: [u32],
+  highs: [u32],
+  rival: [Int],
+  at: Int,
+) {
+  require are_bounds(chain, cuts, max_shift, lows, highs), 0 <= at
+  require fits(chain, cuts, max_shift, rival, at + 1)
+
+  spec frame = pulled(rival[at], lows[at], highs[at])
+  claim lows[at] <= frame <= highs[at] and not flickers(cuts.frames, frame, chain[at].margin)
+  claim (frame - chain[at].frame).abs() <= (rival[at] - chain[at].frame).abs()
+  claim at == 0 or pulled(rival[at - 1], lows[at - 1], highs[at - 1]) + chain[at - 1].room <= frame
+
+  prove is_floor(chain, cuts, max_shift, lows, at) and is_ceiling(chain, cuts, max_shift, highs, at)
+  prove at == 0 or is_floor(chain, cuts, max_shift, lows, at - 1)
+}
+
+proof fn table_matches_rival(
+  rows: [List<Choice>],
+  chain: [Boundary],
+  cuts: Cuts,
+  max_shift: u32,
+  lows: [u32],
+  highs: [u32],
+  rival: [Int],
+  count: Int,
+) {
+  require is_table(rows, chain, cuts, lows, highs), are_bounds(chain, cuts, max_shift, lows, highs)
+  require fits(chain, cuts, max_shift, rival, count), count < rows.size
+
+  spec at = count - 1
+  claim reaches(
+    rows[count],
+    if count == 0 { 0 } else { pulled(rival[at], lows[at], highs[at]) + chain[at].room },
+    movement(chain, rival, count),
+  )
+
+  decreases count
+
+  if count == 0 {
+    item_reaches(rows[0], 0, 0, 0)
+  } else {
+    table_matches_rival(rows, chain, cuts, max_shift, lows, highs, rival, at)
+    pulled_rival_fits(chain, cuts, max_shift, lows, highs, rival, at)
+    spec frame = pulled(rival[at], lows[at], highs[at])
+    spec moved = movement(chain, rival, at)
+    prove reaches(rows[at], frame, moved)
+    prove is_complete(rows[count], rows[at], chain[at], cuts, lows[at], highs[at])
+    if rows[at].first_where(other => other.free_from <= frame and other.moved <= moved)
+        is some(other) {
+      prove reaches(
+        rows[count],
+        frame + chain[at].room,
+        other.moved + (frame - chain[at].frame).abs(),
+      )
+    }
+  }
+}
+
+proof fn empty_row_is_impossible(
+  rows: [List<Choice>],
+  chain: [Boundary],
+  cuts: Cuts,
+  max_shift: u32,
+  lows: [u32],
+  highs: [u32],
+) {
+  spec count = rows.size - 1
+
+  require is_table(rows, chain, cuts, lows, highs), are_bounds(chain, cuts, max_shift, lows, highs)
+  require rows[count].size == 0
+
+  claim is_impossible(chain, cuts, max_shift, count)
+
+  prove every rival: Rival { not fits(chain, cuts, max_shift, rival.frames, count) } by {
+    if fits(chain, cuts, max_shift, rival.frames, count) {
+      table_matches_rival(rows, chain, cuts, max_shift, lows, highs, rival.frames, count)
+    }
+  }
+}
+
+proof fn last_choice_is_least(
+  rows: [List<Choice>],
+  chain: [Boundary],
+  cuts: Cuts,
+  max_shift: u32,
+  lows: [u32],
+  highs: [u32],
+) {
+  spec count = chain.size
+
+  require is_table(rows, chain, cuts, lows, highs), are_bounds(chain, cuts, max_shift, lows, highs)
+  require rows.size == count + 1, rows[count].size > 0, is_ordered(rows[count])
+
+  spec least = rows[count][rows[count].size - 1].moved
+  claim is_least(chain, cuts, max_shift, least)
+
+  prove every rival: Rival {
+    if fits(chain, cuts, max_shift, rival.frames, count) {
+      least <= movement(chain, rival.frames, count)
+    }
+  } by {
+    table_matches_rival(rows, chain, cuts, max_shift, lows, highs, rival.frames, count)
+  }
+}
+
+proof fn trail_is_in_rows(rows: [List<Choice>], at: Int) {
+  require is_linked(rows), rows[rows.size - 1].size > 0, 0 <= at < rows.size
+  claim 0 <= trail(rows, at) < rows[at].size
+  decreases rows.size - at
+
+  if at < rows.size - 1 { trail_is_in_rows(rows, at + 1) }
+}
+
+proof fn trail_fits(
+  rows: [List<Choice>],
+  chain: [Boundary],
+  cuts: Cuts,
+  max_shift: u32,
+  lows: [u32],
+  highs: [u32],
+  frames: [u32],
+  count: Int,
+) {
+  require is_table(rows, chain, cuts, lows, highs), are_bounds(chain, cuts, max_shift, lows, highs)
+  require is_linked(rows), rows.size == chain.size + 1, rows[chain.size].size > 0
+  require frames.size == chain.size, 0 <= count <= chain.size
+  require every at in 0..frames.size { rows[at + 1].get(trail(rows, at + 1))?.frame == frames[at] }
+  claim fits(chain, cuts, max_shift, as_ints(frames), count)
+  claim rows[count].get(trail(rows, count))?.moved == movement(chain, as_ints(frames), count)
+  decreases count
+
+  trail_is_in_rows(rows, count)
+  if count > 0 {
+    spec at = count - 1
+    trail_fits(rows, chain, cuts, max_shift, lows, highs, frames, at)
+    trail_is_in_rows(rows, at)
+    prove is_sound(rows[count], rows[at], chain[at], cuts, lows[at], highs[at])
+    prove trail(rows, at) == rows[count][trail(rows, count)].previous
+    prove is_floor(chain, cuts, max_shift, lows, at)
+      and is_ceiling(chain, cuts, max_shift, highs, at)
+    prove chain[at].allows(frames[at], cuts, max_shift)
+    prove at == 0
+      or is_sound(rows[at], rows[at - 1], chain[at - 1], cuts, lows[at - 1], highs[at - 1])
+    prove at == 0 or frames[at - 1] + chain[at - 1].room <= frames[at]
+  }
+}
