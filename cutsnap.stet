@@ -1,8 +1,10 @@
 // Moves subtitles as little as possible to meet shot changes, reading speeds and minimum gaps.
 
-import ./chain { Boundary }
+part proofs/cutsnap
+
+import ./chain { Boundary, as_ints }
 import ./cuts { Cuts, Margin }
-import ./house { Rules }
+import ./house { Rules, last_frame }
 import ./track { Refusal, Track }
 
 // A run that can't meet the rules: the subtitles from `first` up to, but not including, `end`.
@@ -23,27 +25,182 @@ export fn snap(
   cuts: [u32],
   rules: Rules,
 ) -> List<Run> fails Refusal {
-  if not rules.frame_rate.is_valid() or not rules.reading_speed.is_valid() { fail :zero_rate }
+  spec given = Track { starts: old starts, ends: old ends, chars }
+
+  // Only bad input is refused, and then nothing changes.
+  claim succeeds == (rules.has_valid_rates() and given.is_valid())
+  claim if fails { starts == old starts and ends == old ends }
+
+  // No boundary moves farther than allowed.
+  claim if succeeds {
+    every i in 0..starts.size { is_near(given, rules, i, starts[i], ends[i]) }
+  }
+
+  // A listed subtitle keeps its times, and every other one meets the rules.
+  claim if succeeds { is_timed_or_kept(given, cuts, rules, starts, ends, result) }
+
+  // Subtitles keep their order, and one that isn't listed keeps the gap from every other.
+  claim if succeeds {
+    every j in 0..starts.size {
+      every i in 0..j { starts[i] <= starts[j] }
+    }
+  }
+
+  claim if succeeds { keeps_gaps(rules, starts, ends, result) }
+
+  // A run is only listed if nothing could be done for it, and no other timing moves less.
+  claim if succeeds {
+    every run in result { is_hopeless(given, cuts, rules, run) }
+  }
+
+  claim if succeeds { moves_least(given, cuts, rules, starts, ends, result) }
+
+  if not rules.has_valid_rates() { fail :zero_rate }
   track = Track { starts, ends, chars }
   track.check()
 
-  plan = plan_track(track, Cuts.new(cuts), rules)
+  plan = plan_track(track, cuts, rules)
   starts.copy_from(plan.starts)
   ends.copy_from(plan.ends)
   plan.unmet
 }
 
+// The claims are written in the terms from here to `moves_least`.
+
+spec fn is_listed(unmet: [Run], i: Int) -> Bool {
+  any run in unmet { run.first <= i < run.end }
+}
+
+spec fn is_near(given: Track, rules: Rules, i: Int, start: Int, end: Int) -> Bool {
+  0 <= i < min(given.starts.size, given.ends.size)
+    and (start - given.starts[i]).abs() <= rules.max_shift
+    and (end - given.ends[i]).abs() <= rules.max_shift
+}
+
+// Whether subtitle `i` may have these times, apart from its gaps.
+spec fn is_well_timed(
+  given: Track,
+  cuts: [u32],
+  rules: Rules,
+  i: Int,
+  start: Int,
+  end: Int,
+) -> Bool {
+  0 <= i < given.chars.size
+    and 0 <= start < end <= last_frame
+    and is_near(given, rules, i, start, end)
+    and rules.is_readable(given.chars[i], end - start)
+    and ((any cut in cuts { cut == start })
+      or every cut in cuts { not (0 < cut - start <= rules.before_cut) })
+    and ((any cut in cuts { cut == end })
+      or every cut in cuts { not (0 < end - cut <= rules.after_cut) })
+}
+
+spec fn is_timed_or_kept(
+  given: Track,
+  cuts: [u32],
+  rules: Rules,
+  starts: [u32],
+  ends: [u32],
+  unmet: [Run],
+) -> Bool {
+  starts.size == ends.size <= min(given.starts.size, given.ends.size)
+    and every i in 0..starts.size {
+      if is_listed(unmet, i) {
+        starts[i] == given.starts[i] and ends[i] == given.ends[i]
+      } else {
+        is_well_timed(given, cuts, rules, i, starts[i], ends[i])
+      }
+    }
+}
+
+spec fn keeps_gaps(rules: Rules, starts: [u32], ends: [u32], unmet: [Run]) -> Bool {
+  starts.size == ends.size and every j in 0..starts.size {
+    every i in 0..j {
+      (is_listed(unmet, i) and is_listed(unmet, j)) or ends[i] + rules.min_gap <= starts[j]
+    }
+  }
+}
+
+// Any other times that the subtitles might have been given.
+spec data Timing { starts: List<Int>, ends: List<Int> }
+
+spec fn Timing.meets_rules(self, given: Track, cuts: [u32], rules: Rules, i: Int) -> Bool {
+  0 <= i < @starts.size == @ends.size
+    and is_well_timed(given, cuts, rules, i, @starts[i], @ends[i])
+    and (i + 1 == @starts.size or @ends[i] + rules.min_gap <= @starts[i + 1])
+}
+
+// Whether the run's subtitles could crowd each other, and no timing gets as far as `stuck_at`.
+spec fn is_hopeless(given: Track, cuts: [u32], rules: Rules, run: Run) -> Bool {
+  run.first <= run.stuck_at < run.end <= given.starts.size
+    and given.hangs_together(run.first, run.end, rules)
+    and every other: Timing {
+      not every i in run.first..run.stuck_at + 1 { other.meets_rules(given, cuts, rules, i) }
+    }
+}
+
+// How many frames the first `count` subtitles move in all.
+spec fn total_shift(given: Track, starts: [Int], ends: [Int], count: Int) -> Int {
+  i = count - 1
+  if not (0 <= i < min(min(starts.size, ends.size), min(given.starts.size, given.ends.size))) {
+    return 0
+  }
+
+  total_shift(given, starts, ends, i)
+    + (starts[i] - given.starts[i]).abs()
+    + (ends[i] - given.ends[i]).abs()
+}
+
+// Whether every timing in which the unlisted subtitles meet the rules moves at least as far.
+spec fn moves_least(
+  given: Track,
+  cuts: [u32],
+  rules: Rules,
+  starts: [u32],
+  ends: [u32],
+  unmet: [Run],
+) -> Bool {
+  every other: Timing {
+    if other.starts.size == other.ends.size == given.starts.size and every i in 0..starts.size {
+      is_listed(unmet, i) or other.meets_rules(given, cuts, rules, i)
+    } {
+      total_shift(given, as_ints(starts), as_ints(ends), starts.size)
+        <= total_shift(given, other.starts, other.ends, starts.size)
+    }
+  }
+}
+
 // The new times of the subtitles so far, and the runs among them that kept their old ones.
 data Plan { starts: List<u32> = [], ends: List<u32> = [], unmet: List<Run> = [] }
 
-fn plan_track(track: Track, cuts: Cuts, rules: Rules) -> Plan {
+fn plan_track(track: Track, cuts: [u32], rules: Rules) -> Plan {
+  proved require track.is_valid(), rules.has_valid_rates()
+  claim result.starts.size == track.starts.size and result.is_right(track, cuts, rules)
+
+  sorted_cuts = Cuts.new(cuts)
   var plan = Plan {}
+  proof empty_plan_is_right(plan, track, cuts, rules)
   while plan.starts.size < track.starts.size {
+    invariant plan.is_right(track, cuts, rules)
+
     first = plan.starts.size
     end = track.end_of_run(first, rules)
-    match chain.place(boundaries(track, first, end, rules), cuts, rules.max_shift) {
-      :placed(frames) => plan.add_placed(frames)
-      :stuck(at) => plan.add_unmet(track, Run { first, end, stuck_at: first + at / 2 })
+    run_chain = boundaries(track, first, end, rules)
+    spec before = plan
+    spec step = Step { track, cuts, sorted_cuts, rules, first, end, chain: run_chain }
+    prove step.is_valid()
+    match chain.place(run_chain, sorted_cuts, rules.max_shift) {
+      :placed(frames) => {
+        plan.add_placed(frames)
+        proof placed_run_is_right(step, before, plan, frames)
+      }
+      :stuck(at) => {
+        run = Run { first, end, stuck_at: first + at / 2 }
+        plan.add_unmet(track, run)
+        proof stuck_run_is_hopeless(step, run, at)
+        proof unmet_run_is_right(step, before, plan, run)
+      }
     }
   }
 
@@ -52,8 +209,19 @@ fn plan_track(track: Track, cuts: Cuts, rules: Rules) -> Plan {
 
 // Returns the start and then the end of each subtitle in a run.
 fn boundaries(track: Track, first: Size, end: Size, rules: Rules) -> List<Boundary> {
+  proved require track.is_valid(), rules.has_valid_rates(), first <= end <= track.starts.size
+  claim result.size == 2 * (end - first)
+  claim every k in 0..end - first {
+    stand_for(result[2 * k], result[2 * k + 1], track, rules, first + k)
+  }
+
   var list = List<Boundary>()
   for i in first..end {
+    invariant list.size == 2 * (i - first)
+    invariant every k in 0..i - first {
+      stand_for(list[2 * k], list[2 * k + 1], track, rules, first + k)
+    }
+
     list.push(Boundary {
       frame: track.starts[i],
       room: rules.frames_to_read(track.chars[i]),
@@ -71,7 +239,12 @@ fn boundaries(track: Track, first: Size, end: Size, rules: Rules) -> List<Bounda
 }
 
 fn Plan.add_placed(edit self, frames: [u32]) {
+  proved require @starts.size == @ends.size
+  claim @adds(old self, frames, frames.size / 2)
+
   for i in 0..frames.size / 2 {
+    invariant @adds(old self, frames, i)
+
     @starts.push(frames[2 * i])
     @ends.push(frames[2 * i + 1])
   }

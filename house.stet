@@ -20,7 +20,9 @@ pub data Rules {
   after_cut: u32,
 }
 
-pub fn Rate.is_valid(self) -> Bool { @count > 0 and @seconds > 0 }
+fn Rate.is_valid(self) -> Bool { @count > 0 and @seconds > 0 }
+
+pub fn Rules.has_valid_rates(self) -> Bool { @frame_rate.is_valid() and @reading_speed.is_valid() }
 
 // Whether a subtitle that lasts so many frames is seen at all, and no faster than the reading
 // speed.
@@ -35,7 +37,7 @@ pub type Length = Int where 0 <= it <= last_frame + 1
 
 // Returns the fewest frames that a subtitle may last. Even one with no characters needs a frame.
 pub fn Rules.frames_to_read(self, chars: u32) -> Length {
-  require @frame_rate.is_valid(), @reading_speed.is_valid()
+  require @has_valid_rates()
   claim every frames in -last_frame..=last_frame {
     @is_readable(chars, frames) == (frames >= result)
   }

@@ -8,9 +8,33 @@ pub data Track { starts: [u32], ends: [u32], chars: [u32] }
 // Why a call's input can't be adjusted. A number is the index of the first subtitle at fault.
 pub type Refusal = zero_rate | sizes_differ | ends_before_start(Size) | out_of_order(Size)
 
+pub spec fn Track.is_valid(self) -> Bool {
+  @ends.size == @starts.size
+    and @chars.size == @starts.size
+    and (every i in 0..@starts.size { @starts[i] <= @ends[i] })
+    and every j in 0..@starts.size {
+      every i in 0..j { @starts[i] <= @starts[j] }
+    }
+}
+
+// Whether subtitle `i` and the later subtitle `j` could lose their gap by moving toward each other.
+pub spec fn Track.could_crowd(self, i: Int, j: Int, rules: Rules) -> Bool {
+  0 <= i < j < min(@starts.size, @ends.size)
+    and @ends[i] + rules.max_shift + rules.min_gap > @starts[j] - rules.max_shift
+}
+
+// Whether each subtitle after `first` and before `end` could be crowded by an earlier one of those.
+pub spec fn Track.hangs_together(self, first: Int, end: Int, rules: Rules) -> Bool {
+  every j in first + 1..end {
+    any i in first..j { @could_crowd(i, j, rules) }
+  }
+}
+
 // Subtitles may overlap or last no time, since moving them can mend that. But if their times run
 // backward, there's no telling what order was meant.
 pub fn Track.check(self) fails Refusal {
+  claim succeeds == @is_valid()
+
   if @ends.size != @starts.size or @chars.size != @starts.size { fail :sizes_differ }
   for i, start in @starts {
     if @ends[i] < start { fail :ends_before_start(i) }
@@ -21,12 +45,20 @@ pub fn Track.check(self) fails Refusal {
 // Returns the index just past the run that begins at `first`. A run ends at a pause so long that
 // the gap is kept however the subtitles on each side move, so each run can be placed by itself.
 pub fn Track.end_of_run(self, first: Size, rules: Rules) -> Size {
+  proved require @is_valid(), first < @starts.size
+  claim first < result <= @starts.size and @hangs_together(first, result, rules)
+  claim every i in first..result { not @could_crowd(i, result, rules) }
+
   safe_pause = Int(rules.min_gap) + 2 * Int(rules.max_shift)
 
   // Subtitles may overlap, so the latest end needn't be the last subtitle's.
-  var next = first + 1, latest_end = @ends[first]
-  while next < @starts.size and Int(@starts[next]) - latest_end < safe_pause {
-    latest_end = max(latest_end, @ends[next])
+  var next = first + 1, latest = first
+  while next < @starts.size and Int(@starts[next]) - @ends[latest] < safe_pause {
+    invariant first <= latest < next <= @starts.size and @hangs_together(first, next, rules)
+    invariant every i in first..next { @ends[i] <= @ends[latest] }
+
+    prove @could_crowd(latest, next, rules)
+    if @ends[next] > @ends[latest] { latest = next }
     next += 1
   }
 
