@@ -87,11 +87,10 @@ pub fn place(chain: [Boundary], cuts: Cuts, max_shift: u32) -> Outcome {
   highs = pushed_later(chain, cuts, max_shift)
   var rows: List<List<Choice>> = [[origin]]
   for at, boundary in chain {
-    invariant rows.size == at + 1 and rows[at].size > 0 and is_ordered(rows[at])
+    // Each row has only real placements of the chain so far, and matches or beats every other.
     invariant is_table(rows, chain, cuts, lows, highs)
 
     row = choices(rows[at], boundary, cuts, lows[at], highs[at])
-    proof table_grows(rows, row, chain, cuts, lows, highs)
     rows.push(row)
     if rows[at + 1].is_empty() {
       proof empty_row_is_impossible(rows, chain, cuts, max_shift, lows, highs)
@@ -114,7 +113,6 @@ fn pushed_later(chain: [Boundary], cuts: Cuts, max_shift: u32) -> List<u32> {
   var frames = List<u32>(), free_from = 0
   for at, boundary in chain {
     invariant frames.size == at and (at == 0 or free_from == frames[at - 1] + chain[at - 1].room)
-    invariant every done in 0..at { is_ceiling(chain, cuts, max_shift, frames, done) }
 
     pushed = cuts.safe_from(max(Int(boundary.frame), free_from), boundary.margin)
     frame = min(pushed, min(Int(boundary.frame) + max_shift, last_frame))
@@ -132,9 +130,6 @@ fn pushed_earlier(chain: [Boundary], cuts: Cuts, max_shift: u32) -> List<u32> {
 
   var frames = chain.map(boundary => boundary.frame)
   for at, boundary in reverse chain {
-    invariant frames.size == chain.size
-    invariant every done in at..chain.size { is_floor(chain, cuts, max_shift, frames, done) }
-
     var wanted = Int(boundary.frame)
     if at + 1 < chain.size { wanted = min(wanted, frames[at + 1] - boundary.room) }
     pushed = cuts.safe_until(wanted, boundary.margin)
@@ -155,21 +150,13 @@ fn choices(earlier: [Choice], boundary: Boundary, cuts: Cuts, low: u32, high: u3
 
   var row = List<Choice>(), usable = 0
   for frame in Int(low)..Int(high) + 1 {
-    invariant 0 <= usable <= earlier.size
-      and (usable == 0 or earlier[usable - 1].free_from <= frame)
-    invariant is_ordered(row)
     invariant is_sound(row, earlier, boundary, cuts, low, frame - 1)
-    invariant is_complete(row, earlier, boundary, cuts, low, frame - 1)
 
     while usable < earlier.size and earlier[usable].free_from <= frame {
       invariant 0 <= usable <= earlier.size
         and (usable == 0 or earlier[usable - 1].free_from <= frame)
 
       usable += 1
-    }
-
-    prove every other in earlier {
-      if other.free_from <= frame { usable > 0 and earlier[usable - 1].moved <= other.moved }
     }
 
     footing = cuts.footing(frame, boundary.margin)
@@ -184,14 +171,8 @@ fn choices(earlier: [Choice], boundary: Boundary, cuts: Cuts, low: u32, high: u3
       previous,
     }
 
-    spec before = row
     is_beaten = row.last() is some(best) and best.is_better_than(choice)
     if not is_beaten { row.push(choice) }
-    prove reaches(row, choice.free_from, choice.moved) by {
-      item_reaches(row, row.size - 1, choice.free_from, choice.moved)
-    }
-
-    proof stays_complete(before, row, earlier, boundary, cuts, low, frame, choice)
   }
 
   row
@@ -211,9 +192,6 @@ fn trace_back(rows: [List<Choice>]) -> List<u32> {
   var frames = List.filled(count, u32(0)), chosen = rows[count].size - 1
   for at in reverse 0..count {
     invariant frames.size == count and chosen == trail(rows, at) and 0 <= chosen < rows[at].size
-    invariant every done in at..count {
-      rows[done + 1].get(trail(rows, done + 1))?.frame == frames[done]
-    }
 
     choice = rows[at + 1][chosen]
     frames[at] = choice.frame

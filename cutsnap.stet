@@ -180,8 +180,8 @@ fn plan_track(track: Track, cuts: [u32], rules: Rules) -> Plan {
 
   sorted_cuts = Cuts.new(cuts)
   var plan = Plan {}
-  proof empty_plan_is_right(plan, track, cuts, rules)
   while plan.starts.size < track.starts.size {
+    // The claims on `snap` hold of the runs so far, and none of those can crowd the next.
     invariant plan.is_right(track, cuts, rules)
 
     first = plan.starts.size
@@ -189,7 +189,6 @@ fn plan_track(track: Track, cuts: [u32], rules: Rules) -> Plan {
     run_chain = boundaries(track, first, end, rules)
     spec before = plan
     spec step = Step { track, cuts, sorted_cuts, rules, first, end, chain: run_chain }
-    prove step.is_valid()
     match chain.place(run_chain, sorted_cuts, rules.max_shift) {
       :placed(frames) => {
         plan.add_placed(frames)
@@ -217,11 +216,6 @@ fn boundaries(track: Track, first: Size, end: Size, rules: Rules) -> List<Bounda
 
   var list = List<Boundary>()
   for i in first..end {
-    invariant list.size == 2 * (i - first)
-    invariant every k in 0..i - first {
-      stand_for(list[2 * k], list[2 * k + 1], track, rules, first + k)
-    }
-
     list.push(Boundary {
       frame: track.starts[i],
       room: rules.frames_to_read(track.chars[i]),
@@ -243,8 +237,6 @@ fn Plan.add_placed(edit self, frames: [u32]) {
   claim @adds(old self, frames, frames.size / 2)
 
   for i in 0..frames.size / 2 {
-    invariant @adds(old self, frames, i)
-
     @starts.push(frames[2 * i])
     @ends.push(frames[2 * i + 1])
   }

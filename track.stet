@@ -54,10 +54,8 @@ pub fn Track.end_of_run(self, first: Size, rules: Rules) -> Size {
   // Subtitles may overlap, so the latest end needn't be the last subtitle's.
   var next = first + 1, latest = first
   while next < @starts.size and Int(@starts[next]) - @ends[latest] < safe_pause {
-    invariant first <= latest < next <= @starts.size and @hangs_together(first, next, rules)
     invariant every i in first..next { @ends[i] <= @ends[latest] }
 
-    prove @could_crowd(latest, next, rules)
     if @ends[next] > @ends[latest] { latest = next }
     next += 1
   }

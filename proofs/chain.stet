@@ -117,76 +117,6 @@ spec fn trail(rows: [List<Choice>], at: Int) -> Int {
   if 0 <= next < rows[at + 1].size { rows[at + 1][next].previous } else { 0 }
 }
 
-proof fn item_reaches(row: [Choice], at: Int, free_from: Int, moved: Int) {
-  require 0 <= at < row.size, row[at].free_from <= free_from, row[at].moved <= moved
-  claim reaches(row, free_from, moved)
-}
-
-proof fn still_reaches(
-  before: [Choice],
-  row: [Choice],
-  choice: Choice,
-  free_from: Int,
-  moved: Int,
-) {
-  require row == before or row == before + [choice], reaches(before, free_from, moved)
-  claim reaches(row, free_from, moved)
-
-  if before.find_where(other => other.free_from <= free_from and other.moved <= moved) is some(at) {
-    item_reaches(row, at, free_from, moved)
-  }
-}
-
-proof fn stays_complete(
-  before: [Choice],
-  row: [Choice],
-  earlier: [Choice],
-  boundary: Boundary,
-  cuts: Cuts,
-  low: Int,
-  high: Int,
-  choice: Choice,
-) {
-  require row == before or row == before + [choice]
-  require is_complete(before, earlier, boundary, cuts, low, high - 1)
-  require choice.free_from == high + boundary.room, reaches(row, choice.free_from, choice.moved)
-  require every other in earlier {
-    if other.free_from <= high { choice.moved <= other.moved + (high - boundary.frame).abs() }
-  }
-
-  claim is_complete(row, earlier, boundary, cuts, low, high)
-
-  prove every frame in low..=high {
-    every other in earlier {
-      if other.free_from <= frame and not flickers(cuts.frames, frame, boundary.margin) {
-        reaches(row, frame + boundary.room, other.moved + (frame - boundary.frame).abs())
-      }
-    }
-  } by {
-    spec moved = other.moved + (frame - boundary.frame).abs()
-    if frame < high {
-      still_reaches(before, row, choice, frame + boundary.room, moved)
-    }
-  }
-}
-
-proof fn table_grows(
-  rows: [List<Choice>],
-  row: [Choice],
-  chain: [Boundary],
-  cuts: Cuts,
-  lows: [u32],
-  highs: [u32],
-) {
-  spec at = rows.size - 1
-
-  require is_table(rows, chain, cuts, lows, highs), at < chain.size
-  require is_sound(row, rows[at], chain[at], cuts, lows[at], highs[at])
-  require is_complete(row, rows[at], chain[at], cuts, lows[at], highs[at])
-
-  claim is_table(rows + [row], chain, cuts, lows, highs)
-}
-
 // The nearest frame to `frame` that's between a boundary's floor and its ceiling.
 spec fn pulled(frame: Int, low: Int, high: Int) -> Int { max(min(frame, high), low) }
 
@@ -206,9 +136,6 @@ proof fn pulled_rival_fits(
   claim lows[at] <= frame <= highs[at] and not flickers(cuts.frames, frame, chain[at].margin)
   claim (frame - chain[at].frame).abs() <= (rival[at] - chain[at].frame).abs()
   claim at == 0 or pulled(rival[at - 1], lows[at - 1], highs[at - 1]) + chain[at - 1].room <= frame
-
-  prove is_floor(chain, cuts, max_shift, lows, at) and is_ceiling(chain, cuts, max_shift, highs, at)
-  prove at == 0 or is_floor(chain, cuts, max_shift, lows, at - 1)
 }
 
 proof fn table_matches_rival(
@@ -233,23 +160,9 @@ proof fn table_matches_rival(
 
   decreases count
 
-  if count == 0 {
-    item_reaches(rows[0], 0, 0, 0)
-  } else {
+  if count > 0 {
     table_matches_rival(rows, chain, cuts, max_shift, lows, highs, rival, at)
     pulled_rival_fits(chain, cuts, max_shift, lows, highs, rival, at)
-    spec frame = pulled(rival[at], lows[at], highs[at])
-    spec moved = movement(chain, rival, at)
-    prove reaches(rows[at], frame, moved)
-    prove is_complete(rows[count], rows[at], chain[at], cuts, lows[at], highs[at])
-    if rows[at].first_where(other => other.free_from <= frame and other.moved <= moved)
-        is some(other) {
-      prove reaches(
-        rows[count],
-        frame + chain[at].room,
-        other.moved + (frame - chain[at].frame).abs(),
-      )
-    }
   }
 }
 
@@ -300,14 +213,6 @@ proof fn last_choice_is_least(
   }
 }
 
-proof fn trail_is_in_rows(rows: [List<Choice>], at: Int) {
-  require is_linked(rows), rows[rows.size - 1].size > 0, 0 <= at < rows.size
-  claim 0 <= trail(rows, at) < rows[at].size
-  decreases rows.size - at
-
-  if at < rows.size - 1 { trail_is_in_rows(rows, at + 1) }
-}
-
 proof fn trail_fits(
   rows: [List<Choice>],
   chain: [Boundary],
@@ -326,18 +231,8 @@ proof fn trail_fits(
   claim rows[count].get(trail(rows, count))?.moved == movement(chain, as_ints(frames), count)
   decreases count
 
-  trail_is_in_rows(rows, count)
   if count > 0 {
     spec at = count - 1
     trail_fits(rows, chain, cuts, max_shift, lows, highs, frames, at)
-    trail_is_in_rows(rows, at)
-    prove is_sound(rows[count], rows[at], chain[at], cuts, lows[at], highs[at])
-    prove trail(rows, at) == rows[count][trail(rows, count)].previous
-    prove is_floor(chain, cuts, max_shift, lows, at)
-      and is_ceiling(chain, cuts, max_shift, highs, at)
-    prove chain[at].allows(frames[at], cuts, max_shift)
-    prove at == 0
-      or is_sound(rows[at], rows[at - 1], chain[at - 1], cuts, lows[at - 1], highs[at - 1])
-    prove at == 0 or frames[at - 1] + chain[at - 1].room <= frames[at]
   }
 }

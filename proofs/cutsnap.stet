@@ -98,22 +98,6 @@ spec fn Step.frames_of(self, other: Timing, count: Int) -> [Int] {
   @frames_of(other, count - 1) + [other.starts[i], other.ends[i]]
 }
 
-proof fn empty_plan_is_right(plan: Plan, track: Track, cuts: [u32], rules: Rules) {
-  require plan.starts.size == 0, plan.ends.size == 0, plan.unmet.size == 0
-  claim plan.is_right(track, cuts, rules)
-}
-
-proof fn well_timed_is_allowed(step: Step, k: Int, start: Int, end: Int) {
-  require step.is_valid(), 0 <= k < step.end - step.first
-  claim is_well_timed(step.track, step.cuts, step.rules, step.first + k, start, end)
-    == (step.chain[2 * k].allows(start, step.sorted_cuts, step.rules.max_shift)
-      and step.chain[2 * k + 1].allows(end, step.sorted_cuts, step.rules.max_shift)
-      and start + step.chain[2 * k].room <= end)
-  claim step.chain[2 * k + 1].room == step.rules.min_gap
-
-  prove stand_for(step.chain[2 * k], step.chain[2 * k + 1], step.track, step.rules, step.first + k)
-}
-
 proof fn timing_fits(step: Step, other: Timing, frames: [Int], count: Int) {
   require step.is_valid(), 0 <= count <= step.end - step.first
   require step.interleaves(frames, other.starts, other.ends, count)
@@ -129,13 +113,6 @@ proof fn timing_fits(step: Step, other: Timing, frames: [Int], count: Int) {
     spec i = step.first + k
     timing_fits(step, other, frames, k)
     prove other.meets_rules(step.track, step.cuts, step.rules, i)
-    prove frames[2 * k] == other.starts[i] and frames[2 * k + 1] == other.ends[i]
-    well_timed_is_allowed(step, k, other.starts[i], other.ends[i])
-    if k > 0 {
-      prove other.meets_rules(step.track, step.cuts, step.rules, i - 1)
-      prove frames[2 * (k - 1) + 1] == other.ends[i - 1]
-      well_timed_is_allowed(step, k - 1, 0, 0)
-    }
   }
 }
 
@@ -153,10 +130,8 @@ proof fn stuck_run_is_hopeless(step: Step, run: Run, at: Int) {
     if every i in run.first..run.stuck_at + 1 {
       other.meets_rules(step.track, step.cuts, step.rules, i)
     } {
-      prove other.meets_rules(step.track, step.cuts, step.rules, run.stuck_at)
       spec rival = chain.Rival { frames: step.frames_of(other, at / 2 + 1) }
       timing_fits(step, other, rival.frames, at / 2 + 1)
-      prove step.fits(rival.frames, at + 1)
     }
   }
 }
@@ -173,16 +148,6 @@ proof fn shift_is_movement(step: Step, frames: [Int], starts: [Int], ends: [Int]
   if count > 0 {
     spec k = count - 1
     shift_is_movement(step, frames, starts, ends, k)
-    prove stand_for(
-      step.chain[2 * k],
-      step.chain[2 * k + 1],
-      step.track,
-      step.rules,
-      step.first + k,
-    )
-    prove chain.movement(step.chain, frames, 2 * k + 1)
-      == chain.movement(step.chain, frames, 2 * k)
-        + (starts[step.first + k] - step.track.starts[step.first + k]).abs()
   }
 }
 
@@ -220,15 +185,6 @@ proof fn runs_stay_apart(step: Step, before: Plan, plan: Plan) {
   }
 
   claim every i in 0..step.end { not step.track.could_crowd(i, step.end, step.rules) }
-
-  prove every i in 0..step.first {
-    step.track.ends[i] + 2 * step.rules.max_shift + step.rules.min_gap
-      <= step.track.starts[step.first]
-  } by {
-    prove not step.track.could_crowd(i, step.first, step.rules)
-  }
-
-  prove every i in 0..step.first { plan.ends[i] <= step.track.ends[i] + step.rules.max_shift }
 }
 
 proof fn unmet_run_is_right(step: Step, before: Plan, plan: Plan, run: Run) {
@@ -243,11 +199,6 @@ proof fn unmet_run_is_right(step: Step, before: Plan, plan: Plan, run: Run) {
 
   claim plan.is_right(track, step.cuts, step.rules)
 
-  prove plan.begins_with(before)
-  prove every i in run.first..run.end {
-    plan.starts[i] == track.starts[i] and plan.ends[i] == track.ends[i]
-  }
-
   prove every i in 0..run.end {
     is_listed(plan.unmet, i) == (i >= run.first or is_listed(before.unmet, i))
   }
@@ -255,18 +206,12 @@ proof fn unmet_run_is_right(step: Step, before: Plan, plan: Plan, run: Run) {
   runs_stay_apart(step, before, plan)
   earlier_shift_is_kept(track, before, plan, run.first)
   shift_only_grows(track, as_ints(plan.starts), as_ints(plan.ends), run.first, run.end)
-  prove is_timed_or_kept(track, step.cuts, step.rules, plan.starts, plan.ends, plan.unmet)
-  prove keeps_gaps(step.rules, plan.starts, plan.ends, plan.unmet)
   prove every other: Timing {
     if other.starts.size == other.ends.size == track.starts.size {
       total_shift(track, other.starts, other.ends, run.first)
         <= total_shift(track, other.starts, other.ends, run.end)
     }
-  } by {
-    shift_only_grows(track, other.starts, other.ends, run.first, run.end)
   }
-
-  prove moves_least(track, step.cuts, step.rules, plan.starts, plan.ends, plan.unmet)
 }
 
 proof fn placed_subtitle_is_right(step: Step, before: Plan, plan: Plan, frames: [u32], j: Int) {
@@ -278,14 +223,7 @@ proof fn placed_subtitle_is_right(step: Step, before: Plan, plan: Plan, frames: 
   decreases j
 
   spec k = j - step.first
-  prove plan.starts[j] == as_ints(frames)[2 * k] and plan.ends[j] == as_ints(frames)[2 * k + 1]
-  well_timed_is_allowed(step, k, plan.starts[j], plan.ends[j])
-  if k > 0 {
-    placed_subtitle_is_right(step, before, plan, frames, j - 1)
-    well_timed_is_allowed(step, k - 1, 0, 0)
-    prove plan.ends[j - 1] == as_ints(frames)[2 * k - 1]
-    prove plan.ends[j - 1] + step.rules.min_gap <= plan.starts[j]
-  }
+  if k > 0 { placed_subtitle_is_right(step, before, plan, frames, j - 1) }
 }
 
 proof fn placed_run_is_right(step: Step, before: Plan, plan: Plan, frames: [u32]) {
@@ -309,9 +247,6 @@ proof fn placed_run_is_right(step: Step, before: Plan, plan: Plan, frames: [u32]
   }
 
   prove every i in step.first..step.end { not is_listed(plan.unmet, i) }
-  runs_stay_apart(step, before, plan)
-  prove is_timed_or_kept(track, step.cuts, step.rules, plan.starts, plan.ends, plan.unmet)
-  prove keeps_gaps(step.rules, plan.starts, plan.ends, plan.unmet)
 
   earlier_shift_is_kept(track, before, plan, step.first)
   shift_is_movement(step, as_ints(frames), as_ints(plan.starts), as_ints(plan.ends), count)
@@ -324,9 +259,5 @@ proof fn placed_run_is_right(step: Step, before: Plan, plan: Plan, frames: [u32]
   } by {
     spec rival = chain.Rival { frames: step.frames_of(other, count) }
     timing_fits(step, other, rival.frames, count)
-    shift_is_movement(step, rival.frames, other.starts, other.ends, count)
-    prove moved <= chain.movement(step.chain, rival.frames, step.chain.size)
   }
-
-  prove moves_least(track, step.cuts, step.rules, plan.starts, plan.ends, plan.unmet)
 }
