@@ -143,26 +143,19 @@ fn pushed_earlier(chain: [Boundary], cuts: Cuts, max_shift: u32) -> List<u32> {
 // A later frame leaves less room for the rest of the chain, so it's only kept if it's as good as
 // every earlier one. That makes the best choice to follow simply the last that leaves enough room.
 fn choices(earlier: [Choice], boundary: Boundary, cuts: Cuts, low: u32, high: u32) -> List<Choice> {
-  proved require is_ordered(earlier), low <= high
+  proved require earlier.size > 0, is_ordered(earlier), low <= high
   claim is_ordered(result)
   claim is_sound(result, earlier, boundary, cuts, low, high)
   claim is_complete(result, earlier, boundary, cuts, low, high)
 
-  var row = List<Choice>(), usable = 0
-  for frame in Int(low)..Int(high) + 1 {
+  var row = List<Choice>(), previous = 0
+  for frame in max(Int(low), earlier[0].free_from)..Int(high) + 1 {
     invariant is_sound(row, earlier, boundary, cuts, low, frame - 1)
 
-    while usable < earlier.size and earlier[usable].free_from <= frame {
-      invariant 0 <= usable <= earlier.size
-        and (usable == 0 or earlier[usable - 1].free_from <= frame)
-
-      usable += 1
-    }
-
+    while previous + 1 < earlier.size and earlier[previous + 1].free_from <= frame { previous += 1 }
     footing = cuts.footing(frame, boundary.margin)
-    if usable == 0 or footing is :flickers { continue }
+    if footing is :flickers { continue }
 
-    previous = usable - 1
     choice = Choice {
       frame: u32(frame),
       free_from: frame + boundary.room,

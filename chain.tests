@@ -45,3 +45,9 @@ test "a shift without limit costs no more than the movement that's needed" {
   :placed(frames) = outcome(chain, [2_000_000_001], last_frame) else panic("stuck")
   expect frames[..2] == [2_000_000_001, 2_000_000_100]
 }
+
+test "frames that no earlier choice leaves free aren't weighed one by one" {
+  far = boundary(10, 4_000_000_000)
+  expect outcome([far, boundary(20, 0)], [], last_frame) == :placed([10, 4_000_000_010])
+  expect outcome([far, far, boundary(20, 0)], [], last_frame) == :stuck(2)
+}
