@@ -1,4 +1,100 @@
 # cutsnap
 
 A library for Go programs that moves subtitles as little as possible to meet shot changes, reading
-speeds and minimum gaps.
+speeds and minimum gaps. You pass it start frames, end frames, character counts and the frames of
+cuts. It rewrites the times, and lists the runs that can't meet the rules.
+
+## Try it
+You need Stet, Go 1.22 or later, and a C compiler. From this folder:
+
+```sh
+stet release cutsnap.stet --lib c -o hosts/go/lib
+cd hosts/go
+go run ./cmd/snapdemo < cmd/snapdemo/scene.json
+```
+```text
+0: 97-202 -> 100-200
+1: 300-330 -> 290-330
+2: 332-400
+3: 500-540
+4: 541-560
+5: 700-750
+can't meet the rules: 3 to 4, stuck at 4
+exit status 1
+```
+
+Subtitle 0 snaps to the cuts at 100 and 200. Subtitle 1 needs ten more frames, and starts sooner
+because staying longer would move subtitle 2 as well. Subtitle 4 has far too much text, so its run
+is left as it was.
+
+## Call it
+Build the library as above, and then in your own module, with the path to this folder:
+
+```sh
+go mod edit -require cutsnap@v0.0.0 -replace cutsnap=../cutsnap/hosts/go
+```
+```go
+package main
+
+import (
+	"fmt"
+	"log"
+
+	"cutsnap"
+)
+
+func main() {
+	track := cutsnap.Track{
+		Starts: []uint32{97, 500},
+		Ends:   []uint32{202, 510}, // The first frame without the subtitle.
+		Chars:  []uint32{40, 80},
+	}
+	cuts := []uint32{100, 200} // The first frame of each shot, in any order.
+
+	unmet, err := cutsnap.Snap(track, cuts, cutsnap.Rules{
+		FrameRate:    cutsnap.Rate{Count: 24000, Seconds: 1001},
+		ReadingSpeed: cutsnap.Rate{Count: 17, Seconds: 1}, // In characters.
+		MinGap:       2,  // Blank frames between subtitles.
+		MaxShift:     12, // No start or end moves farther, either way.
+		BeforeCut:    11, // A start 1 to 11 frames before a cut flickers.
+		AfterCut:     11, // So does an end 1 to 11 frames after one.
+	})
+	if err != nil {
+		log.Fatal(err)
+	}
+
+	fmt.Println(track.Starts, track.Ends) // [100 500] [200 510]
+	fmt.Printf("%+v\n", unmet)            // [{First:1 End:2 StuckAt:1}]
+}
+```
+
+A *run* is a stretch of subtitles that could crowd each other. It ends at a pause of at least
+`MinGap + 2*MaxShift` frames. `End` is the index just past it, and `StuckAt` is where to start
+editing: the first subtitle that can't meet the rules along with those before it.
+
+Subtitles may overlap. `Snap` returns an error, and changes nothing, if the slices differ in length,
+a subtitle ends before it starts, the starts aren't in order, or a rate has a zero in it.
+
+A film of 2,000 subtitles takes about a millisecond. Time and memory grow with how far subtitles have
+to be pushed, up to `MaxShift`. A call that needs more than `Rules.MaxMemory`, which is 1 GiB unless
+you set it, gives `ErrOutOfMemory` and changes nothing. NOTES.md has the finer rules.
+
+## What's proved
+These are the claims on `snap` in cutsnap.stet. They hold for every call that returns.
+- Input is refused for the four reasons above and no other, and then nothing changes.
+- No start or end moves farther than `MaxShift`.
+- Starts stay in order, and a subtitle outside the listed runs keeps the gap from every other.
+- Each subtitle outside the listed runs lasts long enough to read, and doesn't flicker.
+- Each subtitle in a listed run keeps its exact times.
+- A run is only listed if no timing of it meets the rules, even just as far as `StuckAt`. Each of its
+  subtitles after the first is near enough to be crowded by an earlier one.
+- No other timing in which the unlisted subtitles meet the rules moves fewer frames in all.
+
+## What's only tested
+- How ties are broken, that `StuckAt` is the first such subtitle, and that runs are listed whole, once
+  and in order. tests/model.tests compares whole answers with a search of every timing.
+- Which error a refusal gives, and which subtitle it names.
+- That calls finish without a panic. Some indexes and sums are checked at run time, and a failed
+  check would reach Go as an error.
+- The Go package and the demo, including a million subtitles, running out of memory, and many calls
+  at once. test/hosts.sh runs those tests.
