@@ -54,10 +54,11 @@ func main() {
 	unmet, err := cutsnap.Snap(track, cuts, cutsnap.Rules{
 		FrameRate:    cutsnap.Rate{Count: 24000, Seconds: 1001},
 		ReadingSpeed: cutsnap.Rate{Count: 17, Seconds: 1}, // In characters.
-		MinGap:       2,  // Blank frames between subtitles.
-		MaxShift:     12, // No start or end moves farther, either way.
-		BeforeCut:    11, // A start 1 to 11 frames before a cut flickers.
-		AfterCut:     11, // So does an end 1 to 11 frames after one.
+
+		MinGap:    2,  // Blank frames between subtitles.
+		MaxShift:  12, // No start or end moves farther, either way.
+		BeforeCut: 11, // A start 1 to 11 frames before a cut flickers.
+		AfterCut:  11, // So does an end 1 to 11 frames after one.
 	})
 	if err != nil {
 		log.Fatal(err)
