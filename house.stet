@@ -22,7 +22,17 @@ pub data Rules {
 
 fn Rate.is_valid(self) -> Bool { @count > 0 and @seconds > 0 }
 
-pub fn Rules.has_valid_rates(self) -> Bool { @frame_rate.is_valid() and @reading_speed.is_valid() }
+pub fn Rules.has_valid_rates(self) -> Bool {
+  claim result
+    == not [
+      @frame_rate.count,
+      @frame_rate.seconds,
+      @reading_speed.count,
+      @reading_speed.seconds,
+    ].has(0)
+
+  @frame_rate.is_valid() and @reading_speed.is_valid()
+}
 
 // Whether a subtitle that lasts so many frames is seen at all, and no faster than the reading
 // speed.
