@@ -3,6 +3,7 @@ package cutsnap
 import (
 	"errors"
 	"math"
+	"reflect"
 	"runtime"
 	"testing"
 
@@ -61,5 +62,46 @@ func TestACallFreesAllItsMemoryHoweverItEnds(t *testing.T) {
 				}
 			})
 		})
+	}
+}
+
+// makeCrowd returns subtitles that are far apart, each of which has to grow by some 60 frames. With
+// no limit on the shift they're one run, so the memory that they need is in proportion to count.
+func makeCrowd(count int) (track Track) {
+	for i := range uint32(count) {
+		track.Starts = append(track.Starts, 1000+1000*i)
+		track.Ends = append(track.Ends, 1000+1000*i)
+		track.Chars = append(track.Chars, 44)
+	}
+	return track
+}
+
+// README.md promises 1 GiB, so this spells the number out. Neither track needs much more than that,
+// so a lost cap fails the test and doesn't exhaust the machine.
+func TestMemoryIsCappedAtAGibibyteUnlessItsSet(t *testing.T) {
+	const gib = 1 << 30
+	if DefaultMaxMemory != gib {
+		t.Errorf("DefaultMaxMemory is %d", DefaultMaxMemory)
+	}
+
+	// If the library's use of memory changes, the cases that set MaxMemory say to resize these.
+	under, over := makeCrowd(190_000), makeCrowd(210_000)
+	for _, c := range []struct {
+		track     Track
+		maxMemory uint
+		want      error
+	}{
+		{under, gib - gib/10, ErrOutOfMemory},
+		{under, 0, nil},
+		{over, 0, ErrOutOfMemory},
+		{over, gib + gib/10, nil},
+	} {
+		rules, track := house, c.track.clone()
+		rules.MaxShift, rules.MaxMemory = math.MaxUint32, c.maxMemory
+		runs, err := Snap(track, nil, rules)
+		if err != c.want || runs != nil || reflect.DeepEqual(track, c.track) != (err != nil) {
+			t.Errorf("%d subtitles with a MaxMemory of %d: wanted %v, got %d runs and %v",
+				len(track.Starts), c.maxMemory, c.want, len(runs), err)
+		}
 	}
 }
