@@ -55,6 +55,9 @@ export fn snap(
 
   claim if succeeds { moves_least(given, cuts, rules, starts, ends, result) }
 
+  // A run is listed whole, once and in order.
+  claim if succeeds { are_whole_and_ordered(given, rules, result) }
+
   if not rules.has_valid_rates() { fail :zero_rate }
   track = Track { starts, ends, chars }
   track.check()
@@ -137,6 +140,16 @@ spec fn is_hopeless(given: Track, cuts: [u32], rules: Rules, run: Run) -> Bool {
     and given.hangs_together(run.first, run.end, rules)
     and every other: Timing {
       not every i in run.first..run.stuck_at + 1 { other.meets_rules(given, cuts, rules, i) }
+    }
+}
+
+// Whether no run is empty, could crowd a subtitle outside it, or begins before an earlier one ends.
+spec fn are_whole_and_ordered(given: Track, rules: Rules, unmet: [Run]) -> Bool {
+  (every run in unmet {
+    run.first < run.end and given.breaks_at(run.first, rules) and given.breaks_at(run.end, rules)
+  })
+    and every j in 0..unmet.size {
+      every i in 0..j { unmet[i].end <= unmet[j].first }
     }
 }
 

@@ -30,6 +30,13 @@ pub spec fn Track.hangs_together(self, first: Int, end: Int, rules: Rules) -> Bo
   }
 }
 
+// Whether no subtitle before `at` could crowd one from `at` on. That's true at each end of a track.
+pub spec fn Track.breaks_at(self, at: Int, rules: Rules) -> Bool {
+  every i in 0..at {
+    every j in at..@starts.size { not @could_crowd(i, j, rules) }
+  }
+}
+
 // Subtitles may overlap or last no time, since moving them can mend that. But if their times run
 // backward, there's no telling what order was meant.
 pub fn Track.check(self) fails Refusal {

@@ -10,7 +10,8 @@ spec fn Plan.is_right(self, track: Track, cuts: [u32], rules: Rules) -> Bool {
     and (every run in @unmet {
       run.end <= @starts.size and is_hopeless(track, cuts, rules, run)
     })
-    and every i in 0..@starts.size { not track.could_crowd(i, @starts.size, rules) }
+    and are_whole_and_ordered(track, rules, @unmet)
+    and track.breaks_at(@starts.size, rules)
 }
 
 spec fn Plan.begins_with(self, before: Plan) -> Bool {
@@ -184,7 +185,7 @@ proof fn runs_stay_apart(step: Step, before: Plan, plan: Plan) {
     every i in 0..step.first { plan.ends[i] + step.rules.min_gap <= plan.starts[j] }
   }
 
-  claim every i in 0..step.end { not step.track.could_crowd(i, step.end, step.rules) }
+  claim step.track.breaks_at(step.end, step.rules)
 }
 
 proof fn unmet_run_is_right(step: Step, before: Plan, plan: Plan, run: Run) {
