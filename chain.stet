@@ -50,6 +50,11 @@ pub spec fn is_least(chain: [Boundary], cuts: Cuts, max_shift: u32, moved: Int) 
   }
 }
 
+// Whether there's some way to place the first `count` boundaries.
+pub spec fn is_possible(chain: [Boundary], cuts: Cuts, max_shift: u32, count: Int) -> Bool {
+  any rival: Rival { fits(chain, cuts, max_shift, rival.frames, count) }
+}
+
 // Whether there's no way to place the first `count` boundaries.
 pub spec fn is_impossible(chain: [Boundary], cuts: Cuts, max_shift: u32, count: Int) -> Bool {
   every rival: Rival { not fits(chain, cuts, max_shift, rival.frames, count) }
@@ -80,7 +85,9 @@ pub fn place(chain: [Boundary], cuts: Cuts, max_shift: u32) -> Outcome {
   }
 
   claim if result is :stuck(at) {
-    at < chain.size and is_impossible(chain, cuts, max_shift, at + 1)
+    at < chain.size
+      and is_possible(chain, cuts, max_shift, at)
+      and is_impossible(chain, cuts, max_shift, at + 1)
   }
 
   lows = pushed_earlier(chain, cuts, max_shift)
@@ -93,6 +100,7 @@ pub fn place(chain: [Boundary], cuts: Cuts, max_shift: u32) -> Outcome {
     row = choices(rows[at], boundary, cuts, lows[at], highs[at])
     rows.push(row)
     if rows[at + 1].is_empty() {
+      proof filled_row_is_possible(rows, chain, cuts, max_shift, lows, highs, at)
       proof empty_row_is_impossible(rows, chain, cuts, max_shift, lows, highs)
       return :stuck(at)
     }

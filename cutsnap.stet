@@ -58,6 +58,11 @@ export fn snap(
   // A run is listed whole, once and in order.
   claim if succeeds { are_whole_and_ordered(given, rules, result) }
 
+  // The subtitles before `stuck_at` could have met the rules, so it's the first that can't.
+  claim if succeeds {
+    every run in result { can_be_timed(given, cuts, rules, run.first, run.stuck_at) }
+  }
+
   if not rules.has_valid_rates() { fail :zero_rate }
   track = Track { starts, ends, chars }
   track.check()
@@ -143,6 +148,13 @@ spec fn is_hopeless(given: Track, cuts: [u32], rules: Rules, run: Run) -> Bool {
     }
 }
 
+// Whether the subtitles from `first` up to `end` could all meet the rules, were there no others.
+spec fn can_be_timed(given: Track, cuts: [u32], rules: Rules, first: Int, end: Int) -> Bool {
+  any other: Timing {
+    every i in first..end { other.meets_rules(given, cuts, rules, i) }
+  }
+}
+
 // Whether no run is empty, could crowd a subtitle outside it, or begins before an earlier one ends.
 spec fn are_whole_and_ordered(given: Track, rules: Rules, unmet: [Run]) -> Bool {
   (every run in unmet {
@@ -211,6 +223,7 @@ fn plan_track(track: Track, cuts: [u32], rules: Rules) -> Plan {
         run = Run { first, end, stuck_at: first + at / 2 }
         plan.add_unmet(track, run)
         proof stuck_run_is_hopeless(step, run, at)
+        proof stuck_run_begins_well(step, at)
         proof unmet_run_is_right(step, before, plan, run)
       }
     }

@@ -117,6 +117,13 @@ spec fn trail(rows: [List<Choice>], at: Int) -> Int {
   if 0 <= next < rows[at + 1].size { rows[at + 1][next].previous } else { 0 }
 }
 
+// The frames of the first `count` boundaries that lead to a choice in row `count`.
+spec fn path(rows: [List<Choice>], count: Int, chosen: Int) -> [Int] {
+  if not (0 < count < rows.size and 0 <= chosen < rows[count].size) { return [] }
+  choice = rows[count][chosen]
+  path(rows, count - 1, choice.previous) + [Int(choice.frame)]
+}
+
 // The nearest frame to `frame` that's between a boundary's floor and its ceiling.
 spec fn pulled(frame: Int, low: Int, high: Int) -> Int { max(min(frame, high), low) }
 
@@ -186,6 +193,48 @@ proof fn empty_row_is_impossible(
       table_matches_rival(rows, chain, cuts, max_shift, lows, highs, rival.frames, count)
     }
   }
+}
+
+proof fn path_fits(
+  rows: [List<Choice>],
+  chain: [Boundary],
+  cuts: Cuts,
+  max_shift: u32,
+  lows: [u32],
+  highs: [u32],
+  count: Int,
+  chosen: Int,
+) {
+  require is_table(rows, chain, cuts, lows, highs), are_bounds(chain, cuts, max_shift, lows, highs)
+  require 0 <= count < rows.size, 0 <= chosen < rows[count].size
+
+  spec frames = path(rows, count, chosen)
+  claim frames.size == count and fits(chain, cuts, max_shift, frames, count)
+  claim count == 0 or frames[count - 1] + chain[count - 1].room == rows[count][chosen].free_from
+
+  decreases count
+
+  if count > 0 {
+    path_fits(rows, chain, cuts, max_shift, lows, highs, count - 1, rows[count][chosen].previous)
+  }
+}
+
+proof fn filled_row_is_possible(
+  rows: [List<Choice>],
+  chain: [Boundary],
+  cuts: Cuts,
+  max_shift: u32,
+  lows: [u32],
+  highs: [u32],
+  count: Int,
+) {
+  require is_table(rows, chain, cuts, lows, highs), are_bounds(chain, cuts, max_shift, lows, highs)
+  require 0 <= count < rows.size, rows[count].size > 0
+  claim is_possible(chain, cuts, max_shift, count)
+
+  spec rival = Rival { frames: path(rows, count, 0) }
+  path_fits(rows, chain, cuts, max_shift, lows, highs, count, 0)
+  prove fits(chain, cuts, max_shift, rival.frames, count)
 }
 
 proof fn last_choice_is_least(

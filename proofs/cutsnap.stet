@@ -8,7 +8,9 @@ spec fn Plan.is_right(self, track: Track, cuts: [u32], rules: Rules) -> Bool {
     and keeps_gaps(rules, @starts, @ends, @unmet)
     and moves_least(track, cuts, rules, @starts, @ends, @unmet)
     and (every run in @unmet {
-      run.end <= @starts.size and is_hopeless(track, cuts, rules, run)
+      run.end <= @starts.size
+        and is_hopeless(track, cuts, rules, run)
+        and can_be_timed(track, cuts, rules, run.first, run.stuck_at)
     })
     and are_whole_and_ordered(track, rules, @unmet)
     and track.breaks_at(@starts.size, rules)
@@ -99,6 +101,24 @@ spec fn Step.frames_of(self, other: Timing, count: Int) -> [Int] {
   @frames_of(other, count - 1) + [other.starts[i], other.ends[i]]
 }
 
+// The other way: a timing that ends with the run's first `count` subtitles, at these frames.
+spec fn Step.timing_of(self, frames: [Int], count: Int) -> Timing {
+  claim if 0 <= 2 * count <= frames.size {
+    result.starts.size == result.ends.size == @first + count
+      and @interleaves(frames, result.starts, result.ends, count)
+  }
+
+  if not (0 < 2 * count <= frames.size) {
+    return Timing { starts: range_list(0, @first), ends: range_list(0, @first) }
+  }
+
+  earlier = @timing_of(frames, count - 1)
+  Timing {
+    starts: earlier.starts + [frames[2 * count - 2]],
+    ends: earlier.ends + [frames[2 * count - 1]],
+  }
+}
+
 proof fn timing_fits(step: Step, other: Timing, frames: [Int], count: Int) {
   require step.is_valid(), 0 <= count <= step.end - step.first
   require step.interleaves(frames, other.starts, other.ends, count)
@@ -134,6 +154,35 @@ proof fn stuck_run_is_hopeless(step: Step, run: Run, at: Int) {
       spec rival = chain.Rival { frames: step.frames_of(other, at / 2 + 1) }
       timing_fits(step, other, rival.frames, at / 2 + 1)
     }
+  }
+}
+
+proof fn fitting_frames_are_a_timing(step: Step, frames: [Int], count: Int) {
+  require step.is_valid(), 0 <= count, step.fits(frames, 2 * count)
+  claim can_be_timed(step.track, step.cuts, step.rules, step.first, step.first + count)
+
+  spec other = step.timing_of(frames, count)
+  prove every i in step.first..step.first + count {
+    other.meets_rules(step.track, step.cuts, step.rules, i)
+  } by {
+    spec k = i - step.first
+    prove stand_for(step.chain[2 * k], step.chain[2 * k + 1], step.track, step.rules, i)
+    prove other.starts[i] == frames[2 * k] and other.ends[i] == frames[2 * k + 1]
+    prove is_well_timed(step.track, step.cuts, step.rules, i, frames[2 * k], frames[2 * k + 1])
+    prove k + 1 == count or other.starts[i + 1] == frames[2 * (k + 1)]
+  }
+}
+
+proof fn stuck_run_begins_well(step: Step, at: Int) {
+  require step.is_valid(), chain.is_possible(step.chain, step.sorted_cuts, step.rules.max_shift, at)
+  claim can_be_timed(step.track, step.cuts, step.rules, step.first, step.first + at / 2)
+
+  prove every rival: chain.Rival {
+    if step.fits(rival.frames, at) {
+      can_be_timed(step.track, step.cuts, step.rules, step.first, step.first + at / 2)
+    }
+  } by {
+    fitting_frames_are_a_timing(step, rival.frames, at / 2)
   }
 }
 
@@ -194,6 +243,7 @@ proof fn unmet_run_is_right(step: Step, before: Plan, plan: Plan, run: Run) {
   require step.is_valid(), before.is_right(track, step.cuts, step.rules)
   require before.starts.size == run.first == step.first, run.end == step.end
   require is_hopeless(track, step.cuts, step.rules, run)
+  require can_be_timed(track, step.cuts, step.rules, run.first, run.stuck_at)
   require plan.starts == before.starts + track.starts[run.first..run.end]
   require plan.ends == before.ends + track.ends[run.first..run.end]
   require plan.unmet == before.unmet + [run]
