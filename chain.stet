@@ -65,11 +65,11 @@ data Choice {
   frame: u32,
   // The first frame that's left for the next boundary.
   free_from: Int,
-  // These two are totals for the chain so far.
-  moved: Int,
+  // These two are totals for the chain so far. Billions of long moves would overflow an Int.
+  moved: i128,
   on_cuts: Int,
-  // Which of the previous boundary's choices this one follows.
-  previous: Size,
+  // Which of the previous boundary's choices this one follows. A row has one for a frame at most.
+  previous: u32,
 }
 
 // What the first boundary follows.
@@ -96,6 +96,7 @@ pub fn place(chain: [Boundary], cuts: Cuts, max_shift: u32) -> Outcome {
   for at, boundary in chain {
     // Each row has only real placements of the chain so far, and matches or beats every other.
     invariant is_table(rows, chain, cuts, lows, highs)
+    invariant rows.size == at + 1 and is_within(rows[at], at)
 
     row = choices(rows[at], boundary, cuts, lows[at], highs[at])
     rows.push(row)
@@ -152,6 +153,9 @@ fn pushed_earlier(chain: [Boundary], cuts: Cuts, max_shift: u32) -> List<u32> {
 // every earlier one. That makes the best choice to follow simply the last that leaves enough room.
 fn choices(earlier: [Choice], boundary: Boundary, cuts: Cuts, low: u32, high: u32) -> List<Choice> {
   proved require earlier.size > 0, is_ordered(earlier), low <= high
+  proved require is_within(earlier, 1 << 56)  // No chain is longer than the largest Size.
+  claim never panics
+  claim result.size <= last_frame + 1
   claim is_ordered(result)
   claim is_sound(result, earlier, boundary, cuts, low, high)
   claim is_complete(result, earlier, boundary, cuts, low, high)
@@ -159,6 +163,7 @@ fn choices(earlier: [Choice], boundary: Boundary, cuts: Cuts, low: u32, high: u3
   var row = List<Choice>(), previous = 0
   for frame in max(Int(low), earlier[0].free_from)..Int(high) + 1 {
     invariant is_sound(row, earlier, boundary, cuts, low, frame - 1)
+    invariant row.size <= min(frame, last_frame + 1)
 
     while previous + 1 < earlier.size and earlier[previous + 1].free_from <= frame { previous += 1 }
     footing = cuts.footing(frame, boundary.margin)
@@ -167,9 +172,9 @@ fn choices(earlier: [Choice], boundary: Boundary, cuts: Cuts, low: u32, high: u3
     choice = Choice {
       frame: u32(frame),
       free_from: frame + boundary.room,
-      moved: earlier[previous].moved + (frame - boundary.frame).abs(),
+      moved: earlier[previous].moved + i128((frame - boundary.frame).abs()),
       on_cuts: earlier[previous].on_cuts + Int(footing is :on_cut),
-      previous,
+      previous: u32(previous),
     }
 
     is_beaten = row.last() is some(best) and best.is_better_than(choice)

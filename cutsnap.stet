@@ -27,6 +27,10 @@ export fn snap(
 ) -> List<Run> fails Refusal {
   spec given = Track { starts: old starts, ends: old ends, chars }
 
+  // Every call gives an answer or a refusal, unless it runs out of memory.
+  claim terminates
+  claim never panics
+
   // Only bad input is refused, and then nothing changes.
   claim succeeds == (rules.has_valid_rates() and given.is_valid())
   claim if fails { starts == old starts and ends == old ends }

@@ -59,6 +59,15 @@ spec fn is_sound(
       and earlier[choice.previous].free_from <= choice.frame
       and choice.moved
         == earlier[choice.previous].moved + (Int(choice.frame) - boundary.frame).abs()
+      and 0 <= choice.on_cuts - earlier[choice.previous].on_cuts <= 1
+  }
+}
+
+// The row's size and totals are no more than `count` boundaries can make them, so nothing
+// overflows.
+spec fn is_within(row: [Choice], count: Int) -> Bool {
+  row.size <= last_frame + 1 and every choice in row {
+    0 <= choice.moved <= count * last_frame and 0 <= choice.on_cuts <= count
   }
 }
 

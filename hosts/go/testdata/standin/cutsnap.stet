@@ -1,5 +1,5 @@
-// Stands in for the library in test/standin.sh. No input that a test can afford makes the real one
-// fail a check, so this one does, after spoiling the times that it was lent.
+// Stands in for the library in test/standin.sh. The real one is proved never to fail a check, so
+// this one does, after spoiling the times that it was lent.
 
 import /house { Rules }
 import /track { Refusal }
