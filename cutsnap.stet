@@ -35,6 +35,14 @@ export fn snap(
   claim succeeds == (rules.has_valid_rates() and given.is_valid())
   claim if fails { starts == old starts and ends == old ends }
 
+  // A refusal gives a true reason, and names the first subtitle at fault.
+  claim if fails :zero_rate { not rules.has_valid_rates() }
+  claim if fails :sizes_differ { not (starts.size == ends.size == chars.size) }
+  claim if fails :ends_before_start(i) { given.is_valid_before(i) and ends[i] < starts[i] }
+  claim if fails :out_of_order(i) {
+    given.is_valid_before(i) and i > 0 and starts[i] < starts[i - 1]
+  }
+
   // No boundary moves farther than allowed.
   claim if succeeds {
     every i in 0..starts.size { is_near(given, rules, i, starts[i], ends[i]) }

@@ -17,6 +17,13 @@ pub spec fn Track.is_valid(self) -> Bool {
     }
 }
 
+// Whether there's a subtitle `at`, and the times of those before it never run backward.
+pub spec fn Track.is_valid_before(self, at: Int) -> Bool {
+  0 <= at < min(@starts.size, @ends.size)
+    and (every i in 0..at { @starts[i] <= @ends[i] })
+    and every i in 1..at { @starts[i - 1] <= @starts[i] }
+}
+
 // Whether subtitle `i` and the later subtitle `j` could lose their gap by moving toward each other.
 pub spec fn Track.could_crowd(self, i: Int, j: Int, rules: Rules) -> Bool {
   0 <= i < j < min(@starts.size, @ends.size)
