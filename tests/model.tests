@@ -1,4 +1,5 @@
-// Compares the library with a search of every timing, which uses none of the library's logic.
+// Compares the library with two searches that use none of its logic. One tries every timing of a
+// few subtitles, and the other tries every frame for each of many.
 
 import random
 import ../cutsnap { Run }
@@ -50,6 +51,31 @@ fn Film.rank(self, original: [Subtitle], timing: [Subtitle]) -> (Int, Int, Int) 
   (moved, -on_cuts, -lateness)
 }
 
+data Ranked { timing: List<Subtitle>, rank: (Int, Int, Int) }
+
+// Returns the best timing that ends at each frame. What follows a timing depends only on its last
+// end, so the best of all is among these.
+fn Film.best_by_end(self, subtitles: [Subtitle]) -> List<Ranked> {
+  last = subtitles.last() else return [Ranked { timing: [], rank: (0, 0, 0) }]
+  shift = Int(@rules.max_shift)
+  earlier = @best_by_end(subtitles[..subtitles.size - 1])
+  var best = Map<Int, Ranked>()
+  for start in last.start - shift..=last.start + shift {
+    fitting = earlier.filter(each => each.timing.all(other => start - other.end >= @rules.min_gap))
+    before = fitting.min_by(each => each.rank) else continue
+    for end in last.end - shift..=last.end + shift {
+      moved = Subtitle { ..last, start, end }
+      if not @is_allowed(moved) { continue }
+      own = @rank([last], [moved])
+      rank = (before.rank.0 + own.0, before.rank.1 + own.1, before.rank.2 + own.2)
+      is_beaten = best.get(end) is some(other) and other.rank < rank
+      if not is_beaten { best[end] = Ranked { timing: before.timing + [moved], rank } }
+    }
+  }
+
+  best.values()
+}
+
 fn Film.could_be_crowded(self, at: Int) -> Bool {
   shift = Int(@rules.max_shift)
   at < @subtitles.size and @subtitles[..at].any(other => {
@@ -57,17 +83,21 @@ fn Film.could_be_crowded(self, at: Int) -> Bool {
   })
 }
 
-fn Film.by_search(self) -> (List<Subtitle>, List<Run>) {
+// `timings` has to return the best timing of some subtitles, among any others that meet the rules.
+fn Film.by_search(
+  self,
+  timings: fn([Subtitle]) -> List<List<Subtitle>>,
+) -> (List<Subtitle>, List<Run>) {
   var subtitles = List<Subtitle>(), unmet = List<Run>()
   for end in 1..=@subtitles.size {
     if @could_be_crowded(end) { continue }
     first = subtitles.size
     run = @subtitles[first..end]
-    if @timings(run).min_by(timing => @rank(run, timing)) is some(best) {
+    if timings(run).min_by(timing => @rank(run, timing)) is some(best) {
       subtitles.extend(best)
     } else {
       var stuck_at = first
-      while not @timings(@subtitles[first..stuck_at + 1]).is_empty() { stuck_at += 1 }
+      while not timings(@subtitles[first..stuck_at + 1]).is_empty() { stuck_at += 1 }
       subtitles.extend(run)
       unmet.push(Run { first, end, stuck_at })
     }
@@ -118,7 +148,7 @@ test "the library gives what a search of every timing gives" {
   for _ in 0..3_000 {
     film = random_film(edit rng)
     (subtitles, unmet) = film.by_library()
-    expect (film, (subtitles, unmet)) == (film, film.by_search())
+    expect (film, (subtitles, unmet)) == (film, film.by_search(run => film.timings(run)))
 
     adjusted += Int(subtitles != film.subtitles)
     listed += Int(not unmet.is_empty())
@@ -127,4 +157,47 @@ test "the library gives what a search of every timing gives" {
 
   // The films have to reach each outcome, or the comparison shows little.
   expect adjusted > 1_000 and listed > 500 and both > 20
+}
+
+// Returns a scene of real proportions, in which most subtitles are near enough to crowd the next.
+fn random_scene(edit rng: random.Rng) -> Film {
+  var subtitles = List<Subtitle>(), start = rng.below(20)
+  for _ in 0..10 + rng.below(31) {
+    length = 10 + rng.below(50)
+    chars = if rng.below(30) == 0 { 2 * length } else { length * (30 + rng.below(60)) / 100 }
+    subtitles.push(Subtitle { start, end: start + length, chars })
+    start += length - 4 + rng.below(if rng.below(8) == 0 { 100 } else { 12 })
+  }
+
+  var cuts = List<Int>()
+  for _ in 0..rng.below(2 * subtitles.size) { cuts.push(rng.below(start + 20)) }
+
+  rules = Rules {
+    frame_rate: Rate { count: 24_000, seconds: 1_001 },
+    reading_speed: Rate { count: u32(15 + rng.below(6)), seconds: 1 },
+    min_gap: u32(rng.below(5)),
+    max_shift: u32(5 + rng.below(20)),
+    before_cut: u32(rng.below(13)),
+    after_cut: u32(rng.below(13)),
+  }
+
+  Film { subtitles, cuts, rules }
+}
+
+test "in long runs with wide shifts, the library gives what a search of every frame gives" {
+  set_time_limit(120s)
+  var rng = random.new(2), much_moved = 0, stuck_late = 0, several_listed = 0
+  for _ in 0..200 {
+    film = random_scene(edit rng)
+    (subtitles, unmet) = film.by_library()
+    expected = film.by_search(run => film.best_by_end(run).map(each => each.timing))
+    expect (film, (subtitles, unmet)) == (film, expected)
+
+    much_moved += Int(subtitles.count(subtitle => not film.subtitles.has(subtitle)) >= 10)
+    stuck_late += Int(unmet.any(run => run.stuck_at - run.first >= 5))
+    several_listed += Int(unmet.size >= 2)
+  }
+
+  // As above, the scenes have to reach each outcome.
+  expect much_moved > 50 and stuck_late > 20 and several_listed > 20
 }
