@@ -39,6 +39,20 @@ func TestRewritesTimesAndListsRuns(t *testing.T) {
 	}
 }
 
+func TestEachRunArrivesOnceAndInOrder(t *testing.T) {
+	before := Track{
+		Starts: []uint32{100, 130, 160, 300, 400, 500, 530},
+		Ends:   []uint32{125, 155, 185, 325, 425, 525, 555},
+		Chars:  []uint32{5, 99, 5, 5, 99, 5, 99},
+	}
+	track := before.clone()
+	runs, err := Snap(track, nil, house)
+	want := []Run{{0, 3, 1}, {4, 5, 4}, {5, 7, 6}}
+	if err != nil || !reflect.DeepEqual(track, before) || !slices.Equal(runs, want) {
+		t.Fatalf("got %v, %v, %v", track, runs, err)
+	}
+}
+
 func TestEmptyTrack(t *testing.T) {
 	if runs, err := Snap(Track{}, nil, house); runs != nil || err != nil {
 		t.Fatalf("got %v, %v", runs, err)
