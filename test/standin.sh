@@ -8,7 +8,7 @@ trap 'rm -rf "$copy"' EXIT
 
 cd hosts/go
 cp -R go.mod *.go *.c internal testdata/standin/*.go "$copy"
-stet build --lib c testdata/standin/cutsnap.stet -o "$copy/lib"
+stet build --lib c testdata/standin/standin.stet --name cutsnap -o "$copy/lib"
 
 # The package's other tests are copied for their helpers, and would fail against the stand-in.
 cd "$copy"
