@@ -162,8 +162,9 @@ fn choices(earlier: [Choice], boundary: Boundary, cuts: Cuts, low: u32, high: u3
 
   var row = List<Choice>(), previous = 0
   for frame in max(Int(low), earlier[0].free_from)..Int(high) + 1 {
+    // The row has real choices for earlier frames, and one for each at most.
     invariant is_sound(row, earlier, boundary, cuts, low, frame - 1)
-    invariant row.size <= min(frame, last_frame + 1)
+      and row.size <= min(frame, last_frame + 1)
 
     while previous + 1 < earlier.size and earlier[previous + 1].free_from <= frame { previous += 1 }
     footing = cuts.footing(frame, boundary.margin)

@@ -241,9 +241,7 @@ proof fn filled_row_is_possible(
   require 0 <= count < rows.size, rows[count].size > 0
   claim is_possible(chain, cuts, max_shift, count)
 
-  spec rival = Rival { frames: path(rows, count, 0) }
   path_fits(rows, chain, cuts, max_shift, lows, highs, count, 0)
-  prove fits(chain, cuts, max_shift, rival.frames, count)
 }
 
 proof fn last_choice_is_least(

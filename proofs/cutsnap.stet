@@ -168,8 +168,6 @@ proof fn fitting_frames_are_a_timing(step: Step, frames: [Int], count: Int) {
     spec k = i - step.first
     prove stand_for(step.chain[2 * k], step.chain[2 * k + 1], step.track, step.rules, i)
     prove other.starts[i] == frames[2 * k] and other.ends[i] == frames[2 * k + 1]
-    prove is_well_timed(step.track, step.cuts, step.rules, i, frames[2 * k], frames[2 * k + 1])
-    prove k + 1 == count or other.starts[i + 1] == frames[2 * (k + 1)]
   }
 }
 
@@ -296,8 +294,6 @@ proof fn placed_run_is_right(step: Step, before: Plan, plan: Plan, frames: [u32]
   } by {
     placed_subtitle_is_right(step, before, plan, frames, j)
   }
-
-  prove every i in step.first..step.end { not is_listed(plan.unmet, i) }
 
   earlier_shift_is_kept(track, before, plan, step.first)
   shift_is_movement(step, as_ints(frames), as_ints(plan.starts), as_ints(plan.ends), count)
