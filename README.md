@@ -81,21 +81,35 @@ to be pushed, up to `MaxShift`. A call that needs more than `Rules.MaxMemory`, w
 you set it, gives `ErrOutOfMemory` and changes nothing. NOTES.md has the finer rules.
 
 ## What's proved
-These are the claims on `snap` in cutsnap.stet. They hold for every call that returns.
-- Input is refused for the four reasons above and no other, and then nothing changes.
+These are the claims on `snap` in cutsnap.stet, and they hold for input of any size.
+- Every call finishes, with an answer or a refusal, unless it runs out of memory. No index, sum or
+  other check can fail.
+- Input is refused for the four reasons above and no other, and then nothing changes. The reason
+  that's given is true, and a subtitle that it names is the first at fault.
 - No start or end moves farther than `MaxShift`.
 - Starts stay in order, and a subtitle outside the listed runs keeps the gap from every other.
 - Each subtitle outside the listed runs lasts long enough to read, and doesn't flicker.
 - Each subtitle in a listed run keeps its exact times.
-- A run is only listed if no timing of it meets the rules, even just as far as `StuckAt`. Each of its
-  subtitles after the first is near enough to be crowded by an earlier one.
+- A run is only listed if no timing of it meets the rules, even just as far as `StuckAt`. Some timing
+  of its subtitles before `StuckAt` does meet them.
+- Runs are listed whole, once and in order. Each subtitle of a run, after the first, is near enough
+  to be crowded by an earlier one, and none is near enough to any subtitle outside the run.
 - No other timing in which the unlisted subtitles meet the rules moves fewer frames in all.
 
+The proofs stop at that function. They don't cover the Go package or the C that joins it to the
+library, and they don't say how much time or memory a call takes.
+
 ## What's only tested
-- How ties are broken, that `StuckAt` is the first such subtitle, and that runs are listed whole, once
-  and in order. tests/model.tests compares whole answers with a search of every timing.
-- Which error a refusal gives, and which subtitle it names.
-- That calls finish without a panic. Some indexes and sums are checked at run time, and a failed
-  check would reach Go as an error.
-- The Go package and the demo, including a million subtitles, running out of memory, and many calls
-  at once. test/hosts.sh runs those tests.
+- How ties are broken. tests/model.tests compares whole answers with a search of every timing, for
+  up to 4 subtitles, and with a search of every frame, for up to 40 with shifts of up to 24.
+- The Go package and the demo, including a million subtitles and many calls at once. test/hosts.sh
+  runs those tests.
+- That a call from Go frees all its memory, however it ends. That test needs glibc 2.33 or later,
+  and is skipped elsewhere.
+- The cap on memory, which is checked at run time. The default is tested with tracks that need a
+  little under and a little over 1 GiB.
+- That if the library did stop on a failed check, `Snap` would return an error and change nothing.
+  test/standin.sh links the Go package with a stand-in that does stop.
+
+Nothing checks that a track's slices don't share memory, which is up to the caller. The time that's
+given above was measured by hand, with `go test -bench Film`.
