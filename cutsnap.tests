@@ -80,3 +80,28 @@ test "a rate with a zero in it is refused" {
   expect snapped([], [], Rules { ..usual, frame_rate: rate }) fails :zero_rate
   expect snapped([], [], Rules { ..usual, reading_speed: rate }) fails :zero_rate
 }
+
+const unlimited = Rules { ..usual, max_shift: last_frame }
+
+// A film that meets the rules. Each subtitle has just the time that it takes to read.
+fn steady_film() -> List<(u32, u32, u32)> {
+  List.filled_by(2_000, i => (u32(100 * i), u32(100 * i + 90), u32(90)))
+}
+
+// The tests from here on are about time. Stet fails a test that takes too many steps, unless it
+// calls `set_time_limit`, so they mustn't.
+
+test "an end that was typed ten hours late doesn't slow the rest of the film" {
+  var film = steady_film()
+  var times = film.map(subtitle => (subtitle.0, subtitle.1))
+  film[10].1 += 10 * 60 * 60 * 24
+  times[10].1 = 1_098
+  expect snapped(film, [], unlimited) == Snapped { times }
+}
+
+test "a wide margin is crossed at once" {
+  expect snapped([(1_000, 1_100, 5)], [4_000_000_000], Rules {
+    ..unlimited,
+    before_cut: last_frame,
+  }) == Snapped { times: [(4_000_000_000, 4_000_000_005)] }
+}
