@@ -3,6 +3,7 @@
 
 part proofs/chain
 
+import cost
 import ./cuts { Cuts, Margin, flickers }
 import ./house { Length, last_frame }
 
@@ -159,6 +160,10 @@ fn choices(earlier: [Choice], boundary: Boundary, cuts: Cuts, low: u32, high: u3
   claim is_ordered(result)
   claim is_sound(result, earlier, boundary, cuts, low, high)
   claim is_complete(result, earlier, boundary, cuts, low, high)
+
+  // The work follows the choices that are kept, and not the frames between them. So the cap on a
+  // call's memory also limits the time that a run can take.
+  claim cost.steps() <= 200 * (earlier.size + result.size)
 
   var row = List<Choice>(), previous = 0
   for frame in max(Int(low), earlier[0].free_from)..Int(high) + 1 {

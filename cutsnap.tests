@@ -81,6 +81,7 @@ test "a rate with a zero in it is refused" {
   expect snapped([], [], Rules { ..usual, reading_speed: rate }) fails :zero_rate
 }
 
+const hour = 24 * 3_600  // In frames.
 const unlimited = Rules { ..usual, max_shift: last_frame }
 
 // A film that meets the rules. Each subtitle has just the time that it takes to read.
@@ -94,7 +95,7 @@ fn steady_film() -> List<(u32, u32, u32)> {
 test "an end that was typed ten hours late doesn't slow the rest of the film" {
   var film = steady_film()
   var times = film.map(subtitle => (subtitle.0, subtitle.1))
-  film[10].1 += 10 * 60 * 60 * 24
+  film[10].1 += 10 * hour
   times[10].1 = 1_098
   expect snapped(film, [], unlimited) == Snapped { times }
 }
@@ -104,4 +105,29 @@ test "a wide margin is crossed at once" {
     ..unlimited,
     before_cut: last_frame,
   }) == Snapped { times: [(4_000_000_000, 4_000_000_005)] }
+}
+
+type Position = Int where 0 <= it < 1_999
+type Hours = Int where 1 <= it <= 10
+
+test "a late end anywhere is pulled back quickly, however much shift is allowed" (
+  at: Position,
+  late_by: Hours,
+  max_shift: u32,
+) {
+  var film = steady_film()
+  var times = film.map(subtitle => (subtitle.0, subtitle.1))
+  film[at].1 += u32(late_by * hour)
+  times[at].1 += 8
+  rules = Rules { ..usual, max_shift: max(max_shift, u32(late_by * hour)) }
+  expect snapped(film, [], rules) == Snapped { times }
+}
+
+test "a start and an end cross margins of any width quickly" (width: u32) {
+  cut = Int(width) / 3 + 1
+  rules = Rules { ..unlimited, before_cut: u32(cut), after_cut: u32(cut) }
+
+  // The start can't leave its margin by going earlier. The end then lands in the margin after it.
+  expect snapped([(0, 1, 1)], [u32(cut)], rules)
+    == Snapped { times: [(u32(cut), u32(2 * cut + 1))] }
 }
