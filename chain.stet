@@ -149,7 +149,7 @@ fn pushed_earlier(chain: [Boundary], cuts: Cuts, max_shift: u32) -> List<u32> {
   frames
 }
 
-// Weighs each frame from `low` to `high` for a boundary, given the choices for the one before it.
+// Weighs the frames from `low` to `high` for a boundary, given the choices for the one before it.
 // A later frame leaves less room for the rest of the chain, so it's only kept if it's as good as
 // every earlier one. That makes the best choice to follow simply the last that leaves enough room.
 fn choices(earlier: [Choice], boundary: Boundary, cuts: Cuts, low: u32, high: u32) -> List<Choice> {
@@ -166,25 +166,35 @@ fn choices(earlier: [Choice], boundary: Boundary, cuts: Cuts, low: u32, high: u3
   claim cost.steps() <= 200 * (earlier.size + result.size)
 
   var row = List<Choice>(), previous = 0
-  for frame in max(Int(low), earlier[0].free_from)..Int(high) + 1 {
+  var frame = cuts.safe_from(max(Int(low), earlier[0].free_from), boundary.margin)
+  while frame <= high {
     // The row has real choices for earlier frames, and one for each at most.
     invariant is_sound(row, earlier, boundary, cuts, low, frame - 1)
       and row.size <= min(frame, last_frame + 1)
 
-    while previous + 1 < earlier.size and earlier[previous + 1].free_from <= frame { previous += 1 }
-    footing = cuts.footing(frame, boundary.margin)
-    if footing is :flickers { continue }
+    // Each pass keeps a choice or reaches a new earlier one, and searches the cuts twice.
+    invariant cost.steps() <= 64 + 135 * (row.size + reached(earlier, previous, frame))
 
+    while previous + 1 < earlier.size and earlier[previous + 1].free_from <= frame { previous += 1 }
     choice = Choice {
       frame: u32(frame),
       free_from: frame + boundary.room,
       moved: earlier[previous].moved + i128((frame - boundary.frame).abs()),
-      on_cuts: earlier[previous].on_cuts + Int(footing is :on_cut),
+      on_cuts: earlier[previous].on_cuts + Int(cuts.footing(frame, boundary.margin) is :on_cut),
       previous: u32(previous),
     }
 
     is_beaten = row.last() is some(best) and best.is_better_than(choice)
     if not is_beaten { row.push(choice) }
+
+    // Past the boundary's own frame, going later only pays if it makes room for a better choice.
+    var next = frame + 1
+    if frame >= boundary.frame {
+      if previous + 1 == earlier.size { break }
+      next = earlier[previous + 1].free_from
+    }
+
+    frame = cuts.safe_from(next, boundary.margin)
   }
 
   row

@@ -51,6 +51,7 @@ pub fn Cuts.footing(self, frame: Int, margin: Margin) -> Footing {
 // Returns the first frame from `frame` on that doesn't flicker.
 pub fn Cuts.safe_from(self, frame: Int, margin: Margin) -> Int {
   claim result >= frame and not flickers(@frames, result, margin)
+  claim every skipped in frame..result { flickers(@frames, skipped, margin) }
 
   (previous, next) = @around(frame)
   past = if previous is some(cut) { max(frame, Int(cut) + margin.behind + 1) } else { frame }

@@ -101,10 +101,9 @@ test "an end that was typed ten hours late doesn't slow the rest of the film" {
 }
 
 test "a wide margin is crossed at once" {
-  expect snapped([(1_000, 1_100, 5)], [4_000_000_000], Rules {
-    ..unlimited,
-    before_cut: last_frame,
-  }) == Snapped { times: [(4_000_000_000, 4_000_000_005)] }
+  rules = Rules { ..unlimited, before_cut: last_frame }
+  expect snapped([(1_000, 1_100, 5)], [4_000_000_000], rules)
+    == Snapped { times: [(4_000_000_000, 4_000_000_009)] }
 }
 
 type Position = Int where 0 <= it < 1_999
