@@ -61,6 +61,8 @@ pub spec fn is_impossible(chain: [Boundary], cuts: Cuts, max_shift: u32, count: 
   every rival: Rival { not fits(chain, cuts, max_shift, rival.frames, count) }
 }
 
+fn Boundary.latest(self, max_shift: u32) -> u32 { @frame.saturating_add(max_shift) }
+
 // The best way to place the chain so far, given the frame of its last boundary.
 data Choice {
   frame: u32,
@@ -92,48 +94,29 @@ pub fn place(chain: [Boundary], cuts: Cuts, max_shift: u32) -> Outcome {
   }
 
   lows = pushed_earlier(chain, cuts, max_shift)
-  highs = pushed_later(chain, cuts, max_shift)
   var rows: List<List<Choice>> = [[origin]]
   for at, boundary in chain {
     // Each row has only real placements of the chain so far, and matches or beats every other.
-    invariant is_table(rows, chain, cuts, lows, highs)
+    invariant is_table(rows, chain, cuts, max_shift, lows)
     invariant rows.size == at + 1 and is_within(rows[at], at)
 
-    row = choices(rows[at], boundary, cuts, lows[at], highs[at])
+    row = choices(rows[at], boundary, cuts, lows[at], boundary.latest(max_shift))
     rows.push(row)
     if rows[at + 1].is_empty() {
-      proof filled_row_is_possible(rows, chain, cuts, max_shift, lows, highs, at)
-      proof empty_row_is_impossible(rows, chain, cuts, max_shift, lows, highs)
+      proof filled_row_is_possible(rows, chain, cuts, max_shift, lows, at)
+      proof empty_row_is_impossible(rows, chain, cuts, max_shift, lows)
       return :stuck(at)
     }
   }
 
   frames = trace_back(rows)
-  proof trail_fits(rows, chain, cuts, max_shift, lows, highs, frames, chain.size)
-  proof last_choice_is_least(rows, chain, cuts, max_shift, lows, highs)
+  proof trail_fits(rows, chain, cuts, max_shift, lows, frames, chain.size)
+  proof last_choice_is_least(rows, chain, cuts, max_shift, lows)
   :placed(frames)
 }
 
-// Returns how late each boundary would go if every conflict were settled by moving later. Going
-// later still never helps, so the work depends on the movement that's needed, not what's allowed.
-fn pushed_later(chain: [Boundary], cuts: Cuts, max_shift: u32) -> List<u32> {
-  claim result.size == chain.size
-  claim every at in 0..chain.size { is_ceiling(chain, cuts, max_shift, result, at) }
-
-  var frames = List<u32>(), free_from = 0
-  for at, boundary in chain {
-    invariant frames.size == at and (at == 0 or free_from == frames[at - 1] + chain[at - 1].room)
-
-    pushed = cuts.safe_from(max(Int(boundary.frame), free_from), boundary.margin)
-    frame = min(pushed, min(Int(boundary.frame) + max_shift, last_frame))
-    frames.push(u32(frame))
-    free_from = frame + boundary.room
-  }
-
-  frames
-}
-
-// Returns how early each boundary would go if every conflict were settled by moving earlier.
+// Returns how early each boundary would go if every conflict were settled by moving earlier. Going
+// earlier still never helps, so a row's size depends on the conflicts, and not on what's allowed.
 fn pushed_earlier(chain: [Boundary], cuts: Cuts, max_shift: u32) -> List<u32> {
   claim result.size == chain.size
   claim every at in 0..chain.size { is_floor(chain, cuts, max_shift, result, at) }

@@ -1,18 +1,9 @@
-// Why `place` finds the least movement. Any rival can be pulled between the pushed frames without
+// Why `place` finds the least movement. Any rival can be pulled up to the pushed frames without
 // moving farther, and each row then has a choice that's no later and no worse than the rival's.
 
 part of chain
 
-// A ceiling is as late as is allowed, or else is a safe frame that follows the previous ceiling.
-spec fn is_ceiling(chain: [Boundary], cuts: Cuts, max_shift: u32, highs: [u32], at: Int) -> Bool {
-  if not (0 <= at < min(chain.size, highs.size)) { return false }
-  limit = min(chain[at].frame + max_shift, last_frame)
-  has_room = at == 0 or highs[at - 1] + chain[at - 1].room <= highs[at]
-  chain[at].frame <= highs[at] <= limit
-    and (highs[at] == limit
-      or (has_room and not flickers(cuts.frames, highs[at], chain[at].margin)))
-}
-
+// A floor is as early as is allowed, or else is a safe frame that leaves room for the next floor.
 spec fn is_floor(chain: [Boundary], cuts: Cuts, max_shift: u32, lows: [u32], at: Int) -> Bool {
   if not (0 <= at < chain.size and lows.size == chain.size) { return false }
   limit = max(chain[at].frame - max_shift, 0)
@@ -21,17 +12,9 @@ spec fn is_floor(chain: [Boundary], cuts: Cuts, max_shift: u32, lows: [u32], at:
     and (lows[at] == limit or (has_room and not flickers(cuts.frames, lows[at], chain[at].margin)))
 }
 
-spec fn are_bounds(
-  chain: [Boundary],
-  cuts: Cuts,
-  max_shift: u32,
-  lows: [u32],
-  highs: [u32],
-) -> Bool {
+spec fn are_floors(chain: [Boundary], cuts: Cuts, max_shift: u32, lows: [u32]) -> Bool {
   lows.size == chain.size
-    and highs.size == chain.size
-    and (every at in 0..chain.size { is_floor(chain, cuts, max_shift, lows, at) })
-    and every at in 0..chain.size { is_ceiling(chain, cuts, max_shift, highs, at) }
+    and every at in 0..chain.size { is_floor(chain, cuts, max_shift, lows, at) }
 }
 
 spec fn is_ordered(row: [Choice]) -> Bool {
@@ -103,16 +86,22 @@ spec fn is_table(
   rows: [List<Choice>],
   chain: [Boundary],
   cuts: Cuts,
+  max_shift: u32,
   lows: [u32],
-  highs: [u32],
 ) -> Bool {
   1 <= rows.size <= chain.size + 1
     and lows.size == chain.size
-    and highs.size == chain.size
     and rows[0] == [origin]
     and every at in 0..rows.size - 1 {
-      is_sound(rows[at + 1], rows[at], chain[at], cuts, lows[at], highs[at])
-        and is_complete(rows[at + 1], rows[at], chain[at], cuts, lows[at], highs[at])
+      is_sound(rows[at + 1], rows[at], chain[at], cuts, lows[at], chain[at].latest(max_shift))
+        and is_complete(
+          rows[at + 1],
+          rows[at],
+          chain[at],
+          cuts,
+          lows[at],
+          chain[at].latest(max_shift),
+        )
     }
 }
 
@@ -139,25 +128,22 @@ spec fn path(rows: [List<Choice>], count: Int, chosen: Int) -> [Int] {
   path(rows, count - 1, choice.previous) + [Int(choice.frame)]
 }
 
-// The nearest frame to `frame` that's between a boundary's floor and its ceiling.
-spec fn pulled(frame: Int, low: Int, high: Int) -> Int { max(min(frame, high), low) }
-
 proof fn pulled_rival_fits(
   chain: [Boundary],
   cuts: Cuts,
   max_shift: u32,
   lows: [u32],
-  highs: [u32],
   rival: [Int],
   at: Int,
 ) {
-  require are_bounds(chain, cuts, max_shift, lows, highs), 0 <= at
+  require are_floors(chain, cuts, max_shift, lows), 0 <= at
   require fits(chain, cuts, max_shift, rival, at + 1)
 
-  spec frame = pulled(rival[at], lows[at], highs[at])
-  claim lows[at] <= frame <= highs[at] and not flickers(cuts.frames, frame, chain[at].margin)
+  spec frame = max(rival[at], lows[at])
+  claim lows[at] <= frame <= chain[at].latest(max_shift)
+    and not flickers(cuts.frames, frame, chain[at].margin)
   claim (frame - chain[at].frame).abs() <= (rival[at] - chain[at].frame).abs()
-  claim at == 0 or pulled(rival[at - 1], lows[at - 1], highs[at - 1]) + chain[at - 1].room <= frame
+  claim at == 0 or max(rival[at - 1], lows[at - 1]) + chain[at - 1].room <= frame
 }
 
 proof fn table_matches_rival(
@@ -166,25 +152,24 @@ proof fn table_matches_rival(
   cuts: Cuts,
   max_shift: u32,
   lows: [u32],
-  highs: [u32],
   rival: [Int],
   count: Int,
 ) {
-  require is_table(rows, chain, cuts, lows, highs), are_bounds(chain, cuts, max_shift, lows, highs)
+  require is_table(rows, chain, cuts, max_shift, lows), are_floors(chain, cuts, max_shift, lows)
   require fits(chain, cuts, max_shift, rival, count), count < rows.size
 
   spec at = count - 1
   claim reaches(
     rows[count],
-    if count == 0 { 0 } else { pulled(rival[at], lows[at], highs[at]) + chain[at].room },
+    if count == 0 { 0 } else { max(rival[at], lows[at]) + chain[at].room },
     movement(chain, rival, count),
   )
 
   decreases count
 
   if count > 0 {
-    table_matches_rival(rows, chain, cuts, max_shift, lows, highs, rival, at)
-    pulled_rival_fits(chain, cuts, max_shift, lows, highs, rival, at)
+    table_matches_rival(rows, chain, cuts, max_shift, lows, rival, at)
+    pulled_rival_fits(chain, cuts, max_shift, lows, rival, at)
   }
 }
 
@@ -194,18 +179,17 @@ proof fn empty_row_is_impossible(
   cuts: Cuts,
   max_shift: u32,
   lows: [u32],
-  highs: [u32],
 ) {
   spec count = rows.size - 1
 
-  require is_table(rows, chain, cuts, lows, highs), are_bounds(chain, cuts, max_shift, lows, highs)
+  require is_table(rows, chain, cuts, max_shift, lows), are_floors(chain, cuts, max_shift, lows)
   require rows[count].size == 0
 
   claim is_impossible(chain, cuts, max_shift, count)
 
   prove every rival: Rival { not fits(chain, cuts, max_shift, rival.frames, count) } by {
     if fits(chain, cuts, max_shift, rival.frames, count) {
-      table_matches_rival(rows, chain, cuts, max_shift, lows, highs, rival.frames, count)
+      table_matches_rival(rows, chain, cuts, max_shift, lows, rival.frames, count)
     }
   }
 }
@@ -216,11 +200,10 @@ proof fn path_fits(
   cuts: Cuts,
   max_shift: u32,
   lows: [u32],
-  highs: [u32],
   count: Int,
   chosen: Int,
 ) {
-  require is_table(rows, chain, cuts, lows, highs), are_bounds(chain, cuts, max_shift, lows, highs)
+  require is_table(rows, chain, cuts, max_shift, lows), are_floors(chain, cuts, max_shift, lows)
   require 0 <= count < rows.size, 0 <= chosen < rows[count].size
 
   spec frames = path(rows, count, chosen)
@@ -230,7 +213,7 @@ proof fn path_fits(
   decreases count
 
   if count > 0 {
-    path_fits(rows, chain, cuts, max_shift, lows, highs, count - 1, rows[count][chosen].previous)
+    path_fits(rows, chain, cuts, max_shift, lows, count - 1, rows[count][chosen].previous)
   }
 }
 
@@ -240,14 +223,13 @@ proof fn filled_row_is_possible(
   cuts: Cuts,
   max_shift: u32,
   lows: [u32],
-  highs: [u32],
   count: Int,
 ) {
-  require is_table(rows, chain, cuts, lows, highs), are_bounds(chain, cuts, max_shift, lows, highs)
+  require is_table(rows, chain, cuts, max_shift, lows), are_floors(chain, cuts, max_shift, lows)
   require 0 <= count < rows.size, rows[count].size > 0
   claim is_possible(chain, cuts, max_shift, count)
 
-  path_fits(rows, chain, cuts, max_shift, lows, highs, count, 0)
+  path_fits(rows, chain, cuts, max_shift, lows, count, 0)
 }
 
 proof fn last_choice_is_least(
@@ -256,11 +238,10 @@ proof fn last_choice_is_least(
   cuts: Cuts,
   max_shift: u32,
   lows: [u32],
-  highs: [u32],
 ) {
   spec count = chain.size
 
-  require is_table(rows, chain, cuts, lows, highs), are_bounds(chain, cuts, max_shift, lows, highs)
+  require is_table(rows, chain, cuts, max_shift, lows), are_floors(chain, cuts, max_shift, lows)
   require rows.size == count + 1, rows[count].size > 0, is_ordered(rows[count])
 
   spec least = rows[count][rows[count].size - 1].moved
@@ -271,7 +252,7 @@ proof fn last_choice_is_least(
       least <= movement(chain, rival.frames, count)
     }
   } by {
-    table_matches_rival(rows, chain, cuts, max_shift, lows, highs, rival.frames, count)
+    table_matches_rival(rows, chain, cuts, max_shift, lows, rival.frames, count)
   }
 }
 
@@ -281,11 +262,10 @@ proof fn trail_fits(
   cuts: Cuts,
   max_shift: u32,
   lows: [u32],
-  highs: [u32],
   frames: [u32],
   count: Int,
 ) {
-  require is_table(rows, chain, cuts, lows, highs), are_bounds(chain, cuts, max_shift, lows, highs)
+  require is_table(rows, chain, cuts, max_shift, lows), are_floors(chain, cuts, max_shift, lows)
   require is_linked(rows), rows.size == chain.size + 1, rows[chain.size].size > 0
   require frames.size == chain.size, 0 <= count <= chain.size
   require every at in 0..frames.size { rows[at + 1].get(trail(rows, at + 1))?.frame == frames[at] }
@@ -295,6 +275,6 @@ proof fn trail_fits(
 
   if count > 0 {
     spec at = count - 1
-    trail_fits(rows, chain, cuts, max_shift, lows, highs, frames, at)
+    trail_fits(rows, chain, cuts, max_shift, lows, frames, at)
   }
 }
