@@ -59,6 +59,7 @@ type Run struct {
 var (
 	ErrZeroRate        = errors.New("the frame rate and the reading speed can't have a zero")
 	ErrSizesDiffer     = errors.New("Starts, Ends and Chars differ in length")
+	ErrSharedMemory    = errors.New("Starts or Ends shares memory with another slice")
 	ErrEndsBeforeStart = errors.New("ends before it starts")
 	ErrOutOfOrder      = errors.New("starts before the previous subtitle does")
 	ErrOutOfMemory     = errors.New("needs more memory than MaxMemory or the machine allows")
