@@ -74,7 +74,8 @@ A *run* is a stretch of subtitles that could crowd each other. It ends at a paus
 editing: the first subtitle that can't meet the rules along with those before it.
 
 Subtitles may overlap. `Snap` returns an error, and changes nothing, if the slices differ in length,
-a subtitle ends before it starts, the starts aren't in order, or a rate has a zero in it.
+a subtitle ends before it starts, the starts aren't in order, or a rate has a zero in it. It does the
+same if `Starts` or `Ends` shares memory with another of the slices, or with the cuts.
 
 A film of 2,000 subtitles takes about a millisecond. Time and memory grow with how far subtitles have
 to be pushed, up to `MaxShift`. A call that needs more than `Rules.MaxMemory`, which is 1 GiB unless
@@ -84,8 +85,8 @@ you set it, gives `ErrOutOfMemory` and changes nothing. NOTES.md has the finer r
 These are the claims on `snap` in cutsnap.stet, and they hold for input of any size.
 - Every call finishes, with an answer or a refusal, unless it runs out of memory. No index, sum or
   other check can fail.
-- Input is refused for the four reasons above and no other, and then nothing changes. The reason
-  that's given is true, and a subtitle that it names is the first at fault.
+- Input is refused for the first four reasons above and no other, and then nothing changes. The
+  reason that's given is true, and a subtitle that it names is the first at fault.
 - No start or end moves farther than `MaxShift`.
 - Starts stay in order, and a subtitle outside the listed runs keeps the gap from every other.
 - Each subtitle outside the listed runs lasts long enough to read, and doesn't flicker.
@@ -104,6 +105,7 @@ library, and they don't say how much time or memory a call takes.
   up to 4 subtitles, and with a search of every frame, for up to 40 with shifts of up to 24.
 - The Go package and the demo, including a million subtitles and many calls at once. test/hosts.sh
   runs those tests.
+- That slices which share memory are refused. The Go package checks that on every call.
 - That a call from Go frees all its memory, however it ends. That test needs glibc 2.33 or later,
   and is skipped elsewhere.
 - The cap on memory, which is checked at run time. The default is tested with tracks that need a
@@ -111,5 +113,4 @@ library, and they don't say how much time or memory a call takes.
 - That if the library did stop on a failed check, `Snap` would return an error and change nothing.
   test/standin.sh links the Go package with a stand-in that does stop.
 
-Nothing checks that a track's slices don't share memory, which is up to the caller. The time that's
-given above was measured by hand, with `go test -bench Film`.
+The time that's given above was measured by hand, with `go test -bench Film`.

@@ -23,7 +23,7 @@ import (
 var _ string
 
 // A Track has one item in each slice for each subtitle, in the order of their starts.
-// The slices must not share memory.
+// Snap rewrites Starts and Ends, so neither may share memory with another slice or with the cuts.
 type Track struct {
 	Starts []uint32 // The first frame with the subtitle.
 	Ends   []uint32 // The first frame without it.
@@ -80,6 +80,12 @@ func (e *SubtitleError) Unwrap() error { return e.Err }
 //
 // Any number of goroutines may call Snap at once, each with a track of its own.
 func Snap(track Track, cuts []uint32, rules Rules) ([]Run, error) {
+	// The library only sees copies of Starts and Ends, so it can't tell.
+	if overlapsAny(track.Starts, track.Ends, track.Chars, cuts) ||
+		overlapsAny(track.Ends, track.Chars, cuts) {
+		return nil, ErrSharedMemory
+	}
+
 	// The reason that a call stopped is kept by its thread.
 	runtime.LockOSThread()
 	defer runtime.UnlockOSThread()
@@ -111,6 +117,15 @@ func Snap(track Track, cuts []uint32, rules Rules) ([]Run, error) {
 	copy(track.Starts, starts)
 	copy(track.Ends, ends)
 	return toRuns((*C.cutsnap_RunList)(unsafe.Pointer(&result.anon0))), nil
+}
+
+// overlapsAny reports whether writing an item of edited could change an item of the others.
+func overlapsAny(edited []uint32, others ...[]uint32) bool {
+	return len(edited) > 0 && slices.ContainsFunc(others, func(other []uint32) bool {
+		return len(other) > 0 &&
+			uintptr(unsafe.Pointer(&edited[0])) <= uintptr(unsafe.Pointer(&other[len(other)-1])) &&
+			uintptr(unsafe.Pointer(&other[0])) <= uintptr(unsafe.Pointer(&edited[len(edited)-1]))
+	})
 }
 
 func toRead(numbers []uint32) C.cutsnap_U32Slice {

@@ -10,7 +10,7 @@ import (
 func TestStartsAndEndsFromOneListAreRefused(t *testing.T) {
 	times := []uint32{100, 150, 200, 250}
 	runs, err := Snap(Track{times[:3], times[1:], []uint32{10, 10, 10}}, nil, house)
-	if err == nil || runs != nil || !slices.Equal(times, []uint32{100, 150, 200, 250}) {
+	if err != ErrSharedMemory || runs != nil || !slices.Equal(times, []uint32{100, 150, 200, 250}) {
 		t.Fatalf("got %v, %v, %v", times, runs, err)
 	}
 }
