@@ -29,6 +29,9 @@ func TestReportsAndExitCodes(t *testing.T) {
 		{`{"starts": [0], "ends": [8], "chars": [5], ` + rules + `}`, "0: 0-8 -> 0-10\n", "", 0},
 		{`{"starts": [9], "ends": [8], "chars": [5], ` + rules + `}`, "",
 			"snapdemo: subtitle 0 ends before it starts\n", 2},
+		{`{` + rules + `}` + scene, "", "snapdemo: reading the job: there's more after its end\n", 2},
+		{`{` + rules + `}, "cuts": [2]}`, "",
+			"snapdemo: reading the job: there's more after its end\n", 2},
 		{`{"rules": {"gap": 2}}`, "", "snapdemo: reading the job: json: unknown field \"gap\"\n", 2},
 	} {
 		var output, problems strings.Builder
