@@ -5,6 +5,7 @@ package main
 import (
 	"bufio"
 	"encoding/json"
+	"errors"
 	"fmt"
 	"io"
 	"os"
@@ -33,12 +34,22 @@ func run(input io.Reader, output, problems io.Writer) int {
 	return 0
 }
 
-func report(input io.Reader, output io.Writer) ([]cutsnap.Run, error) {
+func readJob(input io.Reader) (j job, err error) {
 	// A misspelled rule would otherwise be taken as 0.
 	decoder := json.NewDecoder(input)
 	decoder.DisallowUnknownFields()
-	var j job
 	if err := decoder.Decode(&j); err != nil {
+		return j, err
+	}
+	if _, err := decoder.Token(); err != io.EOF {
+		return j, errors.New("there's more after its end")
+	}
+	return j, nil
+}
+
+func report(input io.Reader, output io.Writer) ([]cutsnap.Run, error) {
+	j, err := readJob(input)
+	if err != nil {
 		return nil, fmt.Errorf("reading the job: %w", err)
 	}
 
