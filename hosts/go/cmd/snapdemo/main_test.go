@@ -32,6 +32,8 @@ func TestReportsAndExitCodes(t *testing.T) {
 		{`{` + rules + `}` + scene, "", "snapdemo: reading the job: there's more after its end\n", 2},
 		{`{` + rules + `}, "cuts": [2]}`, "",
 			"snapdemo: reading the job: there's more after its end\n", 2},
+		{`{"starts": [0], "ends": [8], "chars": [null], ` + rules + `}`, "",
+			"snapdemo: reading the job: a list has a null in it\n", 2},
 		{`{"rules": {"gap": 2}}`, "", "snapdemo: reading the job: json: unknown field \"gap\"\n", 2},
 	} {
 		var output, problems strings.Builder
