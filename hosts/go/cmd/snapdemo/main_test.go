@@ -2,6 +2,8 @@ package main
 
 import (
 	_ "embed"
+	"io"
+	"regexp"
 	"strings"
 	"testing"
 )
@@ -27,6 +29,7 @@ func TestReportsAndExitCodes(t *testing.T) {
 	}{
 		{scene, sceneReport, "", 1},
 		{`{"starts": [0], "ends": [8], "chars": [5], ` + rules + `}`, "0: 0-8 -> 0-10\n", "", 0},
+		{`{"cuts": null, ` + rules + `}`, "", "", 0}, // That's how Go writes an empty slice.
 		{`{"starts": [9], "ends": [8], "chars": [5], ` + rules + `}`, "",
 			"snapdemo: subtitle 0 ends before it starts\n", 2},
 		{`{` + rules + `}` + scene, "", "snapdemo: reading the job: there's more after its end\n", 2},
@@ -40,6 +43,19 @@ func TestReportsAndExitCodes(t *testing.T) {
 		code := run(strings.NewReader(c.input), &output, &problems)
 		if code != c.code || output.String() != c.output || problems.String() != c.problems {
 			t.Errorf("%s\ngave %d, %q, %q", c.input, code, &output, &problems)
+		}
+	}
+}
+
+func TestOnlyAWholeNumberIsTakenAsAFrameOrACount(t *testing.T) {
+	lists, _, _ := strings.Cut(scene, `"rules"`)
+	for _, at := range regexp.MustCompile(`\d+`).FindAllStringIndex(lists, -1) {
+		for _, item := range []string{`null`, `false`, `"7"`, `[]`, `{}`, `-1`, `7.5`, `4294967296`} {
+			input := scene[:at[0]] + item + scene[at[1]:]
+			if _, err := report(strings.NewReader(input), io.Discard); err == nil ||
+				!strings.HasPrefix(err.Error(), "reading the job") {
+				t.Fatalf("%s\ngave %v", input, err)
+			}
 		}
 	}
 }
