@@ -15,9 +15,26 @@ import (
 )
 
 type job struct {
-	cutsnap.Track
-	Cuts  []uint32
-	Rules cutsnap.Rules
+	Starts, Ends, Chars, Cuts numbers
+	Rules                     cutsnap.Rules
+}
+
+// numbers refuses a null among its items, which a plain slice would take as 0.
+type numbers []uint32
+
+func (n *numbers) UnmarshalJSON(data []byte) error {
+	var items []*uint32
+	if err := json.Unmarshal(data, &items); err != nil {
+		return err
+	}
+	*n = make(numbers, len(items))
+	for i, item := range items {
+		if item == nil {
+			return errors.New("a list has a null in it")
+		}
+		(*n)[i] = *item
+	}
+	return nil
 }
 
 func main() { os.Exit(run(os.Stdin, os.Stdout, os.Stderr)) }
@@ -54,7 +71,8 @@ func report(input io.Reader, output io.Writer) ([]cutsnap.Run, error) {
 	}
 
 	oldStarts, oldEnds := slices.Clone(j.Starts), slices.Clone(j.Ends)
-	unmet, err := cutsnap.Snap(j.Track, j.Cuts, j.Rules)
+	track := cutsnap.Track{Starts: j.Starts, Ends: j.Ends, Chars: j.Chars}
+	unmet, err := cutsnap.Snap(track, j.Cuts, j.Rules)
 	if err != nil {
 		return nil, err
 	}
