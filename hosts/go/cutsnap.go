@@ -9,7 +9,7 @@ import "C"
 
 import (
 	"cmp"
-	_ "embed"
+	"embed"
 	"errors"
 	"fmt"
 	"runtime"
@@ -17,10 +17,11 @@ import (
 	"unsafe"
 )
 
-// Go's build cache ignores an archive in LDFLAGS, so this makes it notice a rebuilt library.
+// Go's build cache and `go mod vendor` both ignore lib/ unless it's embedded. The linker leaves this
+// copy out of the program.
 //
-//go:embed lib/libcutsnap.a
-var _ string
+//go:embed lib
+var _ embed.FS
 
 // A Track has one item in each slice for each subtitle, in the order of their starts.
 // Snap rewrites Starts and Ends, so neither may share memory with another slice or with the cuts.
