@@ -71,11 +71,12 @@ func main() {
 
 A *run* is a stretch of subtitles that could crowd each other. It ends at a pause of at least
 `MinGap + 2*MaxShift` frames. `End` is the index just past it, and `StuckAt` is where to start
-editing: the first subtitle that can't meet the rules along with those before it.
+editing: the first subtitle that can't meet the rules along with those before it. A larger
+`MaxShift` makes longer runs, so one impossible subtitle can then leave more of a film unadjusted.
 
 Subtitles may overlap. `Snap` returns an error, and changes nothing, if the slices differ in length,
-a subtitle ends before it starts, the starts aren't in order, or a rate has a zero in it. It does the
-same if `Starts` or `Ends` shares memory with another of the slices, or with the cuts.
+a subtitle ends before it starts, the starts aren't in order, or a rate has a zero in it. It does
+the same if `Starts` or `Ends` shares memory with another of the slices, or with the cuts.
 
 A film of 2,000 subtitles takes about a millisecond. Time and memory grow with how far subtitles have
 to be pushed, up to `MaxShift`. A call that needs more than `Rules.MaxMemory`, which is 1 GiB unless
@@ -98,13 +99,16 @@ These are the claims on `snap` in cutsnap.stet, and they hold for input of any s
 - No other timing in which the unlisted subtitles meet the rules moves fewer frames in all.
 
 The proofs stop at that function. They don't cover the Go package or the C that joins it to the
-library, and they don't say how much time or memory a call takes.
+library, and they don't say how much time or memory a whole call takes. One claim in chain.stet does
+limit the search for each boundary, to a fixed number of steps for each position that it keeps in
+memory for that boundary or the one before.
 
 ## What's only tested
 - How ties are broken. tests/model.tests compares whole answers with a search of every timing, for
   up to 4 subtitles, and with a search of every frame, for up to 40 with shifts of up to 24.
+- That a whole call stays quick when one end is hours late, or a margin is very wide.
 - The Go package and the demo, including a million subtitles and many calls at once. test/hosts.sh
-  runs those tests.
+  runs those tests, and test/vendor.sh builds a caller that uses `go mod vendor`.
 - That slices which share memory are refused. The Go package checks that on every call.
 - That a call from Go frees all its memory, however it ends. That test needs glibc 2.33 or later,
   and is skipped elsewhere.
