@@ -99,14 +99,12 @@ These are the claims on `snap` in cutsnap.stet, and they hold for input of any s
 - No other timing in which the unlisted subtitles meet the rules moves fewer frames in all.
 
 The proofs stop at that function. They don't cover the Go package or the C that joins it to the
-library, and they don't say how much time or memory a whole call takes. One claim in chain.stet does
-limit the search for each boundary, to a fixed number of steps for each position that it keeps in
-memory for that boundary or the one before.
+library, and they don't say how much time or memory a call takes.
 
 ## What's only tested
 - How ties are broken. tests/model.tests compares whole answers with a search of every timing, for
   up to 4 subtitles, and with a search of every frame, for up to 40 with shifts of up to 24.
-- That a whole call stays quick when one end is hours late, or a margin is very wide.
+- That a call stays quick when one end is hours late, or a margin is very wide.
 - The Go package and the demo, including a million subtitles and many calls at once. test/hosts.sh
   runs those tests, and test/vendor.sh builds a caller that uses `go mod vendor`.
 - That slices which share memory are refused. The Go package checks that on every call.

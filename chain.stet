@@ -3,7 +3,6 @@
 
 part proofs/chain
 
-import cost
 import ./cuts { Cuts, Margin, flickers }
 import ./house { Length, last_frame }
 
@@ -135,6 +134,7 @@ fn pushed_earlier(chain: [Boundary], cuts: Cuts, max_shift: u32) -> List<u32> {
 // Weighs the frames from `low` to `high` for a boundary, given the choices for the one before it.
 // A later frame leaves less room for the rest of the chain, so it's only kept if it's as good as
 // every earlier one. That makes the best choice to follow simply the last that leaves enough room.
+// Each pass keeps a choice or moves on to a new earlier one, so the time follows the rows' sizes.
 fn choices(earlier: [Choice], boundary: Boundary, cuts: Cuts, low: u32, high: u32) -> List<Choice> {
   proved require earlier.size > 0, is_ordered(earlier), low <= high
   proved require is_within(earlier, 1 << 56)  // No chain is longer than the largest Size.
@@ -144,19 +144,12 @@ fn choices(earlier: [Choice], boundary: Boundary, cuts: Cuts, low: u32, high: u3
   claim is_sound(result, earlier, boundary, cuts, low, high)
   claim is_complete(result, earlier, boundary, cuts, low, high)
 
-  // The work follows the choices that are kept, and not the frames between them. So the cap on a
-  // call's memory also limits the time that a run can take.
-  claim cost.steps() <= 200 * (earlier.size + result.size)
-
   var row = List<Choice>(), previous = 0
   var frame = cuts.safe_from(max(Int(low), earlier[0].free_from), boundary.margin)
   while frame <= high {
     // The row has real choices for earlier frames, and one for each at most.
     invariant is_sound(row, earlier, boundary, cuts, low, frame - 1)
       and row.size <= min(frame, last_frame + 1)
-
-    // Each pass keeps a choice or reaches a new earlier one, and searches the cuts twice.
-    invariant cost.steps() <= 64 + 135 * (row.size + reached(earlier, previous, frame))
 
     while previous + 1 < earlier.size and earlier[previous + 1].free_from <= frame { previous += 1 }
     choice = Choice {

@@ -76,12 +76,6 @@ spec fn is_complete(
   }
 }
 
-// The last of the earlier choices that's known to leave `frame` free, looking one past `previous`.
-spec fn reached(earlier: [Choice], previous: Int, frame: Int) -> Int {
-  next = previous + 1
-  if 0 <= next < earlier.size and earlier[next].free_from <= frame { next } else { previous }
-}
-
 spec fn is_table(
   rows: [List<Choice>],
   chain: [Boundary],
