@@ -222,11 +222,11 @@ fn plan_track(track: Track, cuts: [u32], rules: Rules) -> Plan {
     invariant plan.is_right(track, cuts, rules)
 
     first = plan.starts.size
-    end = track.end_of_run(first, rules)
-    run_chain = boundaries(track, first, end, rules)
+    end = track.end_of_group(first, rules)
+    group_chain = boundaries(track, first, end, rules)
     spec before = plan
-    spec step = Step { track, cuts, sorted_cuts, rules, first, end, chain: run_chain }
-    match chain.place(run_chain, sorted_cuts, rules.max_shift) {
+    spec step = Step { track, cuts, sorted_cuts, rules, first, end, chain: group_chain }
+    match chain.place(group_chain, sorted_cuts, rules.max_shift) {
       :placed(frames) => {
         plan.add_placed(frames)
         proof placed_run_is_right(step, before, plan, frames)
@@ -244,7 +244,7 @@ fn plan_track(track: Track, cuts: [u32], rules: Rules) -> Plan {
   plan
 }
 
-// Returns the start and then the end of each subtitle in a run.
+// Returns the start and then the end of each subtitle in a group.
 fn boundaries(track: Track, first: Size, end: Size, rules: Rules) -> List<Boundary> {
   proved require track.is_valid(), rules.has_valid_rates(), first <= end <= track.starts.size
   claim result.size == 2 * (end - first)

@@ -1,4 +1,4 @@
-// The subtitles that the caller passes in, and how they fall into runs.
+// The subtitles that the caller passes in, and how they fall into groups.
 
 import ./house { Rules }
 
@@ -56,9 +56,9 @@ pub fn Track.check(self) fails Refusal {
   }
 }
 
-// Returns the index just past the run that begins at `first`. A run ends at a pause so long that
-// the gap is kept however the subtitles on each side move, so each run can be placed by itself.
-pub fn Track.end_of_run(self, first: Size, rules: Rules) -> Size {
+// Returns the index just past the group that begins at `first`. A group ends at a pause so long
+// that the gap is kept however the subtitles on each side move, so each can be placed by itself.
+pub fn Track.end_of_group(self, first: Size, rules: Rules) -> Size {
   proved require @is_valid(), first < @starts.size
   claim first < result <= @starts.size and @hangs_together(first, result, rules)
   claim every i in first..result { not @could_crowd(i, result, rules) }

@@ -67,7 +67,7 @@ func checkRules(t *testing.T, before, after Track, cuts []uint32, rules Rules, r
 	return len(listed)
 }
 
-// A million subtitles is some 500 films. With no limit on the shift, they're all one run.
+// A million subtitles is some 500 films. With no limit on the shift, they're all one group.
 func TestAMillionSubtitles(t *testing.T) {
 	const count = 1_000_000
 	before, cuts := makeFilm(1, count)

@@ -66,7 +66,7 @@ func TestACallFreesAllItsMemoryHoweverItEnds(t *testing.T) {
 }
 
 // makeCrowd returns subtitles that are far apart, each of which has to grow by some 60 frames. With
-// no limit on the shift they're one run, so the memory that they need is in proportion to count.
+// no limit on the shift they're one group, so the memory that they need is in proportion to count.
 func makeCrowd(count int) (track Track) {
 	for i := range uint32(count) {
 		track.Starts = append(track.Starts, 1000+1000*i)
