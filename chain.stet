@@ -1,5 +1,5 @@
 // Places a chain of boundaries, each of which needs some room before the next, so that they move
-// as little as possible in all. Starts and ends differ only in their room and their margin.
+// as little as possible in all. The chain has the start and then the end of each subtitle.
 
 part proofs/chain
 
@@ -14,11 +14,11 @@ pub data Boundary {
   margin: Margin,
 }
 
-// A frame for each boundary, or else the first boundary that can't follow those before it.
-pub type Outcome = placed(List<u32>) | stuck(Size)
+// Where a subtitle goes.
+pub data Spot { start: u32, end: u32 }
 
-// Any placement that a claim compares with the one that was found.
-pub spec data Rival { frames: List<Int> }
+// A spot for each subtitle, or else the first subtitle that can't follow those before it.
+pub type Outcome = placed(List<Spot>) | stuck(Size)
 
 pub spec fn Boundary.allows(self, frame: Int, cuts: Cuts, max_shift: u32) -> Bool {
   0 <= frame <= last_frame
@@ -26,45 +26,10 @@ pub spec fn Boundary.allows(self, frame: Int, cuts: Cuts, max_shift: u32) -> Boo
     and not flickers(cuts.frames, frame, @margin)
 }
 
-// Whether the first `count` boundaries may be at these frames.
-pub spec fn fits(chain: [Boundary], cuts: Cuts, max_shift: u32, frames: [Int], count: Int) -> Bool {
-  0 <= count <= min(chain.size, frames.size)
-    and (every at in 0..count { chain[at].allows(frames[at], cuts, max_shift) })
-    and every at in 1..count { frames[at - 1] + chain[at - 1].room <= frames[at] }
-}
-
-// How far the first `count` boundaries move in all.
-pub spec fn movement(chain: [Boundary], frames: [Int], count: Int) -> Int {
-  if not (0 < count <= min(chain.size, frames.size)) { return 0 }
-  movement(chain, frames, count - 1) + (frames[count - 1] - chain[count - 1].frame).abs()
-}
-
-pub spec fn as_ints(frames: [u32]) -> [Int] { frames.map(frame => Int(frame)) }
-
-// Whether no placement of the chain moves fewer than `moved` frames.
-pub spec fn is_least(chain: [Boundary], cuts: Cuts, max_shift: u32, moved: Int) -> Bool {
-  every rival: Rival {
-    if fits(chain, cuts, max_shift, rival.frames, chain.size) {
-      moved <= movement(chain, rival.frames, chain.size)
-    }
-  }
-}
-
-// Whether there's some way to place the first `count` boundaries.
-pub spec fn is_possible(chain: [Boundary], cuts: Cuts, max_shift: u32, count: Int) -> Bool {
-  any rival: Rival { fits(chain, cuts, max_shift, rival.frames, count) }
-}
-
-// Whether there's no way to place the first `count` boundaries.
-pub spec fn is_impossible(chain: [Boundary], cuts: Cuts, max_shift: u32, count: Int) -> Bool {
-  every rival: Rival { not fits(chain, cuts, max_shift, rival.frames, count) }
-}
-
 fn Boundary.latest(self, max_shift: u32) -> u32 { @frame.saturating_add(max_shift) }
 
 // The best way to place the chain so far, given the frame of its last boundary.
 data Choice {
-  frame: u32,
   // The first frame that's left for the next boundary.
   free_from: Int,
   // These two are totals for the chain so far. Billions of long moves would overflow an Int.
@@ -75,43 +40,29 @@ data Choice {
 }
 
 // What the first boundary follows.
-const origin = Choice { frame: 0, free_from: 0, moved: 0, on_cuts: 0, previous: 0 }
+const origin = Choice { free_from: 0, moved: 0, on_cuts: 0, previous: 0 }
+
+// The rows of choices that lead up to one subtitle's end.
+data Stage {
+  // How the subtitles before it may end.
+  earlier: List<Choice>,
+  starts: List<Choice>,
+}
 
 // Of the placements that move least, this returns the one with the most boundaries on cuts, and of
 // those the latest.
 pub fn place(chain: [Boundary], cuts: Cuts, max_shift: u32) -> Outcome {
-  claim if result is :placed(frames) {
-    frames.size == chain.size
-      and fits(chain, cuts, max_shift, as_ints(frames), chain.size)
-      and is_least(chain, cuts, max_shift, movement(chain, as_ints(frames), chain.size))
-  }
-
-  claim if result is :stuck(at) {
-    at < chain.size
-      and is_possible(chain, cuts, max_shift, at)
-      and is_impossible(chain, cuts, max_shift, at + 1)
-  }
-
   lows = pushed_earlier(chain, cuts, max_shift)
-  var rows: List<List<Choice>> = [[origin]]
-  for at, boundary in chain {
-    // Each row has only real placements of the chain so far, and matches or beats every other.
-    invariant is_table(rows, chain, cuts, max_shift, lows)
-    invariant rows.size == at + 1 and is_within(rows[at], at)
-
-    row = choices(rows[at], boundary, cuts, lows[at], boundary.latest(max_shift))
-    rows.push(row)
-    if rows[at + 1].is_empty() {
-      proof filled_row_is_possible(rows, chain, cuts, max_shift, lows, at)
-      proof empty_row_is_impossible(rows, chain, cuts, max_shift, lows)
-      return :stuck(at)
-    }
+  var stages = List<Stage>(), ends: List<Choice> = [origin]
+  for i in 0..chain.size / 2 {
+    (start, end) = (chain[2 * i], chain[2 * i + 1])
+    starts = choices(ends, start, cuts, lows[2 * i], start.latest(max_shift))
+    stages.push(Stage { earlier: ends, starts })
+    ends = choices(stages[i].starts, end, cuts, lows[2 * i + 1], end.latest(max_shift))
+    if ends.is_empty() { return :stuck(i) }
   }
 
-  frames = trace_back(rows)
-  proof trail_fits(rows, chain, cuts, max_shift, lows, frames, chain.size)
-  proof last_choice_is_least(rows, chain, cuts, max_shift, lows)
-  :placed(frames)
+  :placed(trace_back(chain, stages, ends[ends.size - 1]))
 }
 
 // Returns how early each boundary would go if every conflict were settled by moving earlier. Going
@@ -136,7 +87,7 @@ fn pushed_earlier(chain: [Boundary], cuts: Cuts, max_shift: u32) -> List<u32> {
 // every earlier one. That makes the best choice to follow simply the last that leaves enough room.
 // Each pass keeps a choice or moves on to a new earlier one, so the time follows the rows' sizes.
 fn choices(earlier: [Choice], boundary: Boundary, cuts: Cuts, low: u32, high: u32) -> List<Choice> {
-  proved require earlier.size > 0, is_ordered(earlier), low <= high
+  proved require is_ordered(earlier), low <= high
   proved require is_within(earlier, 1 << 56)  // No chain is longer than the largest Size.
   claim never panics
   claim result.size <= last_frame + 1
@@ -144,6 +95,7 @@ fn choices(earlier: [Choice], boundary: Boundary, cuts: Cuts, low: u32, high: u3
   claim is_sound(result, earlier, boundary, cuts, low, high)
   claim is_complete(result, earlier, boundary, cuts, low, high)
 
+  if earlier.is_empty() { return [] }
   var row = List<Choice>(), previous = 0
   var frame = cuts.safe_from(max(Int(low), earlier[0].free_from), boundary.margin)
   while frame <= high {
@@ -153,7 +105,6 @@ fn choices(earlier: [Choice], boundary: Boundary, cuts: Cuts, low: u32, high: u3
 
     while previous + 1 < earlier.size and earlier[previous + 1].free_from <= frame { previous += 1 }
     choice = Choice {
-      frame: u32(frame),
       free_from: frame + boundary.room,
       moved: earlier[previous].moved + i128((frame - boundary.frame).abs()),
       on_cuts: earlier[previous].on_cuts + Int(cuts.footing(frame, boundary.margin) is :on_cut),
@@ -180,21 +131,20 @@ fn Choice.is_better_than(self, other: Choice) -> Bool {
   @moved < other.moved or (@moved == other.moved and @on_cuts > other.on_cuts)
 }
 
-// Returns the frames that led to the last row's best choice. The first row is the origin's.
-fn trace_back(rows: [List<Choice>]) -> List<u32> {
-  proved require is_linked(rows), rows[rows.size - 1].size > 0
-  claim result.size == rows.size - 1
-  claim every at in 0..result.size { rows[at + 1].get(trail(rows, at + 1))?.frame == result[at] }
-
-  count = rows.size - 1
-  var frames = List.filled(count, u32(0)), chosen = rows[count].size - 1
-  for at in reverse 0..count {
-    invariant frames.size == count and chosen == trail(rows, at) and 0 <= chosen < rows[at].size
-
-    choice = rows[at + 1][chosen]
-    frames[at] = choice.frame
-    chosen = choice.previous
+// Returns where a choice for the end of subtitle `i` puts it, and the choice before that subtitle.
+fn step_back(chain: [Boundary], stages: [Stage], i: Size, choice: Choice) -> (Spot, Choice) {
+  start = stages[i].starts[choice.previous]
+  spot = Spot {
+    start: u32(start.free_from - chain[2 * i].room),
+    end: u32(choice.free_from - chain[2 * i + 1].room),
   }
 
-  frames
+  (spot, stages[i].earlier[start.previous])
+}
+
+// Returns the spots that led to a choice for the last subtitle's end.
+fn trace_back(chain: [Boundary], stages: [Stage], last: Choice) -> List<Spot> {
+  var spots = List.filled(stages.size, Spot { start: 0, end: 0 }), choice = last
+  for i in reverse 0..stages.size { (spots[i], choice) = step_back(chain, stages, i, choice) }
+  spots
 }

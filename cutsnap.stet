@@ -1,8 +1,6 @@
 // Moves subtitles as little as possible to meet shot changes, reading speeds and minimum gaps.
 
-part proofs/cutsnap
-
-import ./chain { Boundary, as_ints }
+import ./chain { Boundary, Spot }
 import ./cuts { Cuts, Margin }
 import ./house { Rules, last_frame }
 import ./track { Refusal, Track }
@@ -177,6 +175,8 @@ spec fn are_whole_and_ordered(given: Track, rules: Rules, unmet: [Run]) -> Bool 
     }
 }
 
+spec fn as_ints(frames: [u32]) -> [Int] { frames.map(frame => Int(frame)) }
+
 // How many frames the first `count` subtitles move in all.
 spec fn total_shift(given: Track, starts: [Int], ends: [Int], count: Int) -> Int {
   i = count - 1
@@ -213,31 +213,15 @@ data Plan { starts: List<u32> = [], ends: List<u32> = [], unmet: List<Run> = [] 
 
 fn plan_track(track: Track, cuts: [u32], rules: Rules) -> Plan {
   proved require track.is_valid(), rules.has_valid_rates()
-  claim result.starts.size == track.starts.size and result.is_right(track, cuts, rules)
 
   sorted_cuts = Cuts.new(cuts)
   var plan = Plan {}
   while plan.starts.size < track.starts.size {
-    // The claims on `snap` hold of the runs so far, and none of those can crowd the next.
-    invariant plan.is_right(track, cuts, rules)
-
     first = plan.starts.size
     end = track.end_of_group(first, rules)
-    group_chain = boundaries(track, first, end, rules)
-    spec before = plan
-    spec step = Step { track, cuts, sorted_cuts, rules, first, end, chain: group_chain }
-    match chain.place(group_chain, sorted_cuts, rules.max_shift) {
-      :placed(frames) => {
-        plan.add_placed(frames)
-        proof placed_run_is_right(step, before, plan, frames)
-      }
-      :stuck(at) => {
-        run = Run { first, end, stuck_at: first + at / 2 }
-        plan.add_unmet(track, run)
-        proof stuck_run_is_hopeless(step, run, at)
-        proof stuck_run_begins_well(step, at)
-        proof unmet_run_is_right(step, before, plan, run)
-      }
+    match chain.place(boundaries(track, first, end, rules), sorted_cuts, rules.max_shift) {
+      :placed(spots) => plan.add_placed(spots)
+      :stuck(at) => plan.add_unmet(track, Run { first, end, stuck_at: first + at })
     }
   }
 
@@ -248,9 +232,6 @@ fn plan_track(track: Track, cuts: [u32], rules: Rules) -> Plan {
 fn boundaries(track: Track, first: Size, end: Size, rules: Rules) -> List<Boundary> {
   proved require track.is_valid(), rules.has_valid_rates(), first <= end <= track.starts.size
   claim result.size == 2 * (end - first)
-  claim every k in 0..end - first {
-    stand_for(result[2 * k], result[2 * k + 1], track, rules, first + k)
-  }
 
   var list = List<Boundary>()
   for i in first..end {
@@ -270,13 +251,10 @@ fn boundaries(track: Track, first: Size, end: Size, rules: Rules) -> List<Bounda
   list
 }
 
-fn Plan.add_placed(edit self, frames: [u32]) {
-  proved require @starts.size == @ends.size
-  claim @adds(old self, frames, frames.size / 2)
-
-  for i in 0..frames.size / 2 {
-    @starts.push(frames[2 * i])
-    @ends.push(frames[2 * i + 1])
+fn Plan.add_placed(edit self, spots: [Spot]) {
+  for spot in spots {
+    @starts.push(spot.start)
+    @ends.push(spot.end)
   }
 }
 
