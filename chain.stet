@@ -14,8 +14,8 @@ pub data Boundary {
   margin: Margin,
 }
 
-// Where a subtitle goes.
-pub data Spot { start: u32, end: u32 }
+// Where a subtitle goes. One that's kept stays where it was, and needn't meet the rules.
+pub data Spot { start: u32, end: u32, is_kept: Bool = false }
 
 // A spot for each subtitle, or else the first subtitle that can't follow those before it.
 pub type Outcome = placed(List<Spot>) | stuck(Size)
@@ -28,37 +28,55 @@ pub spec fn Boundary.allows(self, frame: Int, cuts: Cuts, max_shift: u32) -> Boo
 
 fn Boundary.latest(self, max_shift: u32) -> u32 { @frame.saturating_add(max_shift) }
 
-// The best way to place the chain so far, given the frame of its last boundary.
+// Keeping a subtitle costs more than any chain can move, since a list has 2^48 items at most. So
+// the placement that costs least keeps the fewest, and of those it moves least.
+const keeping_cost: i128 = (1 << 80) - 1
+
+// Whether a choice places its boundary or keeps its subtitle, and which row it follows.
+type Step = placed | kept_after_earlier | kept_after_kept
+
+// The best way to settle the chain so far that leaves a given frame free.
 data Choice {
-  // The first frame that's left for the next boundary.
+  // The first frame that's left for placing the next boundary.
   free_from: Int,
-  // These two are totals for the chain so far. Billions of long moves would overflow an Int.
-  moved: i128,
+  // These two are totals for the chain so far. Each frame of movement costs 1.
+  cost: i128,
   on_cuts: Int,
-  // Which of the previous boundary's choices this one follows. A row has one for a frame at most.
+  step: Step,
+  // Which choice this one follows in that row. A row has one for a frame at most.
   previous: u32,
 }
 
 // What the first boundary follows.
-const origin = Choice { free_from: 0, moved: 0, on_cuts: 0, previous: 0 }
+const origin = Choice { free_from: 0, cost: 0, on_cuts: 0, step: :placed, previous: 0 }
 
-// The rows of choices that lead up to one subtitle's end.
+// The rows of choices that one subtitle's end may follow.
 data Stage {
   // How the subtitles before it may end.
   earlier: List<Choice>,
+  // The same, if the last of them is kept. Another kept subtitle can follow these at any distance,
+  // so they're needed even where a choice in `earlier` beats them.
+  kept: List<Choice>,
+  // Where it may start.
   starts: List<Choice>,
 }
 
-// Of the placements that move least, this returns the one with the most boundaries on cuts, and of
+// Of the placements that cost least, this returns the one with the most boundaries on cuts, and of
 // those the latest.
-pub fn place(chain: [Boundary], cuts: Cuts, max_shift: u32) -> Outcome {
+pub fn place(chain: [Boundary], cuts: Cuts, max_shift: u32, may_keep: Bool) -> Outcome {
   lows = pushed_earlier(chain, cuts, max_shift)
-  var stages = List<Stage>(), ends: List<Choice> = [origin]
+  var stages = List<Stage>(), ends: List<Choice> = [origin], kept = List<Choice>()
   for i in 0..chain.size / 2 {
     (start, end) = (chain[2 * i], chain[2 * i + 1])
     starts = choices(ends, start, cuts, lows[2 * i], start.latest(max_shift))
-    stages.push(Stage { earlier: ends, starts })
+    stages.push(Stage { earlier: ends, kept, starts })
     ends = choices(stages[i].starts, end, cuts, lows[2 * i + 1], end.latest(max_shift))
+    kept = []
+    if may_keep {
+      kept = unbeaten(stages[i].ways_to_keep(start, end, cuts), chain, stages)
+      ends = unbeaten(ends + kept, chain, stages)
+    }
+
     if ends.is_empty() { return :stuck(i) }
   }
 
@@ -88,7 +106,7 @@ fn pushed_earlier(chain: [Boundary], cuts: Cuts, max_shift: u32) -> List<u32> {
 // Each pass keeps a choice or moves on to a new earlier one, so the time follows the rows' sizes.
 fn choices(earlier: [Choice], boundary: Boundary, cuts: Cuts, low: u32, high: u32) -> List<Choice> {
   proved require is_ordered(earlier), low <= high
-  proved require is_within(earlier, 1 << 56)  // No chain is longer than the largest Size.
+  proved require is_within(earlier, (1 << 48) - 1)
   claim never panics
   claim result.size <= last_frame + 1
   claim is_ordered(result)
@@ -106,8 +124,9 @@ fn choices(earlier: [Choice], boundary: Boundary, cuts: Cuts, low: u32, high: u3
     while previous + 1 < earlier.size and earlier[previous + 1].free_from <= frame { previous += 1 }
     choice = Choice {
       free_from: frame + boundary.room,
-      moved: earlier[previous].moved + i128((frame - boundary.frame).abs()),
+      cost: earlier[previous].cost + i128((frame - boundary.frame).abs()),
       on_cuts: earlier[previous].on_cuts + Int(cuts.footing(frame, boundary.margin) is :on_cut),
+      step: :placed,
       previous: u32(previous),
     }
 
@@ -128,18 +147,88 @@ fn choices(earlier: [Choice], boundary: Boundary, cuts: Cuts, low: u32, high: u3
 }
 
 fn Choice.is_better_than(self, other: Choice) -> Bool {
-  @moved < other.moved or (@moved == other.moved and @on_cuts > other.on_cuts)
+  @cost < other.cost or (@cost == other.cost and @on_cuts > other.on_cuts)
+}
+
+// Returns the choices that keep the stage's subtitle where it is.
+fn Stage.ways_to_keep(self, start: Boundary, end: Boundary, cuts: Cuts) -> List<Choice> {
+  on_cuts = Int(cuts.footing(start.frame, start.margin) is :on_cut)
+    + Int(cuts.footing(end.frame, end.margin) is :on_cut)
+
+  var ways =
+    List.filled_by(@kept.size, at => @kept[at].then_keep(end, on_cuts, :kept_after_kept, at))
+  if @earlier.find_last_where(choice => choice.free_from <= start.frame) is some(at) {
+    ways.push(@earlier[at].then_keep(end, on_cuts, :kept_after_earlier, at))
+  }
+
+  ways
+}
+
+fn Choice.then_keep(self, end: Boundary, on_cuts: Int, step: Step, previous: Size) -> Choice {
+  Choice {
+    // Kept subtitles may overlap, so an earlier one may be in the way for longer.
+    free_from: max(@free_from, end.frame + end.room),
+    cost: @cost + keeping_cost,
+    on_cuts: @on_cuts + on_cuts,
+    step,
+    previous: u32(previous),
+  }
+}
+
+// Makes a row from choices for the last stage's end. As in any row, each choice leaves less room
+// than the one before it, and is better.
+fn unbeaten(take ways: List<Choice>, chain: [Boundary], stages: [Stage]) -> List<Choice> {
+  ways.sort_by_int(way => way.free_from)
+  var row = List<Choice>()
+  for way in ways {
+    if row.last() is some(best) {
+      if not wins(way, best, chain, stages) { continue }
+      if best.free_from == way.free_from { _ = row.pop() }
+    }
+
+    row.push(way)
+  }
+
+  row
+}
+
+// Whether one choice for the last stage's end is to be taken over another, where both leave room.
+// Kept subtitles may end in any order, so `free_from` doesn't say which of them is the later.
+fn wins(choice: Choice, other: Choice, chain: [Boundary], stages: [Stage]) -> Bool {
+  if choice.is_better_than(other) { return true }
+  if other.is_better_than(choice) { return false }
+
+  var ours = choice, theirs = other
+  for i in reverse 0..stages.size {
+    if ours == theirs { break }
+    (our_spot, our_previous) = step_back(chain, stages, i, ours)
+    (their_spot, their_previous) = step_back(chain, stages, i, theirs)
+    if our_spot.end != their_spot.end { return our_spot.end > their_spot.end }
+    if our_spot.start != their_spot.start { return our_spot.start > their_spot.start }
+    (ours, theirs) = (our_previous, their_previous)
+  }
+
+  false
 }
 
 // Returns where a choice for the end of subtitle `i` puts it, and the choice before that subtitle.
 fn step_back(chain: [Boundary], stages: [Stage], i: Size, choice: Choice) -> (Spot, Choice) {
-  start = stages[i].starts[choice.previous]
-  spot = Spot {
-    start: u32(start.free_from - chain[2 * i].room),
-    end: u32(choice.free_from - chain[2 * i + 1].room),
-  }
+  stage = stages[i]
+  (start, end) = (chain[2 * i], chain[2 * i + 1])
+  unmoved = Spot { start: start.frame, end: end.frame, is_kept: true }
+  match choice.step {
+    :kept_after_earlier => (unmoved, stage.earlier[choice.previous])
+    :kept_after_kept => (unmoved, stage.kept[choice.previous])
+    :placed => {
+      chosen = stage.starts[choice.previous]
+      spot = Spot {
+        start: u32(chosen.free_from - start.room),
+        end: u32(choice.free_from - end.room),
+      }
 
-  (spot, stages[i].earlier[start.previous])
+      (spot, stage.earlier[chosen.previous])
+    }
+  }
 }
 
 // Returns the spots that led to a choice for the last subtitle's end.

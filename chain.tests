@@ -3,7 +3,7 @@ fn boundary(frame: u32, room: Length, behind: u32 = 0, ahead: u32 = 0) -> Bounda
 }
 
 fn outcome(chain: [Boundary], cuts: [u32] = [], max_shift: u32 = 5) -> Outcome {
-  place(chain, Cuts.new(cuts), max_shift)
+  place(chain, Cuts.new(cuts), max_shift, false)
 }
 
 fn at(start: u32, end: u32) -> Spot { Spot { start, end } }
@@ -54,4 +54,42 @@ test "frames that no earlier choice leaves free aren't weighed one by one" {
   far = [boundary(10, 4_000_000_000), boundary(20, 0)]
   expect outcome(far, [], last_frame) == :placed([at(10, 4_000_000_010)])
   expect outcome(far[..] + far, [], last_frame) == :stuck(1)
+}
+
+// Each subtitle is its start, its end and the frames that it needs. The gap is 2.
+fn keeping(subtitles: [(u32, u32, Int)], cuts: [u32] = []) -> List<Spot> {
+  var chain = List<Boundary>()
+  for (start, end, room) in subtitles { chain.extend([boundary(start, room), boundary(end, 2)]) }
+  :placed(spots) = place(chain, Cuts.new(cuts), 5, true) else panic("stuck")
+  spots
+}
+
+fn kept(start: u32, end: u32) -> Spot { Spot { start, end, is_kept: true } }
+
+test "a kept subtitle stays in the way of those on each side" {
+  expect keeping([(0, 20, 5), (20, 30, 99), (30, 50, 5)]) == [at(0, 18), kept(20, 30), at(32, 50)]
+}
+
+test "a neighbor that can't make way is kept too, however near it is" {
+  expect keeping([(0, 30, 5), (20, 30, 99), (30, 50, 5)]) == [kept(0, 30), kept(20, 30), at(32, 50)]
+}
+
+test "a long kept subtitle is still in the way after shorter ones have ended" {
+  expect keeping([(0, 90, 5), (20, 30, 5), (50, 60, 5), (88, 120, 5)])
+    == [kept(0, 90), kept(20, 30), kept(50, 60), at(92, 120)]
+}
+
+test "any movement is better than keeping a subtitle" {
+  expect keeping([(10, 20, 20), (22, 40, 18), (42, 60, 18)]) == [at(5, 25), at(27, 45), at(47, 65)]
+}
+
+test "of two that can't both be mended, the one that moves less is" {
+  expect keeping([(10, 20, 19), (27, 37, 18)]) == [kept(10, 20), at(24, 42)]
+  expect keeping([(10, 20, 18), (27, 37, 19)]) == [at(7, 25), kept(27, 37)]
+}
+
+test "the cuts under a kept subtitle count toward a tie" {
+  pair: List<(u32, u32, Int)> = [(10, 20, 20), (27, 37, 20)]
+  expect keeping(pair) == [kept(10, 20), at(22, 42)]
+  expect keeping(pair, [each(27, 37)]) == [at(5, 25), kept(27, 37)]
 }

@@ -219,7 +219,7 @@ fn plan_track(track: Track, cuts: [u32], rules: Rules) -> Plan {
   while plan.starts.size < track.starts.size {
     first = plan.starts.size
     end = track.end_of_group(first, rules)
-    match chain.place(boundaries(track, first, end, rules), sorted_cuts, rules.max_shift) {
+    match chain.place(boundaries(track, first, end, rules), sorted_cuts, rules.max_shift, false) {
       :placed(spots) => plan.add_placed(spots)
       :stuck(at) => plan.add_unmet(track, Run { first, end, stuck_at: first + at })
     }

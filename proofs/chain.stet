@@ -14,7 +14,7 @@ spec fn is_floor(chain: [Boundary], cuts: Cuts, max_shift: u32, lows: [u32], at:
 spec fn is_ordered(row: [Choice]) -> Bool {
   every i in 0..row.size {
     every j in i..row.size {
-      row[i].free_from <= row[j].free_from and row[i].moved >= row[j].moved
+      row[i].free_from <= row[j].free_from and row[i].cost >= row[j].cost
     }
   }
 }
@@ -34,7 +34,7 @@ spec fn is_sound(
       and not flickers(cuts.frames, frame, boundary.margin)
       and choice.previous < earlier.size
       and earlier[choice.previous].free_from <= frame
-      and choice.moved == earlier[choice.previous].moved + (frame - boundary.frame).abs()
+      and choice.cost == earlier[choice.previous].cost + (frame - boundary.frame).abs()
       and 0 <= choice.on_cuts - earlier[choice.previous].on_cuts <= 1
   }
 }
@@ -43,12 +43,12 @@ spec fn is_sound(
 // overflows.
 spec fn is_within(row: [Choice], count: Int) -> Bool {
   row.size <= last_frame + 1 and every choice in row {
-    0 <= choice.moved <= count * last_frame and 0 <= choice.on_cuts <= count
+    0 <= 2 * choice.cost <= count * keeping_cost and 0 <= choice.on_cuts <= count
   }
 }
 
-spec fn reaches(row: [Choice], free_from: Int, moved: Int) -> Bool {
-  any choice in row { choice.free_from <= free_from and choice.moved <= moved }
+spec fn reaches(row: [Choice], free_from: Int, cost: Int) -> Bool {
+  any choice in row { choice.free_from <= free_from and choice.cost <= cost }
 }
 
 // Each real way to place the boundary is matched by a choice in the row.
@@ -63,7 +63,7 @@ spec fn is_complete(
   every frame in low..=high {
     every other in earlier {
       if other.free_from <= frame and not flickers(cuts.frames, frame, boundary.margin) {
-        reaches(row, frame + boundary.room, other.moved + (frame - boundary.frame).abs())
+        reaches(row, frame + boundary.room, other.cost + (frame - boundary.frame).abs())
       }
     }
   }
