@@ -16,16 +16,16 @@ go run ./cmd/snapdemo < cmd/snapdemo/scene.json
 0: 97-202 -> 100-200
 1: 300-330 -> 290-330
 2: 332-400
-3: 500-540
+3: 500-540 -> 500-539
 4: 541-560
 5: 700-750
-can't meet the rules: 3 to 4, stuck at 4
+can't meet the rules: 4 to 4, stuck at 4
 exit status 1
 ```
 
 Subtitle 0 snaps to the cuts at 100 and 200. Subtitle 1 needs ten more frames, and starts sooner
-because staying longer would move subtitle 2 as well. Subtitle 4 has far too much text, so its run
-is left as it was.
+because staying longer would move subtitle 2 as well. Subtitle 4 has far too much text, so it's
+listed and left as it was. Subtitle 3 ends a frame sooner to keep its gap from it.
 
 ## Call it
 Build the library as above, and then in your own module, with the path to this folder:

@@ -1,5 +1,6 @@
 // Places a chain of boundaries, each of which needs some room before the next, so that they move
-// as little as possible in all. The chain has the start and then the end of each subtitle.
+// as little as possible in all. The chain has the start and then the end of each subtitle. If they
+// can't all be placed, as few subtitles as possible are kept where they are.
 
 part proofs/chain
 
@@ -16,9 +17,6 @@ pub data Boundary {
 
 // Where a subtitle goes. One that's kept stays where it was, and needn't meet the rules.
 pub data Spot { start: u32, end: u32, is_kept: Bool = false }
-
-// A spot for each subtitle, or else the first subtitle that can't follow those before it.
-pub type Outcome = placed(List<Spot>) | stuck(Size)
 
 pub spec fn Boundary.allows(self, frame: Int, cuts: Cuts, max_shift: u32) -> Bool {
   0 <= frame <= last_frame
@@ -61,10 +59,24 @@ data Stage {
   starts: List<Choice>,
 }
 
-// Of the placements that cost least, this returns the one with the most boundaries on cuts, and of
-// those the latest.
-pub fn place(chain: [Boundary], cuts: Cuts, max_shift: u32, may_keep: Bool) -> Outcome {
+// Returns a spot for each subtitle. Of the placements that keep the fewest and then move least,
+// it's the one with the most boundaries on cuts, and of those the latest.
+pub fn place(chain: [Boundary], cuts: Cuts, max_shift: u32) -> List<Spot> {
   lows = pushed_earlier(chain, cuts, max_shift)
+
+  // The ways to keep subtitles can far outnumber the others, so they're only weighed if need be.
+  if search(chain, cuts, max_shift, lows, false) is some(spots) { return spots }
+  search(chain, cuts, max_shift, lows, true) else never
+}
+
+// Returns the best placement, if there is one. `lows` has the earliest frame for each boundary.
+fn search(
+  chain: [Boundary],
+  cuts: Cuts,
+  max_shift: u32,
+  lows: [u32],
+  may_keep: Bool,
+) -> List<Spot>? {
   var stages = List<Stage>(), ends: List<Choice> = [origin], kept = List<Choice>()
   for i in 0..chain.size / 2 {
     (start, end) = (chain[2 * i], chain[2 * i + 1])
@@ -77,10 +89,10 @@ pub fn place(chain: [Boundary], cuts: Cuts, max_shift: u32, may_keep: Bool) -> O
       ends = unbeaten(ends + kept, chain, stages)
     }
 
-    if ends.is_empty() { return :stuck(i) }
+    if ends.is_empty() { return none }
   }
 
-  :placed(trace_back(chain, stages, ends[ends.size - 1]))
+  trace_back(chain, stages, ends[ends.size - 1])
 }
 
 // Returns how early each boundary would go if every conflict were settled by moving earlier. Going

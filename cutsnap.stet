@@ -5,17 +5,17 @@ import ./cuts { Cuts, Margin }
 import ./house { Rules, last_frame }
 import ./track { Refusal, Track }
 
-// A run that can't meet the rules: the subtitles from `first` up to, but not including, `end`.
+// A stretch of listed subtitles: those from `first` up to, but not including, `end`.
 pub data Run {
   first: Size,
   end: Size,
-  // The first subtitle that can't meet the rules along with those before it.
+  // The first of them that's too brief to read, flickers, or is too soon after an earlier subtitle.
   stuck_at: Size,
 }
 
-// Rewrites `starts` and `ends` to meet the rules, and returns the runs that can't, in order. Those
-// keep their times. `chars` has each subtitle's count of characters, and `cuts` has the first frame
-// of each shot, in any order.
+// Rewrites `starts` and `ends` to meet the rules, and lists the subtitles that can't be mended, in
+// order. Those keep their times. `chars` has each subtitle's count of characters, and `cuts` has
+// the first frame of each shot, in any order.
 export fn snap(
   edit starts: [u32],
   edit ends: [u32],
@@ -58,29 +58,31 @@ export fn snap(
 
   claim if succeeds { keeps_gaps(rules, starts, ends, result) }
 
-  // A run is only listed if nothing could be done for it, and no other timing moves less.
-  claim if succeeds {
-    every run in result { is_hopeless(given, cuts, rules, run) }
-  }
-
+  // No timing lists fewer subtitles, and none that lists as few moves fewer frames in all.
+  claim if succeeds { lists_fewest(given, cuts, rules, result) }
   claim if succeeds { moves_least(given, cuts, rules, starts, ends, result) }
 
-  // A run is listed whole, once and in order.
+  // Runs are listed once and in order. Each is as long as it can be without crossing a long pause.
   claim if succeeds { are_whole_and_ordered(given, rules, result) }
 
-  // The subtitles before `stuck_at` could have met the rules, so it's the first that can't.
+  // `stuck_at` is the run's first subtitle that breaks a rule.
   claim if succeeds {
-    every run in result { can_be_timed(given, cuts, rules, run.first, run.stuck_at) }
+    every run in result { names_first_fault(given, cuts, rules, starts, ends, run) }
   }
 
   if not rules.has_valid_rates() { fail :zero_rate }
   track = Track { starts, ends, chars }
   track.check()
 
-  plan = plan_track(track, cuts, rules)
-  starts.copy_from(plan.starts)
-  ends.copy_from(plan.ends)
-  plan.unmet
+  sorted_cuts = Cuts.new(cuts)
+  spots = place_track(track, sorted_cuts, rules)
+  unmet = find_runs(track, sorted_cuts, rules, spots)
+  for i, spot in spots {
+    starts[i] = spot.start
+    ends[i] = spot.end
+  }
+
+  unmet
 }
 
 // The claims are written in the terms from here to `moves_least`.
@@ -140,56 +142,93 @@ spec fn keeps_gaps(rules: Rules, starts: [u32], ends: [u32], unmet: [Run]) -> Bo
   }
 }
 
-// Any other times that the subtitles might have been given.
-spec data Timing { starts: List<Int>, ends: List<Int> }
-
-spec fn Timing.meets_rules(self, given: Track, cuts: [u32], rules: Rules, i: Int) -> Bool {
-  0 <= i < @starts.size == @ends.size
-    and is_well_timed(given, cuts, rules, i, @starts[i], @ends[i])
-    and (i + 1 == @starts.size or @ends[i] + rules.min_gap <= @starts[i + 1])
+// Whether subtitle `j` breaks a rule, when the subtitles are at these times.
+spec fn is_at_fault(
+  given: Track,
+  cuts: [u32],
+  rules: Rules,
+  starts: [u32],
+  ends: [u32],
+  j: Int,
+) -> Bool {
+  0 <= j < min(starts.size, ends.size)
+    and (not is_well_timed(given, cuts, rules, j, starts[j], ends[j])
+      or any i in 0..j { starts[j] < ends[i] + rules.min_gap })
 }
 
-// Whether the run's subtitles could crowd each other, and no timing gets as far as `stuck_at`.
-spec fn is_hopeless(given: Track, cuts: [u32], rules: Rules, run: Run) -> Bool {
-  run.first <= run.stuck_at < run.end <= given.starts.size
-    and given.hangs_together(run.first, run.end, rules)
-    and every other: Timing {
-      not every i in run.first..run.stuck_at + 1 { other.meets_rules(given, cuts, rules, i) }
+spec fn names_first_fault(
+  given: Track,
+  cuts: [u32],
+  rules: Rules,
+  starts: [u32],
+  ends: [u32],
+  run: Run,
+) -> Bool {
+  run.first <= run.stuck_at < run.end
+    and is_at_fault(given, cuts, rules, starts, ends, run.stuck_at)
+    and every j in run.first..run.stuck_at { not is_at_fault(given, cuts, rules, starts, ends, j) }
+}
+
+// Whether no run is empty, crosses a long pause, or begins before an earlier one ends, and whether
+// two runs only meet at such a pause.
+spec fn are_whole_and_ordered(given: Track, rules: Rules, unmet: [Run]) -> Bool {
+  (every run in unmet {
+    run.first < run.end <= given.starts.size
+      and every at in run.first + 1..run.end { not given.breaks_at(at, rules) }
+  })
+    and every j in 0..unmet.size {
+      every i in 0..j {
+        unmet[i].end < unmet[j].first
+          or (unmet[i].end == unmet[j].first and given.breaks_at(unmet[j].first, rules))
+      }
     }
 }
 
-// Whether the subtitles from `first` up to `end` could all meet the rules, were there no others.
-spec fn can_be_timed(given: Track, cuts: [u32], rules: Rules, first: Int, end: Int) -> Bool {
-  any other: Timing {
-    every i in first..end { other.meets_rules(given, cuts, rules, i) }
+// Any other answer that might have been given. The subtitles that it keeps are those that it lists.
+spec data Timing { spots: List<Spot> }
+
+// Whether each of these subtitles either keeps its times, or meets the rules and keeps its gaps.
+spec fn is_allowed(given: Track, cuts: [u32], rules: Rules, spots: [Spot]) -> Bool {
+  spots.size <= min(given.starts.size, given.ends.size)
+    and (every i in 0..spots.size {
+      if spots[i].is_kept {
+        spots[i].start == given.starts[i] and spots[i].end == given.ends[i]
+      } else {
+        is_well_timed(given, cuts, rules, i, spots[i].start, spots[i].end)
+      }
+    })
+    and every j in 0..spots.size {
+      every i in 0..j {
+        (spots[i].is_kept and spots[j].is_kept) or spots[i].end + rules.min_gap <= spots[j].start
+      }
+    }
+}
+
+spec fn listed_count(given: Track, unmet: [Run]) -> Int {
+  range_list(0, given.starts.size).count(i => is_listed(unmet, i))
+}
+
+spec fn lists_fewest(given: Track, cuts: [u32], rules: Rules, unmet: [Run]) -> Bool {
+  every other: Timing {
+    if other.spots.size == given.starts.size and is_allowed(given, cuts, rules, other.spots) {
+      listed_count(given, unmet) <= other.spots.count(spot => spot.is_kept)
+    }
   }
 }
 
-// Whether no run is empty, could crowd a subtitle outside it, or begins before an earlier one ends.
-spec fn are_whole_and_ordered(given: Track, rules: Rules, unmet: [Run]) -> Bool {
-  (every run in unmet {
-    run.first < run.end and given.breaks_at(run.first, rules) and given.breaks_at(run.end, rules)
-  })
-    and every j in 0..unmet.size {
-      every i in 0..j { unmet[i].end <= unmet[j].first }
-    }
-}
-
-spec fn as_ints(frames: [u32]) -> [Int] { frames.map(frame => Int(frame)) }
-
 // How many frames the first `count` subtitles move in all.
-spec fn total_shift(given: Track, starts: [Int], ends: [Int], count: Int) -> Int {
+spec fn total_shift(given: Track, starts: [u32], ends: [u32], count: Int) -> Int {
   i = count - 1
   if not (0 <= i < min(min(starts.size, ends.size), min(given.starts.size, given.ends.size))) {
     return 0
   }
 
   total_shift(given, starts, ends, i)
-    + (starts[i] - given.starts[i]).abs()
-    + (ends[i] - given.ends[i]).abs()
+    + (Int(starts[i]) - given.starts[i]).abs()
+    + (Int(ends[i]) - given.ends[i]).abs()
 }
 
-// Whether every timing in which the unlisted subtitles meet the rules moves at least as far.
+// Whether every timing that lists no more subtitles moves at least as far.
 spec fn moves_least(
   given: Track,
   cuts: [u32],
@@ -198,34 +237,33 @@ spec fn moves_least(
   ends: [u32],
   unmet: [Run],
 ) -> Bool {
+  count = given.starts.size
   every other: Timing {
-    if other.starts.size == other.ends.size == given.starts.size and every i in 0..starts.size {
-      is_listed(unmet, i) or other.meets_rules(given, cuts, rules, i)
-    } {
-      total_shift(given, as_ints(starts), as_ints(ends), starts.size)
-        <= total_shift(given, other.starts, other.ends, starts.size)
+    if other.spots.size == count
+        and is_allowed(given, cuts, rules, other.spots)
+        and other.spots.count(spot => spot.is_kept) <= listed_count(given, unmet) {
+      total_shift(given, starts, ends, count) <= total_shift(
+        given,
+        other.spots.map(spot => spot.start),
+        other.spots.map(spot => spot.end),
+        count,
+      )
     }
   }
 }
 
-// The new times of the subtitles so far, and the runs among them that kept their old ones.
-data Plan { starts: List<u32> = [], ends: List<u32> = [], unmet: List<Run> = [] }
-
-fn plan_track(track: Track, cuts: [u32], rules: Rules) -> Plan {
+// Returns the best spot for each subtitle, working a group at a time.
+fn place_track(track: Track, cuts: Cuts, rules: Rules) -> List<Spot> {
   proved require track.is_valid(), rules.has_valid_rates()
 
-  sorted_cuts = Cuts.new(cuts)
-  var plan = Plan {}
-  while plan.starts.size < track.starts.size {
-    first = plan.starts.size
+  var spots = List<Spot>()
+  while spots.size < track.starts.size {
+    first = spots.size
     end = track.end_of_group(first, rules)
-    match chain.place(boundaries(track, first, end, rules), sorted_cuts, rules.max_shift, false) {
-      :placed(spots) => plan.add_placed(spots)
-      :stuck(at) => plan.add_unmet(track, Run { first, end, stuck_at: first + at })
-    }
+    spots.append(chain.place(boundaries(track, first, end, rules), cuts, rules.max_shift))
   }
 
-  plan
+  spots
 }
 
 // Returns the start and then the end of each subtitle in a group.
@@ -238,28 +276,44 @@ fn boundaries(track: Track, first: Size, end: Size, rules: Rules) -> List<Bounda
     list.push(Boundary {
       frame: track.starts[i],
       room: rules.frames_to_read(track.chars[i]),
-      margin: Margin { behind: 0, ahead: rules.before_cut },
+      margin: start_margin(rules),
     })
 
-    list.push(Boundary {
-      frame: track.ends[i],
-      room: rules.min_gap,
-      margin: Margin { behind: rules.after_cut, ahead: 0 },
-    })
+    list.push(Boundary { frame: track.ends[i], room: rules.min_gap, margin: end_margin(rules) })
   }
 
   list
 }
 
-fn Plan.add_placed(edit self, spots: [Spot]) {
-  for spot in spots {
-    @starts.push(spot.start)
-    @ends.push(spot.end)
+fn start_margin(rules: Rules) -> Margin { Margin { behind: 0, ahead: rules.before_cut } }
+fn end_margin(rules: Rules) -> Margin { Margin { behind: rules.after_cut, ahead: 0 } }
+
+// Returns each stretch of kept subtitles that lies within one group.
+fn find_runs(track: Track, cuts: Cuts, rules: Rules, spots: [Spot]) -> List<Run> {
+  proved require track.is_valid(), rules.has_valid_rates(), spots.size == track.starts.size
+
+  var runs = List<Run>(), first = 0, group_end = 0
+  while first < spots.size {
+    if first == group_end { group_end = track.end_of_group(first, rules) }
+    var end = first + 1
+    if spots[first].is_kept {
+      while end < group_end and spots[end].is_kept { end += 1 }
+
+      // A run's first subtitle has its gap from all before it. So if it's fine in itself, it can
+      // only have been kept because the next one is too near.
+      stuck_at = if needs_mending(track, cuts, rules, first) { first } else { first + 1 }
+      runs.push(Run { first, end, stuck_at })
+    }
+
+    first = end
   }
+
+  runs
 }
 
-fn Plan.add_unmet(edit self, track: Track, run: Run) {
-  @starts.extend(track.starts[run.first..run.end])
-  @ends.extend(track.ends[run.first..run.end])
-  @unmet.push(run)
+// Whether subtitle `i` is too brief to read, or flickers, at its given times.
+fn needs_mending(track: Track, cuts: Cuts, rules: Rules, i: Size) -> Bool {
+  track.ends[i] - track.starts[i] < rules.frames_to_read(track.chars[i])
+    or cuts.footing(track.starts[i], start_margin(rules)) is :flickers
+    or cuts.footing(track.ends[i], end_margin(rules)) is :flickers
 }

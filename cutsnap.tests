@@ -41,7 +41,7 @@ test "overlapping subtitles are parted" {
   expect snapped([(100, 150, 30), (147, 200, 30)]) == Snapped { times: [(100, 150), (152, 200)] }
 }
 
-test "a run that can't meet the rules keeps its times, and the others are adjusted" {
+test "a subtitle that can't be mended keeps its times, and the others are adjusted" {
   subtitles: List<(u32, u32, u32)> = [
     (10, 40, 32),
     (97, 130, 10),
@@ -51,8 +51,8 @@ test "a run that can't meet the rules keeps its times, and the others are adjust
   ]
 
   expect snapped(subtitles, [100, 300]) == Snapped {
-    times: [(10, 42), (97, 130), (131, 150), (150, 180), (300, 340)],
-    unmet: [Run { first: 1, end: 4, stuck_at: 2 }],
+    times: [(10, 42), (100, 129), (131, 150), (152, 180), (300, 340)],
+    unmet: [Run { first: 2, end: 3, stuck_at: 2 }],
   }
 }
 

@@ -20,90 +20,142 @@ fn Film.is_allowed(self, subtitle: Subtitle) -> Bool {
     and (@cuts.has(end) or not @cuts.any(cut => 0 < end - cut <= @rules.after_cut))
 }
 
-// Returns every timing of these subtitles that meets the rules, from the earliest to the latest.
-fn Film.timings(self, subtitles: [Subtitle]) -> List<List<Subtitle>> {
-  last = subtitles.last() else return [[]]
+// Times for the first few subtitles, and which of them are listed.
+data Timing {
+  subtitles: List<Subtitle> = [],
+  listed: List<Bool> = [],
+  // How many are listed, the frames moved, and minus the boundaries on cuts.
+  score: (Int, Int, Int) = (0, 0, 0),
+}
+
+// Whether this timing is the one that NOTES.md asks for, of the two.
+fn Timing.beats(self, other: Timing) -> Bool {
+  if @score != other.score { return @score < other.score }
+  @times_backward() > other.times_backward()
+}
+
+fn Timing.times_backward(self) -> List<(Int, Int)> {
+  @subtitles.reversed().map(subtitle => (subtitle.end, subtitle.start))
+}
+
+// Returns the next subtitle as it was given, which is listed, and at each time that's allowed.
+fn Film.options(self, at: Int) -> List<(Subtitle, Bool)> {
+  given = @subtitles[at]
   shift = Int(@rules.max_shift)
-  var all = List<List<Subtitle>>()
-  for earlier in @timings(subtitles[..subtitles.size - 1]) {
-    for start in last.start - shift..=last.start + shift {
-      for end in last.end - shift..=last.end + shift {
-        moved = Subtitle { ..last, start, end }
-        if @is_allowed(moved) and earlier.all(other => start - other.end >= @rules.min_gap) {
-          all.push(earlier + [moved])
+  var options: List<(Subtitle, Bool)> = [(given, true)]
+  for start in given.start - shift..=given.start + shift {
+    for end in given.end - shift..=given.end + shift {
+      moved = Subtitle { ..given, start, end }
+      if @is_allowed(moved) { options.push((moved, false)) }
+    }
+  }
+
+  options
+}
+
+fn Film.can_follow(self, timing: Timing, start: Int, is_listed: Bool) -> Bool {
+  for i, other in reverse timing.subtitles {
+    if start - other.end < @rules.min_gap and not (is_listed and timing.listed[i]) { return false }
+  }
+
+  true
+}
+
+fn Film.extended(self, timing: Timing, next: Subtitle, is_listed: Bool) -> Timing {
+  given = @subtitles[timing.subtitles.size]
+  (listed, moved, off_cuts) = timing.score
+  Timing {
+    subtitles: timing.subtitles + [next],
+    listed: timing.listed + [is_listed],
+    score: (
+      listed + Int(is_listed),
+      moved + (next.start - given.start).abs() + (next.end - given.end).abs(),
+      off_cuts - Int(@cuts.has(next.start)) - Int(@cuts.has(next.end)),
+    ),
+  }
+}
+
+fn best_of(timings: [Timing]) -> Timing {
+  var best = 0
+  for at, timing in timings {
+    if timing.beats(timings[best]) { best = at }
+  }
+
+  timings[best]
+}
+
+fn Film.by_every_timing(self) -> Timing {
+  var timings: List<Timing> = [Timing {}]
+  for at in 0..@subtitles.size {
+    var longer = List<Timing>()
+    for (next, is_listed) in @options(at) {
+      for timing in timings {
+        if @can_follow(timing, next.start, is_listed) {
+          longer.push(@extended(timing, next, is_listed))
         }
       }
     }
+
+    timings = longer
   }
 
-  all
+  best_of(timings)
 }
 
-// The least of these is the timing that NOTES.md asks for.
-fn Film.rank(self, original: [Subtitle], timing: [Subtitle]) -> (Int, Int, Int) {
-  var moved = 0, on_cuts = 0, lateness = 0
-  for i, subtitle in timing {
-    moved += (subtitle.start - original[i].start).abs() + (subtitle.end - original[i].end).abs()
-    on_cuts += Int(@cuts.has(subtitle.start)) + Int(@cuts.has(subtitle.end))
-    lateness += subtitle.start + subtitle.end
-  }
+// What may follow a timing depends only on its latest end, and on whether its last subtitle is
+// listed. So this keeps just the best timing for each of those.
+fn Film.by_every_frame(self) -> Timing {
+  var timings: List<Timing> = [Timing {}]
+  for at in 0..@subtitles.size {
+    var best = Map<(Int, Bool), Timing>(), leads = Map<Int, List<Timing>>()
+    for (next, is_listed) in @options(at) {
+      if not is_listed and not leads.has(next.start) {
+        fitting = timings.filter(timing => @can_follow(timing, next.start, false))
+        leads[next.start] = if fitting.is_empty() { [] } else { [best_of(fitting)] }
+      }
 
-  (moved, -on_cuts, -lateness)
-}
-
-data Ranked { timing: List<Subtitle>, rank: (Int, Int, Int) }
-
-// Returns the best timing that ends at each frame. What follows a timing depends only on its last
-// end, so the best of all is among these.
-fn Film.best_by_end(self, subtitles: [Subtitle]) -> List<Ranked> {
-  last = subtitles.last() else return [Ranked { timing: [], rank: (0, 0, 0) }]
-  shift = Int(@rules.max_shift)
-  earlier = @best_by_end(subtitles[..subtitles.size - 1])
-  var best = Map<Int, Ranked>()
-  for start in last.start - shift..=last.start + shift {
-    fitting = earlier.filter(each => each.timing.all(other => start - other.end >= @rules.min_gap))
-    before = fitting.min_by(each => each.rank) else continue
-    for end in last.end - shift..=last.end + shift {
-      moved = Subtitle { ..last, start, end }
-      if not @is_allowed(moved) { continue }
-      own = @rank([last], [moved])
-      rank = (before.rank.0 + own.0, before.rank.1 + own.1, before.rank.2 + own.2)
-      is_beaten = best.get(end) is some(other) and other.rank < rank
-      if not is_beaten { best[end] = Ranked { timing: before.timing + [moved], rank } }
+      for timing in if is_listed { timings[..] } else { leads[next.start][..] } {
+        if not @can_follow(timing, next.start, is_listed) { continue }
+        longer = @extended(timing, next, is_listed)
+        key = (longer.subtitles.map(subtitle => subtitle.end).max() else never, is_listed)
+        is_beaten = best.get(key) is some(other) and other.beats(longer)
+        if not is_beaten { best[key] = longer }
+      }
     }
+
+    timings = best.values()
   }
 
-  best.values()
+  best_of(timings)
 }
 
 fn Film.could_be_crowded(self, at: Int) -> Bool {
   shift = Int(@rules.max_shift)
-  at < @subtitles.size and @subtitles[..at].any(other => {
-    (@subtitles[at].start - shift) - (other.end + shift) < @rules.min_gap
-  })
+  @subtitles[..at].any(
+    other => (@subtitles[at].start - shift) - (other.end + shift) < @rules.min_gap
+  )
 }
 
-// `timings` has to return the best timing of some subtitles, among any others that meet the rules.
-fn Film.by_search(
-  self,
-  timings: fn([Subtitle]) -> List<List<Subtitle>>,
-) -> (List<Subtitle>, List<Run>) {
-  var subtitles = List<Subtitle>(), unmet = List<Run>()
-  for end in 1..=@subtitles.size {
-    if @could_be_crowded(end) { continue }
-    first = subtitles.size
-    run = @subtitles[first..end]
-    if timings(run).min_by(timing => @rank(run, timing)) is some(best) {
-      subtitles.extend(best)
-    } else {
-      var stuck_at = first
-      while not timings(@subtitles[first..stuck_at + 1]).is_empty() { stuck_at += 1 }
-      subtitles.extend(run)
-      unmet.push(Run { first, end, stuck_at })
+fn Film.report(self, timing: Timing) -> (List<Subtitle>, List<Run>) {
+  subtitles = timing.subtitles
+  var runs = List<Run>(), first = 0
+  for end in 1..=subtitles.size {
+    goes_on = end < subtitles.size and timing.listed[end] and @could_be_crowded(end)
+    if timing.listed[first] and goes_on { continue }
+    if timing.listed[first] {
+      var at = first
+      while @is_allowed(subtitles[at])
+          and subtitles[..at].all(other => subtitles[at].start - other.end >= @rules.min_gap) {
+        at += 1
+      }
+
+      runs.push(Run { first, end, stuck_at: at })
     }
+
+    first = end
   }
 
-  (subtitles, unmet)
+  (subtitles, runs)
 }
 
 fn Film.by_library(self) -> (List<Subtitle>, List<Run>) {
@@ -148,7 +200,7 @@ test "the library gives what a search of every timing gives" {
   for _ in 0..3_000 {
     film = random_film(edit rng)
     (subtitles, unmet) = film.by_library()
-    expect (film, (subtitles, unmet)) == (film, film.by_search(run => film.timings(run)))
+    expect (film, (subtitles, unmet)) == (film, film.report(film.by_every_timing()))
 
     adjusted += Int(subtitles != film.subtitles)
     listed += Int(not unmet.is_empty())
@@ -166,6 +218,7 @@ fn random_scene(edit rng: random.Rng) -> Film {
     length = 10 + rng.below(50)
     chars = if rng.below(30) == 0 { 2 * length } else { length * (30 + rng.below(60)) / 100 }
     subtitles.push(Subtitle { start, end: start + length, chars })
+    if rng.below(40) == 0 { continue }  // The next one starts along with it.
     start += length - 4 + rng.below(if rng.below(8) == 0 { 100 } else { 12 })
   }
 
@@ -184,17 +237,17 @@ fn random_scene(edit rng: random.Rng) -> Film {
   Film { subtitles, cuts, rules }
 }
 
-test "in long runs with wide shifts, the library gives what a search of every frame gives" {
+test "in long scenes with wide shifts, the library gives what a search of every frame gives" {
   set_time_limit(120s)
   var rng = random.new(2), much_moved = 0, stuck_late = 0, several_listed = 0
   for _ in 0..200 {
     film = random_scene(edit rng)
     (subtitles, unmet) = film.by_library()
-    expected = film.by_search(run => film.best_by_end(run).map(each => each.timing))
+    expected = film.report(film.by_every_frame())
     expect (film, (subtitles, unmet)) == (film, expected)
 
     much_moved += Int(subtitles.count(subtitle => not film.subtitles.has(subtitle)) >= 10)
-    stuck_late += Int(unmet.any(run => run.stuck_at - run.first >= 5))
+    stuck_late += Int(unmet.any(run => run.stuck_at > run.first))
     several_listed += Int(unmet.size >= 2)
   }
 

@@ -50,10 +50,11 @@ type Rules struct {
 // DefaultMaxMemory keeps absurd input, with a very large MaxShift, from exhausting the process.
 const DefaultMaxMemory = 1 << 30
 
-// A Run is the subtitles from First up to, but not including, End, which can't meet the rules.
+// A Run is a stretch of subtitles that can't be mended: those from First up to, but not including,
+// End.
 type Run struct {
 	First, End int
-	StuckAt    int // The first subtitle that can't meet the rules along with those before it.
+	StuckAt    int // The first that's too brief to read, flickers, or is too soon after another.
 }
 
 // The reasons that Snap gives for changing nothing. Test for them with errors.Is.
@@ -75,9 +76,10 @@ type SubtitleError struct {
 func (e *SubtitleError) Error() string { return fmt.Sprintf("subtitle %d %v", e.Index, e.Err) }
 func (e *SubtitleError) Unwrap() error { return e.Err }
 
-// Snap rewrites the track's Starts and Ends to meet the rules, and returns the runs that can't, in
-// order. Those keep their times, and so does the whole track if there's an error. Each of the cuts
-// is the first frame of a shot, and they may be in any order.
+// Snap rewrites the track's Starts and Ends to meet the rules, and lists as few subtitles as it
+// can, in order. Those keep their times, and the others keep their gap from them. The whole track
+// keeps its times if there's an error. Each of the cuts is the first frame of a shot, and they may
+// be in any order.
 //
 // Any number of goroutines may call Snap at once, each with a track of its own.
 func Snap(track Track, cuts []uint32, rules Rules) ([]Run, error) {

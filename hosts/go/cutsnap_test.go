@@ -30,11 +30,11 @@ func TestRewritesTimesAndListsRuns(t *testing.T) {
 	}
 	want := Track{
 		Starts: []uint32{89, 288, 339, 500, 541, 700},
-		Ends:   []uint32{207, 336, 400, 540, 560, 750},
+		Ends:   []uint32{207, 336, 400, 538, 560, 750},
 		Chars:  slices.Clone(track.Chars),
 	}
 	runs, err := Snap(track, []uint32{200, 100}, house)
-	if err != nil || !reflect.DeepEqual(track, want) || !slices.Equal(runs, []Run{{3, 5, 4}}) {
+	if err != nil || !reflect.DeepEqual(track, want) || !slices.Equal(runs, []Run{{4, 5, 4}}) {
 		t.Fatalf("got %v, %v, %v", track, runs, err)
 	}
 }
@@ -42,12 +42,12 @@ func TestRewritesTimesAndListsRuns(t *testing.T) {
 func TestEachRunArrivesOnceAndInOrder(t *testing.T) {
 	before := Track{
 		Starts: []uint32{100, 130, 160, 300, 400, 500, 530},
-		Ends:   []uint32{125, 155, 185, 325, 425, 525, 555},
+		Ends:   []uint32{125, 155, 185, 325, 425, 560, 555},
 		Chars:  []uint32{5, 99, 5, 5, 99, 5, 99},
 	}
 	track := before.clone()
 	runs, err := Snap(track, nil, house)
-	want := []Run{{0, 3, 1}, {4, 5, 4}, {5, 7, 6}}
+	want := []Run{{1, 2, 1}, {4, 5, 4}, {5, 7, 6}}
 	if err != nil || !reflect.DeepEqual(track, before) || !slices.Equal(runs, want) {
 		t.Fatalf("got %v, %v, %v", track, runs, err)
 	}

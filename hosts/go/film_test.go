@@ -44,6 +44,7 @@ func checkRules(t *testing.T, before, after Track, cuts []uint32, rules Rules, r
 		return at < len(cuts) && int64(cuts[at]) <= high
 	}
 
+	var latestEnd int64
 	for i, chars := range before.Chars {
 		start, end := int64(after.Starts[i]), int64(after.Ends[i])
 		oldStart, oldEnd := int64(before.Starts[i]), int64(before.Ends[i])
@@ -52,6 +53,8 @@ func checkRules(t *testing.T, before, after Track, cuts []uint32, rules Rules, r
 		switch {
 		case listed[i] && shift != 0:
 			t.Fatalf("%d is listed, but moved", i)
+		case i > 0 && !(listed[i-1] && listed[i]) && start-latestEnd < int64(rules.MinGap):
+			t.Fatalf("%d is too soon after an earlier one", i)
 		case listed[i]:
 		case shift > int64(rules.MaxShift):
 			t.Fatalf("%d moved by %d", i, shift)
@@ -63,6 +66,7 @@ func checkRules(t *testing.T, before, after Track, cuts []uint32, rules Rules, r
 			!hasCut(end, end) && hasCut(end-int64(rules.AfterCut), end):
 			t.Fatalf("%d flickers", i)
 		}
+		latestEnd = max(latestEnd, end)
 	}
 	return len(listed)
 }

@@ -14,10 +14,10 @@ var scene string
 const sceneReport = `0: 97-202 -> 100-200
 1: 300-330 -> 290-330
 2: 332-400
-3: 500-540
+3: 500-540 -> 500-539
 4: 541-560
 5: 700-750
-can't meet the rules: 3 to 4, stuck at 4
+can't meet the rules: 4 to 4, stuck at 4
 `
 
 func TestReportsAndExitCodes(t *testing.T) {
