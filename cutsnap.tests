@@ -81,6 +81,64 @@ test "a rate with a zero in it is refused" {
   expect snapped([], [], Rules { ..usual, reading_speed: rate }) fails :zero_rate
 }
 
+// At these rates, a character takes two frames to read.
+const slow = Rules {
+  ..usual,
+  reading_speed: Rate { count: 12, seconds: 1 },
+  max_shift: 12,
+  before_cut: 11,
+  after_cut: 11,
+}
+
+fn run(first: Size, end: Size, stuck_at: Size) -> Run { Run { first, end, stuck_at } }
+
+test "the neighbors of a listed subtitle snap to cuts, and keep their gap from it" {
+  expect snapped([(97, 150, 20), (151, 170, 60), (171, 233, 20)], [100, 230], slow)
+    == Snapped { times: [(100, 149), (151, 170), (172, 230)], unmet: [run(1, 2, 1)] }
+}
+
+test "two subtitles that can't be parted are both listed, and stuck at the second" {
+  expect snapped([(100, 150, 20), (120, 200, 20), (201, 260, 20)], [], slow)
+    == Snapped { times: [(100, 150), (120, 200), (202, 260)], unmet: [run(0, 2, 1)] }
+}
+
+test "a subtitle that could be mended is listed if that saves two others" {
+  expect snapped([(100, 140, 26), (142, 182, 30), (184, 224, 24)], [], slow)
+    == Snapped { times: [(88, 140), (142, 182), (184, 232)], unmet: [run(1, 2, 1)] }
+}
+
+test "if either of two could be mended as cheaply, the later answer wins" {
+  expect snapped([(100, 140, 24), (146, 186, 24)], [], Rules { ..slow, max_shift: 4 })
+    == Snapped { times: [(100, 140), (142, 190)], unmet: [run(0, 1, 0)] }
+}
+
+test "the gap is kept from the latest end in a run, and not just its last" {
+  expect snapped([(100, 300, 20), (120, 160, 10), (200, 240, 10), (295, 360, 20)], [], slow)
+    == Snapped { times: [(100, 300), (120, 160), (200, 240), (302, 360)], unmet: [run(0, 3, 1)] }
+}
+
+test "a run ends at a long pause, even if the next subtitle is listed" {
+  expect snapped([(100, 120, 60), (122, 140, 60), (166, 180, 60)], [], slow)
+    == Snapped { times: [(100, 120), (122, 140), (166, 180)], unmet: [run(0, 2, 0), run(2, 3, 2)] }
+  expect snapped([(100, 120, 60), (122, 140, 60), (165, 180, 60)], [], slow).unmet == [run(0, 3, 0)]
+}
+
+test "a pause is measured from the latest given end, even that of an unlisted subtitle" {
+  expect snapped([(50, 108, 5), (100, 101, 60), (130, 140, 60)], [], slow)
+    == Snapped { times: [(50, 98), (100, 101), (130, 140)], unmet: [run(1, 3, 1)] }
+}
+
+test "a flicker that can't be avoided doesn't stop the gaps after it from being mended" {
+  subtitles: List<(u32, u32, u32)> = [(94, 150, 10), (151, 200, 10), (201, 260, 10)]
+  expect snapped(subtitles, [100], Rules { ..slow, max_shift: 3 })
+    == Snapped { times: [(94, 150), (152, 200), (202, 260)], unmet: [run(0, 1, 0)] }
+}
+
+test "a run isn't stuck at a gap that the subtitle before it has mended" {
+  expect snapped([(50, 100, 5), (100, 150, 5), (110, 160, 5)], [], slow)
+    == Snapped { times: [(50, 98), (100, 150), (110, 160)], unmet: [run(1, 3, 2)] }
+}
+
 const hour = 24 * 3_600  // In frames.
 const unlimited = Rules { ..usual, max_shift: last_frame }
 
@@ -98,6 +156,17 @@ test "an end that was typed ten hours late doesn't slow the rest of the film" {
   film[10].1 += 10 * hour
   times[10].1 = 1_098
   expect snapped(film, [], unlimited) == Snapped { times }
+}
+
+test "one impossible subtitle in a crowded film is the only one that's listed" {
+  var film = List.filled_by(2_000, i => (u32(100 * i), u32(100 * i + 99), u32(20)))
+  film[1_000].2 = 1_000
+  var times = film.map(subtitle => (subtitle.0 + 1, subtitle.1))
+  times[0].0 = 0
+  times[999].1 -= 1
+  times[1_000].0 -= 1
+  expect snapped(film, [], Rules { ..slow, max_shift: 120 })
+    == Snapped { times, unmet: [run(1_000, 1_001, 1_000)] }
 }
 
 test "a wide margin is crossed at once" {

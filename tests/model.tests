@@ -254,3 +254,41 @@ test "in long scenes with wide shifts, the library gives what a search of every 
   // As above, the scenes have to reach each outcome.
   expect much_moved > 50 and stuck_late > 20 and several_listed > 20
 }
+
+// Returns a heap of subtitles that overlap in every way. The numbers are few, so ties are common.
+fn random_tangle(edit rng: random.Rng) -> Film {
+  var subtitles = List<Subtitle>(), start = rng.below(4)
+  for _ in 0..3 + rng.below(6) {
+    length = rng.below(if rng.below(3) == 0 { 10 } else { 4 })
+    subtitles.push(Subtitle { start, end: start + length, chars: rng.below(5) })
+    start += rng.below(5)
+  }
+
+  var cuts = List<Int>()
+  for _ in 0..rng.below(3) { cuts.push(rng.below(start + 6)) }
+
+  rules = Rules {
+    frame_rate: Rate { count: 1, seconds: 1 },
+    reading_speed: Rate { count: 1, seconds: 1 },
+    min_gap: u32(rng.below(3)),
+    max_shift: u32(1 + rng.below(4)),
+    before_cut: u32(rng.below(3)),
+    after_cut: u32(rng.below(3)),
+  }
+
+  Film { subtitles, cuts, rules }
+}
+
+test "among overlaps and ties, the library gives what a search of every frame gives" {
+  set_time_limit(120s)
+  var rng = random.new(3), mixed = 0
+  for _ in 0..10_000 {
+    film = random_tangle(edit rng)
+    (subtitles, unmet) = film.by_library()
+    expect (film, (subtitles, unmet)) == (film, film.report(film.by_every_frame()))
+
+    mixed += Int(subtitles != film.subtitles and not unmet.is_empty())
+  }
+
+  expect mixed > 3_000
+}
