@@ -24,6 +24,7 @@ pub spec fn Boundary.allows(self, frame: Int, cuts: Cuts, max_shift: u32) -> Boo
     and not flickers(cuts.frames, frame, @margin)
 }
 
+fn Boundary.earliest(self, max_shift: u32) -> u32 { @frame.saturating_sub(max_shift) }
 fn Boundary.latest(self, max_shift: u32) -> u32 { @frame.saturating_add(max_shift) }
 
 // Keeping a subtitle costs more than any chain can move, since a list has 2^48 items at most. So
@@ -106,10 +107,23 @@ fn pushed_earlier(chain: [Boundary], cuts: Cuts, max_shift: u32) -> List<u32> {
     var wanted = Int(boundary.frame)
     if at + 1 < chain.size { wanted = min(wanted, frames[at + 1] - boundary.room) }
     pushed = cuts.safe_until(wanted, boundary.margin)
-    frames[at] = u32(max(pushed, max(Int(boundary.frame) - max_shift, 0)))
+
+    // A subtitle that has to be kept asks for no room, or it would push all that's before it.
+    is_early_start = at % 2 == 0 and pushed < boundary.frame
+    if is_early_start and not fits_alone(boundary, chain[at + 1], cuts, max_shift) { continue }
+    frames[at] = u32(max(pushed, Int(boundary.earliest(max_shift))))
   }
 
   frames
+}
+
+// Whether a subtitle could be placed if there were no others.
+fn fits_alone(start: Boundary, end: Boundary, cuts: Cuts, max_shift: u32) -> Bool {
+  first = cuts.safe_from(start.earliest(max_shift), start.margin)
+  last = cuts.safe_until(end.latest(max_shift), end.margin)
+  first <= start.latest(max_shift)
+    and last >= end.earliest(max_shift)
+    and first + start.room <= last
 }
 
 // Weighs the frames from `low` to `high` for a boundary, given the choices for the one before it.

@@ -199,3 +199,15 @@ test "a start and an end cross margins of any width quickly" (width: u32) {
   expect snapped([(0, 1, 1)], [u32(cut)], rules)
     == Snapped { times: [(u32(cut), u32(2 * cut + 1))] }
 }
+
+test "a subtitle that no shift could mend doesn't slow the rest of the film" (
+  at: Position,
+  max_shift: u32,
+) {
+  var film = steady_film().map(subtitle => (subtitle.0, subtitle.1, subtitle.2 / 2))
+  film[at].2 = last_frame
+  expect snapped(film, [], Rules { ..slow, max_shift }) == Snapped {
+    times: film.map(subtitle => (subtitle.0, subtitle.1)),
+    unmet: [run(at, at + 1, at)],
+  }
+}
