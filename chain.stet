@@ -227,6 +227,13 @@ fn wins(choice: Choice, other: Choice, chain: [Boundary], stages: [Stage]) -> Bo
   var ours = choice, theirs = other
   for i in reverse 0..stages.size {
     if ours == theirs { break }
+
+    // A row is in order of lateness where its choices tie, so there's no need to go on.
+    is_tied = ours.cost == theirs.cost and ours.on_cuts == theirs.on_cuts
+    if is_tied and ours.step is :kept_after_kept and theirs.step is :kept_after_kept {
+      return ours.previous > theirs.previous
+    }
+
     (our_spot, our_previous) = step_back(chain, stages, i, ours)
     (their_spot, their_previous) = step_back(chain, stages, i, theirs)
     if our_spot.end != their_spot.end { return our_spot.end > their_spot.end }

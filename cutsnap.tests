@@ -211,3 +211,13 @@ test "a subtitle that no shift could mend doesn't slow the rest of the film" (
     unmet: [run(at, at + 1, at)],
   }
 }
+
+test "a tie isn't traced all the way back for each subtitle of a long run" {
+  // Either of the first two can be mended, by moving 10 frames. The rest can't be.
+  var film: List<(u32, u32, u32)> = [(0, 90, 100), (100, 200, 100)]
+  film.grow_by(100_000, (195, 196, 99))
+  var times = film.map(subtitle => (subtitle.0, subtitle.1))
+  times[0].1 = 100
+  expect snapped(film, [], Rules { ..usual, min_gap: 0, max_shift: 10 })
+    == Snapped { times, unmet: [run(1, film.size, 2)] }
+}
