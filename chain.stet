@@ -24,6 +24,75 @@ pub spec fn Boundary.allows(self, frame: Int, cuts: Cuts, max_shift: u32) -> Boo
     and not flickers(cuts.frames, frame, @margin)
 }
 
+// The room after a subtitle's end.
+pub spec fn gap_of(chain: [Boundary]) -> Int {
+  if chain.size < 2 { 0 } else { chain[1].room }
+}
+
+// Whether the chain has whole subtitles, in order, with the same gap after each.
+pub spec fn is_chain(chain: [Boundary]) -> Bool {
+  chain.size % 2 == 0
+    and (every i in 0..chain.size / 2 {
+      chain[2 * i].frame <= chain[2 * i + 1].frame and chain[2 * i + 1].room == gap_of(chain)
+    })
+    and every i in 1..chain.size / 2 { chain[2 * (i - 1)].frame <= chain[2 * i].frame }
+}
+
+// Whether the subtitle with these boundaries may be here, apart from its gaps.
+pub spec fn Spot.suits(self, start: Boundary, end: Boundary, cuts: Cuts, max_shift: u32) -> Bool {
+  if @is_kept { return @start == start.frame and @end == end.frame }
+  start.allows(@start, cuts, max_shift)
+    and end.allows(@end, cuts, max_shift)
+    and @start + start.room <= @end
+}
+
+// Whether the first `count` subtitles may be at these spots.
+pub spec fn fits(chain: [Boundary], cuts: Cuts, max_shift: u32, spots: [Spot], count: Int) -> Bool {
+  0 <= count <= min(chain.size / 2, spots.size)
+    and (every i in 0..count {
+      spots[i].suits(chain[2 * i], chain[2 * i + 1], cuts, max_shift)
+    })
+    and every j in 0..count {
+      every i in 0..j {
+        (spots[i].is_kept and spots[j].is_kept) or spots[i].end + gap_of(chain) <= spots[j].start
+      }
+    }
+}
+
+// How many of the first `count` subtitles are kept.
+pub spec fn kept_count(spots: [Spot], count: Int) -> Int {
+  claim 0 <= result <= max(count, 0)
+
+  if not (0 < count <= spots.size) { return 0 }
+  kept_count(spots, count - 1) + Int(spots[count - 1].is_kept)
+}
+
+// How far the first `count` subtitles move in all.
+pub spec fn movement(chain: [Boundary], spots: [Spot], count: Int) -> Int {
+  claim 0 <= result <= 2 * max(count, 0) * last_frame
+
+  i = count - 1
+  if not (0 <= i < min(chain.size / 2, spots.size)) { return 0 }
+  movement(chain, spots, i)
+    + (Int(spots[i].start) - chain[2 * i].frame).abs()
+    + (Int(spots[i].end) - chain[2 * i + 1].frame).abs()
+}
+
+// Any placement that a claim compares with the one that was found.
+pub spec data Rival { spots: List<Spot> }
+
+// Whether these spots fit, and any others that do keep more, or keep as many and move as far.
+pub spec fn is_best(chain: [Boundary], cuts: Cuts, max_shift: u32, spots: [Spot]) -> Bool {
+  count = spots.size
+  2 * count == chain.size and fits(chain, cuts, max_shift, spots, count) and every rival: Rival {
+    if fits(chain, cuts, max_shift, rival.spots, count) {
+      kept_count(spots, count) < kept_count(rival.spots, count)
+        or (kept_count(spots, count) == kept_count(rival.spots, count)
+          and movement(chain, spots, count) <= movement(chain, rival.spots, count))
+    }
+  }
+}
+
 fn Boundary.earliest(self, max_shift: u32) -> u32 { @frame.saturating_sub(max_shift) }
 fn Boundary.latest(self, max_shift: u32) -> u32 { @frame.saturating_add(max_shift) }
 
@@ -63,6 +132,9 @@ data Stage {
 // Returns a spot for each subtitle. Of the placements that keep the fewest and then move least,
 // it's the one with the most boundaries on cuts, and of those the latest.
 pub fn place(chain: [Boundary], cuts: Cuts, max_shift: u32) -> List<Spot> {
+  proved require is_chain(chain)
+  claim is_best(chain, cuts, max_shift, result)
+
   lows = pushed_earlier(chain, cuts, max_shift)
 
   // The ways to keep subtitles can far outnumber the others, so they're only weighed if need be.
@@ -78,32 +150,56 @@ fn search(
   lows: [u32],
   may_keep: Bool,
 ) -> List<Spot>? {
+  spec task = Task { chain, cuts, max_shift, lows, may_keep }
+
+  proved require task.is_valid()
+  claim never panics
+  claim if result is some(spots) { is_best(chain, cuts, max_shift, spots) } else { not may_keep }
+
   var stages = List<Stage>(), ends: List<Choice> = [origin], kept = List<Choice>()
   for i in 0..chain.size / 2 {
+    // The rows have only real placements of the chain so far, and match or beat every other.
+    invariant stages.size == i and task.is_table(stages) and task.are_rows(stages, ends, kept)
+    invariant task.matches_rivals(i, ends, kept)
+    invariant ends.size > 0
+
     (start, end) = (chain[2 * i], chain[2 * i + 1])
+    spec before = stages
     starts = choices(ends, start, cuts, lows[2 * i], start.latest(max_shift))
     stages.push(Stage { earlier: ends, kept, starts })
     ends = choices(stages[i].starts, end, cuts, lows[2 * i + 1], end.latest(max_shift))
+    spec stage = stages[i]
+    spec placed = ends
+    proof table_grows(task, before, stages)
+    proof placed_are_real(task, stage, i, placed)
     kept = []
     if may_keep {
-      kept = unbeaten(stages[i].ways_to_keep(start, end, cuts), chain, stages)
+      ways = stages[i].ways_to_keep(start, end, cuts)
+      proof kept_are_real(task, stage, i, ways)
+      kept = unbeaten(ways, chain, stages)
       ends = unbeaten(ends + kept, chain, stages)
     }
 
+    proof rows_match_rivals(task, stage, i, placed, ends, kept)
     if ends.is_empty() { return none }
   }
 
-  trace_back(chain, stages, ends[ends.size - 1])
+  spots = trace_back(chain, stages, ends[ends.size - 1])
+  proof last_choice_is_best(task, stages, ends, kept, spots)
+  spots
 }
 
 // Returns how early each boundary would go if every conflict were settled by moving earlier. Going
 // earlier still never helps, so a row's size depends on the conflicts, and not on what's allowed.
 fn pushed_earlier(chain: [Boundary], cuts: Cuts, max_shift: u32) -> List<u32> {
-  claim result.size == chain.size
-  claim every at in 0..chain.size { is_floor(chain, cuts, max_shift, result, at) }
+  proved require chain.size % 2 == 0
+  claim are_floors(chain, cuts, max_shift, result, 0)
 
   var frames = chain.map(boundary => boundary.frame)
   for at, boundary in reverse chain {
+    invariant are_floors(chain, cuts, max_shift, frames, at)
+    invariant every k in 0..at { frames[k] == chain[k].frame }
+
     var wanted = Int(boundary.frame)
     if at + 1 < chain.size { wanted = min(wanted, frames[at + 1] - boundary.room) }
     pushed = cuts.safe_until(wanted, boundary.margin)
@@ -119,6 +215,8 @@ fn pushed_earlier(chain: [Boundary], cuts: Cuts, max_shift: u32) -> List<u32> {
 
 // Whether a subtitle could be placed if there were no others.
 fn fits_alone(start: Boundary, end: Boundary, cuts: Cuts, max_shift: u32) -> Bool {
+  claim result or is_hopeless(start, end, cuts, max_shift)
+
   first = cuts.safe_from(start.earliest(max_shift), start.margin)
   last = cuts.safe_until(end.latest(max_shift), end.margin)
   first <= start.latest(max_shift)
@@ -178,6 +276,12 @@ fn Choice.is_better_than(self, other: Choice) -> Bool {
 
 // Returns the choices that keep the stage's subtitle where it is.
 fn Stage.ways_to_keep(self, start: Boundary, end: Boundary, cuts: Cuts) -> List<Choice> {
+  proved require is_ordered(@earlier), start.frame <= end.frame
+  proved require is_within(@earlier, (1 << 48) - 2), is_within(@kept, (1 << 48) - 2)
+  claim never panics
+  claim every way in result { @is_way_to_keep(start, end, way) }
+  claim @has_ways_to_keep(start, end, result)
+
   on_cuts = Int(cuts.footing(start.frame, start.margin) is :on_cut)
     + Int(cuts.footing(end.frame, end.margin) is :on_cut)
 
@@ -204,9 +308,23 @@ fn Choice.then_keep(self, end: Boundary, on_cuts: Int, step: Step, previous: Siz
 // Makes a row from choices for the last stage's end. As in any row, each choice leaves less room
 // than the one before it, and is better.
 fn unbeaten(take ways: List<Choice>, chain: [Boundary], stages: [Stage]) -> List<Choice> {
+  proved require is_linked(chain, stages)
+  proved require every way in ways {
+    leads_back(chain, stages, stages.size, way) and 0 <= way.free_from - gap_of(chain) <= last_frame
+  }
+
+  claim never panics
+  claim is_ordered(result) and result.size <= last_frame + 1
+  claim every choice in result { (old ways).has(choice) }
+  claim every way in old ways { reaches(result, way.free_from, way.cost) }
+
   ways.sort_by_int(way => way.free_from)
   var row = List<Choice>()
-  for way in ways {
+  for at, way in ways {
+    invariant is_ordered(row) and every choice in row { ways[..at].has(choice) }
+    invariant every k in 0..row.size { row[k].free_from >= gap_of(chain) + k }
+    invariant every k in 0..at { reaches(row, ways[k].free_from, ways[k].cost) }
+
     if row.last() is some(best) {
       if not wins(way, best, chain, stages) { continue }
       if best.free_from == way.free_from { _ = row.pop() }
@@ -221,11 +339,19 @@ fn unbeaten(take ways: List<Choice>, chain: [Boundary], stages: [Stage]) -> List
 // Whether one choice for the last stage's end is to be taken over another, where both leave room.
 // Kept subtitles may end in any order, so `free_from` doesn't say which of them is the later.
 fn wins(choice: Choice, other: Choice, chain: [Boundary], stages: [Stage]) -> Bool {
+  proved require is_linked(chain, stages)
+  proved require leads_back(chain, stages, stages.size, choice),
+    leads_back(chain, stages, stages.size, other)
+  claim never panics
+  claim if result { choice.cost <= other.cost } else { other.cost <= choice.cost }
+
   if choice.is_better_than(other) { return true }
   if other.is_better_than(choice) { return false }
 
   var ours = choice, theirs = other
   for i in reverse 0..stages.size {
+    invariant leads_back(chain, stages, i, ours) and leads_back(chain, stages, i, theirs)
+
     if ours == theirs { break }
 
     // A row is in order of lateness where its choices tie, so there's no need to go on.
@@ -246,6 +372,12 @@ fn wins(choice: Choice, other: Choice, chain: [Boundary], stages: [Stage]) -> Bo
 
 // Returns where a choice for the end of subtitle `i` puts it, and the choice before that subtitle.
 fn step_back(chain: [Boundary], stages: [Stage], i: Size, choice: Choice) -> (Spot, Choice) {
+  proved require is_linked(chain, stages), i < stages.size, leads_back(chain, stages, i + 1, choice)
+  claim never panics
+  claim leads_back(chain, stages, i, result.1)
+  claim result.0 == stages[i].spot_of(chain[2 * i], chain[2 * i + 1], choice)
+  claim result.1 == stages[i].before(choice)
+
   stage = stages[i]
   (start, end) = (chain[2 * i], chain[2 * i + 1])
   unmoved = Spot { start: start.frame, end: end.frame, is_kept: true }
@@ -266,7 +398,17 @@ fn step_back(chain: [Boundary], stages: [Stage], i: Size, choice: Choice) -> (Sp
 
 // Returns the spots that led to a choice for the last subtitle's end.
 fn trace_back(chain: [Boundary], stages: [Stage], last: Choice) -> List<Spot> {
+  proved require is_linked(chain, stages), leads_back(chain, stages, stages.size, last)
+  claim never panics
+  claim is_trail(chain, stages, last, result, 0)
+
   var spots = List.filled(stages.size, Spot { start: 0, end: 0 }), choice = last
-  for i in reverse 0..stages.size { (spots[i], choice) = step_back(chain, stages, i, choice) }
+  for i in reverse 0..stages.size {
+    invariant choice == trail(stages, last, i) and leads_back(chain, stages, i, choice)
+    invariant is_trail(chain, stages, last, spots, i)
+
+    (spots[i], choice) = step_back(chain, stages, i, choice)
+  }
+
   spots
 }
