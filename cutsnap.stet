@@ -1,6 +1,8 @@
 // Moves subtitles as little as possible to meet shot changes, reading speeds and minimum gaps.
 
-import ./chain { Boundary, Spot }
+part proofs/cutsnap
+
+import ./chain { Boundary, Spot, kept_count }
 import ./cuts { Cuts, Margin }
 import ./house { Rules, last_frame }
 import ./track { Refusal, Track }
@@ -78,10 +80,17 @@ export fn snap(
   spots = place_track(track, sorted_cuts, rules)
   unmet = find_runs(track, sorted_cuts, rules, spots)
   for i, spot in spots {
+    invariant starts.size == ends.size == spots.size
+    invariant every k in 0..i { starts[k] == spots[k].start and ends[k] == spots[k].end }
+
     starts[i] = spot.start
     ends[i] = spot.end
   }
 
+  spec answer = Answer { given, cuts, sorted_cuts, rules, spots, starts, ends, unmet }
+  proof answer_is_allowed(answer)
+  proof answer_is_best(answer)
+  proof answer_names_faults(answer)
   unmet
 }
 
@@ -255,12 +264,23 @@ spec fn moves_least(
 // Returns the best spot for each subtitle, working a group at a time.
 fn place_track(track: Track, cuts: Cuts, rules: Rules) -> List<Spot> {
   proved require track.is_valid(), rules.has_valid_rates()
+  claim result.size == track.starts.size and is_best_so_far(track, cuts.frames, rules, result)
 
   var spots = List<Spot>()
   while spots.size < track.starts.size {
+    // The groups so far are as good as they can be, and none of them can crowd the next.
+    invariant is_best_so_far(track, cuts.frames, rules, spots)
+      and track.breaks_at(spots.size, rules)
+
     first = spots.size
     end = track.end_of_group(first, rules)
-    spots.append(chain.place(boundaries(track, first, end, rules), cuts, rules.max_shift))
+    group_chain = boundaries(track, first, end, rules)
+    spec group = Group { track, cuts, rules, first, end, chain: group_chain }
+    spec before = spots
+    proof group_is_a_chain(group)
+    placed = chain.place(group_chain, cuts, rules.max_shift)
+    spots.extend(placed)
+    proof best_so_far_grows(group, before, placed, spots)
   }
 
   spots
@@ -270,6 +290,9 @@ fn place_track(track: Track, cuts: Cuts, rules: Rules) -> List<Spot> {
 fn boundaries(track: Track, first: Size, end: Size, rules: Rules) -> List<Boundary> {
   proved require track.is_valid(), rules.has_valid_rates(), first <= end <= track.starts.size
   claim result.size == 2 * (end - first)
+  claim every k in 0..end - first {
+    stand_for(result[2 * k], result[2 * k + 1], track, rules, first + k)
+  }
 
   var list = List<Boundary>()
   for i in first..end {
@@ -291,9 +314,18 @@ fn end_margin(rules: Rules) -> Margin { Margin { behind: rules.after_cut, ahead:
 // Returns each stretch of kept subtitles that lies within one group.
 fn find_runs(track: Track, cuts: Cuts, rules: Rules, spots: [Spot]) -> List<Run> {
   proved require track.is_valid(), rules.has_valid_rates(), spots.size == track.starts.size
+  claim never panics
+  claim are_runs(track, cuts.frames, rules, spots, result, spots.size)
 
   var runs = List<Run>(), first = 0, group_end = 0
   while first < spots.size {
+    invariant 0 <= first <= group_end <= spots.size and track.breaks_at(group_end, rules)
+    invariant every at in first..group_end { at == first or not track.breaks_at(at, rules) }
+    invariant first == spots.size
+      or not spots[first].is_kept
+      or may_part(track, rules, spots, first)
+    invariant are_runs(track, cuts.frames, rules, spots, runs, first)
+
     if first == group_end { group_end = track.end_of_group(first, rules) }
     var end = first + 1
     if spots[first].is_kept {
@@ -313,6 +345,9 @@ fn find_runs(track: Track, cuts: Cuts, rules: Rules, spots: [Spot]) -> List<Run>
 
 // Whether subtitle `i` is too brief to read, or flickers, at its given times.
 fn needs_mending(track: Track, cuts: Cuts, rules: Rules, i: Size) -> Bool {
+  proved require track.is_valid(), rules.has_valid_rates(), i < track.starts.size
+  claim result != is_well_timed(track, cuts.frames, rules, i, track.starts[i], track.ends[i])
+
   track.ends[i] - track.starts[i] < rules.frames_to_read(track.chars[i])
     or cuts.footing(track.starts[i], start_margin(rules)) is :flickers
     or cuts.footing(track.ends[i], end_margin(rules)) is :flickers

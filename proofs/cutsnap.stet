@@ -1,0 +1,470 @@
+// Why the claims on `snap` follow from the one on `chain.place`, a group at a time.
+
+part of cutsnap
+
+// How many frames the first `count` subtitles move to reach these spots.
+spec fn shift_to(track: Track, spots: [Spot], count: Int) -> Int {
+  i = count - 1
+  if not (0 <= i < min(spots.size, min(track.starts.size, track.ends.size))) { return 0 }
+  shift_to(track, spots, i)
+    + (Int(spots[i].start) - track.starts[i]).abs()
+    + (Int(spots[i].end) - track.ends[i]).abs()
+}
+
+// Whether `other` keeps more of the first subtitles than `spots`, or as many and moves as far.
+spec fn is_as_good(track: Track, spots: [Spot], other: [Spot]) -> Bool {
+  count = spots.size
+  kept_count(spots, count) < kept_count(other, count)
+    or (kept_count(spots, count) == kept_count(other, count)
+      and shift_to(track, spots, count) <= shift_to(track, other, count))
+}
+
+spec fn is_best_so_far(track: Track, cuts: [u32], rules: Rules, spots: [Spot]) -> Bool {
+  is_allowed(track, cuts, rules, spots) and every other: Timing {
+    if other.spots.size == track.starts.size and is_allowed(track, cuts, rules, other.spots) {
+      is_as_good(track, spots, other.spots)
+    }
+  }
+}
+
+spec fn is_reading_time(rules: Rules, chars: Int, room: Int) -> Bool {
+  room >= 1 and every frames in -last_frame..=last_frame {
+    rules.is_readable(chars, frames) == (frames >= room)
+  }
+}
+
+// Whether these are the two boundaries of subtitle `i`.
+spec fn stand_for(start: Boundary, end: Boundary, track: Track, rules: Rules, i: Int) -> Bool {
+  0 <= i < min(track.chars.size, min(track.starts.size, track.ends.size))
+    and start.frame == track.starts[i]
+    and is_reading_time(rules, track.chars[i], start.room)
+    and start.margin == Margin { behind: 0, ahead: rules.before_cut }
+    and end == Boundary {
+      frame: track.ends[i],
+      room: rules.min_gap,
+      margin: Margin { behind: rules.after_cut, ahead: 0 },
+    }
+}
+
+// One group, and the chain that stands for it.
+data Group { track: Track, cuts: Cuts, rules: Rules, first: Size, end: Size, chain: [Boundary] }
+
+spec fn Group.is_valid(self) -> Bool {
+  @track.is_valid()
+    and @first < @end <= @track.starts.size
+    and @track.breaks_at(@first, @rules)
+    and (every i in @first..@end { not @track.could_crowd(i, @end, @rules) })
+    and @chain.size == 2 * (@end - @first)
+    and every k in 0..@end - @first {
+      stand_for(@chain[2 * k], @chain[2 * k + 1], @track, @rules, @first + k)
+    }
+}
+
+spec fn Group.fits(self, spots: [Spot]) -> Bool {
+  chain.fits(@chain, @cuts, @rules.max_shift, spots, @end - @first)
+}
+
+// Whether `own` has the group's share of the track's spots.
+spec fn Group.is_share(self, own: [Spot], spots: [Spot]) -> Bool {
+  @end <= spots.size
+    and own.size == @end - @first
+    and every k in 0..own.size { own[k] == spots[@first + k] }
+}
+
+proof fn group_is_a_chain(group: Group) {
+  require group.is_valid()
+  claim chain.is_chain(group.chain) and chain.gap_of(group.chain) == group.rules.min_gap
+
+  prove stand_for(group.chain[2 * 0], group.chain[2 * 0 + 1], group.track, group.rules, group.first)
+}
+
+proof fn suits_is_well_timed(group: Group, k: Int, spot: Spot) {
+  spec i = group.first + k
+
+  require group.is_valid(), 0 <= k < group.end - group.first
+
+  claim spot.suits(group.chain[2 * k], group.chain[2 * k + 1], group.cuts, group.rules.max_shift)
+    == if spot.is_kept {
+      spot.start == group.track.starts[i] and spot.end == group.track.ends[i]
+    } else {
+      is_well_timed(group.track, group.cuts.frames, group.rules, i, spot.start, spot.end)
+    }
+
+  prove stand_for(group.chain[2 * k], group.chain[2 * k + 1], group.track, group.rules, i)
+}
+
+proof fn share_fits(group: Group, own: [Spot], spots: [Spot]) {
+  require group.is_valid(), group.is_share(own, spots)
+  require is_allowed(group.track, group.cuts.frames, group.rules, spots)
+  claim group.fits(own)
+
+  group_is_a_chain(group)
+  prove every k in 0..own.size {
+    own[k].suits(group.chain[2 * k], group.chain[2 * k + 1], group.cuts, group.rules.max_shift)
+  } by {
+    suits_is_well_timed(group, k, own[k])
+  }
+}
+
+// A group's share of each total is its chain's.
+proof fn totals_add_up(group: Group, own: [Spot], spots: [Spot], count: Int) {
+  require group.is_valid(), group.is_share(own, spots), 0 <= count <= own.size
+  claim kept_count(spots, group.first + count)
+    == kept_count(spots, group.first) + kept_count(own, count)
+  claim shift_to(group.track, spots, group.first + count)
+    == shift_to(group.track, spots, group.first) + chain.movement(group.chain, own, count)
+  decreases count
+
+  if count > 0 {
+    spec k = count - 1
+    totals_add_up(group, own, spots, k)
+    prove stand_for(
+      group.chain[2 * k],
+      group.chain[2 * k + 1],
+      group.track,
+      group.rules,
+      group.first + k,
+    )
+  }
+}
+
+proof fn earlier_totals_stay(track: Track, before: [Spot], spots: [Spot], count: Int) {
+  require 0 <= count <= min(before.size, spots.size), every i in 0..count { spots[i] == before[i] }
+  claim kept_count(spots, count) == kept_count(before, count)
+  claim shift_to(track, spots, count) == shift_to(track, before, count)
+  decreases count
+
+  if count > 0 { earlier_totals_stay(track, before, spots, count - 1) }
+}
+
+proof fn allowed_grows(group: Group, before: [Spot], own: [Spot], spots: [Spot]) {
+  spec track = group.track
+  spec rules = group.rules
+
+  require group.is_valid(),
+    before.size == group.first,
+    spots == before + own,
+    spots.size == group.end
+  require is_allowed(track, group.cuts.frames, rules, before), group.fits(own)
+
+  claim is_allowed(track, group.cuts.frames, rules, spots)
+
+  group_is_a_chain(group)
+  prove every i in 0..group.end {
+    if spots[i].is_kept {
+      spots[i].start == track.starts[i] and spots[i].end == track.ends[i]
+    } else {
+      is_well_timed(track, group.cuts.frames, rules, i, spots[i].start, spots[i].end)
+    }
+  } by {
+    if i >= group.first {
+      suits_is_well_timed(group, i - group.first, own[i - group.first])
+    }
+  }
+
+  prove every i in 0..group.end { is_near(track, rules, i, spots[i].start, spots[i].end) }
+  prove every j in group.first..group.end {
+    every i in 0..group.first { spots[i].end + rules.min_gap <= spots[j].start }
+  }
+}
+
+proof fn best_so_far_grows(group: Group, before: [Spot], own: [Spot], spots: [Spot]) {
+  spec track = group.track
+  spec cuts = group.cuts.frames
+
+  require group.is_valid(), before.size == group.first, spots == before + own
+  require is_best_so_far(track, cuts, group.rules, before)
+  require chain.is_best(group.chain, group.cuts, group.rules.max_shift, own)
+
+  claim is_best_so_far(track, cuts, group.rules, spots) and track.breaks_at(group.end, group.rules)
+
+  allowed_grows(group, before, own, spots)
+  earlier_totals_stay(track, before, spots, group.first)
+  totals_add_up(group, own, spots, own.size)
+  prove every other: Timing {
+    if other.spots.size == track.starts.size and is_allowed(track, cuts, group.rules, other.spots) {
+      is_as_good(track, spots, other.spots)
+    }
+  } by {
+    spec rival = chain.Rival { spots: other.spots[group.first..group.end] }
+    share_fits(group, rival.spots, other.spots)
+    totals_add_up(group, rival.spots, other.spots, own.size)
+    prove is_as_good(track, before, other.spots)
+  }
+}
+
+// Whether a run may begin or end just before subtitle `at`.
+spec fn may_part(track: Track, rules: Rules, spots: [Spot], at: Int) -> Bool {
+  not (0 < at < spots.size and spots[at - 1].is_kept and spots[at].is_kept)
+    or track.breaks_at(at, rules)
+}
+
+spec fn is_run(track: Track, cuts: [u32], rules: Rules, spots: [Spot], run: Run) -> Bool {
+  if not (run.first < run.end <= spots.size) { return false }
+  if not (spots.size == track.starts.size == track.ends.size) { return false }
+  is_fine =
+    is_well_timed(track, cuts, rules, run.first, track.starts[run.first], track.ends[run.first])
+  run.stuck_at == run.first + Int(is_fine)
+    and (every i in run.first..run.end { spots[i].is_kept })
+    and (every at in run.first + 1..run.end { not track.breaks_at(at, rules) })
+    and may_part(track, rules, spots, run.first)
+    and may_part(track, rules, spots, run.end)
+}
+
+// Whether these are the runs among the first `count` subtitles.
+spec fn are_runs(
+  track: Track,
+  cuts: [u32],
+  rules: Rules,
+  spots: [Spot],
+  runs: [Run],
+  count: Int,
+) -> Bool {
+  count <= spots.size
+    and (every run in runs { run.end <= count and is_run(track, cuts, rules, spots, run) })
+    and (every i in 0..count { not spots[i].is_kept or is_listed(runs, i) })
+    and every j in 0..runs.size {
+      every i in 0..j { runs[i].end <= runs[j].first }
+    }
+}
+
+// What `snap` has worked out.
+data Answer {
+  given: Track,
+  cuts: [u32],
+  sorted_cuts: Cuts,
+  rules: Rules,
+  spots: [Spot],
+  starts: [u32],
+  ends: [u32],
+  unmet: [Run],
+}
+
+spec fn Answer.is_right(self) -> Bool {
+  @given.is_valid()
+    and (every cut in @cuts { @sorted_cuts.frames.has(cut) })
+    and (every cut in @sorted_cuts.frames { @cuts.has(cut) })
+    and @starts.size == @ends.size == @spots.size == @given.starts.size
+    and (every i in 0..@spots.size { @starts[i] == @spots[i].start and @ends[i] == @spots[i].end })
+    and is_best_so_far(@given, @sorted_cuts.frames, @rules, @spots)
+    and are_runs(@given, @sorted_cuts.frames, @rules, @spots, @unmet, @spots.size)
+}
+
+proof fn sorting_cuts_changes_nothing(answer: Answer, i: Int, start: Int, end: Int) {
+  require answer.is_right()
+  claim is_well_timed(answer.given, answer.cuts, answer.rules, i, start, end)
+    == is_well_timed(answer.given, answer.sorted_cuts.frames, answer.rules, i, start, end)
+}
+
+proof fn kept_are_listed(answer: Answer) {
+  require answer.is_right()
+  claim every i in 0..answer.spots.size { is_listed(answer.unmet, i) == answer.spots[i].is_kept }
+}
+
+proof fn answer_is_allowed(answer: Answer) {
+  spec given = answer.given
+  spec rules = answer.rules
+  spec starts = answer.starts
+  spec ends = answer.ends
+
+  require answer.is_right()
+
+  claim every i in 0..starts.size { is_near(given, rules, i, starts[i], ends[i]) }
+  claim is_timed_or_kept(given, answer.cuts, rules, starts, ends, answer.unmet)
+  claim keeps_gaps(rules, starts, ends, answer.unmet)
+  claim every j in 0..starts.size {
+    every i in 0..j { starts[i] <= starts[j] }
+  }
+
+  claim are_whole_and_ordered(given, rules, answer.unmet)
+
+  kept_are_listed(answer)
+  prove every i in 0..starts.size {
+    answer.spots[i].is_kept or is_well_timed(given, answer.cuts, rules, i, starts[i], ends[i])
+  } by {
+    sorting_cuts_changes_nothing(answer, i, starts[i], ends[i])
+  }
+}
+
+proof fn shift_is_total(track: Track, spots: [Spot], starts: [u32], ends: [u32], count: Int) {
+  require starts.size == ends.size == spots.size, 0 <= count <= spots.size
+  require every i in 0..spots.size { starts[i] == spots[i].start and ends[i] == spots[i].end }
+  claim total_shift(track, starts, ends, count) == shift_to(track, spots, count)
+  decreases count
+
+  if count > 0 { shift_is_total(track, spots, starts, ends, count - 1) }
+}
+
+proof fn kept_count_counts(spots: [Spot], count: Int) {
+  require 0 <= count <= spots.size
+  claim kept_count(spots, count) == spots[..count].count(spot => spot.is_kept)
+  decreases count
+
+  if count > 0 { kept_count_counts(spots, count - 1) }
+}
+
+proof fn kept_count_is_listed(spots: [Spot], unmet: [Run], count: Int) {
+  require 0 <= count <= spots.size, every i in 0..count { is_listed(unmet, i) == spots[i].is_kept }
+  claim kept_count(spots, count) == range_list(0, count).count(i => is_listed(unmet, i))
+  decreases count
+
+  if count > 0 { kept_count_is_listed(spots, unmet, count - 1) }
+}
+
+proof fn answer_is_as_good(answer: Answer, other: Timing) {
+  spec given = answer.given
+  spec count = given.starts.size
+
+  require answer.is_right(), other.spots.size == count
+  require is_allowed(given, answer.cuts, answer.rules, other.spots)
+
+  claim is_as_good(given, answer.spots, other.spots)
+  claim kept_count(other.spots, count) == other.spots.count(spot => spot.is_kept)
+  claim shift_to(given, other.spots, count) == total_shift(
+    given,
+    other.spots.map(spot => spot.start),
+    other.spots.map(spot => spot.end),
+    count,
+  )
+
+  prove every i in 0..count {
+    other.spots[i].is_kept
+      or is_well_timed(
+        given,
+        answer.sorted_cuts.frames,
+        answer.rules,
+        i,
+        other.spots[i].start,
+        other.spots[i].end,
+      )
+  } by {
+    sorting_cuts_changes_nothing(answer, i, other.spots[i].start, other.spots[i].end)
+  }
+
+  prove is_allowed(given, answer.sorted_cuts.frames, answer.rules, other.spots)
+  kept_count_counts(other.spots, count)
+  shift_is_total(
+    given,
+    other.spots,
+    other.spots.map(spot => spot.start),
+    other.spots.map(spot => spot.end),
+    count,
+  )
+}
+
+proof fn answer_is_best(answer: Answer) {
+  spec given = answer.given
+  spec count = given.starts.size
+
+  require answer.is_right()
+
+  claim lists_fewest(given, answer.cuts, answer.rules, answer.unmet)
+  claim moves_least(given, answer.cuts, answer.rules, answer.starts, answer.ends, answer.unmet)
+
+  kept_are_listed(answer)
+  kept_count_is_listed(answer.spots, answer.unmet, count)
+  shift_is_total(given, answer.spots, answer.starts, answer.ends, count)
+  prove every other: Timing {
+    if other.spots.size == count and is_allowed(given, answer.cuts, answer.rules, other.spots) {
+      is_as_good(given, answer.spots, other.spots)
+        and kept_count(other.spots, count) == other.spots.count(spot => spot.is_kept)
+        and shift_to(given, other.spots, count) == total_shift(
+          given,
+          other.spots.map(spot => spot.start),
+          other.spots.map(spot => spot.end),
+          count,
+        )
+    }
+  } by {
+    answer_is_as_good(answer, other)
+  }
+}
+
+// Where runs may part, the subtitles on one side have their gap from those on the other.
+proof fn parting_is_clear(
+  track: Track,
+  cuts: [u32],
+  rules: Rules,
+  spots: [Spot],
+  i: Int,
+  at: Int,
+  j: Int,
+) {
+  require track.is_valid(), is_allowed(track, cuts, rules, spots), may_part(track, rules, spots, at)
+  require 0 <= i < at <= j < spots.size
+  claim spots[i].end + rules.min_gap <= spots[j].start
+
+  prove spots[at - 1].start <= spots[at - 1].end and spots[at].start <= spots[at].end
+  prove not track.breaks_at(at, rules) or not track.could_crowd(i, j, rules)
+}
+
+proof fn one_fewer_is_kept(spots: [Spot], other: [Spot], at: Int, count: Int) {
+  require 0 <= at < spots.size == other.size, 0 <= count <= spots.size, spots[at].is_kept
+  require every i in 0..spots.size { other[i].is_kept == (i != at and spots[i].is_kept) }
+  claim kept_count(other, count) == kept_count(spots, count) - Int(at < count)
+  decreases count
+
+  if count > 0 { one_fewer_is_kept(spots, other, at, count - 1) }
+}
+
+// If a run's first subtitle were fine and had its gap from the next, it needn't have been listed.
+proof fn fine_first_is_crowded(track: Track, cuts: [u32], rules: Rules, spots: [Spot], run: Run) {
+  spec first = run.first
+
+  require track.is_valid(), is_best_so_far(track, cuts, rules, spots)
+  require is_run(track, cuts, rules, spots, run), run.stuck_at > first
+
+  claim first + 1 < run.end and spots[first + 1].start < spots[first].end + rules.min_gap
+
+  if first + 1 == run.end or spots[first].end + rules.min_gap <= spots[first + 1].start {
+    spec other = Timing {
+      spots: spots.with_item_at(first, Spot { ..spots[first], is_kept: false }),
+    }
+
+    prove every i in 0..first { spots[i].end + rules.min_gap <= spots[first].start } by {
+      parting_is_clear(track, cuts, rules, spots, i, first, first)
+    }
+
+    prove every j in first + 1..spots.size {
+      spots[first].end + rules.min_gap <= spots[j].start
+    } by {
+      if first + 1 == run.end {
+        parting_is_clear(track, cuts, rules, spots, first, run.end, j)
+      }
+    }
+
+    prove is_allowed(track, cuts, rules, other.spots)
+    one_fewer_is_kept(spots, other.spots, first, spots.size)
+  }
+}
+
+proof fn run_names_fault(answer: Answer, run: Run) {
+  spec given = answer.given
+  spec rules = answer.rules
+  spec cuts = answer.sorted_cuts.frames
+  spec first = run.first
+
+  require answer.is_right(), is_run(given, cuts, rules, answer.spots, run)
+
+  claim names_first_fault(given, answer.cuts, rules, answer.starts, answer.ends, run)
+
+  sorting_cuts_changes_nothing(answer, first, given.starts[first], given.ends[first])
+  prove answer.starts[first] == given.starts[first] and answer.ends[first] == given.ends[first]
+  if run.stuck_at > first {
+    fine_first_is_crowded(given, cuts, rules, answer.spots, run)
+    prove every i in 0..first { answer.ends[i] + rules.min_gap <= answer.starts[first] } by {
+      parting_is_clear(given, cuts, rules, answer.spots, i, first, first)
+    }
+
+    prove answer.starts[run.stuck_at] < answer.ends[first] + rules.min_gap
+  }
+}
+
+proof fn answer_names_faults(answer: Answer) {
+  require answer.is_right()
+  claim every run in answer.unmet {
+    names_first_fault(answer.given, answer.cuts, answer.rules, answer.starts, answer.ends, run)
+  } by {
+    run_names_fault(answer, run)
+  }
+}
