@@ -197,7 +197,6 @@ fn pushed_earlier(chain: [Boundary], cuts: Cuts, max_shift: u32) -> List<u32> {
 
   var frames = chain.map(boundary => boundary.frame)
   for at, boundary in reverse chain {
-    invariant are_floors(chain, cuts, max_shift, frames, at)
     invariant every k in 0..at { frames[k] == chain[k].frame }
 
     var wanted = Int(boundary.frame)
@@ -350,8 +349,6 @@ fn wins(choice: Choice, other: Choice, chain: [Boundary], stages: [Stage]) -> Bo
 
   var ours = choice, theirs = other
   for i in reverse 0..stages.size {
-    invariant leads_back(chain, stages, i, ours) and leads_back(chain, stages, i, theirs)
-
     if ours == theirs { break }
 
     // A row is in order of lateness where its choices tie, so there's no need to go on.

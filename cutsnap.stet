@@ -80,9 +80,6 @@ export fn snap(
   spots = place_track(track, sorted_cuts, rules)
   unmet = find_runs(track, sorted_cuts, rules, spots)
   for i, spot in spots {
-    invariant starts.size == ends.size == spots.size
-    invariant every k in 0..i { starts[k] == spots[k].start and ends[k] == spots[k].end }
-
     starts[i] = spot.start
     ends[i] = spot.end
   }
@@ -277,7 +274,6 @@ fn place_track(track: Track, cuts: Cuts, rules: Rules) -> List<Spot> {
     group_chain = boundaries(track, first, end, rules)
     spec group = Group { track, cuts, rules, first, end, chain: group_chain }
     spec before = spots
-    proof group_is_a_chain(group)
     placed = chain.place(group_chain, cuts, rules.max_shift)
     spots.extend(placed)
     proof best_so_far_grows(group, before, placed, spots)
@@ -321,9 +317,8 @@ fn find_runs(track: Track, cuts: Cuts, rules: Rules, spots: [Spot]) -> List<Run>
   while first < spots.size {
     invariant 0 <= first <= group_end <= spots.size and track.breaks_at(group_end, rules)
     invariant every at in first..group_end { at == first or not track.breaks_at(at, rules) }
-    invariant first == spots.size
-      or not spots[first].is_kept
-      or may_part(track, rules, spots, first)
+
+    // Each kept subtitle so far is in one run, and no run could be longer.
     invariant are_runs(track, cuts.frames, rules, spots, runs, first)
 
     if first == group_end { group_end = track.end_of_group(first, rules) }

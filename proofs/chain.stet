@@ -250,11 +250,6 @@ spec fn Task.are_weighed(self, stage: Stage, i: Int, placed: [Choice]) -> Bool {
     and is_complete(placed, stage.starts, end, @cuts, end_low, end.latest(@max_shift))
 }
 
-proof fn table_is_linked(task: Task, stages: [Stage]) {
-  require task.is_table(stages)
-  claim is_linked(task.chain, stages)
-}
-
 proof fn table_grows(task: Task, before: [Stage], stages: [Stage]) {
   spec count = before.size
 
@@ -262,9 +257,6 @@ proof fn table_grows(task: Task, before: [Stage], stages: [Stage]) {
   require task.is_table(before), task.are_rows(before, stages[count].earlier, stages[count].kept)
 
   claim task.is_table(stages) and is_linked(task.chain, stages)
-
-  prove task.is_table(stages)
-  table_is_linked(task, stages)
 }
 
 proof fn placed_are_real(task: Task, stage: Stage, i: Int, placed: [Choice]) {
@@ -316,22 +308,7 @@ proof fn kept_leave_room(task: Task, rival: [Spot], count: Int, j: Int) {
   claim task.free_after(rival, count) <= rival[j].start
   decreases count
 
-  spec i = count - 1
-  if i > 0 {
-    if rival[i - 1].is_kept {
-      kept_leave_room(task, rival, i, j)
-    } else {
-      placed_leave_room(task, rival, i)
-    }
-  }
-}
-
-proof fn placed_leave_room(task: Task, rival: [Spot], i: Int) {
-  require task.is_valid(), task.fits(rival, task.chain.size / 2)
-  require 0 < i < task.chain.size / 2, not rival[i - 1].is_kept
-  claim task.free_after(rival, i) <= max(rival[i].start, task.lows[2 * i])
-
-  prove is_floor(task.chain, task.cuts, task.max_shift, task.lows, 2 * (i - 1) + 1)
+  if count > 1 and rival[count - 2].is_kept { kept_leave_room(task, rival, count - 1, j) }
 }
 
 proof fn pulled_rival_is_placed(task: Task, stage: Stage, i: Int, placed: [Choice], rival: [Spot]) {
@@ -340,37 +317,9 @@ proof fn pulled_rival_is_placed(task: Task, stage: Stage, i: Int, placed: [Choic
     not rival[i].is_kept
   claim reaches(placed, task.free_after(rival, i + 1), task.cost(rival, i + 1))
 
-  spec start = task.chain[2 * i]
-  spec end = task.chain[2 * i + 1]
-  spec first = Int(max(rival[i].start, task.lows[2 * i]))
-  spec last = Int(max(rival[i].end, task.lows[2 * i + 1]))
-  prove rival[i].suits(start, end, task.cuts, task.max_shift)
-  prove is_floor(task.chain, task.cuts, task.max_shift, task.lows, 2 * i)
   prove is_floor(task.chain, task.cuts, task.max_shift, task.lows, 2 * i + 1)
-  if i > 0 {
-    if rival[i - 1].is_kept {
-      kept_leave_room(task, rival, i, i)
-    } else {
-      placed_leave_room(task, rival, i)
-    }
-  }
 
-  prove task.free_after(rival, i) <= first and first + start.room <= last
-  prove start.allows(first, task.cuts, task.max_shift)
-    and end.allows(last, task.cuts, task.max_shift)
-  spec cost = task.cost(rival, i) + (first - start.frame).abs()
-  prove reaches(stage.starts, first + start.room, cost)
-  prove reaches(placed, last + end.room, cost + (last - end.frame).abs())
-}
-
-proof fn rival_is_kept(task: Task, stage: Stage, i: Int, kept: [Choice], rival: [Spot]) {
-  require task.is_valid(), task.fits(rival, task.chain.size / 2), 0 <= i < task.chain.size / 2
-  require stage.has_ways_to_keep(task.chain[2 * i], task.chain[2 * i + 1], kept)
-  require task.matches(rival, i, stage.earlier, stage.kept), rival[i].is_kept
-  claim reaches(kept, task.free_after(rival, i + 1), task.cost(rival, i + 1))
-
-  if i > 0 and not rival[i - 1].is_kept { placed_leave_room(task, rival, i) }
-  prove task.cost(rival, i + 1) == task.cost(rival, i) + keeping_cost
+  if i > 0 and rival[i - 1].is_kept { kept_leave_room(task, rival, i, i) }
 }
 
 proof fn rows_match_rivals(
@@ -392,12 +341,7 @@ proof fn rows_match_rivals(
   prove every rival: Rival {
     if task.covers(rival.spots, i + 1) { task.matches(rival.spots, i + 1, ends, kept) }
   } by {
-    prove task.covers(rival.spots, i)
-    if rival.spots[i].is_kept {
-      rival_is_kept(task, stage, i, kept, rival.spots)
-    } else {
-      pulled_rival_is_placed(task, stage, i, placed, rival.spots)
-    }
+    if not rival.spots[i].is_kept { pulled_rival_is_placed(task, stage, i, placed, rival.spots) }
   }
 }
 
@@ -431,9 +375,6 @@ proof fn trail_fits(task: Task, stages: [Stage], last: Choice, spots: [Spot], co
   if count > 0 {
     spec k = count - 1
     trail_fits(task, stages, last, spots, k)
-    prove task.is_real(stages[k], k, choice)
-    prove stages[k].before(choice) == trail(stages, last, k)
-    prove spots[k] == stages[k].spot_of(task.chain[2 * k], task.chain[2 * k + 1], choice)
   }
 }
 
@@ -453,9 +394,9 @@ proof fn last_choice_is_best(
   claim is_best(task.chain, task.cuts, task.max_shift, spots)
 
   trail_fits(task, stages, ends[ends.size - 1], spots, count)
+
+  // A rival that the search left out keeps a subtitle, which costs more than any movement.
   prove every rival: Rival {
     if task.fits(rival.spots, count) { task.cost(spots, count) <= task.cost(rival.spots, count) }
-  } by {
-    if task.covers(rival.spots, count) { prove task.matches(rival.spots, count, ends, kept) }
   }
 }

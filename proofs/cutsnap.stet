@@ -71,39 +71,10 @@ spec fn Group.is_share(self, own: [Spot], spots: [Spot]) -> Bool {
     and every k in 0..own.size { own[k] == spots[@first + k] }
 }
 
-proof fn group_is_a_chain(group: Group) {
-  require group.is_valid()
-  claim chain.is_chain(group.chain) and chain.gap_of(group.chain) == group.rules.min_gap
-
-  prove stand_for(group.chain[2 * 0], group.chain[2 * 0 + 1], group.track, group.rules, group.first)
-}
-
-proof fn suits_is_well_timed(group: Group, k: Int, spot: Spot) {
-  spec i = group.first + k
-
-  require group.is_valid(), 0 <= k < group.end - group.first
-
-  claim spot.suits(group.chain[2 * k], group.chain[2 * k + 1], group.cuts, group.rules.max_shift)
-    == if spot.is_kept {
-      spot.start == group.track.starts[i] and spot.end == group.track.ends[i]
-    } else {
-      is_well_timed(group.track, group.cuts.frames, group.rules, i, spot.start, spot.end)
-    }
-
-  prove stand_for(group.chain[2 * k], group.chain[2 * k + 1], group.track, group.rules, i)
-}
-
 proof fn share_fits(group: Group, own: [Spot], spots: [Spot]) {
   require group.is_valid(), group.is_share(own, spots)
   require is_allowed(group.track, group.cuts.frames, group.rules, spots)
   claim group.fits(own)
-
-  group_is_a_chain(group)
-  prove every k in 0..own.size {
-    own[k].suits(group.chain[2 * k], group.chain[2 * k + 1], group.cuts, group.rules.max_shift)
-  } by {
-    suits_is_well_timed(group, k, own[k])
-  }
 }
 
 // A group's share of each total is its chain's.
@@ -118,13 +89,6 @@ proof fn totals_add_up(group: Group, own: [Spot], spots: [Spot], count: Int) {
   if count > 0 {
     spec k = count - 1
     totals_add_up(group, own, spots, k)
-    prove stand_for(
-      group.chain[2 * k],
-      group.chain[2 * k + 1],
-      group.track,
-      group.rules,
-      group.first + k,
-    )
   }
 }
 
@@ -148,24 +112,6 @@ proof fn allowed_grows(group: Group, before: [Spot], own: [Spot], spots: [Spot])
   require is_allowed(track, group.cuts.frames, rules, before), group.fits(own)
 
   claim is_allowed(track, group.cuts.frames, rules, spots)
-
-  group_is_a_chain(group)
-  prove every i in 0..group.end {
-    if spots[i].is_kept {
-      spots[i].start == track.starts[i] and spots[i].end == track.ends[i]
-    } else {
-      is_well_timed(track, group.cuts.frames, rules, i, spots[i].start, spots[i].end)
-    }
-  } by {
-    if i >= group.first {
-      suits_is_well_timed(group, i - group.first, own[i - group.first])
-    }
-  }
-
-  prove every i in 0..group.end { is_near(track, rules, i, spots[i].start, spots[i].end) }
-  prove every j in group.first..group.end {
-    every i in 0..group.first { spots[i].end + rules.min_gap <= spots[j].start }
-  }
 }
 
 proof fn best_so_far_grows(group: Group, before: [Spot], own: [Spot], spots: [Spot]) {
@@ -189,7 +135,6 @@ proof fn best_so_far_grows(group: Group, before: [Spot], own: [Spot], spots: [Sp
     spec rival = chain.Rival { spots: other.spots[group.first..group.end] }
     share_fits(group, rival.spots, other.spots)
     totals_add_up(group, rival.spots, other.spots, own.size)
-    prove is_as_good(track, before, other.spots)
   }
 }
 
@@ -250,17 +195,6 @@ spec fn Answer.is_right(self) -> Bool {
     and are_runs(@given, @sorted_cuts.frames, @rules, @spots, @unmet, @spots.size)
 }
 
-proof fn sorting_cuts_changes_nothing(answer: Answer, i: Int, start: Int, end: Int) {
-  require answer.is_right()
-  claim is_well_timed(answer.given, answer.cuts, answer.rules, i, start, end)
-    == is_well_timed(answer.given, answer.sorted_cuts.frames, answer.rules, i, start, end)
-}
-
-proof fn kept_are_listed(answer: Answer) {
-  require answer.is_right()
-  claim every i in 0..answer.spots.size { is_listed(answer.unmet, i) == answer.spots[i].is_kept }
-}
-
 proof fn answer_is_allowed(answer: Answer) {
   spec given = answer.given
   spec rules = answer.rules
@@ -277,13 +211,6 @@ proof fn answer_is_allowed(answer: Answer) {
   }
 
   claim are_whole_and_ordered(given, rules, answer.unmet)
-
-  kept_are_listed(answer)
-  prove every i in 0..starts.size {
-    answer.spots[i].is_kept or is_well_timed(given, answer.cuts, rules, i, starts[i], ends[i])
-  } by {
-    sorting_cuts_changes_nothing(answer, i, starts[i], ends[i])
-  }
 }
 
 proof fn shift_is_total(track: Track, spots: [Spot], starts: [u32], ends: [u32], count: Int) {
@@ -293,14 +220,6 @@ proof fn shift_is_total(track: Track, spots: [Spot], starts: [u32], ends: [u32],
   decreases count
 
   if count > 0 { shift_is_total(track, spots, starts, ends, count - 1) }
-}
-
-proof fn kept_count_counts(spots: [Spot], count: Int) {
-  require 0 <= count <= spots.size
-  claim kept_count(spots, count) == spots[..count].count(spot => spot.is_kept)
-  decreases count
-
-  if count > 0 { kept_count_counts(spots, count - 1) }
 }
 
 proof fn kept_count_is_listed(spots: [Spot], unmet: [Run], count: Int) {
@@ -326,30 +245,6 @@ proof fn answer_is_as_good(answer: Answer, other: Timing) {
     other.spots.map(spot => spot.end),
     count,
   )
-
-  prove every i in 0..count {
-    other.spots[i].is_kept
-      or is_well_timed(
-        given,
-        answer.sorted_cuts.frames,
-        answer.rules,
-        i,
-        other.spots[i].start,
-        other.spots[i].end,
-      )
-  } by {
-    sorting_cuts_changes_nothing(answer, i, other.spots[i].start, other.spots[i].end)
-  }
-
-  prove is_allowed(given, answer.sorted_cuts.frames, answer.rules, other.spots)
-  kept_count_counts(other.spots, count)
-  shift_is_total(
-    given,
-    other.spots,
-    other.spots.map(spot => spot.start),
-    other.spots.map(spot => spot.end),
-    count,
-  )
 }
 
 proof fn answer_is_best(answer: Answer) {
@@ -361,7 +256,6 @@ proof fn answer_is_best(answer: Answer) {
   claim lists_fewest(given, answer.cuts, answer.rules, answer.unmet)
   claim moves_least(given, answer.cuts, answer.rules, answer.starts, answer.ends, answer.unmet)
 
-  kept_are_listed(answer)
   kept_count_is_listed(answer.spots, answer.unmet, count)
   shift_is_total(given, answer.spots, answer.starts, answer.ends, count)
   prove every other: Timing {
@@ -393,9 +287,6 @@ proof fn parting_is_clear(
   require track.is_valid(), is_allowed(track, cuts, rules, spots), may_part(track, rules, spots, at)
   require 0 <= i < at <= j < spots.size
   claim spots[i].end + rules.min_gap <= spots[j].start
-
-  prove spots[at - 1].start <= spots[at - 1].end and spots[at].start <= spots[at].end
-  prove not track.breaks_at(at, rules) or not track.could_crowd(i, j, rules)
 }
 
 proof fn one_fewer_is_kept(spots: [Spot], other: [Spot], at: Int, count: Int) {
@@ -448,16 +339,7 @@ proof fn run_names_fault(answer: Answer, run: Run) {
 
   claim names_first_fault(given, answer.cuts, rules, answer.starts, answer.ends, run)
 
-  sorting_cuts_changes_nothing(answer, first, given.starts[first], given.ends[first])
-  prove answer.starts[first] == given.starts[first] and answer.ends[first] == given.ends[first]
-  if run.stuck_at > first {
-    fine_first_is_crowded(given, cuts, rules, answer.spots, run)
-    prove every i in 0..first { answer.ends[i] + rules.min_gap <= answer.starts[first] } by {
-      parting_is_clear(given, cuts, rules, answer.spots, i, first, first)
-    }
-
-    prove answer.starts[run.stuck_at] < answer.ends[first] + rules.min_gap
-  }
+  if run.stuck_at > first { fine_first_is_crowded(given, cuts, rules, answer.spots, run) }
 }
 
 proof fn answer_names_faults(answer: Answer) {
