@@ -88,6 +88,24 @@ func TestAMillionSubtitles(t *testing.T) {
 	}
 }
 
+// With a wide shift, the impossible subtitles are all in one group with the rest.
+func TestOnlyTheImpossibleAreListedAmongAMillion(t *testing.T) {
+	const count = 1_000_000
+	before, cuts := makeFilm(1, count)
+	var want []Run
+	for i := 500; i < count; i += 1000 {
+		before.Chars[i] = math.MaxUint32
+		want = append(want, Run{i, i + 1, i})
+	}
+	rules, track := house, before.clone()
+	rules.MaxShift = 1200
+	runs, err := Snap(track, cuts, rules)
+	if err != nil || !slices.Equal(runs, want) {
+		t.Fatalf("got %d runs and %v", len(runs), err)
+	}
+	checkRules(t, before, track, cuts, rules, runs)
+}
+
 func TestCallsAtOnceAgreeWithOneAlone(t *testing.T) {
 	before, cuts := makeFilm(2, 2000)
 	want := before.clone()
