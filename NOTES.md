@@ -1,18 +1,18 @@
 # Notes
 
 ## Open questions about the spec
-- **Which end of an earlier subtitle does `StuckAt` go by?** Taken as its end in the answer, which
-  is what the editor sees. So a listed subtitle isn't blamed for a gap that its unlisted neighbor
-  has since moved to mend.
+None.
 
 ## What must always hold
 1. My subtitles stay in their order, and one that was adjusted never shares the screen with another.
 2. No start or end moves farther than I allowed.
 3. A listed subtitle keeps its exact times, and every other one meets all the rules and keeps the
    gap from every subtitle, listed or not.
-4. Everything keeps its exact times if my input is refused.
-5. No timing lists fewer of my subtitles.
-6. No timing that lists as few moves fewer frames in all.
+4. No unlisted subtitle is briefer or longer than I allow, or has a blink on either side.
+5. Everything keeps its exact times if my input is refused.
+6. No timing that meets all the rules lists fewer of my subtitles.
+7. No such timing that lists as few moves fewer frames in all.
+8. With `MinDuration`, `MaxDuration` and `MinPause` at 0, none of them affects any answer.
 
 ## Other rules
 - An end is the first frame without the subtitle, and a cut is the first frame of the new shot.
@@ -21,15 +21,28 @@
   after a cut, or an end just before one, doesn't flicker.
 - A boundary that's exactly on a cut never flickers, however near another cut is.
 - Every adjusted subtitle lasts at least one frame, even with no characters.
+- An unlisted subtitle lasts at least `MinDuration`, as well as long enough to read.
+- Unless `MaxDuration` is 0, it lasts at most that long. One whose text needs longer is listed.
+- The blank before a subtitle runs from the latest end of any earlier subtitle, in the answer, to
+  its start. It's also the blank after the subtitle just before it. There's none before the first
+  subtitle or after the last.
+- A blank blinks if it's longer than `MinGap` and shorter than `MinPause`, even with a cut inside
+  it. Only a blank between two listed subtitles may blink.
 - Nothing moves before frame 0 or past frame 4,294,967,295.
 - Among timings that list as few and move as little, the one with the most starts and ends on cuts
   wins, counting those of listed subtitles. Then the latest wins, comparing the last subtitle's end,
   then its start, and so on backward. So a subtitle that's too quick to read stays longer before it
   starts sooner.
 - A run is a stretch of listed subtitles, as long as it can be. It still ends at a pause of at least
-  `MinGap + 2*MaxShift` in the given times, from the latest end of any earlier subtitle.
-- `StuckAt` is the run's first subtitle that, at its kept times, is too brief to read, flickers, or
-  starts less than `MinGap` after the end of any earlier subtitle.
+  `max(MinGap, MinPause) + 2*MaxShift` in the given times, from the latest end of any earlier
+  subtitle.
+- `StuckAt` is the run's first subtitle that, at its kept times, is too brief to read, is briefer
+  than `MinDuration` or longer than `MaxDuration`, flickers, starts less than `MinGap` after the end
+  of any earlier subtitle, or has a blink before it.
+- `StuckAt` goes by the ends in the answer. So a listed subtitle isn't blamed for a gap that its
+  unlisted neighbor has moved to mend.
+- A `MaxDuration` that isn't 0 and is less than `MinDuration` is refused, even with no subtitles.
+  That's checked just after the zero in a rate. No other value of the three is refused.
 - A call that needs too much memory fails whole, and names no subtitle.
 - A call has no deadline, and can't be canceled.
 - The demo reads one job. It refuses anything after it, and a null inside a list. A distance that's
