@@ -11,7 +11,7 @@ import ./track { Refusal, Track }
 pub data Run {
   first: Size,
   end: Size,
-  // The first of them that's too brief to read, flickers, or is too soon after an earlier subtitle.
+  // The first of them that's too brief, flickers, or is too soon after an earlier subtitle.
   stuck_at: Size,
 }
 
@@ -116,6 +116,7 @@ spec fn is_well_timed(
     and 0 <= start < end <= last_frame
     and is_near(given, rules, i, start, end)
     and rules.is_readable(given.chars[i], end - start)
+    and end - start >= rules.min_duration
     and ((any cut in cuts { cut == start })
       or every cut in cuts { not (0 < cut - start <= rules.before_cut) })
     and ((any cut in cuts { cut == end })
@@ -294,7 +295,7 @@ fn boundaries(track: Track, first: Size, end: Size, rules: Rules) -> List<Bounda
   for i in first..end {
     list.push(Boundary {
       frame: track.starts[i],
-      room: rules.frames_to_read(track.chars[i]),
+      room: rules.shortest(track.chars[i]),
       margin: start_margin(rules),
     })
 
@@ -338,12 +339,12 @@ fn find_runs(track: Track, cuts: Cuts, rules: Rules, spots: [Spot]) -> List<Run>
   runs
 }
 
-// Whether subtitle `i` is too brief to read, or flickers, at its given times.
+// Whether subtitle `i` is too brief, or flickers, at its given times.
 fn needs_mending(track: Track, cuts: Cuts, rules: Rules, i: Size) -> Bool {
   proved require track.is_valid(), rules.has_valid_rates(), i < track.starts.size
   claim result != is_well_timed(track, cuts.frames, rules, i, track.starts[i], track.ends[i])
 
-  track.ends[i] - track.starts[i] < rules.frames_to_read(track.chars[i])
+  track.ends[i] - track.starts[i] < rules.shortest(track.chars[i])
     or cuts.footing(track.starts[i], start_margin(rules)) is :flickers
     or cuts.footing(track.ends[i], end_margin(rules)) is :flickers
 }

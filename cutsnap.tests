@@ -139,6 +139,19 @@ test "a run isn't stuck at a gap that the subtitle before it has mended" {
     == Snapped { times: [(50, 98), (100, 150), (110, 160)], unmet: [run(1, 3, 2)] }
 }
 
+const strict = Rules { ..slow, min_duration: 20 }
+
+test "a subtitle that snaps to a cut still lasts the least duration" {
+  expect snapped([(100, 122, 5)], [118], strict) == Snapped { times: [(98, 118)] }
+  expect snapped([(100, 122, 5)], [118], Rules { ..strict, min_duration: 0 })
+    == Snapped { times: [(100, 118)] }
+}
+
+test "a subtitle that can't last the least duration is listed, and stuck at itself" {
+  expect snapped([(100, 110, 1), (111, 115, 1)], [], Rules { ..strict, max_shift: 4 })
+    == Snapped { times: [(100, 110), (111, 115)], unmet: [run(0, 2, 0)] }
+}
+
 const hour = 24 * 3_600  // In frames.
 const unlimited = Rules { ..usual, max_shift: last_frame }
 

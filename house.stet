@@ -18,6 +18,8 @@ pub data Rules {
   before_cut: u32,
   // A subtitle flickers if it vanishes this many frames after a cut, or fewer.
   after_cut: u32,
+  // The fewest frames that a subtitle may last, however little it has to read.
+  min_duration: u32 = 0,
 }
 
 fn Rate.is_valid(self) -> Bool { @count > 0 and @seconds > 0 }
@@ -45,8 +47,9 @@ pub spec fn Rules.is_readable(self, chars: Int, frames: Int) -> Bool {
 // A number of frames. The largest is longer than any subtitle can be.
 pub type Length = Int where 0 <= it <= last_frame + 1
 
-// Returns the fewest frames that a subtitle may last. Even one with no characters needs a frame.
-pub fn Rules.frames_to_read(self, chars: u32) -> Length {
+// Returns the fewest frames in which a subtitle can be read. Even one with no characters needs a
+// frame.
+fn Rules.frames_to_read(self, chars: u32) -> Length {
   require @has_valid_rates()
   claim every frames in -last_frame..=last_frame {
     @is_readable(chars, frames) == (frames >= result)
@@ -58,4 +61,14 @@ pub fn Rules.frames_to_read(self, chars: u32) -> Length {
 
   // Every length past the last frame is equally impossible, so one stands for them all.
   if frames > last_frame { last_frame + 1 } else { max(Int(frames), 1) }
+}
+
+// Returns the fewest frames that a subtitle may last.
+pub fn Rules.shortest(self, chars: u32) -> Length {
+  require @has_valid_rates()
+  claim every frames in -last_frame..=last_frame {
+    (@is_readable(chars, frames) and frames >= @min_duration) == (frames >= result)
+  }
+
+  max(@frames_to_read(chars), Int(@min_duration))
 }

@@ -27,9 +27,9 @@ spec fn is_best_so_far(track: Track, cuts: [u32], rules: Rules, spots: [Spot]) -
   }
 }
 
-spec fn is_reading_time(rules: Rules, chars: Int, room: Int) -> Bool {
+spec fn is_shortest(rules: Rules, chars: Int, room: Int) -> Bool {
   room >= 1 and every frames in -last_frame..=last_frame {
-    rules.is_readable(chars, frames) == (frames >= room)
+    (rules.is_readable(chars, frames) and frames >= rules.min_duration) == (frames >= room)
   }
 }
 
@@ -37,7 +37,7 @@ spec fn is_reading_time(rules: Rules, chars: Int, room: Int) -> Bool {
 spec fn stand_for(start: Boundary, end: Boundary, track: Track, rules: Rules, i: Int) -> Bool {
   0 <= i < min(track.chars.size, min(track.starts.size, track.ends.size))
     and start.frame == track.starts[i]
-    and is_reading_time(rules, track.chars[i], start.room)
+    and is_shortest(rules, track.chars[i], start.room)
     and start.margin == Margin { behind: 0, ahead: rules.before_cut }
     and end == Boundary {
       frame: track.ends[i],

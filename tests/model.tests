@@ -16,6 +16,7 @@ fn Film.is_allowed(self, subtitle: Subtitle) -> Bool {
   // The rates here are small, so a real shortfall is far larger than this allowance for rounding.
   0 <= start < end
     and chars_read + 1e-9 >= F64(chars)
+    and end - start >= @rules.min_duration
     and (@cuts.has(start) or not @cuts.any(cut => 0 < cut - start <= @rules.before_cut))
     and (@cuts.has(end) or not @cuts.any(cut => 0 < end - cut <= @rules.after_cut))
 }
@@ -291,4 +292,53 @@ test "among overlaps and ties, the library gives what a search of every frame gi
   }
 
   expect mixed > 3_000
+}
+
+// Turns on some of the rules that are off at 0, for a film whose subtitles last about `length`.
+fn Film.with_stricter_rules(take self, edit rng: random.Rng, length: Int) -> Film {
+  if rng.below(3) > 0 { @rules.min_duration = u32(rng.below(length)) }
+  self
+}
+
+// Whether the stricter rules change the answer, and some of it is still adjusted.
+fn Film.shows_stricter_rules(self) -> Bool {
+  answer = @by_library()
+  plain = Film { ..self, rules: Rules { ..@rules, min_duration: 0 } }
+  answer != plain.by_library() and answer.0 != @subtitles
+}
+
+test "under stricter rules, the library gives what a search of every timing gives" {
+  set_time_limit(120s)
+  var rng = random.new(4), telling = 0
+  for _ in 0..3_000 {
+    film = random_film(edit rng).with_stricter_rules(edit rng, 6)
+    expect (film, film.by_library()) == (film, film.report(film.by_every_timing()))
+    telling += Int(film.shows_stricter_rules())
+  }
+
+  expect telling > 200
+}
+
+test "under stricter rules, long scenes get what a search of every frame gives" {
+  set_time_limit(120s)
+  var rng = random.new(5), telling = 0
+  for _ in 0..200 {
+    film = random_scene(edit rng).with_stricter_rules(edit rng, 40)
+    expect (film, film.by_library()) == (film, film.report(film.by_every_frame()))
+    telling += Int(film.shows_stricter_rules())
+  }
+
+  expect telling > 30
+}
+
+test "under stricter rules, overlaps and ties get what a search of every frame gives" {
+  set_time_limit(120s)
+  var rng = random.new(6), telling = 0
+  for _ in 0..10_000 {
+    film = random_tangle(edit rng).with_stricter_rules(edit rng, 4)
+    expect (film, film.by_library()) == (film, film.report(film.by_every_frame()))
+    telling += Int(film.shows_stricter_rules())
+  }
+
+  expect telling > 1_000
 }

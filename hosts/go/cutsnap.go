@@ -43,6 +43,9 @@ type Rules struct {
 	BeforeCut    uint32 // A start flickers if it's this far before a cut, or nearer.
 	AfterCut     uint32 // An end flickers if it's this far after a cut, or nearer.
 
+	// Each of these is off at 0.
+	MinDuration uint32 // A subtitle lasts at least this long, as well as long enough to read.
+
 	// MaxMemory is the most bytes that the library may use in a call. 0 means DefaultMaxMemory.
 	MaxMemory uint
 }
@@ -54,7 +57,7 @@ const DefaultMaxMemory = 1 << 30
 // End.
 type Run struct {
 	First, End int
-	StuckAt    int // The first that's too brief to read, flickers, or is too soon after another.
+	StuckAt    int // The first that's too brief, flickers, or is too soon after another.
 }
 
 // The reasons that Snap gives for changing nothing. Test for them with errors.Is.
@@ -153,6 +156,7 @@ func (r Rules) toC() *C.cutsnap_Rules {
 		max_shift:     C.uint32_t(r.MaxShift),
 		before_cut:    C.uint32_t(r.BeforeCut),
 		after_cut:     C.uint32_t(r.AfterCut),
+		min_duration:  C.uint32_t(r.MinDuration),
 	}
 }
 

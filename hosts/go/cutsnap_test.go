@@ -39,6 +39,29 @@ func TestRewritesTimesAndListsRuns(t *testing.T) {
 	}
 }
 
+// strict turns on the rules that are off at 0.
+var strict = func() Rules {
+	rules := house
+	rules.MinDuration = 20
+	return rules
+}()
+
+func TestTheStricterRulesArrive(t *testing.T) {
+	track := Track{
+		Starts: []uint32{100},
+		Ends:   []uint32{115},
+		Chars:  []uint32{5},
+	}
+	want := Track{
+		Starts: []uint32{100},
+		Ends:   []uint32{120},
+		Chars:  slices.Clone(track.Chars),
+	}
+	if runs, err := Snap(track, nil, strict); err != nil || runs != nil || !reflect.DeepEqual(track, want) {
+		t.Fatalf("got %v, %v, %v", track, runs, err)
+	}
+}
+
 func TestEachRunArrivesOnceAndInOrder(t *testing.T) {
 	before := Track{
 		Starts: []uint32{100, 130, 160, 300, 400, 500, 530},
