@@ -15,12 +15,18 @@ pub data Boundary {
   margin: Margin,
 }
 
+// The limits that are the same for every subtitle, in frames.
+pub data Limits {
+  // The farthest that a boundary may move, either way.
+  max_shift: u32,
+}
+
 // Where a subtitle goes. One that's kept stays where it was, and needn't meet the rules.
 pub data Spot { start: u32, end: u32, is_kept: Bool = false }
 
-pub spec fn Boundary.allows(self, frame: Int, cuts: Cuts, max_shift: u32) -> Bool {
+pub spec fn Boundary.allows(self, frame: Int, cuts: Cuts, limits: Limits) -> Bool {
   0 <= frame <= last_frame
-    and (frame - @frame).abs() <= max_shift
+    and (frame - @frame).abs() <= limits.max_shift
     and not flickers(cuts.frames, frame, @margin)
 }
 
@@ -39,19 +45,17 @@ pub spec fn is_chain(chain: [Boundary]) -> Bool {
 }
 
 // Whether the subtitle with these boundaries may be here, apart from its gaps.
-pub spec fn Spot.suits(self, start: Boundary, end: Boundary, cuts: Cuts, max_shift: u32) -> Bool {
+pub spec fn Spot.suits(self, start: Boundary, end: Boundary, cuts: Cuts, limits: Limits) -> Bool {
   if @is_kept { return @start == start.frame and @end == end.frame }
-  start.allows(@start, cuts, max_shift)
-    and end.allows(@end, cuts, max_shift)
+  start.allows(@start, cuts, limits)
+    and end.allows(@end, cuts, limits)
     and @start + start.room <= @end
 }
 
 // Whether the first `count` subtitles may be at these spots.
-pub spec fn fits(chain: [Boundary], cuts: Cuts, max_shift: u32, spots: [Spot], count: Int) -> Bool {
+pub spec fn fits(chain: [Boundary], cuts: Cuts, limits: Limits, spots: [Spot], count: Int) -> Bool {
   0 <= count <= min(chain.size / 2, spots.size)
-    and (every i in 0..count {
-      spots[i].suits(chain[2 * i], chain[2 * i + 1], cuts, max_shift)
-    })
+    and (every i in 0..count { spots[i].suits(chain[2 * i], chain[2 * i + 1], cuts, limits) })
     and every j in 0..count {
       every i in 0..j {
         (spots[i].is_kept and spots[j].is_kept) or spots[i].end + gap_of(chain) <= spots[j].start
@@ -82,10 +86,10 @@ pub spec fn movement(chain: [Boundary], spots: [Spot], count: Int) -> Int {
 pub spec data Rival { spots: List<Spot> }
 
 // Whether these spots fit, and any others that do keep more, or keep as many and move as far.
-pub spec fn is_best(chain: [Boundary], cuts: Cuts, max_shift: u32, spots: [Spot]) -> Bool {
+pub spec fn is_best(chain: [Boundary], cuts: Cuts, limits: Limits, spots: [Spot]) -> Bool {
   count = spots.size
-  2 * count == chain.size and fits(chain, cuts, max_shift, spots, count) and every rival: Rival {
-    if fits(chain, cuts, max_shift, rival.spots, count) {
+  2 * count == chain.size and fits(chain, cuts, limits, spots, count) and every rival: Rival {
+    if fits(chain, cuts, limits, rival.spots, count) {
       kept_count(spots, count) < kept_count(rival.spots, count)
         or (kept_count(spots, count) == kept_count(rival.spots, count)
           and movement(chain, spots, count) <= movement(chain, rival.spots, count))
@@ -93,8 +97,8 @@ pub spec fn is_best(chain: [Boundary], cuts: Cuts, max_shift: u32, spots: [Spot]
   }
 }
 
-fn Boundary.earliest(self, max_shift: u32) -> u32 { @frame.saturating_sub(max_shift) }
-fn Boundary.latest(self, max_shift: u32) -> u32 { @frame.saturating_add(max_shift) }
+fn Boundary.earliest(self, limits: Limits) -> u32 { @frame.saturating_sub(limits.max_shift) }
+fn Boundary.latest(self, limits: Limits) -> u32 { @frame.saturating_add(limits.max_shift) }
 
 // Keeping a subtitle costs more than any chain can move, since a list has 2^48 items at most. So
 // the placement that costs least keeps the fewest, and of those it moves least.
@@ -131,30 +135,30 @@ data Stage {
 
 // Returns a spot for each subtitle. Of the placements that keep the fewest and then move least,
 // it's the one with the most boundaries on cuts, and of those the latest.
-pub fn place(chain: [Boundary], cuts: Cuts, max_shift: u32) -> List<Spot> {
+pub fn place(chain: [Boundary], cuts: Cuts, limits: Limits) -> List<Spot> {
   proved require is_chain(chain)
-  claim is_best(chain, cuts, max_shift, result)
+  claim is_best(chain, cuts, limits, result)
 
-  lows = pushed_earlier(chain, cuts, max_shift)
+  lows = pushed_earlier(chain, cuts, limits)
 
   // The ways to keep subtitles can far outnumber the others, so they're only weighed if need be.
-  if search(chain, cuts, max_shift, lows, false) is some(spots) { return spots }
-  search(chain, cuts, max_shift, lows, true) else never
+  if search(chain, cuts, limits, lows, false) is some(spots) { return spots }
+  search(chain, cuts, limits, lows, true) else never
 }
 
 // Returns the best placement, if there is one. `lows` has the earliest frame for each boundary.
 fn search(
   chain: [Boundary],
   cuts: Cuts,
-  max_shift: u32,
+  limits: Limits,
   lows: [u32],
   may_keep: Bool,
 ) -> List<Spot>? {
-  spec task = Task { chain, cuts, max_shift, lows, may_keep }
+  spec task = Task { chain, cuts, limits, lows, may_keep }
 
   proved require task.is_valid()
   claim never panics
-  claim if result is some(spots) { is_best(chain, cuts, max_shift, spots) } else { not may_keep }
+  claim if result is some(spots) { is_best(chain, cuts, limits, spots) } else { not may_keep }
 
   var stages = List<Stage>(), ends: List<Choice> = [origin], kept = List<Choice>()
   for i in 0..chain.size / 2 {
@@ -165,9 +169,9 @@ fn search(
 
     (start, end) = (chain[2 * i], chain[2 * i + 1])
     spec before = stages
-    starts = choices(ends, start, cuts, lows[2 * i], start.latest(max_shift))
+    starts = choices(ends, start, cuts, lows[2 * i], start.latest(limits))
     stages.push(Stage { earlier: ends, kept, starts })
-    ends = choices(stages[i].starts, end, cuts, lows[2 * i + 1], end.latest(max_shift))
+    ends = choices(stages[i].starts, end, cuts, lows[2 * i + 1], end.latest(limits))
     spec stage = stages[i]
     spec placed = ends
     proof table_grows(task, before, stages)
@@ -191,9 +195,9 @@ fn search(
 
 // Returns how early each boundary would go if every conflict were settled by moving earlier. Going
 // earlier still never helps, so a row's size depends on the conflicts, and not on what's allowed.
-fn pushed_earlier(chain: [Boundary], cuts: Cuts, max_shift: u32) -> List<u32> {
+fn pushed_earlier(chain: [Boundary], cuts: Cuts, limits: Limits) -> List<u32> {
   proved require chain.size % 2 == 0
-  claim are_floors(chain, cuts, max_shift, result, 0)
+  claim are_floors(chain, cuts, limits, result, 0)
 
   var frames = chain.map(boundary => boundary.frame)
   for at, boundary in reverse chain {
@@ -205,22 +209,20 @@ fn pushed_earlier(chain: [Boundary], cuts: Cuts, max_shift: u32) -> List<u32> {
 
     // A subtitle that has to be kept asks for no room, or it would push all that's before it.
     is_early_start = at % 2 == 0 and pushed < boundary.frame
-    if is_early_start and not fits_alone(boundary, chain[at + 1], cuts, max_shift) { continue }
-    frames[at] = u32(max(pushed, Int(boundary.earliest(max_shift))))
+    if is_early_start and not fits_alone(boundary, chain[at + 1], cuts, limits) { continue }
+    frames[at] = u32(max(pushed, Int(boundary.earliest(limits))))
   }
 
   frames
 }
 
 // Whether a subtitle could be placed if there were no others.
-fn fits_alone(start: Boundary, end: Boundary, cuts: Cuts, max_shift: u32) -> Bool {
-  claim result or is_hopeless(start, end, cuts, max_shift)
+fn fits_alone(start: Boundary, end: Boundary, cuts: Cuts, limits: Limits) -> Bool {
+  claim result or is_hopeless(start, end, cuts, limits)
 
-  first = cuts.safe_from(start.earliest(max_shift), start.margin)
-  last = cuts.safe_until(end.latest(max_shift), end.margin)
-  first <= start.latest(max_shift)
-    and last >= end.earliest(max_shift)
-    and first + start.room <= last
+  first = cuts.safe_from(start.earliest(limits), start.margin)
+  last = cuts.safe_until(end.latest(limits), end.margin)
+  first <= start.latest(limits) and last >= end.earliest(limits) and first + start.room <= last
 }
 
 // Weighs the frames from `low` to `high` for a boundary, given the choices for the one before it.

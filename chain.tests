@@ -3,7 +3,7 @@ fn boundary(frame: u32, room: Length, behind: u32 = 0, ahead: u32 = 0) -> Bounda
 }
 
 fn outcome(chain: [Boundary], cuts: [u32] = [], max_shift: u32 = 5) -> List<Spot> {
-  place(chain, Cuts.new(cuts), max_shift)
+  place(chain, Cuts.new(cuts), Limits { max_shift })
 }
 
 fn at(start: u32, end: u32) -> Spot { Spot { start, end } }

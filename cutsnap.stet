@@ -2,7 +2,7 @@
 
 part proofs/cutsnap
 
-import ./chain { Boundary, Spot, kept_count }
+import ./chain { Boundary, Limits, Spot, kept_count }
 import ./cuts { Cuts, Margin }
 import ./house { Rules, last_frame }
 import ./track { Refusal, Track }
@@ -275,7 +275,7 @@ fn place_track(track: Track, cuts: Cuts, rules: Rules) -> List<Spot> {
     group_chain = boundaries(track, first, end, rules)
     spec group = Group { track, cuts, rules, first, end, chain: group_chain }
     spec before = spots
-    placed = chain.place(group_chain, cuts, rules.max_shift)
+    placed = chain.place(group_chain, cuts, limits(rules))
     spots.extend(placed)
     proof best_so_far_grows(group, before, placed, spots)
   }
@@ -305,6 +305,7 @@ fn boundaries(track: Track, first: Size, end: Size, rules: Rules) -> List<Bounda
   list
 }
 
+fn limits(rules: Rules) -> Limits { Limits { max_shift: rules.max_shift } }
 fn start_margin(rules: Rules) -> Margin { Margin { behind: 0, ahead: rules.before_cut } }
 fn end_margin(rules: Rules) -> Margin { Margin { behind: rules.after_cut, ahead: 0 } }
 

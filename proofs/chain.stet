@@ -4,27 +4,27 @@
 part of chain
 
 // A floor is as early as is allowed, or else is a safe frame that leaves room for the next floor.
-spec fn is_floor(chain: [Boundary], cuts: Cuts, max_shift: u32, lows: [u32], at: Int) -> Bool {
+spec fn is_floor(chain: [Boundary], cuts: Cuts, limits: Limits, lows: [u32], at: Int) -> Bool {
   if not (0 <= at < chain.size and lows.size == chain.size) { return false }
-  limit = max(chain[at].frame - max_shift, 0)
+  limit = max(chain[at].frame - limits.max_shift, 0)
   has_room = at + 1 == chain.size or lows[at] + chain[at].room <= lows[at + 1]
   limit <= lows[at] <= chain[at].frame
     and (lows[at] == limit or (has_room and not flickers(cuts.frames, lows[at], chain[at].margin)))
 }
 
 // Whether a subtitle can't be placed, even by itself.
-spec fn is_hopeless(start: Boundary, end: Boundary, cuts: Cuts, max_shift: u32) -> Bool {
-  every spot: Spot { spot.is_kept or not spot.suits(start, end, cuts, max_shift) }
+spec fn is_hopeless(start: Boundary, end: Boundary, cuts: Cuts, limits: Limits) -> Bool {
+  every spot: Spot { spot.is_kept or not spot.suits(start, end, cuts, limits) }
 }
 
 // Whether each of the lows from `first` on is a floor, or is the start of a hopeless subtitle.
-spec fn are_floors(chain: [Boundary], cuts: Cuts, max_shift: u32, lows: [u32], first: Int) -> Bool {
+spec fn are_floors(chain: [Boundary], cuts: Cuts, limits: Limits, lows: [u32], first: Int) -> Bool {
   0 <= first and lows.size == chain.size and every at in first..chain.size {
-    is_floor(chain, cuts, max_shift, lows, at)
+    is_floor(chain, cuts, limits, lows, at)
       or (at % 2 == 0
         and at + 1 < chain.size
         and lows[at] == chain[at].frame
-        and is_hopeless(chain[at], chain[at + 1], cuts, max_shift))
+        and is_hopeless(chain[at], chain[at + 1], cuts, limits))
   }
 }
 
@@ -178,14 +178,14 @@ spec fn is_trail(
 }
 
 // What `search` is given.
-data Task { chain: [Boundary], cuts: Cuts, max_shift: u32, lows: [u32], may_keep: Bool }
+data Task { chain: [Boundary], cuts: Cuts, limits: Limits, lows: [u32], may_keep: Bool }
 
 spec fn Task.is_valid(self) -> Bool {
-  @chain.size <= 1 << 48 and is_chain(@chain) and are_floors(@chain, @cuts, @max_shift, @lows, 0)
+  @chain.size <= 1 << 48 and is_chain(@chain) and are_floors(@chain, @cuts, @limits, @lows, 0)
 }
 
 spec fn Task.fits(self, spots: [Spot], count: Int) -> Bool {
-  fits(@chain, @cuts, @max_shift, spots, count)
+  fits(@chain, @cuts, @limits, spots, count)
 }
 
 spec fn Task.cost(self, spots: [Spot], count: Int) -> Int {
@@ -200,7 +200,7 @@ spec fn Task.is_real(self, stage: Stage, i: Int, choice: Choice) -> Bool {
   before = stage.before(choice)
   moved = (Int(spot.start) - start.frame).abs() + (Int(spot.end) - end.frame).abs()
   stage.leads_to(start, end, choice)
-    and spot.suits(start, end, @cuts, @max_shift)
+    and spot.suits(start, end, @cuts, @limits)
     and (before.free_from <= spot.start or (spot.is_kept and before.step is not :placed))
     and max(before.free_from, spot.end + end.room) <= choice.free_from <= last_frame + end.room
     and choice.cost == before.cost + if spot.is_kept { keeping_cost } else { moved }
@@ -244,10 +244,10 @@ spec fn Task.are_weighed(self, stage: Stage, i: Int, placed: [Choice]) -> Bool {
   if not (0 <= i < @chain.size / 2 and @lows.size == @chain.size) { return false }
   (start, end) = (@chain[2 * i], @chain[2 * i + 1])
   (start_low, end_low) = (@lows[2 * i], @lows[2 * i + 1])
-  is_sound(stage.starts, stage.earlier, start, @cuts, start_low, start.latest(@max_shift))
-    and is_complete(stage.starts, stage.earlier, start, @cuts, start_low, start.latest(@max_shift))
-    and is_sound(placed, stage.starts, end, @cuts, end_low, end.latest(@max_shift))
-    and is_complete(placed, stage.starts, end, @cuts, end_low, end.latest(@max_shift))
+  is_sound(stage.starts, stage.earlier, start, @cuts, start_low, start.latest(@limits))
+    and is_complete(stage.starts, stage.earlier, start, @cuts, start_low, start.latest(@limits))
+    and is_sound(placed, stage.starts, end, @cuts, end_low, end.latest(@limits))
+    and is_complete(placed, stage.starts, end, @cuts, end_low, end.latest(@limits))
 }
 
 proof fn table_grows(task: Task, before: [Stage], stages: [Stage]) {
@@ -317,7 +317,7 @@ proof fn pulled_rival_is_placed(task: Task, stage: Stage, i: Int, placed: [Choic
     not rival[i].is_kept
   claim reaches(placed, task.free_after(rival, i + 1), task.cost(rival, i + 1))
 
-  prove is_floor(task.chain, task.cuts, task.max_shift, task.lows, 2 * i + 1)
+  prove is_floor(task.chain, task.cuts, task.limits, task.lows, 2 * i + 1)
 
   if i > 0 and rival[i - 1].is_kept { kept_leave_room(task, rival, i, i) }
 }
@@ -391,7 +391,7 @@ proof fn last_choice_is_best(
   require task.are_rows(stages, ends, kept), task.matches_rivals(count, ends, kept)
   require is_trail(task.chain, stages, ends[ends.size - 1], spots, 0)
 
-  claim is_best(task.chain, task.cuts, task.max_shift, spots)
+  claim is_best(task.chain, task.cuts, task.limits, spots)
 
   trail_fits(task, stages, ends[ends.size - 1], spots, count)
 

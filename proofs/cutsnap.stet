@@ -61,7 +61,7 @@ spec fn Group.is_valid(self) -> Bool {
 }
 
 spec fn Group.fits(self, spots: [Spot]) -> Bool {
-  chain.fits(@chain, @cuts, @rules.max_shift, spots, @end - @first)
+  chain.fits(@chain, @cuts, limits(@rules), spots, @end - @first)
 }
 
 // Whether `own` has the group's share of the track's spots.
@@ -120,7 +120,7 @@ proof fn best_so_far_grows(group: Group, before: [Spot], own: [Spot], spots: [Sp
 
   require group.is_valid(), before.size == group.first, spots == before + own
   require is_best_so_far(track, cuts, group.rules, before)
-  require chain.is_best(group.chain, group.cuts, group.rules.max_shift, own)
+  require chain.is_best(group.chain, group.cuts, limits(group.rules), own)
 
   claim is_best_so_far(track, cuts, group.rules, spots) and track.breaks_at(group.end, group.rules)
 
