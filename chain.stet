@@ -19,6 +19,8 @@ pub data Boundary {
 pub data Limits {
   // The farthest that a boundary may move, either way.
   max_shift: u32,
+  // The longest that a subtitle may last.
+  longest: u32 = last_frame,
 }
 
 // Where a subtitle goes. One that's kept stays where it was, and needn't meet the rules.
@@ -49,7 +51,7 @@ pub spec fn Spot.suits(self, start: Boundary, end: Boundary, cuts: Cuts, limits:
   if @is_kept { return @start == start.frame and @end == end.frame }
   start.allows(@start, cuts, limits)
     and end.allows(@end, cuts, limits)
-    and @start + start.room <= @end
+    and start.room <= @end - @start <= limits.longest
 }
 
 // Whether the first `count` subtitles may be at these spots.
@@ -122,6 +124,18 @@ data Choice {
 // What the first boundary follows.
 const origin = Choice { free_from: 0, cost: 0, on_cuts: 0, step: :placed, previous: 0 }
 
+// How long a boundary may wait, past the first frame that the choice before it leaves free.
+data Wait { most: Int? = none }
+
+// Whether every wait that's allowed still is if it's so much longer. If so, whatever can follow one
+// choice can also follow another that's that much earlier.
+fn Wait.can_grow(self, frames: Int) -> Bool { frames == 0 or (@most is none and frames > 0) }
+
+// How long a subtitle's end may wait. That's less than 0 if it needs more room than it may have.
+fn Limits.end_wait(self, start: Boundary) -> Wait {
+  if @longest == last_frame { Wait {} } else { Wait { most: @longest - start.room } }
+}
+
 // The rows of choices that one subtitle's end may follow.
 data Stage {
   // How the subtitles before it may end.
@@ -169,9 +183,18 @@ fn search(
 
     (start, end) = (chain[2 * i], chain[2 * i + 1])
     spec before = stages
-    starts = choices(ends, start, cuts, lows[2 * i], start.latest(limits))
+    (start_wait, end_wait) = (Wait {}, limits.end_wait(start))
+    starts = choices(ends, start_wait, start, end_wait, cuts, lows[2 * i], start.latest(limits))
     stages.push(Stage { earlier: ends, kept, starts })
-    ends = choices(stages[i].starts, end, cuts, lows[2 * i + 1], end.latest(limits))
+    ends = choices(
+      stages[i].starts,
+      end_wait,
+      end,
+      start_wait,
+      cuts,
+      lows[2 * i + 1],
+      end.latest(limits),
+    )
     spec stage = stages[i]
     spec placed = ends
     proof table_grows(task, before, stages)
@@ -200,36 +223,62 @@ fn pushed_earlier(chain: [Boundary], cuts: Cuts, limits: Limits) -> List<u32> {
   claim are_floors(chain, cuts, limits, result, 0)
 
   var frames = chain.map(boundary => boundary.frame)
-  for at, boundary in reverse chain {
-    invariant every k in 0..at { frames[k] == chain[k].frame }
+  for i in reverse 0..chain.size / 2 {
+    invariant every k in 0..2 * i { frames[k] == chain[k].frame }
 
-    var wanted = Int(boundary.frame)
-    if at + 1 < chain.size { wanted = min(wanted, frames[at + 1] - boundary.room) }
-    pushed = cuts.safe_until(wanted, boundary.margin)
+    (start, end) = (chain[2 * i], chain[2 * i + 1])
+    in_the_way = if 2 * i + 2 < chain.size { frames[2 * i + 2] - end.room } else { last_frame }
+    var last = end.pushed_to(in_the_way, cuts, limits)
+    var first = start.pushed_to(last - start.room, cuts, limits)
 
     // A subtitle that has to be kept asks for no room, or it would push all that's before it.
-    is_early_start = at % 2 == 0 and pushed < boundary.frame
-    if is_early_start and not fits_alone(boundary, chain[at + 1], cuts, limits) { continue }
-    frames[at] = u32(max(pushed, Int(boundary.earliest(limits))))
+    is_pushed = first < start.frame or Int(last) - first > limits.longest
+    if is_pushed and not fits_alone(start, end, cuts, limits) {
+      frames[2 * i + 1] = last
+      continue
+    }
+
+    // An end that's too far from its start follows it, and a flicker may then push both again.
+    while Int(last) - first > limits.longest and last > end.earliest(limits) {
+      last = end.pushed_to(Int(first) + limits.longest, cuts, limits)
+      first = start.pushed_to(last - start.room, cuts, limits)
+    }
+
+    (frames[2 * i], frames[2 * i + 1]) = (first, last)
   }
 
   frames
 }
 
-// Whether a subtitle could be placed if there were no others.
+// Returns where the boundary would go to be no later than `frame`, or as near as it may.
+fn Boundary.pushed_to(self, frame: Int, cuts: Cuts, limits: Limits) -> u32 {
+  u32(max(cuts.safe_until(min(frame, Int(@frame)), @margin), Int(@earliest(limits))))
+}
+
+// Whether a subtitle might be placed if there were no others.
 fn fits_alone(start: Boundary, end: Boundary, cuts: Cuts, limits: Limits) -> Bool {
   claim result or is_hopeless(start, end, cuts, limits)
 
   first = cuts.safe_from(start.earliest(limits), start.margin)
   last = cuts.safe_until(end.latest(limits), end.margin)
-  first <= start.latest(limits) and last >= end.earliest(limits) and first + start.room <= last
+  first <= start.latest(limits)
+    and last >= end.earliest(limits)
+    and first + start.room <= last
+    and max(start.room, Int(end.earliest(limits)) - start.latest(limits)) <= limits.longest
 }
 
 // Weighs the frames from `low` to `high` for a boundary, given the choices for the one before it.
-// A later frame leaves less room for the rest of the chain, so it's only kept if it's as good as
-// every earlier one. That makes the best choice to follow simply the last that leaves enough room.
-// Each pass keeps a choice or moves on to a new earlier one, so the time follows the rows' sizes.
-fn choices(earlier: [Choice], boundary: Boundary, cuts: Cuts, low: u32, high: u32) -> List<Choice> {
+// A frame is left out if an earlier one is better, and can be followed by all that it could be.
+// So unless `next_wait` has a limit, the time follows the rows' sizes, and not `high`.
+fn choices(
+  earlier: [Choice],
+  wait: Wait,
+  boundary: Boundary,
+  next_wait: Wait,
+  cuts: Cuts,
+  low: u32,
+  high: u32,
+) -> List<Choice> {
   proved require is_ordered(earlier), low <= high
   proved require is_within(earlier, (1 << 48) - 1)
   claim never panics
@@ -239,36 +288,70 @@ fn choices(earlier: [Choice], boundary: Boundary, cuts: Cuts, low: u32, high: u3
   claim is_complete(result, earlier, boundary, cuts, low, high)
 
   if earlier.is_empty() { return [] }
-  var row = List<Choice>(), previous = 0
+  var row = List<Choice>(), best = 0, sweep = Sweep {}
   var frame = cuts.safe_from(max(Int(low), earlier[0].free_from), boundary.margin)
   while frame <= high {
     // The row has real choices for earlier frames, and one for each at most.
     invariant is_sound(row, earlier, boundary, cuts, low, frame - 1)
       and row.size <= min(frame, last_frame + 1)
 
-    while previous + 1 < earlier.size and earlier[previous + 1].free_from <= frame { previous += 1 }
-    choice = Choice {
-      free_from: frame + boundary.room,
-      cost: earlier[previous].cost + i128((frame - boundary.frame).abs()),
-      on_cuts: earlier[previous].on_cuts + Int(cuts.footing(frame, boundary.margin) is :on_cut),
-      step: :placed,
-      previous: u32(previous),
+    var may_skip = true
+    if sweep.best_to_follow(earlier, wait, frame) is some(previous) {
+      choice = Choice {
+        free_from: frame + boundary.room,
+        cost: earlier[previous].cost + i128((frame - boundary.frame).abs()),
+        on_cuts: earlier[previous].on_cuts + Int(cuts.footing(frame, boundary.margin) is :on_cut),
+        step: :placed,
+        previous: u32(previous),
+      }
+
+      is_worse = row.size > 0 and row[best].is_better_than(choice)
+      is_beaten = is_worse and next_wait.can_grow(choice.free_from - row[best].free_from)
+      if not is_worse { best = row.size }
+      if not is_beaten { row.push(choice) }
+
+      // Past the boundary's own frame, going later only pays if it makes room for a better choice,
+      // or if the next boundary may need it.
+      may_skip = frame >= boundary.frame and (is_beaten or next_wait.can_grow(1))
     }
 
-    is_beaten = row.last() is some(best) and best.is_better_than(choice)
-    if not is_beaten { row.push(choice) }
-
-    // Past the boundary's own frame, going later only pays if it makes room for a better choice.
     var next = frame + 1
-    if frame >= boundary.frame {
-      if previous + 1 == earlier.size { break }
-      next = earlier[previous + 1].free_from
+    if may_skip {
+      if sweep.entered == earlier.size { break }
+      next = earlier[sweep.entered].free_from
     }
 
     frame = cuts.safe_from(next, boundary.margin)
   }
 
   row
+}
+
+// Goes along a row, to find the best choice to follow at each of a rising series of frames.
+data Sweep {
+  // How many of the choices have left a frame free so far.
+  entered: Size = 0,
+  // Those of them that no later one has overtaken. The first is the best, and the first to expire.
+  queue: Deque<Size> = Deque(),
+}
+
+fn Sweep.best_to_follow(edit self, row: [Choice], wait: Wait, frame: Int) -> Size? {
+  while @entered < row.size and row[@entered].free_from <= frame {
+    while @queue.last() is some(at) and not row[at].is_better_than(row[@entered]) {
+      _ = @queue.pop_back()
+    }
+
+    @queue.push_back(@entered)
+    @entered += 1
+  }
+
+  while wait.most is some(most)
+      and @queue.first() is some(at)
+      and row[at].free_from < frame - most {
+    _ = @queue.pop_front()
+  }
+
+  @queue.first()
 }
 
 fn Choice.is_better_than(self, other: Choice) -> Bool {

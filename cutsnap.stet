@@ -11,7 +11,7 @@ import ./track { Refusal, Track }
 pub data Run {
   first: Size,
   end: Size,
-  // The first of them that's too brief, flickers, or is too soon after an earlier subtitle.
+  // The first of them that's too brief or too long, flickers, or is too soon after an earlier one.
   stuck_at: Size,
 }
 
@@ -117,6 +117,7 @@ spec fn is_well_timed(
     and is_near(given, rules, i, start, end)
     and rules.is_readable(given.chars[i], end - start)
     and end - start >= rules.min_duration
+    and (rules.max_duration == 0 or end - start <= rules.max_duration)
     and ((any cut in cuts { cut == start })
       or every cut in cuts { not (0 < cut - start <= rules.before_cut) })
     and ((any cut in cuts { cut == end })
@@ -305,7 +306,10 @@ fn boundaries(track: Track, first: Size, end: Size, rules: Rules) -> List<Bounda
   list
 }
 
-fn limits(rules: Rules) -> Limits { Limits { max_shift: rules.max_shift } }
+fn limits(rules: Rules) -> Limits {
+  Limits { max_shift: rules.max_shift, longest: rules.longest() }
+}
+
 fn start_margin(rules: Rules) -> Margin { Margin { behind: 0, ahead: rules.before_cut } }
 fn end_margin(rules: Rules) -> Margin { Margin { behind: rules.after_cut, ahead: 0 } }
 
@@ -340,12 +344,12 @@ fn find_runs(track: Track, cuts: Cuts, rules: Rules, spots: [Spot]) -> List<Run>
   runs
 }
 
-// Whether subtitle `i` is too brief, or flickers, at its given times.
+// Whether subtitle `i` is too brief or too long, or flickers, at its given times.
 fn needs_mending(track: Track, cuts: Cuts, rules: Rules, i: Size) -> Bool {
   proved require track.is_valid(), rules.has_valid_rates(), i < track.starts.size
   claim result != is_well_timed(track, cuts.frames, rules, i, track.starts[i], track.ends[i])
 
-  track.ends[i] - track.starts[i] < rules.shortest(track.chars[i])
+  not (rules.shortest(track.chars[i]) <= track.ends[i] - track.starts[i] <= rules.longest())
     or cuts.footing(track.starts[i], start_margin(rules)) is :flickers
     or cuts.footing(track.ends[i], end_margin(rules)) is :flickers
 }

@@ -139,7 +139,7 @@ test "a run isn't stuck at a gap that the subtitle before it has mended" {
     == Snapped { times: [(50, 98), (100, 150), (110, 160)], unmet: [run(1, 3, 2)] }
 }
 
-const strict = Rules { ..slow, min_duration: 20 }
+const strict = Rules { ..slow, min_duration: 20, max_duration: 168 }
 
 test "a subtitle that snaps to a cut still lasts the least duration" {
   expect snapped([(100, 122, 5)], [118], strict) == Snapped { times: [(98, 118)] }
@@ -150,6 +150,30 @@ test "a subtitle that snaps to a cut still lasts the least duration" {
 test "a subtitle that can't last the least duration is listed, and stuck at itself" {
   expect snapped([(100, 110, 1), (111, 115, 1)], [], Rules { ..strict, max_shift: 4 })
     == Snapped { times: [(100, 110), (111, 115)], unmet: [run(0, 2, 0)] }
+}
+
+test "a subtitle is cut to the longest duration, or else is listed" {
+  subtitles: List<(u32, u32, u32)> = [
+    (91, 259, 40),
+    (400, 590, 20),
+    (700, 900, 20),
+    (1_000, 1_168, 85),
+  ]
+  expect snapped(subtitles, [100], strict) == Snapped {
+    times: [(88, 256), (412, 580), (700, 900), (1_000, 1_168)],
+    unmet: [run(2, 3, 2), run(3, 4, 3)],
+  }
+}
+
+test "the least and the longest duration may be equal, and a longest of 0 is no limit" {
+  expect snapped([(100, 130, 5)], [], Rules { ..strict, max_duration: 20 })
+    == Snapped { times: [(110, 130)] }
+  expect snapped([(100, 120, 5)], [], Rules { ..strict, min_duration: 21, max_duration: 0 })
+    == Snapped { times: [(100, 121)] }
+}
+
+test "an end that was typed hours late is named itself" {
+  expect snapped([(100, 300_000, 5), (200, 250, 5)], [], strict).unmet == [run(0, 2, 0)]
 }
 
 const hour = 24 * 3_600  // In frames.

@@ -20,6 +20,8 @@ pub data Rules {
   after_cut: u32,
   // The fewest frames that a subtitle may last, however little it has to read.
   min_duration: u32 = 0,
+  // The most frames that a subtitle may last, or 0 for no limit.
+  max_duration: u32 = 0,
 }
 
 fn Rate.is_valid(self) -> Bool { @count > 0 and @seconds > 0 }
@@ -71,4 +73,9 @@ pub fn Rules.shortest(self, chars: u32) -> Length {
   }
 
   max(@frames_to_read(chars), Int(@min_duration))
+}
+
+// Returns the most frames that a subtitle may last.
+pub fn Rules.longest(self) -> u32 {
+  if @max_duration == 0 { last_frame } else { @max_duration }
 }

@@ -17,6 +17,7 @@ fn Film.is_allowed(self, subtitle: Subtitle) -> Bool {
   0 <= start < end
     and chars_read + 1e-9 >= F64(chars)
     and end - start >= @rules.min_duration
+    and (@rules.max_duration == 0 or end - start <= @rules.max_duration)
     and (@cuts.has(start) or not @cuts.any(cut => 0 < cut - start <= @rules.before_cut))
     and (@cuts.has(end) or not @cuts.any(cut => 0 < end - cut <= @rules.after_cut))
 }
@@ -297,13 +298,17 @@ test "among overlaps and ties, the library gives what a search of every frame gi
 // Turns on some of the rules that are off at 0, for a film whose subtitles last about `length`.
 fn Film.with_stricter_rules(take self, edit rng: random.Rng, length: Int) -> Film {
   if rng.below(3) > 0 { @rules.min_duration = u32(rng.below(length)) }
+  if rng.below(3) > 0 {
+    @rules.max_duration = @rules.min_duration + u32(rng.below(2 * length))
+  }
+
   self
 }
 
 // Whether the stricter rules change the answer, and some of it is still adjusted.
 fn Film.shows_stricter_rules(self) -> Bool {
   answer = @by_library()
-  plain = Film { ..self, rules: Rules { ..@rules, min_duration: 0 } }
+  plain = Film { ..self, rules: Rules { ..@rules, min_duration: 0, max_duration: 0 } }
   answer != plain.by_library() and answer.0 != @subtitles
 }
 

@@ -42,19 +42,19 @@ func TestRewritesTimesAndListsRuns(t *testing.T) {
 // strict turns on the rules that are off at 0.
 var strict = func() Rules {
 	rules := house
-	rules.MinDuration = 20
+	rules.MinDuration, rules.MaxDuration = 20, 168
 	return rules
 }()
 
 func TestTheStricterRulesArrive(t *testing.T) {
 	track := Track{
-		Starts: []uint32{100},
-		Ends:   []uint32{115},
-		Chars:  []uint32{5},
+		Starts: []uint32{100, 200},
+		Ends:   []uint32{115, 370},
+		Chars:  []uint32{5, 5},
 	}
 	want := Track{
-		Starts: []uint32{100},
-		Ends:   []uint32{120},
+		Starts: []uint32{100, 202},
+		Ends:   []uint32{120, 370},
 		Chars:  slices.Clone(track.Chars),
 	}
 	if runs, err := Snap(track, nil, strict); err != nil || runs != nil || !reflect.DeepEqual(track, want) {
