@@ -32,16 +32,21 @@ export fn snap(
   claim never panics
 
   // Only bad input is refused, and then nothing changes.
-  claim succeeds == (rules.has_valid_rates() and given.is_valid())
+  claim succeeds == (rules.has_valid_rates() and rules.has_valid_durations() and given.is_valid())
   claim if fails { starts == old starts and ends == old ends }
 
   // A refusal gives a true reason, and names the first subtitle at fault.
   claim if fails :zero_rate { not rules.has_valid_rates() }
+  claim if fails :max_below_min { not rules.has_valid_durations() }
   claim if fails :sizes_differ { not (starts.size == ends.size == chars.size) }
   claim if fails :ends_before_start(i) { given.is_valid_before(i) and ends[i] < starts[i] }
   claim if fails :out_of_order(i) {
     given.is_valid_before(i) and i > 0 and starts[i] < starts[i - 1]
   }
+
+  // The rates are checked first, and then the durations.
+  claim if not rules.has_valid_rates() { fails :zero_rate }
+  claim if rules.has_valid_rates() and not rules.has_valid_durations() { fails :max_below_min }
 
   // No boundary moves farther than allowed.
   claim if succeeds {
@@ -73,6 +78,7 @@ export fn snap(
   }
 
   if not rules.has_valid_rates() { fail :zero_rate }
+  if not rules.has_valid_durations() { fail :max_below_min }
   track = Track { starts, ends, chars }
   track.check()
 

@@ -172,6 +172,16 @@ test "the least and the longest duration may be equal, and a longest of 0 is no 
     == Snapped { times: [(100, 121)] }
 }
 
+test "a longest duration below the least is refused, just after a zero in a rate" {
+  rules = Rules { ..strict, min_duration: 21, max_duration: 20 }
+  expect snapped([], [], rules) fails :max_below_min
+  expect snapped([(9, 8, 5)], [], rules) fails :max_below_min
+  expect snapped([], [], Rules {
+    ..rules,
+    frame_rate: Rate { count: 0, seconds: 1 },
+  }) fails :zero_rate
+}
+
 test "an end that was typed hours late is named itself" {
   expect snapped([(100, 300_000, 5), (200, 250, 5)], [], strict).unmet == [run(0, 2, 0)]
 }

@@ -38,6 +38,12 @@ pub fn Rules.has_valid_rates(self) -> Bool {
   @frame_rate.is_valid() and @reading_speed.is_valid()
 }
 
+pub fn Rules.has_valid_durations(self) -> Bool {
+  claim result != (0 < @max_duration < @min_duration)
+
+  @min_duration <= @longest()
+}
+
 // Whether a subtitle that lasts so many frames is seen at all, and no faster than the reading
 // speed.
 pub spec fn Rules.is_readable(self, chars: Int, frames: Int) -> Bool {

@@ -6,7 +6,12 @@ import ./house { Rules }
 pub data Track { starts: [u32], ends: [u32], chars: [u32] }
 
 // Why a call's input can't be adjusted. A number is the index of the first subtitle at fault.
-pub type Refusal = zero_rate | sizes_differ | ends_before_start(Size) | out_of_order(Size)
+pub type Refusal =
+  | zero_rate
+  | max_below_min
+  | sizes_differ
+  | ends_before_start(Size)
+  | out_of_order(Size)
 
 pub spec fn Track.is_valid(self) -> Bool {
   @ends.size == @starts.size

@@ -64,6 +64,7 @@ type Run struct {
 // The reasons that Snap gives for changing nothing. Test for them with errors.Is.
 var (
 	ErrZeroRate        = errors.New("the frame rate and the reading speed can't have a zero")
+	ErrMaxBelowMin     = errors.New("MaxDuration is less than MinDuration")
 	ErrSizesDiffer     = errors.New("Starts, Ends and Chars differ in length")
 	ErrSharedMemory    = errors.New("Starts or Ends shares memory with another slice")
 	ErrEndsBeforeStart = errors.New("ends before it starts")
@@ -175,6 +176,8 @@ func toError(refusal *C.cutsnap_Refusal) error {
 	switch refusal.kind {
 	case C.cutsnap_Refusal_zero_rate:
 		return ErrZeroRate
+	case C.cutsnap_Refusal_max_below_min:
+		return ErrMaxBelowMin
 	case C.cutsnap_Refusal_sizes_differ:
 		return ErrSizesDiffer
 	case C.cutsnap_Refusal_ends_before_start:

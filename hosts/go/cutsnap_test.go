@@ -85,6 +85,8 @@ func TestEmptyTrack(t *testing.T) {
 func TestAnErrorChangesNothing(t *testing.T) {
 	unlimited := house
 	unlimited.MaxShift, unlimited.MaxMemory = math.MaxUint32, 1<<20
+	crossed := house
+	crossed.MinDuration, crossed.MaxDuration = 21, 20
 	type frames = []uint32
 	for _, c := range []struct {
 		track Track
@@ -93,6 +95,8 @@ func TestAnErrorChangesNothing(t *testing.T) {
 		index int // -1 if the error names no subtitle
 	}{
 		{Track{frames{99}, frames{150}, frames{5}}, Rules{}, ErrZeroRate, -1},
+		{Track{frames{99}, frames{150}, frames{5}}, crossed, ErrMaxBelowMin, -1},
+		{Track{frames{99}, frames{150}, nil}, crossed, ErrMaxBelowMin, -1},
 		{Track{frames{99}, frames{150}, nil}, house, ErrSizesDiffer, -1},
 		{Track{frames{99, 200}, frames{150, 199}, frames{5, 5}}, house, ErrEndsBeforeStart, 1},
 		{Track{frames{99, 200, 160}, frames{150, 250, 190}, frames{5, 5, 5}}, house, ErrOutOfOrder, 2},
