@@ -21,6 +21,8 @@ pub data Limits {
   max_shift: u32,
   // The longest that a subtitle may last.
   longest: u32 = last_frame,
+  // The shortest blank between subtitles, other than one of exactly the gap.
+  pause: u32 = 0,
 }
 
 // Where a subtitle goes. One that's kept stays where it was, and needn't meet the rules.
@@ -54,14 +56,26 @@ pub spec fn Spot.suits(self, start: Boundary, end: Boundary, cuts: Cuts, limits:
     and start.room <= @end - @start <= limits.longest
 }
 
+// Whether the blank before subtitle `j`, from the latest earlier end, is longer than the gap and
+// shorter than the pause.
+pub spec fn blinks(spots: [Spot], gap: Int, pause: Int, j: Int) -> Bool {
+  0 <= j < spots.size
+    and (every i in 0..j { spots[i].end + gap < spots[j].start })
+    and any i in 0..j { spots[j].start < spots[i].end + pause }
+}
+
 // Whether the first `count` subtitles may be at these spots.
 pub spec fn fits(chain: [Boundary], cuts: Cuts, limits: Limits, spots: [Spot], count: Int) -> Bool {
   0 <= count <= min(chain.size / 2, spots.size)
     and (every i in 0..count { spots[i].suits(chain[2 * i], chain[2 * i + 1], cuts, limits) })
-    and every j in 0..count {
+    and (every j in 0..count {
       every i in 0..j {
         (spots[i].is_kept and spots[j].is_kept) or spots[i].end + gap_of(chain) <= spots[j].start
       }
+    })
+    and every j in 1..count {
+      (spots[j - 1].is_kept and spots[j].is_kept)
+        or not blinks(spots, gap_of(chain), limits.pause, j)
     }
 }
 
@@ -121,15 +135,22 @@ data Choice {
   previous: u32,
 }
 
-// What the first boundary follows.
-const origin = Choice { free_from: 0, cost: 0, on_cuts: 0, step: :placed, previous: 0 }
+// What the first boundary follows. It's so long ago that no blank after it could blink.
+const origin = Choice { free_from: -last_frame, cost: 0, on_cuts: 0, step: :placed, previous: 0 }
 
 // How long a boundary may wait, past the first frame that the choice before it leaves free.
-data Wait { most: Int? = none }
+data Wait {
+  // If it waits at all, it waits at least this long.
+  least: u32 = 0,
+  most: Int? = none,
+} where least == 0 or most is none
 
 // Whether every wait that's allowed still is if it's so much longer. If so, whatever can follow one
 // choice can also follow another that's that much earlier.
-fn Wait.can_grow(self, frames: Int) -> Bool { frames == 0 or (@most is none and frames > 0) }
+fn Wait.can_grow(self, frames: Int) -> Bool { frames == 0 or (@most is none and frames >= @least) }
+
+// How long a subtitle's start may wait. Any less would leave a blink.
+fn Limits.start_wait(self, gap: Length) -> Wait { Wait { least: u32(max(@pause - gap, 0)) } }
 
 // How long a subtitle's end may wait. That's less than 0 if it needs more room than it may have.
 fn Limits.end_wait(self, start: Boundary) -> Wait {
@@ -140,8 +161,8 @@ fn Limits.end_wait(self, start: Boundary) -> Wait {
 data Stage {
   // How the subtitles before it may end.
   earlier: List<Choice>,
-  // The same, if the last of them is kept. Another kept subtitle can follow these at any distance,
-  // so they're needed even where a choice in `earlier` beats them.
+  // The same, if the last of them is kept, from the worst to the best. Another kept subtitle can
+  // follow these at any distance, so they're needed even where a choice in `earlier` beats them.
   kept: List<Choice>,
   // Where it may start.
   starts: List<Choice>,
@@ -160,7 +181,7 @@ pub fn place(chain: [Boundary], cuts: Cuts, limits: Limits) -> List<Spot> {
   search(chain, cuts, limits, lows, true) else never
 }
 
-// Returns the best placement, if there is one. `lows` has the earliest frame for each boundary.
+// Returns the best placement, if there is one. `lows` is what `pushed_earlier` gives.
 fn search(
   chain: [Boundary],
   cuts: Cuts,
@@ -183,41 +204,72 @@ fn search(
 
     (start, end) = (chain[2 * i], chain[2 * i + 1])
     spec before = stages
-    (start_wait, end_wait) = (Wait {}, limits.end_wait(start))
-    starts = choices(ends, start_wait, start, end_wait, cuts, lows[2 * i], start.latest(limits))
-    stages.push(Stage { earlier: ends, kept, starts })
+    (start_wait, end_wait) = (limits.start_wait(end.room), limits.end_wait(start))
+
+    // A start may have to be a little below its floor, to close a blink. That holds its end back.
+    start_low = max(lows[2 * i].saturating_sub(start_wait.least), start.earliest(limits))
+    end_low = if Int(lows[2 * i + 1]) - start_low <= limits.longest {
+      lows[2 * i + 1]
+    } else {
+      end.earliest(limits)
+    }
+
+    starts = choices(
+      ends,
+      start_wait,
+      start,
+      end_wait,
+      cuts,
+      start_low,
+      start.latest(limits),
+      chain,
+      stages,
+    )
+    stage = Stage { earlier: ends, kept, starts }
     ends = choices(
-      stages[i].starts,
+      stage.starts,
       end_wait,
       end,
       start_wait,
       cuts,
-      lows[2 * i + 1],
+      end_low,
       end.latest(limits),
+      chain,
+      stages,
     )
-    spec stage = stages[i]
-    spec placed = ends
-    proof table_grows(task, before, stages)
-    proof placed_are_real(task, stage, i, placed)
-    kept = []
-    if may_keep {
-      ways = stages[i].ways_to_keep(start, end, cuts)
-      proof kept_are_real(task, stage, i, ways)
-      kept = unbeaten(ways, chain, stages)
-      ends = unbeaten(ends + kept, chain, stages)
+    kept = if may_keep {
+      stage.ways_to_keep(start_wait, start, end, cuts, chain, stages)
+    } else {
+      []
     }
 
-    proof rows_match_rivals(task, stage, i, placed, ends, kept)
+    stages.push(stage)
+    spec placed = ends
+    proof table_grows(task, before, stages)
+    proof placed_are_real(task, stages[i], i, placed)
+    if may_keep {
+      proof kept_are_real(task, stages[i], i, kept)
+
+      // Keeping the next subtitle too may shorten one choice's lead over another to a blink.
+      kept_wait = if start_wait.least == 0 { start_wait } else { Wait { most: 0 } }
+      kept = unbeaten(kept, kept_wait, chain, stages)
+      ends = unbeaten(ends + kept, start_wait, chain, stages)
+      kept.sort_with((worse, better) => wins(better, worse, chain, stages))
+    }
+
+    proof rows_match_rivals(task, stages[i], i, placed, ends, kept)
     if ends.is_empty() { return none }
   }
 
-  spots = trace_back(chain, stages, ends[ends.size - 1])
+  best = best_to_follow(ends, Wait {}, ends[ends.size - 1].free_from, chain, stages) else never
+  spots = trace_back(chain, stages, ends[best])
   proof last_choice_is_best(task, stages, ends, kept, spots)
   spots
 }
 
-// Returns how early each boundary would go if every conflict were settled by moving earlier. Going
-// earlier still never helps, so a row's size depends on the conflicts, and not on what's allowed.
+// Returns how early each boundary would go if every conflict were settled by moving earlier, and
+// every blank were a pause. Going earlier still only helps to close a blink, so a row's size
+// depends on the conflicts, and not on what's allowed.
 fn pushed_earlier(chain: [Boundary], cuts: Cuts, limits: Limits) -> List<u32> {
   proved require chain.size % 2 == 0
   claim are_floors(chain, cuts, limits, result, 0)
@@ -227,7 +279,8 @@ fn pushed_earlier(chain: [Boundary], cuts: Cuts, limits: Limits) -> List<u32> {
     invariant every k in 0..2 * i { frames[k] == chain[k].frame }
 
     (start, end) = (chain[2 * i], chain[2 * i + 1])
-    in_the_way = if 2 * i + 2 < chain.size { frames[2 * i + 2] - end.room } else { last_frame }
+    blank = max(end.room, Int(limits.pause))
+    in_the_way = if 2 * i + 2 < chain.size { frames[2 * i + 2] - blank } else { last_frame }
     var last = end.pushed_to(in_the_way, cuts, limits)
     var first = start.pushed_to(last - start.room, cuts, limits)
 
@@ -278,6 +331,8 @@ fn choices(
   cuts: Cuts,
   low: u32,
   high: u32,
+  chain: [Boundary],
+  stages: [Stage],
 ) -> List<Choice> {
   proved require is_ordered(earlier), low <= high
   proved require is_within(earlier, (1 << 48) - 1)
@@ -296,7 +351,7 @@ fn choices(
       and row.size <= min(frame, last_frame + 1)
 
     var may_skip = true
-    if sweep.best_to_follow(earlier, wait, frame) is some(previous) {
+    if sweep.best_to_follow(earlier, wait, frame, chain, stages) is some(previous) {
       choice = Choice {
         free_from: frame + boundary.room,
         cost: earlier[previous].cost + i128((frame - boundary.frame).abs()),
@@ -318,7 +373,7 @@ fn choices(
     var next = frame + 1
     if may_skip {
       if sweep.entered == earlier.size { break }
-      next = earlier[sweep.entered].free_from
+      next = max(next, earlier[sweep.entered].free_from)
     }
 
     frame = cuts.safe_from(next, boundary.margin)
@@ -330,14 +385,23 @@ fn choices(
 // Goes along a row, to find the best choice to follow at each of a rising series of frames.
 data Sweep {
   // How many of the choices have left a frame free so far.
+  reached: Size = 0,
+  // How many have left one free for long enough to wait.
   entered: Size = 0,
   // Those of them that no later one has overtaken. The first is the best, and the first to expire.
   queue: Deque<Size> = Deque(),
 }
 
-fn Sweep.best_to_follow(edit self, row: [Choice], wait: Wait, frame: Int) -> Size? {
-  while @entered < row.size and row[@entered].free_from <= frame {
-    while @queue.last() is some(at) and not row[at].is_better_than(row[@entered]) {
+fn Sweep.best_to_follow(
+  edit self,
+  row: [Choice],
+  wait: Wait,
+  frame: Int,
+  chain: [Boundary],
+  stages: [Stage],
+) -> Size? {
+  while @entered < row.size and row[@entered].free_from <= frame - wait.least {
+    while @queue.last() is some(at) and overtakes(row[@entered], row[at], chain, stages) {
       _ = @queue.pop_back()
     }
 
@@ -351,7 +415,36 @@ fn Sweep.best_to_follow(edit self, row: [Choice], wait: Wait, frame: Int) -> Siz
     _ = @queue.pop_front()
   }
 
+  // One more choice may be followed with no wait at all.
+  while @reached < row.size and row[@reached].free_from <= frame { @reached += 1 }
+  if @reached > @entered and row[@reached - 1].free_from == frame {
+    is_beaten =
+      @queue.first() is some(at) and not overtakes(row[@reached - 1], row[at], chain, stages)
+    if not is_beaten { return @reached - 1 }
+  }
+
   @queue.first()
+}
+
+fn best_to_follow(
+  row: [Choice],
+  wait: Wait,
+  frame: Int,
+  chain: [Boundary],
+  stages: [Stage],
+) -> Size? {
+  var sweep = Sweep {}
+  sweep.best_to_follow(row, wait, frame, chain, stages)
+}
+
+// Whether a choice is to be taken over one that's before it in its row. If it places its boundary,
+// then it's the later of the two.
+fn overtakes(choice: Choice, other: Choice, chain: [Boundary], stages: [Stage]) -> Bool {
+  if choice.step is :placed {
+    not other.is_better_than(choice)
+  } else {
+    wins(choice, other, chain, stages)
+  }
 }
 
 fn Choice.is_better_than(self, other: Choice) -> Bool {
@@ -359,7 +452,15 @@ fn Choice.is_better_than(self, other: Choice) -> Bool {
 }
 
 // Returns the choices that keep the stage's subtitle where it is.
-fn Stage.ways_to_keep(self, start: Boundary, end: Boundary, cuts: Cuts) -> List<Choice> {
+fn Stage.ways_to_keep(
+  self,
+  wait: Wait,
+  start: Boundary,
+  end: Boundary,
+  cuts: Cuts,
+  chain: [Boundary],
+  stages: [Stage],
+) -> List<Choice> {
   proved require is_ordered(@earlier), start.frame <= end.frame
   proved require is_within(@earlier, (1 << 48) - 2), is_within(@kept, (1 << 48) - 2)
   claim never panics
@@ -371,7 +472,7 @@ fn Stage.ways_to_keep(self, start: Boundary, end: Boundary, cuts: Cuts) -> List<
 
   var ways =
     List.filled_by(@kept.size, at => @kept[at].then_keep(end, on_cuts, :kept_after_kept, at))
-  if @earlier.find_last_where(choice => choice.free_from <= start.frame) is some(at) {
+  if best_to_follow(@earlier, wait, start.frame, chain, stages) is some(at) {
     ways.push(@earlier[at].then_keep(end, on_cuts, :kept_after_earlier, at))
   }
 
@@ -390,8 +491,13 @@ fn Choice.then_keep(self, end: Boundary, on_cuts: Int, step: Step, previous: Siz
 }
 
 // Makes a row from choices for the last stage's end. As in any row, each choice leaves less room
-// than the one before it, and is better.
-fn unbeaten(take ways: List<Choice>, chain: [Boundary], stages: [Stage]) -> List<Choice> {
+// than the one before it. It's left out if a better one can be followed by all that it could be.
+fn unbeaten(
+  take ways: List<Choice>,
+  next_wait: Wait,
+  chain: [Boundary],
+  stages: [Stage],
+) -> List<Choice> {
   proved require is_linked(chain, stages)
   proved require every way in ways {
     leads_back(chain, stages, stages.size, way) and 0 <= way.free_from - gap_of(chain) <= last_frame
@@ -403,17 +509,20 @@ fn unbeaten(take ways: List<Choice>, chain: [Boundary], stages: [Stage]) -> List
   claim every way in old ways { reaches(result, way.free_from, way.cost) }
 
   ways.sort_by_int(way => way.free_from)
-  var row = List<Choice>()
+  var row = List<Choice>(), best = 0
   for at, way in ways {
     invariant is_ordered(row) and every choice in row { ways[..at].has(choice) }
     invariant every k in 0..row.size { row[k].free_from >= gap_of(chain) + k }
     invariant every k in 0..at { reaches(row, ways[k].free_from, ways[k].cost) }
 
-    if row.last() is some(best) {
-      if not wins(way, best, chain, stages) { continue }
-      if best.free_from == way.free_from { _ = row.pop() }
+    is_worse = row.size > 0 and not wins(way, row[best], chain, stages)
+    if is_worse and next_wait.can_grow(way.free_from - row[best].free_from) { continue }
+    if row.last() is some(last) and last.free_from == way.free_from {
+      if not wins(way, last, chain, stages) { continue }
+      _ = row.pop()
     }
 
+    if not is_worse { best = row.size }
     row.push(way)
   }
 
@@ -436,7 +545,7 @@ fn wins(choice: Choice, other: Choice, chain: [Boundary], stages: [Stage]) -> Bo
   for i in reverse 0..stages.size {
     if ours == theirs { break }
 
-    // A row is in order of lateness where its choices tie, so there's no need to go on.
+    // A kept row is in order of lateness where its choices tie, so there's no need to go on.
     is_tied = ours.cost == theirs.cost and ours.on_cuts == theirs.on_cuts
     if is_tied and ours.step is :kept_after_kept and theirs.step is :kept_after_kept {
       return ours.previous > theirs.previous

@@ -58,10 +58,14 @@ test "frames that no earlier choice leaves free aren't weighed one by one" {
 }
 
 // Each subtitle is its start, its end and the frames that it needs. The gap is 2.
-fn keeping(subtitles: [(u32, u32, Int)], cuts: [u32] = []) -> List<Spot> {
+fn chain_of(subtitles: [(u32, u32, Int)]) -> List<Boundary> {
   var chain = List<Boundary>()
   for (start, end, room) in subtitles { chain.extend([boundary(start, room), boundary(end, 2)]) }
-  outcome(chain, cuts)
+  chain
+}
+
+fn keeping(subtitles: [(u32, u32, Int)], cuts: [u32] = []) -> List<Spot> {
+  outcome(chain_of(subtitles), cuts)
 }
 
 test "a kept subtitle stays in the way of those on each side" {
@@ -90,4 +94,24 @@ test "the cuts under a kept subtitle count toward a tie" {
   pair: List<(u32, u32, Int)> = [(10, 20, 20), (27, 37, 20)]
   expect keeping(pair) == [kept(10, 20), at(22, 42)]
   expect keeping(pair, [each(27, 37)]) == [at(5, 25), kept(27, 37)]
+}
+
+// Here a blank of 3 to 7 frames blinks.
+fn pausing(subtitles: [(u32, u32, Int)], longest: u32 = last_frame) -> List<Spot> {
+  place(chain_of(subtitles), Cuts.new([]), Limits { max_shift: 5, longest, pause: 8 })
+}
+
+test "a blink is closed or opened, whichever moves less" {
+  expect pausing([(10, 20, 5), (23, 40, 5), (47, 60, 5)]) == [at(10, 21), at(23, 40), at(48, 60)]
+}
+
+test "there's no blink before the first subtitle" { expect pausing([(3, 20, 5)]) == [at(3, 20)] }
+
+test "a start goes earlier to close a blink if the end before it can't go later" {
+  expect pausing([(10, 20, 5), (23, 30, 5)], longest: 10) == [at(10, 20), at(22, 30)]
+}
+
+test "the neighbors of kept subtitles do all the moving, and a blank between those may blink" {
+  expect pausing([(0, 16, 5), (20, 30, 99), (35, 40, 99), (43, 60, 5)])
+    == [at(0, 18), kept(20, 30), kept(35, 40), at(42, 60)]
 }
