@@ -2,7 +2,7 @@
 
 part proofs/cutsnap
 
-import ./chain { Boundary, Limits, Spot, kept_count }
+import ./chain { Boundary, Limits, Spot, blinks, kept_count }
 import ./cuts { Cuts, Margin }
 import ./house { Rules, last_frame }
 import ./track { Refusal, Track }
@@ -11,7 +11,8 @@ import ./track { Refusal, Track }
 pub data Run {
   first: Size,
   end: Size,
-  // The first of them that's too brief or too long, flickers, or is too soon after an earlier one.
+  // The first of them that's too brief or too long, flickers, is too soon after an earlier one, or
+  // has a blink before it.
   stuck_at: Size,
 }
 
@@ -64,6 +65,9 @@ export fn snap(
   }
 
   claim if succeeds { keeps_gaps(rules, starts, ends, result) }
+
+  // A blank only blinks between two listed subtitles.
+  claim if succeeds { avoids_blinks(rules, starts, ends, result) }
 
   // No timing lists fewer subtitles, and none that lists as few moves fewer frames in all.
   claim if succeeds { lists_fewest(given, cuts, rules, result) }
@@ -156,6 +160,22 @@ spec fn keeps_gaps(rules: Rules, starts: [u32], ends: [u32], unmet: [Run]) -> Bo
   }
 }
 
+// Whether the blank before subtitle `j`, from the latest end of any earlier one, is longer than the
+// gap and shorter than the pause.
+spec fn has_blink_before(rules: Rules, starts: [u32], ends: [u32], j: Int) -> Bool {
+  0 <= j < min(starts.size, ends.size)
+    and (every i in 0..j { starts[j] - ends[i] > rules.min_gap })
+    and any i in 0..j { starts[j] - ends[i] < rules.min_pause }
+}
+
+spec fn avoids_blinks(rules: Rules, starts: [u32], ends: [u32], unmet: [Run]) -> Bool {
+  every i in 0..starts.size {
+    is_listed(unmet, i)
+      or not (has_blink_before(rules, starts, ends, i)
+        or has_blink_before(rules, starts, ends, i + 1))
+  }
+}
+
 // Whether subtitle `j` breaks a rule, when the subtitles are at these times.
 spec fn is_at_fault(
   given: Track,
@@ -167,6 +187,7 @@ spec fn is_at_fault(
 ) -> Bool {
   0 <= j < min(starts.size, ends.size)
     and (not is_well_timed(given, cuts, rules, j, starts[j], ends[j])
+      or has_blink_before(rules, starts, ends, j)
       or any i in 0..j { starts[j] < ends[i] + rules.min_gap })
 }
 
@@ -201,7 +222,8 @@ spec fn are_whole_and_ordered(given: Track, rules: Rules, unmet: [Run]) -> Bool 
 // Any other answer that might have been given. The subtitles that it keeps are those that it lists.
 spec data Timing { spots: List<Spot> }
 
-// Whether each of these subtitles either keeps its times, or meets the rules and keeps its gaps.
+// Whether each of these subtitles either keeps its times, or meets the rules, keeps its gaps and
+// has no blink on either side.
 spec fn is_allowed(given: Track, cuts: [u32], rules: Rules, spots: [Spot]) -> Bool {
   spots.size <= min(given.starts.size, given.ends.size)
     and (every i in 0..spots.size {
@@ -211,10 +233,14 @@ spec fn is_allowed(given: Track, cuts: [u32], rules: Rules, spots: [Spot]) -> Bo
         is_well_timed(given, cuts, rules, i, spots[i].start, spots[i].end)
       }
     })
-    and every j in 0..spots.size {
+    and (every j in 0..spots.size {
       every i in 0..j {
         (spots[i].is_kept and spots[j].is_kept) or spots[i].end + rules.min_gap <= spots[j].start
       }
+    })
+    and every j in 1..spots.size {
+      (spots[j - 1].is_kept and spots[j].is_kept)
+        or not blinks(spots, rules.min_gap, rules.min_pause, j)
     }
 }
 
@@ -313,7 +339,7 @@ fn boundaries(track: Track, first: Size, end: Size, rules: Rules) -> List<Bounda
 }
 
 fn limits(rules: Rules) -> Limits {
-  Limits { max_shift: rules.max_shift, longest: rules.longest() }
+  Limits { max_shift: rules.max_shift, longest: rules.longest(), pause: rules.min_pause }
 }
 
 fn start_margin(rules: Rules) -> Margin { Margin { behind: 0, ahead: rules.before_cut } }
@@ -338,8 +364,8 @@ fn find_runs(track: Track, cuts: Cuts, rules: Rules, spots: [Spot]) -> List<Run>
     if spots[first].is_kept {
       while end < group_end and spots[end].is_kept { end += 1 }
 
-      // A run's first subtitle has its gap from all before it. So if it's fine in itself, it can
-      // only have been kept because the next one is too near.
+      // The blank before a run meets the rules. So if its first subtitle is fine in itself, it can
+      // only have been kept because the next one is too near, or has a blink before it.
       stuck_at = if needs_mending(track, cuts, rules, first) { first } else { first + 1 }
       runs.push(Run { first, end, stuck_at })
     }

@@ -139,7 +139,7 @@ test "a run isn't stuck at a gap that the subtitle before it has mended" {
     == Snapped { times: [(50, 98), (100, 150), (110, 160)], unmet: [run(1, 3, 2)] }
 }
 
-const strict = Rules { ..slow, min_duration: 20, max_duration: 168 }
+const strict = Rules { ..slow, min_duration: 20, max_duration: 168, min_pause: 12 }
 
 test "a subtitle that snaps to a cut still lasts the least duration" {
   expect snapped([(100, 122, 5)], [118], strict) == Snapped { times: [(98, 118)] }
@@ -184,6 +184,50 @@ test "a longest duration below the least is refused, just after a zero in a rate
 
 test "an end that was typed hours late is named itself" {
   expect snapped([(100, 300_000, 5), (200, 250, 5)], [], strict).unmet == [run(0, 2, 0)]
+}
+
+test "a blink is closed or opened, and if both move as far, the later answer wins" {
+  expect snapped([(100, 150, 10), (155, 200, 10), (210, 260, 10), (267, 320, 10)], [], strict)
+    == Snapped { times: [(100, 153), (155, 200), (212, 260), (272, 320)] }
+}
+
+test "snapping to a cut doesn't open a gap into a blink" {
+  pair: List<(u32, u32, u32)> = [(100, 150, 10), (152, 200, 10)]
+  expect snapped(pair, [156], strict) == Snapped { times: [(100, 154), (156, 200)] }
+  expect snapped(pair, [156], Rules { ..strict, min_pause: 0 })
+    == Snapped { times: [(100, 150), (156, 200)] }
+}
+
+test "a blink isn't closed by a subtitle that can't last longer" {
+  expect snapped([(100, 268, 40), (273, 320, 10)], [], strict)
+    == Snapped { times: [(100, 268), (270, 320)] }
+}
+
+test "the blank after a run is measured from its latest end" {
+  expect snapped([(50, 94, 10), (100, 300, 20), (120, 160, 10), (305, 360, 10)], [], strict)
+    == Snapped { times: [(50, 98), (100, 300), (120, 160), (302, 360)], unmet: [run(1, 3, 1)] }
+}
+
+test "a run is stuck at a blink, and ends at the least pause plus twice the shift" {
+  subtitles: List<(u32, u32, u32)> = [
+    (100, 150, 10),
+    (157, 200, 10),
+    (213, 220, 60),
+    (234, 240, 60),
+  ]
+  expect snapped(subtitles, [], Rules { ..strict, max_shift: 1 }) == Snapped {
+    times: [(100, 150), (157, 200), (213, 220), (234, 240)],
+    unmet: [run(0, 3, 1), run(3, 4, 3)],
+  }
+}
+
+test "the largest durations and pause are taken at their word" {
+  rules = Rules { ..strict, max_duration: last_frame, min_pause: last_frame }
+  expect snapped([(0, 50, 5), (60, 100, 5), (last_frame - 50, last_frame, 5)], [], rules)
+    == Snapped { times: [(0, 58), (60, 100), (last_frame - 50, last_frame)], unmet: [run(1, 3, 2)] }
+
+  expect snapped([(1, last_frame - 1, 5)], [], Rules { ..rules, min_duration: last_frame })
+    == Snapped { times: [(0, last_frame)] }
 }
 
 const hour = 24 * 3_600  // In frames.

@@ -22,6 +22,8 @@ pub data Rules {
   min_duration: u32 = 0,
   // The most frames that a subtitle may last, or 0 for no limit.
   max_duration: u32 = 0,
+  // A blank blinks if it's longer than `min_gap` and shorter than this.
+  min_pause: u32 = 0,
 }
 
 fn Rate.is_valid(self) -> Bool { @count > 0 and @seconds > 0 }

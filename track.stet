@@ -29,10 +29,12 @@ pub spec fn Track.is_valid_before(self, at: Int) -> Bool {
     and every i in 1..at { @starts[i - 1] <= @starts[i] }
 }
 
-// Whether subtitle `i` and the later subtitle `j` could lose their gap by moving toward each other.
+// Whether subtitle `i` and the later subtitle `j` could lose their gap, or blink, by moving toward
+// each other.
 pub spec fn Track.could_crowd(self, i: Int, j: Int, rules: Rules) -> Bool {
   0 <= i < j < min(@starts.size, @ends.size)
-    and @ends[i] + rules.max_shift + rules.min_gap > @starts[j] - rules.max_shift
+    and @ends[i] + rules.max_shift + max(rules.min_gap, rules.min_pause)
+      > @starts[j] - rules.max_shift
 }
 
 // Whether each subtitle after `first` and before `end` could be crowded by an earlier one of those.
@@ -62,13 +64,13 @@ pub fn Track.check(self) fails Refusal {
 }
 
 // Returns the index just past the group that begins at `first`. A group ends at a pause so long
-// that the gap is kept however the subtitles on each side move, so each can be placed by itself.
+// that it meets the rules however the subtitles on each side move, so each can be placed by itself.
 pub fn Track.end_of_group(self, first: Size, rules: Rules) -> Size {
   proved require @is_valid(), first < @starts.size
   claim first < result <= @starts.size and @hangs_together(first, result, rules)
   claim every i in first..result { not @could_crowd(i, result, rules) }
 
-  safe_pause = Int(rules.min_gap) + 2 * Int(rules.max_shift)
+  safe_pause = Int(max(rules.min_gap, rules.min_pause)) + 2 * Int(rules.max_shift)
 
   // Subtitles may overlap, so the latest end needn't be the last subtitle's.
   var next = first + 1, latest = first

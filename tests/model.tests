@@ -60,7 +60,12 @@ fn Film.can_follow(self, timing: Timing, start: Int, is_listed: Bool) -> Bool {
     if start - other.end < @rules.min_gap and not (is_listed and timing.listed[i]) { return false }
   }
 
-  true
+  (is_listed and timing.listed.last() == true) or not @blinks(timing.subtitles, start)
+}
+
+fn Film.blinks(self, earlier: [Subtitle], start: Int) -> Bool {
+  latest = earlier.max_by(subtitle => subtitle.end) else return false
+  @rules.min_gap < start - latest.end < @rules.min_pause
 }
 
 fn Film.extended(self, timing: Timing, next: Subtitle, is_listed: Bool) -> Timing {
@@ -134,7 +139,8 @@ fn Film.by_every_frame(self) -> Timing {
 fn Film.could_be_crowded(self, at: Int) -> Bool {
   shift = Int(@rules.max_shift)
   @subtitles[..at].any(
-    other => (@subtitles[at].start - shift) - (other.end + shift) < @rules.min_gap
+    other => (@subtitles[at].start - shift) - (other.end + shift)
+      < max(@rules.min_gap, @rules.min_pause)
   )
 }
 
@@ -147,6 +153,7 @@ fn Film.report(self, timing: Timing) -> (List<Subtitle>, List<Run>) {
     if timing.listed[first] {
       var at = first
       while @is_allowed(subtitles[at])
+          and not @blinks(subtitles[..at], subtitles[at].start)
           and subtitles[..at].all(other => subtitles[at].start - other.end >= @rules.min_gap) {
         at += 1
       }
@@ -302,13 +309,14 @@ fn Film.with_stricter_rules(take self, edit rng: random.Rng, length: Int) -> Fil
     @rules.max_duration = @rules.min_duration + u32(rng.below(2 * length))
   }
 
+  if rng.below(4) > 0 { @rules.min_pause = u32(rng.below(6 + length / 2)) }
   self
 }
 
 // Whether the stricter rules change the answer, and some of it is still adjusted.
 fn Film.shows_stricter_rules(self) -> Bool {
   answer = @by_library()
-  plain = Film { ..self, rules: Rules { ..@rules, min_duration: 0, max_duration: 0 } }
+  plain = Film { ..self, rules: Rules { ..@rules, min_duration: 0, max_duration: 0, min_pause: 0 } }
   answer != plain.by_library() and answer.0 != @subtitles
 }
 

@@ -46,6 +46,7 @@ type Rules struct {
 	// Each of these is off at 0.
 	MinDuration uint32 // A subtitle lasts at least this long, as well as long enough to read.
 	MaxDuration uint32 // It lasts at most this long. One whose text needs longer is listed.
+	MinPause    uint32 // A blank blinks if it's longer than MinGap and shorter than this.
 
 	// MaxMemory is the most bytes that the library may use in a call. 0 means DefaultMaxMemory.
 	MaxMemory uint
@@ -58,7 +59,10 @@ const DefaultMaxMemory = 1 << 30
 // End.
 type Run struct {
 	First, End int
-	StuckAt    int // The first that's too brief or too long, flickers, or is too soon after another.
+
+	// StuckAt is the first that's too brief or too long, flickers, is too soon after another, or has
+	// a blink before it.
+	StuckAt int
 }
 
 // The reasons that Snap gives for changing nothing. Test for them with errors.Is.
@@ -160,6 +164,7 @@ func (r Rules) toC() *C.cutsnap_Rules {
 		after_cut:     C.uint32_t(r.AfterCut),
 		min_duration:  C.uint32_t(r.MinDuration),
 		max_duration:  C.uint32_t(r.MaxDuration),
+		min_pause:     C.uint32_t(r.MinPause),
 	}
 }
 

@@ -42,19 +42,19 @@ func TestRewritesTimesAndListsRuns(t *testing.T) {
 // strict turns on the rules that are off at 0.
 var strict = func() Rules {
 	rules := house
-	rules.MinDuration, rules.MaxDuration = 20, 168
+	rules.MinDuration, rules.MaxDuration, rules.MinPause = 20, 168, 12
 	return rules
 }()
 
 func TestTheStricterRulesArrive(t *testing.T) {
 	track := Track{
-		Starts: []uint32{100, 200},
-		Ends:   []uint32{115, 370},
-		Chars:  []uint32{5, 5},
+		Starts: []uint32{100, 200, 400, 460},
+		Ends:   []uint32{115, 370, 450, 500},
+		Chars:  []uint32{5, 5, 5, 5},
 	}
 	want := Track{
-		Starts: []uint32{100, 202},
-		Ends:   []uint32{120, 370},
+		Starts: []uint32{100, 202, 400, 462},
+		Ends:   []uint32{120, 370, 450, 500},
 		Chars:  slices.Clone(track.Chars),
 	}
 	if runs, err := Snap(track, nil, strict); err != nil || runs != nil || !reflect.DeepEqual(track, want) {
