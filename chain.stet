@@ -384,15 +384,17 @@ fn choices(
 
 // Goes along a row, to find the best choice to follow at each of a rising series of frames.
 data Sweep {
-  // How many of the choices have left a frame free so far.
-  reached: Size = 0,
-  // How many have left one free for long enough to wait.
+  // How many of the choices were free before the latest frame.
+  passed: Size = 0,
+  // How many have been free for long enough to wait.
   entered: Size = 0,
-  // Those of them that no later one has overtaken. The first is the best, and the first to expire.
-  queue: Deque<Size> = Deque(),
+  // The best of those that hasn't waited too long.
+  best: Size? = none,
+  // If a wait has a limit, these would take over in turn. Each is better than all after it.
+  next_best: Deque<Size> = Deque(),
 }
 
-fn Sweep.best_to_follow(
+inline fn Sweep.best_to_follow(
   edit self,
   row: [Choice],
   wait: Wait,
@@ -401,29 +403,36 @@ fn Sweep.best_to_follow(
   stages: [Stage],
 ) -> Size? {
   while @entered < row.size and row[@entered].free_from <= frame - wait.least {
-    while @queue.last() is some(at) and overtakes(row[@entered], row[at], chain, stages) {
-      _ = @queue.pop_back()
+    choice = row[@entered]
+    if @best is some(best) and not overtakes(choice, row[best], chain, stages) {
+      if wait.most is not none { @line_up(row) }
+    } else {
+      @best = @entered
+      if wait.most is not none { @next_best.clear() }
     }
 
-    @queue.push_back(@entered)
     @entered += 1
   }
 
-  while wait.most is some(most)
-      and @queue.first() is some(at)
-      and row[at].free_from < frame - most {
-    _ = @queue.pop_front()
+  while wait.most is some(most) and @best is some(best) and row[best].free_from < frame - most {
+    @best = @next_best.pop_front()
   }
 
-  // One more choice may be followed with no wait at all.
-  while @reached < row.size and row[@reached].free_from <= frame { @reached += 1 }
-  if @reached > @entered and row[@reached - 1].free_from == frame {
-    is_beaten =
-      @queue.first() is some(at) and not overtakes(row[@reached - 1], row[at], chain, stages)
-    if not is_beaten { return @reached - 1 }
+  // A choice that's too near to wait for can still be followed with no wait at all.
+  if wait.least == 0 { return @best }
+  while @passed < row.size and row[@passed].free_from < frame { @passed += 1 }
+  if @passed == row.size or row[@passed].free_from > frame { return @best }
+  if @best is some(best) and not overtakes(row[@passed], row[best], chain, stages) { return best }
+  @passed
+}
+
+// Puts the choice that's entering in line. Those that it overtakes would never have their turn.
+fn Sweep.line_up(edit self, row: [Choice]) {
+  while @next_best.last() is some(at) and not row[at].is_better_than(row[@entered]) {
+    @next_best.pop_back()
   }
 
-  @queue.first()
+  @next_best.push_back(@entered)
 }
 
 fn best_to_follow(
