@@ -157,6 +157,17 @@ fn Limits.end_wait(self, start: Boundary) -> Wait {
   if @longest == last_frame { Wait {} } else { Wait { most: @longest - start.room } }
 }
 
+// What a row is made from.
+data Window {
+  boundary: Boundary,
+  // The first and the last frame that are worth weighing.
+  low: u32,
+  high: u32,
+  // How long this boundary may wait, and how long the next one may.
+  wait: Wait,
+  next_wait: Wait,
+}
+
 // The rows of choices that one subtitle's end may follow.
 data Stage {
   // How the subtitles before it may end.
@@ -204,39 +215,12 @@ fn search(
 
     (start, end) = (chain[2 * i], chain[2 * i + 1])
     spec before = stages
-    (start_wait, end_wait) = (limits.start_wait(end.room), limits.end_wait(start))
-
-    // A start may have to be a little below its floor, to close a blink. That holds its end back.
-    start_low = max(lows[2 * i].saturating_sub(start_wait.least), start.earliest(limits))
-    end_low = if Int(lows[2 * i + 1]) - start_low <= limits.longest {
-      lows[2 * i + 1]
-    } else {
-      end.earliest(limits)
-    }
-
-    starts = choices(
-      ends,
-      start_wait,
-      start,
-      end_wait,
-      cuts,
-      start_low,
-      start.latest(limits),
-      chain,
-      stages,
-    )
+    floors = (lows[2 * i], lows[2 * i + 1])
+    (to_start, to_end) = windows(start, end, floors, ends[ends.size - 1].free_from, cuts, limits)
+    start_wait = to_start.wait
+    starts = choices(ends, to_start, cuts, chain, stages)
     stage = Stage { earlier: ends, kept, starts }
-    ends = choices(
-      stage.starts,
-      end_wait,
-      end,
-      start_wait,
-      cuts,
-      end_low,
-      end.latest(limits),
-      chain,
-      stages,
-    )
+    ends = choices(stage.starts, to_end, cuts, chain, stages)
     kept = if may_keep {
       stage.ways_to_keep(start_wait, start, end, cuts, chain, stages)
     } else {
@@ -320,28 +304,94 @@ fn fits_alone(start: Boundary, end: Boundary, cuts: Cuts, limits: Limits) -> Boo
     and max(start.room, Int(end.earliest(limits)) - start.latest(limits)) <= limits.longest
 }
 
-// Weighs the frames from `low` to `high` for a boundary, given the choices for the one before it.
-// A frame is left out if an earlier one is better, and can be followed by all that it could be.
-// So unless `next_wait` has a limit, the time follows the rows' sizes, and not `high`.
+// Returns the windows for a subtitle's start and end, given their floors and the last frame that
+// any choice before them leaves free.
+fn windows(
+  start: Boundary,
+  end: Boundary,
+  floors: (u32, u32),
+  free_from: Int,
+  cuts: Cuts,
+  limits: Limits,
+) -> (Window, Window) {
+  (start_wait, end_wait) = (limits.start_wait(end.room), limits.end_wait(start))
+
+  // A start may have to be a little below its floor, to close a blink. That may hold its end back.
+  start_low = max(floors.0.saturating_sub(start_wait.least), start.earliest(limits))
+  end_low = if Int(floors.1) - start_low <= limits.longest {
+    floors.1
+  } else {
+    end.earliest(limits)
+  }
+
+  // If there's no longest duration, `choices` sees for itself when later starts are of no use.
+  start_high = if end_wait.most is none {
+    start.latest(limits)
+  } else {
+    last_useful_start(start, end, free_from, cuts, limits)
+  }
+
+  (
+    Window {
+      boundary: start,
+      low: start_low,
+      high: start_high,
+      wait: start_wait,
+      next_wait: end_wait,
+    },
+    Window {
+      boundary: end,
+      low: end_low,
+      high: end.latest(limits),
+      wait: end_wait,
+      next_wait: start_wait,
+    },
+  )
+}
+
+// Finds where a subtitle would go if every conflict were settled by moving later. Ending later than
+// that only helps to close a blink, which bounds its start too.
+fn last_useful_start(
+  start: Boundary,
+  end: Boundary,
+  free_from: Int,
+  cuts: Cuts,
+  limits: Limits,
+) -> u32 {
+  if start.room > limits.longest { return start.frame }
+
+  least = limits.start_wait(end.room).least
+  var first = max(Int(start.frame), free_from + least), last = Int(end.frame)
+  while first <= start.latest(limits) {
+    first = cuts.safe_from(max(first, last - limits.longest), start.margin)
+    last = cuts.safe_from(max(last, first + start.room), end.margin)
+    if last - first <= limits.longest {
+      return u32(min(last + least - start.room, Int(start.latest(limits))))
+    }
+  }
+
+  start.latest(limits)
+}
+
+// Weighs the frames in a window for its boundary, given the choices for the one before it. A frame
+// is left out if an earlier one is better, and can be followed by all that it could be. So unless
+// the next wait has a limit, the time follows the rows' sizes, and not the window's.
 fn choices(
   earlier: [Choice],
-  wait: Wait,
-  boundary: Boundary,
-  next_wait: Wait,
+  window: Window,
   cuts: Cuts,
-  low: u32,
-  high: u32,
   chain: [Boundary],
   stages: [Stage],
 ) -> List<Choice> {
-  proved require is_ordered(earlier), low <= high
+  proved require is_ordered(earlier)
   proved require is_within(earlier, (1 << 48) - 1)
   claim never panics
   claim result.size <= last_frame + 1
   claim is_ordered(result)
-  claim is_sound(result, earlier, boundary, cuts, low, high)
-  claim is_complete(result, earlier, boundary, cuts, low, high)
+  claim is_sound(result, earlier, window.boundary, cuts, window.low, window.high)
+  claim is_complete(result, earlier, window.boundary, cuts, window.low, window.high)
 
+  Window { boundary, low, high, wait, next_wait } = window
   if earlier.is_empty() { return [] }
   var row = List<Choice>(), best = 0, sweep = Sweep {}
   var frame = cuts.safe_from(max(Int(low), earlier[0].free_from), boundary.margin)

@@ -312,3 +312,42 @@ test "a tie isn't traced all the way back for each subtitle of a long run" {
   expect snapped(film, [], Rules { ..usual, min_gap: 0, max_shift: 10 })
     == Snapped { times, unmet: [run(1, film.size, 2)] }
 }
+
+// A film that meets the stricter rules, with a pause after every third subtitle.
+fn strict_film() -> List<(u32, u32, u32)> {
+  List.filled_by(
+    1_200,
+    i => (u32(100 * i), u32(100 * i + if i % 3 == 2 { 70 } else { 98 }), u32(30)),
+  )
+}
+
+test "under the stricter rules too, a shift without limit costs only what's needed" {
+  var film = strict_film()
+  var times = film.map(subtitle => (subtitle.0, subtitle.1))
+  film[300].1 -= 3
+  film[602].2 = 85
+  expect snapped(film, [], Rules { ..strict, max_shift: last_frame })
+    == Snapped { times, unmet: [run(602, 603, 602)] }
+}
+
+test "under the stricter rules too, an end that's an hour late doesn't slow the rest" {
+  var film = strict_film()
+  film[10].1 += hour
+  expect snapped(film, [], Rules { ..strict, max_shift: last_frame }).unmet == []
+  expect snapped(film, [], strict).unmet == [run(10, 875, 10)]
+}
+
+test "under the stricter rules too, a wide margin is crossed at once" {
+  rules = Rules { ..strict, max_shift: last_frame, before_cut: last_frame }
+  expect snapped([(1_000, 1_100, 5)], [4_000_000_000], rules)
+    == Snapped { times: [(4_000_000_000, 4_000_000_020)] }
+}
+
+test "where blanks may blink too, a tie isn't traced all the way back for each of a long run" {
+  var film: List<(u32, u32, u32)> = [(0, 90, 100), (100, 200, 100)]
+  film.grow_by(50_000, (195, 196, 99))
+  var times = film.map(subtitle => (subtitle.0, subtitle.1))
+  times[0].1 = 100
+  expect snapped(film, [], Rules { ..usual, min_gap: 0, max_shift: 10, min_pause: 3 })
+    == Snapped { times, unmet: [run(1, film.size, 2)] }
+}
