@@ -1,6 +1,7 @@
 package cutsnap
 
 import (
+	"fmt"
 	"math"
 	"math/rand"
 	"reflect"
@@ -50,16 +51,22 @@ func checkRules(t *testing.T, before, after Track, cuts []uint32, rules Rules, r
 		oldStart, oldEnd := int64(before.Starts[i]), int64(before.Ends[i])
 		shift := max(start-oldStart, oldStart-start, end-oldEnd, oldEnd-end)
 		fps, cps := rules.FrameRate, rules.ReadingSpeed
+		blank, blankHasRules := start-latestEnd, i > 0 && !(listed[i-1] && listed[i])
 		switch {
 		case listed[i] && shift != 0:
 			t.Fatalf("%d is listed, but moved", i)
-		case i > 0 && !(listed[i-1] && listed[i]) && start-latestEnd < int64(rules.MinGap):
+		case blankHasRules && blank < int64(rules.MinGap):
 			t.Fatalf("%d is too soon after an earlier one", i)
+		case blankHasRules && int64(rules.MinGap) < blank && blank < int64(rules.MinPause):
+			t.Fatalf("%d has a blink before it", i)
 		case listed[i]:
 		case shift > int64(rules.MaxShift):
 			t.Fatalf("%d moved by %d", i, shift)
 		case (end-start)*int64(fps.Seconds*cps.Count) < int64(chars)*int64(fps.Count*cps.Seconds):
 			t.Fatalf("%d is too quick to read", i)
+		case end-start < int64(rules.MinDuration),
+			rules.MaxDuration != 0 && end-start > int64(rules.MaxDuration):
+			t.Fatalf("%d lasts %d frames", i, end-start)
 		case i+1 < len(after.Starts) && int64(after.Starts[i+1])-end < int64(rules.MinGap):
 			t.Fatalf("%d lacks its gap", i)
 		case !hasCut(start, start) && hasCut(start, start+int64(rules.BeforeCut)),
@@ -84,6 +91,24 @@ func TestAMillionSubtitles(t *testing.T) {
 		}
 		if listed := checkRules(t, before, track, cuts, rules, runs); listed > mostListed {
 			t.Errorf("with a shift of %d, %d were listed", shift, listed)
+		}
+	}
+}
+
+func TestTheStricterRulesAtFullSize(t *testing.T) {
+	for _, c := range []struct {
+		count, mostListed int
+		shift             uint32
+	}{{1_000_000, 100_000, 12}, {2000, 0, 120}, {2000, 0, math.MaxUint32}} {
+		before, cuts := makeFilm(1, c.count)
+		rules, track := strict, before.clone()
+		rules.MaxShift = c.shift
+		runs, err := Snap(track, cuts, rules)
+		if err != nil {
+			t.Fatal(err)
+		}
+		if listed := checkRules(t, before, track, cuts, rules, runs); listed > c.mostListed {
+			t.Errorf("with a shift of %d, %d were listed", c.shift, listed)
 		}
 	}
 }
@@ -142,5 +167,20 @@ func BenchmarkFilm(b *testing.B) {
 		if _, err := Snap(before.clone(), cuts, house); err != nil {
 			b.Fatal(err)
 		}
+	}
+}
+
+func BenchmarkStrictFilm(b *testing.B) {
+	before, cuts := makeFilm(3, 2000)
+	for _, shift := range []uint32{12, 24, 120, math.MaxUint32} {
+		rules := strict
+		rules.MaxShift = shift
+		b.Run(fmt.Sprint(shift), func(b *testing.B) {
+			for range b.N {
+				if _, err := Snap(before.clone(), cuts, rules); err != nil {
+					b.Fatal(err)
+				}
+			}
+		})
 	}
 }

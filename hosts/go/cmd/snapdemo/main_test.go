@@ -17,6 +17,8 @@ const sceneReport = `0: 97-202 -> 100-200
 3: 500-540 -> 500-539
 4: 541-560
 5: 700-750
+6: 757-767 -> 752-772
+7: 900-1070 -> 902-1070
 can't meet the rules: 4 to 4, stuck at 4
 `
 
