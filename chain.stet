@@ -138,16 +138,24 @@ data Choice {
 // What the first boundary follows. It's so long ago that no blank after it could blink.
 const origin = Choice { free_from: -last_frame, cost: 0, on_cuts: 0, step: :placed, previous: 0 }
 
+type Slack = Int where -last_frame - 1 <= it <= last_frame
+
 // How long a boundary may wait, past the first frame that the choice before it leaves free.
 data Wait {
   // If it waits at all, it waits at least this long.
   least: u32 = 0,
-  most: Int? = none,
+  most: Slack? = none,
 } where least == 0 or most is none
 
 // Whether every wait that's allowed still is if it's so much longer. If so, whatever can follow one
 // choice can also follow another that's that much earlier.
 fn Wait.can_grow(self, frames: Int) -> Bool { frames == 0 or (@most is none and frames >= @least) }
+
+// The wait by which to compare kept choices. Keeping the next subtitle too may shorten one's lead
+// over another to a blink, so where blanks can blink, none makes a later one needless.
+fn Wait.when_kept(self) -> Wait {
+  if @least == 0 { self } else { Wait { most: 0 } }
+}
 
 // How long a subtitle's start may wait. Any less would leave a blink.
 fn Limits.start_wait(self, gap: Length) -> Wait { Wait { least: u32(max(@pause - gap, 0)) } }
@@ -228,26 +236,25 @@ fn search(
     }
 
     stages.push(stage)
-    spec placed = ends
+    spec weighing = Weighing { stage: stages[i], to_start, to_end, placed: ends }
     proof table_grows(task, before, stages)
-    proof placed_are_real(task, stages[i], i, placed)
+    proof placed_are_real(task, i, weighing)
     if may_keep {
-      proof kept_are_real(task, stages[i], i, kept)
-
-      // Keeping the next subtitle too may shorten one choice's lead over another to a blink.
-      kept_wait = if start_wait.least == 0 { start_wait } else { Wait { most: 0 } }
-      kept = unbeaten(kept, kept_wait, chain, stages)
+      spec ways = kept
+      proof kept_are_real(task, stages[i], i, ways)
+      kept = kept_row(kept, start_wait, chain, stages)
+      proof kept_match_ways(stages[i], start_wait, start, end, ways, kept)
       ends = unbeaten(ends + kept, start_wait, chain, stages)
-      kept.sort_with((worse, better) => wins(better, worse, chain, stages))
     }
 
-    proof rows_match_rivals(task, stages[i], i, placed, ends, kept)
+    proof rows_are_real(task, stages, ends, kept)
+    proof rows_match_rivals(task, i, weighing, ends, kept)
     if ends.is_empty() { return none }
   }
 
   best = best_to_follow(ends, Wait {}, ends[ends.size - 1].free_from, chain, stages) else never
   spots = trace_back(chain, stages, ends[best])
-  proof last_choice_is_best(task, stages, ends, kept, spots)
+  proof last_choice_is_best(task, stages, ends, kept, ends[best], spots)
   spots
 }
 
@@ -261,30 +268,46 @@ fn pushed_earlier(chain: [Boundary], cuts: Cuts, limits: Limits) -> List<u32> {
   var frames = chain.map(boundary => boundary.frame)
   for i in reverse 0..chain.size / 2 {
     invariant every k in 0..2 * i { frames[k] == chain[k].frame }
+    invariant are_floors(chain, cuts, limits, frames, i)
 
     (start, end) = (chain[2 * i], chain[2 * i + 1])
     blank = max(end.room, Int(limits.pause))
     in_the_way = if 2 * i + 2 < chain.size { frames[2 * i + 2] - blank } else { last_frame }
-    var last = end.pushed_to(in_the_way, cuts, limits)
-    var first = start.pushed_to(last - start.room, cuts, limits)
-
-    // A subtitle that has to be kept asks for no room, or it would push all that's before it.
-    is_pushed = first < start.frame or Int(last) - first > limits.longest
-    if is_pushed and not fits_alone(start, end, cuts, limits) {
-      frames[2 * i + 1] = last
-      continue
-    }
-
-    // An end that's too far from its start follows it, and a flicker may then push both again.
-    while Int(last) - first > limits.longest and last > end.earliest(limits) {
-      last = end.pushed_to(Int(first) + limits.longest, cuts, limits)
-      first = start.pushed_to(last - start.room, cuts, limits)
-    }
-
-    (frames[2 * i], frames[2 * i + 1]) = (first, last)
+    (frames[2 * i], frames[2 * i + 1]) = pushed_before(start, end, in_the_way, cuts, limits)
   }
 
   frames
+}
+
+// Returns how early a subtitle's start and end would go, if it had to end by `frame`.
+fn pushed_before(
+  start: Boundary,
+  end: Boundary,
+  frame: Int,
+  cuts: Cuts,
+  limits: Limits,
+) -> (u32, u32) {
+  proved require -last_frame - 1 <= frame <= last_frame
+  claim are_pushed(start, end, frame, cuts, limits, result.0, result.1)
+
+  var last = end.pushed_to(frame, cuts, limits)
+  var first = start.pushed_to(last - start.room, cuts, limits)
+
+  // A subtitle that has to be kept asks for no room, or it would push all that's before it.
+  is_pushed = first < start.frame or Int(last) - first > limits.longest
+  if is_pushed and not fits_alone(start, end, cuts, limits) { return (start.frame, last) }
+
+  // An end that's too far from its start follows it, and a flicker may then push both again.
+  while Int(last) - first > limits.longest and last > end.earliest(limits) {
+    invariant end.is_floor(last, frame, cuts, limits)
+      and start.is_floor(first, last - start.room, cuts, limits)
+    decreases last
+
+    last = end.pushed_to(Int(first) + limits.longest, cuts, limits)
+    first = start.pushed_to(last - start.room, cuts, limits)
+  }
+
+  (first, last)
 }
 
 // Returns where the boundary would go to be no later than `frame`, or as near as it may.
@@ -314,6 +337,9 @@ fn windows(
   cuts: Cuts,
   limits: Limits,
 ) -> (Window, Window) {
+  proved require -last_frame <= free_from <= 2 * last_frame + 1
+  claim are_windows(start, end, floors, free_from, cuts, limits, result.0, result.1)
+
   (start_wait, end_wait) = (limits.start_wait(end.room), limits.end_wait(start))
 
   // A start may have to be a little below its floor, to close a blink. That may hold its end back.
@@ -358,16 +384,24 @@ fn last_useful_start(
   cuts: Cuts,
   limits: Limits,
 ) -> u32 {
+  proved require -last_frame <= free_from <= 2 * last_frame + 1
+  claim result <= start.latest(limits)
+    and is_high_enough(start, end, free_from, cuts, limits, result)
+
   if start.room > limits.longest { return start.frame }
 
   least = limits.start_wait(end.room).least
-  var first = max(Int(start.frame), free_from + least), last = Int(end.frame)
+  var first = max(Int(start.frame), free_from + least)
   while first <= start.latest(limits) {
-    first = cuts.safe_from(max(first, last - limits.longest), start.margin)
-    last = cuts.safe_from(max(last, first + start.room), end.margin)
+    decreases last_frame - first
+
+    first = cuts.safe_from(first, start.margin)
+    last = cuts.safe_from(max(Int(end.frame), first + start.room), end.margin)
     if last - first <= limits.longest {
       return u32(min(last + least - start.room, Int(start.latest(limits))))
     }
+
+    first = last - limits.longest
   }
 
   start.latest(limits)
@@ -383,13 +417,12 @@ fn choices(
   chain: [Boundary],
   stages: [Stage],
 ) -> List<Choice> {
-  proved require is_ordered(earlier)
+  proved require is_ordered(earlier), is_comparable(earlier, chain, stages)
   proved require is_within(earlier, (1 << 48) - 1)
   claim never panics
   claim result.size <= last_frame + 1
   claim is_ordered(result)
-  claim is_sound(result, earlier, window.boundary, cuts, window.low, window.high)
-  claim is_complete(result, earlier, window.boundary, cuts, window.low, window.high)
+  claim is_row(result, earlier, window, cuts)
 
   Window { boundary, low, high, wait, next_wait } = window
   if earlier.is_empty() { return [] }
@@ -397,8 +430,11 @@ fn choices(
   var frame = cuts.safe_from(max(Int(low), earlier[0].free_from), boundary.margin)
   while frame <= high {
     // The row has real choices for earlier frames, and one for each at most.
-    invariant is_sound(row, earlier, boundary, cuts, low, frame - 1)
-      and row.size <= min(frame, last_frame + 1)
+    invariant is_sound(row, earlier, window, cuts, frame) and row.size <= min(frame, last_frame + 1)
+    invariant is_ordered(row) and (best < row.size or best == row.size == 0)
+    invariant is_complete(row, earlier, window, cuts, frame)
+    invariant sweep.is_ready(earlier, wait, frame)
+    invariant frame >= low and not flickers(cuts.frames, frame, boundary.margin)
 
     var may_skip = true
     if sweep.best_to_follow(earlier, wait, frame, chain, stages) is some(previous) {
@@ -452,7 +488,17 @@ inline fn Sweep.best_to_follow(
   chain: [Boundary],
   stages: [Stage],
 ) -> Size? {
+  proved require is_ordered(row),
+    is_comparable(row, chain, stages),
+    -last_frame <= frame <= 2 * last_frame + 1
+  proved require @is_ready(row, wait, frame)
+  claim never panics
+  claim @is_ready(row, wait, frame) and is_best_to_follow(row, wait, frame, result)
+  claim @entered == row.size or row[@entered].free_from > frame - wait.least
+
   while @entered < row.size and row[@entered].free_from <= frame - wait.least {
+    invariant @is_ready(row, wait, frame)
+
     choice = row[@entered]
     if @best is some(best) and not overtakes(choice, row[best], chain, stages) {
       if wait.most is not none { @line_up(row) }
@@ -465,7 +511,12 @@ inline fn Sweep.best_to_follow(
   }
 
   while wait.most is some(most) and @best is some(best) and row[best].free_from < frame - most {
+    invariant @is_ready(row, wait, frame) and (@best is not some(at) or at < row.size)
+    decreases @next_best.size + Int(@best is not none)
+
+    spec before = self
     @best = @next_best.pop_front()
+    proof line_moves_up(before, self, row, wait, frame)
   }
 
   // A choice that's too near to wait for can still be followed with no wait at all.
@@ -478,6 +529,17 @@ inline fn Sweep.best_to_follow(
 
 // Puts the choice that's entering in line. Those that it overtakes would never have their turn.
 fn Sweep.line_up(edit self, row: [Choice]) {
+  spec before = old @next_best
+
+  proved require @entered < row.size, @is_in_line(row)
+  claim never panics
+  claim 0 < @next_best.size <= before.size + 1 and @next_best[@next_best.size - 1] == @entered
+  claim every p in 0..@next_best.size - 1 {
+    @next_best[p] == before[p] and row[before[p]].cost <= row[@entered].cost
+  }
+
+  claim every p in @next_best.size - 1..before.size { row[before[p]].cost >= row[@entered].cost }
+
   while @next_best.last() is some(at) and not row[at].is_better_than(row[@entered]) {
     @next_best.pop_back()
   }
@@ -492,6 +554,12 @@ fn best_to_follow(
   chain: [Boundary],
   stages: [Stage],
 ) -> Size? {
+  proved require is_ordered(row),
+    is_comparable(row, chain, stages),
+    -last_frame <= frame <= 2 * last_frame + 1
+  claim never panics
+  claim is_best_to_follow(row, wait, frame, result)
+
   var sweep = Sweep {}
   sweep.best_to_follow(row, wait, frame, chain, stages)
 }
@@ -499,6 +567,13 @@ fn best_to_follow(
 // Whether a choice is to be taken over one that's before it in its row. If it places its boundary,
 // then it's the later of the two.
 fn overtakes(choice: Choice, other: Choice, chain: [Boundary], stages: [Stage]) -> Bool {
+  proved require choice.step is :placed
+    or (is_linked(chain, stages)
+      and leads_back(chain, stages, stages.size, choice)
+      and leads_back(chain, stages, stages.size, other))
+  claim never panics
+  claim if result { choice.cost <= other.cost } else { other.cost <= choice.cost }
+
   if choice.step is :placed {
     not other.is_better_than(choice)
   } else {
@@ -520,11 +595,13 @@ fn Stage.ways_to_keep(
   chain: [Boundary],
   stages: [Stage],
 ) -> List<Choice> {
-  proved require is_ordered(@earlier), start.frame <= end.frame
+  proved require is_ordered(@earlier),
+    is_comparable(@earlier, chain, stages),
+    start.frame <= end.frame
   proved require is_within(@earlier, (1 << 48) - 2), is_within(@kept, (1 << 48) - 2)
   claim never panics
-  claim every way in result { @is_way_to_keep(start, end, way) }
-  claim @has_ways_to_keep(start, end, result)
+  claim every way in result { @is_way_to_keep(wait, start, end, way) }
+  claim @has_ways_to_keep(wait, start, end, result)
 
   on_cuts = Int(cuts.footing(start.frame, start.margin) is :on_cut)
     + Int(cuts.footing(end.frame, end.margin) is :on_cut)
@@ -565,14 +642,15 @@ fn unbeaten(
   claim never panics
   claim is_ordered(result) and result.size <= last_frame + 1
   claim every choice in result { (old ways).has(choice) }
-  claim every way in old ways { reaches(result, way.free_from, way.cost) }
+  claim every way in old ways { reaches(result, next_wait, way.free_from, way.cost) }
 
   ways.sort_by_int(way => way.free_from)
   var row = List<Choice>(), best = 0
   for at, way in ways {
     invariant is_ordered(row) and every choice in row { ways[..at].has(choice) }
+    invariant best < row.size or best == row.size == 0
     invariant every k in 0..row.size { row[k].free_from >= gap_of(chain) + k }
-    invariant every k in 0..at { reaches(row, ways[k].free_from, ways[k].cost) }
+    invariant every k in 0..at { reaches(row, next_wait, ways[k].free_from, ways[k].cost) }
 
     is_worse = row.size > 0 and not wins(way, row[best], chain, stages)
     if is_worse and next_wait.can_grow(way.free_from - row[best].free_from) { continue }
@@ -585,6 +663,41 @@ fn unbeaten(
     row.push(way)
   }
 
+  row
+}
+
+// Makes a row from the ways to keep the last stage's subtitle, from the worst to the best.
+fn kept_row(
+  take ways: List<Choice>,
+  wait: Wait,
+  chain: [Boundary],
+  stages: [Stage],
+) -> List<Choice> {
+  proved require is_linked(chain, stages)
+  proved require every way in ways {
+    leads_back(chain, stages, stages.size, way) and 0 <= way.free_from - gap_of(chain) <= last_frame
+  }
+
+  claim never panics
+  claim result.size <= last_frame + 1
+  claim every choice in result { (old ways).has(choice) }
+  claim every way in old ways { reaches(result, wait.when_kept(), way.free_from, way.cost) }
+
+  // The ways that follow a kept choice are in its row's order. Any other way is the last one.
+  last = ways.last() else return []
+  var rank = 0
+  for way in ways { rank += Int(wins(last, way, chain, stages)) }
+
+  var row = unbeaten(ways, wait.when_kept(), chain, stages)
+  spec unsorted = row
+  row.sort_by_int(way => if way.step is :kept_after_kept {
+    2 * Int(way.previous) + 1
+  } else {
+    2 * rank
+  })
+
+  prove every choice in row { unsorted.has(choice) }
+  prove every choice in unsorted { row.has(choice) }
   row
 }
 

@@ -96,6 +96,7 @@ export fn snap(
 
   spec answer = Answer { given, cuts, sorted_cuts, rules, spots, starts, ends, unmet }
   proof answer_is_allowed(answer)
+  proof answer_avoids_blinks(answer)
   proof answer_is_best(answer)
   proof answer_names_faults(answer)
   unmet

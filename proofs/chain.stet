@@ -1,15 +1,13 @@
-// Why `place` finds the best placement. Any rival can be pulled up to the floors without moving
-// farther, and each row then has a choice that leaves as much room and costs no more.
+// Why `place` finds the best placement. Any rival can be pulled up into the windows without moving
+// farther, and each row then has a choice that costs no more and can be followed by all that it
+// can.
 
 part of chain
 
-// A floor is as early as is allowed, or else is a safe frame that leaves room for the next floor.
-spec fn is_floor(chain: [Boundary], cuts: Cuts, limits: Limits, lows: [u32], at: Int) -> Bool {
-  if not (0 <= at < chain.size and lows.size == chain.size) { return false }
-  limit = max(chain[at].frame - limits.max_shift, 0)
-  has_room = at + 1 == chain.size or lows[at] + chain[at].room <= lows[at + 1]
-  limit <= lows[at] <= chain[at].frame
-    and (lows[at] == limit or (has_room and not flickers(cuts.frames, lows[at], chain[at].margin)))
+// A floor is as early as is allowed, or else is a safe frame that's no later than `limit`.
+spec fn Boundary.is_floor(self, low: Int, limit: Int, cuts: Cuts, limits: Limits) -> Bool {
+  @earliest(limits) <= low <= @frame
+    and (low == @earliest(limits) or (low <= limit and not flickers(cuts.frames, low, @margin)))
 }
 
 // Whether a subtitle can't be placed, even by itself.
@@ -17,41 +15,126 @@ spec fn is_hopeless(start: Boundary, end: Boundary, cuts: Cuts, limits: Limits) 
   every spot: Spot { spot.is_kept or not spot.suits(start, end, cuts, limits) }
 }
 
-// Whether each of the lows from `first` on is a floor, or is the start of a hopeless subtitle.
+// Whether these are floors that a subtitle could last between. A hopeless one's start needs none.
+spec fn are_pushed(
+  start: Boundary,
+  end: Boundary,
+  limit: Int,
+  cuts: Cuts,
+  limits: Limits,
+  first: Int,
+  last: Int,
+) -> Bool {
+  end.is_floor(last, limit, cuts, limits)
+    and ((start.is_floor(first, last - start.room, cuts, limits)
+        and (last <= first + limits.longest or last == end.earliest(limits)))
+      or (first == start.frame and is_hopeless(start, end, cuts, limits)))
+}
+
+// Whether subtitle `i` has floors, which leave a pause before the next one's.
+spec fn has_floors(chain: [Boundary], cuts: Cuts, limits: Limits, lows: [u32], i: Int) -> Bool {
+  if not (0 <= i < chain.size / 2 and lows.size == chain.size) { return false }
+  (start, end) = (chain[2 * i], chain[2 * i + 1])
+  blank = max(end.room, Int(limits.pause))
+  limit = if 2 * i + 2 < chain.size { lows[2 * i + 2] - blank } else { last_frame }
+  are_pushed(start, end, limit, cuts, limits, lows[2 * i], lows[2 * i + 1])
+}
+
 spec fn are_floors(chain: [Boundary], cuts: Cuts, limits: Limits, lows: [u32], first: Int) -> Bool {
-  0 <= first and lows.size == chain.size and every at in first..chain.size {
-    is_floor(chain, cuts, limits, lows, at)
-      or (at % 2 == 0
-        and at + 1 < chain.size
-        and lows[at] == chain[at].frame
-        and is_hopeless(chain[at], chain[at + 1], cuts, limits))
-  }
+  0 <= first
+    and lows.size == chain.size
+    and every i in first..chain.size / 2 { has_floors(chain, cuts, limits, lows, i) }
 }
 
 spec fn is_ordered(row: [Choice]) -> Bool {
-  every i in 0..row.size {
-    every j in i..row.size {
-      row[i].free_from <= row[j].free_from and row[i].cost >= row[j].cost
-    }
+  every j in 0..row.size {
+    every i in 0..j { row[i].free_from < row[j].free_from }
   }
 }
 
-// Each choice in the row is a real way to place the boundary.
-spec fn is_sound(
-  row: [Choice],
-  earlier: [Choice],
-  boundary: Boundary,
-  cuts: Cuts,
-  low: Int,
-  high: Int,
-) -> Bool {
+// Whether `overtakes` can compare any two choices in the row.
+spec fn is_comparable(row: [Choice], chain: [Boundary], stages: [Stage]) -> Bool {
+  (every choice in row { choice.step is :placed })
+    or (is_linked(chain, stages)
+      and every choice in row { leads_back(chain, stages, stages.size, choice) })
+}
+
+spec fn Wait.is_over(self, frames: Int) -> Bool { @most is some(most) and frames > most }
+
+spec fn Wait.allows(self, frames: Int) -> Bool {
+  (frames == 0 or frames >= @least) and not @is_over(frames)
+}
+
+// Whether `found` is a cheapest choice of those that a boundary at `frame` may follow.
+spec fn is_best_to_follow(row: [Choice], wait: Wait, frame: Int, found: Size?) -> Bool {
+  (found is not some(at) or (at < row.size and wait.allows(frame - row[at].free_from)))
+    and every k in 0..row.size {
+      not wait.allows(frame - row[k].free_from)
+        or (found is some(at) and row[at].cost <= row[k].cost)
+    }
+}
+
+// Whether the choices in line have entered, and none of them is cheaper than one ahead of it.
+spec fn Sweep.is_in_line(self, row: [Choice]) -> Bool {
+  @entered <= row.size
+    and (every p in 0..@next_best.size { @next_best[p] < @entered })
+    and (every q in 0..@next_best.size {
+      every p in 0..q { row[@next_best[p]].cost <= row[@next_best[q]].cost }
+    })
+    and if @best is some(best) {
+      best < @entered
+        and every p in 0..@next_best.size { row[best].cost <= row[@next_best[p]].cost }
+    } else {
+      @next_best.size == 0
+    }
+}
+
+// Whether one choice costs no more than another, and can be waited on for as long.
+spec fn outlasts(row: [Choice], wait: Wait, at: Int, other: Int) -> Bool {
+  0 <= at < row.size
+    and 0 <= other < row.size
+    and row[at].cost <= row[other].cost
+    and (wait.most is none or other <= at)
+}
+
+// Whether the sweep can go on to `frame`.
+spec fn Sweep.is_ready(self, row: [Choice], wait: Wait, frame: Int) -> Bool {
+  @is_in_line(row)
+    and @passed <= row.size
+    and (@passed == 0 or row[@passed - 1].free_from < frame)
+    and (@entered == 0 or row[@entered - 1].free_from <= frame - wait.least)
+    and every k in 0..@entered {
+      wait.is_over(frame - row[k].free_from)
+        or (@best is some(best) and outlasts(row, wait, best, k))
+        or any p in 0..@next_best.size { outlasts(row, wait, @next_best[p], k) }
+    }
+}
+
+proof fn line_moves_up(before: Sweep, after: Sweep, row: [Choice], wait: Wait, frame: Int) {
+  spec line = before.next_best
+
+  require is_ordered(row), before.is_ready(row, wait, frame)
+  require before.best is some(best) and wait.is_over(frame - row[best].free_from)
+  require after.entered == before.entered, after.passed == before.passed
+  require after.best == line.first(), after.next_best.size == max(line.size - 1, 0)
+  require every p in 0..after.next_best.size { after.next_best[p] == line[p + 1] }
+
+  claim after.is_ready(row, wait, frame)
+
+  prove every p in 1..line.size { line[p] == after.next_best[p - 1] }
+}
+
+// Each choice in the row is a real way to place the boundary, before the frame `until`.
+spec fn is_sound(row: [Choice], earlier: [Choice], window: Window, cuts: Cuts, until: Int) -> Bool {
+  boundary = window.boundary
   every choice in row {
     frame = choice.free_from - boundary.room
-    low <= frame <= high
+    window.low <= frame < until
+      and frame <= window.high
       and not flickers(cuts.frames, frame, boundary.margin)
       and choice.step is :placed
       and choice.previous < earlier.size
-      and earlier[choice.previous].free_from <= frame
+      and window.wait.allows(frame - earlier[choice.previous].free_from)
       and choice.cost == earlier[choice.previous].cost + (frame - boundary.frame).abs()
       and 0 <= choice.on_cuts - earlier[choice.previous].on_cuts <= 1
   }
@@ -65,45 +148,146 @@ spec fn is_within(row: [Choice], count: Int) -> Bool {
   }
 }
 
-spec fn reaches(row: [Choice], free_from: Int, cost: Int) -> Bool {
-  any choice in row { choice.free_from <= free_from and choice.cost <= cost }
+// Whether a choice costs no more than this, and can be followed by all that `free_from` can.
+spec fn stands_in(choice: Choice, wait: Wait, free_from: Int, cost: Int) -> Bool {
+  choice.cost <= cost
+    and (choice.free_from == free_from
+      or (wait.most is none and choice.free_from + wait.least <= free_from))
 }
 
-// Each real way to place the boundary is matched by a choice in the row.
-spec fn is_complete(
+spec fn reaches(row: [Choice], wait: Wait, free_from: Int, cost: Int) -> Bool {
+  any choice in row { stands_in(choice, wait, free_from, cost) }
+}
+
+// Each real way to place the boundary at `frame` is matched by a choice in the row.
+spec fn has_weighed(
   row: [Choice],
   earlier: [Choice],
-  boundary: Boundary,
+  window: Window,
   cuts: Cuts,
-  low: Int,
-  high: Int,
+  frame: Int,
 ) -> Bool {
-  every frame in low..=high {
-    every other in earlier {
-      if other.free_from <= frame and not flickers(cuts.frames, frame, boundary.margin) {
-        reaches(row, frame + boundary.room, other.cost + (frame - boundary.frame).abs())
-      }
+  boundary = window.boundary
+  flickers(cuts.frames, frame, boundary.margin) or every other in earlier {
+    if window.wait.allows(frame - other.free_from) {
+      reaches(
+        row,
+        window.next_wait,
+        frame + boundary.room,
+        other.cost + (frame - boundary.frame).abs(),
+      )
     }
   }
 }
 
-spec fn Stage.is_way_to_keep(self, start: Boundary, end: Boundary, way: Choice) -> Bool {
+// The same, for each of the window's frames before `until`.
+spec fn is_complete(
+  row: [Choice],
+  earlier: [Choice],
+  window: Window,
+  cuts: Cuts,
+  until: Int,
+) -> Bool {
+  every frame in Int(window.low)..until { has_weighed(row, earlier, window, cuts, frame) }
+}
+
+// Whether the row is what `choices` gives for the window.
+spec fn is_row(row: [Choice], earlier: [Choice], window: Window, cuts: Cuts) -> Bool {
+  is_sound(row, earlier, window, cuts, window.high + 1)
+    and is_complete(row, earlier, window, cuts, window.high + 1)
+}
+
+// Whether a subtitle could start at `first` and end at `last`, whatever is before it, without
+// moving earlier. How far it may move isn't asked.
+spec fn is_late_spot(
+  start: Boundary,
+  end: Boundary,
+  free_from: Int,
+  cuts: Cuts,
+  limits: Limits,
+  first: Int,
+  last: Int,
+) -> Bool {
+  first >= max(Int(start.frame), free_from + limits.start_wait(end.room).least)
+    and last >= end.frame
+    and start.room <= last - first <= limits.longest
+    and not flickers(cuts.frames, first, start.margin)
+    and not flickers(cuts.frames, last, end.margin)
+}
+
+// Whether a start after `high` is either not allowed, or ends a whole wait after such a spot.
+spec fn is_high_enough(
+  start: Boundary,
+  end: Boundary,
+  free_from: Int,
+  cuts: Cuts,
+  limits: Limits,
+  high: u32,
+) -> Bool {
+  last = high + start.room - limits.start_wait(end.room).least
+  high == start.latest(limits) or start.room > limits.longest or any first: u32 {
+    is_late_spot(start, end, free_from, cuts, limits, first, last)
+  }
+}
+
+// Whether these are what `windows` gives.
+spec fn are_windows(
+  start: Boundary,
+  end: Boundary,
+  floors: (u32, u32),
+  free_from: Int,
+  cuts: Cuts,
+  limits: Limits,
+  to_start: Window,
+  to_end: Window,
+) -> Bool {
+  to_start.boundary == start
+    and to_end.boundary == end
+    and to_start.wait == to_end.next_wait == limits.start_wait(end.room)
+    and to_end.wait == to_start.next_wait == limits.end_wait(start)
+    and to_start.low == max(floors.0 - to_start.wait.least, start.earliest(limits))
+    and to_end.low
+      == (if floors.1 <= to_start.low + limits.longest { floors.1 } else { end.earliest(limits) })
+    and to_start.high <= start.latest(limits)
+    and to_end.high == end.latest(limits)
+    and is_high_enough(start, end, free_from, cuts, limits, to_start.high)
+}
+
+spec fn Stage.is_way_to_keep(
+  self,
+  wait: Wait,
+  start: Boundary,
+  end: Boundary,
+  way: Choice,
+) -> Bool {
   before = @before(way)
   @leads_to(start, end, way)
     and way.step is not :placed
-    and (way.step is :kept_after_kept or before.free_from <= start.frame)
+    and (way.step is :kept_after_kept or wait.allows(start.frame - before.free_from))
     and way.free_from == max(before.free_from, end.frame + end.room)
     and way.cost == before.cost + keeping_cost
     and 0 <= way.on_cuts - before.on_cuts <= 2
 }
 
 // Each real way to keep the subtitle is matched by a choice in the row.
-spec fn Stage.has_ways_to_keep(self, start: Boundary, end: Boundary, row: [Choice]) -> Bool {
+spec fn Stage.has_ways_to_keep(
+  self,
+  wait: Wait,
+  start: Boundary,
+  end: Boundary,
+  row: [Choice],
+) -> Bool {
   (every other in @kept {
-    reaches(row, max(other.free_from, end.frame + end.room), other.cost + keeping_cost)
+    reaches(
+      row,
+      wait.when_kept(),
+      max(other.free_from, end.frame + end.room),
+      other.cost + keeping_cost,
+    )
   })
     and every other in @earlier {
-      other.free_from > start.frame or reaches(row, end.frame + end.room, other.cost + keeping_cost)
+      not wait.allows(start.frame - other.free_from)
+        or reaches(row, wait.when_kept(), end.frame + end.room, other.cost + keeping_cost)
     }
 }
 
@@ -188,6 +372,8 @@ spec fn Task.fits(self, spots: [Spot], count: Int) -> Bool {
   fits(@chain, @cuts, @limits, spots, count)
 }
 
+spec fn Task.wait(self) -> Wait { @limits.start_wait(gap_of(@chain)) }
+
 spec fn Task.cost(self, spots: [Spot], count: Int) -> Int {
   kept_count(spots, count) * keeping_cost + movement(@chain, spots, count)
 }
@@ -201,8 +387,9 @@ spec fn Task.is_real(self, stage: Stage, i: Int, choice: Choice) -> Bool {
   moved = (Int(spot.start) - start.frame).abs() + (Int(spot.end) - end.frame).abs()
   stage.leads_to(start, end, choice)
     and spot.suits(start, end, @cuts, @limits)
-    and (before.free_from <= spot.start or (spot.is_kept and before.step is not :placed))
-    and max(before.free_from, spot.end + end.room) <= choice.free_from <= last_frame + end.room
+    and (@wait().allows(spot.start - before.free_from)
+      or (spot.is_kept and before.step is not :placed))
+    and max(before.free_from, spot.end + end.room) == choice.free_from <= last_frame + end.room
     and choice.cost == before.cost + if spot.is_kept { keeping_cost } else { moved }
     and 0 <= choice.cost <= (i + 1) * if @may_keep { keeping_cost } else { 2 * last_frame }
     and 0 <= choice.on_cuts <= 2 * (i + 1)
@@ -225,6 +412,9 @@ spec fn Task.is_table(self, stages: [Stage]) -> Bool {
 spec fn Task.are_in_shape(self, count: Int, ends: [Choice], kept: [Choice]) -> Bool {
   is_ordered(ends)
     and is_within(ends, 2 * count)
+    and (every choice in ends {
+      -last_frame <= choice.free_from <= last_frame + gap_of(@chain)
+    })
     and is_within(kept, 2 * count)
     and (@may_keep or every choice in ends { choice.cost <= 2 * count * last_frame })
     and (every choice in kept {
@@ -239,15 +429,27 @@ spec fn Task.are_rows(self, stages: [Stage], ends: [Choice], kept: [Choice]) -> 
     and every choice in kept { @settles(stages, stages.size, choice) }
 }
 
-// Whether the stage's starts, and these ends, are what `choices` gives for subtitle `i`.
-spec fn Task.are_weighed(self, stage: Stage, i: Int, placed: [Choice]) -> Bool {
+// What `search` works out in placing one subtitle.
+data Weighing { stage: Stage, to_start: Window, to_end: Window, placed: List<Choice> }
+
+spec fn Task.has_weighed(self, i: Int, weighing: Weighing) -> Bool {
+  Weighing { stage, to_start, to_end, placed } = weighing
   if not (0 <= i < @chain.size / 2 and @lows.size == @chain.size) { return false }
-  (start, end) = (@chain[2 * i], @chain[2 * i + 1])
-  (start_low, end_low) = (@lows[2 * i], @lows[2 * i + 1])
-  is_sound(stage.starts, stage.earlier, start, @cuts, start_low, start.latest(@limits))
-    and is_complete(stage.starts, stage.earlier, start, @cuts, start_low, start.latest(@limits))
-    and is_sound(placed, stage.starts, end, @cuts, end_low, end.latest(@limits))
-    and is_complete(placed, stage.starts, end, @cuts, end_low, end.latest(@limits))
+  latest = stage.earlier.last() else return false
+  floors = (@lows[2 * i], @lows[2 * i + 1])
+  is_ordered(stage.earlier)
+    and are_windows(
+      @chain[2 * i],
+      @chain[2 * i + 1],
+      floors,
+      latest.free_from,
+      @cuts,
+      @limits,
+      to_start,
+      to_end,
+    )
+    and is_row(stage.starts, stage.earlier, to_start, @cuts)
+    and is_row(placed, stage.starts, to_end, @cuts)
 }
 
 proof fn table_grows(task: Task, before: [Stage], stages: [Stage]) {
@@ -259,35 +461,82 @@ proof fn table_grows(task: Task, before: [Stage], stages: [Stage]) {
   claim task.is_table(stages) and is_linked(task.chain, stages)
 }
 
-proof fn placed_are_real(task: Task, stage: Stage, i: Int, placed: [Choice]) {
-  require task.is_valid(), task.are_weighed(stage, i, placed)
-  require task.are_in_shape(i, stage.earlier, stage.kept)
-  claim every choice in placed { task.is_real(stage, i, choice) }
+proof fn placed_are_real(task: Task, i: Int, weighing: Weighing) {
+  require task.is_valid(), task.has_weighed(i, weighing)
+  require task.are_in_shape(i, weighing.stage.earlier, weighing.stage.kept)
+  claim every choice in weighing.placed { task.is_real(weighing.stage, i, choice) }
 }
 
 proof fn kept_are_real(task: Task, stage: Stage, i: Int, ways: [Choice]) {
   require task.is_valid(), task.may_keep, 0 <= i < task.chain.size / 2
   require task.are_in_shape(i, stage.earlier, stage.kept)
   require every way in ways {
-    stage.is_way_to_keep(task.chain[2 * i], task.chain[2 * i + 1], way)
+    stage.is_way_to_keep(task.wait(), task.chain[2 * i], task.chain[2 * i + 1], way)
   }
 
   claim every way in ways { task.is_real(stage, i, way) }
 }
 
+proof fn kept_match_ways(
+  stage: Stage,
+  wait: Wait,
+  start: Boundary,
+  end: Boundary,
+  ways: [Choice],
+  kept: [Choice],
+) {
+  require stage.has_ways_to_keep(wait, start, end, ways)
+  require every way in ways { reaches(kept, wait.when_kept(), way.free_from, way.cost) }
+  claim stage.has_ways_to_keep(wait, start, end, kept)
+}
+
+proof fn rows_are_real(task: Task, stages: [Stage], ends: [Choice], kept: [Choice]) {
+  spec i = stages.size - 1
+
+  require task.is_valid(), 0 <= i < task.chain.size / 2
+  require is_ordered(ends), ends.size <= last_frame + 1, kept.size <= last_frame + 1
+  require every choice in ends { task.is_real(stages[i], i, choice) }
+  require every choice in kept {
+    task.is_real(stages[i], i, choice) and choice.step is not :placed
+  }
+
+  require not task.may_keep or kept.size > 0
+
+  claim task.are_rows(stages, ends, kept)
+}
+
+// The first frame that the first `count` of these spots leave free.
+spec fn free_of(spots: [Spot], gap: Int, count: Int) -> Int {
+  claim count > spots.size or every i in 0..count { spots[i].end + gap <= result }
+  claim gap < 0
+    or not (0 < count <= spots.size)
+    or any i in 0..count { spots[i].end + gap == result }
+
+  if not (0 < count <= spots.size) { return -last_frame }
+  max(free_of(spots, gap, count - 1), spots[count - 1].end + gap)
+}
+
+// Pulls a spot for subtitle `i` up to its floors, except where it would then blink or be too long.
+spec fn Task.pulled(self, spot: Spot, i: Int, free_from: Int) -> Spot {
+  if spot.is_kept or not (0 <= i < @lows.size / 2) { return spot }
+  (first, last) = (@lows[2 * i], @lows[2 * i + 1])
+  start = if free_from + @wait().least <= first { max(spot.start, first) } else { spot.start }
+  Spot { start, end: if last <= start + @limits.longest { max(spot.end, last) } else { spot.end } }
+}
+
 // The first frame that a rival's first `count` subtitles leave free, once they're pulled up.
 spec fn Task.free_after(self, rival: [Spot], count: Int) -> Int {
   i = count - 1
-  if not (0 <= i < min(rival.size, @lows.size / 2)) { return 0 }
-  free_from = max(rival[i].end, @lows[2 * i + 1]) + gap_of(@chain)
-  if rival[i].is_kept { max(free_from, @free_after(rival, i)) } else { free_from }
+  if not (0 <= i < rival.size) { return -last_frame }
+  before = @free_after(rival, i)
+  max(before, @pulled(rival[i], i, before).end + gap_of(@chain))
 }
 
 spec fn Task.matches(self, rival: [Spot], count: Int, ends: [Choice], kept: [Choice]) -> Bool {
   (free_from, cost) = (@free_after(rival, count), @cost(rival, count))
-  reaches(ends, free_from, cost)
+  reaches(ends, @wait(), free_from, cost)
     and (not (0 < count <= rival.size and rival[count - 1].is_kept)
-      or reaches(kept, free_from, cost))
+      or reaches(kept, @wait().when_kept(), free_from, cost))
 }
 
 // Whether a rival's first `count` subtitles are among the placements that this search looks at.
@@ -301,47 +550,175 @@ spec fn Task.matches_rivals(self, count: Int, ends: [Choice], kept: [Choice]) ->
   }
 }
 
-// Kept subtitles aren't pulled up, so they stay clear of every later one that's placed.
-proof fn kept_leave_room(task: Task, rival: [Spot], count: Int, j: Int) {
-  require task.is_valid(), task.fits(rival, task.chain.size / 2)
-  require 0 < count <= j < task.chain.size / 2, rival[count - 1].is_kept, not rival[j].is_kept
-  claim task.free_after(rival, count) <= rival[j].start
+// The rules for the blank before subtitle `j` come down to its wait.
+proof fn blank_is_wait(spots: [Spot], gap: Length, limits: Limits, j: Int) {
+  require 0 <= j < spots.size
+  claim limits.start_wait(gap).allows(spots[j].start - free_of(spots, gap, j))
+    == ((every i in 0..j { spots[i].end + gap <= spots[j].start })
+      and not blinks(spots, gap, limits.pause, j))
+}
+
+// Pulling a rival up only changes what's free where an end is now on its floor. That's a whole
+// pause before the next floor.
+proof fn pulling_leaves_room(task: Task, rival: [Spot], count: Int) {
+  spec free_from = task.free_after(rival, count)
+
+  require task.is_valid(), task.fits(rival, task.chain.size / 2), 0 <= count < task.chain.size / 2
+
+  claim free_from == free_of(rival, gap_of(task.chain), count)
+    or (free_of(rival, gap_of(task.chain), count) < free_from
+      and free_from + task.wait().least <= task.lows[2 * count])
+
   decreases count
 
-  if count > 1 and rival[count - 2].is_kept { kept_leave_room(task, rival, count - 1, j) }
+  if count > 0 {
+    spec k = count - 1
+    pulling_leaves_room(task, rival, k)
+    prove has_floors(task.chain, task.cuts, task.limits, task.lows, k)
+    prove task.chain[2 * k + 1].room == gap_of(task.chain)
+    prove rival[k].suits(task.chain[2 * k], task.chain[2 * k + 1], task.cuts, task.limits)
+  }
 }
 
-proof fn pulled_rival_is_placed(task: Task, stage: Stage, i: Int, placed: [Choice], rival: [Spot]) {
-  require task.is_valid(), task.fits(rival, task.chain.size / 2), task.are_weighed(stage, i, placed)
-  require reaches(stage.earlier, task.free_after(rival, i), task.cost(rival, i)),
-    not rival[i].is_kept
-  claim reaches(placed, task.free_after(rival, i + 1), task.cost(rival, i + 1))
+proof fn pulled_rival_waits(task: Task, rival: [Spot], i: Int) {
+  spec free_from = task.free_after(rival, i)
 
-  prove is_floor(task.chain, task.cuts, task.limits, task.lows, 2 * i + 1)
+  require task.is_valid(), task.fits(rival, task.chain.size / 2), 0 <= i < task.chain.size / 2
+  require not (i > 0 and rival[i - 1].is_kept and rival[i].is_kept)
 
-  if i > 0 and rival[i - 1].is_kept { kept_leave_room(task, rival, i, i) }
+  claim task.wait().allows(task.pulled(rival[i], i, free_from).start - free_from)
+
+  pulling_leaves_room(task, rival, i)
+  blank_is_wait(rival, gap_of(task.chain), task.limits, i)
+  prove has_floors(task.chain, task.cuts, task.limits, task.lows, i)
+  prove rival[i].suits(task.chain[2 * i], task.chain[2 * i + 1], task.cuts, task.limits)
 }
 
-proof fn rows_match_rivals(
+proof fn frames_are_reached(
   task: Task,
-  stage: Stage,
   i: Int,
-  placed: [Choice],
-  ends: [Choice],
-  kept: [Choice],
+  weighing: Weighing,
+  other: Choice,
+  first: Int,
+  last: Int,
 ) {
-  require task.is_valid(), task.are_weighed(stage, i, placed)
+  spec start = task.chain[2 * i]
+  spec end = task.chain[2 * i + 1]
+  spec to_start = weighing.to_start
+  spec to_end = weighing.to_end
+
+  require task.is_valid(), task.has_weighed(i, weighing), weighing.stage.earlier.has(other)
+  require to_start.low <= first <= to_start.high,
+    not flickers(task.cuts.frames, first, start.margin)
+  require to_end.low <= last <= to_end.high, not flickers(task.cuts.frames, last, end.margin)
+  require task.wait().allows(first - other.free_from),
+    start.room <= last - first <= task.limits.longest
+
+  claim reaches(
+    weighing.placed,
+    task.wait(),
+    last + end.room,
+    other.cost + (first - start.frame).abs() + (last - end.frame).abs(),
+  )
+
+  prove has_weighed(weighing.stage.starts, weighing.stage.earlier, to_start, task.cuts, first)
+  prove has_weighed(weighing.placed, weighing.stage.starts, to_end, task.cuts, last)
+}
+
+// A spot that starts too late for its window is beaten by the one that `last_useful_start` found.
+proof fn spot_is_reached(task: Task, i: Int, weighing: Weighing, other: Choice, spot: Spot) {
+  spec start = task.chain[2 * i]
+  spec end = task.chain[2 * i + 1]
+  spec cost = other.cost + (Int(spot.start) - start.frame).abs() + (Int(spot.end) - end.frame).abs()
+
+  require task.is_valid(), task.has_weighed(i, weighing), weighing.stage.earlier.has(other)
+  require not spot.is_kept, spot.suits(start, end, task.cuts, task.limits)
+  require weighing.to_start.low <= spot.start, weighing.to_end.low <= spot.end
+  require task.wait().allows(spot.start - other.free_from)
+
+  claim reaches(weighing.placed, task.wait(), spot.end + end.room, cost)
+
+  if spot.start <= weighing.to_start.high {
+    frames_are_reached(task, i, weighing, other, spot.start, spot.end)
+  } else {
+    spec free_from = weighing.stage.earlier[weighing.stage.earlier.size - 1].free_from
+    spec last = weighing.to_start.high + start.room - task.wait().least
+    prove has_floors(task.chain, task.cuts, task.limits, task.lows, i)
+    prove other.free_from <= free_from
+    prove every first: u32 {
+      if is_late_spot(start, end, free_from, task.cuts, task.limits, first, last) {
+        reaches(weighing.placed, task.wait(), spot.end + end.room, cost)
+      }
+    } by {
+      frames_are_reached(task, i, weighing, other, first, last)
+    }
+  }
+}
+
+proof fn pulled_rival_is_placed(task: Task, i: Int, weighing: Weighing, rival: [Spot]) {
+  spec free_from = task.free_after(rival, i)
+
+  require task.is_valid(), task.fits(rival, task.chain.size / 2), task.has_weighed(i, weighing)
+  require reaches(weighing.stage.earlier, task.wait(), free_from, task.cost(rival, i)),
+    not rival[i].is_kept
+
+  claim reaches(
+    weighing.placed,
+    task.wait(),
+    task.free_after(rival, i + 1),
+    task.cost(rival, i + 1),
+  )
+
+  spec spot = task.pulled(rival[i], i, free_from)
+  pulled_rival_waits(task, rival, i)
+  prove has_floors(task.chain, task.cuts, task.limits, task.lows, i)
+  prove rival[i].suits(task.chain[2 * i], task.chain[2 * i + 1], task.cuts, task.limits)
+  prove spot.suits(task.chain[2 * i], task.chain[2 * i + 1], task.cuts, task.limits)
+  prove task.free_after(rival, i + 1) == spot.end + task.chain[2 * i + 1].room
+  if weighing.stage.earlier.first_where(
+    other => stands_in(other, task.wait(), free_from, task.cost(rival, i))
+  ) is some(other) {
+    spot_is_reached(task, i, weighing, other, spot)
+  }
+}
+
+proof fn rival_is_kept(task: Task, i: Int, stage: Stage, kept: [Choice], rival: [Spot]) {
+  require task.is_valid(), task.fits(rival, task.chain.size / 2), 0 <= i < task.chain.size / 2
+  require task.matches(rival, i, stage.earlier, stage.kept), rival[i].is_kept
+  require stage.has_ways_to_keep(task.wait(), task.chain[2 * i], task.chain[2 * i + 1], kept)
+  claim reaches(
+    kept,
+    task.wait().when_kept(),
+    task.free_after(rival, i + 1),
+    task.cost(rival, i + 1),
+  )
+
+  prove rival[i].suits(task.chain[2 * i], task.chain[2 * i + 1], task.cuts, task.limits)
+  prove task.cost(rival, i + 1) == task.cost(rival, i) + keeping_cost
+
+  if not (i > 0 and rival[i - 1].is_kept) { pulled_rival_waits(task, rival, i) }
+}
+
+proof fn rows_match_rivals(task: Task, i: Int, weighing: Weighing, ends: [Choice], kept: [Choice]) {
+  spec stage = weighing.stage
+
+  require task.is_valid(), task.has_weighed(i, weighing)
   require task.matches_rivals(i, stage.earlier, stage.kept)
   require not task.may_keep
-    or stage.has_ways_to_keep(task.chain[2 * i], task.chain[2 * i + 1], kept)
-  require every way in placed { reaches(ends, way.free_from, way.cost) }
-  require every way in kept { reaches(ends, way.free_from, way.cost) }
+    or stage.has_ways_to_keep(task.wait(), task.chain[2 * i], task.chain[2 * i + 1], kept)
+  require every way in weighing.placed { reaches(ends, task.wait(), way.free_from, way.cost) }
+  require every way in kept { reaches(ends, task.wait(), way.free_from, way.cost) }
+
   claim task.matches_rivals(i + 1, ends, kept)
 
   prove every rival: Rival {
     if task.covers(rival.spots, i + 1) { task.matches(rival.spots, i + 1, ends, kept) }
   } by {
-    if not rival.spots[i].is_kept { pulled_rival_is_placed(task, stage, i, placed, rival.spots) }
+    if rival.spots[i].is_kept {
+      rival_is_kept(task, i, stage, kept, rival.spots)
+    } else {
+      pulled_rival_is_placed(task, i, weighing, rival.spots)
+    }
   }
 }
 
@@ -361,11 +738,11 @@ proof fn trail_fits(task: Task, stages: [Stage], last: Choice, spots: [Spot], co
   require is_trail(task.chain, stages, last, spots, 0), 0 <= count <= stages.size
 
   claim task.fits(spots, count) and choice.cost == task.cost(spots, count)
-  claim every i in 0..count { spots[i].end + gap <= choice.free_from }
+  claim choice.free_from == free_of(spots, gap, count)
 
   // Only those that are kept can be too near for another to be kept after them.
   claim choice.step is :placed
-    or (count > 0 and every i in 0..count {
+    or (count > 0 and spots[count - 1].is_kept and every i in 0..count {
       spots[i].is_kept or spots[i].end + gap <= task.chain[2 * (count - 1)].frame
     })
 
@@ -375,6 +752,7 @@ proof fn trail_fits(task: Task, stages: [Stage], last: Choice, spots: [Spot], co
   if count > 0 {
     spec k = count - 1
     trail_fits(task, stages, last, spots, k)
+    blank_is_wait(spots, gap, task.limits, k)
   }
 }
 
@@ -383,17 +761,19 @@ proof fn last_choice_is_best(
   stages: [Stage],
   ends: [Choice],
   kept: [Choice],
+  last: Choice,
   spots: [Spot],
 ) {
   spec count = stages.size
 
-  require task.is_valid(), 2 * count == task.chain.size, task.is_table(stages), ends.size > 0
+  require task.is_valid(), 2 * count == task.chain.size, task.is_table(stages)
   require task.are_rows(stages, ends, kept), task.matches_rivals(count, ends, kept)
-  require is_trail(task.chain, stages, ends[ends.size - 1], spots, 0)
+  require ends.has(last), every choice in ends { last.cost <= choice.cost }
+  require is_trail(task.chain, stages, last, spots, 0)
 
   claim is_best(task.chain, task.cuts, task.limits, spots)
 
-  trail_fits(task, stages, ends[ends.size - 1], spots, count)
+  trail_fits(task, stages, last, spots, count)
 
   // A rival that the search left out keeps a subtitle, which costs more than any movement.
   prove every rival: Rival {

@@ -71,10 +71,36 @@ spec fn Group.is_share(self, own: [Spot], spots: [Spot]) -> Bool {
     and every k in 0..own.size { own[k] == spots[@first + k] }
 }
 
+// Earlier groups end too long before for their ends to matter to a blank in this one.
+proof fn share_blinks(group: Group, own: [Spot], spots: [Spot], k: Int) {
+  spec rules = group.rules
+  spec j = group.first + k
+
+  require group.is_valid(), group.is_share(own, spots), 0 <= k < own.size
+  require every i in 0..group.end { is_near(group.track, rules, i, spots[i].start, spots[i].end) }
+
+  claim blinks(own, rules.min_gap, rules.min_pause, k)
+    == blinks(spots, rules.min_gap, rules.min_pause, j)
+
+  prove every i in 0..group.first {
+    spots[i].end + max(rules.min_gap, rules.min_pause) <= spots[j].start
+  }
+
+  prove every i in group.first..j { spots[i] == own[i - group.first] }
+  prove own[k] == spots[j]
+}
+
 proof fn share_fits(group: Group, own: [Spot], spots: [Spot]) {
   require group.is_valid(), group.is_share(own, spots)
   require is_allowed(group.track, group.cuts.frames, group.rules, spots)
   claim group.fits(own)
+
+  prove every k in 1..own.size {
+    blinks(own, group.rules.min_gap, group.rules.min_pause, k)
+      == blinks(spots, group.rules.min_gap, group.rules.min_pause, group.first + k)
+  } by {
+    share_blinks(group, own, spots, k)
+  }
 }
 
 // A group's share of each total is its chain's.
@@ -112,6 +138,20 @@ proof fn allowed_grows(group: Group, before: [Spot], own: [Spot], spots: [Spot])
   require is_allowed(track, group.cuts.frames, rules, before), group.fits(own)
 
   claim is_allowed(track, group.cuts.frames, rules, spots)
+
+  prove group.is_share(own, spots)
+  prove every i in 0..group.end { is_near(track, rules, i, spots[i].start, spots[i].end) }
+  prove every j in 1..spots.size {
+    (spots[j - 1].is_kept and spots[j].is_kept)
+      or not blinks(spots, rules.min_gap, rules.min_pause, j)
+  } by {
+    if j >= group.first {
+      share_blinks(group, own, spots, j - group.first)
+    } else {
+      prove blinks(spots, rules.min_gap, rules.min_pause, j)
+        == blinks(before, rules.min_gap, rules.min_pause, j)
+    }
+  }
 }
 
 proof fn best_so_far_grows(group: Group, before: [Spot], own: [Spot], spots: [Spot]) {
@@ -195,6 +235,26 @@ spec fn Answer.is_right(self) -> Bool {
     and are_runs(@given, @sorted_cuts.frames, @rules, @spots, @unmet, @spots.size)
 }
 
+proof fn answer_blinks_as_spots(answer: Answer, j: Int) {
+  require answer.is_right()
+  claim has_blink_before(answer.rules, answer.starts, answer.ends, j)
+    == blinks(answer.spots, answer.rules.min_gap, answer.rules.min_pause, j)
+}
+
+proof fn answer_avoids_blinks(answer: Answer) {
+  require answer.is_right()
+  claim avoids_blinks(answer.rules, answer.starts, answer.ends, answer.unmet)
+
+  prove every i in 0..answer.starts.size {
+    is_listed(answer.unmet, i)
+      or not (has_blink_before(answer.rules, answer.starts, answer.ends, i)
+        or has_blink_before(answer.rules, answer.starts, answer.ends, i + 1))
+  } by {
+    answer_blinks_as_spots(answer, i)
+    answer_blinks_as_spots(answer, i + 1)
+  }
+}
+
 proof fn answer_is_allowed(answer: Answer) {
   spec given = answer.given
   spec rules = answer.rules
@@ -274,7 +334,8 @@ proof fn answer_is_best(answer: Answer) {
   }
 }
 
-// Where runs may part, the subtitles on one side have their gap from those on the other.
+// Where runs may part, the subtitles on one side have their gap from those on the other, and the
+// blank doesn't blink.
 proof fn parting_is_clear(
   track: Track,
   cuts: [u32],
@@ -287,6 +348,7 @@ proof fn parting_is_clear(
   require track.is_valid(), is_allowed(track, cuts, rules, spots), may_part(track, rules, spots, at)
   require 0 <= i < at <= j < spots.size
   claim spots[i].end + rules.min_gap <= spots[j].start
+  claim not blinks(spots, rules.min_gap, rules.min_pause, at)
 }
 
 proof fn one_fewer_is_kept(spots: [Spot], other: [Spot], at: Int, count: Int) {
@@ -298,16 +360,23 @@ proof fn one_fewer_is_kept(spots: [Spot], other: [Spot], at: Int, count: Int) {
   if count > 0 { one_fewer_is_kept(spots, other, at, count - 1) }
 }
 
-// If a run's first subtitle were fine and had its gap from the next, it needn't have been listed.
+// Whether the blank after subtitle `i` breaks a rule.
+spec fn is_crowded(spots: [Spot], rules: Rules, i: Int) -> Bool {
+  0 <= i < spots.size - 1
+    and (spots[i + 1].start < spots[i].end + rules.min_gap
+      or blinks(spots, rules.min_gap, rules.min_pause, i + 1))
+}
+
+// If a run's first subtitle were fine, and so were the blank after it, it needn't have been listed.
 proof fn fine_first_is_crowded(track: Track, cuts: [u32], rules: Rules, spots: [Spot], run: Run) {
   spec first = run.first
 
   require track.is_valid(), is_best_so_far(track, cuts, rules, spots)
   require is_run(track, cuts, rules, spots, run), run.stuck_at > first
 
-  claim first + 1 < run.end and spots[first + 1].start < spots[first].end + rules.min_gap
+  claim first + 1 < run.end and is_crowded(spots, rules, first)
 
-  if first + 1 == run.end or spots[first].end + rules.min_gap <= spots[first + 1].start {
+  if first + 1 == run.end or not is_crowded(spots, rules, first) {
     spec other = Timing {
       spots: spots.with_item_at(first, Spot { ..spots[first], is_kept: false }),
     }
@@ -324,6 +393,16 @@ proof fn fine_first_is_crowded(track: Track, cuts: [u32], rules: Rules, spots: [
       }
     }
 
+    if first > 0 { parting_is_clear(track, cuts, rules, spots, 0, first, first) }
+    if first + 1 == run.end and run.end < spots.size {
+      parting_is_clear(track, cuts, rules, spots, first, run.end, run.end)
+    }
+
+    prove every j in 0..spots.size {
+      blinks(other.spots, rules.min_gap, rules.min_pause, j)
+        == blinks(spots, rules.min_gap, rules.min_pause, j)
+    }
+
     prove is_allowed(track, cuts, rules, other.spots)
     one_fewer_is_kept(spots, other.spots, first, spots.size)
   }
@@ -338,6 +417,12 @@ proof fn run_names_fault(answer: Answer, run: Run) {
   require answer.is_right(), is_run(given, cuts, rules, answer.spots, run)
 
   claim names_first_fault(given, answer.cuts, rules, answer.starts, answer.ends, run)
+
+  answer_blinks_as_spots(answer, first)
+  answer_blinks_as_spots(answer, first + 1)
+  if first > 0 {
+    parting_is_clear(given, cuts, rules, answer.spots, 0, first, first)
+  }
 
   if run.stuck_at > first { fine_first_is_crowded(given, cuts, rules, answer.spots, run) }
 }
