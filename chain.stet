@@ -216,10 +216,11 @@ fn search(
 
   var stages = List<Stage>(), ends: List<Choice> = [origin], kept = List<Choice>()
   for i in 0..chain.size / 2 {
-    // The rows have only real placements of the chain so far, and match or beat every other.
+    // The rows have only real placements of the chain so far.
     invariant stages.size == i and task.is_table(stages) and task.are_rows(stages, ends, kept)
+
+    // They match or beat every other.
     invariant task.matches_rivals(i, ends, kept)
-    invariant ends.size > 0
 
     (start, end) = (chain[2 * i], chain[2 * i + 1])
     spec before = stages
@@ -267,7 +268,6 @@ fn pushed_earlier(chain: [Boundary], cuts: Cuts, limits: Limits) -> List<u32> {
 
   var frames = chain.map(boundary => boundary.frame)
   for i in reverse 0..chain.size / 2 {
-    invariant every k in 0..2 * i { frames[k] == chain[k].frame }
     invariant are_floors(chain, cuts, limits, frames, i)
 
     (start, end) = (chain[2 * i], chain[2 * i + 1])
@@ -299,8 +299,6 @@ fn pushed_before(
 
   // An end that's too far from its start follows it, and a flicker may then push both again.
   while Int(last) - first > limits.longest and last > end.earliest(limits) {
-    invariant end.is_floor(last, frame, cuts, limits)
-      and start.is_floor(first, last - start.room, cuts, limits)
     decreases last
 
     last = end.pushed_to(Int(first) + limits.longest, cuts, limits)
@@ -433,7 +431,6 @@ fn choices(
     invariant is_sound(row, earlier, window, cuts, frame) and row.size <= min(frame, last_frame + 1)
     invariant is_ordered(row) and (best < row.size or best == row.size == 0)
     invariant is_complete(row, earlier, window, cuts, frame)
-    invariant sweep.is_ready(earlier, wait, frame)
     invariant frame >= low and not flickers(cuts.frames, frame, boundary.margin)
 
     var may_skip = true
@@ -648,7 +645,6 @@ fn unbeaten(
   var row = List<Choice>(), best = 0
   for at, way in ways {
     invariant is_ordered(row) and every choice in row { ways[..at].has(choice) }
-    invariant best < row.size or best == row.size == 0
     invariant every k in 0..row.size { row[k].free_from >= gap_of(chain) + k }
     invariant every k in 0..at { reaches(row, next_wait, ways[k].free_from, ways[k].cost) }
 
@@ -689,15 +685,12 @@ fn kept_row(
   for way in ways { rank += Int(wins(last, way, chain, stages)) }
 
   var row = unbeaten(ways, wait.when_kept(), chain, stages)
-  spec unsorted = row
   row.sort_by_int(way => if way.step is :kept_after_kept {
     2 * Int(way.previous) + 1
   } else {
     2 * rank
   })
 
-  prove every choice in row { unsorted.has(choice) }
-  prove every choice in unsorted { row.has(choice) }
   row
 }
 

@@ -120,8 +120,6 @@ proof fn line_moves_up(before: Sweep, after: Sweep, row: [Choice], wait: Wait, f
   require every p in 0..after.next_best.size { after.next_best[p] == line[p + 1] }
 
   claim after.is_ready(row, wait, frame)
-
-  prove every p in 1..line.size { line[p] == after.next_best[p - 1] }
 }
 
 // Each choice in the row is a real way to place the boundary, before the frame `until`.
@@ -550,14 +548,6 @@ spec fn Task.matches_rivals(self, count: Int, ends: [Choice], kept: [Choice]) ->
   }
 }
 
-// The rules for the blank before subtitle `j` come down to its wait.
-proof fn blank_is_wait(spots: [Spot], gap: Length, limits: Limits, j: Int) {
-  require 0 <= j < spots.size
-  claim limits.start_wait(gap).allows(spots[j].start - free_of(spots, gap, j))
-    == ((every i in 0..j { spots[i].end + gap <= spots[j].start })
-      and not blinks(spots, gap, limits.pause, j))
-}
-
 // Pulling a rival up only changes what's free where an end is now on its floor. That's a whole
 // pause before the next floor.
 proof fn pulling_leaves_room(task: Task, rival: [Spot], count: Int) {
@@ -574,9 +564,6 @@ proof fn pulling_leaves_room(task: Task, rival: [Spot], count: Int) {
   if count > 0 {
     spec k = count - 1
     pulling_leaves_room(task, rival, k)
-    prove has_floors(task.chain, task.cuts, task.limits, task.lows, k)
-    prove task.chain[2 * k + 1].room == gap_of(task.chain)
-    prove rival[k].suits(task.chain[2 * k], task.chain[2 * k + 1], task.cuts, task.limits)
   }
 }
 
@@ -589,9 +576,6 @@ proof fn pulled_rival_waits(task: Task, rival: [Spot], i: Int) {
   claim task.wait().allows(task.pulled(rival[i], i, free_from).start - free_from)
 
   pulling_leaves_room(task, rival, i)
-  blank_is_wait(rival, gap_of(task.chain), task.limits, i)
-  prove has_floors(task.chain, task.cuts, task.limits, task.lows, i)
-  prove rival[i].suits(task.chain[2 * i], task.chain[2 * i + 1], task.cuts, task.limits)
 }
 
 proof fn frames_are_reached(
@@ -622,10 +606,8 @@ proof fn frames_are_reached(
   )
 
   prove has_weighed(weighing.stage.starts, weighing.stage.earlier, to_start, task.cuts, first)
-  prove has_weighed(weighing.placed, weighing.stage.starts, to_end, task.cuts, last)
 }
 
-// A spot that starts too late for its window is beaten by the one that `last_useful_start` found.
 proof fn spot_is_reached(task: Task, i: Int, weighing: Weighing, other: Choice, spot: Spot) {
   spec start = task.chain[2 * i]
   spec end = task.chain[2 * i + 1]
@@ -643,8 +625,9 @@ proof fn spot_is_reached(task: Task, i: Int, weighing: Weighing, other: Choice, 
   } else {
     spec free_from = weighing.stage.earlier[weighing.stage.earlier.size - 1].free_from
     spec last = weighing.to_start.high + start.room - task.wait().least
-    prove has_floors(task.chain, task.cuts, task.limits, task.lows, i)
-    prove other.free_from <= free_from
+
+    // A spot that starts too late for its window is beaten by the one that `last_useful_start`
+    // found.
     prove every first: u32 {
       if is_late_spot(start, end, free_from, task.cuts, task.limits, first, last) {
         reaches(weighing.placed, task.wait(), spot.end + end.room, cost)
@@ -673,30 +656,11 @@ proof fn pulled_rival_is_placed(task: Task, i: Int, weighing: Weighing, rival: [
   pulled_rival_waits(task, rival, i)
   prove has_floors(task.chain, task.cuts, task.limits, task.lows, i)
   prove rival[i].suits(task.chain[2 * i], task.chain[2 * i + 1], task.cuts, task.limits)
-  prove spot.suits(task.chain[2 * i], task.chain[2 * i + 1], task.cuts, task.limits)
-  prove task.free_after(rival, i + 1) == spot.end + task.chain[2 * i + 1].room
   if weighing.stage.earlier.first_where(
     other => stands_in(other, task.wait(), free_from, task.cost(rival, i))
   ) is some(other) {
     spot_is_reached(task, i, weighing, other, spot)
   }
-}
-
-proof fn rival_is_kept(task: Task, i: Int, stage: Stage, kept: [Choice], rival: [Spot]) {
-  require task.is_valid(), task.fits(rival, task.chain.size / 2), 0 <= i < task.chain.size / 2
-  require task.matches(rival, i, stage.earlier, stage.kept), rival[i].is_kept
-  require stage.has_ways_to_keep(task.wait(), task.chain[2 * i], task.chain[2 * i + 1], kept)
-  claim reaches(
-    kept,
-    task.wait().when_kept(),
-    task.free_after(rival, i + 1),
-    task.cost(rival, i + 1),
-  )
-
-  prove rival[i].suits(task.chain[2 * i], task.chain[2 * i + 1], task.cuts, task.limits)
-  prove task.cost(rival, i + 1) == task.cost(rival, i) + keeping_cost
-
-  if not (i > 0 and rival[i - 1].is_kept) { pulled_rival_waits(task, rival, i) }
 }
 
 proof fn rows_match_rivals(task: Task, i: Int, weighing: Weighing, ends: [Choice], kept: [Choice]) {
@@ -714,11 +678,7 @@ proof fn rows_match_rivals(task: Task, i: Int, weighing: Weighing, ends: [Choice
   prove every rival: Rival {
     if task.covers(rival.spots, i + 1) { task.matches(rival.spots, i + 1, ends, kept) }
   } by {
-    if rival.spots[i].is_kept {
-      rival_is_kept(task, i, stage, kept, rival.spots)
-    } else {
-      pulled_rival_is_placed(task, i, weighing, rival.spots)
-    }
+    if not rival.spots[i].is_kept { pulled_rival_is_placed(task, i, weighing, rival.spots) }
   }
 }
 
@@ -752,7 +712,6 @@ proof fn trail_fits(task: Task, stages: [Stage], last: Choice, spots: [Spot], co
   if count > 0 {
     spec k = count - 1
     trail_fits(task, stages, last, spots, k)
-    blank_is_wait(spots, gap, task.limits, k)
   }
 }
 

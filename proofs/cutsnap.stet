@@ -71,36 +71,10 @@ spec fn Group.is_share(self, own: [Spot], spots: [Spot]) -> Bool {
     and every k in 0..own.size { own[k] == spots[@first + k] }
 }
 
-// Earlier groups end too long before for their ends to matter to a blank in this one.
-proof fn share_blinks(group: Group, own: [Spot], spots: [Spot], k: Int) {
-  spec rules = group.rules
-  spec j = group.first + k
-
-  require group.is_valid(), group.is_share(own, spots), 0 <= k < own.size
-  require every i in 0..group.end { is_near(group.track, rules, i, spots[i].start, spots[i].end) }
-
-  claim blinks(own, rules.min_gap, rules.min_pause, k)
-    == blinks(spots, rules.min_gap, rules.min_pause, j)
-
-  prove every i in 0..group.first {
-    spots[i].end + max(rules.min_gap, rules.min_pause) <= spots[j].start
-  }
-
-  prove every i in group.first..j { spots[i] == own[i - group.first] }
-  prove own[k] == spots[j]
-}
-
 proof fn share_fits(group: Group, own: [Spot], spots: [Spot]) {
   require group.is_valid(), group.is_share(own, spots)
   require is_allowed(group.track, group.cuts.frames, group.rules, spots)
   claim group.fits(own)
-
-  prove every k in 1..own.size {
-    blinks(own, group.rules.min_gap, group.rules.min_pause, k)
-      == blinks(spots, group.rules.min_gap, group.rules.min_pause, group.first + k)
-  } by {
-    share_blinks(group, own, spots, k)
-  }
 }
 
 // A group's share of each total is its chain's.
@@ -138,20 +112,6 @@ proof fn allowed_grows(group: Group, before: [Spot], own: [Spot], spots: [Spot])
   require is_allowed(track, group.cuts.frames, rules, before), group.fits(own)
 
   claim is_allowed(track, group.cuts.frames, rules, spots)
-
-  prove group.is_share(own, spots)
-  prove every i in 0..group.end { is_near(track, rules, i, spots[i].start, spots[i].end) }
-  prove every j in 1..spots.size {
-    (spots[j - 1].is_kept and spots[j].is_kept)
-      or not blinks(spots, rules.min_gap, rules.min_pause, j)
-  } by {
-    if j >= group.first {
-      share_blinks(group, own, spots, j - group.first)
-    } else {
-      prove blinks(spots, rules.min_gap, rules.min_pause, j)
-        == blinks(before, rules.min_gap, rules.min_pause, j)
-    }
-  }
 }
 
 proof fn best_so_far_grows(group: Group, before: [Spot], own: [Spot], spots: [Spot]) {
@@ -244,15 +204,6 @@ proof fn answer_blinks_as_spots(answer: Answer, j: Int) {
 proof fn answer_avoids_blinks(answer: Answer) {
   require answer.is_right()
   claim avoids_blinks(answer.rules, answer.starts, answer.ends, answer.unmet)
-
-  prove every i in 0..answer.starts.size {
-    is_listed(answer.unmet, i)
-      or not (has_blink_before(answer.rules, answer.starts, answer.ends, i)
-        or has_blink_before(answer.rules, answer.starts, answer.ends, i + 1))
-  } by {
-    answer_blinks_as_spots(answer, i)
-    answer_blinks_as_spots(answer, i + 1)
-  }
 }
 
 proof fn answer_is_allowed(answer: Answer) {
@@ -381,29 +332,12 @@ proof fn fine_first_is_crowded(track: Track, cuts: [u32], rules: Rules, spots: [
       spots: spots.with_item_at(first, Spot { ..spots[first], is_kept: false }),
     }
 
-    prove every i in 0..first { spots[i].end + rules.min_gap <= spots[first].start } by {
-      parting_is_clear(track, cuts, rules, spots, i, first, first)
-    }
+    prove every i in 0..first { spots[i].end + rules.min_gap <= spots[first].start }
 
-    prove every j in first + 1..spots.size {
-      spots[first].end + rules.min_gap <= spots[j].start
-    } by {
-      if first + 1 == run.end {
-        parting_is_clear(track, cuts, rules, spots, first, run.end, j)
-      }
-    }
-
-    if first > 0 { parting_is_clear(track, cuts, rules, spots, 0, first, first) }
     if first + 1 == run.end and run.end < spots.size {
       parting_is_clear(track, cuts, rules, spots, first, run.end, run.end)
     }
 
-    prove every j in 0..spots.size {
-      blinks(other.spots, rules.min_gap, rules.min_pause, j)
-        == blinks(spots, rules.min_gap, rules.min_pause, j)
-    }
-
-    prove is_allowed(track, cuts, rules, other.spots)
     one_fewer_is_kept(spots, other.spots, first, spots.size)
   }
 }
