@@ -681,14 +681,14 @@ fn kept_row(
 
   // The ways that follow a kept choice are in its row's order. Any other way is the last one.
   last = ways.last() else return []
-  var rank = 0
-  for way in ways { rank += Int(wins(last, way, chain, stages)) }
+  var last_key = 0
+  for way in ways { last_key += 2 * Int(wins(last, way, chain, stages)) }
 
   var row = unbeaten(ways, wait.when_kept(), chain, stages)
   row.sort_by_int(way => if way.step is :kept_after_kept {
     2 * Int(way.previous) + 1
   } else {
-    2 * rank
+    last_key
   })
 
   row
