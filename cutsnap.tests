@@ -221,6 +221,16 @@ test "a run is stuck at a blink, and ends at the least pause plus twice the shif
   }
 }
 
+// Random tracks almost never have such a tie.
+test "the later answer wins a tie, even if the other is on screen until later" {
+  // Either pair can be mended by moving 10 frames. Listing the second would leave an end at 24.
+  var film: List<(u32, u32, u32)> = [(10, 17, 7), (13, 17, 6), (20, 24, 4), (20, 20, 2)]
+  film.grow_by(each(0..4), (23, 23, 99))
+  var times = film.map(subtitle => (subtitle.0, subtitle.1))
+  (times[2], times[3]) = ((17, 21), (21, 23))
+  expect snapped(film, [], Rules { ..usual, min_gap: 0, max_shift: 3, min_pause: 2 }).times == times
+}
+
 test "the largest durations and pause are taken at their word" {
   rules = Rules { ..strict, max_duration: last_frame, min_pause: last_frame }
   expect snapped([(0, 50, 5), (60, 100, 5), (last_frame - 50, last_frame, 5)], [], rules)
