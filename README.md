@@ -1,8 +1,9 @@
 # cutsnap
 
 A library for Go programs that moves subtitles as little as possible to meet shot changes, reading
-speeds and minimum gaps. You pass it start frames, end frames, character counts and the frames of
-cuts. It rewrites the times, and lists the subtitles that can't be mended.
+speeds, and rules on how long subtitles and the blanks between them last. You pass it start frames,
+end frames, character counts and the frames of cuts. It rewrites the times, and lists the subtitles
+that can't be mended.
 
 ## Try it
 You need Stet, Go 1.22 or later, and a C compiler. From this folder:
@@ -19,13 +20,17 @@ go run ./cmd/snapdemo < cmd/snapdemo/scene.json
 3: 500-540 -> 500-539
 4: 541-560
 5: 700-750
+6: 757-767 -> 752-772
+7: 900-1070 -> 902-1070
 can't meet the rules: 4 to 4, stuck at 4
 exit status 1
 ```
 
 Subtitle 0 snaps to the cuts at 100 and 200. Subtitle 1 needs ten more frames, and starts sooner
 because staying longer would move subtitle 2 as well. Subtitle 4 has far too much text, so it's
-listed and left as it was. Subtitle 3 ends a frame sooner to keep its gap from it.
+listed and left as it was. Subtitle 3 ends a frame sooner to keep its gap from it. Subtitle 6
+grows to the least duration, in a way that also closes the blink before it. Subtitle 7 is cut to the
+longest.
 
 ## Call it
 Build the library as above, and then in your own module, with the path to this folder:
@@ -45,9 +50,9 @@ import (
 
 func main() {
 	track := cutsnap.Track{
-		Starts: []uint32{97, 500},
-		Ends:   []uint32{202, 510}, // The first frame without the subtitle.
-		Chars:  []uint32{40, 80},
+		Starts: []uint32{97, 205, 500},
+		Ends:   []uint32{202, 220, 510}, // The first frame without the subtitle.
+		Chars:  []uint32{40, 5, 80},
 	}
 	cuts := []uint32{100, 200} // The first frame of each shot, in any order.
 
@@ -59,55 +64,82 @@ func main() {
 		MaxShift:  12, // No start or end moves farther, either way.
 		BeforeCut: 11, // A start 1 to 11 frames before a cut flickers.
 		AfterCut:  11, // So does an end 1 to 11 frames after one.
+
+		// Each of these is off at 0.
+		MinDuration: 20,  // A subtitle lasts this long, even if it's quicker to read.
+		MaxDuration: 168, // It lasts no longer than this.
+		MinPause:    12,  // A blank of 3 to 11 frames blinks.
 	})
 	if err != nil {
 		log.Fatal(err)
 	}
 
-	fmt.Println(track.Starts, track.Ends) // [100 500] [200 510]
-	fmt.Printf("%+v\n", unmet)            // [{First:1 End:2 StuckAt:1}]
+	fmt.Println(track.Starts, track.Ends) // [100 202 500] [200 222 510]
+	fmt.Printf("%+v\n", unmet)            // [{First:2 End:3 StuckAt:2}]
 }
 ```
 
+The *blank* before a subtitle runs from the latest end of any earlier one to its start. It *blinks*
+if it's longer than `MinGap` and shorter than `MinPause`. `Snap` closes a blink to exactly `MinGap`,
+or opens it to `MinPause` or more.
+
 Each subtitle either meets every rule, or is *listed* and keeps its exact times. A listed subtitle
-stays in the way: its neighbors move to keep their gap from it, and one that can't is listed too.
-Two listed subtitles may overlap, as they were given. `Snap` lists as few as it can, and then moves
-as few frames as it can.
+stays in the way: its neighbors move to keep their gap from it and to avoid a blink, and one that
+can't is listed too. Two listed subtitles may overlap or blink, as they were given. One whose text
+takes longer than `MaxDuration` to read is always listed. `Snap` lists as few as it can, and then
+moves as few frames as it can.
 
 A *run* is a stretch of listed subtitles. It's as long as it can be, but ends at a pause of at least
-`MinGap + 2*MaxShift` frames in the given times. `End` is the index just past it, and `StuckAt` is
-where to start editing: its first subtitle that's too brief to read, flickers, or starts less than
-`MinGap` after an earlier one ends.
+`max(MinGap, MinPause) + 2*MaxShift` frames in the given times. `End` is the index just past it, and
+`StuckAt` is where to start editing: its first subtitle that's too brief or too long, flickers,
+starts less than `MinGap` after an earlier one ends, or has a blink before it.
 
-There's no shortest time on screen, so a subtitle of very few characters may be cut to what they
-take to read. There's no last frame of the video either, so the last subtitle may grow past it.
+Without `MinDuration`, a subtitle of very few characters may be cut to what they take to read.
+There's no last frame of the video, so the last subtitle may grow past it.
 
-Subtitles may overlap. `Snap` returns an error, and changes nothing, if the slices differ in length,
-a subtitle ends before it starts, the starts aren't in order, or a rate has a zero in it. It does
-the same if `Starts` or `Ends` shares memory with another of the slices, or with the cuts.
+Subtitles may overlap. `Snap` returns an error, and changes nothing, if a rate has a zero in it,
+`MaxDuration` isn't 0 and is less than `MinDuration` (`ErrMaxBelowMin`), the slices differ in
+length, a subtitle ends before it starts, or the starts aren't in order. It does the same if
+`Starts` or `Ends` shares memory with another of the slices, or with the cuts. NOTES.md has the
+finer rules.
 
-A film of 2,000 subtitles takes a few milliseconds, whether or not some are listed. Time and memory
-grow with how far subtitles have to be pushed, up to `MaxShift`. So if a whole film is too quick to
-read, it takes some 30 ms at a shift of 120, and 150 ms at 1,000. A call that needs more than
-`Rules.MaxMemory`, which is 1 GiB unless you set it, gives `ErrOutOfMemory` and changes nothing.
-NOTES.md has the finer rules.
+## What a larger shift costs
+Time and memory grow with how far subtitles may have to be pushed, up to `MaxShift`. In an ordinary
+film they soon level off. In one that's crowded throughout, they grow in step with the shift.
+`MaxDuration` and `MinPause` give each subtitle more times that are worth weighing. These figures
+are for 2,000 subtitles, with the three rules at 0, or at 20, 168 and 12.
+
+| Film | Rules | Shift of 24 | 120 | 1,000 |
+|-|-|-|-|-|
+| Ordinary | off | 2 ms | 2 ms | 2 ms |
+| Ordinary | on | 10 ms | 20 ms, 8 MiB | The same, as with no limit |
+| Too quick to read throughout | off | 3 ms | 20 ms | 60 ms |
+| One crowded scene with no pause | on | 20 ms, 10 MiB | 60 ms, 35 MiB | 350 ms, 180 MiB |
+
+A call that needs more than `Rules.MaxMemory`, which is 1 GiB unless you set it, gives
+`ErrOutOfMemory` and changes nothing. That crowded scene can reach it at a shift of 10,000. Memory
+is reused after each pause that would end a run, so a shift that's wider than the pauses between
+scenes costs far more on a long track. With the rules on, a million subtitles in ordinary scenes
+take 6 s and under 64 MiB at a shift of 12, but don't fit in 1 GiB at 120.
 
 ## What's proved
 These are the claims on `snap` in cutsnap.stet, and they hold for input of any size.
 - Every call finishes, with an answer or a refusal, unless it runs out of memory. No index, sum or
   other check can fail.
-- Input is refused for the first four reasons above and no other, and then nothing changes. The
-  reason that's given is true, and a subtitle that it names is the first at fault.
+- Input is refused for the first five reasons above and no other, and then nothing changes. The
+  reason that's given is true, and a subtitle that it names is the first at fault. The rates are
+  checked first, and then the durations.
 - No start or end moves farther than `MaxShift`.
 - Starts stay in order, and an unlisted subtitle keeps the gap from every other, listed or not.
-- Each unlisted subtitle lasts long enough to read, and doesn't flicker.
+- Each unlisted subtitle lasts long enough to read, is no briefer than `MinDuration` and no longer
+  than `MaxDuration`, doesn't flicker, and has no blink on either side.
 - Each listed subtitle keeps its exact times.
 - No timing that follows those rules lists fewer subtitles.
 - No such timing that lists as few moves fewer frames in all.
-- Runs come once and in order. None crosses a pause of `MinGap + 2*MaxShift`, and two only meet at
-  such a pause.
-- `StuckAt` is the run's first subtitle that's too brief, flickers, or starts too soon after the end
-  that an earlier one has in the answer.
+- Runs come once and in order. None crosses a pause of `max(MinGap, MinPause) + 2*MaxShift`, and two
+  only meet at such a pause.
+- `StuckAt` is the run's first subtitle that's too brief or too long, flickers, starts too soon
+  after an earlier one ends, or has a blink before it. It goes by the ends in the answer.
 
 The proofs stop at that function. They don't cover the Go package or the C that joins it to the
 library, and they don't say how much time or memory a call takes.
@@ -115,7 +147,8 @@ library, and they don't say how much time or memory a call takes.
 ## What's only tested
 - How ties are broken. tests/model.tests compares whole answers with a search of every timing, for
   up to 4 subtitles, and with a search of every frame, for up to 40 with shifts of up to 24 and for
-  small heaps of overlapping subtitles, where ties are common.
+  small heaps of overlapping subtitles, where ties are common. It does each with the three rules at
+  0, and with them on.
 - That a call stays quick when one end is hours late, a margin is very wide, one subtitle can't be
   mended at any shift, or a run is very long.
 - The Go package and the demo, including a million subtitles and many calls at once. test/hosts.sh
@@ -128,4 +161,5 @@ library, and they don't say how much time or memory a call takes.
 - That if the library did stop on a failed check, `Snap` would return an error and change nothing.
   test/standin.sh links the Go package with a stand-in that does stop.
 
-The times that are given above were measured by hand, the first with `go test -bench Film`.
+The times that are given above were measured by hand, and `go test -bench Film` times an
+ordinary film.

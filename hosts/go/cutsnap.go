@@ -1,5 +1,6 @@
-// Package cutsnap moves subtitles as little as possible to meet shot changes, reading speeds and
-// minimum gaps. The work is done by a Stet library, which has to be built into lib/ first.
+// Package cutsnap moves subtitles as little as possible to meet shot changes, reading speeds, and
+// rules on how long subtitles and the blanks between them last. The work is done by a Stet library,
+// which has to be built into lib/ first.
 package cutsnap
 
 // #cgo LDFLAGS: ${SRCDIR}/lib/libcutsnap.a
@@ -86,9 +87,9 @@ func (e *SubtitleError) Error() string { return fmt.Sprintf("subtitle %d %v", e.
 func (e *SubtitleError) Unwrap() error { return e.Err }
 
 // Snap rewrites the track's Starts and Ends to meet the rules, and lists as few subtitles as it
-// can, in order. Those keep their times, and the others keep their gap from them. The whole track
-// keeps its times if there's an error. Each of the cuts is the first frame of a shot, and they may
-// be in any order.
+// can, in order. Those keep their times, and the others keep their gap from them without a blink.
+// The whole track keeps its times if there's an error. Each of the cuts is the first frame of a
+// shot, and they may be in any order.
 //
 // Any number of goroutines may call Snap at once, each with a track of its own.
 func Snap(track Track, cuts []uint32, rules Rules) ([]Run, error) {
