@@ -1,7 +1,10 @@
 # Notes
 
 ## Open questions about the spec
-None.
+- Should a subtitle that ends after `VideoEnd` be brought back at any cost? For now it isn't, since
+  rules 2, 3, 6 and 7 come first. If it would have to move farther than `MaxShift`, or can't meet
+  the other rules inside the video, it's listed and keeps its late end. It may also be listed so
+  that its neighbors can be mended. So a track with a listed subtitle can still outlast its video.
 
 ## What must always hold
 1. My subtitles stay in their order, and one that was adjusted never shares the screen with another.
@@ -13,6 +16,8 @@ None.
 6. No timing that meets all the rules lists fewer of my subtitles.
 7. No such timing that lists as few moves fewer frames in all.
 8. With `MinDuration`, `MaxDuration` and `MinPause` at 0, none of them affects any answer.
+9. No end is moved to a frame later than `VideoEnd`, and only a listed subtitle ends after it.
+10. With `VideoEnd` at 0, it affects no answer.
 
 ## Other rules
 - An end is the first frame without the subtitle, and a cut is the first frame of the new shot.
@@ -29,6 +34,11 @@ None.
 - A blank blinks if it's longer than `MinGap` and shorter than `MinPause`, even with a cut inside
   it. Only a blank between two listed subtitles may blink.
 - Nothing moves before frame 0 or past frame 4,294,967,295.
+- `VideoEnd` is the first frame after the video, so a subtitle may end on it. No value is refused.
+- `VideoEnd` isn't a cut, for flicker or for ties, and the frames between the last subtitle and it
+  aren't a blank. A cut at or after it counts like any other.
+- A listed subtitle that lies after `VideoEnd` is in the way like any other, so the one before it
+  still keeps its gap and avoids a blink.
 - Among timings that list as few and move as little, the one with the most starts and ends on cuts
   wins, counting those of listed subtitles. Then the latest wins, comparing the last subtitle's end,
   then its start, and so on backward. So a subtitle that's too quick to read stays longer before it
@@ -37,8 +47,8 @@ None.
   `max(MinGap, MinPause) + 2*MaxShift` in the given times, from the latest end of any earlier
   subtitle.
 - `StuckAt` is the run's first subtitle that, at its kept times, is too brief to read, is briefer
-  than `MinDuration` or longer than `MaxDuration`, flickers, starts less than `MinGap` after the end
-  of any earlier subtitle, or has a blink before it.
+  than `MinDuration` or longer than `MaxDuration`, ends after `VideoEnd`, flickers, starts less than
+  `MinGap` after the end of any earlier subtitle, or has a blink before it.
 - `StuckAt` goes by the ends in the answer. So a listed subtitle isn't blamed for a gap that its
   unlisted neighbor has moved to mend.
 - A `MaxDuration` that isn't 0 and is less than `MinDuration` is refused, even with no subtitles.
