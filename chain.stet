@@ -23,13 +23,15 @@ pub data Limits {
   longest: u32 = last_frame,
   // The shortest blank between subtitles, other than one of exactly the gap.
   pause: u32 = 0,
+  // The last frame that a boundary may be placed on. One that's kept may be later.
+  ceiling: u32 = last_frame,
 }
 
 // Where a subtitle goes. One that's kept stays where it was, and needn't meet the rules.
 pub data Spot { start: u32, end: u32, is_kept: Bool = false }
 
 pub spec fn Boundary.allows(self, frame: Int, cuts: Cuts, limits: Limits) -> Bool {
-  0 <= frame <= last_frame
+  0 <= frame <= limits.ceiling
     and (frame - @frame).abs() <= limits.max_shift
     and not flickers(cuts.frames, frame, @margin)
 }
@@ -114,7 +116,11 @@ pub spec fn is_best(chain: [Boundary], cuts: Cuts, limits: Limits, spots: [Spot]
 }
 
 fn Boundary.earliest(self, limits: Limits) -> u32 { @frame.saturating_sub(limits.max_shift) }
-fn Boundary.latest(self, limits: Limits) -> u32 { @frame.saturating_add(limits.max_shift) }
+
+// This is before `earliest` if the boundary is too far past the ceiling to be placed.
+fn Boundary.latest(self, limits: Limits) -> u32 {
+  min(@frame.saturating_add(limits.max_shift), limits.ceiling)
+}
 
 // Keeping a subtitle costs more than any chain can move, since a list has 2^48 items at most. So
 // the placement that costs least keeps the fewest, and of those it moves least.
@@ -308,9 +314,11 @@ fn pushed_before(
   (first, last)
 }
 
-// Returns where the boundary would go to be no later than `frame`, or as near as it may.
+// Returns where the boundary would go to be no later than `frame` or the ceiling, or as near as it
+// may.
 fn Boundary.pushed_to(self, frame: Int, cuts: Cuts, limits: Limits) -> u32 {
-  u32(max(cuts.safe_until(min(frame, Int(@frame)), @margin), Int(@earliest(limits))))
+  own = min(@frame, limits.ceiling)
+  u32(max(cuts.safe_until(min(frame, Int(own)), @margin), Int(@earliest(limits))))
 }
 
 // Whether a subtitle might be placed if there were no others.
@@ -386,7 +394,7 @@ fn last_useful_start(
   claim result <= start.latest(limits)
     and is_high_enough(start, end, free_from, cuts, limits, result)
 
-  if start.room > limits.longest { return start.frame }
+  if start.room > limits.longest { return min(start.frame, limits.ceiling) }
 
   least = limits.start_wait(end.room).least
   var first = max(Int(start.frame), free_from + least)

@@ -115,3 +115,17 @@ test "the neighbors of kept subtitles do all the moving, and a blank between tho
   expect pausing([(0, 16, 5), (20, 30, 99), (35, 40, 99), (43, 60, 5)])
     == [at(0, 18), kept(20, 30), kept(35, 40), at(42, 60)]
 }
+
+fn under(ceiling: u32, subtitles: [(u32, u32, Int)]) -> List<Spot> {
+  place(chain_of(subtitles), Cuts.new([]), Limits { max_shift: 5, ceiling })
+}
+
+test "a subtitle grows up to the ceiling, and then the other way" {
+  expect under(42, [(10, 28, 5), (30, 40, 15)]) == [at(10, 25), at(27, 42)]
+}
+
+test "a subtitle that's past the ceiling comes back, or else is kept" {
+  expect under(35, [(10, 40, 5)]) == [at(10, 35)]
+  expect under(34, [(10, 40, 5)]) == [kept(10, 40)]
+  expect under(38, [(10, 38, 5), (40, 42, 2)]) == [at(10, 34), at(36, 38)]
+}
