@@ -11,8 +11,8 @@ import ./track { Refusal, Track }
 pub data Run {
   first: Size,
   end: Size,
-  // The first of them that's too brief or too long, flickers, is too soon after an earlier one, or
-  // has a blink before it.
+  // The first of them that's too brief or too long, ends after the video, flickers, is too soon
+  // after an earlier one, or has a blink before it.
   stuck_at: Size,
 }
 
@@ -52,6 +52,13 @@ export fn snap(
   // No boundary moves farther than allowed.
   claim if succeeds {
     every i in 0..starts.size { is_near(given, rules, i, starts[i], ends[i]) }
+  }
+
+  // An end that's after the video was given that way, and its subtitle is listed.
+  claim if succeeds and rules.video_end > 0 {
+    every i in 0..ends.size {
+      ends[i] <= rules.video_end or (ends[i] == given.ends[i] and is_listed(result, i))
+    }
   }
 
   // A listed subtitle keeps its times, and every other one meets the rules.
@@ -129,6 +136,7 @@ spec fn is_well_timed(
     and rules.is_readable(given.chars[i], end - start)
     and end - start >= rules.min_duration
     and (rules.max_duration == 0 or end - start <= rules.max_duration)
+    and (rules.video_end == 0 or end <= rules.video_end)
     and ((any cut in cuts { cut == start })
       or every cut in cuts { not (0 < cut - start <= rules.before_cut) })
     and ((any cut in cuts { cut == end })
@@ -340,7 +348,12 @@ fn boundaries(track: Track, first: Size, end: Size, rules: Rules) -> List<Bounda
 }
 
 fn limits(rules: Rules) -> Limits {
-  Limits { max_shift: rules.max_shift, longest: rules.longest(), pause: rules.min_pause }
+  Limits {
+    max_shift: rules.max_shift,
+    longest: rules.longest(),
+    pause: rules.min_pause,
+    ceiling: rules.latest_end(),
+  }
 }
 
 fn start_margin(rules: Rules) -> Margin { Margin { behind: 0, ahead: rules.before_cut } }
@@ -377,12 +390,14 @@ fn find_runs(track: Track, cuts: Cuts, rules: Rules, spots: [Spot]) -> List<Run>
   runs
 }
 
-// Whether subtitle `i` is too brief or too long, or flickers, at its given times.
+// Whether subtitle `i` is too brief or too long, ends after the video, or flickers, at its given
+// times.
 fn needs_mending(track: Track, cuts: Cuts, rules: Rules, i: Size) -> Bool {
   proved require track.is_valid(), rules.has_valid_rates(), i < track.starts.size
   claim result != is_well_timed(track, cuts.frames, rules, i, track.starts[i], track.ends[i])
 
   not (rules.shortest(track.chars[i]) <= track.ends[i] - track.starts[i] <= rules.longest())
+    or track.ends[i] > rules.latest_end()
     or cuts.footing(track.starts[i], start_margin(rules)) is :flickers
     or cuts.footing(track.ends[i], end_margin(rules)) is :flickers
 }

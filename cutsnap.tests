@@ -240,6 +240,79 @@ test "the largest durations and pause are taken at their word" {
     == Snapped { times: [(0, last_frame)] }
 }
 
+const clip = Rules { ..strict, video_end: 1_000 }
+
+test "a subtitle that can't stay past the video's end starts sooner" {
+  quick: List<(u32, u32, u32)> = [(960, 1_000, 25)]
+  expect snapped(quick, [], clip) == Snapped { times: [(950, 1_000)] }
+  expect snapped(quick, [], Rules { ..clip, video_end: 1_004 }) == Snapped { times: [(954, 1_004)] }
+  expect snapped(quick, [], Rules { ..clip, video_end: 0 }) == Snapped { times: [(960, 1_010)] }
+}
+
+test "an end after the video is brought back, and one on or near its end is left" {
+  expect snapped([(900, 1_008, 20)], [], clip) == Snapped { times: [(900, 1_000)] }
+  expect snapped([(900, 1_000, 20)], [], clip) == Snapped { times: [(900, 1_000)] }
+  expect snapped([(900, 995, 20)], [], clip) == Snapped { times: [(900, 995)] }
+}
+
+test "starting sooner at the video's end moves the subtitle before" {
+  expect snapped([(880, 958, 20), (960, 1_000, 25)], [], clip)
+    == Snapped { times: [(880, 948), (950, 1_000)] }
+}
+
+test "an end doesn't leave a flicker by going past the video's end" {
+  expect snapped([(900, 998, 20)], [990], clip) == Snapped { times: [(900, 990)] }
+  expect snapped([(900, 998, 20)], [990], Rules { ..clip, video_end: 0 })
+    == Snapped { times: [(900, 1_002)] }
+}
+
+test "the least duration is met inside the video" {
+  expect snapped([(985, 995, 3)], [], clip) == Snapped { times: [(980, 1_000)] }
+  expect snapped([(985, 995, 3)], [], Rules { ..clip, video_end: 0 })
+    == Snapped { times: [(985, 1_005)] }
+}
+
+test "bringing a subtitle back leaves no blink before it" {
+  expect snapped([(900, 955, 20), (967, 1_005, 20)], [], clip)
+    == Snapped { times: [(900, 958), (960, 1_000)] }
+}
+
+test "the video's end isn't a cut, but a cut on it or after it counts" {
+  rules = Rules { ..clip, min_duration: 0 }
+  expect snapped([(992, 998, 2)], [], rules) == Snapped { times: [(992, 998)] }
+  expect snapped([(992, 998, 2)], [1_000], rules) == Snapped { times: [(988, 998)] }
+  expect snapped([(992, 998, 2)], [1_002], rules) == Snapped { times: [(990, 998)] }
+}
+
+test "an end on the video's end doesn't count as on a cut in a tie" {
+  expect snapped([(960, 995, 20)], [958], clip) == Snapped { times: [(958, 998)] }
+  expect snapped([(960, 995, 20)], [958, 1_000], clip) == Snapped { times: [(960, 1_000)] }
+}
+
+test "a subtitle that's too far past the video's end is listed, and stuck at itself" {
+  expect snapped([(900, 1_012, 20)], [], clip) == Snapped { times: [(900, 1_000)] }
+  expect snapped([(900, 1_013, 20), (1_015, 1_060, 20)], [], clip)
+    == Snapped { times: [(900, 1_013), (1_015, 1_060)], unmet: [run(0, 2, 0)] }
+}
+
+test "a listed subtitle that's after the video still has no blink before it" {
+  expect snapped([(900, 1_000, 20), (1_005, 1_060, 20)], [], clip)
+    == Snapped { times: [(900, 993), (1_005, 1_060)], unmet: [run(1, 2, 1)] }
+}
+
+test "a subtitle with no room to come back is listed, and keeps its late end" {
+  // The last one could start at 948, but only by crowding the first, which has to be listed.
+  expect snapped([(800, 950, 20), (810, 900, 20), (952, 1_004, 26)], [], clip)
+    == Snapped { times: [(800, 950), (810, 900), (952, 1_004)], unmet: [run(0, 3, 1)] }
+}
+
+test "the shortest and the longest video are taken at their word" {
+  expect snapped([(0, 3, 0), (50, 60, 0)], [], Rules { ..usual, video_end: 1 })
+    == Snapped { times: [(0, 1), (50, 60)], unmet: [run(1, 2, 1)] }
+  expect snapped([(last_frame, last_frame, 4)], [], Rules { ..usual, video_end: last_frame })
+    == Snapped { times: [(last_frame - 4, last_frame)] }
+}
+
 const hour = 24 * 3_600  // In frames.
 const unlimited = Rules { ..usual, max_shift: last_frame }
 
@@ -360,4 +433,21 @@ test "where blanks may blink too, a tie isn't traced all the way back for each o
   times[0].1 = 100
   expect snapped(film, [], Rules { ..usual, min_gap: 0, max_shift: 10, min_pause: 3 })
     == Snapped { times, unmet: [run(1, film.size, 2)] }
+}
+
+test "a subtitle that's any way past the video's end comes back quickly" (late_by: u32) {
+  var film = strict_film()
+  var times = film.map(subtitle => (subtitle.0, subtitle.1))
+  start = 120_000 + min(late_by, last_frame - 120_060)
+  film.push((start, start + 60, 30))
+  times.push((120_000, 120_060))
+  rules = Rules { ..strict, max_shift: last_frame, max_duration: each(0, 168), video_end: 120_060 }
+  expect snapped(film, [], rules) == Snapped { times }
+}
+
+test "a video that's too short for any subtitle lists them all quickly" (max_shift: u32) {
+  film = strict_film()
+  answer = snapped(film, [], Rules { ..strict, max_shift, video_end: 59 })
+  expect answer.times == film.map(subtitle => (subtitle.0, subtitle.1))
+  expect answer.unmet.sum(listed => listed.end - listed.first) == film.size
 }

@@ -24,6 +24,8 @@ pub data Rules {
   max_duration: u32 = 0,
   // A blank blinks if it's longer than `min_gap` and shorter than this.
   min_pause: u32 = 0,
+  // The first frame after the video, or 0 for no limit. A subtitle may end on it, but no later.
+  video_end: u32 = 0,
 }
 
 fn Rate.is_valid(self) -> Bool { @count > 0 and @seconds > 0 }
@@ -86,4 +88,9 @@ pub fn Rules.shortest(self, chars: u32) -> Length {
 // Returns the most frames that a subtitle may last.
 pub fn Rules.longest(self) -> u32 {
   if @max_duration == 0 { last_frame } else { @max_duration }
+}
+
+// Returns the last frame that a subtitle may end on.
+pub fn Rules.latest_end(self) -> u32 {
+  if @video_end == 0 { last_frame } else { @video_end }
 }

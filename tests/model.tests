@@ -18,6 +18,7 @@ fn Film.is_allowed(self, subtitle: Subtitle) -> Bool {
     and chars_read + 1e-9 >= F64(chars)
     and end - start >= @rules.min_duration
     and (@rules.max_duration == 0 or end - start <= @rules.max_duration)
+    and (@rules.video_end == 0 or end <= @rules.video_end)
     and (@cuts.has(start) or not @cuts.any(cut => 0 < cut - start <= @rules.before_cut))
     and (@cuts.has(end) or not @cuts.any(cut => 0 < end - cut <= @rules.after_cut))
 }
@@ -351,6 +352,57 @@ test "under stricter rules, overlaps and ties get what a search of every frame g
     film = random_tangle(edit rng).with_stricter_rules(edit rng, 4)
     expect (film, film.by_library()) == (film, film.report(film.by_every_frame()))
     telling += Int(film.shows_stricter_rules())
+  }
+
+  expect telling > 1_000
+}
+
+// Ends the video near the end of one of the last three subtitles. The stricter rules may be on too.
+fn Film.with_video_end(take self, edit rng: random.Rng, length: Int) -> Film {
+  near = @subtitles[@subtitles.size - 1 - rng.below(min(3, @subtitles.size))].end
+  reach = Int(@rules.max_shift) + 2
+  @rules.video_end = u32(max(near - reach + rng.below(2 * reach), 1))
+  if rng.below(2) == 0 { self } else { @with_stricter_rules(edit rng, length) }
+}
+
+// Whether the video's end changes the times, and some of them are still adjusted.
+fn Film.shows_video_end(self) -> Bool {
+  times = @by_library().0
+  endless = Film { ..self, rules: Rules { ..@rules, video_end: 0 } }
+  times != endless.by_library().0 and times != @subtitles
+}
+
+test "where the video ends, the library gives what a search of every timing gives" {
+  set_time_limit(120s)
+  var rng = random.new(7), telling = 0
+  for _ in 0..3_000 {
+    film = random_film(edit rng).with_video_end(edit rng, 6)
+    expect (film, film.by_library()) == (film, film.report(film.by_every_timing()))
+    telling += Int(film.shows_video_end())
+  }
+
+  expect telling > 200
+}
+
+test "where the video ends, long scenes get what a search of every frame gives" {
+  set_time_limit(120s)
+  var rng = random.new(8), telling = 0
+  for _ in 0..200 {
+    film = random_scene(edit rng).with_video_end(edit rng, 40)
+    expect (film, film.by_library()) == (film, film.report(film.by_every_frame()))
+    telling += Int(film.shows_video_end())
+  }
+
+  expect telling > 30
+}
+
+test "where the video ends, overlaps and ties get what a search of every frame gives" {
+  set_time_limit(120s)
+  var rng = random.new(9), telling = 0
+  for _ in 0..10_000 {
+    film = random_tangle(edit rng).with_video_end(edit rng, 4)
+    expect (film, film.by_library()) == (film, film.report(film.by_every_frame()))
+    telling += Int(film.shows_video_end())
   }
 
   expect telling > 1_000
