@@ -48,6 +48,7 @@ type Rules struct {
 	MinDuration uint32 // A subtitle lasts at least this long, as well as long enough to read.
 	MaxDuration uint32 // It lasts at most this long. One whose text needs longer is listed.
 	MinPause    uint32 // A blank blinks if it's longer than MinGap and shorter than this.
+	VideoEnd    uint32 // The first frame after the video. Only a listed subtitle ends later.
 
 	// MaxMemory is the most bytes that the library may use in a call. 0 means DefaultMaxMemory.
 	MaxMemory uint
@@ -61,8 +62,8 @@ const DefaultMaxMemory = 1 << 30
 type Run struct {
 	First, End int
 
-	// StuckAt is the first that's too brief or too long, flickers, is too soon after another, or has
-	// a blink before it.
+	// StuckAt is the first that's too brief or too long, ends after VideoEnd, flickers, is too soon
+	// after another, or has a blink before it.
 	StuckAt int
 }
 
@@ -166,6 +167,7 @@ func (r Rules) toC() *C.cutsnap_Rules {
 		min_duration:  C.uint32_t(r.MinDuration),
 		max_duration:  C.uint32_t(r.MaxDuration),
 		min_pause:     C.uint32_t(r.MinPause),
+		video_end:     C.uint32_t(r.VideoEnd),
 	}
 }
 

@@ -62,6 +62,24 @@ func TestTheStricterRulesArrive(t *testing.T) {
 	}
 }
 
+func TestTheVideoEndArrives(t *testing.T) {
+	for _, c := range []struct {
+		videoEnd, start, end uint32
+		runs                 []Run
+	}{
+		{0, 960, 1008, nil},
+		{1000, 952, 1000, nil},
+		{990, 960, 1005, []Run{{0, 1, 0}}},
+	} {
+		rules, track := strict, Track{[]uint32{960}, []uint32{1005}, []uint32{35}}
+		rules.VideoEnd = c.videoEnd
+		runs, err := Snap(track, nil, rules)
+		if err != nil || track.Starts[0] != c.start || track.Ends[0] != c.end || !slices.Equal(runs, c.runs) {
+			t.Errorf("with an end at %d, got %v, %v, %v", c.videoEnd, track, runs, err)
+		}
+	}
+}
+
 func TestEachRunArrivesOnceAndInOrder(t *testing.T) {
 	before := Track{
 		Starts: []uint32{100, 130, 160, 300, 400, 500, 530},

@@ -67,6 +67,8 @@ func checkRules(t *testing.T, before, after Track, cuts []uint32, rules Rules, r
 		case end-start < int64(rules.MinDuration),
 			rules.MaxDuration != 0 && end-start > int64(rules.MaxDuration):
 			t.Fatalf("%d lasts %d frames", i, end-start)
+		case rules.VideoEnd != 0 && end > int64(rules.VideoEnd):
+			t.Fatalf("%d ends after the video", i)
 		case i+1 < len(after.Starts) && int64(after.Starts[i+1])-end < int64(rules.MinGap):
 			t.Fatalf("%d lacks its gap", i)
 		case !hasCut(start, start) && hasCut(start, start+int64(rules.BeforeCut)),
@@ -103,6 +105,29 @@ func TestTheStricterRulesAtFullSize(t *testing.T) {
 		before, cuts := makeFilm(1, c.count)
 		rules, track := strict, before.clone()
 		rules.MaxShift = c.shift
+		runs, err := Snap(track, cuts, rules)
+		if err != nil {
+			t.Fatal(err)
+		}
+		if listed := checkRules(t, before, track, cuts, rules, runs); listed > c.mostListed {
+			t.Errorf("with a shift of %d, %d were listed", c.shift, listed)
+		}
+	}
+}
+
+func TestATrimmedVideoAtFullSize(t *testing.T) {
+	for _, c := range []struct {
+		count, trimmed, mostListed int
+		shift                      uint32
+		rules                      Rules
+	}{
+		{1_000_000, 500_000, 550_000, 12, house},
+		{1_000_000, 2, 0, math.MaxUint32, house},
+		{2000, 2, 0, math.MaxUint32, strict},
+	} {
+		before, cuts := makeFilm(1, c.count)
+		rules, track := c.rules, before.clone()
+		rules.MaxShift, rules.VideoEnd = c.shift, before.Starts[c.count-c.trimmed]
 		runs, err := Snap(track, cuts, rules)
 		if err != nil {
 			t.Fatal(err)

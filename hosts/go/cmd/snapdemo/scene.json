@@ -1,7 +1,7 @@
 {
-  "starts": [97, 300, 332, 500, 541, 700, 757,  900],
-  "ends":  [202, 330, 400, 540, 560, 750, 767, 1070],
-  "chars":  [40,  28,  20,  10,  80,  25,   4,   30],
+  "starts": [97, 300, 332, 500, 541, 700, 757,  900, 1150],
+  "ends":  [202, 330, 400, 540, 560, 750, 767, 1070, 1205],
+  "chars":  [40,  28,  20,  10,  80,  25,   4,   30,   20],
   "cuts": [100, 200, 620],
   "rules": {
     "frameRate": {"count": 24000, "seconds": 1001},
@@ -12,6 +12,7 @@
     "afterCut": 11,
     "minDuration": 20,
     "maxDuration": 168,
-    "minPause": 12
+    "minPause": 12,
+    "videoEnd": 1200
   }
 }
