@@ -4,10 +4,12 @@
 
 part of chain
 
-// A floor is as early as is allowed, or else is a safe frame that's no later than `limit`.
+// A floor is as early as is allowed, or else is a safe frame that's no later than `limit` or the
+// ceiling.
 spec fn Boundary.is_floor(self, low: Int, limit: Int, cuts: Cuts, limits: Limits) -> Bool {
   @earliest(limits) <= low <= @frame
-    and (low == @earliest(limits) or (low <= limit and not flickers(cuts.frames, low, @margin)))
+    and (low == @earliest(limits)
+      or (low <= min(limit, Int(limits.ceiling)) and not flickers(cuts.frames, low, @margin)))
 }
 
 // Whether a subtitle can't be placed, even by itself.
