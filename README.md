@@ -22,6 +22,7 @@ go run ./cmd/snapdemo < cmd/snapdemo/scene.json
 5: 700-750
 6: 757-767 -> 752-772
 7: 900-1070 -> 902-1070
+8: 1150-1205 -> 1150-1200
 can't meet the rules: 4 to 4, stuck at 4
 exit status 1
 ```
@@ -30,7 +31,7 @@ Subtitle 0 snaps to the cuts at 100 and 200. Subtitle 1 needs ten more frames, a
 because staying longer would move subtitle 2 as well. Subtitle 4 has far too much text, so it's
 listed and left as it was. Subtitle 3 ends a frame sooner to keep its gap from it. Subtitle 6
 grows to the least duration, in a way that also closes the blink before it. Subtitle 7 is cut to the
-longest.
+longest. Subtitle 8 is brought back to the end of the video, at 1200.
 
 ## Call it
 Build the library as above, and then in your own module, with the path to this folder:
@@ -66,9 +67,10 @@ func main() {
 		AfterCut:  11, // So does an end 1 to 11 frames after one.
 
 		// Each of these is off at 0.
-		MinDuration: 20,  // A subtitle lasts this long, even if it's quicker to read.
-		MaxDuration: 168, // It lasts no longer than this.
-		MinPause:    12,  // A blank of 3 to 11 frames blinks.
+		MinDuration: 20,   // A subtitle lasts this long, even if it's quicker to read.
+		MaxDuration: 168,  // It lasts no longer than this.
+		MinPause:    12,   // A blank of 3 to 11 frames blinks.
+		VideoEnd:    1000, // The first frame after the video.
 	})
 	if err != nil {
 		log.Fatal(err)
@@ -91,11 +93,16 @@ moves as few frames as it can.
 
 A *run* is a stretch of listed subtitles. It's as long as it can be, but ends at a pause of at least
 `max(MinGap, MinPause) + 2*MaxShift` frames in the given times. `End` is the index just past it, and
-`StuckAt` is where to start editing: its first subtitle that's too brief or too long, flickers,
-starts less than `MinGap` after an earlier one ends, or has a blink before it.
+`StuckAt` is where to start editing: its first subtitle that's too brief or too long, ends after
+`VideoEnd`, flickers, starts less than `MinGap` after an earlier one ends, or has a blink before it.
 
 Without `MinDuration`, a subtitle of very few characters may be cut to what they take to read.
-There's no last frame of the video, so the last subtitle may grow past it.
+
+A subtitle may end on `VideoEnd`, but no later. One that's given with a later end is brought back,
+and one that needs more time there starts sooner, which may move those before it. If that can't be
+done within `MaxShift` and the other rules, it's listed and keeps its late end. So a track can only
+outlast its video if something is listed. `VideoEnd` isn't a cut, and the frames between the last
+subtitle and it aren't a blank. The cuts that you pass still count, even those at or after it.
 
 Subtitles may overlap. `Snap` returns an error, and changes nothing, if a rate has a zero in it,
 `MaxDuration` isn't 0 and is less than `MinDuration` (`ErrMaxBelowMin`), the slices differ in
@@ -107,7 +114,7 @@ finer rules.
 Time and memory grow with how far subtitles may have to be pushed, up to `MaxShift`. In an ordinary
 film they soon level off. In one that's crowded throughout, they grow in step with the shift.
 `MaxDuration` and `MinPause` give each subtitle more times that are worth weighing. These figures
-are for 2,000 subtitles, with the three rules at 0, or at 20, 168 and 12.
+are for 2,000 subtitles, with those two and `MinDuration` at 0, or as in the example above.
 
 | Film | Rules | Shift of 24 | 120 | 1,000 |
 |-|-|-|-|-|
@@ -122,6 +129,11 @@ is reused after each pause that would end a run, so a shift that's wider than th
 scenes costs far more on a long track. With the rules on, a million subtitles in ordinary scenes
 take 6 s and under 64 MiB at a shift of 12, but don't fit in 1 GiB at 120.
 
+`VideoEnd` costs nothing in itself, but bringing subtitles back is a push like any other. With no
+limit on the shift, two that lie after the video add no time that can be measured, a hundred take
+100 to 200 ms, and five hundred don't fit in 1 GiB. At a shift of 1,000 or less, the ordinary film
+takes under 30 ms wherever it's trimmed.
+
 ## What's proved
 These are the claims on `snap` in cutsnap.stet, and they hold for input of any size.
 - Every call finishes, with an answer or a refusal, unless it runs out of memory. No index, sum or
@@ -130,6 +142,8 @@ These are the claims on `snap` in cutsnap.stet, and they hold for input of any s
   reason that's given is true, and a subtitle that it names is the first at fault. The rates are
   checked first, and then the durations.
 - No start or end moves farther than `MaxShift`.
+- Unless `VideoEnd` is 0, no end is moved to a frame after it, and only a listed subtitle ends after
+  it.
 - Starts stay in order, and an unlisted subtitle keeps the gap from every other, listed or not.
 - Each unlisted subtitle lasts long enough to read, is no briefer than `MinDuration` and no longer
   than `MaxDuration`, doesn't flicker, and has no blink on either side.
@@ -138,8 +152,9 @@ These are the claims on `snap` in cutsnap.stet, and they hold for input of any s
 - No such timing that lists as few moves fewer frames in all.
 - Runs come once and in order. None crosses a pause of `max(MinGap, MinPause) + 2*MaxShift`, and two
   only meet at such a pause.
-- `StuckAt` is the run's first subtitle that's too brief or too long, flickers, starts too soon
-  after an earlier one ends, or has a blink before it. It goes by the ends in the answer.
+- `StuckAt` is the run's first subtitle that's too brief or too long, ends after `VideoEnd`,
+  flickers, starts too soon after an earlier one ends, or has a blink before it. It goes by the ends
+  in the answer.
 
 The proofs stop at that function. They don't cover the Go package or the C that joins it to the
 library, and they don't say how much time or memory a call takes.
@@ -147,10 +162,11 @@ library, and they don't say how much time or memory a call takes.
 ## What's only tested
 - How ties are broken. tests/model.tests compares whole answers with a search of every timing, for
   up to 4 subtitles, and with a search of every frame, for up to 40 with shifts of up to 24 and for
-  small heaps of overlapping subtitles, where ties are common. It does each with the three rules at
-  0, and with them on.
+  small heaps of overlapping subtitles, where ties are common. It does each with the rules on
+  durations and blinks at 0, with them on, and with a `VideoEnd`. So it's only tested that a rule
+  at 0 has no effect on a tie, and that an end on `VideoEnd` doesn't count as on a cut in one.
 - That a call stays quick when one end is hours late, a margin is very wide, one subtitle can't be
-  mended at any shift, or a run is very long.
+  mended at any shift or lies far past the video, or a run is very long.
 - The Go package and the demo, including a million subtitles and many calls at once. test/hosts.sh
   runs those tests, and test/vendor.sh builds a caller that uses `go mod vendor`.
 - That slices which share memory are refused. The Go package checks that on every call.
