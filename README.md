@@ -114,7 +114,8 @@ finer rules.
 Time and memory grow with how far subtitles may have to be pushed, up to `MaxShift`. In an ordinary
 film they soon level off. In one that's crowded throughout, they grow in step with the shift.
 `MaxDuration` and `MinPause` give each subtitle more times that are worth weighing. These figures
-are for 2,000 subtitles, with those two and `MinDuration` at 0, or as in the example above.
+are for 2,000 subtitles, with `MinDuration`, `MaxDuration` and `MinPause` at 0, or at 20, 168 and
+12.
 
 | Film | Rules | Shift of 24 | 120 | 1,000 |
 |-|-|-|-|-|
@@ -132,7 +133,7 @@ take 6 s and under 64 MiB at a shift of 12, but don't fit in 1 GiB at 120.
 `VideoEnd` costs nothing in itself, but bringing subtitles back is a push like any other. With no
 limit on the shift, two that lie after the video add no time that can be measured, a hundred take
 100 to 200 ms, and five hundred don't fit in 1 GiB. At a shift of 1,000 or less, the ordinary film
-takes under 30 ms wherever it's trimmed.
+took under 30 ms at each of nine places for its end.
 
 ## What's proved
 These are the claims on `snap` in cutsnap.stet, and they hold for input of any size.
