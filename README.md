@@ -137,28 +137,39 @@ took under 30 ms at each of nine places for its end.
 
 ## What's proved
 These are the claims on `snap` in cutsnap.stet, and they hold for input of any size.
-- Every call finishes, with an answer or a refusal, unless it runs out of memory. No index, sum or
-  other check can fail.
-- Input is refused for the first five reasons above and no other, and then nothing changes. The
-  reason that's given is true, and a subtitle that it names is the first at fault. The rates are
-  checked first, and then the durations.
-- No start or end moves farther than `MaxShift`.
-- Unless `VideoEnd` is 0, no end is moved to a frame after it, and only a listed subtitle ends after
-  it.
-- Starts stay in order, and an unlisted subtitle keeps the gap from every other, listed or not.
-- Each unlisted subtitle lasts long enough to read, is no briefer than `MinDuration` and no longer
-  than `MaxDuration`, doesn't flicker, and has no blink on either side.
-- Each listed subtitle keeps its exact times.
-- No timing that follows those rules lists fewer subtitles.
-- No such timing that lists as few moves fewer frames in all.
-- Runs come once and in order. None crosses a pause of `max(MinGap, MinPause) + 2*MaxShift`, and two
-  only meet at such a pause.
-- `StuckAt` is the run's first subtitle that's too brief or too long, ends after `VideoEnd`,
-  flickers, starts too soon after an earlier one ends, or has a blink before it. It goes by the ends
-  in the answer.
 
-The proofs stop at that function. They don't cover the Go package or the C that joins it to the
-library, and they don't say how much time or memory a call takes.
+Of every call:
+- It finishes with an answer or a refusal, and never crashes, unless it runs out of memory.
+- It's refused if a rate has a zero in it, `MaxDuration` isn't 0 and is less than `MinDuration`, the
+  slices differ in length, a subtitle ends before it starts, or the starts aren't in order. Nothing
+  else is refused. The rates are checked first, and then the durations.
+- A refusal changes nothing, and gives a true reason. If it names a subtitle, that's the first one
+  at fault.
+
+Of every answer:
+- Starts stay in order, and no start or end moves farther than `MaxShift`.
+- A listed subtitle keeps its exact times. So it may break any rule, and may end after the video.
+- Every other subtitle:
+  - lasts long enough to read, at least `MinDuration`, and at most `MaxDuration` if that's set
+  - ends by `VideoEnd`, if that's set
+  - doesn't flicker. A start or an end that's exactly on a cut never counts as flickering, however
+    near another cut is
+  - keeps `MinGap` from all the others, listed or not, and has no blink on either side
+- No answer that follows these rules lists fewer subtitles. One that could be mended may still be
+  listed, to make room for others.
+- No such answer that lists as few moves fewer frames in all.
+
+Of the runs:
+- They come in order, and no subtitle is in two of them.
+- Listed subtitles that are next to each other are in one run, unless the given times have a pause
+  of at least `max(MinGap, MinPause) + 2*MaxShift` frames between them. A run always ends there.
+- `StuckAt` is the run's first subtitle that's too brief or too long, ends after `VideoEnd`,
+  flickers, starts less than `MinGap` after an earlier one ends, or has a blink before it. Gaps and
+  blinks are measured in the answer, after its neighbors have moved.
+
+The proofs stop at `snap`. They don't cover the Go package, which also refuses slices that share
+memory, or the C that joins it to the library. They don't say how much time or memory a call takes,
+or which of two equally good answers is given.
 
 ## What's only tested
 - How ties are broken. tests/model.tests compares whole answers with a search of every timing, for
