@@ -313,6 +313,28 @@ test "the shortest and the longest video are taken at their word" {
     == Snapped { times: [(last_frame - 4, last_frame)] }
 }
 
+test "a subtitle that's too long keeps its start, even if a later one would be on a cut" {
+  long: List<(u32, u32, u32)> = [(100, 280, 20)]
+  expect snapped(long, [], clip) == Snapped { times: [(100, 268)] }
+  expect snapped(long, [112], clip) == Snapped { times: [(100, 268)] }
+
+  wide = Rules { ..clip, max_shift: 1_000 }
+  expect snapped([(100, 1_005, 20)], [], wide) == Snapped { times: [(100, 268)] }
+  expect snapped([(100, 1_005, 20)], [500], wide) == Snapped { times: [(100, 268)] }
+}
+
+test "a subtitle that's too long starts only as late as the other rules need" {
+  expect snapped([(100, 280, 20)], [262], clip) == Snapped { times: [(106, 274)] }
+  expect snapped([(100, 290, 20)], [], clip) == Snapped { times: [(110, 278)] }
+}
+
+test "moving least comes before keeping the start of a subtitle that's too long" {
+  expect snapped([(100, 280, 20), (282, 340, 20)], [], clip)
+    == Snapped { times: [(100, 268), (282, 340)] }
+  expect snapped([(100, 275, 20), (277, 340, 20)], [], clip)
+    == Snapped { times: [(107, 275), (277, 340)] }
+}
+
 const hour = 24 * 3_600  // In frames.
 const unlimited = Rules { ..usual, max_shift: last_frame }
 
