@@ -80,6 +80,9 @@ export fn snap(
   claim if succeeds { lists_fewest(given, cuts, rules, result) }
   claim if succeeds { moves_least(given, cuts, rules, starts, ends, result) }
 
+  // None that does as well on both moves the starts of the subtitles that were too long any less.
+  claim if succeeds { drifts_least(given, cuts, rules, starts, ends, result) }
+
   // Runs are listed once and in order. Each is as long as it can be without crossing a long pause.
   claim if succeeds { are_whole_and_ordered(given, rules, result) }
 
@@ -109,7 +112,7 @@ export fn snap(
   unmet
 }
 
-// The claims are written in the terms from here to `moves_least`.
+// The claims are written in the terms from here to `drifts_least`.
 
 spec fn is_listed(unmet: [Run], i: Int) -> Bool {
   any run in unmet { run.first <= i < run.end }
@@ -297,6 +300,39 @@ spec fn moves_least(
         other.spots.map(spot => spot.end),
         count,
       )
+    }
+  }
+}
+
+// How many frames the starts move in all, of those among the first `count` subtitles that were
+// given longer than is allowed.
+spec fn total_drift(given: Track, rules: Rules, starts: [u32], count: Int) -> Int {
+  i = count - 1
+  if not (0 <= i < min(starts.size, min(given.starts.size, given.ends.size))) { return 0 }
+  was_too_long = 0 < rules.max_duration < Int(given.ends[i]) - given.starts[i]
+  total_drift(given, rules, starts, i)
+    + if was_too_long { (Int(starts[i]) - given.starts[i]).abs() } else { 0 }
+}
+
+// Whether every timing that lists no more subtitles, and moves no farther, drifts at least as far.
+spec fn drifts_least(
+  given: Track,
+  cuts: [u32],
+  rules: Rules,
+  starts: [u32],
+  ends: [u32],
+  unmet: [Run],
+) -> Bool {
+  count = given.starts.size
+  every other: Timing {
+    other_starts = other.spots.map(spot => spot.start)
+    other_ends = other.spots.map(spot => spot.end)
+    if other.spots.size == count
+        and is_allowed(given, cuts, rules, other.spots)
+        and other.spots.count(spot => spot.is_kept) <= listed_count(given, unmet)
+        and total_shift(given, other_starts, other_ends, count)
+          <= total_shift(given, starts, ends, count) {
+      total_drift(given, rules, starts, count) <= total_drift(given, rules, other_starts, count)
     }
   }
 }

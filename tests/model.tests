@@ -27,8 +27,9 @@ fn Film.is_allowed(self, subtitle: Subtitle) -> Bool {
 data Timing {
   subtitles: List<Subtitle> = [],
   listed: List<Bool> = [],
-  // How many are listed, the frames moved, and minus the boundaries on cuts.
-  score: (Int, Int, Int) = (0, 0, 0),
+  // How many are listed, the frames moved, those moved by the starts of subtitles that were too
+  // long, and minus the boundaries on cuts.
+  score: (Int, Int, Int, Int) = (0, 0, 0, 0),
 }
 
 // Whether this timing is the one that NOTES.md asks for, of the two.
@@ -71,13 +72,15 @@ fn Film.blinks(self, earlier: [Subtitle], start: Int) -> Bool {
 
 fn Film.extended(self, timing: Timing, next: Subtitle, is_listed: Bool) -> Timing {
   given = @subtitles[timing.subtitles.size]
-  (listed, moved, off_cuts) = timing.score
+  was_too_long = @rules.max_duration != 0 and given.end - given.start > @rules.max_duration
+  (listed, moved, drifted, off_cuts) = timing.score
   Timing {
     subtitles: timing.subtitles + [next],
     listed: timing.listed + [is_listed],
     score: (
       listed + Int(is_listed),
       moved + (next.start - given.start).abs() + (next.end - given.end).abs(),
+      drifted + if was_too_long { (next.start - given.start).abs() } else { 0 },
       off_cuts - Int(@cuts.has(next.start)) - Int(@cuts.has(next.end)),
     ),
   }
