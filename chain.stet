@@ -13,7 +13,9 @@ pub data Boundary {
   // The fewest frames from it to the next boundary.
   room: Length,
   margin: Margin,
-}
+  // An anchored boundary's movement is also called drift, and breaks ties.
+  is_anchored: Bool = false,
+} where room > 0 or not is_anchored
 
 // The limits that are the same for every subtitle, in frames.
 pub data Limits {
@@ -133,8 +135,10 @@ type Step = placed | kept_after_earlier | kept_after_kept
 data Choice {
   // The first frame that's left for placing the next boundary.
   free_from: Int,
-  // These two are totals for the chain so far. Each frame of movement costs 1.
+  // These three are totals for the chain so far. Each frame of movement costs 1.
   cost: i128,
+  // This fits, since no two anchored boundaries are placed on the same frame.
+  drift: u64,
   on_cuts: Int,
   step: Step,
   // Which choice this one follows in that row. A row has one for a frame at most.
@@ -142,7 +146,14 @@ data Choice {
 }
 
 // What the first boundary follows. It's so long ago that no blank after it could blink.
-const origin = Choice { free_from: -last_frame, cost: 0, on_cuts: 0, step: :placed, previous: 0 }
+const origin = Choice {
+  free_from: -last_frame,
+  cost: 0,
+  drift: 0,
+  on_cuts: 0,
+  step: :placed,
+  previous: 0,
+}
 
 type Slack = Int where -last_frame - 1 <= it <= last_frame
 
@@ -194,7 +205,7 @@ data Stage {
 }
 
 // Returns a spot for each subtitle. Of the placements that keep the fewest and then move least,
-// it's the one with the most boundaries on cuts, and of those the latest.
+// it's the one that drifts least, then has the most boundaries on cuts, and then is the latest.
 pub fn place(chain: [Boundary], cuts: Cuts, limits: Limits) -> List<Spot> {
   proved require is_chain(chain)
   claim is_best(chain, cuts, limits, result)
@@ -443,9 +454,11 @@ fn choices(
 
     var may_skip = true
     if sweep.best_to_follow(earlier, wait, frame, chain, stages) is some(previous) {
+      moved = (frame - boundary.frame).abs()
       choice = Choice {
         free_from: frame + boundary.room,
-        cost: earlier[previous].cost + i128((frame - boundary.frame).abs()),
+        cost: earlier[previous].cost + i128(moved),
+        drift: earlier[previous].drift + if boundary.is_anchored { u64(moved) } else { 0 },
         on_cuts: earlier[previous].on_cuts + Int(cuts.footing(frame, boundary.margin) is :on_cut),
         step: :placed,
         previous: u32(previous),
@@ -587,7 +600,9 @@ fn overtakes(choice: Choice, other: Choice, chain: [Boundary], stages: [Stage]) 
 }
 
 fn Choice.is_better_than(self, other: Choice) -> Bool {
-  @cost < other.cost or (@cost == other.cost and @on_cuts > other.on_cuts)
+  if @cost != other.cost { return @cost < other.cost }
+  if @drift != other.drift { return @drift < other.drift }
+  @on_cuts > other.on_cuts
 }
 
 // Returns the choices that keep the stage's subtitle where it is.
@@ -625,6 +640,7 @@ fn Choice.then_keep(self, end: Boundary, on_cuts: Int, step: Step, previous: Siz
     // Kept subtitles may overlap, so an earlier one may be in the way for longer.
     free_from: max(@free_from, end.frame + end.room),
     cost: @cost + keeping_cost,
+    drift: @drift,
     on_cuts: @on_cuts + on_cuts,
     step,
     previous: u32(previous),
@@ -719,7 +735,8 @@ fn wins(choice: Choice, other: Choice, chain: [Boundary], stages: [Stage]) -> Bo
     if ours == theirs { break }
 
     // A kept row is in order of lateness where its choices tie, so there's no need to go on.
-    is_tied = ours.cost == theirs.cost and ours.on_cuts == theirs.on_cuts
+    is_tied =
+      ours.cost == theirs.cost and ours.drift == theirs.drift and ours.on_cuts == theirs.on_cuts
     if is_tied and ours.step is :kept_after_kept and theirs.step is :kept_after_kept {
       return ours.previous > theirs.previous
     }

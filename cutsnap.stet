@@ -375,6 +375,7 @@ fn boundaries(track: Track, first: Size, end: Size, rules: Rules) -> List<Bounda
       frame: track.starts[i],
       room: rules.shortest(track.chars[i]),
       margin: start_margin(rules),
+      is_anchored: track.ends[i] - track.starts[i] > rules.longest(),
     })
 
     list.push(Boundary { frame: track.ends[i], room: rules.min_gap, margin: end_margin(rules) })

@@ -160,14 +160,14 @@ test "a subtitle is cut to the longest duration, or else is listed" {
     (1_000, 1_168, 85),
   ]
   expect snapped(subtitles, [100], strict) == Snapped {
-    times: [(88, 256), (412, 580), (700, 900), (1_000, 1_168)],
+    times: [(88, 256), (410, 578), (700, 900), (1_000, 1_168)],
     unmet: [run(2, 3, 2), run(3, 4, 3)],
   }
 }
 
 test "the least and the longest duration may be equal, and a longest of 0 is no limit" {
   expect snapped([(100, 130, 5)], [], Rules { ..strict, max_duration: 20 })
-    == Snapped { times: [(110, 130)] }
+    == Snapped { times: [(100, 120)] }
   expect snapped([(100, 120, 5)], [], Rules { ..strict, min_duration: 21, max_duration: 0 })
     == Snapped { times: [(100, 121)] }
 }

@@ -53,8 +53,8 @@ func TestTheStricterRulesArrive(t *testing.T) {
 		Chars:  []uint32{5, 5, 5, 5},
 	}
 	want := Track{
-		Starts: []uint32{100, 202, 400, 462},
-		Ends:   []uint32{120, 370, 450, 500},
+		Starts: []uint32{100, 200, 400, 462},
+		Ends:   []uint32{120, 368, 450, 500},
 		Chars:  slices.Clone(track.Chars),
 	}
 	if runs, err := Snap(track, nil, strict); err != nil || runs != nil || !reflect.DeepEqual(track, want) {

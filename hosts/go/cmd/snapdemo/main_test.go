@@ -18,7 +18,7 @@ const sceneReport = `0: 97-202 -> 100-200
 4: 541-560
 5: 700-750
 6: 757-767 -> 752-772
-7: 900-1070 -> 902-1070
+7: 900-1070 -> 900-1068
 8: 1150-1205 -> 1150-1200
 can't meet the rules: 4 to 4, stuck at 4
 `
