@@ -193,6 +193,9 @@ data Window {
   next_wait: Wait,
 }
 
+// What's needed of a choice for a start once the ends have been weighed, to trace back through it.
+data Start { frame: u32, previous: u32 }
+
 // The rows of choices that one subtitle's end may follow.
 data Stage {
   // How the subtitles before it may end.
@@ -201,7 +204,7 @@ data Stage {
   // follow these at any distance, so they're needed even where a choice in `earlier` beats them.
   kept: List<Choice>,
   // Where it may start.
-  starts: List<Choice>,
+  starts: List<Start>,
 }
 
 // Returns a spot for each subtitle. Of the placements that keep the fewest and then move least,
@@ -245,8 +248,8 @@ fn search(
     (to_start, to_end) = windows(start, end, floors, ends[ends.size - 1].free_from, cuts, limits)
     start_wait = to_start.wait
     starts = choices(ends, to_start, cuts, chain, stages)
-    stage = Stage { earlier: ends, kept, starts }
-    ends = choices(stage.starts, to_end, cuts, chain, stages)
+    stage = Stage { earlier: ends, kept, starts: starts.map(choice => choice.as_start(start)) }
+    ends = choices(starts, to_end, cuts, chain, stages)
     kept = if may_keep {
       stage.ways_to_keep(start_wait, start, end, cuts, chain, stages)
     } else {
@@ -254,7 +257,7 @@ fn search(
     }
 
     stages.push(stage)
-    spec weighing = Weighing { stage: stages[i], to_start, to_end, placed: ends }
+    spec weighing = Weighing { stage: stages[i], to_start, to_end, starts, placed: ends }
     proof table_grows(task, before, stages)
     proof placed_are_real(task, i, weighing)
     if may_keep {
@@ -599,6 +602,10 @@ fn overtakes(choice: Choice, other: Choice, chain: [Boundary], stages: [Stage]) 
   }
 }
 
+fn Choice.as_start(self, start: Boundary) -> Start {
+  Start { frame: u32(@free_from - start.room), previous: @previous }
+}
+
 fn Choice.is_better_than(self, other: Choice) -> Bool {
   if @cost != other.cost { return @cost < other.cost }
   if @drift != other.drift { return @drift < other.drift }
@@ -715,6 +722,8 @@ fn kept_row(
     last_key
   })
 
+  // This row is held until the search ends, and often has just one choice.
+  row.shrink_to_fit()
   row
 }
 
@@ -767,11 +776,7 @@ fn step_back(chain: [Boundary], stages: [Stage], i: Size, choice: Choice) -> (Sp
     :kept_after_kept => (unmoved, stage.kept[choice.previous])
     :placed => {
       chosen = stage.starts[choice.previous]
-      spot = Spot {
-        start: u32(chosen.free_from - start.room),
-        end: u32(choice.free_from - end.room),
-      }
-
+      spot = Spot { start: chosen.frame, end: u32(choice.free_from - end.room) }
       (spot, stage.earlier[chosen.previous])
     }
   }

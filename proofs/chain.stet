@@ -261,7 +261,7 @@ spec fn Stage.is_way_to_keep(
   way: Choice,
 ) -> Bool {
   before = @before(way)
-  @leads_to(start, end, way)
+  @leads_to(end, way)
     and way.step is not :placed
     and (way.step is :kept_after_kept or wait.allows(start.frame - before.free_from))
     and way.free_from == max(before.free_from, end.frame + end.room)
@@ -292,13 +292,12 @@ spec fn Stage.has_ways_to_keep(
 }
 
 // Whether a choice for the stage's end can be followed back through it.
-spec fn Stage.leads_to(self, start: Boundary, end: Boundary, choice: Choice) -> Bool {
+spec fn Stage.leads_to(self, end: Boundary, choice: Choice) -> Bool {
   match choice.step {
     :kept_after_earlier => choice.previous < @earlier.size
     :kept_after_kept => choice.previous < @kept.size
     :placed => choice.previous < @starts.size
       and @starts[choice.previous].previous < @earlier.size
-      and 0 <= @starts[choice.previous].free_from - start.room <= last_frame
       and 0 <= choice.free_from - end.room <= last_frame
   }
 }
@@ -317,9 +316,8 @@ spec fn Stage.before(self, choice: Choice) -> Choice {
 }
 
 spec fn Stage.spot_of(self, start: Boundary, end: Boundary, choice: Choice) -> Spot {
-  if choice.step is :placed and @leads_to(start, end, choice) {
-    first = @starts[choice.previous].free_from - start.room
-    return Spot { start: u32(first), end: u32(choice.free_from - end.room) }
+  if choice.step is :placed and @leads_to(end, choice) {
+    return Spot { start: @starts[choice.previous].frame, end: u32(choice.free_from - end.room) }
   }
 
   Spot { start: start.frame, end: end.frame, is_kept: true }
@@ -329,8 +327,7 @@ spec fn Stage.spot_of(self, start: Boundary, end: Boundary, choice: Choice) -> S
 spec fn leads_back(chain: [Boundary], stages: [Stage], count: Int, choice: Choice) -> Bool {
   i = count - 1
   count == 0
-    or (0 <= i < min(stages.size, chain.size / 2)
-      and stages[i].leads_to(chain[2 * i], chain[2 * i + 1], choice))
+    or (0 <= i < min(stages.size, chain.size / 2) and stages[i].leads_to(chain[2 * i + 1], choice))
 }
 
 spec fn is_linked(chain: [Boundary], stages: [Stage]) -> Bool {
@@ -385,7 +382,7 @@ spec fn Task.is_real(self, stage: Stage, i: Int, choice: Choice) -> Bool {
   spot = stage.spot_of(start, end, choice)
   before = stage.before(choice)
   moved = (Int(spot.start) - start.frame).abs() + (Int(spot.end) - end.frame).abs()
-  stage.leads_to(start, end, choice)
+  stage.leads_to(end, choice)
     and spot.suits(start, end, @cuts, @limits)
     and (@wait().allows(spot.start - before.free_from)
       or (spot.is_kept and before.step is not :placed))
@@ -430,10 +427,16 @@ spec fn Task.are_rows(self, stages: [Stage], ends: [Choice], kept: [Choice]) -> 
 }
 
 // What `search` works out in placing one subtitle.
-data Weighing { stage: Stage, to_start: Window, to_end: Window, placed: List<Choice> }
+data Weighing {
+  stage: Stage,
+  to_start: Window,
+  to_end: Window,
+  starts: List<Choice>,
+  placed: List<Choice>,
+}
 
 spec fn Task.has_weighed(self, i: Int, weighing: Weighing) -> Bool {
-  Weighing { stage, to_start, to_end, placed } = weighing
+  Weighing { stage, to_start, to_end, starts, placed } = weighing
   if not (0 <= i < @chain.size / 2 and @lows.size == @chain.size) { return false }
   latest = stage.earlier.last() else return false
   floors = (@lows[2 * i], @lows[2 * i + 1])
@@ -448,8 +451,13 @@ spec fn Task.has_weighed(self, i: Int, weighing: Weighing) -> Bool {
       to_start,
       to_end,
     )
-    and is_row(stage.starts, stage.earlier, to_start, @cuts)
-    and is_row(placed, stage.starts, to_end, @cuts)
+    and is_row(starts, stage.earlier, to_start, @cuts)
+    and is_row(placed, starts, to_end, @cuts)
+    and stage.starts.size == starts.size
+    and every k in 0..starts.size {
+      stage.starts[k].frame + @chain[2 * i].room == starts[k].free_from
+        and stage.starts[k].previous == starts[k].previous
+    }
 }
 
 proof fn table_grows(task: Task, before: [Stage], stages: [Stage]) {
@@ -607,7 +615,7 @@ proof fn frames_are_reached(
     other.cost + (first - start.frame).abs() + (last - end.frame).abs(),
   )
 
-  prove has_weighed(weighing.stage.starts, weighing.stage.earlier, to_start, task.cuts, first)
+  prove has_weighed(weighing.starts, weighing.stage.earlier, to_start, task.cuts, first)
 }
 
 proof fn spot_is_reached(task: Task, i: Int, weighing: Weighing, other: Choice, spot: Spot) {

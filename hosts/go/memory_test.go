@@ -85,7 +85,7 @@ func TestMemoryIsCappedAtAGibibyteUnlessItsSet(t *testing.T) {
 	}
 
 	// If the library's use of memory changes, the cases that set MaxMemory say to resize these.
-	under, over := makeCrowd(190_000), makeCrowd(210_000)
+	under, over := makeCrowd(265_000), makeCrowd(295_000)
 	for _, c := range []struct {
 		track     Track
 		maxMemory uint
