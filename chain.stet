@@ -102,17 +102,35 @@ pub spec fn movement(chain: [Boundary], spots: [Spot], count: Int) -> Int {
     + (Int(spots[i].end) - chain[2 * i + 1].frame).abs()
 }
 
+// How far the anchored boundaries of the first `count` subtitles move in all.
+pub spec fn drift(chain: [Boundary], spots: [Spot], count: Int) -> Int {
+  claim 0 <= result <= 2 * max(count, 0) * last_frame
+
+  i = count - 1
+  if not (0 <= i < min(chain.size / 2, spots.size)) { return 0 }
+  drift(chain, spots, i)
+    + chain[2 * i].drift_to(spots[i].start)
+    + chain[2 * i + 1].drift_to(spots[i].end)
+}
+
+spec fn Boundary.drift_to(self, frame: Int) -> Int {
+  if @is_anchored { (frame - @frame).abs() } else { 0 }
+}
+
 // Any placement that a claim compares with the one that was found.
 pub spec data Rival { spots: List<Spot> }
 
-// Whether these spots fit, and any others that do keep more, or keep as many and move as far.
+// Whether these spots fit, and no others that do are better. Keeping fewer counts first, then
+// moving less, and then drifting less.
 pub spec fn is_best(chain: [Boundary], cuts: Cuts, limits: Limits, spots: [Spot]) -> Bool {
   count = spots.size
   2 * count == chain.size and fits(chain, cuts, limits, spots, count) and every rival: Rival {
     if fits(chain, cuts, limits, rival.spots, count) {
       kept_count(spots, count) < kept_count(rival.spots, count)
         or (kept_count(spots, count) == kept_count(rival.spots, count)
-          and movement(chain, spots, count) <= movement(chain, rival.spots, count))
+          and (movement(chain, spots, count) < movement(chain, rival.spots, count)
+            or (movement(chain, spots, count) == movement(chain, rival.spots, count)
+              and drift(chain, spots, count) <= drift(chain, rival.spots, count))))
     }
   }
 }
@@ -556,10 +574,12 @@ fn Sweep.line_up(edit self, row: [Choice]) {
   claim never panics
   claim 0 < @next_best.size <= before.size + 1 and @next_best[@next_best.size - 1] == @entered
   claim every p in 0..@next_best.size - 1 {
-    @next_best[p] == before[p] and row[before[p]].cost <= row[@entered].cost
+    @next_best[p] == before[p] and row[before[p]].price() <= row[@entered].price()
   }
 
-  claim every p in @next_best.size - 1..before.size { row[before[p]].cost >= row[@entered].cost }
+  claim every p in @next_best.size - 1..before.size {
+    row[before[p]].price() >= row[@entered].price()
+  }
 
   while @next_best.last() is some(at) and not row[at].is_better_than(row[@entered]) {
     @next_best.pop_back()
@@ -593,7 +613,7 @@ fn overtakes(choice: Choice, other: Choice, chain: [Boundary], stages: [Stage]) 
       and leads_back(chain, stages, stages.size, choice)
       and leads_back(chain, stages, stages.size, other))
   claim never panics
-  claim if result { choice.cost <= other.cost } else { other.cost <= choice.cost }
+  claim if result { choice.price() <= other.price() } else { other.price() <= choice.price() }
 
   if choice.step is :placed {
     not other.is_better_than(choice)
@@ -670,14 +690,14 @@ fn unbeaten(
   claim never panics
   claim is_ordered(result) and result.size <= last_frame + 1
   claim every choice in result { (old ways).has(choice) }
-  claim every way in old ways { reaches(result, next_wait, way.free_from, way.cost) }
+  claim every way in old ways { reaches(result, next_wait, way.free_from, way.price()) }
 
   ways.sort_by_int(way => way.free_from)
   var row = List<Choice>(), best = 0
   for at, way in ways {
     invariant is_ordered(row) and every choice in row { ways[..at].has(choice) }
     invariant every k in 0..row.size { row[k].free_from >= gap_of(chain) + k }
-    invariant every k in 0..at { reaches(row, next_wait, ways[k].free_from, ways[k].cost) }
+    invariant every k in 0..at { reaches(row, next_wait, ways[k].free_from, ways[k].price()) }
 
     is_worse = row.size > 0 and not wins(way, row[best], chain, stages)
     if is_worse and next_wait.can_grow(way.free_from - row[best].free_from) { continue }
@@ -708,7 +728,9 @@ fn kept_row(
   claim never panics
   claim result.size <= last_frame + 1
   claim every choice in result { (old ways).has(choice) }
-  claim every way in old ways { reaches(result, wait.when_kept(), way.free_from, way.cost) }
+  claim every way in old ways {
+    reaches(result, wait.when_kept(), way.free_from, way.price())
+  }
 
   // The ways that follow a kept choice are in its row's order. Any other way is the last one.
   last = ways.last() else return []
@@ -734,7 +756,7 @@ fn wins(choice: Choice, other: Choice, chain: [Boundary], stages: [Stage]) -> Bo
   proved require leads_back(chain, stages, stages.size, choice),
     leads_back(chain, stages, stages.size, other)
   claim never panics
-  claim if result { choice.cost <= other.cost } else { other.cost <= choice.cost }
+  claim if result { choice.price() <= other.price() } else { other.price() <= choice.price() }
 
   if choice.is_better_than(other) { return true }
   if other.is_better_than(choice) { return false }

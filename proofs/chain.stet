@@ -48,6 +48,20 @@ spec fn are_floors(chain: [Boundary], cuts: Cuts, limits: Limits, lows: [u32], f
     and every i in first..chain.size / 2 { has_floors(chain, cuts, limits, lows, i) }
 }
 
+// The proof compares choices by one number, in which a unit of cost outweighs any drift.
+const cost_weight: i128 = 1 << 80
+
+spec fn Choice.price(self) -> Int { @cost * cost_weight + @drift }
+
+spec fn Boundary.price_at(self, frame: Int) -> Int {
+  (frame - @frame).abs() * cost_weight + @drift_to(frame)
+}
+
+spec fn Choice.kept_price(self) -> Int { @price() + keeping_cost * cost_weight }
+
+// Whether the drift is no more than if every frame so far had an anchored boundary from far away.
+spec fn Choice.has_bounded_drift(self) -> Bool { @drift <= max(@free_from, 0) * last_frame }
+
 spec fn is_ordered(row: [Choice]) -> Bool {
   every j in 0..row.size {
     every i in 0..j { row[i].free_from < row[j].free_from }
@@ -72,7 +86,7 @@ spec fn is_best_to_follow(row: [Choice], wait: Wait, frame: Int, found: Size?) -
   (found is not some(at) or (at < row.size and wait.allows(frame - row[at].free_from)))
     and every k in 0..row.size {
       not wait.allows(frame - row[k].free_from)
-        or (found is some(at) and row[at].cost <= row[k].cost)
+        or (found is some(at) and row[at].price() <= row[k].price())
     }
 }
 
@@ -81,11 +95,11 @@ spec fn Sweep.is_in_line(self, row: [Choice]) -> Bool {
   @entered <= row.size
     and (every p in 0..@next_best.size { @next_best[p] < @entered })
     and (every q in 0..@next_best.size {
-      every p in 0..q { row[@next_best[p]].cost <= row[@next_best[q]].cost }
+      every p in 0..q { row[@next_best[p]].price() <= row[@next_best[q]].price() }
     })
     and if @best is some(best) {
       best < @entered
-        and every p in 0..@next_best.size { row[best].cost <= row[@next_best[p]].cost }
+        and every p in 0..@next_best.size { row[best].price() <= row[@next_best[p]].price() }
     } else {
       @next_best.size == 0
     }
@@ -95,7 +109,7 @@ spec fn Sweep.is_in_line(self, row: [Choice]) -> Bool {
 spec fn outlasts(row: [Choice], wait: Wait, at: Int, other: Int) -> Bool {
   0 <= at < row.size
     and 0 <= other < row.size
-    and row[at].cost <= row[other].cost
+    and row[at].price() <= row[other].price()
     and (wait.most is none or other <= at)
 }
 
@@ -136,6 +150,7 @@ spec fn is_sound(row: [Choice], earlier: [Choice], window: Window, cuts: Cuts, u
       and choice.previous < earlier.size
       and window.wait.allows(frame - earlier[choice.previous].free_from)
       and choice.cost == earlier[choice.previous].cost + (frame - boundary.frame).abs()
+      and choice.drift == earlier[choice.previous].drift + boundary.drift_to(frame)
       and 0 <= choice.on_cuts - earlier[choice.previous].on_cuts <= 1
   }
 }
@@ -144,19 +159,21 @@ spec fn is_sound(row: [Choice], earlier: [Choice], window: Window, cuts: Cuts, u
 // overflows.
 spec fn is_within(row: [Choice], count: Int) -> Bool {
   row.size <= last_frame + 1 and every choice in row {
-    0 <= 2 * choice.cost <= count * keeping_cost and 0 <= choice.on_cuts <= count
+    0 <= 2 * choice.cost <= count * keeping_cost
+      and choice.has_bounded_drift()
+      and 0 <= choice.on_cuts <= count
   }
 }
 
 // Whether a choice costs no more than this, and can be followed by all that `free_from` can.
-spec fn stands_in(choice: Choice, wait: Wait, free_from: Int, cost: Int) -> Bool {
-  choice.cost <= cost
+spec fn stands_in(choice: Choice, wait: Wait, free_from: Int, price: Int) -> Bool {
+  choice.price() <= price
     and (choice.free_from == free_from
       or (wait.most is none and choice.free_from + wait.least <= free_from))
 }
 
-spec fn reaches(row: [Choice], wait: Wait, free_from: Int, cost: Int) -> Bool {
-  any choice in row { stands_in(choice, wait, free_from, cost) }
+spec fn reaches(row: [Choice], wait: Wait, free_from: Int, price: Int) -> Bool {
+  any choice in row { stands_in(choice, wait, free_from, price) }
 }
 
 // Each real way to place the boundary at `frame` is matched by a choice in the row.
@@ -174,7 +191,7 @@ spec fn has_weighed(
         row,
         window.next_wait,
         frame + boundary.room,
-        other.cost + (frame - boundary.frame).abs(),
+        other.price() + boundary.price_at(frame),
       )
     }
   }
@@ -266,6 +283,7 @@ spec fn Stage.is_way_to_keep(
     and (way.step is :kept_after_kept or wait.allows(start.frame - before.free_from))
     and way.free_from == max(before.free_from, end.frame + end.room)
     and way.cost == before.cost + keeping_cost
+    and way.drift == before.drift
     and 0 <= way.on_cuts - before.on_cuts <= 2
 }
 
@@ -278,16 +296,11 @@ spec fn Stage.has_ways_to_keep(
   row: [Choice],
 ) -> Bool {
   (every other in @kept {
-    reaches(
-      row,
-      wait.when_kept(),
-      max(other.free_from, end.frame + end.room),
-      other.cost + keeping_cost,
-    )
+    reaches(row, wait.when_kept(), max(other.free_from, end.frame + end.room), other.kept_price())
   })
     and every other in @earlier {
       not wait.allows(start.frame - other.free_from)
-        or reaches(row, wait.when_kept(), end.frame + end.room, other.cost + keeping_cost)
+        or reaches(row, wait.when_kept(), end.frame + end.room, other.kept_price())
     }
 }
 
@@ -371,8 +384,9 @@ spec fn Task.fits(self, spots: [Spot], count: Int) -> Bool {
 
 spec fn Task.wait(self) -> Wait { @limits.start_wait(gap_of(@chain)) }
 
-spec fn Task.cost(self, spots: [Spot], count: Int) -> Int {
-  kept_count(spots, count) * keeping_cost + movement(@chain, spots, count)
+spec fn Task.price(self, spots: [Spot], count: Int) -> Int {
+  (kept_count(spots, count) * keeping_cost + movement(@chain, spots, count)) * cost_weight
+    + drift(@chain, spots, count)
 }
 
 // Whether a choice is a real way to settle subtitle `i`, after the choice that it follows.
@@ -387,8 +401,10 @@ spec fn Task.is_real(self, stage: Stage, i: Int, choice: Choice) -> Bool {
     and (@wait().allows(spot.start - before.free_from)
       or (spot.is_kept and before.step is not :placed))
     and max(before.free_from, spot.end + end.room) == choice.free_from <= last_frame + end.room
-    and choice.cost == before.cost + if spot.is_kept { keeping_cost } else { moved }
-    and 0 <= choice.cost <= (i + 1) * if @may_keep { keeping_cost } else { 2 * last_frame }
+    and choice.cost == before.cost + (if spot.is_kept { keeping_cost } else { moved })
+    and 0 <= choice.cost <= (i + 1) * (if @may_keep { keeping_cost } else { 2 * last_frame })
+    and choice.drift == before.drift + start.drift_to(spot.start) + end.drift_to(spot.end)
+    and choice.has_bounded_drift()
     and 0 <= choice.on_cuts <= 2 * (i + 1)
 }
 
@@ -494,7 +510,7 @@ proof fn kept_match_ways(
   kept: [Choice],
 ) {
   require stage.has_ways_to_keep(wait, start, end, ways)
-  require every way in ways { reaches(kept, wait.when_kept(), way.free_from, way.cost) }
+  require every way in ways { reaches(kept, wait.when_kept(), way.free_from, way.price()) }
   claim stage.has_ways_to_keep(wait, start, end, kept)
 }
 
@@ -541,10 +557,10 @@ spec fn Task.free_after(self, rival: [Spot], count: Int) -> Int {
 }
 
 spec fn Task.matches(self, rival: [Spot], count: Int, ends: [Choice], kept: [Choice]) -> Bool {
-  (free_from, cost) = (@free_after(rival, count), @cost(rival, count))
-  reaches(ends, @wait(), free_from, cost)
+  (free_from, price) = (@free_after(rival, count), @price(rival, count))
+  reaches(ends, @wait(), free_from, price)
     and (not (0 < count <= rival.size and rival[count - 1].is_kept)
-      or reaches(kept, @wait().when_kept(), free_from, cost))
+      or reaches(kept, @wait().when_kept(), free_from, price))
 }
 
 // Whether a rival's first `count` subtitles are among the placements that this search looks at.
@@ -612,7 +628,7 @@ proof fn frames_are_reached(
     weighing.placed,
     task.wait(),
     last + end.room,
-    other.cost + (first - start.frame).abs() + (last - end.frame).abs(),
+    other.price() + start.price_at(first) + end.price_at(last),
   )
 
   prove has_weighed(weighing.starts, weighing.stage.earlier, to_start, task.cuts, first)
@@ -621,14 +637,14 @@ proof fn frames_are_reached(
 proof fn spot_is_reached(task: Task, i: Int, weighing: Weighing, other: Choice, spot: Spot) {
   spec start = task.chain[2 * i]
   spec end = task.chain[2 * i + 1]
-  spec cost = other.cost + (Int(spot.start) - start.frame).abs() + (Int(spot.end) - end.frame).abs()
+  spec price = other.price() + start.price_at(spot.start) + end.price_at(spot.end)
 
   require task.is_valid(), task.has_weighed(i, weighing), weighing.stage.earlier.has(other)
   require not spot.is_kept, spot.suits(start, end, task.cuts, task.limits)
   require weighing.to_start.low <= spot.start, weighing.to_end.low <= spot.end
   require task.wait().allows(spot.start - other.free_from)
 
-  claim reaches(weighing.placed, task.wait(), spot.end + end.room, cost)
+  claim reaches(weighing.placed, task.wait(), spot.end + end.room, price)
 
   if spot.start <= weighing.to_start.high {
     frames_are_reached(task, i, weighing, other, spot.start, spot.end)
@@ -640,7 +656,7 @@ proof fn spot_is_reached(task: Task, i: Int, weighing: Weighing, other: Choice, 
     // found.
     prove every first: u32 {
       if is_late_spot(start, end, free_from, task.cuts, task.limits, first, last) {
-        reaches(weighing.placed, task.wait(), spot.end + end.room, cost)
+        reaches(weighing.placed, task.wait(), spot.end + end.room, price)
       }
     } by {
       frames_are_reached(task, i, weighing, other, first, last)
@@ -652,14 +668,14 @@ proof fn pulled_rival_is_placed(task: Task, i: Int, weighing: Weighing, rival: [
   spec free_from = task.free_after(rival, i)
 
   require task.is_valid(), task.fits(rival, task.chain.size / 2), task.has_weighed(i, weighing)
-  require reaches(weighing.stage.earlier, task.wait(), free_from, task.cost(rival, i)),
+  require reaches(weighing.stage.earlier, task.wait(), free_from, task.price(rival, i)),
     not rival[i].is_kept
 
   claim reaches(
     weighing.placed,
     task.wait(),
     task.free_after(rival, i + 1),
-    task.cost(rival, i + 1),
+    task.price(rival, i + 1),
   )
 
   spec spot = task.pulled(rival[i], i, free_from)
@@ -667,7 +683,7 @@ proof fn pulled_rival_is_placed(task: Task, i: Int, weighing: Weighing, rival: [
   prove has_floors(task.chain, task.cuts, task.limits, task.lows, i)
   prove rival[i].suits(task.chain[2 * i], task.chain[2 * i + 1], task.cuts, task.limits)
   if weighing.stage.earlier.first_where(
-    other => stands_in(other, task.wait(), free_from, task.cost(rival, i))
+    other => stands_in(other, task.wait(), free_from, task.price(rival, i))
   ) is some(other) {
     spot_is_reached(task, i, weighing, other, spot)
   }
@@ -680,8 +696,8 @@ proof fn rows_match_rivals(task: Task, i: Int, weighing: Weighing, ends: [Choice
   require task.matches_rivals(i, stage.earlier, stage.kept)
   require not task.may_keep
     or stage.has_ways_to_keep(task.wait(), task.chain[2 * i], task.chain[2 * i + 1], kept)
-  require every way in weighing.placed { reaches(ends, task.wait(), way.free_from, way.cost) }
-  require every way in kept { reaches(ends, task.wait(), way.free_from, way.cost) }
+  require every way in weighing.placed { reaches(ends, task.wait(), way.free_from, way.price()) }
+  require every way in kept { reaches(ends, task.wait(), way.free_from, way.price()) }
 
   claim task.matches_rivals(i + 1, ends, kept)
 
@@ -707,7 +723,7 @@ proof fn trail_fits(task: Task, stages: [Stage], last: Choice, spots: [Spot], co
   require is_chain(task.chain), task.is_table(stages), task.settles(stages, stages.size, last)
   require is_trail(task.chain, stages, last, spots, 0), 0 <= count <= stages.size
 
-  claim task.fits(spots, count) and choice.cost == task.cost(spots, count)
+  claim task.fits(spots, count) and choice.price() == task.price(spots, count)
   claim choice.free_from == free_of(spots, gap, count)
 
   // Only those that are kept can be too near for another to be kept after them.
@@ -737,7 +753,7 @@ proof fn last_choice_is_best(
 
   require task.is_valid(), 2 * count == task.chain.size, task.is_table(stages)
   require task.are_rows(stages, ends, kept), task.matches_rivals(count, ends, kept)
-  require ends.has(last), every choice in ends { last.cost <= choice.cost }
+  require ends.has(last), every choice in ends { last.price() <= choice.price() }
   require is_trail(task.chain, stages, last, spots, 0)
 
   claim is_best(task.chain, task.cuts, task.limits, spots)
@@ -746,6 +762,6 @@ proof fn last_choice_is_best(
 
   // A rival that the search left out keeps a subtitle, which costs more than any movement.
   prove every rival: Rival {
-    if task.fits(rival.spots, count) { task.cost(spots, count) <= task.cost(rival.spots, count) }
+    if task.fits(rival.spots, count) { task.price(spots, count) <= task.price(rival.spots, count) }
   }
 }

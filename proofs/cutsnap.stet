@@ -11,18 +11,34 @@ spec fn shift_to(track: Track, spots: [Spot], count: Int) -> Int {
     + (Int(spots[i].end) - track.ends[i]).abs()
 }
 
-// Whether `other` keeps more of the first subtitles than `spots`, or as many and moves as far.
-spec fn is_as_good(track: Track, spots: [Spot], other: [Spot]) -> Bool {
+spec fn is_too_long(track: Track, rules: Rules, i: Int) -> Bool {
+  0 <= i < min(track.starts.size, track.ends.size)
+    and 0 < rules.max_duration < Int(track.ends[i]) - track.starts[i]
+}
+
+// How many of those frames are moved by the starts of subtitles that are too long.
+spec fn drift_to(track: Track, rules: Rules, spots: [Spot], count: Int) -> Int {
+  i = count - 1
+  if not (0 <= i < min(spots.size, min(track.starts.size, track.ends.size))) { return 0 }
+  drift_to(track, rules, spots, i)
+    + if is_too_long(track, rules, i) { (Int(spots[i].start) - track.starts[i]).abs() } else { 0 }
+}
+
+// Whether `spots` does as well as `other` for its subtitles, by keeping, then moving, then
+// drifting.
+spec fn is_as_good(track: Track, rules: Rules, spots: [Spot], other: [Spot]) -> Bool {
   count = spots.size
   kept_count(spots, count) < kept_count(other, count)
     or (kept_count(spots, count) == kept_count(other, count)
-      and shift_to(track, spots, count) <= shift_to(track, other, count))
+      and (shift_to(track, spots, count) < shift_to(track, other, count)
+        or (shift_to(track, spots, count) == shift_to(track, other, count)
+          and drift_to(track, rules, spots, count) <= drift_to(track, rules, other, count))))
 }
 
 spec fn is_best_so_far(track: Track, cuts: [u32], rules: Rules, spots: [Spot]) -> Bool {
   is_allowed(track, cuts, rules, spots) and every other: Timing {
     if other.spots.size == track.starts.size and is_allowed(track, cuts, rules, other.spots) {
-      is_as_good(track, spots, other.spots)
+      is_as_good(track, rules, spots, other.spots)
     }
   }
 }
@@ -39,6 +55,7 @@ spec fn stand_for(start: Boundary, end: Boundary, track: Track, rules: Rules, i:
     and start.frame == track.starts[i]
     and is_shortest(rules, track.chars[i], start.room)
     and start.margin == Margin { behind: 0, ahead: rules.before_cut }
+    and start.is_anchored == is_too_long(track, rules, i)
     and end == Boundary {
       frame: track.ends[i],
       room: rules.min_gap,
@@ -84,6 +101,8 @@ proof fn totals_add_up(group: Group, own: [Spot], spots: [Spot], count: Int) {
     == kept_count(spots, group.first) + kept_count(own, count)
   claim shift_to(group.track, spots, group.first + count)
     == shift_to(group.track, spots, group.first) + chain.movement(group.chain, own, count)
+  claim drift_to(group.track, group.rules, spots, group.first + count)
+    == drift_to(group.track, group.rules, spots, group.first) + chain.drift(group.chain, own, count)
   decreases count
 
   if count > 0 {
@@ -92,13 +111,20 @@ proof fn totals_add_up(group: Group, own: [Spot], spots: [Spot], count: Int) {
   }
 }
 
-proof fn earlier_totals_stay(track: Track, before: [Spot], spots: [Spot], count: Int) {
+proof fn earlier_totals_stay(
+  track: Track,
+  rules: Rules,
+  before: [Spot],
+  spots: [Spot],
+  count: Int,
+) {
   require 0 <= count <= min(before.size, spots.size), every i in 0..count { spots[i] == before[i] }
   claim kept_count(spots, count) == kept_count(before, count)
   claim shift_to(track, spots, count) == shift_to(track, before, count)
+  claim drift_to(track, rules, spots, count) == drift_to(track, rules, before, count)
   decreases count
 
-  if count > 0 { earlier_totals_stay(track, before, spots, count - 1) }
+  if count > 0 { earlier_totals_stay(track, rules, before, spots, count - 1) }
 }
 
 proof fn allowed_grows(group: Group, before: [Spot], own: [Spot], spots: [Spot]) {
@@ -125,11 +151,11 @@ proof fn best_so_far_grows(group: Group, before: [Spot], own: [Spot], spots: [Sp
   claim is_best_so_far(track, cuts, group.rules, spots) and track.breaks_at(group.end, group.rules)
 
   allowed_grows(group, before, own, spots)
-  earlier_totals_stay(track, before, spots, group.first)
+  earlier_totals_stay(track, group.rules, before, spots, group.first)
   totals_add_up(group, own, spots, own.size)
   prove every other: Timing {
     if other.spots.size == track.starts.size and is_allowed(track, cuts, group.rules, other.spots) {
-      is_as_good(track, spots, other.spots)
+      is_as_good(track, group.rules, spots, other.spots)
     }
   } by {
     spec rival = chain.Rival { spots: other.spots[group.first..group.end] }
@@ -233,6 +259,15 @@ proof fn shift_is_total(track: Track, spots: [Spot], starts: [u32], ends: [u32],
   if count > 0 { shift_is_total(track, spots, starts, ends, count - 1) }
 }
 
+proof fn drift_is_total(track: Track, rules: Rules, spots: [Spot], starts: [u32], count: Int) {
+  require starts.size == spots.size, 0 <= count <= spots.size
+  require every i in 0..spots.size { starts[i] == spots[i].start }
+  claim total_drift(track, rules, starts, count) == drift_to(track, rules, spots, count)
+  decreases count
+
+  if count > 0 { drift_is_total(track, rules, spots, starts, count - 1) }
+}
+
 proof fn kept_count_is_listed(spots: [Spot], unmet: [Run], count: Int) {
   require 0 <= count <= spots.size, every i in 0..count { is_listed(unmet, i) == spots[i].is_kept }
   claim kept_count(spots, count) == range_list(0, count).count(i => is_listed(unmet, i))
@@ -248,7 +283,7 @@ proof fn answer_is_as_good(answer: Answer, other: Timing) {
   require answer.is_right(), other.spots.size == count
   require is_allowed(given, answer.cuts, answer.rules, other.spots)
 
-  claim is_as_good(given, answer.spots, other.spots)
+  claim is_as_good(given, answer.rules, answer.spots, other.spots)
   claim kept_count(other.spots, count) == other.spots.count(spot => spot.is_kept)
   claim shift_to(given, other.spots, count) == total_shift(
     given,
@@ -256,6 +291,10 @@ proof fn answer_is_as_good(answer: Answer, other: Timing) {
     other.spots.map(spot => spot.end),
     count,
   )
+  claim drift_to(given, answer.rules, other.spots, count)
+    == total_drift(given, answer.rules, other.spots.map(spot => spot.start), count)
+
+  drift_is_total(given, answer.rules, other.spots, other.spots.map(spot => spot.start), count)
 }
 
 proof fn answer_is_best(answer: Answer) {
@@ -266,12 +305,16 @@ proof fn answer_is_best(answer: Answer) {
 
   claim lists_fewest(given, answer.cuts, answer.rules, answer.unmet)
   claim moves_least(given, answer.cuts, answer.rules, answer.starts, answer.ends, answer.unmet)
+  claim drifts_least(given, answer.cuts, answer.rules, answer.starts, answer.ends, answer.unmet)
 
   kept_count_is_listed(answer.spots, answer.unmet, count)
+  drift_is_total(given, answer.rules, answer.spots, answer.starts, count)
   shift_is_total(given, answer.spots, answer.starts, answer.ends, count)
   prove every other: Timing {
     if other.spots.size == count and is_allowed(given, answer.cuts, answer.rules, other.spots) {
-      is_as_good(given, answer.spots, other.spots)
+      is_as_good(given, answer.rules, answer.spots, other.spots)
+        and drift_to(given, answer.rules, other.spots, count)
+          == total_drift(given, answer.rules, other.spots.map(spot => spot.start), count)
         and kept_count(other.spots, count) == other.spots.count(spot => spot.is_kept)
         and shift_to(given, other.spots, count) == total_shift(
           given,
