@@ -335,6 +335,20 @@ test "moving least comes before keeping the start of a subtitle that's too long"
     == Snapped { times: [(107, 275), (277, 340)] }
 }
 
+test "a trimmed subtitle is listed, whatever the shift" {
+  expect snapped([(900, 950, 20), (1_100, 1_150, 20), (1_200, 1_250, 20)], [], Rules {
+    ..clip,
+    max_shift: 1_000,
+  }) == Snapped { times: [(900, 950), (1_100, 1_150), (1_200, 1_250)], unmet: [run(1, 3, 1)] }
+}
+
+test "a subtitle is trimmed if it starts on the video's end, and not if it starts just before" {
+  rules = Rules { ..clip, max_shift: 24 }
+  expect snapped([(1_000, 1_020, 5)], [], rules)
+    == Snapped { times: [(1_000, 1_020)], unmet: [run(0, 1, 0)] }
+  expect snapped([(999, 1_020, 5)], [], rules) == Snapped { times: [(980, 1_000)] }
+}
+
 const hour = 24 * 3_600  // In frames.
 const unlimited = Rules { ..usual, max_shift: last_frame }
 
