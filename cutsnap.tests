@@ -295,9 +295,21 @@ test "a subtitle that's too far past the video's end is listed, and stuck at its
     == Snapped { times: [(900, 1_013), (1_015, 1_060)], unmet: [run(0, 2, 0)] }
 }
 
-test "a listed subtitle that's after the video still has no blink before it" {
-  expect snapped([(900, 1_000, 20), (1_005, 1_060, 20)], [], clip)
-    == Snapped { times: [(900, 993), (1_005, 1_060)], unmet: [run(1, 2, 1)] }
+test "the blank before a trimmed subtitle never blinks" {
+  end = each(998, 1_000, 1_008)
+  expect snapped([(900, u32(end), 20), (1_005, 1_060, 20)], [], clip)
+    == Snapped { times: [(900, u32(min(end, 1_000))), (1_005, 1_060)], unmet: [run(1, 2, 1)] }
+}
+
+test "a subtitle keeps its gap from a trimmed one, or else is listed" {
+  expect snapped([(900, 1_008, 20), (1_000, 1_060, 20)], [], clip)
+    == Snapped { times: [(900, 998), (1_000, 1_060)], unmet: [run(1, 2, 1)] }
+  expect snapped([(900, 1_000, 20), (1_000, 1_060, 20)], [], Rules { ..clip, max_shift: 0 })
+    == Snapped { times: [(900, 1_000), (1_000, 1_060)], unmet: [run(0, 2, 1)] }
+
+  // Here the gap reaches back past the first frame.
+  expect snapped([(0, 1, 0), (1, 9, 0)], [], Rules { ..usual, video_end: 1 })
+    == Snapped { times: [(0, 1), (1, 9)], unmet: [run(0, 2, 1)] }
 }
 
 test "a subtitle with no room to come back is listed, and keeps its late end" {
