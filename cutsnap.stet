@@ -61,6 +61,15 @@ export fn snap(
     }
   }
 
+  // A subtitle from trimmed footage is listed, and stays where it was.
+  claim if succeeds {
+    every i in 0..starts.size {
+      if is_trimmed(given, rules, i) {
+        is_listed(result, i) and starts[i] == given.starts[i] and ends[i] == given.ends[i]
+      }
+    }
+  }
+
   // A listed subtitle keeps its times, and every other one meets the rules.
   claim if succeeds { is_timed_or_kept(given, cuts, rules, starts, ends, result) }
 
@@ -74,7 +83,7 @@ export fn snap(
   claim if succeeds { keeps_gaps(rules, starts, ends, result) }
 
   // A blank only blinks between two listed subtitles.
-  claim if succeeds { avoids_blinks(rules, starts, ends, result) }
+  claim if succeeds { avoids_blinks(given, rules, starts, ends, result) }
 
   // No timing lists fewer subtitles, and none that lists as few moves fewer frames in all.
   claim if succeeds { lists_fewest(given, cuts, rules, result) }
@@ -118,6 +127,10 @@ spec fn is_listed(unmet: [Run], i: Int) -> Bool {
   any run in unmet { run.first <= i < run.end }
 }
 
+spec fn is_trimmed(given: Track, rules: Rules, i: Int) -> Bool {
+  0 <= i < given.starts.size and 0 < rules.video_end <= given.starts[i]
+}
+
 spec fn is_near(given: Track, rules: Rules, i: Int, start: Int, end: Int) -> Bool {
   0 <= i < min(given.starts.size, given.ends.size)
     and (start - given.starts[i]).abs() <= rules.max_shift
@@ -134,6 +147,7 @@ spec fn is_well_timed(
   end: Int,
 ) -> Bool {
   0 <= i < given.chars.size
+    and not is_trimmed(given, rules, i)
     and 0 <= start < end <= last_frame
     and is_near(given, rules, i, start, end)
     and rules.is_readable(given.chars[i], end - start)
@@ -173,18 +187,25 @@ spec fn keeps_gaps(rules: Rules, starts: [u32], ends: [u32], unmet: [Run]) -> Bo
 }
 
 // Whether the blank before subtitle `j`, from the latest end of any earlier one, is longer than the
-// gap and shorter than the pause.
-spec fn has_blink_before(rules: Rules, starts: [u32], ends: [u32], j: Int) -> Bool {
+// gap and shorter than the pause. One before a trimmed subtitle never blinks.
+spec fn has_blink_before(given: Track, rules: Rules, starts: [u32], ends: [u32], j: Int) -> Bool {
   0 <= j < min(starts.size, ends.size)
+    and not is_trimmed(given, rules, j)
     and (every i in 0..j { starts[j] - ends[i] > rules.min_gap })
     and any i in 0..j { starts[j] - ends[i] < rules.min_pause }
 }
 
-spec fn avoids_blinks(rules: Rules, starts: [u32], ends: [u32], unmet: [Run]) -> Bool {
+spec fn avoids_blinks(
+  given: Track,
+  rules: Rules,
+  starts: [u32],
+  ends: [u32],
+  unmet: [Run],
+) -> Bool {
   every i in 0..starts.size {
     is_listed(unmet, i)
-      or not (has_blink_before(rules, starts, ends, i)
-        or has_blink_before(rules, starts, ends, i + 1))
+      or not (has_blink_before(given, rules, starts, ends, i)
+        or has_blink_before(given, rules, starts, ends, i + 1))
   }
 }
 
@@ -199,7 +220,7 @@ spec fn is_at_fault(
 ) -> Bool {
   0 <= j < min(starts.size, ends.size)
     and (not is_well_timed(given, cuts, rules, j, starts[j], ends[j])
-      or has_blink_before(rules, starts, ends, j)
+      or has_blink_before(given, rules, starts, ends, j)
       or any i in 0..j { starts[j] < ends[i] + rules.min_gap })
 }
 
@@ -252,6 +273,7 @@ spec fn is_allowed(given: Track, cuts: [u32], rules: Rules, spots: [Spot]) -> Bo
     })
     and every j in 1..spots.size {
       (spots[j - 1].is_kept and spots[j].is_kept)
+        or is_trimmed(given, rules, j)
         or not blinks(spots, rules.min_gap, rules.min_pause, j)
     }
 }

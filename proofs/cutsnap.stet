@@ -221,15 +221,19 @@ spec fn Answer.is_right(self) -> Bool {
     and are_runs(@given, @sorted_cuts.frames, @rules, @spots, @unmet, @spots.size)
 }
 
+spec fn blink_shows(track: Track, rules: Rules, spots: [Spot], j: Int) -> Bool {
+  not is_trimmed(track, rules, j) and blinks(spots, rules.min_gap, rules.min_pause, j)
+}
+
 proof fn answer_blinks_as_spots(answer: Answer, j: Int) {
   require answer.is_right()
-  claim has_blink_before(answer.rules, answer.starts, answer.ends, j)
-    == blinks(answer.spots, answer.rules.min_gap, answer.rules.min_pause, j)
+  claim has_blink_before(answer.given, answer.rules, answer.starts, answer.ends, j)
+    == blink_shows(answer.given, answer.rules, answer.spots, j)
 }
 
 proof fn answer_avoids_blinks(answer: Answer) {
   require answer.is_right()
-  claim avoids_blinks(answer.rules, answer.starts, answer.ends, answer.unmet)
+  claim avoids_blinks(answer.given, answer.rules, answer.starts, answer.ends, answer.unmet)
 }
 
 proof fn answer_is_allowed(answer: Answer) {
@@ -342,7 +346,7 @@ proof fn parting_is_clear(
   require track.is_valid(), is_allowed(track, cuts, rules, spots), may_part(track, rules, spots, at)
   require 0 <= i < at <= j < spots.size
   claim spots[i].end + rules.min_gap <= spots[j].start
-  claim not blinks(spots, rules.min_gap, rules.min_pause, at)
+  claim not blink_shows(track, rules, spots, at)
 }
 
 proof fn one_fewer_is_kept(spots: [Spot], other: [Spot], at: Int, count: Int) {
@@ -355,10 +359,10 @@ proof fn one_fewer_is_kept(spots: [Spot], other: [Spot], at: Int, count: Int) {
 }
 
 // Whether the blank after subtitle `i` breaks a rule.
-spec fn is_crowded(spots: [Spot], rules: Rules, i: Int) -> Bool {
+spec fn is_crowded(track: Track, rules: Rules, spots: [Spot], i: Int) -> Bool {
   0 <= i < spots.size - 1
     and (spots[i + 1].start < spots[i].end + rules.min_gap
-      or blinks(spots, rules.min_gap, rules.min_pause, i + 1))
+      or blink_shows(track, rules, spots, i + 1))
 }
 
 // If a run's first subtitle were fine, and so were the blank after it, it needn't have been listed.
@@ -368,9 +372,9 @@ proof fn fine_first_is_crowded(track: Track, cuts: [u32], rules: Rules, spots: [
   require track.is_valid(), is_best_so_far(track, cuts, rules, spots)
   require is_run(track, cuts, rules, spots, run), run.stuck_at > first
 
-  claim first + 1 < run.end and is_crowded(spots, rules, first)
+  claim first + 1 < run.end and is_crowded(track, rules, spots, first)
 
-  if first + 1 == run.end or not is_crowded(spots, rules, first) {
+  if first + 1 == run.end or not is_crowded(track, rules, spots, first) {
     spec other = Timing {
       spots: spots.with_item_at(first, Spot { ..spots[first], is_kept: false }),
     }

@@ -23,6 +23,10 @@ fn Film.is_allowed(self, subtitle: Subtitle) -> Bool {
     and (@cuts.has(end) or not @cuts.any(cut => 0 < end - cut <= @rules.after_cut))
 }
 
+fn Film.is_trimmed(self, at: Int) -> Bool {
+  @rules.video_end != 0 and @subtitles[at].start >= @rules.video_end
+}
+
 // Times for the first few subtitles, and which of them are listed.
 data Timing {
   subtitles: List<Subtitle> = [],
@@ -47,6 +51,7 @@ fn Film.options(self, at: Int) -> List<(Subtitle, Bool)> {
   given = @subtitles[at]
   shift = Int(@rules.max_shift)
   var options: List<(Subtitle, Bool)> = [(given, true)]
+  if @is_trimmed(at) { return options }
   for start in given.start - shift..=given.start + shift {
     for end in given.end - shift..=given.end + shift {
       moved = Subtitle { ..given, start, end }
@@ -66,6 +71,7 @@ fn Film.can_follow(self, timing: Timing, start: Int, is_listed: Bool) -> Bool {
 }
 
 fn Film.blinks(self, earlier: [Subtitle], start: Int) -> Bool {
+  if @is_trimmed(earlier.size) { return false }
   latest = earlier.max_by(subtitle => subtitle.end) else return false
   @rules.min_gap < start - latest.end < @rules.min_pause
 }
@@ -409,4 +415,37 @@ test "where the video ends, overlaps and ties get what a search of every frame g
   }
 
   expect telling > 1_000
+}
+
+// Ends the video on the start of any subtitle, or a little before it, with the stricter rules on.
+fn Film.with_trimmed_footage(take self, edit rng: random.Rng, length: Int) -> Film {
+  first_trimmed = @subtitles[rng.below(@subtitles.size)]
+  @rules.video_end = u32(max(first_trimmed.start - rng.below(2 + length / 4), 1))
+  @with_stricter_rules(edit rng, length)
+}
+
+// Whether the last subtitle that's shown is unlisted, and ends less than a pause before the next.
+fn Film.nears_trimmed_footage(self, timing: Timing) -> Bool {
+  shown = @subtitles.count(subtitle => subtitle.start < @rules.video_end)
+  0 < shown < @subtitles.size
+    and not timing.listed[shown - 1]
+    and @subtitles[shown].start - timing.subtitles[shown - 1].end < @rules.min_pause
+}
+
+test "with trimmed footage, the library gives what a search of every frame gives" {
+  set_time_limit(120s)
+  var rng = random.new(10), telling = 0
+  for round in 0..10_000 {
+    film = if round % 100 == 0 {
+      random_scene(edit rng).with_trimmed_footage(edit rng, 40)
+    } else {
+      random_tangle(edit rng).with_trimmed_footage(edit rng, 4)
+    }
+
+    best = film.by_every_frame()
+    expect (film, film.by_library()) == (film, film.report(best))
+    telling += Int(film.nears_trimmed_footage(best))
+  }
+
+  expect telling > 500
 }
