@@ -359,25 +359,38 @@ spec fn drifts_least(
   }
 }
 
-// Returns the best spot for each subtitle, working a group at a time.
+// Returns the best spot for each subtitle. Those that are shown are placed a group at a time, and
+// those that are trimmed are kept.
 fn place_track(track: Track, cuts: Cuts, rules: Rules) -> List<Spot> {
   proved require track.is_valid(), rules.has_valid_rates()
   claim result.size == track.starts.size and is_best_so_far(track, cuts.frames, rules, result)
 
+  shown = track.shown_count(rules)
+  track_limits = limits(rules, track.starts.get(shown))
   var spots = List<Spot>()
-  while spots.size < track.starts.size {
+  while spots.size < shown {
     // The groups so far are as good as they can be, and none of them can crowd the next.
     invariant is_best_so_far(track, cuts.frames, rules, spots)
-      and track.breaks_at(spots.size, rules)
+      and (spots.size == shown or track.breaks_at(spots.size, rules))
+    invariant spots.size <= shown and leave_room(track, rules, shown, spots)
 
     first = spots.size
-    end = track.end_of_group(first, rules)
+    end = min(track.end_of_group(first, rules), shown)
     group_chain = boundaries(track, first, end, rules)
-    spec group = Group { track, cuts, rules, first, end, chain: group_chain }
+    spec group = Group { track, cuts, rules, shown, first, end, chain: group_chain }
     spec before = spots
-    placed = chain.place(group_chain, cuts, limits(rules))
+    placed = chain.place(group_chain, cuts, track_limits)
     spots.extend(placed)
     proof best_so_far_grows(group, before, placed, spots)
+  }
+
+  for i in shown..track.starts.size {
+    invariant spots.size == i and is_best_so_far(track, cuts.frames, rules, spots)
+    invariant leave_room(track, rules, shown, spots)
+
+    spec before = spots
+    spots.push(Spot { start: track.starts[i], end: track.ends[i], is_kept: true })
+    proof trimmed_one_is_kept(track, cuts.frames, rules, shown, before, spots)
   }
 
   spots
@@ -406,12 +419,15 @@ fn boundaries(track: Track, first: Size, end: Size, rules: Rules) -> List<Bounda
   list
 }
 
-fn limits(rules: Rules) -> Limits {
+// All that trimmed subtitles ask of the others is a gap before the first one's start.
+fn limits(rules: Rules, trimmed_start: u32?) -> Limits {
+  // If that gap reaches back to frame 0 or past it, no subtitle can end in time.
+  before_gap = trimmed_start.map(start => start.saturating_sub(rules.min_gap))
   Limits {
     max_shift: rules.max_shift,
     longest: rules.longest(),
     pause: rules.min_pause,
-    ceiling: rules.latest_end(),
+    ceiling: min(rules.latest_end(), before_gap else last_frame),
   }
 }
 

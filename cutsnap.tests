@@ -321,8 +321,12 @@ test "a subtitle with no room to come back is listed, and keeps its late end" {
 test "the shortest and the longest video are taken at their word" {
   expect snapped([(0, 3, 0), (50, 60, 0)], [], Rules { ..usual, video_end: 1 })
     == Snapped { times: [(0, 1), (50, 60)], unmet: [run(1, 2, 1)] }
-  expect snapped([(last_frame, last_frame, 4)], [], Rules { ..usual, video_end: last_frame })
+
+  longest = Rules { ..usual, video_end: last_frame }
+  expect snapped([(last_frame - 1, last_frame, 4)], [], longest)
     == Snapped { times: [(last_frame - 4, last_frame)] }
+  expect snapped([(last_frame, last_frame, 4)], [], longest)
+    == Snapped { times: [(last_frame, last_frame)], unmet: [run(0, 1, 0)] }
 }
 
 test "a subtitle that's too long keeps its start, even if a later one would be on a cut" {
@@ -483,14 +487,18 @@ test "where blanks may blink too, a tie isn't traced all the way back for each o
     == Snapped { times, unmet: [run(1, film.size, 2)] }
 }
 
-test "a subtitle that's any way past the video's end comes back quickly" (late_by: u32) {
+test "a subtitle that's any way past the video's end is brought back or listed quickly" (
+  late_by: u32,
+) {
   var film = strict_film()
   var times = film.map(subtitle => (subtitle.0, subtitle.1))
   start = 120_000 + min(late_by, last_frame - 120_060)
+  is_trimmed = start >= 120_060
   film.push((start, start + 60, 30))
-  times.push((120_000, 120_060))
+  times.push(if is_trimmed { (start, start + 60) } else { (120_000, 120_060) })
+  unmet: List<Run> = if is_trimmed { [run(1_200, 1_201, 1_200)] } else { [] }
   rules = Rules { ..strict, max_shift: last_frame, max_duration: each(0, 168), video_end: 120_060 }
-  expect snapped(film, [], rules) == Snapped { times }
+  expect snapped(film, [], rules) == Snapped { times, unmet }
 }
 
 test "a video that's too short for any subtitle lists them all quickly" (max_shift: u32) {

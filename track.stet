@@ -63,6 +63,16 @@ pub fn Track.check(self) fails Refusal {
   }
 }
 
+// Returns how many subtitles start inside the video. The rest are trimmed, and nobody sees them.
+pub fn Track.shown_count(self, rules: Rules) -> Size {
+  proved require @is_valid()
+  claim result <= @starts.size
+    and every i in 0..@starts.size { (i >= result) == (0 < rules.video_end <= @starts[i]) }
+
+  if rules.video_end == 0 { return @starts.size }
+  @starts.partition_point(start => start < rules.video_end)
+}
+
 // Returns the index just past the group that begins at `first`. A group ends at a pause so long
 // that it meets the rules however the subtitles on each side move, so each can be placed by itself.
 pub fn Track.end_of_group(self, first: Size, rules: Rules) -> Size {

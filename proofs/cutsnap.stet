@@ -63,22 +63,45 @@ spec fn stand_for(start: Boundary, end: Boundary, track: Track, rules: Rules, i:
     }
 }
 
-// One group, and the chain that stands for it.
-data Group { track: Track, cuts: Cuts, rules: Rules, first: Size, end: Size, chain: [Boundary] }
+spec fn is_shown_count(track: Track, rules: Rules, shown: Size) -> Bool {
+  shown <= track.starts.size
+    and every i in 0..track.starts.size { is_trimmed(track, rules, i) == (i >= shown) }
+}
+
+// Whether each spot that's placed has its gap from the first trimmed subtitle.
+spec fn leave_room(track: Track, rules: Rules, shown: Size, spots: [Spot]) -> Bool {
+  shown >= track.starts.size or every i in 0..spots.size {
+    spots[i].is_kept or spots[i].end + rules.min_gap <= track.starts[shown]
+  }
+}
+
+// The part of one group that's shown, and the chain that stands for it.
+data Group {
+  track: Track,
+  cuts: Cuts,
+  rules: Rules,
+  shown: Size,
+  first: Size,
+  end: Size,
+  chain: [Boundary],
+}
 
 spec fn Group.is_valid(self) -> Bool {
   @track.is_valid()
-    and @first < @end <= @track.starts.size
+    and is_shown_count(@track, @rules, @shown)
+    and @first < @end <= @shown
     and @track.breaks_at(@first, @rules)
-    and (every i in @first..@end { not @track.could_crowd(i, @end, @rules) })
+    and (@end == @shown or every i in @first..@end { not @track.could_crowd(i, @end, @rules) })
     and @chain.size == 2 * (@end - @first)
     and every k in 0..@end - @first {
       stand_for(@chain[2 * k], @chain[2 * k + 1], @track, @rules, @first + k)
     }
 }
 
+spec fn Group.limits(self) -> Limits { limits(@rules, @track.starts.get(@shown)) }
+
 spec fn Group.fits(self, spots: [Spot]) -> Bool {
-  chain.fits(@chain, @cuts, limits(@rules), spots, @end - @first)
+  chain.fits(@chain, @cuts, @limits(), spots, @end - @first)
 }
 
 // Whether `own` has the group's share of the track's spots.
@@ -89,7 +112,7 @@ spec fn Group.is_share(self, own: [Spot], spots: [Spot]) -> Bool {
 }
 
 proof fn share_fits(group: Group, own: [Spot], spots: [Spot]) {
-  require group.is_valid(), group.is_share(own, spots)
+  require group.is_valid(), group.is_share(own, spots), spots.size == group.track.starts.size
   require is_allowed(group.track, group.cuts.frames, group.rules, spots)
   claim group.fits(own)
 }
@@ -146,9 +169,12 @@ proof fn best_so_far_grows(group: Group, before: [Spot], own: [Spot], spots: [Sp
 
   require group.is_valid(), before.size == group.first, spots == before + own
   require is_best_so_far(track, cuts, group.rules, before)
-  require chain.is_best(group.chain, group.cuts, limits(group.rules), own)
+  require chain.is_best(group.chain, group.cuts, group.limits(), own)
+  require leave_room(track, group.rules, group.shown, before)
 
-  claim is_best_so_far(track, cuts, group.rules, spots) and track.breaks_at(group.end, group.rules)
+  claim is_best_so_far(track, cuts, group.rules, spots)
+    and leave_room(track, group.rules, group.shown, spots)
+  claim group.end == group.shown or track.breaks_at(group.end, group.rules)
 
   allowed_grows(group, before, own, spots)
   earlier_totals_stay(track, group.rules, before, spots, group.first)
@@ -162,6 +188,26 @@ proof fn best_so_far_grows(group: Group, before: [Spot], own: [Spot], spots: [Sp
     share_fits(group, rival.spots, other.spots)
     totals_add_up(group, rival.spots, other.spots, own.size)
   }
+}
+
+// Every timing keeps a trimmed subtitle, so keeping it loses nothing.
+proof fn trimmed_one_is_kept(
+  track: Track,
+  cuts: [u32],
+  rules: Rules,
+  shown: Size,
+  before: [Spot],
+  spots: [Spot],
+) {
+  spec i = before.size
+
+  require track.is_valid(), is_shown_count(track, rules, shown), shown <= i < track.starts.size
+  require spots == before + [Spot { start: track.starts[i], end: track.ends[i], is_kept: true }]
+  require is_best_so_far(track, cuts, rules, before), leave_room(track, rules, shown, before)
+
+  claim is_best_so_far(track, cuts, rules, spots) and leave_room(track, rules, shown, spots)
+
+  earlier_totals_stay(track, rules, before, spots, i)
 }
 
 // Whether a run may begin or end just before subtitle `at`.

@@ -52,12 +52,15 @@ func checkRules(t *testing.T, before, after Track, cuts []uint32, rules Rules, r
 		shift := max(start-oldStart, oldStart-start, end-oldEnd, oldEnd-end)
 		fps, cps := rules.FrameRate, rules.ReadingSpeed
 		blank, blankHasRules := start-latestEnd, i > 0 && !(listed[i-1] && listed[i])
+		trimmed := rules.VideoEnd != 0 && before.Starts[i] >= rules.VideoEnd
 		switch {
+		case trimmed && !listed[i]:
+			t.Fatalf("%d is trimmed, but isn't listed", i)
 		case listed[i] && shift != 0:
 			t.Fatalf("%d is listed, but moved", i)
 		case blankHasRules && blank < int64(rules.MinGap):
 			t.Fatalf("%d is too soon after an earlier one", i)
-		case blankHasRules && int64(rules.MinGap) < blank && blank < int64(rules.MinPause):
+		case blankHasRules && !trimmed && int64(rules.MinGap) < blank && blank < int64(rules.MinPause):
 			t.Fatalf("%d has a blink before it", i)
 		case listed[i]:
 		case shift > int64(rules.MaxShift):
@@ -122,8 +125,9 @@ func TestATrimmedVideoAtFullSize(t *testing.T) {
 		rules                      Rules
 	}{
 		{1_000_000, 500_000, 550_000, 12, house},
-		{1_000_000, 2, 0, math.MaxUint32, house},
-		{2000, 2, 0, math.MaxUint32, strict},
+		{1_000_000, 2, 2, math.MaxUint32, house},
+		{2000, 2, 2, math.MaxUint32, strict},
+		{2000, 500, 500, math.MaxUint32, strict},
 	} {
 		before, cuts := makeFilm(1, c.count)
 		rules, track := c.rules, before.clone()
