@@ -7,7 +7,7 @@ copy=$(mktemp -d)
 trap 'rm -rf "$copy"' EXIT
 
 cd hosts/go
-cp -R go.mod *.go *.c internal testdata/standin/*.go "$copy"
+cp -R go.mod *.go *.[ch] internal testdata/standin/*.go "$copy"
 stet build --lib c testdata/standin/standin.stet --name cutsnap -o "$copy/lib"
 
 # The package's other tests are copied for their helpers, and would fail against the stand-in.

@@ -8,7 +8,7 @@ trap 'rm -rf "$copy"' EXIT
 
 # The scripts run side by side, so this one builds the library into a copy of the package.
 mkdir "$copy/package" "$copy/caller"
-cp hosts/go/go.mod hosts/go/*.go hosts/go/*.c "$copy/package"
+cp hosts/go/go.mod hosts/go/*.go hosts/go/*.[ch] "$copy/package"
 cp hosts/go/cmd/snapdemo/* "$copy/caller"
 stet build --lib c cutsnap.stet -o "$copy/package/lib"
 

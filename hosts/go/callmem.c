@@ -1,0 +1,205 @@
+// A large block has a mapping of its own. A call's first few MiB of other blocks come from malloc,
+// so that an ordinary film needn't ask the system for pages each time. The rest are cut from
+// regions, each of which is unmapped once it's empty.
+
+#define _GNU_SOURCE // For mremap.
+#include "callmem.h"
+
+#include <stdint.h>
+#include <stdlib.h>
+#include <string.h>
+
+#ifdef _WIN32
+#include <windows.h>
+
+static void *map(size_t size) {
+	return VirtualAlloc(NULL, size, MEM_RESERVE | MEM_COMMIT, PAGE_READWRITE);
+}
+
+static void unmap(void *pages, size_t size) { VirtualFree(pages, 0, MEM_RELEASE); }
+#else
+#include <sys/mman.h>
+
+static void *map(size_t size) {
+	void *pages = mmap(NULL, size, PROT_READ | PROT_WRITE, MAP_PRIVATE | MAP_ANON, -1, 0);
+	return pages == MAP_FAILED ? NULL : pages;
+}
+
+static void unmap(void *pages, size_t size) { munmap(pages, size); }
+#endif
+
+enum { LARGE = 1 << 20, MOST_FROM_MALLOC = 4 << 20, REGION_BITS = 23, REGION = 1 << REGION_BITS };
+
+enum kind { FROM_MALLOC, MAPPED, IN_REGION, HOLE };
+
+// This comes just before a block's data. The blocks in a region lie end to end, with no two holes
+// in a row, and a header with no data ends it.
+typedef struct {
+	_Alignas(16) size_t size; // With this header.
+	uint32_t size_before;     // That of the block before it in its region, or 0.
+	enum kind kind;
+} Block;
+
+// A free block in a region. `link` is the pointer that points to it.
+typedef struct Hole {
+	Block block;
+	struct Hole *next, **link;
+} Hole;
+
+static _Thread_local struct {
+	size_t from_malloc;
+	Hole *holes[REGION_BITS]; // By the highest bit of their size.
+	Block *spare;             // An empty region, so that each group needn't map one afresh.
+} call;
+
+static Block *at(Block *block, ptrdiff_t offset) { return (Block *)((char *)block + offset); }
+
+static int highest_bit(uint32_t size) { return 31 - __builtin_clz(size); }
+
+static void set_size(Block *block, size_t size) {
+	block->size = size;
+	at(block, size)->size_before = size;
+}
+
+static void add_hole(Block *block, size_t size) {
+	set_size(block, size);
+	block->kind = HOLE;
+
+	Hole *hole = (Hole *)block;
+	hole->link = &call.holes[highest_bit(size)];
+	hole->next = *hole->link;
+	if (hole->next) hole->next->link = &hole->next;
+	*hole->link = hole;
+}
+
+static void remove_hole(Block *block) {
+	Hole *hole = (Hole *)block;
+	*hole->link = hole->next;
+	if (hole->next) hole->next->link = hole->link;
+}
+
+// Returns a free block of at least this size, which is in no list.
+static Block *find_room(size_t size) {
+	for (int bit = highest_bit(size); bit < REGION_BITS; bit++) {
+		Block *block = (Block *)call.holes[bit];
+		if (block && block->size >= size) {
+			remove_hole(block);
+			return block;
+		}
+	}
+
+	Block *region = call.spare ? call.spare : map(REGION);
+	if (!region) return NULL;
+	call.spare = NULL;
+	*at(region, REGION - sizeof(Block)) = (Block){.kind = IN_REGION};
+	set_size(region, REGION - sizeof(Block));
+	return region;
+}
+
+static Block *cut_from_region(size_t size) {
+	Block *block = find_room(size);
+	if (!block) return NULL;
+	block->kind = IN_REGION;
+	if (block->size - size >= sizeof(Hole)) {
+		add_hole(at(block, size), block->size - size);
+		set_size(block, size);
+	}
+	return block;
+}
+
+static void return_to_region(Block *block) {
+	size_t size = block->size;
+	Block *next = at(block, size), *previous = at(block, -(ptrdiff_t)block->size_before);
+	if (next->kind == HOLE) {
+		remove_hole(next);
+		size += next->size;
+	}
+	if (previous != block && previous->kind == HOLE) {
+		remove_hole(previous);
+		size += previous->size;
+		block = previous;
+	}
+
+	if (size < REGION - sizeof(Block)) {
+		add_hole(block, size);
+	} else if (call.spare) {
+		unmap(block, REGION);
+	} else {
+		call.spare = block;
+	}
+}
+
+// Returns the size of a block with room for this much data, and for a Hole when it's free. If that
+// overflows, it returns a size that no system would map.
+static size_t block_size(size_t data_size) {
+	if (data_size > SIZE_MAX - sizeof(Hole)) return SIZE_MAX;
+	return (data_size + sizeof(Hole)) / sizeof(Block) * sizeof(Block);
+}
+
+// Writes the header of a block that isn't in a region, and returns its data.
+static void *label(Block *block, size_t size, enum kind kind) {
+	if (!block) return NULL;
+	*block = (Block){.size = size, .kind = kind};
+	if (kind == FROM_MALLOC) call.from_malloc += size;
+	return block + 1;
+}
+
+static int suits_malloc(size_t size) {
+	return size < LARGE && call.from_malloc + size <= MOST_FROM_MALLOC;
+}
+
+void *cutsnap_call_allocate(size_t data_size) {
+	size_t size = block_size(data_size);
+	if (size >= LARGE) return label(map(size), size, MAPPED);
+	if (suits_malloc(size)) return label(malloc(size), size, FROM_MALLOC);
+
+	Block *block = cut_from_region(size);
+	return block ? block + 1 : NULL;
+}
+
+void *cutsnap_call_allocate_zeros(size_t size) {
+	void *data = cutsnap_call_allocate(size);
+	return data ? memset(data, 0, size) : NULL;
+}
+
+void *cutsnap_call_resize(void *data, size_t data_size) {
+	if (!data) return cutsnap_call_allocate(data_size);
+	Block *block = (Block *)data - 1;
+	size_t old_size = block->size, size = block_size(data_size);
+
+	if (block->kind == FROM_MALLOC && suits_malloc(size)) {
+		block = realloc(block, size);
+		if (block) call.from_malloc -= old_size;
+		return label(block, size, FROM_MALLOC);
+	}
+#ifdef __linux__
+	if (block->kind == MAPPED && size >= LARGE) {
+		block = mremap(block, old_size, size, MREMAP_MAYMOVE);
+		return block == MAP_FAILED ? NULL : label(block, size, MAPPED);
+	}
+#endif
+
+	void *moved = cutsnap_call_allocate(data_size);
+	if (!moved) return NULL;
+	memcpy(moved, data, (size < old_size ? size : old_size) - sizeof(Block));
+	cutsnap_call_release(data);
+	return moved;
+}
+
+void cutsnap_call_release(void *data) {
+	if (!data) return;
+	Block *block = (Block *)data - 1;
+	if (block->kind == FROM_MALLOC) {
+		call.from_malloc -= block->size;
+		free(block);
+	} else if (block->kind == MAPPED) {
+		unmap(block, block->size);
+	} else {
+		return_to_region(block);
+	}
+}
+
+void cutsnap_call_end(void) {
+	if (call.spare) unmap(call.spare, REGION);
+	call.spare = NULL;
+}
