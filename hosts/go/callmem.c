@@ -17,6 +17,7 @@ static void *map(size_t size) {
 }
 
 static void unmap(void *pages, size_t size) { VirtualFree(pages, 0, MEM_RELEASE); }
+static void discard(void *pages, size_t size) { VirtualAlloc(pages, size, MEM_RESET, PAGE_READWRITE); }
 #else
 #include <sys/mman.h>
 
@@ -26,9 +27,16 @@ static void *map(size_t size) {
 }
 
 static void unmap(void *pages, size_t size) { munmap(pages, size); }
+static void discard(void *pages, size_t size) { madvise(pages, size, MADV_DONTNEED); }
 #endif
 
-enum { LARGE = 1 << 20, MOST_FROM_MALLOC = 4 << 20, REGION_BITS = 23, REGION = 1 << REGION_BITS };
+enum {
+	MAX_PAGE = 64 << 10, // A multiple of the system's size of page.
+	LARGE = 1 << 20,
+	MOST_FROM_MALLOC = 4 << 20,
+	REGION_BITS = 23,
+	REGION = 1 << REGION_BITS,
+};
 
 enum kind { FROM_MALLOC, MAPPED, IN_REGION, HOLE };
 
@@ -129,6 +137,21 @@ static void return_to_region(Block *block) {
 	}
 }
 
+// Gives back the spare region, and the whole pages inside holes. A few blocks can keep many regions
+// mapped after a large group, and a large block can't use that room.
+static void give_back_unused(void) {
+	if (call.spare) unmap(call.spare, REGION);
+	call.spare = NULL;
+
+	for (int bit = highest_bit(MAX_PAGE); bit < REGION_BITS; bit++) {
+		for (Hole *hole = call.holes[bit]; hole; hole = hole->next) {
+			uintptr_t first = ((uintptr_t)(hole + 1) + MAX_PAGE - 1) / MAX_PAGE * MAX_PAGE;
+			uintptr_t end = ((uintptr_t)hole + hole->block.size) / MAX_PAGE * MAX_PAGE;
+			if (first < end) discard((void *)first, end - first);
+		}
+	}
+}
+
 // Returns the size of a block with room for this much data, and for a Hole when it's free. If that
 // overflows, it returns a size that no system would map.
 static size_t block_size(size_t data_size) {
@@ -150,7 +173,10 @@ static int suits_malloc(size_t size) {
 
 void *cutsnap_call_allocate(size_t data_size) {
 	size_t size = block_size(data_size);
-	if (size >= LARGE) return label(map(size), size, MAPPED);
+	if (size >= LARGE) {
+		give_back_unused();
+		return label(map(size), size, MAPPED);
+	}
 	if (suits_malloc(size)) return label(malloc(size), size, FROM_MALLOC);
 
 	Block *block = cut_from_region(size);
@@ -199,7 +225,4 @@ void cutsnap_call_release(void *data) {
 	}
 }
 
-void cutsnap_call_end(void) {
-	if (call.spare) unmap(call.spare, REGION);
-	call.spare = NULL;
-}
+void cutsnap_call_end(void) { give_back_unused(); }

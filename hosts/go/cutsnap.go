@@ -5,7 +5,9 @@ package cutsnap
 
 // #cgo LDFLAGS: ${SRCDIR}/lib/libcutsnap.a
 // #include <stdlib.h>
+// #include "callmem.h"
 // #include "lib/cutsnap.h"
+// extern const cutsnap_Allocator cutsnap_call_allocator;
 import "C"
 
 import (
@@ -23,6 +25,8 @@ import (
 //
 //go:embed lib
 var _ embed.FS
+
+func init() { C.cutsnap_use_allocator(&C.cutsnap_call_allocator) }
 
 // A Track has one item in each slice for each subtitle, in the order of their starts.
 // Snap rewrites Starts and Ends, so neither may share memory with another slice or with the cuts.
@@ -92,7 +96,8 @@ func (e *SubtitleError) Unwrap() error { return e.Err }
 // The whole track keeps its times if there's an error. Each of the cuts is the first frame of a
 // shot, and they may be in any order.
 //
-// Any number of goroutines may call Snap at once, each with a track of its own.
+// Any number of goroutines may call Snap at once, each with a track of its own. A call's memory goes
+// back to the system when it returns, apart from a few MiB for each thread.
 func Snap(track Track, cuts []uint32, rules Rules) ([]Run, error) {
 	// The library only sees copies of Starts and Ends, so it can't tell.
 	if overlapsAny(track.Starts, track.Ends, track.Chars, cuts) ||
@@ -100,9 +105,10 @@ func Snap(track Track, cuts []uint32, rules Rules) ([]Run, error) {
 		return nil, ErrSharedMemory
 	}
 
-	// The reason that a call stopped is kept by its thread.
+	// A call's memory, and the reason that it stopped, are kept by its thread.
 	runtime.LockOSThread()
 	defer runtime.UnlockOSThread()
+	defer C.cutsnap_call_end()
 
 	// The library points into its heap, so that can't be Go's memory. Freeing it frees the result.
 	heap := (*C.cutsnap_Heap)(C.calloc(1, C.sizeof_cutsnap_Heap))
@@ -114,7 +120,13 @@ func Snap(track Track, cuts []uint32, rules Rules) ([]Run, error) {
 	heap.limit = C.size_t(cmp.Or(rules.MaxMemory, DefaultMaxMemory))
 
 	// A call that stops may leave anything in what it was editing, so it edits copies.
-	starts, ends := slices.Clone(track.Starts), slices.Clone(track.Ends)
+	starts, ends := copyForCall(track.Starts), copyForCall(track.Ends)
+	defer release(starts)
+	defer release(ends)
+	if starts == nil || ends == nil {
+		return nil, ErrOutOfMemory
+	}
+
 	var result C.cutsnap_RunListOrRefusal
 	status := C.cutsnap_try_snap(heap, toEdit(starts), toEdit(ends), toRead(track.Chars),
 		toRead(cuts), rules.toC(), &result)
@@ -141,6 +153,20 @@ func overlapsAny(edited []uint32, others ...[]uint32) bool {
 			uintptr(unsafe.Pointer(&other[0])) <= uintptr(unsafe.Pointer(&edited[len(edited)-1]))
 	})
 }
+
+// copyForCall returns a copy that has to be released, or nil if there's no memory. One in Go's heap
+// would stay with the process long after the call.
+func copyForCall(numbers []uint32) []uint32 {
+	data := (*uint32)(C.cutsnap_call_allocate(C.size_t(len(numbers)) * C.sizeof_uint32_t))
+	if data == nil {
+		return nil
+	}
+	copied := unsafe.Slice(data, len(numbers))
+	copy(copied, numbers)
+	return copied
+}
+
+func release(copied []uint32) { C.cutsnap_call_release(unsafe.Pointer(unsafe.SliceData(copied))) }
 
 func toRead(numbers []uint32) C.cutsnap_U32Slice {
 	data := (*C.uint32_t)(unsafe.SliceData(numbers))
@@ -172,7 +198,7 @@ func (r Rules) toC() *C.cutsnap_Rules {
 }
 
 func toRuns(list *C.cutsnap_RunList) []Run {
-	var runs []Run
+	runs := slices.Grow([]Run(nil), int(list.size))
 	for _, run := range unsafe.Slice(list.data, list.size) {
 		runs = append(runs, Run{First: int(run.first), End: int(run.end), StuckAt: int(run.stuck_at)})
 	}
