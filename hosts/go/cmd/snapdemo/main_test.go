@@ -44,11 +44,7 @@ func TestReportsAndExitCodes(t *testing.T) {
 			"snapdemo: reading the job: a list has a null in it\n", 2},
 		{`{"rules": {"gap": 2}}`, "", "snapdemo: reading the job: json: unknown field \"gap\"\n", 2},
 	} {
-		var output, problems strings.Builder
-		code := run(strings.NewReader(c.input), &output, &problems)
-		if code != c.code || output.String() != c.output || problems.String() != c.problems {
-			t.Errorf("%s\ngave %d, %q, %q", c.input, code, &output, &problems)
-		}
+		checkRun(t, c.input, c.output, c.problems, c.code)
 	}
 }
 
@@ -63,4 +59,33 @@ func TestOnlyAWholeNumberIsTakenAsAFrameOrACount(t *testing.T) {
 			}
 		}
 	}
+}
+
+// checkRun fails unless the demo prints just this, and exits with this code.
+func checkRun(t *testing.T, input, wantOutput, wantProblems string, wantCode int) {
+	t.Helper()
+	var output, problems strings.Builder
+	code := run(strings.NewReader(input), &output, &problems)
+	if code != wantCode || output.String() != wantOutput || problems.String() != wantProblems {
+		t.Errorf("%s\ngave %d, %q, %q", input, code, &output, &problems)
+	}
+}
+
+func checkRefused(t *testing.T, input, reason string) {
+	t.Helper()
+	checkRun(t, input, "", "snapdemo: reading the job: "+reason+"\n", 2)
+}
+
+func TestNoPartOfAJobIsDropped(t *testing.T) {
+	const whole = `{"starts": [97], "ends": [202], "chars": [20], "cuts": [100, 200], "rules": {
+		"frameRate": {"count": 24, "seconds": 1}, "readingSpeed": {"count": 12, "seconds": 1},
+		"minGap": 2, "maxShift": 12, "beforeCut": 11, "afterCut": 11,
+		"minDuration": 20, "maxDuration": 168, "minPause": 12, "videoEnd": 1000}}`
+	with := func(old, new string) string { return strings.Replace(whole, old, new, 1) }
+
+	checkRun(t, whole, "0: 97-202 -> 100-200\n", "", 0)
+	checkRun(t, with(`[100, 200]`, `null`), "0: 97-202\n", "", 0)
+	checkRefused(t, with(`}}`, `}, "cuts": []}`), `the key "cuts" comes twice`)
+	checkRefused(t, with(`}}`, `, "BeforeCut": 0}}`), `the key "beforeCut" comes again as "BeforeCut"`)
+	checkRefused(t, with(`"beforeCut": 11`, `"beforeCut": null`), `the key "beforeCut" has a null`)
 }
