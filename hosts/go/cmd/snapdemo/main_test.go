@@ -2,10 +2,13 @@ package main
 
 import (
 	_ "embed"
+	"encoding/json"
+	"fmt"
 	"io"
 	"regexp"
 	"strings"
 	"testing"
+	"unicode"
 )
 
 //go:embed scene.json
@@ -88,4 +91,65 @@ func TestNoPartOfAJobIsDropped(t *testing.T) {
 	checkRefused(t, with(`}}`, `}, "cuts": []}`), `the key "cuts" comes twice`)
 	checkRefused(t, with(`}}`, `, "BeforeCut": 0}}`), `the key "beforeCut" comes again as "BeforeCut"`)
 	checkRefused(t, with(`"beforeCut": 11`, `"beforeCut": null`), `the key "beforeCut" has a null`)
+}
+
+// eachMember gives every key that a job can have, at any depth, with its value in the scene and the
+// text on each side of them.
+func eachMember(t *testing.T, visit func(before, key, value, after string)) {
+	fullScene := strings.Replace(scene, `"minGap"`, `"maxMemory": 0, "minGap"`, 1)
+	checkRun(t, fullScene, sceneReport, "", 1)
+	for _, at := range regexp.MustCompile(`"(\w+)": *`).FindAllStringSubmatchIndex(fullScene, -1) {
+		var value json.RawMessage
+		if err := json.NewDecoder(strings.NewReader(fullScene[at[1]:])).Decode(&value); err != nil {
+			t.Fatal(err)
+		}
+		visit(fullScene[:at[0]], fullScene[at[2]:at[3]], string(value), fullScene[at[1]+len(value):])
+	}
+}
+
+// spellings returns the key with each letter in turn in each of its cases. Some aren't ASCII.
+func spellings(key string) []string {
+	all := []string{key, strings.ToUpper(key)}
+	for i, letter := range key {
+		for other := unicode.SimpleFold(letter); other != letter; other = unicode.SimpleFold(other) {
+			all = append(all, key[:i]+string(other)+key[i+1:])
+		}
+	}
+	return all
+}
+
+func TestAnyKeyMayComeOnlyOnceInAnySpelling(t *testing.T) {
+	eachMember(t, func(before, key, value, after string) {
+		for _, spelling := range spellings(key) {
+			reason := fmt.Sprintf("the key %q comes again as %q", key, spelling)
+			if spelling == key {
+				reason = fmt.Sprintf("the key %q comes twice", key)
+			}
+			escaped := ""
+			for _, letter := range spelling {
+				escaped += fmt.Sprintf(`\u%04x`, letter)
+			}
+			for _, written := range []string{spelling, escaped} {
+				member := `"` + written + `": ` + value
+				checkRun(t, before+member+after, sceneReport, "", 1)
+				checkRefused(t, before+`"`+key+`": `+value+", "+member+after, reason)
+			}
+		}
+	})
+}
+
+func TestANullOnlyStandsForAnEmptyList(t *testing.T) {
+	eachMember(t, func(before, key, value, after string) {
+		for _, spelling := range spellings(key) {
+			with := func(value string) string { return before + `"` + spelling + `": ` + value + after }
+			if value[0] != '[' {
+				checkRefused(t, with("null"), fmt.Sprintf("the key %q has a null", spelling))
+				continue
+			}
+			var output, problems strings.Builder
+			code := run(strings.NewReader(with("[]")), &output, &problems)
+			checkRun(t, with("null"), output.String(), problems.String(), code)
+			checkRefused(t, with(`null, "`+spelling+`": `+value), fmt.Sprintf("the key %q comes twice", spelling))
+		}
+	})
 }
