@@ -4,12 +4,15 @@ package main
 
 import (
 	"bufio"
+	"bytes"
 	"encoding/json"
 	"errors"
 	"fmt"
 	"io"
 	"os"
+	"reflect"
 	"slices"
+	"strings"
 
 	"cutsnap"
 )
@@ -52,8 +55,10 @@ func run(input io.Reader, output, problems io.Writer) int {
 }
 
 func readJob(input io.Reader) (j job, err error) {
+	var text bytes.Buffer
+	decoder := json.NewDecoder(io.TeeReader(input, &text))
+
 	// A misspelled rule would otherwise be taken as 0.
-	decoder := json.NewDecoder(input)
 	decoder.DisallowUnknownFields()
 	if err := decoder.Decode(&j); err != nil {
 		return j, err
@@ -61,7 +66,46 @@ func readJob(input io.Reader) (j job, err error) {
 	if _, err := decoder.Token(); err != io.EOF {
 		return j, errors.New("there's more after its end")
 	}
-	return j, nil
+	return j, checkKeys(text.Bytes(), reflect.TypeOf(j))
+}
+
+// checkKeys refuses what the decoder passes over in silence: a key that comes twice, and a null in
+// place of anything but a list. The object has already been decoded as a struct of this type.
+func checkKeys(object []byte, structType reflect.Type) error {
+	decoder := json.NewDecoder(bytes.NewReader(object))
+	if _, err := decoder.Token(); err != nil {
+		return err
+	}
+
+	spellings := map[string]string{}
+	for decoder.More() {
+		token, err := decoder.Token()
+		if err != nil {
+			return err
+		}
+		var value json.RawMessage
+		if err := decoder.Decode(&value); err != nil {
+			return err
+		}
+
+		// This is how the decoder matches a key with a field.
+		key := token.(string)
+		field, _ := structType.FieldByNameFunc(func(name string) bool { return strings.EqualFold(name, key) })
+		switch first, isRepeat := spellings[field.Name]; {
+		case isRepeat && first == key:
+			return fmt.Errorf("the key %q comes twice", key)
+		case isRepeat:
+			return fmt.Errorf("the key %q comes again as %q", first, key)
+		case string(value) == "null" && field.Type.Kind() != reflect.Slice:
+			return fmt.Errorf("the key %q has a null", key)
+		case field.Type.Kind() == reflect.Struct:
+			if err := checkKeys(value, field.Type); err != nil {
+				return err
+			}
+		}
+		spellings[field.Name] = key
+	}
+	return nil
 }
 
 func report(input io.Reader, output io.Writer) ([]cutsnap.Run, error) {

@@ -38,7 +38,7 @@ func TestReportsAndExitCodes(t *testing.T) {
 		{`{"cuts": null, ` + rules + `}`, "", "", 0}, // That's how Go writes an empty slice.
 		{`{"starts": [9], "ends": [8], "chars": [5], ` + rules + `}`, "",
 			"snapdemo: subtitle 0 ends before it starts\n", 2},
-		{`{"rules": {"minDuration": 21, "maxDuration": 20}, ` + rules + `}`, "",
+		{`{` + strings.TrimSuffix(rules, `}`) + `, "minDuration": 21, "maxDuration": 20}}`, "",
 			"snapdemo: MaxDuration is less than MinDuration\n", 2},
 		{`{` + rules + `}` + scene, "", "snapdemo: reading the job: there's more after its end\n", 2},
 		{`{` + rules + `}, "cuts": [2]}`, "",
