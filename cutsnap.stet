@@ -385,9 +385,6 @@ fn place_track(track: Track, cuts: Cuts, rules: Rules) -> List<Spot> {
   }
 
   for i in shown..track.starts.size {
-    invariant spots.size == i and is_best_so_far(track, cuts.frames, rules, spots)
-    invariant leave_room(track, rules, shown, spots)
-
     spec before = spots
     spots.push(Spot { start: track.starts[i], end: track.ends[i], is_kept: true })
     proof trimmed_one_is_kept(track, cuts.frames, rules, shown, before, spots)

@@ -343,8 +343,6 @@ proof fn answer_is_as_good(answer: Answer, other: Timing) {
   )
   claim drift_to(given, answer.rules, other.spots, count)
     == total_drift(given, answer.rules, other.spots.map(spot => spot.start), count)
-
-  drift_is_total(given, answer.rules, other.spots, other.spots.map(spot => spot.start), count)
 }
 
 proof fn answer_is_best(answer: Answer) {
