@@ -104,17 +104,6 @@ static Block *find_room(size_t size) {
 	return region;
 }
 
-static Block *cut_from_region(size_t size) {
-	Block *block = find_room(size);
-	if (!block) return NULL;
-	block->kind = IN_REGION;
-	if (block->size - size >= sizeof(Hole)) {
-		add_hole(at(block, size), block->size - size);
-		set_size(block, size);
-	}
-	return block;
-}
-
 static void return_to_region(Block *block) {
 	size_t size = block->size;
 	Block *next = at(block, size), *previous = at(block, -(ptrdiff_t)block->size_before);
@@ -135,6 +124,18 @@ static void return_to_region(Block *block) {
 	} else {
 		call.spare = block;
 	}
+}
+
+// Keeps this much of a block in a region, and returns its data.
+static void *cut_to(Block *block, size_t size) {
+	block->kind = IN_REGION;
+	size_t rest = block->size - size;
+	if (rest >= sizeof(Hole)) {
+		set_size(block, size);
+		set_size(at(block, size), rest);
+		return_to_region(at(block, size));
+	}
+	return block + 1;
 }
 
 // Gives back the spare region, and the whole pages inside holes. A few blocks can keep many regions
@@ -179,8 +180,8 @@ void *cutsnap_call_allocate(size_t data_size) {
 	}
 	if (suits_malloc(size)) return label(malloc(size), size, FROM_MALLOC);
 
-	Block *block = cut_from_region(size);
-	return block ? block + 1 : NULL;
+	Block *block = find_room(size);
+	return block ? cut_to(block, size) : NULL;
 }
 
 void *cutsnap_call_allocate_zeros(size_t size) {
@@ -197,6 +198,15 @@ void *cutsnap_call_resize(void *data, size_t data_size) {
 		block = realloc(block, size);
 		if (block) call.from_malloc -= old_size;
 		return label(block, size, FROM_MALLOC);
+	}
+	if (block->kind == IN_REGION && size < LARGE) {
+		// A row that moved each time it grew would leave a hole that's just too small for the next.
+		Block *next = at(block, old_size);
+		if (next->kind == HOLE && size <= old_size + next->size) {
+			remove_hole(next);
+			set_size(block, old_size + next->size);
+		}
+		if (size <= block->size) return cut_to(block, size);
 	}
 #ifdef __linux__
 	if (block->kind == MAPPED && size >= LARGE) {

@@ -9,10 +9,11 @@
 
 static _Thread_local unsigned seed;
 static _Thread_local long mappings, refusals;
+static int may_refuse;
 
 static size_t below(size_t limit) { return rand_r(&seed) % limit; }
 
-static int is_refused(void) { return below(20) == 0 && ++refusals; }
+static int is_refused(void) { return may_refuse && below(20) == 0 && ++refusals; }
 
 static void *counted(void *pages) {
 	mappings += pages != MAP_FAILED;
@@ -79,7 +80,35 @@ static void *make_calls(void *first_seed) {
 	return NULL;
 }
 
+static void *grow_row(size_t items) {
+	void *row = NULL;
+	for (size_t room = 32; room < 2 * items; room *= 2) row = cutsnap_call_resize(row, 48 * room + 32);
+	return row;
+}
+
+// Takes blocks as the search does. Holes between them would let a call hold more than MaxMemory.
+static void check_rows_lie_close(void) {
+	enum { ROWS = 4000 };
+	static void *kept[ROWS];
+	size_t total = 0;
+	for (int i = 0; i < ROWS; i += 2) {
+		size_t items = 700 + below(300);
+		void *starts = grow_row(items);
+		kept[i] = cutsnap_call_allocate(8 * items);
+		kept[i + 1] = grow_row(items);
+		cutsnap_call_release(starts);
+		total += 8 * items + 48 * 1024;
+	}
+	assert(mappings <= total / REGION + 1);
+
+	for (int i = 0; i < ROWS; i++) cutsnap_call_release(kept[i]);
+	cutsnap_call_end();
+}
+
 int main(void) {
+	check_rows_lie_close();
+
+	may_refuse = 1;
 	pthread_t threads[3];
 	for (uintptr_t i = 0; i < 3; i++) {
 		assert(pthread_create(&threads[i], NULL, make_calls, (void *)(i + 1)) == 0);
