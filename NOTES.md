@@ -1,11 +1,5 @@
 # Notes
 
-## Open questions about the spec
-- Should a subtitle that ends after `VideoEnd` be brought back at any cost? For now it isn't, since
-  rules 2, 3, 6 and 7 come first. If it would have to move farther than `MaxShift`, or can't meet
-  the other rules inside the video, it's listed and keeps its late end. It may also be listed so
-  that its neighbors can be mended. So a track with a listed subtitle can still outlast its video.
-
 ## What must always hold
 1. My subtitles stay in their order, and one that was adjusted never shares the screen with another.
 2. No start or end moves farther than I allowed.
@@ -18,6 +12,11 @@
 8. With `MinDuration`, `MaxDuration` and `MinPause` at 0, none of them affects any answer.
 9. No end is moved to a frame later than `VideoEnd`, and only a listed subtitle ends after it.
 10. With `VideoEnd` at 0, it affects no answer.
+11. A trimmed subtitle is always listed, and keeps its exact times.
+12. The rules for trimmed subtitles, and for the starts of those that are too long, affect no answer
+    for a track that has neither.
+13. Calls that have finished don't add to the memory that my process holds, apart from a few MiB a
+    thread.
 
 ## Other rules
 - An end is the first frame without the subtitle, and a cut is the first frame of the new shot.
@@ -32,17 +31,20 @@
   its start. It's also the blank after the subtitle just before it. There's none before the first
   subtitle or after the last.
 - A blank blinks if it's longer than `MinGap` and shorter than `MinPause`, even with a cut inside
-  it. Only a blank between two listed subtitles may blink.
+  it. Only a blank between two listed subtitles may blink. One before a trimmed subtitle never does.
 - Nothing moves before frame 0 or past frame 4,294,967,295.
 - `VideoEnd` is the first frame after the video, so a subtitle may end on it. No value is refused.
 - `VideoEnd` isn't a cut, for flicker or for ties, and the frames between the last subtitle and it
   aren't a blank. A cut at or after it counts like any other.
-- A listed subtitle that lies after `VideoEnd` is in the way like any other, so the one before it
-  still keeps its gap and avoids a blink.
-- Among timings that list as few and move as little, the one with the most starts and ends on cuts
-  wins, counting those of listed subtitles. Then the latest wins, comparing the last subtitle's end,
-  then its start, and so on backward. So a subtitle that's too quick to read stays longer before it
-  starts sooner.
+- A subtitle is trimmed if `VideoEnd` isn't 0 and its given start is at or after it. No timing that
+  moves one meets the rules. An unlisted subtitle still keeps `MinGap` from it.
+- A late end isn't brought back at any cost. If the shift or another rule forbids it, or listing it
+  moves less, it's listed and keeps its times.
+- Among timings that list as few and move as little, take the subtitles that were given longer than
+  `MaxDuration`. The timing that moves their starts the fewest frames in all wins. Then the one with
+  the most starts and ends on cuts wins, counting those of listed subtitles. Then the latest wins,
+  comparing the last subtitle's end, then its start, and so on backward. So a subtitle that's too
+  quick to read stays longer before it starts sooner.
 - A run is a stretch of listed subtitles, as long as it can be. It still ends at a pause of at least
   `max(MinGap, MinPause) + 2*MaxShift` in the given times, from the latest end of any earlier
   subtitle.
@@ -57,3 +59,6 @@
 - A call has no deadline, and can't be canceled.
 - The demo reads one job. It refuses anything after it, and a null inside a list. A distance that's
   left out of its rules is 0.
+- The demo refuses a key that comes twice in one object, whatever its case or escapes, and a null as
+  a key's value. It names the key, prints no subtitles and exits with 2. A null in place of a whole
+  list is an empty list.

@@ -31,7 +31,10 @@ Subtitle 0 snaps to the cuts at 100 and 200. Subtitle 1 needs ten more frames, a
 because staying longer would move subtitle 2 as well. Subtitle 4 has far too much text, so it's
 listed and left as it was. Subtitle 3 ends a frame sooner to keep its gap from it. Subtitle 6
 grows to the least duration, in a way that also closes the blink before it. Subtitle 7 is cut to the
-longest. Subtitle 8 is brought back to the end of the video, at 1200.
+longest, and keeps its start. Subtitle 8 is brought back to the end of the video, at 1200.
+
+The demo exits with 1 if it lists anything, and with 2 if it refuses the job. It refuses a key
+that's unknown or comes twice, and a null in place of anything but a whole list.
 
 ## Call it
 Build the library as above, and then in your own module, with the path to this folder:
@@ -89,7 +92,8 @@ Each subtitle either meets every rule, or is *listed* and keeps its exact times.
 stays in the way: its neighbors move to keep their gap from it and to avoid a blink, and one that
 can't is listed too. Two listed subtitles may overlap or blink, as they were given. One whose text
 takes longer than `MaxDuration` to read is always listed. `Snap` lists as few as it can, and then
-moves as few frames as it can.
+moves as few frames as it can. Where that leaves a choice, subtitles that were given longer than
+`MaxDuration` keep as near their starts as they can, so they come up when they're spoken.
 
 A *run* is a stretch of listed subtitles. It's as long as it can be, but ends at a pause of at least
 `max(MinGap, MinPause) + 2*MaxShift` frames in the given times. `End` is the index just past it, and
@@ -100,15 +104,22 @@ Without `MinDuration`, a subtitle of very few characters may be cut to what they
 
 A subtitle may end on `VideoEnd`, but no later. One that's given with a later end is brought back,
 and one that needs more time there starts sooner, which may move those before it. If that can't be
-done within `MaxShift` and the other rules, it's listed and keeps its late end. So a track can only
-outlast its video if something is listed. `VideoEnd` isn't a cut, and the frames between the last
-subtitle and it aren't a blank. The cuts that you pass still count, even those at or after it.
+done within `MaxShift` and the other rules, or if listing it in place of another moves less, it's
+listed and keeps its late end. So a track can only outlast its video if something is listed.
+`VideoEnd` isn't a cut, and the frames between the last subtitle and it aren't a blank. The cuts
+that you pass still count, even those at or after it.
 
-Subtitles may overlap. `Snap` returns an error, and changes nothing, if a rate has a zero in it,
-`MaxDuration` isn't 0 and is less than `MinDuration` (`ErrMaxBelowMin`), the slices differ in
-length, a subtitle ends before it starts, or the starts aren't in order. It does the same if
-`Starts` or `Ends` shares memory with another of the slices, or with the cuts. NOTES.md has the
-finer rules.
+A subtitle that's given a start at or after `VideoEnd` is *trimmed*. It's always listed and keeps
+its times, whatever the shift. Nobody sees it, so the blank before it never blinks, but an unlisted
+subtitle still keeps `MinGap` from it.
+
+**An overlap is always taken as a mistake.** Two speakers' subtitles that are meant to be shown
+together are pulled apart if the shift allows it, and are otherwise listed.
+
+`Snap` returns an error, and changes nothing, if a rate has a zero in it, `MaxDuration` isn't 0 and
+is less than `MinDuration` (`ErrMaxBelowMin`), the slices differ in length, a subtitle ends before
+it starts, or the starts aren't in order. It does the same if `Starts` or `Ends` shares memory with
+another of the slices, or with the cuts. NOTES.md has the finer rules.
 
 ## What a larger shift costs
 Time and memory grow with how far subtitles may have to be pushed, up to `MaxShift`. In an ordinary
@@ -120,20 +131,24 @@ are for 2,000 subtitles, with `MinDuration`, `MaxDuration` and `MinPause` at 0, 
 | Film | Rules | Shift of 24 | 120 | 1,000 |
 |-|-|-|-|-|
 | Ordinary | off | 2 ms | 2 ms | 2 ms |
-| Ordinary | on | 10 ms | 20 ms, 8 MiB | The same, as with no limit |
+| Ordinary | on | 10 ms | 20 ms, 4 MiB | The same, as with no limit |
 | Too quick to read throughout | off | 3 ms | 20 ms | 60 ms |
-| One crowded scene with no pause | on | 20 ms, 10 MiB | 60 ms, 35 MiB | 350 ms, 180 MiB |
+| One crowded scene with no pause | on | 15 ms, 4 MiB | 45 ms, 13 MiB | 270 ms, 100 MiB |
 
 A call that needs more than `Rules.MaxMemory`, which is 1 GiB unless you set it, gives
-`ErrOutOfMemory` and changes nothing. That crowded scene can reach it at a shift of 10,000. Memory
-is reused after each pause that would end a run, so a shift that's wider than the pauses between
-scenes costs far more on a long track. With the rules on, a million subtitles in ordinary scenes
-take 6 s and under 64 MiB at a shift of 12, but don't fit in 1 GiB at 120.
+`ErrOutOfMemory` and changes nothing. Memory is reused after each pause that would end a run, so a
+shift that's wider than the pauses between scenes costs far more on a long track. With the rules on,
+a million subtitles in ordinary scenes take 6 s and under 64 MiB at a shift of 12, but don't fit in
+1 GiB at 120. Trimmed subtitles cost next to nothing, at any shift.
 
-`VideoEnd` costs nothing in itself, but bringing subtitles back is a push like any other. With no
-limit on the shift, two that lie after the video add no time that can be measured, a hundred take
-100 to 200 ms, and five hundred don't fit in 1 GiB. At a shift of 1,000 or less, the ordinary film
-took under 30 ms at each of nine places for its end.
+**With no limit on the shift, one end that's days late can exhaust memory,** and the error doesn't
+say which it was. With the rules on, the ordinary film takes 450 MiB if its last end is four days
+late, and doesn't fit in 1 GiB if it's ten.
+
+When a call returns, with an answer or an error, its memory goes back to the system, and you needn't
+set anything. Only about 4 MiB of it comes from `malloc`, which may keep that for the thread. The
+rest is mapped for the call and then unmapped, by hosts/go/callmem.c. That needs `mmap` or Windows'
+`VirtualAlloc`, and we know of no system with cgo that has neither. It has only been run on Linux.
 
 ## What's proved
 These are the claims on `snap` in cutsnap.stet, and they hold for input of any size.
@@ -149,15 +164,19 @@ Of every call:
 Of every answer:
 - Starts stay in order, and no start or end moves farther than `MaxShift`.
 - A listed subtitle keeps its exact times. So it may break any rule, and may end after the video.
+- A trimmed subtitle is listed.
 - Every other subtitle:
   - lasts long enough to read, at least `MinDuration`, and at most `MaxDuration` if that's set
   - ends by `VideoEnd`, if that's set
   - doesn't flicker. A start or an end that's exactly on a cut never counts as flickering, however
     near another cut is
-  - keeps `MinGap` from all the others, listed or not, and has no blink on either side
+  - keeps `MinGap` from all the others, listed or not, and has no blink on either side. The blank
+    before a trimmed subtitle never counts as one
 - No answer that follows these rules lists fewer subtitles. One that could be mended may still be
   listed, to make room for others.
 - No such answer that lists as few moves fewer frames in all.
+- None that does as well on both moves the starts of the subtitles that were given longer than
+  `MaxDuration` by fewer frames in all.
 
 Of the runs:
 - They come in order, and no subtitle is in two of them.
@@ -172,11 +191,12 @@ memory, or the C that joins it to the library. They don't say how much time or m
 or which of two equally good answers is given.
 
 ## What's only tested
-- How ties are broken. tests/model.tests compares whole answers with a search of every timing, for
-  up to 4 subtitles, and with a search of every frame, for up to 40 with shifts of up to 24 and for
-  small heaps of overlapping subtitles, where ties are common. It does each with the rules on
-  durations and blinks at 0, with them on, and with a `VideoEnd`. So it's only tested that a rule
-  at 0 has no effect on a tie, and that an end on `VideoEnd` doesn't count as on a cut in one.
+- How the remaining ties are broken, by cuts and then by lateness. tests/model.tests compares whole
+  answers with a search of every timing, for up to 4 subtitles, and with a search of every frame,
+  for up to 40 with shifts of up to 24 and for small heaps of overlapping subtitles, where ties are
+  common. It does each with the rules on durations and blinks at 0, with them on, and with a
+  `VideoEnd`, which may trim some. So it's only tested that a rule at 0 has no effect on a tie, and
+  that an end on `VideoEnd` doesn't count as on a cut in one.
 - That a call stays quick when one end is hours late, a margin is very wide, one subtitle can't be
   mended at any shift or lies far past the video, or a run is very long.
 - The Go package and the demo, including a million subtitles and many calls at once. test/hosts.sh
@@ -184,6 +204,8 @@ or which of two equally good answers is given.
 - That slices which share memory are refused. The Go package checks that on every call.
 - That a call from Go frees all its memory, however it ends. That test needs glibc 2.33 or later,
   and is skipped elsewhere.
+- That the memory then goes back to the system, for calls of many kinds, in turn and at once. Those
+  tests are skipped except on Linux. test/callmem.sh tests the allocator by itself.
 - The cap on memory, which is checked at run time. The default is tested with tracks that need a
   little under and a little over 1 GiB.
 - That if the library did stop on a failed check, `Snap` would return an error and change nothing.

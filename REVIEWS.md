@@ -90,3 +90,8 @@ rules are the same as there.
     gives 100–200. With `"cuts": null`, or a second `"cuts": []` later in the job, it passes
     unchanged. `"beforeCut": null` turns that rule off. A misspelled key or a null in a list is
     refused. Should these be too?
+
+## 2027-01-07, the owner's decisions
+None of the cases above is still open. Cases 1, 4, 5, 6, 9 and 10 stay as they are, and README.md
+warns of 5 and 9. Cases 2, 3, 7, 8 and 11 were faults, and are mended, though a null in place of a
+whole list is still an empty list.

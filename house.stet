@@ -25,6 +25,7 @@ pub data Rules {
   // A blank blinks if it's longer than `min_gap` and shorter than this.
   min_pause: u32 = 0,
   // The first frame after the video, or 0 for no limit. A subtitle may end on it, but no later.
+  // One that's given a start on it or after it is trimmed, and is always listed.
   video_end: u32 = 0,
 }
 

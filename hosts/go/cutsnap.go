@@ -93,6 +93,7 @@ func (e *SubtitleError) Unwrap() error { return e.Err }
 
 // Snap rewrites the track's Starts and Ends to meet the rules, and lists as few subtitles as it
 // can, in order. Those keep their times, and the others keep their gap from them without a blink.
+// One that starts at or after VideoEnd is always listed, and the blank before it never blinks.
 // The whole track keeps its times if there's an error. Each of the cuts is the first frame of a
 // shot, and they may be in any order.
 //
