@@ -17,7 +17,10 @@ static void *map(size_t size) {
 }
 
 static void unmap(void *pages, size_t size) { VirtualFree(pages, 0, MEM_RELEASE); }
-static void discard(void *pages, size_t size) { VirtualAlloc(pages, size, MEM_RESET, PAGE_READWRITE); }
+
+static void discard(void *pages, size_t size) {
+	VirtualAlloc(pages, size, MEM_RESET, PAGE_READWRITE);
+}
 #else
 #include <sys/mman.h>
 

@@ -1,4 +1,4 @@
-// Takes, resizes and releases blocks of every kind at random, on several threads at once. Each block
+// Takes, resizes and releases blocks of every kind at random, on several threads at once. Each
 // has to keep its own bytes, even when the system refuses memory, and a call has to end with none.
 
 #define _GNU_SOURCE
