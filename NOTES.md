@@ -1,22 +1,17 @@
 # Notes
 
 ## What must always hold
-1. My subtitles stay in their order, and one that was adjusted never shares the screen with another.
-2. No start or end moves farther than I allowed.
-3. A listed subtitle keeps its exact times, and every other one meets all the rules and keeps the
-   gap from every subtitle, listed or not.
-4. No unlisted subtitle is briefer or longer than I allow, or has a blink on either side.
-5. Everything keeps its exact times if my input is refused.
-6. No timing that meets all the rules lists fewer of my subtitles.
-7. No such timing that lists as few moves fewer frames in all.
-8. With `MinDuration`, `MaxDuration` and `MinPause` at 0, none of them affects any answer.
-9. No end is moved to a frame later than `VideoEnd`, and only a listed subtitle ends after it.
-10. With `VideoEnd` at 0, it affects no answer.
-11. A trimmed subtitle is always listed, and keeps its exact times.
-12. The rules for trimmed subtitles, and for the starts of those that are too long, affect no answer
-    for a track that has neither.
-13. Calls that have finished don't add to the memory that my process holds, apart from a few MiB a
-    thread.
+1. My subtitles stay in their order, and no start or end moves farther than I allowed.
+2. A listed subtitle keeps its exact times, and a trimmed one is always listed.
+3. Every other subtitle meets all the rules. It's never briefer or longer than I allow, and never
+   ends after `VideoEnd`. It keeps the gap from every subtitle, listed or not, so it never shares
+   the screen, and it has no blink on either side.
+4. No timing that meets all the rules lists fewer of my subtitles, and none that lists as few moves
+   fewer frames in all.
+5. A rule that's off at 0 then affects no answer.
+6. Everything keeps its exact times if my input is refused.
+7. Calls that have finished don't add to the memory that my process holds, apart from a few MiB a
+   thread.
 
 ## Other rules
 - An end is the first frame without the subtitle, and a cut is the first frame of the new shot.
