@@ -365,6 +365,49 @@ test "a subtitle is trimmed if it starts on the video's end, and not if it start
   expect snapped([(999, 1_020, 5)], [], rules) == Snapped { times: [(980, 1_000)] }
 }
 
+test "moving least comes before ending inside the video" {
+  expect snapped([(935, 962, 20), (976, 1_012, 18)], [], clip)
+    == Snapped { times: [(934, 974), (976, 1_012)], unmet: [run(1, 2, 1)] }
+}
+
+test "subtitles that were meant to be shown together are listed, or else pulled apart" {
+  speakers: List<(u32, u32, u32)> = [(100, 160, 20), (100, 160, 20)]
+  expect snapped(speakers, [], clip)
+    == Snapped { times: [(100, 160), (100, 160)], unmet: [run(0, 2, 1)] }
+  expect snapped(speakers, [], Rules { ..clip, max_shift: 48 })
+    == Snapped { times: [(100, 140), (142, 182)] }
+}
+
+test "one mistyped end lists all the subtitles under it" {
+  expect snapped([(100, 86_550, 10), (200, 250, 10), (300, 350, 10), (400, 450, 10)], [], clip)
+    == Snapped { times: [(100, 86_550), (200, 250), (300, 350), (400, 450)], unmet: [run(0, 4, 0)] }
+}
+
+test "a boundary on a cut stays there, however near another cut is" {
+  expect snapped([(900, 960, 20)], [900, 903, 957, 960], clip) == Snapped { times: [(900, 960)] }
+}
+
+test "only the least duration keeps a short line from being cut to a flash" {
+  pair: List<(u32, u32, u32)> = [(100, 124, 1), (104, 164, 30)]
+  rules = Rules { ..clip, max_shift: 24 }
+  expect snapped(pair, [], rules) == Snapped { times: [(100, 120), (122, 182)] }
+  expect snapped(pair, [], Rules { ..rules, min_duration: 0 })
+    == Snapped { times: [(100, 102), (104, 164)] }
+}
+
+test "the starts of two subtitles that are too long move least in all" {
+  expect snapped([(100, 275, 20), (277, 452, 20)], [], clip)
+    == Snapped { times: [(100, 268), (280, 448)] }
+}
+
+test "a long pause parts trimmed subtitles into runs" {
+  expect snapped([(1_000, 1_040, 10), (1_075, 1_120, 10), (1_156, 1_200, 10)], [], clip)
+    == Snapped {
+      times: [(1_000, 1_040), (1_075, 1_120), (1_156, 1_200)],
+      unmet: [run(0, 2, 0), run(2, 3, 2)],
+    }
+}
+
 const hour = 24 * 3_600  // In frames.
 const unlimited = Rules { ..usual, max_shift: last_frame }
 

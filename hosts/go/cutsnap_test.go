@@ -105,6 +105,8 @@ func TestAnErrorChangesNothing(t *testing.T) {
 	unlimited.MaxShift, unlimited.MaxMemory = math.MaxUint32, 1<<20
 	crossed := house
 	crossed.MinDuration, crossed.MaxDuration = 21, 20
+	allOn := rulesWithShift(12)
+	allOn.VideoEnd = 1000
 	type frames = []uint32
 	for _, c := range []struct {
 		track Track
@@ -117,6 +119,8 @@ func TestAnErrorChangesNothing(t *testing.T) {
 		{Track{frames{99}, frames{150}, nil}, crossed, ErrMaxBelowMin, -1},
 		{Track{frames{99}, frames{150}, nil}, house, ErrSizesDiffer, -1},
 		{Track{frames{99, 200}, frames{150, 199}, frames{5, 5}}, house, ErrEndsBeforeStart, 1},
+		// This subtitle is out of order too.
+		{Track{frames{200, 100}, frames{250, 90}, frames{10, 10}}, allOn, ErrEndsBeforeStart, 1},
 		{Track{frames{99, 200, 160}, frames{150, 250, 190}, frames{5, 5, 5}}, house, ErrOutOfOrder, 2},
 		{Track{frames{99, 2e9}, frames{150, 2e9}, frames{5, 1e9}}, unlimited, ErrOutOfMemory, -1},
 	} {

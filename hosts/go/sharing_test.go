@@ -15,6 +15,13 @@ func TestStartsAndEndsFromOneListAreRefused(t *testing.T) {
 	}
 }
 
+func TestSharedMemoryIsRefusedBeforeTheRulesAre(t *testing.T) {
+	times := []uint32{100}
+	if runs, err := Snap(Track{times, times, []uint32{10}}, nil, Rules{}); err != ErrSharedMemory || runs != nil {
+		t.Fatalf("got %v, %v", runs, err)
+	}
+}
+
 // However the slices lie in memory, the caller has to be left with the answer that separate slices
 // would get, and with their own Chars and cuts. A call that can't promise that has to be refused.
 func TestEveryWayOfSharingMemory(t *testing.T) {

@@ -51,6 +51,15 @@ func TestReportsAndExitCodes(t *testing.T) {
 	}
 }
 
+// With no shift, the overlap can't be mended. With no margin, the cut does no harm.
+func TestADistanceThatsLeftOutIs0(t *testing.T) {
+	checkRun(t, `{"starts": [100, 140], "ends": [145, 150], "chars": [10, 5], "cuts": [102], "rules": {
+		"frameRate": {"count": 24, "seconds": 1}, "readingSpeed": {"count": 12, "seconds": 1}}}`,
+		"0: 100-145\n1: 140-150\ncan't meet the rules: 0 to 1, stuck at 1\n", "", 1)
+}
+
+func TestNoInputIsRefused(t *testing.T) { checkRefused(t, "", "EOF") }
+
 func TestOnlyAWholeNumberIsTakenAsAFrameOrACount(t *testing.T) {
 	lists, _, _ := strings.Cut(scene, `"rules"`)
 	for _, at := range regexp.MustCompile(`\d+`).FindAllStringIndex(lists, -1) {
