@@ -60,7 +60,7 @@ func main() {
 	}
 	cuts := []uint32{100, 200} // The first frame of each shot, in any order.
 
-	unmet, err := cutsnap.Snap(track, cuts, cutsnap.Rules{
+	runs, err := cutsnap.Snap(track, cuts, cutsnap.Rules{
 		FrameRate:    cutsnap.Rate{Count: 24000, Seconds: 1001},
 		ReadingSpeed: cutsnap.Rate{Count: 17, Seconds: 1}, // In characters.
 
@@ -80,7 +80,7 @@ func main() {
 	}
 
 	fmt.Println(track.Starts, track.Ends) // [100 202 500] [200 222 510]
-	fmt.Printf("%+v\n", unmet)            // [{First:2 End:3 StuckAt:2}]
+	fmt.Printf("%+v\n", runs)            // [{First:2 End:3 StuckAt:2}]
 }
 ```
 

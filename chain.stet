@@ -1,6 +1,6 @@
 // Places a chain of boundaries, each of which needs some room before the next, so that they move
 // as little as possible in all. The chain has the start and then the end of each subtitle. If they
-// can't all be placed, as few subtitles as possible are kept where they are.
+// can't all be placed, as few subtitles as possible are listed, and stay where they are.
 
 part proofs/chain
 
@@ -25,12 +25,12 @@ pub data Limits {
   longest: u32 = last_frame,
   // The shortest blank between subtitles, other than one of exactly the gap.
   pause: u32 = 0,
-  // The last frame that a boundary may be placed on. One that's kept may be later.
+  // The last frame that a boundary may be placed on. One that's listed may be later.
   ceiling: u32 = last_frame,
 }
 
-// Where a subtitle goes. One that's kept stays where it was, and needn't meet the rules.
-pub data Spot { start: u32, end: u32, is_kept: Bool = false }
+// Where a subtitle goes. One that's listed stays where it was, and needn't meet the rules.
+pub data Spot { start: u32, end: u32, is_listed: Bool = false }
 
 pub spec fn Boundary.allows(self, frame: Int, cuts: Cuts, limits: Limits) -> Bool {
   0 <= frame <= limits.ceiling
@@ -54,7 +54,7 @@ pub spec fn is_chain(chain: [Boundary]) -> Bool {
 
 // Whether the subtitle with these boundaries may be here, apart from its gaps.
 pub spec fn Spot.suits(self, start: Boundary, end: Boundary, cuts: Cuts, limits: Limits) -> Bool {
-  if @is_kept { return @start == start.frame and @end == end.frame }
+  if @is_listed { return @start == start.frame and @end == end.frame }
   start.allows(@start, cuts, limits)
     and end.allows(@end, cuts, limits)
     and start.room <= @end - @start <= limits.longest
@@ -74,21 +74,22 @@ pub spec fn fits(chain: [Boundary], cuts: Cuts, limits: Limits, spots: [Spot], c
     and (every i in 0..count { spots[i].suits(chain[2 * i], chain[2 * i + 1], cuts, limits) })
     and (every j in 0..count {
       every i in 0..j {
-        (spots[i].is_kept and spots[j].is_kept) or spots[i].end + gap_of(chain) <= spots[j].start
+        (spots[i].is_listed and spots[j].is_listed)
+          or spots[i].end + gap_of(chain) <= spots[j].start
       }
     })
     and every j in 1..count {
-      (spots[j - 1].is_kept and spots[j].is_kept)
+      (spots[j - 1].is_listed and spots[j].is_listed)
         or not blinks(spots, gap_of(chain), limits.pause, j)
     }
 }
 
-// How many of the first `count` subtitles are kept.
-pub spec fn kept_count(spots: [Spot], count: Int) -> Int {
+// How many of the first `count` subtitles are listed.
+pub spec fn listed_count(spots: [Spot], count: Int) -> Int {
   claim 0 <= result <= max(count, 0)
 
   if not (0 < count <= spots.size) { return 0 }
-  kept_count(spots, count - 1) + Int(spots[count - 1].is_kept)
+  listed_count(spots, count - 1) + Int(spots[count - 1].is_listed)
 }
 
 // How far the first `count` subtitles move in all.
@@ -120,14 +121,14 @@ spec fn Boundary.drift_to(self, frame: Int) -> Int {
 // Any placement that a claim compares with the one that was found.
 pub spec data Rival { spots: List<Spot> }
 
-// Whether these spots fit, and no others that do are better. Keeping fewer counts first, then
+// Whether these spots fit, and no others that do are better. Listing fewer counts first, then
 // moving less, and then drifting less.
 pub spec fn is_best(chain: [Boundary], cuts: Cuts, limits: Limits, spots: [Spot]) -> Bool {
   count = spots.size
   2 * count == chain.size and fits(chain, cuts, limits, spots, count) and every rival: Rival {
     if fits(chain, cuts, limits, rival.spots, count) {
-      kept_count(spots, count) < kept_count(rival.spots, count)
-        or (kept_count(spots, count) == kept_count(rival.spots, count)
+      listed_count(spots, count) < listed_count(rival.spots, count)
+        or (listed_count(spots, count) == listed_count(rival.spots, count)
           and (movement(chain, spots, count) < movement(chain, rival.spots, count)
             or (movement(chain, spots, count) == movement(chain, rival.spots, count)
               and drift(chain, spots, count) <= drift(chain, rival.spots, count))))
@@ -142,12 +143,12 @@ fn Boundary.latest(self, limits: Limits) -> u32 {
   min(@frame.saturating_add(limits.max_shift), limits.ceiling)
 }
 
-// Keeping a subtitle costs more than any chain can move, since a list has 2^48 items at most. So
-// the placement that costs least keeps the fewest, and of those it moves least.
-const keeping_cost: i128 = (1 << 80) - 1
+// Listing a subtitle costs more than any chain can move, since a list has 2^48 items at most. So
+// the placement that costs least lists the fewest, and of those it moves least.
+const listing_cost: i128 = (1 << 80) - 1
 
-// Whether a choice places its boundary or keeps its subtitle, and which row it follows.
-type Step = placed | kept_after_earlier | kept_after_kept
+// Whether a choice places its boundary or lists its subtitle, and which row it follows.
+type Step = placed | listed_after_earlier | listed_after_listed
 
 // The best way to settle the chain so far that leaves a given frame free.
 data Choice {
@@ -186,9 +187,9 @@ data Wait {
 // choice can also follow another that's that much earlier.
 fn Wait.can_grow(self, frames: Int) -> Bool { frames == 0 or (@most is none and frames >= @least) }
 
-// The wait by which to compare kept choices. Keeping the next subtitle too may shorten one's lead
-// over another to a blink, so where blanks can blink, none makes a later one needless.
-fn Wait.when_kept(self) -> Wait {
+// The wait by which to compare listed choices. Listing the next subtitle too may shorten one's
+// lead over another to a blink, so where blanks can blink, none makes a later one needless.
+fn Wait.when_listed(self) -> Wait {
   if @least == 0 { self } else { Wait { most: 0 } }
 }
 
@@ -204,8 +205,8 @@ fn Limits.end_wait(self, start: Boundary) -> Wait {
 data Window {
   boundary: Boundary,
   // The first and the last frame that are worth weighing.
-  low: u32,
-  high: u32,
+  first: u32,
+  last: u32,
   // How long this boundary may wait, and how long the next one may.
   wait: Wait,
   next_wait: Wait,
@@ -218,58 +219,60 @@ data Start { frame: u32, previous: u32 }
 data Stage {
   // How the subtitles before it may end.
   earlier: List<Choice>,
-  // The same, if the last of them is kept, from the worst to the best. Another kept subtitle can
-  // follow these at any distance, so they're needed even where a choice in `earlier` beats them.
-  kept: List<Choice>,
+  // The same, if the last of them is listed, from the worst to the best. Another listed subtitle
+  // can follow these at any distance, so they're needed even where a choice in `earlier` beats
+  // them.
+  listed: List<Choice>,
   // Where it may start.
   starts: List<Start>,
 }
 
-// Returns a spot for each subtitle. Of the placements that keep the fewest and then move least,
+// Returns a spot for each subtitle. Of the placements that list the fewest and then move least,
 // it's the one that drifts least, then has the most boundaries on cuts, and then is the latest.
 pub fn place(chain: [Boundary], cuts: Cuts, limits: Limits) -> List<Spot> {
   proved require is_chain(chain)
   claim is_best(chain, cuts, limits, result)
 
-  lows = pushed_earlier(chain, cuts, limits)
+  floors = find_floors(chain, cuts, limits)
 
-  // The ways to keep subtitles can far outnumber the others, so they're only weighed if need be.
-  if search(chain, cuts, limits, lows, false) is some(spots) { return spots }
-  search(chain, cuts, limits, lows, true) else never
+  // The ways to list subtitles can far outnumber the others, so they're only weighed if need be.
+  if search(chain, cuts, limits, floors, false) is some(spots) { return spots }
+  search(chain, cuts, limits, floors, true) else never
 }
 
-// Returns the best placement, if there is one. `lows` is what `pushed_earlier` gives.
+// Returns the best placement, if there is one. `floors` is what `find_floors` gives.
 fn search(
   chain: [Boundary],
   cuts: Cuts,
   limits: Limits,
-  lows: [u32],
-  may_keep: Bool,
+  floors: [u32],
+  may_list: Bool,
 ) -> List<Spot>? {
-  spec task = Task { chain, cuts, limits, lows, may_keep }
+  spec task = Task { chain, cuts, limits, floors, may_list }
 
   proved require task.is_valid()
   claim never panics
-  claim if result is some(spots) { is_best(chain, cuts, limits, spots) } else { not may_keep }
+  claim if result is some(spots) { is_best(chain, cuts, limits, spots) } else { not may_list }
 
-  var stages = List<Stage>(), ends: List<Choice> = [origin], kept = List<Choice>()
+  var stages = List<Stage>(), ends: List<Choice> = [origin], listed = List<Choice>()
   for i in 0..chain.size / 2 {
     // The rows have only real placements of the chain so far.
-    invariant stages.size == i and task.is_table(stages) and task.are_rows(stages, ends, kept)
+    invariant stages.size == i and task.is_table(stages) and task.are_rows(stages, ends, listed)
 
     // They match or beat every other.
-    invariant task.matches_rivals(i, ends, kept)
+    invariant task.matches_rivals(i, ends, listed)
 
     (start, end) = (chain[2 * i], chain[2 * i + 1])
     spec before = stages
-    floors = (lows[2 * i], lows[2 * i + 1])
-    (to_start, to_end) = windows(start, end, floors, ends[ends.size - 1].free_from, cuts, limits)
+    own_floors = (floors[2 * i], floors[2 * i + 1])
+    (to_start, to_end) =
+      windows(start, end, own_floors, ends[ends.size - 1].free_from, cuts, limits)
     start_wait = to_start.wait
     starts = choices(ends, to_start, cuts, chain, stages)
-    stage = Stage { earlier: ends, kept, starts: starts.map(choice => choice.as_start(start)) }
+    stage = Stage { earlier: ends, listed, starts: starts.map(choice => choice.as_start(start)) }
     ends = choices(starts, to_end, cuts, chain, stages)
-    kept = if may_keep {
-      stage.ways_to_keep(start_wait, start, end, cuts, chain, stages)
+    listed = if may_list {
+      stage.ways_to_list(start_wait, start, end, cuts, chain, stages)
     } else {
       []
     }
@@ -278,43 +281,43 @@ fn search(
     spec weighing = Weighing { stage: stages[i], to_start, to_end, starts, placed: ends }
     proof table_grows(task, before, stages)
     proof placed_are_real(task, i, weighing)
-    if may_keep {
-      spec ways = kept
-      proof kept_are_real(task, stages[i], i, ways)
-      kept = kept_row(kept, start_wait, chain, stages)
-      proof kept_match_ways(stages[i], start_wait, start, end, ways, kept)
-      ends = unbeaten(ends + kept, start_wait, chain, stages)
+    if may_list {
+      spec ways = listed
+      proof listed_are_real(task, stages[i], i, ways)
+      listed = listed_row(listed, start_wait, chain, stages)
+      proof listed_match_ways(stages[i], start_wait, start, end, ways, listed)
+      ends = unbeaten(ends + listed, start_wait, chain, stages)
     }
 
-    proof rows_are_real(task, stages, ends, kept)
-    proof rows_match_rivals(task, i, weighing, ends, kept)
+    proof rows_are_real(task, stages, ends, listed)
+    proof rows_match_rivals(task, i, weighing, ends, listed)
     if ends.is_empty() { return none }
   }
 
   best = best_to_follow(ends, Wait {}, ends[ends.size - 1].free_from, chain, stages) else never
   spots = trace_back(chain, stages, ends[best])
-  proof last_choice_is_best(task, stages, ends, kept, ends[best], spots)
+  proof last_choice_is_best(task, stages, ends, listed, ends[best], spots)
   spots
 }
 
-// Returns how early each boundary would go if every conflict were settled by moving earlier, and
-// every blank were a pause. Going earlier still only helps to close a blink, so a row's size
-// depends on the conflicts, and not on what's allowed.
-fn pushed_earlier(chain: [Boundary], cuts: Cuts, limits: Limits) -> List<u32> {
+// Returns each boundary's floor, which is how early it would go if every conflict were settled by
+// moving earlier, and every blank were a pause. Going earlier still only helps to close a blink, so
+// a row's size depends on the conflicts, and not on what's allowed.
+fn find_floors(chain: [Boundary], cuts: Cuts, limits: Limits) -> List<u32> {
   proved require chain.size % 2 == 0
   claim are_floors(chain, cuts, limits, result, 0)
 
-  var frames = chain.map(boundary => boundary.frame)
+  var floors = chain.map(boundary => boundary.frame)
   for i in reverse 0..chain.size / 2 {
-    invariant are_floors(chain, cuts, limits, frames, i)
+    invariant are_floors(chain, cuts, limits, floors, i)
 
     (start, end) = (chain[2 * i], chain[2 * i + 1])
     blank = max(end.room, Int(limits.pause))
-    in_the_way = if 2 * i + 2 < chain.size { frames[2 * i + 2] - blank } else { last_frame }
-    (frames[2 * i], frames[2 * i + 1]) = pushed_before(start, end, in_the_way, cuts, limits)
+    in_the_way = if 2 * i + 2 < chain.size { floors[2 * i + 2] - blank } else { last_frame }
+    (floors[2 * i], floors[2 * i + 1]) = pushed_before(start, end, in_the_way, cuts, limits)
   }
 
-  frames
+  floors
 }
 
 // Returns how early a subtitle's start and end would go, if it had to end by `frame`.
@@ -331,7 +334,7 @@ fn pushed_before(
   var last = end.pushed_to(frame, cuts, limits)
   var first = start.pushed_to(last - start.room, cuts, limits)
 
-  // A subtitle that has to be kept asks for no room, or it would push all that's before it.
+  // A subtitle that has to be listed asks for no room, or it would push all that's before it.
   is_pushed = first < start.frame or Int(last) - first > limits.longest
   if is_pushed and not fits_alone(start, end, cuts, limits) { return (start.frame, last) }
 
@@ -381,15 +384,15 @@ fn windows(
   (start_wait, end_wait) = (limits.start_wait(end.room), limits.end_wait(start))
 
   // A start may have to be a little below its floor, to close a blink. That may hold its end back.
-  start_low = max(floors.0.saturating_sub(start_wait.least), start.earliest(limits))
-  end_low = if Int(floors.1) - start_low <= limits.longest {
+  first_start = max(floors.0.saturating_sub(start_wait.least), start.earliest(limits))
+  first_end = if Int(floors.1) - first_start <= limits.longest {
     floors.1
   } else {
     end.earliest(limits)
   }
 
   // If there's no longest duration, `choices` sees for itself when later starts are of no use.
-  start_high = if end_wait.most is none {
+  last_start = if end_wait.most is none {
     start.latest(limits)
   } else {
     last_useful_start(start, end, free_from, cuts, limits)
@@ -398,15 +401,15 @@ fn windows(
   (
     Window {
       boundary: start,
-      low: start_low,
-      high: start_high,
+      first: first_start,
+      last: last_start,
       wait: start_wait,
       next_wait: end_wait,
     },
     Window {
       boundary: end,
-      low: end_low,
-      high: end.latest(limits),
+      first: first_end,
+      last: end.latest(limits),
       wait: end_wait,
       next_wait: start_wait,
     },
@@ -424,7 +427,7 @@ fn last_useful_start(
 ) -> u32 {
   proved require -last_frame <= free_from <= 2 * last_frame + 1
   claim result <= start.latest(limits)
-    and is_high_enough(start, end, free_from, cuts, limits, result)
+    and is_late_enough(start, end, free_from, cuts, limits, result)
 
   if start.room > limits.longest { return min(start.frame, limits.ceiling) }
 
@@ -462,16 +465,16 @@ fn choices(
   claim is_ordered(result)
   claim is_row(result, earlier, window, cuts)
 
-  Window { boundary, low, high, wait, next_wait } = window
+  Window { boundary, first, last, wait, next_wait } = window
   if earlier.is_empty() { return [] }
   var row = List<Choice>(), best = 0, sweep = Sweep {}
-  var frame = cuts.safe_from(max(Int(low), earlier[0].free_from), boundary.margin)
-  while frame <= high {
+  var frame = cuts.safe_from(max(Int(first), earlier[0].free_from), boundary.margin)
+  while frame <= last {
     // The row has real choices for earlier frames, and one for each at most.
     invariant is_sound(row, earlier, window, cuts, frame) and row.size <= min(frame, last_frame + 1)
     invariant is_ordered(row) and (best < row.size or best == row.size == 0)
     invariant is_complete(row, earlier, window, cuts, frame)
-    invariant frame >= low and not flickers(cuts.frames, frame, boundary.margin)
+    invariant frame >= first and not flickers(cuts.frames, frame, boundary.margin)
 
     var may_skip = true
     if sweep.best_to_follow(earlier, wait, frame, chain, stages) is some(previous) {
@@ -632,8 +635,8 @@ fn Choice.is_better_than(self, other: Choice) -> Bool {
   @on_cuts > other.on_cuts
 }
 
-// Returns the choices that keep the stage's subtitle where it is.
-fn Stage.ways_to_keep(
+// Returns the choices that list the stage's subtitle.
+fn Stage.ways_to_list(
   self,
   wait: Wait,
   start: Boundary,
@@ -645,28 +648,30 @@ fn Stage.ways_to_keep(
   proved require is_ordered(@earlier),
     is_comparable(@earlier, chain, stages),
     start.frame <= end.frame
-  proved require is_within(@earlier, (1 << 48) - 2), is_within(@kept, (1 << 48) - 2)
+  proved require is_within(@earlier, (1 << 48) - 2), is_within(@listed, (1 << 48) - 2)
   claim never panics
-  claim every way in result { @is_way_to_keep(wait, start, end, way) }
-  claim @has_ways_to_keep(wait, start, end, result)
+  claim every way in result { @is_way_to_list(wait, start, end, way) }
+  claim @has_ways_to_list(wait, start, end, result)
 
   on_cuts = Int(cuts.footing(start.frame, start.margin) is :on_cut)
     + Int(cuts.footing(end.frame, end.margin) is :on_cut)
 
-  var ways =
-    List.filled_by(@kept.size, at => @kept[at].then_keep(end, on_cuts, :kept_after_kept, at))
+  var ways = List.filled_by(
+    @listed.size,
+    at => @listed[at].then_list(end, on_cuts, :listed_after_listed, at),
+  )
   if best_to_follow(@earlier, wait, start.frame, chain, stages) is some(at) {
-    ways.push(@earlier[at].then_keep(end, on_cuts, :kept_after_earlier, at))
+    ways.push(@earlier[at].then_list(end, on_cuts, :listed_after_earlier, at))
   }
 
   ways
 }
 
-fn Choice.then_keep(self, end: Boundary, on_cuts: Int, step: Step, previous: Size) -> Choice {
+fn Choice.then_list(self, end: Boundary, on_cuts: Int, step: Step, previous: Size) -> Choice {
   Choice {
-    // Kept subtitles may overlap, so an earlier one may be in the way for longer.
+    // Listed subtitles may overlap, so an earlier one may be in the way for longer.
     free_from: max(@free_from, end.frame + end.room),
-    cost: @cost + keeping_cost,
+    cost: @cost + listing_cost,
     drift: @drift,
     on_cuts: @on_cuts + on_cuts,
     step,
@@ -713,8 +718,8 @@ fn unbeaten(
   row
 }
 
-// Makes a row from the ways to keep the last stage's subtitle, from the worst to the best.
-fn kept_row(
+// Makes a row from the ways to list the last stage's subtitle, from the worst to the best.
+fn listed_row(
   take ways: List<Choice>,
   wait: Wait,
   chain: [Boundary],
@@ -729,16 +734,16 @@ fn kept_row(
   claim result.size <= last_frame + 1
   claim every choice in result { (old ways).has(choice) }
   claim every way in old ways {
-    reaches(result, wait.when_kept(), way.free_from, way.price())
+    reaches(result, wait.when_listed(), way.free_from, way.price())
   }
 
-  // The ways that follow a kept choice are in its row's order. Any other way is the last one.
+  // The ways that follow a listed choice are in its row's order. Any other way is the last one.
   last = ways.last() else return []
   var last_key = 0
   for way in ways { last_key += 2 * Int(wins(last, way, chain, stages)) }
 
-  var row = unbeaten(ways, wait.when_kept(), chain, stages)
-  row.sort_by_int(way => if way.step is :kept_after_kept {
+  var row = unbeaten(ways, wait.when_listed(), chain, stages)
+  row.sort_by_int(way => if way.step is :listed_after_listed {
     2 * Int(way.previous) + 1
   } else {
     last_key
@@ -750,7 +755,7 @@ fn kept_row(
 }
 
 // Whether one choice for the last stage's end is to be taken over another, where both leave room.
-// Kept subtitles may end in any order, so `free_from` doesn't say which of them is the later.
+// Listed subtitles may end in any order, so `free_from` doesn't say which of them is the later.
 fn wins(choice: Choice, other: Choice, chain: [Boundary], stages: [Stage]) -> Bool {
   proved require is_linked(chain, stages)
   proved require leads_back(chain, stages, stages.size, choice),
@@ -765,10 +770,10 @@ fn wins(choice: Choice, other: Choice, chain: [Boundary], stages: [Stage]) -> Bo
   for i in reverse 0..stages.size {
     if ours == theirs { break }
 
-    // A kept row is in order of lateness where its choices tie, so there's no need to go on.
+    // A listed row is in order of lateness where its choices tie, so there's no need to go on.
     is_tied =
       ours.cost == theirs.cost and ours.drift == theirs.drift and ours.on_cuts == theirs.on_cuts
-    if is_tied and ours.step is :kept_after_kept and theirs.step is :kept_after_kept {
+    if is_tied and ours.step is :listed_after_listed and theirs.step is :listed_after_listed {
       return ours.previous > theirs.previous
     }
 
@@ -792,10 +797,10 @@ fn step_back(chain: [Boundary], stages: [Stage], i: Size, choice: Choice) -> (Sp
 
   stage = stages[i]
   (start, end) = (chain[2 * i], chain[2 * i + 1])
-  unmoved = Spot { start: start.frame, end: end.frame, is_kept: true }
+  unmoved = Spot { start: start.frame, end: end.frame, is_listed: true }
   match choice.step {
-    :kept_after_earlier => (unmoved, stage.earlier[choice.previous])
-    :kept_after_kept => (unmoved, stage.kept[choice.previous])
+    :listed_after_earlier => (unmoved, stage.earlier[choice.previous])
+    :listed_after_listed => (unmoved, stage.listed[choice.previous])
     :placed => {
       chosen = stage.starts[choice.previous]
       spot = Spot { start: chosen.frame, end: u32(choice.free_from - end.room) }

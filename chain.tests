@@ -7,7 +7,7 @@ fn outcome(chain: [Boundary], cuts: [u32] = [], max_shift: u32 = 5) -> List<Spot
 }
 
 fn at(start: u32, end: u32) -> Spot { Spot { start, end } }
-fn kept(start: u32, end: u32) -> Spot { Spot { start, end, is_kept: true } }
+fn listed(start: u32, end: u32) -> Spot { Spot { start, end, is_listed: true } }
 
 test "boundaries that have room stay where they are" {
   expect outcome([]) == []
@@ -33,15 +33,15 @@ test "a tie goes to a cut, or else to the later frame" {
   expect outcome(chain, [8]) == [at(8, 16)]
 }
 
-test "a subtitle that can't be placed is kept" {
+test "a subtitle that can't be placed is listed" {
   expect outcome([boundary(10, 15), boundary(15, 0)]) == [at(5, 20)]
   expect outcome([boundary(10, 16), boundary(15, 0), boundary(90, 1), boundary(99, 0)])
-    == [kept(10, 15), at(90, 99)]
-  expect outcome([boundary(10, 1, ahead: 20), boundary(90, 0)], [16]) == [kept(10, 90)]
+    == [listed(10, 15), at(90, 99)]
+  expect outcome([boundary(10, 1, ahead: 20), boundary(90, 0)], [16]) == [listed(10, 90)]
 }
 
 test "nothing moves before the first frame or past the last" {
-  expect outcome([boundary(0, 10), boundary(4, 0)]) == [kept(0, 4)]
+  expect outcome([boundary(0, 10), boundary(4, 0)]) == [listed(0, 4)]
   expect outcome([boundary(last_frame - 4, 7), boundary(last_frame, 0)])
     == [at(last_frame - 7, last_frame)]
 }
@@ -54,7 +54,7 @@ test "a shift without limit costs no more than the movement that's needed" {
 test "frames that no earlier choice leaves free aren't weighed one by one" {
   far = [boundary(10, 4_000_000_000), boundary(20, 0)]
   expect outcome(far, [], last_frame) == [at(10, 4_000_000_010)]
-  expect outcome(far[..] + far, [], last_frame) == [kept(10, 20), at(20, 4_000_000_020)]
+  expect outcome(far[..] + far, [], last_frame) == [listed(10, 20), at(20, 4_000_000_020)]
 }
 
 // Each subtitle is its start, its end and the frames that it needs. The gap is 2.
@@ -68,32 +68,33 @@ fn keeping(subtitles: [(u32, u32, Int)], cuts: [u32] = []) -> List<Spot> {
   outcome(chain_of(subtitles), cuts)
 }
 
-test "a kept subtitle stays in the way of those on each side" {
-  expect keeping([(0, 20, 5), (20, 30, 99), (30, 50, 5)]) == [at(0, 18), kept(20, 30), at(32, 50)]
+test "a listed subtitle stays in the way of those on each side" {
+  expect keeping([(0, 20, 5), (20, 30, 99), (30, 50, 5)]) == [at(0, 18), listed(20, 30), at(32, 50)]
 }
 
-test "a neighbor that can't make way is kept too, however near it is" {
-  expect keeping([(0, 30, 5), (20, 30, 99), (30, 50, 5)]) == [kept(0, 30), kept(20, 30), at(32, 50)]
+test "a neighbor that can't make way is listed too, however near it is" {
+  expect keeping([(0, 30, 5), (20, 30, 99), (30, 50, 5)])
+    == [listed(0, 30), listed(20, 30), at(32, 50)]
 }
 
-test "a long kept subtitle is still in the way after shorter ones have ended" {
+test "a long listed subtitle is still in the way after shorter ones have ended" {
   expect keeping([(0, 90, 5), (20, 30, 5), (50, 60, 5), (88, 120, 5)])
-    == [kept(0, 90), kept(20, 30), kept(50, 60), at(92, 120)]
+    == [listed(0, 90), listed(20, 30), listed(50, 60), at(92, 120)]
 }
 
-test "any movement is better than keeping a subtitle" {
+test "any movement is better than listing a subtitle" {
   expect keeping([(10, 20, 20), (22, 40, 18), (42, 60, 18)]) == [at(5, 25), at(27, 45), at(47, 65)]
 }
 
 test "of two that can't both be mended, the one that moves less is" {
-  expect keeping([(10, 20, 19), (27, 37, 18)]) == [kept(10, 20), at(24, 42)]
-  expect keeping([(10, 20, 18), (27, 37, 19)]) == [at(7, 25), kept(27, 37)]
+  expect keeping([(10, 20, 19), (27, 37, 18)]) == [listed(10, 20), at(24, 42)]
+  expect keeping([(10, 20, 18), (27, 37, 19)]) == [at(7, 25), listed(27, 37)]
 }
 
-test "the cuts under a kept subtitle count toward a tie" {
+test "the cuts under a listed subtitle count toward a tie" {
   pair: List<(u32, u32, Int)> = [(10, 20, 20), (27, 37, 20)]
-  expect keeping(pair) == [kept(10, 20), at(22, 42)]
-  expect keeping(pair, [each(27, 37)]) == [at(5, 25), kept(27, 37)]
+  expect keeping(pair) == [listed(10, 20), at(22, 42)]
+  expect keeping(pair, [each(27, 37)]) == [at(5, 25), listed(27, 37)]
 }
 
 // Here a blank of 3 to 7 frames blinks.
@@ -111,9 +112,9 @@ test "a start goes earlier to close a blink if the end before it can't go later"
   expect pausing([(10, 20, 5), (23, 30, 5)], longest: 10) == [at(10, 20), at(22, 30)]
 }
 
-test "the neighbors of kept subtitles do all the moving, and a blank between those may blink" {
+test "the neighbors of listed subtitles do all the moving, and a blank between those may blink" {
   expect pausing([(0, 16, 5), (20, 30, 99), (35, 40, 99), (43, 60, 5)])
-    == [at(0, 18), kept(20, 30), kept(35, 40), at(42, 60)]
+    == [at(0, 18), listed(20, 30), listed(35, 40), at(42, 60)]
 }
 
 fn under(ceiling: u32, subtitles: [(u32, u32, Int)]) -> List<Spot> {
@@ -124,8 +125,8 @@ test "a subtitle grows up to the ceiling, and then the other way" {
   expect under(42, [(10, 28, 5), (30, 40, 15)]) == [at(10, 25), at(27, 42)]
 }
 
-test "a subtitle that's past the ceiling comes back, or else is kept" {
+test "a subtitle that's past the ceiling comes back, or else is listed" {
   expect under(35, [(10, 40, 5)]) == [at(10, 35)]
-  expect under(34, [(10, 40, 5)]) == [kept(10, 40)]
+  expect under(34, [(10, 40, 5)]) == [listed(10, 40)]
   expect under(38, [(10, 38, 5), (40, 42, 2)]) == [at(10, 34), at(36, 38)]
 }

@@ -2,7 +2,7 @@
 
 part proofs/cutsnap
 
-import ./chain { Boundary, Limits, Spot, blinks, kept_count }
+import ./chain { Boundary, Limits, Spot, blinks, listed_count }
 import ./cuts { Cuts, Margin }
 import ./house { Rules, last_frame }
 import ./track { Refusal, Track }
@@ -71,7 +71,7 @@ export fn snap(
   }
 
   // A listed subtitle keeps its times, and every other one meets the rules.
-  claim if succeeds { is_timed_or_kept(given, cuts, rules, starts, ends, result) }
+  claim if succeeds { is_timed_or_listed(given, cuts, rules, starts, ends, result) }
 
   // Subtitles keep their order, and one that isn't listed keeps the gap from every other.
   claim if succeeds {
@@ -107,24 +107,24 @@ export fn snap(
 
   sorted_cuts = Cuts.new(cuts)
   spots = place_track(track, sorted_cuts, rules)
-  unmet = find_runs(track, sorted_cuts, rules, spots)
+  runs = find_runs(track, sorted_cuts, rules, spots)
   for i, spot in spots {
     starts[i] = spot.start
     ends[i] = spot.end
   }
 
-  spec answer = Answer { given, cuts, sorted_cuts, rules, spots, starts, ends, unmet }
+  spec answer = Answer { given, cuts, sorted_cuts, rules, spots, starts, ends, runs }
   proof answer_is_allowed(answer)
   proof answer_avoids_blinks(answer)
   proof answer_is_best(answer)
   proof answer_names_faults(answer)
-  unmet
+  runs
 }
 
 // The claims are written in the terms from here to `drifts_least`.
 
-spec fn is_listed(unmet: [Run], i: Int) -> Bool {
-  any run in unmet { run.first <= i < run.end }
+spec fn is_listed(runs: [Run], i: Int) -> Bool {
+  any run in runs { run.first <= i < run.end }
 }
 
 spec fn is_trimmed(given: Track, rules: Rules, i: Int) -> Bool {
@@ -160,17 +160,17 @@ spec fn is_well_timed(
       or every cut in cuts { not (0 < end - cut <= rules.after_cut) })
 }
 
-spec fn is_timed_or_kept(
+spec fn is_timed_or_listed(
   given: Track,
   cuts: [u32],
   rules: Rules,
   starts: [u32],
   ends: [u32],
-  unmet: [Run],
+  runs: [Run],
 ) -> Bool {
   starts.size == ends.size <= min(given.starts.size, given.ends.size)
     and every i in 0..starts.size {
-      if is_listed(unmet, i) {
+      if is_listed(runs, i) {
         starts[i] == given.starts[i] and ends[i] == given.ends[i]
       } else {
         is_well_timed(given, cuts, rules, i, starts[i], ends[i])
@@ -178,10 +178,10 @@ spec fn is_timed_or_kept(
     }
 }
 
-spec fn keeps_gaps(rules: Rules, starts: [u32], ends: [u32], unmet: [Run]) -> Bool {
+spec fn keeps_gaps(rules: Rules, starts: [u32], ends: [u32], runs: [Run]) -> Bool {
   starts.size == ends.size and every j in 0..starts.size {
     every i in 0..j {
-      (is_listed(unmet, i) and is_listed(unmet, j)) or ends[i] + rules.min_gap <= starts[j]
+      (is_listed(runs, i) and is_listed(runs, j)) or ends[i] + rules.min_gap <= starts[j]
     }
   }
 }
@@ -195,15 +195,9 @@ spec fn has_blink_before(given: Track, rules: Rules, starts: [u32], ends: [u32],
     and any i in 0..j { starts[j] - ends[i] < rules.min_pause }
 }
 
-spec fn avoids_blinks(
-  given: Track,
-  rules: Rules,
-  starts: [u32],
-  ends: [u32],
-  unmet: [Run],
-) -> Bool {
+spec fn avoids_blinks(given: Track, rules: Rules, starts: [u32], ends: [u32], runs: [Run]) -> Bool {
   every i in 0..starts.size {
-    is_listed(unmet, i)
+    is_listed(runs, i)
       or not (has_blink_before(given, rules, starts, ends, i)
         or has_blink_before(given, rules, starts, ends, i + 1))
   }
@@ -239,20 +233,20 @@ spec fn names_first_fault(
 
 // Whether no run is empty, crosses a long pause, or begins before an earlier one ends, and whether
 // two runs only meet at such a pause.
-spec fn are_whole_and_ordered(given: Track, rules: Rules, unmet: [Run]) -> Bool {
-  (every run in unmet {
+spec fn are_whole_and_ordered(given: Track, rules: Rules, runs: [Run]) -> Bool {
+  (every run in runs {
     run.first < run.end <= given.starts.size
       and every at in run.first + 1..run.end { not given.breaks_at(at, rules) }
   })
-    and every j in 0..unmet.size {
+    and every j in 0..runs.size {
       every i in 0..j {
-        unmet[i].end < unmet[j].first
-          or (unmet[i].end == unmet[j].first and given.breaks_at(unmet[j].first, rules))
+        runs[i].end < runs[j].first
+          or (runs[i].end == runs[j].first and given.breaks_at(runs[j].first, rules))
       }
     }
 }
 
-// Any other answer that might have been given. The subtitles that it keeps are those that it lists.
+// Any other answer that might have been given.
 spec data Timing { spots: List<Spot> }
 
 // Whether each of these subtitles either keeps its times, or meets the rules, keeps its gaps and
@@ -260,7 +254,7 @@ spec data Timing { spots: List<Spot> }
 spec fn is_allowed(given: Track, cuts: [u32], rules: Rules, spots: [Spot]) -> Bool {
   spots.size <= min(given.starts.size, given.ends.size)
     and (every i in 0..spots.size {
-      if spots[i].is_kept {
+      if spots[i].is_listed {
         spots[i].start == given.starts[i] and spots[i].end == given.ends[i]
       } else {
         is_well_timed(given, cuts, rules, i, spots[i].start, spots[i].end)
@@ -268,24 +262,25 @@ spec fn is_allowed(given: Track, cuts: [u32], rules: Rules, spots: [Spot]) -> Bo
     })
     and (every j in 0..spots.size {
       every i in 0..j {
-        (spots[i].is_kept and spots[j].is_kept) or spots[i].end + rules.min_gap <= spots[j].start
+        (spots[i].is_listed and spots[j].is_listed)
+          or spots[i].end + rules.min_gap <= spots[j].start
       }
     })
     and every j in 1..spots.size {
-      (spots[j - 1].is_kept and spots[j].is_kept)
+      (spots[j - 1].is_listed and spots[j].is_listed)
         or is_trimmed(given, rules, j)
         or not blinks(spots, rules.min_gap, rules.min_pause, j)
     }
 }
 
-spec fn listed_count(given: Track, unmet: [Run]) -> Int {
-  range_list(0, given.starts.size).count(i => is_listed(unmet, i))
+spec fn count_in_runs(given: Track, runs: [Run]) -> Int {
+  range_list(0, given.starts.size).count(i => is_listed(runs, i))
 }
 
-spec fn lists_fewest(given: Track, cuts: [u32], rules: Rules, unmet: [Run]) -> Bool {
+spec fn lists_fewest(given: Track, cuts: [u32], rules: Rules, runs: [Run]) -> Bool {
   every other: Timing {
     if other.spots.size == given.starts.size and is_allowed(given, cuts, rules, other.spots) {
-      listed_count(given, unmet) <= other.spots.count(spot => spot.is_kept)
+      count_in_runs(given, runs) <= other.spots.count(spot => spot.is_listed)
     }
   }
 }
@@ -309,13 +304,13 @@ spec fn moves_least(
   rules: Rules,
   starts: [u32],
   ends: [u32],
-  unmet: [Run],
+  runs: [Run],
 ) -> Bool {
   count = given.starts.size
   every other: Timing {
     if other.spots.size == count
         and is_allowed(given, cuts, rules, other.spots)
-        and other.spots.count(spot => spot.is_kept) <= listed_count(given, unmet) {
+        and other.spots.count(spot => spot.is_listed) <= count_in_runs(given, runs) {
       total_shift(given, starts, ends, count) <= total_shift(
         given,
         other.spots.map(spot => spot.start),
@@ -343,7 +338,7 @@ spec fn drifts_least(
   rules: Rules,
   starts: [u32],
   ends: [u32],
-  unmet: [Run],
+  runs: [Run],
 ) -> Bool {
   count = given.starts.size
   every other: Timing {
@@ -351,7 +346,7 @@ spec fn drifts_least(
     other_ends = other.spots.map(spot => spot.end)
     if other.spots.size == count
         and is_allowed(given, cuts, rules, other.spots)
-        and other.spots.count(spot => spot.is_kept) <= listed_count(given, unmet)
+        and other.spots.count(spot => spot.is_listed) <= count_in_runs(given, runs)
         and total_shift(given, other_starts, other_ends, count)
           <= total_shift(given, starts, ends, count) {
       total_drift(given, rules, starts, count) <= total_drift(given, rules, other_starts, count)
@@ -360,7 +355,7 @@ spec fn drifts_least(
 }
 
 // Returns the best spot for each subtitle. Those that are shown are placed a group at a time, and
-// those that are trimmed are kept.
+// those that are trimmed are listed.
 fn place_track(track: Track, cuts: Cuts, rules: Rules) -> List<Spot> {
   proved require track.is_valid(), rules.has_valid_rates()
   claim result.size == track.starts.size and is_best_so_far(track, cuts.frames, rules, result)
@@ -386,8 +381,8 @@ fn place_track(track: Track, cuts: Cuts, rules: Rules) -> List<Spot> {
 
   for i in shown..track.starts.size {
     spec before = spots
-    spots.push(Spot { start: track.starts[i], end: track.ends[i], is_kept: true })
-    proof trimmed_one_is_kept(track, cuts.frames, rules, shown, before, spots)
+    spots.push(Spot { start: track.starts[i], end: track.ends[i], is_listed: true })
+    proof trimmed_one_is_listed(track, cuts.frames, rules, shown, before, spots)
   }
 
   spots
@@ -431,7 +426,7 @@ fn limits(rules: Rules, trimmed_start: u32?) -> Limits {
 fn start_margin(rules: Rules) -> Margin { Margin { behind: 0, ahead: rules.before_cut } }
 fn end_margin(rules: Rules) -> Margin { Margin { behind: rules.after_cut, ahead: 0 } }
 
-// Returns each stretch of kept subtitles that lies within one group.
+// Returns each stretch of listed subtitles that lies within one group.
 fn find_runs(track: Track, cuts: Cuts, rules: Rules, spots: [Spot]) -> List<Run> {
   proved require track.is_valid(), rules.has_valid_rates(), spots.size == track.starts.size
   claim never panics
@@ -442,16 +437,16 @@ fn find_runs(track: Track, cuts: Cuts, rules: Rules, spots: [Spot]) -> List<Run>
     invariant 0 <= first <= group_end <= spots.size and track.breaks_at(group_end, rules)
     invariant every at in first..group_end { at == first or not track.breaks_at(at, rules) }
 
-    // Each kept subtitle so far is in one run, and no run could be longer.
+    // Each listed subtitle so far is in one run, and no run could be longer.
     invariant are_runs(track, cuts.frames, rules, spots, runs, first)
 
     if first == group_end { group_end = track.end_of_group(first, rules) }
     var end = first + 1
-    if spots[first].is_kept {
-      while end < group_end and spots[end].is_kept { end += 1 }
+    if spots[first].is_listed {
+      while end < group_end and spots[end].is_listed { end += 1 }
 
       // The blank before a run meets the rules. So if its first subtitle is fine in itself, it can
-      // only have been kept because the next one is too near, or has a blink before it.
+      // only have been listed because the next one is too near, or has a blink before it.
       stuck_at = if needs_mending(track, cuts, rules, first) { first } else { first + 1 }
       runs.push(Run { first, end, stuck_at })
     }

@@ -10,13 +10,13 @@ const usual = Rules {
   after_cut: 8,
 }
 
-data Snapped { times: List<(u32, u32)>, unmet: List<Run> = [] }
+data Snapped { times: List<(u32, u32)>, runs: List<Run> = [] }
 
 // Each subtitle is its start, its end and its count of characters.
 fn snapped(subtitles: [(u32, u32, u32)], cuts: [u32] = [], rules: Rules = usual) -> Snapped {
   var starts = subtitles.map(subtitle => subtitle.0), ends = subtitles.map(subtitle => subtitle.1)
-  unmet = snap(edit starts, edit ends, subtitles.map(subtitle => subtitle.2), cuts, rules)
-  Snapped { times: List.filled_by(starts.size, i => (starts[i], ends[i])), unmet }
+  runs = snap(edit starts, edit ends, subtitles.map(subtitle => subtitle.2), cuts, rules)
+  Snapped { times: List.filled_by(starts.size, i => (starts[i], ends[i])), runs }
 }
 
 test "subtitles that meet the rules aren't touched" {
@@ -52,7 +52,7 @@ test "a subtitle that can't be mended keeps its times, and the others are adjust
 
   expect snapped(subtitles, [100, 300]) == Snapped {
     times: [(10, 42), (100, 129), (131, 150), (152, 180), (300, 340)],
-    unmet: [Run { first: 2, end: 3, stuck_at: 2 }],
+    runs: [Run { first: 2, end: 3, stuck_at: 2 }],
   }
 }
 
@@ -60,7 +60,7 @@ test "with no shift allowed, what breaks a rule is only listed" {
   expect snapped([(10, 40, 5), (42, 60, 5), (97, 130, 5)], [100], Rules { ..usual, max_shift: 0 })
     == Snapped {
       times: [(10, 40), (42, 60), (97, 130)],
-      unmet: [Run { first: 2, end: 3, stuck_at: 2 }],
+      runs: [Run { first: 2, end: 3, stuck_at: 2 }],
     }
 }
 
@@ -94,49 +94,49 @@ fn run(first: Size, end: Size, stuck_at: Size) -> Run { Run { first, end, stuck_
 
 test "the neighbors of a listed subtitle snap to cuts, and keep their gap from it" {
   expect snapped([(97, 150, 20), (151, 170, 60), (171, 233, 20)], [100, 230], slow)
-    == Snapped { times: [(100, 149), (151, 170), (172, 230)], unmet: [run(1, 2, 1)] }
+    == Snapped { times: [(100, 149), (151, 170), (172, 230)], runs: [run(1, 2, 1)] }
 }
 
 test "two subtitles that can't be parted are both listed, and stuck at the second" {
   expect snapped([(100, 150, 20), (120, 200, 20), (201, 260, 20)], [], slow)
-    == Snapped { times: [(100, 150), (120, 200), (202, 260)], unmet: [run(0, 2, 1)] }
+    == Snapped { times: [(100, 150), (120, 200), (202, 260)], runs: [run(0, 2, 1)] }
 }
 
 test "a subtitle that could be mended is listed if that saves two others" {
   expect snapped([(100, 140, 26), (142, 182, 30), (184, 224, 24)], [], slow)
-    == Snapped { times: [(88, 140), (142, 182), (184, 232)], unmet: [run(1, 2, 1)] }
+    == Snapped { times: [(88, 140), (142, 182), (184, 232)], runs: [run(1, 2, 1)] }
 }
 
 test "if either of two could be mended as cheaply, the later answer wins" {
   expect snapped([(100, 140, 24), (146, 186, 24)], [], Rules { ..slow, max_shift: 4 })
-    == Snapped { times: [(100, 140), (142, 190)], unmet: [run(0, 1, 0)] }
+    == Snapped { times: [(100, 140), (142, 190)], runs: [run(0, 1, 0)] }
 }
 
 test "the gap is kept from the latest end in a run, and not just its last" {
   expect snapped([(100, 300, 20), (120, 160, 10), (200, 240, 10), (295, 360, 20)], [], slow)
-    == Snapped { times: [(100, 300), (120, 160), (200, 240), (302, 360)], unmet: [run(0, 3, 1)] }
+    == Snapped { times: [(100, 300), (120, 160), (200, 240), (302, 360)], runs: [run(0, 3, 1)] }
 }
 
 test "a run ends at a long pause, even if the next subtitle is listed" {
   expect snapped([(100, 120, 60), (122, 140, 60), (166, 180, 60)], [], slow)
-    == Snapped { times: [(100, 120), (122, 140), (166, 180)], unmet: [run(0, 2, 0), run(2, 3, 2)] }
-  expect snapped([(100, 120, 60), (122, 140, 60), (165, 180, 60)], [], slow).unmet == [run(0, 3, 0)]
+    == Snapped { times: [(100, 120), (122, 140), (166, 180)], runs: [run(0, 2, 0), run(2, 3, 2)] }
+  expect snapped([(100, 120, 60), (122, 140, 60), (165, 180, 60)], [], slow).runs == [run(0, 3, 0)]
 }
 
 test "a pause is measured from the latest given end, even that of an unlisted subtitle" {
   expect snapped([(50, 108, 5), (100, 101, 60), (130, 140, 60)], [], slow)
-    == Snapped { times: [(50, 98), (100, 101), (130, 140)], unmet: [run(1, 3, 1)] }
+    == Snapped { times: [(50, 98), (100, 101), (130, 140)], runs: [run(1, 3, 1)] }
 }
 
 test "a flicker that can't be avoided doesn't stop the gaps after it from being mended" {
   subtitles: List<(u32, u32, u32)> = [(94, 150, 10), (151, 200, 10), (201, 260, 10)]
   expect snapped(subtitles, [100], Rules { ..slow, max_shift: 3 })
-    == Snapped { times: [(94, 150), (152, 200), (202, 260)], unmet: [run(0, 1, 0)] }
+    == Snapped { times: [(94, 150), (152, 200), (202, 260)], runs: [run(0, 1, 0)] }
 }
 
 test "a run isn't stuck at a gap that the subtitle before it has mended" {
   expect snapped([(50, 100, 5), (100, 150, 5), (110, 160, 5)], [], slow)
-    == Snapped { times: [(50, 98), (100, 150), (110, 160)], unmet: [run(1, 3, 2)] }
+    == Snapped { times: [(50, 98), (100, 150), (110, 160)], runs: [run(1, 3, 2)] }
 }
 
 const strict = Rules { ..slow, min_duration: 20, max_duration: 168, min_pause: 12 }
@@ -149,7 +149,7 @@ test "a subtitle that snaps to a cut still lasts the least duration" {
 
 test "a subtitle that can't last the least duration is listed, and stuck at itself" {
   expect snapped([(100, 110, 1), (111, 115, 1)], [], Rules { ..strict, max_shift: 4 })
-    == Snapped { times: [(100, 110), (111, 115)], unmet: [run(0, 2, 0)] }
+    == Snapped { times: [(100, 110), (111, 115)], runs: [run(0, 2, 0)] }
 }
 
 test "a subtitle is cut to the longest duration, or else is listed" {
@@ -161,7 +161,7 @@ test "a subtitle is cut to the longest duration, or else is listed" {
   ]
   expect snapped(subtitles, [100], strict) == Snapped {
     times: [(88, 256), (410, 578), (700, 900), (1_000, 1_168)],
-    unmet: [run(2, 3, 2), run(3, 4, 3)],
+    runs: [run(2, 3, 2), run(3, 4, 3)],
   }
 }
 
@@ -183,7 +183,7 @@ test "a longest duration below the least is refused, just after a zero in a rate
 }
 
 test "an end that was typed hours late is named itself" {
-  expect snapped([(100, 300_000, 5), (200, 250, 5)], [], strict).unmet == [run(0, 2, 0)]
+  expect snapped([(100, 300_000, 5), (200, 250, 5)], [], strict).runs == [run(0, 2, 0)]
 }
 
 test "a blink is closed or opened, and if both move as far, the later answer wins" {
@@ -205,7 +205,7 @@ test "a blink isn't closed by a subtitle that can't last longer" {
 
 test "the blank after a run is measured from its latest end" {
   expect snapped([(50, 94, 10), (100, 300, 20), (120, 160, 10), (305, 360, 10)], [], strict)
-    == Snapped { times: [(50, 98), (100, 300), (120, 160), (302, 360)], unmet: [run(1, 3, 1)] }
+    == Snapped { times: [(50, 98), (100, 300), (120, 160), (302, 360)], runs: [run(1, 3, 1)] }
 }
 
 test "a run is stuck at a blink, and ends at the least pause plus twice the shift" {
@@ -217,7 +217,7 @@ test "a run is stuck at a blink, and ends at the least pause plus twice the shif
   ]
   expect snapped(subtitles, [], Rules { ..strict, max_shift: 1 }) == Snapped {
     times: [(100, 150), (157, 200), (213, 220), (234, 240)],
-    unmet: [run(0, 3, 1), run(3, 4, 3)],
+    runs: [run(0, 3, 1), run(3, 4, 3)],
   }
 }
 
@@ -234,7 +234,7 @@ test "the later answer wins a tie, even if the other is on screen until later" {
 test "the largest durations and pause are taken at their word" {
   rules = Rules { ..strict, max_duration: last_frame, min_pause: last_frame }
   expect snapped([(0, 50, 5), (60, 100, 5), (last_frame - 50, last_frame, 5)], [], rules)
-    == Snapped { times: [(0, 58), (60, 100), (last_frame - 50, last_frame)], unmet: [run(1, 3, 2)] }
+    == Snapped { times: [(0, 58), (60, 100), (last_frame - 50, last_frame)], runs: [run(1, 3, 2)] }
 
   expect snapped([(1, last_frame - 1, 5)], [], Rules { ..rules, min_duration: last_frame })
     == Snapped { times: [(0, last_frame)] }
@@ -292,41 +292,41 @@ test "an end on the video's end doesn't count as on a cut in a tie" {
 test "a subtitle that's too far past the video's end is listed, and stuck at itself" {
   expect snapped([(900, 1_012, 20)], [], clip) == Snapped { times: [(900, 1_000)] }
   expect snapped([(900, 1_013, 20), (1_015, 1_060, 20)], [], clip)
-    == Snapped { times: [(900, 1_013), (1_015, 1_060)], unmet: [run(0, 2, 0)] }
+    == Snapped { times: [(900, 1_013), (1_015, 1_060)], runs: [run(0, 2, 0)] }
 }
 
 test "the blank before a trimmed subtitle never blinks" {
   end = each(998, 1_000, 1_008)
   expect snapped([(900, u32(end), 20), (1_005, 1_060, 20)], [], clip)
-    == Snapped { times: [(900, u32(min(end, 1_000))), (1_005, 1_060)], unmet: [run(1, 2, 1)] }
+    == Snapped { times: [(900, u32(min(end, 1_000))), (1_005, 1_060)], runs: [run(1, 2, 1)] }
 }
 
 test "a subtitle keeps its gap from a trimmed one, or else is listed" {
   expect snapped([(900, 1_008, 20), (1_000, 1_060, 20)], [], clip)
-    == Snapped { times: [(900, 998), (1_000, 1_060)], unmet: [run(1, 2, 1)] }
+    == Snapped { times: [(900, 998), (1_000, 1_060)], runs: [run(1, 2, 1)] }
   expect snapped([(900, 1_000, 20), (1_000, 1_060, 20)], [], Rules { ..clip, max_shift: 0 })
-    == Snapped { times: [(900, 1_000), (1_000, 1_060)], unmet: [run(0, 2, 1)] }
+    == Snapped { times: [(900, 1_000), (1_000, 1_060)], runs: [run(0, 2, 1)] }
 
   // Here the gap reaches back past the first frame.
   expect snapped([(0, 1, 0), (1, 9, 0)], [], Rules { ..usual, video_end: 1 })
-    == Snapped { times: [(0, 1), (1, 9)], unmet: [run(0, 2, 1)] }
+    == Snapped { times: [(0, 1), (1, 9)], runs: [run(0, 2, 1)] }
 }
 
 test "a subtitle with no room to come back is listed, and keeps its late end" {
   // The last one could start at 948, but only by crowding the first, which has to be listed.
   expect snapped([(800, 950, 20), (810, 900, 20), (952, 1_004, 26)], [], clip)
-    == Snapped { times: [(800, 950), (810, 900), (952, 1_004)], unmet: [run(0, 3, 1)] }
+    == Snapped { times: [(800, 950), (810, 900), (952, 1_004)], runs: [run(0, 3, 1)] }
 }
 
 test "the shortest and the longest video are taken at their word" {
   expect snapped([(0, 3, 0), (50, 60, 0)], [], Rules { ..usual, video_end: 1 })
-    == Snapped { times: [(0, 1), (50, 60)], unmet: [run(1, 2, 1)] }
+    == Snapped { times: [(0, 1), (50, 60)], runs: [run(1, 2, 1)] }
 
   longest = Rules { ..usual, video_end: last_frame }
   expect snapped([(last_frame - 1, last_frame, 4)], [], longest)
     == Snapped { times: [(last_frame - 4, last_frame)] }
   expect snapped([(last_frame, last_frame, 4)], [], longest)
-    == Snapped { times: [(last_frame, last_frame)], unmet: [run(0, 1, 0)] }
+    == Snapped { times: [(last_frame, last_frame)], runs: [run(0, 1, 0)] }
 }
 
 test "a subtitle that's too long keeps its start, even if a later one would be on a cut" {
@@ -355,32 +355,32 @@ test "a trimmed subtitle is listed, whatever the shift" {
   expect snapped([(900, 950, 20), (1_100, 1_150, 20), (1_200, 1_250, 20)], [], Rules {
     ..clip,
     max_shift: 1_000,
-  }) == Snapped { times: [(900, 950), (1_100, 1_150), (1_200, 1_250)], unmet: [run(1, 3, 1)] }
+  }) == Snapped { times: [(900, 950), (1_100, 1_150), (1_200, 1_250)], runs: [run(1, 3, 1)] }
 }
 
 test "a subtitle is trimmed if it starts on the video's end, and not if it starts just before" {
   rules = Rules { ..clip, max_shift: 24 }
   expect snapped([(1_000, 1_020, 5)], [], rules)
-    == Snapped { times: [(1_000, 1_020)], unmet: [run(0, 1, 0)] }
+    == Snapped { times: [(1_000, 1_020)], runs: [run(0, 1, 0)] }
   expect snapped([(999, 1_020, 5)], [], rules) == Snapped { times: [(980, 1_000)] }
 }
 
 test "moving least comes before ending inside the video" {
   expect snapped([(935, 962, 20), (976, 1_012, 18)], [], clip)
-    == Snapped { times: [(934, 974), (976, 1_012)], unmet: [run(1, 2, 1)] }
+    == Snapped { times: [(934, 974), (976, 1_012)], runs: [run(1, 2, 1)] }
 }
 
 test "subtitles that were meant to be shown together are listed, or else pulled apart" {
   speakers: List<(u32, u32, u32)> = [(100, 160, 20), (100, 160, 20)]
   expect snapped(speakers, [], clip)
-    == Snapped { times: [(100, 160), (100, 160)], unmet: [run(0, 2, 1)] }
+    == Snapped { times: [(100, 160), (100, 160)], runs: [run(0, 2, 1)] }
   expect snapped(speakers, [], Rules { ..clip, max_shift: 48 })
     == Snapped { times: [(100, 140), (142, 182)] }
 }
 
 test "one mistyped end lists all the subtitles under it" {
   expect snapped([(100, 86_550, 10), (200, 250, 10), (300, 350, 10), (400, 450, 10)], [], clip)
-    == Snapped { times: [(100, 86_550), (200, 250), (300, 350), (400, 450)], unmet: [run(0, 4, 0)] }
+    == Snapped { times: [(100, 86_550), (200, 250), (300, 350), (400, 450)], runs: [run(0, 4, 0)] }
 }
 
 test "a boundary on a cut stays there, however near another cut is" {
@@ -404,7 +404,7 @@ test "a long pause parts trimmed subtitles into runs" {
   expect snapped([(1_000, 1_040, 10), (1_075, 1_120, 10), (1_156, 1_200, 10)], [], clip)
     == Snapped {
       times: [(1_000, 1_040), (1_075, 1_120), (1_156, 1_200)],
-      unmet: [run(0, 2, 0), run(2, 3, 2)],
+      runs: [run(0, 2, 0), run(2, 3, 2)],
     }
 }
 
@@ -435,7 +435,7 @@ test "one impossible subtitle in a crowded film is the only one that's listed" {
   times[999].1 -= 1
   times[1_000].0 -= 1
   expect snapped(film, [], Rules { ..slow, max_shift: 120 })
-    == Snapped { times, unmet: [run(1_000, 1_001, 1_000)] }
+    == Snapped { times, runs: [run(1_000, 1_001, 1_000)] }
 }
 
 test "a wide margin is crossed at once" {
@@ -477,7 +477,7 @@ test "a subtitle that no shift could mend doesn't slow the rest of the film" (
   film[at].2 = last_frame
   expect snapped(film, [], Rules { ..slow, max_shift }) == Snapped {
     times: film.map(subtitle => (subtitle.0, subtitle.1)),
-    unmet: [run(at, at + 1, at)],
+    runs: [run(at, at + 1, at)],
   }
 }
 
@@ -488,7 +488,7 @@ test "a tie isn't traced all the way back for each subtitle of a long run" {
   var times = film.map(subtitle => (subtitle.0, subtitle.1))
   times[0].1 = 100
   expect snapped(film, [], Rules { ..usual, min_gap: 0, max_shift: 10 })
-    == Snapped { times, unmet: [run(1, film.size, 2)] }
+    == Snapped { times, runs: [run(1, film.size, 2)] }
 }
 
 // A film that meets the stricter rules, with a pause after every third subtitle.
@@ -505,14 +505,14 @@ test "under the stricter rules too, a shift without limit costs only what's need
   film[300].1 -= 3
   film[602].2 = 85
   expect snapped(film, [], Rules { ..strict, max_shift: last_frame })
-    == Snapped { times, unmet: [run(602, 603, 602)] }
+    == Snapped { times, runs: [run(602, 603, 602)] }
 }
 
 test "under the stricter rules too, an end that's an hour late doesn't slow the rest" {
   var film = strict_film()
   film[10].1 += hour
-  expect snapped(film, [], Rules { ..strict, max_shift: last_frame }).unmet == []
-  expect snapped(film, [], strict).unmet == [run(10, 875, 10)]
+  expect snapped(film, [], Rules { ..strict, max_shift: last_frame }).runs == []
+  expect snapped(film, [], strict).runs == [run(10, 875, 10)]
 }
 
 test "under the stricter rules too, a wide margin is crossed at once" {
@@ -527,7 +527,7 @@ test "where blanks may blink too, a tie isn't traced all the way back for each o
   var times = film.map(subtitle => (subtitle.0, subtitle.1))
   times[0].1 = 100
   expect snapped(film, [], Rules { ..usual, min_gap: 0, max_shift: 10, min_pause: 3 })
-    == Snapped { times, unmet: [run(1, film.size, 2)] }
+    == Snapped { times, runs: [run(1, film.size, 2)] }
 }
 
 test "a subtitle that's any way past the video's end is brought back or listed quickly" (
@@ -539,14 +539,14 @@ test "a subtitle that's any way past the video's end is brought back or listed q
   is_trimmed = start >= 120_060
   film.push((start, start + 60, 30))
   times.push(if is_trimmed { (start, start + 60) } else { (120_000, 120_060) })
-  unmet: List<Run> = if is_trimmed { [run(1_200, 1_201, 1_200)] } else { [] }
+  runs: List<Run> = if is_trimmed { [run(1_200, 1_201, 1_200)] } else { [] }
   rules = Rules { ..strict, max_shift: last_frame, max_duration: each(0, 168), video_end: 120_060 }
-  expect snapped(film, [], rules) == Snapped { times, unmet }
+  expect snapped(film, [], rules) == Snapped { times, runs }
 }
 
 test "a video that's too short for any subtitle lists them all quickly" (max_shift: u32) {
   film = strict_film()
   answer = snapped(film, [], Rules { ..strict, max_shift, video_end: 59 })
   expect answer.times == film.map(subtitle => (subtitle.0, subtitle.1))
-  expect answer.unmet.sum(listed => listed.end - listed.first) == film.size
+  expect answer.runs.sum(listed => listed.end - listed.first) == film.size
 }

@@ -6,15 +6,15 @@ part of chain
 
 // A floor is as early as is allowed, or else is a safe frame that's no later than `limit` or the
 // ceiling.
-spec fn Boundary.is_floor(self, low: Int, limit: Int, cuts: Cuts, limits: Limits) -> Bool {
-  @earliest(limits) <= low <= @frame
-    and (low == @earliest(limits)
-      or (low <= min(limit, Int(limits.ceiling)) and not flickers(cuts.frames, low, @margin)))
+spec fn Boundary.is_floor(self, floor: Int, limit: Int, cuts: Cuts, limits: Limits) -> Bool {
+  @earliest(limits) <= floor <= @frame
+    and (floor == @earliest(limits)
+      or (floor <= min(limit, Int(limits.ceiling)) and not flickers(cuts.frames, floor, @margin)))
 }
 
 // Whether a subtitle can't be placed, even by itself.
 spec fn is_hopeless(start: Boundary, end: Boundary, cuts: Cuts, limits: Limits) -> Bool {
-  every spot: Spot { spot.is_kept or not spot.suits(start, end, cuts, limits) }
+  every spot: Spot { spot.is_listed or not spot.suits(start, end, cuts, limits) }
 }
 
 // Whether these are floors that a subtitle could last between. A hopeless one's start needs none.
@@ -34,18 +34,24 @@ spec fn are_pushed(
 }
 
 // Whether subtitle `i` has floors, which leave a pause before the next one's.
-spec fn has_floors(chain: [Boundary], cuts: Cuts, limits: Limits, lows: [u32], i: Int) -> Bool {
-  if not (0 <= i < chain.size / 2 and lows.size == chain.size) { return false }
+spec fn has_floors(chain: [Boundary], cuts: Cuts, limits: Limits, floors: [u32], i: Int) -> Bool {
+  if not (0 <= i < chain.size / 2 and floors.size == chain.size) { return false }
   (start, end) = (chain[2 * i], chain[2 * i + 1])
   blank = max(end.room, Int(limits.pause))
-  limit = if 2 * i + 2 < chain.size { lows[2 * i + 2] - blank } else { last_frame }
-  are_pushed(start, end, limit, cuts, limits, lows[2 * i], lows[2 * i + 1])
+  limit = if 2 * i + 2 < chain.size { floors[2 * i + 2] - blank } else { last_frame }
+  are_pushed(start, end, limit, cuts, limits, floors[2 * i], floors[2 * i + 1])
 }
 
-spec fn are_floors(chain: [Boundary], cuts: Cuts, limits: Limits, lows: [u32], first: Int) -> Bool {
+spec fn are_floors(
+  chain: [Boundary],
+  cuts: Cuts,
+  limits: Limits,
+  floors: [u32],
+  first: Int,
+) -> Bool {
   0 <= first
-    and lows.size == chain.size
-    and every i in first..chain.size / 2 { has_floors(chain, cuts, limits, lows, i) }
+    and floors.size == chain.size
+    and every i in first..chain.size / 2 { has_floors(chain, cuts, limits, floors, i) }
 }
 
 // The proof compares choices by one number, in which a unit of cost outweighs any drift.
@@ -57,7 +63,7 @@ spec fn Boundary.price_at(self, frame: Int) -> Int {
   (frame - @frame).abs() * cost_weight + @drift_to(frame)
 }
 
-spec fn Choice.kept_price(self) -> Int { @price() + keeping_cost * cost_weight }
+spec fn Choice.listed_price(self) -> Int { @price() + listing_cost * cost_weight }
 
 // Whether the drift is no more than if every frame so far had an anchored boundary from far away.
 spec fn Choice.has_bounded_drift(self) -> Bool { @drift <= max(@free_from, 0) * last_frame }
@@ -143,8 +149,8 @@ spec fn is_sound(row: [Choice], earlier: [Choice], window: Window, cuts: Cuts, u
   boundary = window.boundary
   every choice in row {
     frame = choice.free_from - boundary.room
-    window.low <= frame < until
-      and frame <= window.high
+    window.first <= frame < until
+      and frame <= window.last
       and not flickers(cuts.frames, frame, boundary.margin)
       and choice.step is :placed
       and choice.previous < earlier.size
@@ -159,7 +165,7 @@ spec fn is_sound(row: [Choice], earlier: [Choice], window: Window, cuts: Cuts, u
 // overflows.
 spec fn is_within(row: [Choice], count: Int) -> Bool {
   row.size <= last_frame + 1 and every choice in row {
-    0 <= 2 * choice.cost <= count * keeping_cost
+    0 <= 2 * choice.cost <= count * listing_cost
       and choice.has_bounded_drift()
       and 0 <= choice.on_cuts <= count
   }
@@ -205,13 +211,13 @@ spec fn is_complete(
   cuts: Cuts,
   until: Int,
 ) -> Bool {
-  every frame in Int(window.low)..until { has_weighed(row, earlier, window, cuts, frame) }
+  every frame in Int(window.first)..until { has_weighed(row, earlier, window, cuts, frame) }
 }
 
 // Whether the row is what `choices` gives for the window.
 spec fn is_row(row: [Choice], earlier: [Choice], window: Window, cuts: Cuts) -> Bool {
-  is_sound(row, earlier, window, cuts, window.high + 1)
-    and is_complete(row, earlier, window, cuts, window.high + 1)
+  is_sound(row, earlier, window, cuts, window.last + 1)
+    and is_complete(row, earlier, window, cuts, window.last + 1)
 }
 
 // Whether a subtitle could start at `first` and end at `last`, whatever is before it, without
@@ -232,17 +238,17 @@ spec fn is_late_spot(
     and not flickers(cuts.frames, last, end.margin)
 }
 
-// Whether a start after `high` is either not allowed, or ends a whole wait after such a spot.
-spec fn is_high_enough(
+// Whether a start after `last_start` is either not allowed, or ends a whole wait after such a spot.
+spec fn is_late_enough(
   start: Boundary,
   end: Boundary,
   free_from: Int,
   cuts: Cuts,
   limits: Limits,
-  high: u32,
+  last_start: u32,
 ) -> Bool {
-  last = high + start.room - limits.start_wait(end.room).least
-  high == start.latest(limits) or start.room > limits.longest or any first: u32 {
+  last = last_start + start.room - limits.start_wait(end.room).least
+  last_start == start.latest(limits) or start.room > limits.longest or any first: u32 {
     is_late_spot(start, end, free_from, cuts, limits, first, last)
   }
 }
@@ -262,15 +268,15 @@ spec fn are_windows(
     and to_end.boundary == end
     and to_start.wait == to_end.next_wait == limits.start_wait(end.room)
     and to_end.wait == to_start.next_wait == limits.end_wait(start)
-    and to_start.low == max(floors.0 - to_start.wait.least, start.earliest(limits))
-    and to_end.low
-      == (if floors.1 <= to_start.low + limits.longest { floors.1 } else { end.earliest(limits) })
-    and to_start.high <= start.latest(limits)
-    and to_end.high == end.latest(limits)
-    and is_high_enough(start, end, free_from, cuts, limits, to_start.high)
+    and to_start.first == max(floors.0 - to_start.wait.least, start.earliest(limits))
+    and to_end.first
+      == (if floors.1 <= to_start.first + limits.longest { floors.1 } else { end.earliest(limits) })
+    and to_start.last <= start.latest(limits)
+    and to_end.last == end.latest(limits)
+    and is_late_enough(start, end, free_from, cuts, limits, to_start.last)
 }
 
-spec fn Stage.is_way_to_keep(
+spec fn Stage.is_way_to_list(
   self,
   wait: Wait,
   start: Boundary,
@@ -280,35 +286,40 @@ spec fn Stage.is_way_to_keep(
   before = @before(way)
   @leads_to(end, way)
     and way.step is not :placed
-    and (way.step is :kept_after_kept or wait.allows(start.frame - before.free_from))
+    and (way.step is :listed_after_listed or wait.allows(start.frame - before.free_from))
     and way.free_from == max(before.free_from, end.frame + end.room)
-    and way.cost == before.cost + keeping_cost
+    and way.cost == before.cost + listing_cost
     and way.drift == before.drift
     and 0 <= way.on_cuts - before.on_cuts <= 2
 }
 
-// Each real way to keep the subtitle is matched by a choice in the row.
-spec fn Stage.has_ways_to_keep(
+// Each real way to list the subtitle is matched by a choice in the row.
+spec fn Stage.has_ways_to_list(
   self,
   wait: Wait,
   start: Boundary,
   end: Boundary,
   row: [Choice],
 ) -> Bool {
-  (every other in @kept {
-    reaches(row, wait.when_kept(), max(other.free_from, end.frame + end.room), other.kept_price())
+  (every other in @listed {
+    reaches(
+      row,
+      wait.when_listed(),
+      max(other.free_from, end.frame + end.room),
+      other.listed_price(),
+    )
   })
     and every other in @earlier {
       not wait.allows(start.frame - other.free_from)
-        or reaches(row, wait.when_kept(), end.frame + end.room, other.kept_price())
+        or reaches(row, wait.when_listed(), end.frame + end.room, other.listed_price())
     }
 }
 
 // Whether a choice for the stage's end can be followed back through it.
 spec fn Stage.leads_to(self, end: Boundary, choice: Choice) -> Bool {
   match choice.step {
-    :kept_after_earlier => choice.previous < @earlier.size
-    :kept_after_kept => choice.previous < @kept.size
+    :listed_after_earlier => choice.previous < @earlier.size
+    :listed_after_listed => choice.previous < @listed.size
     :placed => choice.previous < @starts.size
       and @starts[choice.previous].previous < @earlier.size
       and 0 <= choice.free_from - end.room <= last_frame
@@ -319,8 +330,8 @@ spec fn Stage.leads_to(self, end: Boundary, choice: Choice) -> Bool {
 spec fn Stage.before(self, choice: Choice) -> Choice {
   at = Int(choice.previous)
   match choice.step {
-    :kept_after_earlier => if at < @earlier.size { @earlier[at] } else { origin }
-    :kept_after_kept => if at < @kept.size { @kept[at] } else { origin }
+    :listed_after_earlier => if at < @earlier.size { @earlier[at] } else { origin }
+    :listed_after_listed => if at < @listed.size { @listed[at] } else { origin }
     :placed => {
       is_inside = at < @starts.size and @starts[at].previous < @earlier.size
       if is_inside { @earlier[@starts[at].previous] } else { origin }
@@ -333,7 +344,7 @@ spec fn Stage.spot_of(self, start: Boundary, end: Boundary, choice: Choice) -> S
     return Spot { start: @starts[choice.previous].frame, end: u32(choice.free_from - end.room) }
   }
 
-  Spot { start: start.frame, end: end.frame, is_kept: true }
+  Spot { start: start.frame, end: end.frame, is_listed: true }
 }
 
 // Whether a choice for the first `count` subtitles can be followed back through the last of them.
@@ -346,7 +357,7 @@ spec fn leads_back(chain: [Boundary], stages: [Stage], count: Int, choice: Choic
 spec fn is_linked(chain: [Boundary], stages: [Stage]) -> Bool {
   2 * stages.size <= chain.size and every i in 0..stages.size {
     (every choice in stages[i].earlier { leads_back(chain, stages, i, choice) })
-      and every choice in stages[i].kept { leads_back(chain, stages, i, choice) }
+      and every choice in stages[i].listed { leads_back(chain, stages, i, choice) }
   }
 }
 
@@ -372,10 +383,10 @@ spec fn is_trail(
 }
 
 // What `search` is given.
-data Task { chain: [Boundary], cuts: Cuts, limits: Limits, lows: [u32], may_keep: Bool }
+data Task { chain: [Boundary], cuts: Cuts, limits: Limits, floors: [u32], may_list: Bool }
 
 spec fn Task.is_valid(self) -> Bool {
-  @chain.size <= 1 << 48 and is_chain(@chain) and are_floors(@chain, @cuts, @limits, @lows, 0)
+  @chain.size <= 1 << 48 and is_chain(@chain) and are_floors(@chain, @cuts, @limits, @floors, 0)
 }
 
 spec fn Task.fits(self, spots: [Spot], count: Int) -> Bool {
@@ -385,7 +396,7 @@ spec fn Task.fits(self, spots: [Spot], count: Int) -> Bool {
 spec fn Task.wait(self) -> Wait { @limits.start_wait(gap_of(@chain)) }
 
 spec fn Task.price(self, spots: [Spot], count: Int) -> Int {
-  (kept_count(spots, count) * keeping_cost + movement(@chain, spots, count)) * cost_weight
+  (listed_count(spots, count) * listing_cost + movement(@chain, spots, count)) * cost_weight
     + drift(@chain, spots, count)
 }
 
@@ -399,10 +410,10 @@ spec fn Task.is_real(self, stage: Stage, i: Int, choice: Choice) -> Bool {
   stage.leads_to(end, choice)
     and spot.suits(start, end, @cuts, @limits)
     and (@wait().allows(spot.start - before.free_from)
-      or (spot.is_kept and before.step is not :placed))
+      or (spot.is_listed and before.step is not :placed))
     and max(before.free_from, spot.end + end.room) == choice.free_from <= last_frame + end.room
-    and choice.cost == before.cost + (if spot.is_kept { keeping_cost } else { moved })
-    and 0 <= choice.cost <= (i + 1) * (if @may_keep { keeping_cost } else { 2 * last_frame })
+    and choice.cost == before.cost + (if spot.is_listed { listing_cost } else { moved })
+    and 0 <= choice.cost <= (i + 1) * (if @may_list { listing_cost } else { 2 * last_frame })
     and choice.drift == before.drift + start.drift_to(spot.start) + end.drift_to(spot.end)
     and choice.has_bounded_drift()
     and 0 <= choice.on_cuts <= 2 * (i + 1)
@@ -417,29 +428,29 @@ spec fn Task.settles(self, stages: [Stage], count: Int, choice: Choice) -> Bool 
 spec fn Task.is_table(self, stages: [Stage]) -> Bool {
   2 * stages.size <= @chain.size and every i in 0..stages.size {
     (every choice in stages[i].earlier { @settles(stages, i, choice) })
-      and every choice in stages[i].kept { @settles(stages, i, choice) }
+      and every choice in stages[i].listed { @settles(stages, i, choice) }
   }
 }
 
 // Whether rows for the first `count` subtitles have the shape that the next stage needs.
-spec fn Task.are_in_shape(self, count: Int, ends: [Choice], kept: [Choice]) -> Bool {
+spec fn Task.are_in_shape(self, count: Int, ends: [Choice], listed: [Choice]) -> Bool {
   is_ordered(ends)
     and is_within(ends, 2 * count)
     and (every choice in ends {
       -last_frame <= choice.free_from <= last_frame + gap_of(@chain)
     })
-    and is_within(kept, 2 * count)
-    and (@may_keep or every choice in ends { choice.cost <= 2 * count * last_frame })
-    and (every choice in kept {
+    and is_within(listed, 2 * count)
+    and (@may_list or every choice in ends { choice.cost <= 2 * count * last_frame })
+    and (every choice in listed {
       choice.step is not :placed and choice.free_from <= last_frame + gap_of(@chain)
     })
-    and (not @may_keep or kept.size > 0 or (count == 0 and ends.size > 0 and ends[0] == origin))
+    and (not @may_list or listed.size > 0 or (count == 0 and ends.size > 0 and ends[0] == origin))
 }
 
-spec fn Task.are_rows(self, stages: [Stage], ends: [Choice], kept: [Choice]) -> Bool {
-  @are_in_shape(stages.size, ends, kept)
+spec fn Task.are_rows(self, stages: [Stage], ends: [Choice], listed: [Choice]) -> Bool {
+  @are_in_shape(stages.size, ends, listed)
     and (every choice in ends { @settles(stages, stages.size, choice) })
-    and every choice in kept { @settles(stages, stages.size, choice) }
+    and every choice in listed { @settles(stages, stages.size, choice) }
 }
 
 // What `search` works out in placing one subtitle.
@@ -453,14 +464,13 @@ data Weighing {
 
 spec fn Task.has_weighed(self, i: Int, weighing: Weighing) -> Bool {
   Weighing { stage, to_start, to_end, starts, placed } = weighing
-  if not (0 <= i < @chain.size / 2 and @lows.size == @chain.size) { return false }
+  if not (0 <= i < @chain.size / 2 and @floors.size == @chain.size) { return false }
   latest = stage.earlier.last() else return false
-  floors = (@lows[2 * i], @lows[2 * i + 1])
   is_ordered(stage.earlier)
     and are_windows(
       @chain[2 * i],
       @chain[2 * i + 1],
-      floors,
+      (@floors[2 * i], @floors[2 * i + 1]),
       latest.free_from,
       @cuts,
       @limits,
@@ -480,53 +490,56 @@ proof fn table_grows(task: Task, before: [Stage], stages: [Stage]) {
   spec count = before.size
 
   require stages.size == count + 1, stages[..count] == before, 2 * stages.size <= task.chain.size
-  require task.is_table(before), task.are_rows(before, stages[count].earlier, stages[count].kept)
+  require task.is_table(before), task.are_rows(before, stages[count].earlier, stages[count].listed)
 
   claim task.is_table(stages) and is_linked(task.chain, stages)
 }
 
 proof fn placed_are_real(task: Task, i: Int, weighing: Weighing) {
   require task.is_valid(), task.has_weighed(i, weighing)
-  require task.are_in_shape(i, weighing.stage.earlier, weighing.stage.kept)
+  require task.are_in_shape(i, weighing.stage.earlier, weighing.stage.listed)
   claim every choice in weighing.placed { task.is_real(weighing.stage, i, choice) }
 }
 
-proof fn kept_are_real(task: Task, stage: Stage, i: Int, ways: [Choice]) {
-  require task.is_valid(), task.may_keep, 0 <= i < task.chain.size / 2
-  require task.are_in_shape(i, stage.earlier, stage.kept)
+proof fn listed_are_real(task: Task, stage: Stage, i: Int, ways: [Choice]) {
+  require task.is_valid(), task.may_list, 0 <= i < task.chain.size / 2
+  require task.are_in_shape(i, stage.earlier, stage.listed)
   require every way in ways {
-    stage.is_way_to_keep(task.wait(), task.chain[2 * i], task.chain[2 * i + 1], way)
+    stage.is_way_to_list(task.wait(), task.chain[2 * i], task.chain[2 * i + 1], way)
   }
 
   claim every way in ways { task.is_real(stage, i, way) }
 }
 
-proof fn kept_match_ways(
+proof fn listed_match_ways(
   stage: Stage,
   wait: Wait,
   start: Boundary,
   end: Boundary,
   ways: [Choice],
-  kept: [Choice],
+  listed: [Choice],
 ) {
-  require stage.has_ways_to_keep(wait, start, end, ways)
-  require every way in ways { reaches(kept, wait.when_kept(), way.free_from, way.price()) }
-  claim stage.has_ways_to_keep(wait, start, end, kept)
+  require stage.has_ways_to_list(wait, start, end, ways)
+  require every way in ways {
+    reaches(listed, wait.when_listed(), way.free_from, way.price())
+  }
+
+  claim stage.has_ways_to_list(wait, start, end, listed)
 }
 
-proof fn rows_are_real(task: Task, stages: [Stage], ends: [Choice], kept: [Choice]) {
+proof fn rows_are_real(task: Task, stages: [Stage], ends: [Choice], listed: [Choice]) {
   spec i = stages.size - 1
 
   require task.is_valid(), 0 <= i < task.chain.size / 2
-  require is_ordered(ends), ends.size <= last_frame + 1, kept.size <= last_frame + 1
+  require is_ordered(ends), ends.size <= last_frame + 1, listed.size <= last_frame + 1
   require every choice in ends { task.is_real(stages[i], i, choice) }
-  require every choice in kept {
+  require every choice in listed {
     task.is_real(stages[i], i, choice) and choice.step is not :placed
   }
 
-  require not task.may_keep or kept.size > 0
+  require not task.may_list or listed.size > 0
 
-  claim task.are_rows(stages, ends, kept)
+  claim task.are_rows(stages, ends, listed)
 }
 
 // The first frame that the first `count` of these spots leave free.
@@ -542,8 +555,8 @@ spec fn free_of(spots: [Spot], gap: Int, count: Int) -> Int {
 
 // Pulls a spot for subtitle `i` up to its floors, except where it would then blink or be too long.
 spec fn Task.pulled(self, spot: Spot, i: Int, free_from: Int) -> Spot {
-  if spot.is_kept or not (0 <= i < @lows.size / 2) { return spot }
-  (first, last) = (@lows[2 * i], @lows[2 * i + 1])
+  if spot.is_listed or not (0 <= i < @floors.size / 2) { return spot }
+  (first, last) = (@floors[2 * i], @floors[2 * i + 1])
   start = if free_from + @wait().least <= first { max(spot.start, first) } else { spot.start }
   Spot { start, end: if last <= start + @limits.longest { max(spot.end, last) } else { spot.end } }
 }
@@ -556,21 +569,21 @@ spec fn Task.free_after(self, rival: [Spot], count: Int) -> Int {
   max(before, @pulled(rival[i], i, before).end + gap_of(@chain))
 }
 
-spec fn Task.matches(self, rival: [Spot], count: Int, ends: [Choice], kept: [Choice]) -> Bool {
+spec fn Task.matches(self, rival: [Spot], count: Int, ends: [Choice], listed: [Choice]) -> Bool {
   (free_from, price) = (@free_after(rival, count), @price(rival, count))
   reaches(ends, @wait(), free_from, price)
-    and (not (0 < count <= rival.size and rival[count - 1].is_kept)
-      or reaches(kept, @wait().when_kept(), free_from, price))
+    and (not (0 < count <= rival.size and rival[count - 1].is_listed)
+      or reaches(listed, @wait().when_listed(), free_from, price))
 }
 
 // Whether a rival's first `count` subtitles are among the placements that this search looks at.
 spec fn Task.covers(self, rival: [Spot], count: Int) -> Bool {
-  @fits(rival, @chain.size / 2) and (@may_keep or kept_count(rival, count) == 0)
+  @fits(rival, @chain.size / 2) and (@may_list or listed_count(rival, count) == 0)
 }
 
-spec fn Task.matches_rivals(self, count: Int, ends: [Choice], kept: [Choice]) -> Bool {
+spec fn Task.matches_rivals(self, count: Int, ends: [Choice], listed: [Choice]) -> Bool {
   every rival: Rival {
-    if @covers(rival.spots, count) { @matches(rival.spots, count, ends, kept) }
+    if @covers(rival.spots, count) { @matches(rival.spots, count, ends, listed) }
   }
 }
 
@@ -583,7 +596,7 @@ proof fn pulling_leaves_room(task: Task, rival: [Spot], count: Int) {
 
   claim free_from == free_of(rival, gap_of(task.chain), count)
     or (free_of(rival, gap_of(task.chain), count) < free_from
-      and free_from + task.wait().least <= task.lows[2 * count])
+      and free_from + task.wait().least <= task.floors[2 * count])
 
   decreases count
 
@@ -597,7 +610,7 @@ proof fn pulled_rival_waits(task: Task, rival: [Spot], i: Int) {
   spec free_from = task.free_after(rival, i)
 
   require task.is_valid(), task.fits(rival, task.chain.size / 2), 0 <= i < task.chain.size / 2
-  require not (i > 0 and rival[i - 1].is_kept and rival[i].is_kept)
+  require not (i > 0 and rival[i - 1].is_listed and rival[i].is_listed)
 
   claim task.wait().allows(task.pulled(rival[i], i, free_from).start - free_from)
 
@@ -618,9 +631,9 @@ proof fn frames_are_reached(
   spec to_end = weighing.to_end
 
   require task.is_valid(), task.has_weighed(i, weighing), weighing.stage.earlier.has(other)
-  require to_start.low <= first <= to_start.high,
+  require to_start.first <= first <= to_start.last,
     not flickers(task.cuts.frames, first, start.margin)
-  require to_end.low <= last <= to_end.high, not flickers(task.cuts.frames, last, end.margin)
+  require to_end.first <= last <= to_end.last, not flickers(task.cuts.frames, last, end.margin)
   require task.wait().allows(first - other.free_from),
     start.room <= last - first <= task.limits.longest
 
@@ -640,17 +653,17 @@ proof fn spot_is_reached(task: Task, i: Int, weighing: Weighing, other: Choice, 
   spec price = other.price() + start.price_at(spot.start) + end.price_at(spot.end)
 
   require task.is_valid(), task.has_weighed(i, weighing), weighing.stage.earlier.has(other)
-  require not spot.is_kept, spot.suits(start, end, task.cuts, task.limits)
-  require weighing.to_start.low <= spot.start, weighing.to_end.low <= spot.end
+  require not spot.is_listed, spot.suits(start, end, task.cuts, task.limits)
+  require weighing.to_start.first <= spot.start, weighing.to_end.first <= spot.end
   require task.wait().allows(spot.start - other.free_from)
 
   claim reaches(weighing.placed, task.wait(), spot.end + end.room, price)
 
-  if spot.start <= weighing.to_start.high {
+  if spot.start <= weighing.to_start.last {
     frames_are_reached(task, i, weighing, other, spot.start, spot.end)
   } else {
     spec free_from = weighing.stage.earlier[weighing.stage.earlier.size - 1].free_from
-    spec last = weighing.to_start.high + start.room - task.wait().least
+    spec last = weighing.to_start.last + start.room - task.wait().least
 
     // A spot that starts too late for its window is beaten by the one that `last_useful_start`
     // found.
@@ -669,7 +682,7 @@ proof fn pulled_rival_is_placed(task: Task, i: Int, weighing: Weighing, rival: [
 
   require task.is_valid(), task.fits(rival, task.chain.size / 2), task.has_weighed(i, weighing)
   require reaches(weighing.stage.earlier, task.wait(), free_from, task.price(rival, i)),
-    not rival[i].is_kept
+    not rival[i].is_listed
 
   claim reaches(
     weighing.placed,
@@ -680,7 +693,7 @@ proof fn pulled_rival_is_placed(task: Task, i: Int, weighing: Weighing, rival: [
 
   spec spot = task.pulled(rival[i], i, free_from)
   pulled_rival_waits(task, rival, i)
-  prove has_floors(task.chain, task.cuts, task.limits, task.lows, i)
+  prove has_floors(task.chain, task.cuts, task.limits, task.floors, i)
   prove rival[i].suits(task.chain[2 * i], task.chain[2 * i + 1], task.cuts, task.limits)
   if weighing.stage.earlier.first_where(
     other => stands_in(other, task.wait(), free_from, task.price(rival, i))
@@ -689,22 +702,28 @@ proof fn pulled_rival_is_placed(task: Task, i: Int, weighing: Weighing, rival: [
   }
 }
 
-proof fn rows_match_rivals(task: Task, i: Int, weighing: Weighing, ends: [Choice], kept: [Choice]) {
+proof fn rows_match_rivals(
+  task: Task,
+  i: Int,
+  weighing: Weighing,
+  ends: [Choice],
+  listed: [Choice],
+) {
   spec stage = weighing.stage
 
   require task.is_valid(), task.has_weighed(i, weighing)
-  require task.matches_rivals(i, stage.earlier, stage.kept)
-  require not task.may_keep
-    or stage.has_ways_to_keep(task.wait(), task.chain[2 * i], task.chain[2 * i + 1], kept)
+  require task.matches_rivals(i, stage.earlier, stage.listed)
+  require not task.may_list
+    or stage.has_ways_to_list(task.wait(), task.chain[2 * i], task.chain[2 * i + 1], listed)
   require every way in weighing.placed { reaches(ends, task.wait(), way.free_from, way.price()) }
-  require every way in kept { reaches(ends, task.wait(), way.free_from, way.price()) }
+  require every way in listed { reaches(ends, task.wait(), way.free_from, way.price()) }
 
-  claim task.matches_rivals(i + 1, ends, kept)
+  claim task.matches_rivals(i + 1, ends, listed)
 
   prove every rival: Rival {
-    if task.covers(rival.spots, i + 1) { task.matches(rival.spots, i + 1, ends, kept) }
+    if task.covers(rival.spots, i + 1) { task.matches(rival.spots, i + 1, ends, listed) }
   } by {
-    if not rival.spots[i].is_kept { pulled_rival_is_placed(task, i, weighing, rival.spots) }
+    if not rival.spots[i].is_listed { pulled_rival_is_placed(task, i, weighing, rival.spots) }
   }
 }
 
@@ -726,10 +745,10 @@ proof fn trail_fits(task: Task, stages: [Stage], last: Choice, spots: [Spot], co
   claim task.fits(spots, count) and choice.price() == task.price(spots, count)
   claim choice.free_from == free_of(spots, gap, count)
 
-  // Only those that are kept can be too near for another to be kept after them.
+  // Only those that are listed can be too near for another to be listed after them.
   claim choice.step is :placed
-    or (count > 0 and spots[count - 1].is_kept and every i in 0..count {
-      spots[i].is_kept or spots[i].end + gap <= task.chain[2 * (count - 1)].frame
+    or (count > 0 and spots[count - 1].is_listed and every i in 0..count {
+      spots[i].is_listed or spots[i].end + gap <= task.chain[2 * (count - 1)].frame
     })
 
   decreases count
@@ -745,14 +764,14 @@ proof fn last_choice_is_best(
   task: Task,
   stages: [Stage],
   ends: [Choice],
-  kept: [Choice],
+  listed: [Choice],
   last: Choice,
   spots: [Spot],
 ) {
   spec count = stages.size
 
   require task.is_valid(), 2 * count == task.chain.size, task.is_table(stages)
-  require task.are_rows(stages, ends, kept), task.matches_rivals(count, ends, kept)
+  require task.are_rows(stages, ends, listed), task.matches_rivals(count, ends, listed)
   require ends.has(last), every choice in ends { last.price() <= choice.price() }
   require is_trail(task.chain, stages, last, spots, 0)
 
@@ -760,7 +779,7 @@ proof fn last_choice_is_best(
 
   trail_fits(task, stages, last, spots, count)
 
-  // A rival that the search left out keeps a subtitle, which costs more than any movement.
+  // A rival that the search left out lists a subtitle, which costs more than any movement.
   prove every rival: Rival {
     if task.fits(rival.spots, count) { task.price(spots, count) <= task.price(rival.spots, count) }
   }

@@ -24,12 +24,12 @@ spec fn drift_to(track: Track, rules: Rules, spots: [Spot], count: Int) -> Int {
     + if is_too_long(track, rules, i) { (Int(spots[i].start) - track.starts[i]).abs() } else { 0 }
 }
 
-// Whether `spots` does as well as `other` for its subtitles, by keeping, then moving, then
+// Whether `spots` does as well as `other` for its subtitles, by listing, then moving, then
 // drifting.
 spec fn is_as_good(track: Track, rules: Rules, spots: [Spot], other: [Spot]) -> Bool {
   count = spots.size
-  kept_count(spots, count) < kept_count(other, count)
-    or (kept_count(spots, count) == kept_count(other, count)
+  listed_count(spots, count) < listed_count(other, count)
+    or (listed_count(spots, count) == listed_count(other, count)
       and (shift_to(track, spots, count) < shift_to(track, other, count)
         or (shift_to(track, spots, count) == shift_to(track, other, count)
           and drift_to(track, rules, spots, count) <= drift_to(track, rules, other, count))))
@@ -71,7 +71,7 @@ spec fn is_shown_count(track: Track, rules: Rules, shown: Size) -> Bool {
 // Whether each spot that's placed has its gap from the first trimmed subtitle.
 spec fn leave_room(track: Track, rules: Rules, shown: Size, spots: [Spot]) -> Bool {
   shown >= track.starts.size or every i in 0..spots.size {
-    spots[i].is_kept or spots[i].end + rules.min_gap <= track.starts[shown]
+    spots[i].is_listed or spots[i].end + rules.min_gap <= track.starts[shown]
   }
 }
 
@@ -120,8 +120,8 @@ proof fn share_fits(group: Group, own: [Spot], spots: [Spot]) {
 // A group's share of each total is its chain's.
 proof fn totals_add_up(group: Group, own: [Spot], spots: [Spot], count: Int) {
   require group.is_valid(), group.is_share(own, spots), 0 <= count <= own.size
-  claim kept_count(spots, group.first + count)
-    == kept_count(spots, group.first) + kept_count(own, count)
+  claim listed_count(spots, group.first + count)
+    == listed_count(spots, group.first) + listed_count(own, count)
   claim shift_to(group.track, spots, group.first + count)
     == shift_to(group.track, spots, group.first) + chain.movement(group.chain, own, count)
   claim drift_to(group.track, group.rules, spots, group.first + count)
@@ -142,7 +142,7 @@ proof fn earlier_totals_stay(
   count: Int,
 ) {
   require 0 <= count <= min(before.size, spots.size), every i in 0..count { spots[i] == before[i] }
-  claim kept_count(spots, count) == kept_count(before, count)
+  claim listed_count(spots, count) == listed_count(before, count)
   claim shift_to(track, spots, count) == shift_to(track, before, count)
   claim drift_to(track, rules, spots, count) == drift_to(track, rules, before, count)
   decreases count
@@ -190,8 +190,8 @@ proof fn best_so_far_grows(group: Group, before: [Spot], own: [Spot], spots: [Sp
   }
 }
 
-// Every timing keeps a trimmed subtitle, so keeping it loses nothing.
-proof fn trimmed_one_is_kept(
+// Every timing lists a trimmed subtitle, so listing it loses nothing.
+proof fn trimmed_one_is_listed(
   track: Track,
   cuts: [u32],
   rules: Rules,
@@ -202,7 +202,7 @@ proof fn trimmed_one_is_kept(
   spec i = before.size
 
   require track.is_valid(), is_shown_count(track, rules, shown), shown <= i < track.starts.size
-  require spots == before + [Spot { start: track.starts[i], end: track.ends[i], is_kept: true }]
+  require spots == before + [Spot { start: track.starts[i], end: track.ends[i], is_listed: true }]
   require is_best_so_far(track, cuts, rules, before), leave_room(track, rules, shown, before)
 
   claim is_best_so_far(track, cuts, rules, spots) and leave_room(track, rules, shown, spots)
@@ -212,7 +212,7 @@ proof fn trimmed_one_is_kept(
 
 // Whether a run may begin or end just before subtitle `at`.
 spec fn may_part(track: Track, rules: Rules, spots: [Spot], at: Int) -> Bool {
-  not (0 < at < spots.size and spots[at - 1].is_kept and spots[at].is_kept)
+  not (0 < at < spots.size and spots[at - 1].is_listed and spots[at].is_listed)
     or track.breaks_at(at, rules)
 }
 
@@ -222,7 +222,7 @@ spec fn is_run(track: Track, cuts: [u32], rules: Rules, spots: [Spot], run: Run)
   is_fine =
     is_well_timed(track, cuts, rules, run.first, track.starts[run.first], track.ends[run.first])
   run.stuck_at == run.first + Int(is_fine)
-    and (every i in run.first..run.end { spots[i].is_kept })
+    and (every i in run.first..run.end { spots[i].is_listed })
     and (every at in run.first + 1..run.end { not track.breaks_at(at, rules) })
     and may_part(track, rules, spots, run.first)
     and may_part(track, rules, spots, run.end)
@@ -239,7 +239,7 @@ spec fn are_runs(
 ) -> Bool {
   count <= spots.size
     and (every run in runs { run.end <= count and is_run(track, cuts, rules, spots, run) })
-    and (every i in 0..count { not spots[i].is_kept or is_listed(runs, i) })
+    and (every i in 0..count { not spots[i].is_listed or is_listed(runs, i) })
     and every j in 0..runs.size {
       every i in 0..j { runs[i].end <= runs[j].first }
     }
@@ -254,7 +254,7 @@ data Answer {
   spots: [Spot],
   starts: [u32],
   ends: [u32],
-  unmet: [Run],
+  runs: [Run],
 }
 
 spec fn Answer.is_right(self) -> Bool {
@@ -264,7 +264,7 @@ spec fn Answer.is_right(self) -> Bool {
     and @starts.size == @ends.size == @spots.size == @given.starts.size
     and (every i in 0..@spots.size { @starts[i] == @spots[i].start and @ends[i] == @spots[i].end })
     and is_best_so_far(@given, @sorted_cuts.frames, @rules, @spots)
-    and are_runs(@given, @sorted_cuts.frames, @rules, @spots, @unmet, @spots.size)
+    and are_runs(@given, @sorted_cuts.frames, @rules, @spots, @runs, @spots.size)
 }
 
 spec fn blink_shows(track: Track, rules: Rules, spots: [Spot], j: Int) -> Bool {
@@ -279,7 +279,7 @@ proof fn answer_blinks_as_spots(answer: Answer, j: Int) {
 
 proof fn answer_avoids_blinks(answer: Answer) {
   require answer.is_right()
-  claim avoids_blinks(answer.given, answer.rules, answer.starts, answer.ends, answer.unmet)
+  claim avoids_blinks(answer.given, answer.rules, answer.starts, answer.ends, answer.runs)
 }
 
 proof fn answer_is_allowed(answer: Answer) {
@@ -291,13 +291,13 @@ proof fn answer_is_allowed(answer: Answer) {
   require answer.is_right()
 
   claim every i in 0..starts.size { is_near(given, rules, i, starts[i], ends[i]) }
-  claim is_timed_or_kept(given, answer.cuts, rules, starts, ends, answer.unmet)
-  claim keeps_gaps(rules, starts, ends, answer.unmet)
+  claim is_timed_or_listed(given, answer.cuts, rules, starts, ends, answer.runs)
+  claim keeps_gaps(rules, starts, ends, answer.runs)
   claim every j in 0..starts.size {
     every i in 0..j { starts[i] <= starts[j] }
   }
 
-  claim are_whole_and_ordered(given, rules, answer.unmet)
+  claim are_whole_and_ordered(given, rules, answer.runs)
 }
 
 proof fn shift_is_total(track: Track, spots: [Spot], starts: [u32], ends: [u32], count: Int) {
@@ -318,12 +318,12 @@ proof fn drift_is_total(track: Track, rules: Rules, spots: [Spot], starts: [u32]
   if count > 0 { drift_is_total(track, rules, spots, starts, count - 1) }
 }
 
-proof fn kept_count_is_listed(spots: [Spot], unmet: [Run], count: Int) {
-  require 0 <= count <= spots.size, every i in 0..count { is_listed(unmet, i) == spots[i].is_kept }
-  claim kept_count(spots, count) == range_list(0, count).count(i => is_listed(unmet, i))
+proof fn listed_are_in_runs(spots: [Spot], runs: [Run], count: Int) {
+  require 0 <= count <= spots.size, every i in 0..count { is_listed(runs, i) == spots[i].is_listed }
+  claim listed_count(spots, count) == range_list(0, count).count(i => is_listed(runs, i))
   decreases count
 
-  if count > 0 { kept_count_is_listed(spots, unmet, count - 1) }
+  if count > 0 { listed_are_in_runs(spots, runs, count - 1) }
 }
 
 proof fn answer_is_as_good(answer: Answer, other: Timing) {
@@ -334,7 +334,7 @@ proof fn answer_is_as_good(answer: Answer, other: Timing) {
   require is_allowed(given, answer.cuts, answer.rules, other.spots)
 
   claim is_as_good(given, answer.rules, answer.spots, other.spots)
-  claim kept_count(other.spots, count) == other.spots.count(spot => spot.is_kept)
+  claim listed_count(other.spots, count) == other.spots.count(spot => spot.is_listed)
   claim shift_to(given, other.spots, count) == total_shift(
     given,
     other.spots.map(spot => spot.start),
@@ -351,11 +351,11 @@ proof fn answer_is_best(answer: Answer) {
 
   require answer.is_right()
 
-  claim lists_fewest(given, answer.cuts, answer.rules, answer.unmet)
-  claim moves_least(given, answer.cuts, answer.rules, answer.starts, answer.ends, answer.unmet)
-  claim drifts_least(given, answer.cuts, answer.rules, answer.starts, answer.ends, answer.unmet)
+  claim lists_fewest(given, answer.cuts, answer.rules, answer.runs)
+  claim moves_least(given, answer.cuts, answer.rules, answer.starts, answer.ends, answer.runs)
+  claim drifts_least(given, answer.cuts, answer.rules, answer.starts, answer.ends, answer.runs)
 
-  kept_count_is_listed(answer.spots, answer.unmet, count)
+  listed_are_in_runs(answer.spots, answer.runs, count)
   drift_is_total(given, answer.rules, answer.spots, answer.starts, count)
   shift_is_total(given, answer.spots, answer.starts, answer.ends, count)
   prove every other: Timing {
@@ -363,7 +363,7 @@ proof fn answer_is_best(answer: Answer) {
       is_as_good(given, answer.rules, answer.spots, other.spots)
         and drift_to(given, answer.rules, other.spots, count)
           == total_drift(given, answer.rules, other.spots.map(spot => spot.start), count)
-        and kept_count(other.spots, count) == other.spots.count(spot => spot.is_kept)
+        and listed_count(other.spots, count) == other.spots.count(spot => spot.is_listed)
         and shift_to(given, other.spots, count) == total_shift(
           given,
           other.spots.map(spot => spot.start),
@@ -393,13 +393,13 @@ proof fn parting_is_clear(
   claim not blink_shows(track, rules, spots, at)
 }
 
-proof fn one_fewer_is_kept(spots: [Spot], other: [Spot], at: Int, count: Int) {
-  require 0 <= at < spots.size == other.size, 0 <= count <= spots.size, spots[at].is_kept
-  require every i in 0..spots.size { other[i].is_kept == (i != at and spots[i].is_kept) }
-  claim kept_count(other, count) == kept_count(spots, count) - Int(at < count)
+proof fn one_fewer_is_listed(spots: [Spot], other: [Spot], at: Int, count: Int) {
+  require 0 <= at < spots.size == other.size, 0 <= count <= spots.size, spots[at].is_listed
+  require every i in 0..spots.size { other[i].is_listed == (i != at and spots[i].is_listed) }
+  claim listed_count(other, count) == listed_count(spots, count) - Int(at < count)
   decreases count
 
-  if count > 0 { one_fewer_is_kept(spots, other, at, count - 1) }
+  if count > 0 { one_fewer_is_listed(spots, other, at, count - 1) }
 }
 
 // Whether the blank after subtitle `i` breaks a rule.
@@ -420,7 +420,7 @@ proof fn fine_first_is_crowded(track: Track, cuts: [u32], rules: Rules, spots: [
 
   if first + 1 == run.end or not is_crowded(track, rules, spots, first) {
     spec other = Timing {
-      spots: spots.with_item_at(first, Spot { ..spots[first], is_kept: false }),
+      spots: spots.with_item_at(first, Spot { ..spots[first], is_listed: false }),
     }
 
     prove every i in 0..first { spots[i].end + rules.min_gap <= spots[first].start }
@@ -429,7 +429,7 @@ proof fn fine_first_is_crowded(track: Track, cuts: [u32], rules: Rules, spots: [
       parting_is_clear(track, cuts, rules, spots, first, run.end, run.end)
     }
 
-    one_fewer_is_kept(spots, other.spots, first, spots.size)
+    one_fewer_is_listed(spots, other.spots, first, spots.size)
   }
 }
 
@@ -454,7 +454,7 @@ proof fn run_names_fault(answer: Answer, run: Run) {
 
 proof fn answer_names_faults(answer: Answer) {
   require answer.is_right()
-  claim every run in answer.unmet {
+  claim every run in answer.runs {
     names_first_fault(answer.given, answer.cuts, answer.rules, answer.starts, answer.ends, run)
   } by {
     run_names_fault(answer, run)

@@ -181,11 +181,11 @@ fn Film.by_library(self) -> (List<Subtitle>, List<Run>) {
   var starts = @subtitles.map(subtitle => u32(subtitle.start))
   var ends = @subtitles.map(subtitle => u32(subtitle.end))
   chars = @subtitles.map(subtitle => u32(subtitle.chars))
-  unmet = cutsnap.snap(edit starts, edit ends, chars, @cuts.map(cut => u32(cut)), @rules)
+  runs = cutsnap.snap(edit starts, edit ends, chars, @cuts.map(cut => u32(cut)), @rules)
   subtitles =
     List.filled_by(starts.size, i => Subtitle { start: starts[i], end: ends[i], chars: chars[i] })
 
-  (subtitles, unmet)
+  (subtitles, runs)
 }
 
 // Returns a short, crowded film. Its subtitles may overlap, and its cuts are in no order.
@@ -218,12 +218,12 @@ test "the library gives what a search of every timing gives" {
   var rng = random.new(1), adjusted = 0, listed = 0, both = 0
   for _ in 0..3_000 {
     film = random_film(edit rng)
-    (subtitles, unmet) = film.by_library()
-    expect (film, (subtitles, unmet)) == (film, film.report(film.by_every_timing()))
+    (subtitles, runs) = film.by_library()
+    expect (film, (subtitles, runs)) == (film, film.report(film.by_every_timing()))
 
     adjusted += Int(subtitles != film.subtitles)
-    listed += Int(not unmet.is_empty())
-    both += Int(subtitles != film.subtitles and not unmet.is_empty())
+    listed += Int(not runs.is_empty())
+    both += Int(subtitles != film.subtitles and not runs.is_empty())
   }
 
   // The films have to reach each outcome, or the comparison shows little.
@@ -261,13 +261,13 @@ test "in long scenes with wide shifts, the library gives what a search of every 
   var rng = random.new(2), much_moved = 0, stuck_late = 0, several_listed = 0
   for _ in 0..200 {
     film = random_scene(edit rng)
-    (subtitles, unmet) = film.by_library()
+    (subtitles, runs) = film.by_library()
     expected = film.report(film.by_every_frame())
-    expect (film, (subtitles, unmet)) == (film, expected)
+    expect (film, (subtitles, runs)) == (film, expected)
 
     much_moved += Int(subtitles.count(subtitle => not film.subtitles.has(subtitle)) >= 10)
-    stuck_late += Int(unmet.any(run => run.stuck_at > run.first))
-    several_listed += Int(unmet.size >= 2)
+    stuck_late += Int(runs.any(run => run.stuck_at > run.first))
+    several_listed += Int(runs.size >= 2)
   }
 
   // As above, the scenes have to reach each outcome.
@@ -303,10 +303,10 @@ test "among overlaps and ties, the library gives what a search of every frame gi
   var rng = random.new(3), mixed = 0
   for _ in 0..10_000 {
     film = random_tangle(edit rng)
-    (subtitles, unmet) = film.by_library()
-    expect (film, (subtitles, unmet)) == (film, film.report(film.by_every_frame()))
+    (subtitles, runs) = film.by_library()
+    expect (film, (subtitles, runs)) == (film, film.report(film.by_every_frame()))
 
-    mixed += Int(subtitles != film.subtitles and not unmet.is_empty())
+    mixed += Int(subtitles != film.subtitles and not runs.is_empty())
   }
 
   expect mixed > 3_000

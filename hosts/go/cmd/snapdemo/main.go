@@ -43,12 +43,12 @@ func (n *numbers) UnmarshalJSON(data []byte) error {
 func main() { os.Exit(run(os.Stdin, os.Stdout, os.Stderr)) }
 
 func run(input io.Reader, output, problems io.Writer) int {
-	unmet, err := report(input, output)
+	runs, err := report(input, output)
 	if err != nil {
 		fmt.Fprintln(problems, "snapdemo:", err)
 		return 2
 	}
-	if len(unmet) > 0 {
+	if len(runs) > 0 {
 		return 1
 	}
 	return 0
@@ -116,7 +116,7 @@ func report(input io.Reader, output io.Writer) ([]cutsnap.Run, error) {
 
 	oldStarts, oldEnds := slices.Clone(j.Starts), slices.Clone(j.Ends)
 	track := cutsnap.Track{Starts: j.Starts, Ends: j.Ends, Chars: j.Chars}
-	unmet, err := cutsnap.Snap(track, j.Cuts, j.Rules)
+	runs, err := cutsnap.Snap(track, j.Cuts, j.Rules)
 	if err != nil {
 		return nil, err
 	}
@@ -129,8 +129,8 @@ func report(input io.Reader, output io.Writer) ([]cutsnap.Run, error) {
 		}
 		fmt.Fprintln(out)
 	}
-	for _, r := range unmet {
+	for _, r := range runs {
 		fmt.Fprintf(out, "can't meet the rules: %d to %d, stuck at %d\n", r.First, r.End-1, r.StuckAt)
 	}
-	return unmet, out.Flush()
+	return runs, out.Flush()
 }
