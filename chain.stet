@@ -75,48 +75,46 @@ fn search(
   claim never panics
   claim if result is some(spots) { is_best(chain, cuts, limits, spots) } else { not may_list }
 
-  var stages = List<Stage>(), ends: List<Choice> = [origin], listed = List<Choice>()
+  var history = History { chain }, ends: List<Choice> = [origin], listed = List<Choice>()
   for i in 0..chain.size / 2 {
     // The rows have only real placements of the chain so far.
-    invariant stages.size == i and task.is_table(stages) and task.are_rows(stages, ends, listed)
+    invariant history.stages.size == i
+      and task.is_table(history.stages)
+      and task.are_rows(history.stages, ends, listed)
 
     // They match or beat every other.
     invariant task.matches_rivals(i, ends, listed)
 
     (start, end) = (chain[2 * i], chain[2 * i + 1])
-    spec before = stages
+    spec before = history.stages
     own_floors = (floors[2 * i], floors[2 * i + 1])
     (to_start, to_end) =
       windows(start, end, own_floors, ends[ends.size - 1].free_from, cuts, limits)
     start_wait = to_start.wait
-    starts = choices(ends, to_start, cuts, chain, stages)
+    starts = choices(ends, to_start, cuts, history)
     stage = Stage { earlier: ends, listed, starts: starts.map(choice => choice.as_start(start)) }
-    ends = choices(starts, to_end, cuts, chain, stages)
-    listed = if may_list {
-      stage.ways_to_list(start_wait, start, end, cuts, chain, stages)
-    } else {
-      []
-    }
+    ends = choices(starts, to_end, cuts, history)
+    listed = if may_list { stage.ways_to_list(start_wait, start, end, cuts, history) } else { [] }
 
-    stages.push(stage)
-    spec weighing = Weighing { stage: stages[i], to_start, to_end, starts, placed: ends }
-    proof table_grows(task, before, stages)
+    history.stages.push(stage)
+    proof table_grows(task, before, history.stages)
+    spec weighing = Weighing { stage: history.stages[i], to_start, to_end, starts, placed: ends }
     proof placed_are_real(task, i, weighing)
     if may_list {
       spec ways = listed
-      proof listed_are_real(task, stages[i], i, ways)
-      listed = listed_row(listed, start_wait, chain, stages)
-      proof listed_match_ways(stages[i], start_wait, start, end, ways, listed)
-      ends = unbeaten(ends + listed, start_wait, chain, stages)
+      proof listed_are_real(task, history.stages[i], i, ways)
+      listed = listed_row(listed, start_wait, history)
+      proof listed_match_ways(history.stages[i], start_wait, start, end, ways, listed)
+      ends = unbeaten(ends + listed, start_wait, history)
     }
 
-    proof rows_are_real(task, stages, ends, listed)
+    proof rows_are_real(task, history.stages, ends, listed)
     proof rows_match_rivals(task, i, weighing, ends, listed)
     if ends.is_empty() { return none }
   }
 
-  best = best_to_follow(ends, Wait {}, ends[ends.size - 1].free_from, chain, stages) else never
-  spots = trace_back(chain, stages, ends[best])
-  proof last_choice_is_best(task, stages, ends, listed, ends[best], spots)
+  best = best_to_follow(ends, Wait {}, ends[ends.size - 1].free_from, history) else never
+  spots = history.trace_back(ends[best])
+  proof last_choice_is_best(task, history.stages, ends, listed, ends[best], spots)
   spots
 }

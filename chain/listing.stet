@@ -9,12 +9,9 @@ fn Stage.ways_to_list(
   start: Boundary,
   end: Boundary,
   cuts: Cuts,
-  chain: [Boundary],
-  stages: [Stage],
+  history: History,
 ) -> List<Choice> {
-  proved require is_ordered(@earlier),
-    is_comparable(@earlier, chain, stages),
-    start.frame <= end.frame
+  proved require is_ordered(@earlier), history.can_compare(@earlier), start.frame <= end.frame
   proved require is_within(@earlier, (1 << 48) - 2), is_within(@listed, (1 << 48) - 2)
   claim never panics
   claim every way in result { @is_way_to_list(wait, start, end, way) }
@@ -27,7 +24,7 @@ fn Stage.ways_to_list(
     @listed.size,
     at => @listed[at].then_list(end, on_cuts, :listed_after_listed, at),
   )
-  if best_to_follow(@earlier, wait, start.frame, chain, stages) is some(at) {
+  if best_to_follow(@earlier, wait, start.frame, history) is some(at) {
     ways.push(@earlier[at].then_list(end, on_cuts, :listed_after_earlier, at))
   }
 
@@ -48,17 +45,8 @@ fn Choice.then_list(self, end: Boundary, on_cuts: Int, step: Step, previous: Siz
 
 // Makes a row from choices for the last stage's end. As in any row, each choice leaves less room
 // than the one before it. It's left out if a better one can be followed by all that it could be.
-fn unbeaten(
-  take ways: List<Choice>,
-  next_wait: Wait,
-  chain: [Boundary],
-  stages: [Stage],
-) -> List<Choice> {
-  proved require is_linked(chain, stages)
-  proved require every way in ways {
-    leads_back(chain, stages, stages.size, way) and 0 <= way.free_from - gap_of(chain) <= last_frame
-  }
-
+fn unbeaten(take ways: List<Choice>, next_wait: Wait, history: History) -> List<Choice> {
+  proved require every way in ways { history.is_last_end(way) }
   claim never panics
   claim is_ordered(result) and result.size <= last_frame + 1
   claim every choice in result { (old ways).has(choice) }
@@ -68,13 +56,13 @@ fn unbeaten(
   var row = List<Choice>(), best = 0
   for at, way in ways {
     invariant is_ordered(row) and every choice in row { ways[..at].has(choice) }
-    invariant every k in 0..row.size { row[k].free_from >= gap_of(chain) + k }
+    invariant every k in 0..row.size { row[k].free_from >= gap_of(history.chain) + k }
     invariant every k in 0..at { reaches(row, next_wait, ways[k].free_from, ways[k].price()) }
 
-    is_worse = row.size > 0 and not wins(way, row[best], chain, stages)
+    is_worse = row.size > 0 and not history.wins(way, row[best])
     if is_worse and next_wait.can_grow(way.free_from - row[best].free_from) { continue }
     if row.last() is some(last) and last.free_from == way.free_from {
-      if not wins(way, last, chain, stages) { continue }
+      if not history.wins(way, last) { continue }
       _ = row.pop()
     }
 
@@ -86,17 +74,8 @@ fn unbeaten(
 }
 
 // Makes a row from the ways to list the last stage's subtitle, from the worst to the best.
-fn listed_row(
-  take ways: List<Choice>,
-  wait: Wait,
-  chain: [Boundary],
-  stages: [Stage],
-) -> List<Choice> {
-  proved require is_linked(chain, stages)
-  proved require every way in ways {
-    leads_back(chain, stages, stages.size, way) and 0 <= way.free_from - gap_of(chain) <= last_frame
-  }
-
+fn listed_row(take ways: List<Choice>, wait: Wait, history: History) -> List<Choice> {
+  proved require every way in ways { history.is_last_end(way) }
   claim never panics
   claim result.size <= last_frame + 1
   claim every choice in result { (old ways).has(choice) }
@@ -107,9 +86,9 @@ fn listed_row(
   // The ways that follow a listed choice are in its row's order. Any other way is the last one.
   last = ways.last() else return []
   var last_key = 0
-  for way in ways { last_key += 2 * Int(wins(last, way, chain, stages)) }
+  for way in ways { last_key += 2 * Int(history.wins(last, way)) }
 
-  var row = unbeaten(ways, wait.when_listed(), chain, stages)
+  var row = unbeaten(ways, wait.when_listed(), history)
   row.sort_by_int(way => if way.step is :listed_after_listed {
     2 * Int(way.previous) + 1
   } else {

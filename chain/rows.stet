@@ -63,14 +63,8 @@ fn Limits.end_wait(self, start: Boundary) -> Wait {
 // Weighs the frames in a window for its boundary, given the choices for the one before it. A frame
 // is left out if an earlier one is better, and can be followed by all that it could be. So unless
 // the next wait has a limit, the time follows the rows' sizes, and not the window's.
-fn choices(
-  earlier: [Choice],
-  window: Window,
-  cuts: Cuts,
-  chain: [Boundary],
-  stages: [Stage],
-) -> List<Choice> {
-  proved require is_ordered(earlier), is_comparable(earlier, chain, stages)
+fn choices(earlier: [Choice], window: Window, cuts: Cuts, history: History) -> List<Choice> {
+  proved require is_ordered(earlier), history.can_compare(earlier)
   proved require is_within(earlier, (1 << 48) - 1)
   claim never panics
   claim result.size <= last_frame + 1
@@ -89,7 +83,7 @@ fn choices(
     invariant frame >= first and not flickers(cuts.frames, frame, boundary.margin)
 
     var may_skip = true
-    if sweep.best_to_follow(earlier, wait, frame, chain, stages) is some(previous) {
+    if sweep.best_to_follow(earlier, wait, frame, history) is some(previous) {
       moved = (frame - boundary.frame).abs()
       choice = Choice {
         free_from: frame + boundary.room,

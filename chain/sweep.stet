@@ -19,12 +19,10 @@ inline fn Sweep.best_to_follow(
   row: [Choice],
   wait: Wait,
   frame: Int,
-  chain: [Boundary],
-  stages: [Stage],
+  history: History,
 ) -> Size? {
-  proved require is_ordered(row),
-    is_comparable(row, chain, stages),
-    -last_frame <= frame <= 2 * last_frame + 1
+  proved require is_ordered(row), history.can_compare(row)
+  proved require -last_frame <= frame <= 2 * last_frame + 1
   proved require @is_ready(row, wait, frame)
   claim never panics
   claim @is_ready(row, wait, frame) and is_best_to_follow(row, wait, frame, result)
@@ -34,7 +32,7 @@ inline fn Sweep.best_to_follow(
     invariant @is_ready(row, wait, frame)
 
     choice = row[@entered]
-    if @best is some(best) and not overtakes(choice, row[best], chain, stages) {
+    if @best is some(best) and not history.overtakes(choice, row[best]) {
       if wait.most is not none { @line_up(row) }
     } else {
       @best = @entered
@@ -57,7 +55,7 @@ inline fn Sweep.best_to_follow(
   if wait.least == 0 { return @best }
   while @passed < row.size and row[@passed].free_from < frame { @passed += 1 }
   if @passed == row.size or row[@passed].free_from > frame { return @best }
-  if @best is some(best) and not overtakes(row[@passed], row[best], chain, stages) { return best }
+  if @best is some(best) and not history.overtakes(row[@passed], row[best]) { return best }
   @passed
 }
 
@@ -83,19 +81,12 @@ fn Sweep.line_up(edit self, row: [Choice]) {
   @next_best.push_back(@entered)
 }
 
-fn best_to_follow(
-  row: [Choice],
-  wait: Wait,
-  frame: Int,
-  chain: [Boundary],
-  stages: [Stage],
-) -> Size? {
-  proved require is_ordered(row),
-    is_comparable(row, chain, stages),
-    -last_frame <= frame <= 2 * last_frame + 1
+fn best_to_follow(row: [Choice], wait: Wait, frame: Int, history: History) -> Size? {
+  proved require is_ordered(row), history.can_compare(row)
+  proved require -last_frame <= frame <= 2 * last_frame + 1
   claim never panics
   claim is_best_to_follow(row, wait, frame, result)
 
   var sweep = Sweep {}
-  sweep.best_to_follow(row, wait, frame, chain, stages)
+  sweep.best_to_follow(row, wait, frame, history)
 }

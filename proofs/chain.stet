@@ -75,10 +75,8 @@ spec fn is_ordered(row: [Choice]) -> Bool {
 }
 
 // Whether `overtakes` can compare any two choices in the row.
-spec fn is_comparable(row: [Choice], chain: [Boundary], stages: [Stage]) -> Bool {
-  (every choice in row { choice.step is :placed })
-    or (is_linked(chain, stages)
-      and every choice in row { leads_back(chain, stages, stages.size, choice) })
+spec fn History.can_compare(self, row: [Choice]) -> Bool {
+  (every choice in row { choice.step is :placed }) or every choice in row { @leads_to(choice) }
 }
 
 spec fn Wait.is_over(self, frames: Int) -> Bool { @most is some(most) and frames > most }
@@ -359,6 +357,15 @@ spec fn is_linked(chain: [Boundary], stages: [Stage]) -> Bool {
     (every choice in stages[i].earlier { leads_back(chain, stages, i, choice) })
       and every choice in stages[i].listed { leads_back(chain, stages, i, choice) }
   }
+}
+
+spec fn History.leads_to(self, choice: Choice) -> Bool {
+  leads_back(@chain, @stages, @stages.size, choice)
+}
+
+// Whether a choice follows the last stage, and ends on a frame that a u32 can name.
+spec fn History.is_last_end(self, choice: Choice) -> Bool {
+  @leads_to(choice) and 0 <= choice.free_from - gap_of(@chain) <= last_frame
 }
 
 // The choice for the first `count` subtitles that leads to `last`.
