@@ -29,7 +29,8 @@ pub data Boundary {
   // The fewest frames from it to the next boundary.
   room: Length,
   margin: Margin,
-  // An anchored boundary's movement is also called drift, and breaks ties.
+  // An anchored boundary's movement is also called drift, and breaks ties. It has to have room, so
+  // that at most 2^32 of them can be placed, and their total drift fits in a u64.
   is_anchored: Bool = false,
 } where room > 0 or not is_anchored
 

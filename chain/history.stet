@@ -43,19 +43,15 @@ fn History.wins(self, choice: Choice, other: Choice) -> Bool {
   claim never panics
   claim if result { choice.price() <= other.price() } else { other.price() <= choice.price() }
 
-  if choice.is_better_than(other) { return true }
-  if other.is_better_than(choice) { return false }
+  if not choice.ties_with(other) { return choice.is_better_than(other) }
 
   var ours = choice, theirs = other
   for i in reverse 0..@stages.size {
     if ours == theirs { break }
 
     // A listed row is in order of lateness where its choices tie, so there's no need to go on.
-    is_tied =
-      ours.cost == theirs.cost and ours.drift == theirs.drift and ours.on_cuts == theirs.on_cuts
-    if is_tied and ours.step is :listed_after_listed and theirs.step is :listed_after_listed {
-      return ours.previous > theirs.previous
-    }
+    both_follow_it = ours.step is :listed_after_listed and theirs.step is :listed_after_listed
+    if both_follow_it and ours.ties_with(theirs) { return ours.previous > theirs.previous }
 
     (our_spot, our_previous) = @step_back(i, ours)
     (their_spot, their_previous) = @step_back(i, theirs)

@@ -83,17 +83,19 @@ fn listed_row(take ways: List<Choice>, wait: Wait, history: History) -> List<Cho
     reaches(result, wait.when_listed(), way.free_from, way.price())
   }
 
-  // The ways that follow a listed choice are in its row's order. Any other way is the last one.
-  last = ways.last() else return []
-  var last_key = 0
-  for way in ways { last_key += 2 * Int(history.wins(last, way)) }
-
   var row = unbeaten(ways, wait.when_listed(), history)
-  row.sort_by_int(way => if way.step is :listed_after_listed {
-    2 * Int(way.previous) + 1
-  } else {
-    last_key
-  })
+
+  // Listing adds the same to each choice in the last listed row, so those keep their order. The one
+  // way that follows the other row goes just after all that it beats.
+  row.sort_by_int(way => way.previous)
+  if row.find_where(way => way.step is :listed_after_earlier) is some(at) {
+    spec sorted = row
+    newcomer = row.remove(at)
+    var beaten = 0
+    while beaten < row.size and history.wins(newcomer, row[beaten]) { beaten += 1 }
+    row.insert(beaten, newcomer)
+    prove every way in sorted { row.has(way) }
+  }
 
   // This row is held until the search ends, and often has just one choice.
   row.shrink_to_fit()

@@ -15,7 +15,7 @@ data Choice {
   free_from: Int,
   // These three are totals for the chain so far. Each frame of movement costs 1.
   cost: i128,
-  // This fits, since no two anchored boundaries are placed on the same frame.
+  // This fits, since no two anchored boundaries are placed on the same frame. See `Boundary`.
   drift: u64,
   on_cuts: Int,
   step: Step,
@@ -37,6 +37,10 @@ fn Choice.is_better_than(self, other: Choice) -> Bool {
   if @cost != other.cost { return @cost < other.cost }
   if @drift != other.drift { return @drift < other.drift }
   @on_cuts > other.on_cuts
+}
+
+fn Choice.ties_with(self, other: Choice) -> Bool {
+  not @is_better_than(other) and not other.is_better_than(self)
 }
 
 type Slack = Int where -last_frame - 1 <= it <= last_frame
