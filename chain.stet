@@ -56,66 +56,40 @@ pub fn place(chain: [Boundary], cuts: Cuts, limits: Limits) -> List<Spot> {
   claim is_best(chain, cuts, limits, result)
 
   floors = find_floors(chain, cuts, limits)
+  task = Task { chain, cuts, limits, floors, may_list: false }
 
   // The ways to list subtitles can far outnumber the others, so they're only weighed if need be.
-  if search(chain, cuts, limits, floors, false) is some(spots) { return spots }
-  search(chain, cuts, limits, floors, true) else never
+  if task.search() is some(spots) { return spots }
+  Task { ..task, may_list: true }.search() else never
 }
 
-// Returns the best placement, if there is one. `floors` is what `find_floors` gives.
-fn search(
-  chain: [Boundary],
-  cuts: Cuts,
-  limits: Limits,
-  floors: [u32],
-  may_list: Bool,
-) -> List<Spot>? {
-  spec task = Task { chain, cuts, limits, floors, may_list }
+// What a search is given.
+data Task { chain: [Boundary], cuts: read Cuts, limits: Limits, floors: [u32], may_list: Bool }
 
-  proved require task.is_valid()
+// Returns the best placement, or none if that would list a subtitle and the task forbids it.
+fn Task.search(self) -> List<Spot>? {
+  proved require @is_valid()
   claim never panics
-  claim if result is some(spots) { is_best(chain, cuts, limits, spots) } else { not may_list }
+  claim if result is some(spots) { is_best(@chain, @cuts, @limits, spots) } else { not @may_list }
 
-  var history = History { chain }, ends: List<Choice> = [origin], listed = List<Choice>()
-  for i in 0..chain.size / 2 {
-    // The rows have only real placements of the chain so far.
-    invariant history.stages.size == i
-      and task.is_table(history.stages)
-      and task.are_rows(history.stages, ends, listed)
+  var history = History { chain: @chain }, rows = Rows { ends: [origin] }
+  for i in 0..@chain.size / 2 {
+    // The rows have only real placements of the chain so far, and those match or beat every other.
+    invariant history.stages.size == i and @has_stages(history) and rows.ends.size > 0
+    invariant @are_rows(history.stages, rows) and @matches_rivals(i, rows)
 
-    // They match or beat every other.
-    invariant task.matches_rivals(i, ends, listed)
-
-    (start, end) = (chain[2 * i], chain[2 * i + 1])
+    (stage, placed) = @ways_to_place(rows, history)
+    listed = if @may_list { @ways_to_list(stage, history) } else { [] }
     spec before = history.stages
-    own_floors = (floors[2 * i], floors[2 * i + 1])
-    (to_start, to_end) =
-      windows(start, end, own_floors, ends[ends.size - 1].free_from, cuts, limits)
-    start_wait = to_start.wait
-    starts = choices(ends, to_start, cuts, history)
-    stage = Stage { earlier: ends, listed, starts: starts.map(choice => choice.as_start(start)) }
-    ends = choices(starts, to_end, cuts, history)
-    listed = if may_list { stage.ways_to_list(start_wait, start, end, cuts, history) } else { [] }
-
     history.stages.push(stage)
-    proof table_grows(task, before, history.stages)
-    spec weighing = Weighing { stage: history.stages[i], to_start, to_end, starts, placed: ends }
-    proof placed_are_real(task, i, weighing)
-    if may_list {
-      spec ways = listed
-      proof listed_are_real(task, history.stages[i], i, ways)
-      listed = listed_row(listed, start_wait, history)
-      proof listed_match_ways(history.stages[i], start_wait, start, end, ways, listed)
-      ends = unbeaten(ends + listed, start_wait, history)
-    }
-
-    proof rows_are_real(task, history.stages, ends, listed)
-    proof rows_match_rivals(task, i, weighing, ends, listed)
-    if ends.is_empty() { return none }
+    proof table_grows(self, before, history.stages)
+    rows = @rows_of(placed, listed, history)
+    if rows.ends.is_empty() { return none }
   }
 
+  ends = rows.ends
   best = best_to_follow(ends, Wait {}, ends[ends.size - 1].free_from, history) else never
   spots = history.trace_back(ends[best])
-  proof last_choice_is_best(task, history.stages, ends, listed, ends[best], spots)
+  proof last_choice_is_best(self, history.stages, rows, ends[best], spots)
   spots
 }

@@ -9,14 +9,10 @@ fn Choice.as_start(self, start: Boundary) -> Start {
   Start { frame: u32(@free_from - start.room), previous: @previous }
 }
 
-// The rows of choices that one subtitle's end may follow.
+// The choices that one subtitle's end may follow.
 data Stage {
   // How the subtitles before it may end.
-  earlier: List<Choice>,
-  // The same, if the last of them is listed, from the worst to the best. Another listed subtitle
-  // can follow these at any distance, so they're needed even where a choice in `earlier` beats
-  // them.
-  listed: List<Choice>,
+  earlier: Rows,
   // Where it may start.
   starts: List<Start>,
 }
@@ -75,12 +71,12 @@ fn History.step_back(self, i: Size, choice: Choice) -> (Spot, Choice) {
   (start, end) = (@chain[2 * i], @chain[2 * i + 1])
   unmoved = Spot { start: start.frame, end: end.frame, is_listed: true }
   match choice.step {
-    :listed_after_earlier => (unmoved, stage.earlier[choice.previous])
-    :listed_after_listed => (unmoved, stage.listed[choice.previous])
+    :listed_after_ends => (unmoved, stage.earlier.ends[choice.previous])
+    :listed_after_listed => (unmoved, stage.earlier.listed[choice.previous])
     :placed => {
       chosen = stage.starts[choice.previous]
       spot = Spot { start: chosen.frame, end: u32(choice.free_from - end.room) }
-      (spot, stage.earlier[chosen.previous])
+      (spot, stage.earlier.ends[chosen.previous])
     }
   }
 }

@@ -2,32 +2,25 @@
 
 part of chain
 
-// Returns the choices that list the stage's subtitle.
-fn Stage.ways_to_list(
-  self,
-  wait: Wait,
-  start: Boundary,
-  end: Boundary,
-  cuts: Cuts,
-  history: History,
-) -> List<Choice> {
-  proved require is_ordered(@earlier), history.can_compare(@earlier), start.frame <= end.frame
-  proved require is_within(@earlier, (1 << 48) - 2), is_within(@listed, (1 << 48) - 2)
+// Returns the choices that list the next subtitle, given its stage.
+fn Task.ways_to_list(self, stage: Stage, history: History) -> List<Choice> {
+  proved require @may_list, @can_go_on(history, stage.earlier)
   claim never panics
-  claim every way in result { @is_way_to_list(wait, start, end, way) }
-  claim @has_ways_to_list(wait, start, end, result)
+  claim @are_ways_to_list(history.stages.size, stage, result)
 
-  on_cuts = Int(cuts.footing(start.frame, start.margin) is :on_cut)
-    + Int(cuts.footing(end.frame, end.margin) is :on_cut)
+  i = history.stages.size
+  (start, end) = (@chain[2 * i], @chain[2 * i + 1])
+  Rows { ends, listed } = stage.earlier
+  on_cuts = Int(@cuts.footing(start.frame, start.margin) is :on_cut)
+    + Int(@cuts.footing(end.frame, end.margin) is :on_cut)
 
-  var ways = List.filled_by(
-    @listed.size,
-    at => @listed[at].then_list(end, on_cuts, :listed_after_listed, at),
-  )
-  if best_to_follow(@earlier, wait, start.frame, history) is some(at) {
-    ways.push(@earlier[at].then_list(end, on_cuts, :listed_after_earlier, at))
+  var ways =
+    List.filled_by(listed.size, at => listed[at].then_list(end, on_cuts, :listed_after_listed, at))
+  if best_to_follow(ends, @limits.start_wait(end.room), start.frame, history) is some(at) {
+    ways.push(ends[at].then_list(end, on_cuts, :listed_after_ends, at))
   }
 
+  proof listed_are_real(self, stage, i, ways)
   ways
 }
 
@@ -41,6 +34,35 @@ fn Choice.then_list(self, end: Boundary, on_cuts: Int, step: Step, previous: Siz
     step,
     previous: u32(previous),
   }
+}
+
+// Makes the rows for the last stage's subtitle, from the ways to place it and the ways to list it.
+fn Task.rows_of(
+  self,
+  take placed: List<Choice>,
+  take ways: List<Choice>,
+  history: History,
+) -> Rows {
+  spec i = history.stages.size - 1
+
+  proved require @has_stages(history), i >= 0, @matches_rivals(i, history.stages[i].earlier)
+  proved require @are_ways_to_place(i, history.stages[i], placed)
+  proved require not @may_list or @are_ways_to_list(i, history.stages[i], ways)
+  claim never panics
+  claim @are_rows(history.stages, result) and @matches_rivals(i + 1, result)
+
+  rows = if @may_list {
+    wait = @limits.start_wait(@chain[1].room)
+    listed = listed_row(ways, wait, history)
+    proof listed_match_ways(self, i, history.stages[i], old ways, listed)
+    Rows { ends: unbeaten(placed + listed, wait, history), listed }
+  } else {
+    Rows { ends: placed }
+  }
+
+  proof rows_are_real(self, history.stages, rows)
+  proof rows_match_rivals(self, i, history.stages[i], old placed, rows)
+  rows
 }
 
 // Makes a row from choices for the last stage's end. As in any row, each choice leaves less room
@@ -88,7 +110,7 @@ fn listed_row(take ways: List<Choice>, wait: Wait, history: History) -> List<Cho
   // Listing adds the same to each choice in the last listed row, so those keep their order. The one
   // way that follows the other row goes just after all that it beats.
   row.sort_by_int(way => way.previous)
-  if row.find_where(way => way.step is :listed_after_earlier) is some(at) {
+  if row.find_where(way => way.step is :listed_after_ends) is some(at) {
     spec sorted = row
     newcomer = row.remove(at)
     var beaten = 0

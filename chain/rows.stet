@@ -1,4 +1,4 @@
-// Makes the row of choices for a boundary that's placed, from the row before it.
+// Weighs placing a subtitle. The row of choices for each boundary is made from the row before it.
 
 part of chain
 
@@ -7,7 +7,7 @@ part of chain
 const listing_cost: i128 = (1 << 80) - 1
 
 // Whether a choice places its boundary or lists its subtitle, and which row it follows.
-type Step = placed | listed_after_earlier | listed_after_listed
+type Step = placed | listed_after_ends | listed_after_listed
 
 // The best way to settle the chain so far that leaves a given frame free.
 data Choice {
@@ -43,6 +43,15 @@ fn Choice.ties_with(self, other: Choice) -> Bool {
   not @is_better_than(other) and not other.is_better_than(self)
 }
 
+// How the subtitles so far may end.
+data Rows {
+  // In order of the frame that they leave free.
+  ends: List<Choice>,
+  // Those in which the last subtitle is listed, from the worst to the best. Another listed subtitle
+  // can follow these at any distance, so they're needed even where a choice in `ends` beats them.
+  listed: List<Choice> = [],
+}
+
 type Slack = Int where -last_frame - 1 <= it <= last_frame
 
 // How long a boundary may wait, past the first frame that the choice before it leaves free.
@@ -62,6 +71,30 @@ fn Limits.start_wait(self, gap: Length) -> Wait { Wait { least: u32(max(@pause -
 // How long a subtitle's end may wait. That's less than 0 if it needs more room than it may have.
 fn Limits.end_wait(self, start: Boundary) -> Wait {
   if @longest == last_frame { Wait {} } else { Wait { most: @longest - start.room } }
+}
+
+// Returns the next subtitle's stage, and the row for its end if it's placed.
+fn Task.ways_to_place(self, take earlier: Rows, history: History) -> (Stage, List<Choice>) {
+  spec next = history.stages.size
+
+  proved require @can_go_on(history, earlier)
+  claim never panics
+  claim result.0.earlier == old earlier and @are_ways_to_place(next, result.0, result.1)
+
+  i = history.stages.size
+  (start, end) = (@chain[2 * i], @chain[2 * i + 1])
+  floors = (@floors[2 * i], @floors[2 * i + 1])
+  free_from = earlier.ends[earlier.ends.size - 1].free_from
+  (to_start, to_end) = windows(start, end, floors, free_from, @cuts, @limits)
+
+  starts = choices(earlier.ends, to_start, @cuts, history)
+  stage = Stage { earlier, starts: starts.map(choice => choice.as_start(start)) }
+  placed = choices(starts, to_end, @cuts, history)
+
+  spec weighing = Weighing { stage, to_start, to_end, starts, placed }
+  proof placed_are_real(self, i, weighing)
+  proof placed_match_rivals(self, i, weighing)
+  (stage, placed)
 }
 
 // Weighs the frames in a window for its boundary, given the choices for the one before it. A frame

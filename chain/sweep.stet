@@ -81,7 +81,8 @@ fn Sweep.line_up(edit self, row: [Choice]) {
   @next_best.push_back(@entered)
 }
 
-fn best_to_follow(row: [Choice], wait: Wait, frame: Int, history: History) -> Size? {
+// Sweeps the row for just one frame.
+inline fn best_to_follow(row: [Choice], wait: Wait, frame: Int, history: History) -> Size? {
   proved require is_ordered(row), history.can_compare(row)
   proved require -last_frame <= frame <= 2 * last_frame + 1
   claim never panics

@@ -299,7 +299,7 @@ spec fn Stage.has_ways_to_list(
   end: Boundary,
   row: [Choice],
 ) -> Bool {
-  (every other in @listed {
+  (every other in @earlier.listed {
     reaches(
       row,
       wait.when_listed(),
@@ -307,7 +307,7 @@ spec fn Stage.has_ways_to_list(
       other.listed_price(),
     )
   })
-    and every other in @earlier {
+    and every other in @earlier.ends {
       not wait.allows(start.frame - other.free_from)
         or reaches(row, wait.when_listed(), end.frame + end.room, other.listed_price())
     }
@@ -316,10 +316,10 @@ spec fn Stage.has_ways_to_list(
 // Whether a choice for the stage's end can be followed back through it.
 spec fn Stage.leads_to(self, end: Boundary, choice: Choice) -> Bool {
   match choice.step {
-    :listed_after_earlier => choice.previous < @earlier.size
-    :listed_after_listed => choice.previous < @listed.size
+    :listed_after_ends => choice.previous < @earlier.ends.size
+    :listed_after_listed => choice.previous < @earlier.listed.size
     :placed => choice.previous < @starts.size
-      and @starts[choice.previous].previous < @earlier.size
+      and @starts[choice.previous].previous < @earlier.ends.size
       and 0 <= choice.free_from - end.room <= last_frame
   }
 }
@@ -328,11 +328,11 @@ spec fn Stage.leads_to(self, end: Boundary, choice: Choice) -> Bool {
 spec fn Stage.before(self, choice: Choice) -> Choice {
   at = Int(choice.previous)
   match choice.step {
-    :listed_after_earlier => if at < @earlier.size { @earlier[at] } else { origin }
-    :listed_after_listed => if at < @listed.size { @listed[at] } else { origin }
+    :listed_after_ends => if at < @earlier.ends.size { @earlier.ends[at] } else { origin }
+    :listed_after_listed => if at < @earlier.listed.size { @earlier.listed[at] } else { origin }
     :placed => {
-      is_inside = at < @starts.size and @starts[at].previous < @earlier.size
-      if is_inside { @earlier[@starts[at].previous] } else { origin }
+      is_inside = at < @starts.size and @starts[at].previous < @earlier.ends.size
+      if is_inside { @earlier.ends[@starts[at].previous] } else { origin }
     }
   }
 }
@@ -354,8 +354,8 @@ spec fn leads_back(chain: [Boundary], stages: [Stage], count: Int, choice: Choic
 
 spec fn is_linked(chain: [Boundary], stages: [Stage]) -> Bool {
   2 * stages.size <= chain.size and every i in 0..stages.size {
-    (every choice in stages[i].earlier { leads_back(chain, stages, i, choice) })
-      and every choice in stages[i].listed { leads_back(chain, stages, i, choice) }
+    (every choice in stages[i].earlier.ends { leads_back(chain, stages, i, choice) })
+      and every choice in stages[i].earlier.listed { leads_back(chain, stages, i, choice) }
   }
 }
 
@@ -388,9 +388,6 @@ spec fn is_trail(
     spots[i] == stages[i].spot_of(chain[2 * i], chain[2 * i + 1], trail(stages, last, i + 1))
   }
 }
-
-// What `search` is given.
-data Task { chain: [Boundary], cuts: Cuts, limits: Limits, floors: [u32], may_list: Bool }
 
 spec fn Task.is_valid(self) -> Bool {
   @chain.size <= 1 << 48 and is_chain(@chain) and are_floors(@chain, @cuts, @limits, @floors, 0)
@@ -434,13 +431,14 @@ spec fn Task.settles(self, stages: [Stage], count: Int, choice: Choice) -> Bool 
 
 spec fn Task.is_table(self, stages: [Stage]) -> Bool {
   2 * stages.size <= @chain.size and every i in 0..stages.size {
-    (every choice in stages[i].earlier { @settles(stages, i, choice) })
-      and every choice in stages[i].listed { @settles(stages, i, choice) }
+    (every choice in stages[i].earlier.ends { @settles(stages, i, choice) })
+      and every choice in stages[i].earlier.listed { @settles(stages, i, choice) }
   }
 }
 
 // Whether rows for the first `count` subtitles have the shape that the next stage needs.
-spec fn Task.are_in_shape(self, count: Int, ends: [Choice], listed: [Choice]) -> Bool {
+spec fn Task.are_in_shape(self, count: Int, rows: Rows) -> Bool {
+  Rows { ends, listed } = rows
   is_ordered(ends)
     and is_within(ends, 2 * count)
     and (every choice in ends {
@@ -454,13 +452,43 @@ spec fn Task.are_in_shape(self, count: Int, ends: [Choice], listed: [Choice]) ->
     and (not @may_list or listed.size > 0 or (count == 0 and ends.size > 0 and ends[0] == origin))
 }
 
-spec fn Task.are_rows(self, stages: [Stage], ends: [Choice], listed: [Choice]) -> Bool {
-  @are_in_shape(stages.size, ends, listed)
-    and (every choice in ends { @settles(stages, stages.size, choice) })
-    and every choice in listed { @settles(stages, stages.size, choice) }
+spec fn Task.are_rows(self, stages: [Stage], rows: Rows) -> Bool {
+  @are_in_shape(stages.size, rows)
+    and (every choice in rows.ends { @settles(stages, stages.size, choice) })
+    and every choice in rows.listed { @settles(stages, stages.size, choice) }
 }
 
-// What `search` works out in placing one subtitle.
+// Whether the history is this task's, and has only real placements.
+spec fn Task.has_stages(self, history: History) -> Bool {
+  @is_valid() and history.chain == @chain and @is_table(history.stages)
+}
+
+// Whether there's another subtitle, and these rows are all that it needs to follow.
+spec fn Task.can_go_on(self, history: History, rows: Rows) -> Bool {
+  @has_stages(history)
+    and history.stages.size < @chain.size / 2
+    and rows.ends.size > 0
+    and @are_rows(history.stages, rows)
+    and @matches_rivals(history.stages.size, rows)
+}
+
+// Whether these are a row of real ways to place subtitle `i`, which match each rival that does.
+spec fn Task.are_ways_to_place(self, i: Int, stage: Stage, placed: [Choice]) -> Bool {
+  is_ordered(placed)
+    and placed.size <= last_frame + 1
+    and (every way in placed { @is_real(stage, i, way) })
+    and @matches_placing_rivals(i, placed)
+}
+
+// Whether these are real ways to list subtitle `i`, which match every other.
+spec fn Task.are_ways_to_list(self, i: Int, stage: Stage, ways: [Choice]) -> Bool {
+  0 <= i < @chain.size / 2
+    and ways.size > 0
+    and (every way in ways { @is_real(stage, i, way) and way.step is not :placed })
+    and stage.has_ways_to_list(@wait(), @chain[2 * i], @chain[2 * i + 1], ways)
+}
+
+// What `ways_to_place` works out for one subtitle.
 data Weighing {
   stage: Stage,
   to_start: Window,
@@ -472,8 +500,8 @@ data Weighing {
 spec fn Task.has_weighed(self, i: Int, weighing: Weighing) -> Bool {
   Weighing { stage, to_start, to_end, starts, placed } = weighing
   if not (0 <= i < @chain.size / 2 and @floors.size == @chain.size) { return false }
-  latest = stage.earlier.last() else return false
-  is_ordered(stage.earlier)
+  latest = stage.earlier.ends.last() else return false
+  is_ordered(stage.earlier.ends)
     and are_windows(
       @chain[2 * i],
       @chain[2 * i + 1],
@@ -484,7 +512,7 @@ spec fn Task.has_weighed(self, i: Int, weighing: Weighing) -> Bool {
       to_start,
       to_end,
     )
-    and is_row(starts, stage.earlier, to_start, @cuts)
+    and is_row(starts, stage.earlier.ends, to_start, @cuts)
     and is_row(placed, starts, to_end, @cuts)
     and stage.starts.size == starts.size
     and every k in 0..starts.size {
@@ -497,20 +525,20 @@ proof fn table_grows(task: Task, before: [Stage], stages: [Stage]) {
   spec count = before.size
 
   require stages.size == count + 1, stages[..count] == before, 2 * stages.size <= task.chain.size
-  require task.is_table(before), task.are_rows(before, stages[count].earlier, stages[count].listed)
+  require task.is_table(before), task.are_rows(before, stages[count].earlier)
 
   claim task.is_table(stages) and is_linked(task.chain, stages)
 }
 
 proof fn placed_are_real(task: Task, i: Int, weighing: Weighing) {
   require task.is_valid(), task.has_weighed(i, weighing)
-  require task.are_in_shape(i, weighing.stage.earlier, weighing.stage.listed)
+  require task.are_in_shape(i, weighing.stage.earlier)
   claim every choice in weighing.placed { task.is_real(weighing.stage, i, choice) }
 }
 
 proof fn listed_are_real(task: Task, stage: Stage, i: Int, ways: [Choice]) {
   require task.is_valid(), task.may_list, 0 <= i < task.chain.size / 2
-  require task.are_in_shape(i, stage.earlier, stage.listed)
+  require task.are_in_shape(i, stage.earlier)
   require every way in ways {
     stage.is_way_to_list(task.wait(), task.chain[2 * i], task.chain[2 * i + 1], way)
   }
@@ -518,24 +546,19 @@ proof fn listed_are_real(task: Task, stage: Stage, i: Int, ways: [Choice]) {
   claim every way in ways { task.is_real(stage, i, way) }
 }
 
-proof fn listed_match_ways(
-  stage: Stage,
-  wait: Wait,
-  start: Boundary,
-  end: Boundary,
-  ways: [Choice],
-  listed: [Choice],
-) {
-  require stage.has_ways_to_list(wait, start, end, ways)
+proof fn listed_match_ways(task: Task, i: Int, stage: Stage, ways: [Choice], listed: [Choice]) {
+  require task.are_ways_to_list(i, stage, ways), every choice in listed { ways.has(choice) }
   require every way in ways {
-    reaches(listed, wait.when_listed(), way.free_from, way.price())
+    reaches(listed, task.wait().when_listed(), way.free_from, way.price())
   }
 
-  claim stage.has_ways_to_list(wait, start, end, listed)
+  claim task.are_ways_to_list(i, stage, listed)
 }
 
-proof fn rows_are_real(task: Task, stages: [Stage], ends: [Choice], listed: [Choice]) {
+proof fn rows_are_real(task: Task, stages: [Stage], rows: Rows) {
   spec i = stages.size - 1
+  spec ends = rows.ends
+  spec listed = rows.listed
 
   require task.is_valid(), 0 <= i < task.chain.size / 2
   require is_ordered(ends), ends.size <= last_frame + 1, listed.size <= last_frame + 1
@@ -546,7 +569,7 @@ proof fn rows_are_real(task: Task, stages: [Stage], ends: [Choice], listed: [Cho
 
   require not task.may_list or listed.size > 0
 
-  claim task.are_rows(stages, ends, listed)
+  claim task.are_rows(stages, rows)
 }
 
 // The first frame that the first `count` of these spots leave free.
@@ -576,11 +599,11 @@ spec fn Task.free_after(self, rival: [Spot], count: Int) -> Int {
   max(before, @pulled(rival[i], i, before).end + gap_of(@chain))
 }
 
-spec fn Task.matches(self, rival: [Spot], count: Int, ends: [Choice], listed: [Choice]) -> Bool {
+spec fn Task.matches(self, rival: [Spot], count: Int, rows: Rows) -> Bool {
   (free_from, price) = (@free_after(rival, count), @price(rival, count))
-  reaches(ends, @wait(), free_from, price)
+  reaches(rows.ends, @wait(), free_from, price)
     and (not (0 < count <= rival.size and rival[count - 1].is_listed)
-      or reaches(listed, @wait().when_listed(), free_from, price))
+      or reaches(rows.listed, @wait().when_listed(), free_from, price))
 }
 
 // Whether a rival's first `count` subtitles are among the placements that this search looks at.
@@ -588,9 +611,17 @@ spec fn Task.covers(self, rival: [Spot], count: Int) -> Bool {
   @fits(rival, @chain.size / 2) and (@may_list or listed_count(rival, count) == 0)
 }
 
-spec fn Task.matches_rivals(self, count: Int, ends: [Choice], listed: [Choice]) -> Bool {
+spec fn Task.matches_rivals(self, count: Int, rows: Rows) -> Bool {
   every rival: Rival {
-    if @covers(rival.spots, count) { @matches(rival.spots, count, ends, listed) }
+    if @covers(rival.spots, count) { @matches(rival.spots, count, rows) }
+  }
+}
+
+spec fn Task.matches_placing_rivals(self, i: Int, placed: [Choice]) -> Bool {
+  0 <= i and every rival: Rival {
+    if @covers(rival.spots, i + 1) and i < rival.spots.size and not rival.spots[i].is_listed {
+      reaches(placed, @wait(), @free_after(rival.spots, i + 1), @price(rival.spots, i + 1))
+    }
   }
 }
 
@@ -637,7 +668,7 @@ proof fn frames_are_reached(
   spec to_start = weighing.to_start
   spec to_end = weighing.to_end
 
-  require task.is_valid(), task.has_weighed(i, weighing), weighing.stage.earlier.has(other)
+  require task.is_valid(), task.has_weighed(i, weighing), weighing.stage.earlier.ends.has(other)
   require to_start.first <= first <= to_start.last,
     not flickers(task.cuts.frames, first, start.margin)
   require to_end.first <= last <= to_end.last, not flickers(task.cuts.frames, last, end.margin)
@@ -651,7 +682,7 @@ proof fn frames_are_reached(
     other.price() + start.price_at(first) + end.price_at(last),
   )
 
-  prove has_weighed(weighing.starts, weighing.stage.earlier, to_start, task.cuts, first)
+  prove has_weighed(weighing.starts, weighing.stage.earlier.ends, to_start, task.cuts, first)
 }
 
 proof fn spot_is_reached(task: Task, i: Int, weighing: Weighing, other: Choice, spot: Spot) {
@@ -659,7 +690,7 @@ proof fn spot_is_reached(task: Task, i: Int, weighing: Weighing, other: Choice, 
   spec end = task.chain[2 * i + 1]
   spec price = other.price() + start.price_at(spot.start) + end.price_at(spot.end)
 
-  require task.is_valid(), task.has_weighed(i, weighing), weighing.stage.earlier.has(other)
+  require task.is_valid(), task.has_weighed(i, weighing), weighing.stage.earlier.ends.has(other)
   require not spot.is_listed, spot.suits(start, end, task.cuts, task.limits)
   require weighing.to_start.first <= spot.start, weighing.to_end.first <= spot.end
   require task.wait().allows(spot.start - other.free_from)
@@ -669,7 +700,7 @@ proof fn spot_is_reached(task: Task, i: Int, weighing: Weighing, other: Choice, 
   if spot.start <= weighing.to_start.last {
     frames_are_reached(task, i, weighing, other, spot.start, spot.end)
   } else {
-    spec free_from = weighing.stage.earlier[weighing.stage.earlier.size - 1].free_from
+    spec free_from = weighing.stage.earlier.ends[weighing.stage.earlier.ends.size - 1].free_from
     spec last = weighing.to_start.last + start.room - task.wait().least
 
     // A spot that starts too late for its window is beaten by the one that `last_useful_start`
@@ -688,7 +719,7 @@ proof fn pulled_rival_is_placed(task: Task, i: Int, weighing: Weighing, rival: [
   spec free_from = task.free_after(rival, i)
 
   require task.is_valid(), task.fits(rival, task.chain.size / 2), task.has_weighed(i, weighing)
-  require reaches(weighing.stage.earlier, task.wait(), free_from, task.price(rival, i)),
+  require reaches(weighing.stage.earlier.ends, task.wait(), free_from, task.price(rival, i)),
     not rival[i].is_listed
 
   claim reaches(
@@ -702,35 +733,48 @@ proof fn pulled_rival_is_placed(task: Task, i: Int, weighing: Weighing, rival: [
   pulled_rival_waits(task, rival, i)
   prove has_floors(task.chain, task.cuts, task.limits, task.floors, i)
   prove rival[i].suits(task.chain[2 * i], task.chain[2 * i + 1], task.cuts, task.limits)
-  if weighing.stage.earlier.first_where(
+  if weighing.stage.earlier.ends.first_where(
     other => stands_in(other, task.wait(), free_from, task.price(rival, i))
   ) is some(other) {
     spot_is_reached(task, i, weighing, other, spot)
   }
 }
 
-proof fn rows_match_rivals(
-  task: Task,
-  i: Int,
-  weighing: Weighing,
-  ends: [Choice],
-  listed: [Choice],
-) {
-  spec stage = weighing.stage
-
+proof fn placed_match_rivals(task: Task, i: Int, weighing: Weighing) {
   require task.is_valid(), task.has_weighed(i, weighing)
-  require task.matches_rivals(i, stage.earlier, stage.listed)
-  require not task.may_list
-    or stage.has_ways_to_list(task.wait(), task.chain[2 * i], task.chain[2 * i + 1], listed)
-  require every way in weighing.placed { reaches(ends, task.wait(), way.free_from, way.price()) }
-  require every way in listed { reaches(ends, task.wait(), way.free_from, way.price()) }
+  require task.matches_rivals(i, weighing.stage.earlier)
 
-  claim task.matches_rivals(i + 1, ends, listed)
+  claim task.matches_placing_rivals(i, weighing.placed)
 
   prove every rival: Rival {
-    if task.covers(rival.spots, i + 1) { task.matches(rival.spots, i + 1, ends, listed) }
+    if task.covers(rival.spots, i + 1) and not rival.spots[i].is_listed {
+      reaches(
+        weighing.placed,
+        task.wait(),
+        task.free_after(rival.spots, i + 1),
+        task.price(rival.spots, i + 1),
+      )
+    }
   } by {
-    if not rival.spots[i].is_listed { pulled_rival_is_placed(task, i, weighing, rival.spots) }
+    pulled_rival_is_placed(task, i, weighing, rival.spots)
+  }
+}
+
+proof fn rows_match_rivals(task: Task, i: Int, stage: Stage, placed: [Choice], rows: Rows) {
+  require task.is_valid(), 0 <= i < task.chain.size / 2, task.matches_rivals(i, stage.earlier)
+  require task.matches_placing_rivals(i, placed)
+  require not task.may_list or task.are_ways_to_list(i, stage, rows.listed)
+  require every way in placed { reaches(rows.ends, task.wait(), way.free_from, way.price()) }
+  require every way in rows.listed { reaches(rows.ends, task.wait(), way.free_from, way.price()) }
+
+  claim task.matches_rivals(i + 1, rows)
+
+  prove every rival: Rival {
+    if task.covers(rival.spots, i + 1) { task.matches(rival.spots, i + 1, rows) }
+  } by {
+    if rival.spots[i].is_listed and not (i > 0 and rival.spots[i - 1].is_listed) {
+      pulled_rival_waits(task, rival.spots, i)
+    }
   }
 }
 
@@ -767,19 +811,12 @@ proof fn trail_fits(task: Task, stages: [Stage], last: Choice, spots: [Spot], co
   }
 }
 
-proof fn last_choice_is_best(
-  task: Task,
-  stages: [Stage],
-  ends: [Choice],
-  listed: [Choice],
-  last: Choice,
-  spots: [Spot],
-) {
+proof fn last_choice_is_best(task: Task, stages: [Stage], rows: Rows, last: Choice, spots: [Spot]) {
   spec count = stages.size
 
   require task.is_valid(), 2 * count == task.chain.size, task.is_table(stages)
-  require task.are_rows(stages, ends, listed), task.matches_rivals(count, ends, listed)
-  require ends.has(last), every choice in ends { last.price() <= choice.price() }
+  require task.are_rows(stages, rows), task.matches_rivals(count, rows)
+  require rows.ends.has(last), every choice in rows.ends { last.price() <= choice.price() }
   require is_trail(task.chain, stages, last, spots, 0)
 
   claim is_best(task.chain, task.cuts, task.limits, spots)
