@@ -4,7 +4,7 @@
 
 part terms, proofs/cutsnap
 
-import ./chain { Boundary, Limits, Spot, blinks, listed_count }
+import ./chain { Boundary, Limits, Rival, Spot, blinks, listed_count }
 import ./cuts { Cuts, Margin }
 import ./house { Rules, last_frame }
 import ./track { Refusal, Track }
@@ -73,7 +73,9 @@ export fn snap(
   }
 
   // A listed subtitle keeps its times, and every other one meets the rules.
-  claim if succeeds { is_timed_or_listed(given, cuts, rules, starts, ends, result) }
+  claim if succeeds {
+    is_timed_or_listed(given, cuts, rules, timing_of(starts, ends, result))
+  }
 
   // Subtitles keep their order, and one that isn't listed keeps the gap from every other.
   claim if succeeds {
@@ -82,24 +84,25 @@ export fn snap(
     }
   }
 
-  claim if succeeds { keeps_gaps(rules, starts, ends, result) }
+  claim if succeeds { keeps_gaps(rules, timing_of(starts, ends, result)) }
 
   // A blank only blinks between two listed subtitles.
-  claim if succeeds { avoids_blinks(given, rules, starts, ends, result) }
+  claim if succeeds { avoids_blinks(given, rules, timing_of(starts, ends, result)) }
 
-  // No timing lists fewer subtitles, and none that lists as few moves fewer frames in all.
-  claim if succeeds { lists_fewest(given, cuts, rules, result) }
-  claim if succeeds { moves_least(given, cuts, rules, starts, ends, result) }
-
-  // None that does as well on both moves the starts of the subtitles that were too long any less.
-  claim if succeeds { drifts_least(given, cuts, rules, starts, ends, result) }
+  // No timing that meets the rules lists fewer subtitles, and none that lists as few moves fewer
+  // frames in all. None that does as well on both moves too-long subtitles' starts any less.
+  claim if succeeds {
+    is_unbeaten(given, cuts, rules, timing_of(starts, ends, result))
+  }
 
   // Runs are listed once and in order. Each is as long as it can be without crossing a long pause.
   claim if succeeds { are_whole_and_ordered(given, rules, result) }
 
   // `stuck_at` is the run's first subtitle that breaks a rule.
   claim if succeeds {
-    every run in result { names_first_fault(given, cuts, rules, starts, ends, run) }
+    every run in result {
+      names_first_fault(given, cuts, rules, timing_of(starts, ends, result), run)
+    }
   }
 
   if not rules.has_valid_rates() { fail :zero_rate }
@@ -116,9 +119,9 @@ export fn snap(
   }
 
   spec answer = Answer { given, cuts, sorted_cuts, rules, spots, starts, ends, runs }
+  proof answer_is_its_spots(answer)
   proof answer_is_allowed(answer)
-  proof answer_avoids_blinks(answer)
-  proof answer_is_best(answer)
+  proof answer_is_unbeaten(answer)
   proof answer_names_faults(answer)
   runs
 }

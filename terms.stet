@@ -1,4 +1,7 @@
 // The terms in which the claims on `snap` are written. None of this is built.
+//
+// A timing is a spot for each subtitle. The answer is read as one, so the same terms judge it and
+// every rival that it's compared with.
 
 part of cutsnap
 
@@ -6,8 +9,19 @@ spec fn is_listed(runs: [Run], i: Int) -> Bool {
   any run in runs { run.first <= i < run.end }
 }
 
+// The timing that a caller is left with.
+spec fn timing_of(starts: [u32], ends: [u32], runs: [Run]) -> [Spot] {
+  range_list(0, min(starts.size, ends.size))
+    .map(i => Spot { start: starts[i], end: ends[i], is_listed: is_listed(runs, i) })
+}
+
 spec fn is_trimmed(given: Track, rules: Rules, i: Int) -> Bool {
   0 <= i < given.starts.size and 0 < rules.video_end <= given.starts[i]
+}
+
+spec fn is_too_long(given: Track, rules: Rules, i: Int) -> Bool {
+  0 <= i < min(given.starts.size, given.ends.size)
+    and 0 < rules.max_duration < Int(given.ends[i]) - given.starts[i]
 }
 
 spec fn is_near(given: Track, rules: Rules, i: Int, start: Int, end: Int) -> Bool {
@@ -39,75 +53,77 @@ spec fn is_well_timed(
       or every cut in cuts { not (0 < end - cut <= rules.after_cut) })
 }
 
-spec fn is_timed_or_listed(
-  given: Track,
-  cuts: [u32],
-  rules: Rules,
-  starts: [u32],
-  ends: [u32],
-  runs: [Run],
-) -> Bool {
-  starts.size == ends.size <= min(given.starts.size, given.ends.size)
-    and every i in 0..starts.size {
-      if is_listed(runs, i) {
-        starts[i] == given.starts[i] and ends[i] == given.ends[i]
-      } else {
-        is_well_timed(given, cuts, rules, i, starts[i], ends[i])
-      }
+// Whether each listed subtitle keeps its times, and each other one is well timed.
+spec fn is_timed_or_listed(given: Track, cuts: [u32], rules: Rules, spots: [Spot]) -> Bool {
+  spots.size <= min(given.starts.size, given.ends.size) and every i in 0..spots.size {
+    if spots[i].is_listed {
+      spots[i].start == given.starts[i] and spots[i].end == given.ends[i]
+    } else {
+      is_well_timed(given, cuts, rules, i, spots[i].start, spots[i].end)
     }
+  }
 }
 
-spec fn keeps_gaps(rules: Rules, starts: [u32], ends: [u32], runs: [Run]) -> Bool {
-  starts.size == ends.size and every j in 0..starts.size {
+spec fn keeps_gaps(rules: Rules, spots: [Spot]) -> Bool {
+  every j in 0..spots.size {
     every i in 0..j {
-      (is_listed(runs, i) and is_listed(runs, j)) or ends[i] + rules.min_gap <= starts[j]
+      (spots[i].is_listed and spots[j].is_listed) or spots[i].end + rules.min_gap <= spots[j].start
     }
   }
 }
 
-// Whether the blank before subtitle `j`, from the latest end of any earlier one, is longer than the
-// gap and shorter than the pause. One before a trimmed subtitle never blinks.
-spec fn has_blink_before(given: Track, rules: Rules, starts: [u32], ends: [u32], j: Int) -> Bool {
-  0 <= j < min(starts.size, ends.size)
-    and not is_trimmed(given, rules, j)
-    and (every i in 0..j { starts[j] - ends[i] > rules.min_gap })
-    and any i in 0..j { starts[j] - ends[i] < rules.min_pause }
+// Whether the blank before subtitle `j` blinks. One before a trimmed subtitle never does.
+spec fn has_blink_before(given: Track, rules: Rules, spots: [Spot], j: Int) -> Bool {
+  not is_trimmed(given, rules, j) and blinks(spots, rules.min_gap, rules.min_pause, j)
 }
 
-spec fn avoids_blinks(given: Track, rules: Rules, starts: [u32], ends: [u32], runs: [Run]) -> Bool {
-  every i in 0..starts.size {
-    is_listed(runs, i)
-      or not (has_blink_before(given, rules, starts, ends, i)
-        or has_blink_before(given, rules, starts, ends, i + 1))
+spec fn avoids_blinks(given: Track, rules: Rules, spots: [Spot]) -> Bool {
+  every j in 1..spots.size {
+    (spots[j - 1].is_listed and spots[j].is_listed) or not has_blink_before(given, rules, spots, j)
   }
 }
 
-// Whether subtitle `j` breaks a rule, when the subtitles are at these times.
-spec fn is_at_fault(
-  given: Track,
-  cuts: [u32],
-  rules: Rules,
-  starts: [u32],
-  ends: [u32],
-  j: Int,
-) -> Bool {
-  0 <= j < min(starts.size, ends.size)
-    and (not is_well_timed(given, cuts, rules, j, starts[j], ends[j])
-      or has_blink_before(given, rules, starts, ends, j)
-      or any i in 0..j { starts[j] < ends[i] + rules.min_gap })
+// Whether a timing meets all the rules.
+spec fn is_allowed(given: Track, cuts: [u32], rules: Rules, spots: [Spot]) -> Bool {
+  is_timed_or_listed(given, cuts, rules, spots)
+    and keeps_gaps(rules, spots)
+    and avoids_blinks(given, rules, spots)
 }
 
-spec fn names_first_fault(
-  given: Track,
-  cuts: [u32],
-  rules: Rules,
-  starts: [u32],
-  ends: [u32],
-  run: Run,
-) -> Bool {
-  run.first <= run.stuck_at < run.end
-    and is_at_fault(given, cuts, rules, starts, ends, run.stuck_at)
-    and every j in run.first..run.stuck_at { not is_at_fault(given, cuts, rules, starts, ends, j) }
+// How many frames the first `count` subtitles move in all.
+spec fn total_shift(given: Track, spots: [Spot], count: Int) -> Int {
+  i = count - 1
+  if not (0 <= i < min(spots.size, min(given.starts.size, given.ends.size))) { return 0 }
+  total_shift(given, spots, i)
+    + (Int(spots[i].start) - given.starts[i]).abs()
+    + (Int(spots[i].end) - given.ends[i]).abs()
+}
+
+// How many of those frames are moved by the starts of subtitles that were given too long.
+spec fn total_drift(given: Track, rules: Rules, spots: [Spot], count: Int) -> Int {
+  i = count - 1
+  if not (0 <= i < min(spots.size, min(given.starts.size, given.ends.size))) { return 0 }
+  total_drift(given, rules, spots, i)
+    + if is_too_long(given, rules, i) { (Int(spots[i].start) - given.starts[i]).abs() } else { 0 }
+}
+
+// How a timing does for the first `count` subtitles. Less is better, and each total only counts if
+// those before it are equal.
+spec fn score(given: Track, rules: Rules, spots: [Spot], count: Int) -> (Int, Int, Int) {
+  (
+    listed_count(spots, count),
+    total_shift(given, spots, count),
+    total_drift(given, rules, spots, count),
+  )
+}
+
+// Whether no timing of the whole track that meets the rules does better for these subtitles.
+spec fn is_unbeaten(given: Track, cuts: [u32], rules: Rules, spots: [Spot]) -> Bool {
+  every rival: Rival {
+    if rival.spots.size == given.starts.size and is_allowed(given, cuts, rules, rival.spots) {
+      score(given, rules, spots, spots.size) <= score(given, rules, rival.spots, spots.size)
+    }
+  }
 }
 
 // Whether no run is empty, crosses a long pause, or begins before an earlier one ends, and whether
@@ -125,110 +141,22 @@ spec fn are_whole_and_ordered(given: Track, rules: Rules, runs: [Run]) -> Bool {
     }
 }
 
-// Any other answer that might have been given.
-spec data Timing { spots: List<Spot> }
-
-// Whether each of these subtitles either keeps its times, or meets the rules, keeps its gaps and
-// has no blink on either side.
-spec fn is_allowed(given: Track, cuts: [u32], rules: Rules, spots: [Spot]) -> Bool {
-  spots.size <= min(given.starts.size, given.ends.size)
-    and (every i in 0..spots.size {
-      if spots[i].is_listed {
-        spots[i].start == given.starts[i] and spots[i].end == given.ends[i]
-      } else {
-        is_well_timed(given, cuts, rules, i, spots[i].start, spots[i].end)
-      }
-    })
-    and (every j in 0..spots.size {
-      every i in 0..j {
-        (spots[i].is_listed and spots[j].is_listed)
-          or spots[i].end + rules.min_gap <= spots[j].start
-      }
-    })
-    and every j in 1..spots.size {
-      (spots[j - 1].is_listed and spots[j].is_listed)
-        or is_trimmed(given, rules, j)
-        or not blinks(spots, rules.min_gap, rules.min_pause, j)
-    }
+// Whether subtitle `j` breaks a rule in this timing.
+spec fn is_at_fault(given: Track, cuts: [u32], rules: Rules, spots: [Spot], j: Int) -> Bool {
+  0 <= j < spots.size
+    and (not is_well_timed(given, cuts, rules, j, spots[j].start, spots[j].end)
+      or has_blink_before(given, rules, spots, j)
+      or any i in 0..j { spots[j].start < spots[i].end + rules.min_gap })
 }
 
-spec fn count_in_runs(given: Track, runs: [Run]) -> Int {
-  range_list(0, given.starts.size).count(i => is_listed(runs, i))
-}
-
-spec fn lists_fewest(given: Track, cuts: [u32], rules: Rules, runs: [Run]) -> Bool {
-  every other: Timing {
-    if other.spots.size == given.starts.size and is_allowed(given, cuts, rules, other.spots) {
-      count_in_runs(given, runs) <= other.spots.count(spot => spot.is_listed)
-    }
-  }
-}
-
-// How many frames the first `count` subtitles move in all.
-spec fn total_shift(given: Track, starts: [u32], ends: [u32], count: Int) -> Int {
-  i = count - 1
-  if not (0 <= i < min(min(starts.size, ends.size), min(given.starts.size, given.ends.size))) {
-    return 0
-  }
-
-  total_shift(given, starts, ends, i)
-    + (Int(starts[i]) - given.starts[i]).abs()
-    + (Int(ends[i]) - given.ends[i]).abs()
-}
-
-// Whether every timing that lists no more subtitles moves at least as far.
-spec fn moves_least(
+spec fn names_first_fault(
   given: Track,
   cuts: [u32],
   rules: Rules,
-  starts: [u32],
-  ends: [u32],
-  runs: [Run],
+  spots: [Spot],
+  run: Run,
 ) -> Bool {
-  count = given.starts.size
-  every other: Timing {
-    if other.spots.size == count
-        and is_allowed(given, cuts, rules, other.spots)
-        and other.spots.count(spot => spot.is_listed) <= count_in_runs(given, runs) {
-      total_shift(given, starts, ends, count) <= total_shift(
-        given,
-        other.spots.map(spot => spot.start),
-        other.spots.map(spot => spot.end),
-        count,
-      )
-    }
-  }
-}
-
-// How many frames the starts move in all, of those among the first `count` subtitles that were
-// given longer than is allowed.
-spec fn total_drift(given: Track, rules: Rules, starts: [u32], count: Int) -> Int {
-  i = count - 1
-  if not (0 <= i < min(starts.size, min(given.starts.size, given.ends.size))) { return 0 }
-  was_too_long = 0 < rules.max_duration < Int(given.ends[i]) - given.starts[i]
-  total_drift(given, rules, starts, i)
-    + if was_too_long { (Int(starts[i]) - given.starts[i]).abs() } else { 0 }
-}
-
-// Whether every timing that lists no more subtitles, and moves no farther, drifts at least as far.
-spec fn drifts_least(
-  given: Track,
-  cuts: [u32],
-  rules: Rules,
-  starts: [u32],
-  ends: [u32],
-  runs: [Run],
-) -> Bool {
-  count = given.starts.size
-  every other: Timing {
-    other_starts = other.spots.map(spot => spot.start)
-    other_ends = other.spots.map(spot => spot.end)
-    if other.spots.size == count
-        and is_allowed(given, cuts, rules, other.spots)
-        and other.spots.count(spot => spot.is_listed) <= count_in_runs(given, runs)
-        and total_shift(given, other_starts, other_ends, count)
-          <= total_shift(given, starts, ends, count) {
-      total_drift(given, rules, starts, count) <= total_drift(given, rules, other_starts, count)
-    }
-  }
+  run.first <= run.stuck_at < run.end
+    and is_at_fault(given, cuts, rules, spots, run.stuck_at)
+    and every j in run.first..run.stuck_at { not is_at_fault(given, cuts, rules, spots, j) }
 }

@@ -80,11 +80,11 @@ pub spec fn drift(chain: [Boundary], spots: [Spot], count: Int) -> Int {
   i = count - 1
   if not (0 <= i < min(chain.size / 2, spots.size)) { return 0 }
   drift(chain, spots, i)
-    + chain[2 * i].drift_to(spots[i].start)
-    + chain[2 * i + 1].drift_to(spots[i].end)
+    + chain[2 * i].drift_at(spots[i].start)
+    + chain[2 * i + 1].drift_at(spots[i].end)
 }
 
-spec fn Boundary.drift_to(self, frame: Int) -> Int {
+spec fn Boundary.drift_at(self, frame: Int) -> Int {
   if @is_anchored { (frame - @frame).abs() } else { 0 }
 }
 

@@ -60,7 +60,7 @@ const cost_weight: i128 = 1 << 80
 spec fn Choice.price(self) -> Int { @cost * cost_weight + @drift }
 
 spec fn Boundary.price_at(self, frame: Int) -> Int {
-  (frame - @frame).abs() * cost_weight + @drift_to(frame)
+  (frame - @frame).abs() * cost_weight + @drift_at(frame)
 }
 
 spec fn Choice.listed_price(self) -> Int { @price() + listing_cost * cost_weight }
@@ -154,7 +154,7 @@ spec fn is_sound(row: [Choice], earlier: [Choice], window: Window, cuts: Cuts, u
       and choice.previous < earlier.size
       and window.wait.allows(frame - earlier[choice.previous].free_from)
       and choice.cost == earlier[choice.previous].cost + (frame - boundary.frame).abs()
-      and choice.drift == earlier[choice.previous].drift + boundary.drift_to(frame)
+      and choice.drift == earlier[choice.previous].drift + boundary.drift_at(frame)
       and 0 <= choice.on_cuts - earlier[choice.previous].on_cuts <= 1
   }
 }
@@ -418,7 +418,7 @@ spec fn Task.is_real(self, stage: Stage, i: Int, choice: Choice) -> Bool {
     and max(before.free_from, spot.end + end.room) == choice.free_from <= last_frame + end.room
     and choice.cost == before.cost + (if spot.is_listed { listing_cost } else { moved })
     and 0 <= choice.cost <= (i + 1) * (if @may_list { listing_cost } else { 2 * last_frame })
-    and choice.drift == before.drift + start.drift_to(spot.start) + end.drift_to(spot.end)
+    and choice.drift == before.drift + start.drift_at(spot.start) + end.drift_at(spot.end)
     and choice.has_bounded_drift()
     and 0 <= choice.on_cuts <= 2 * (i + 1)
 }

@@ -2,45 +2,8 @@
 
 part of cutsnap
 
-// How many frames the first `count` subtitles move to reach these spots.
-spec fn shift_to(track: Track, spots: [Spot], count: Int) -> Int {
-  i = count - 1
-  if not (0 <= i < min(spots.size, min(track.starts.size, track.ends.size))) { return 0 }
-  shift_to(track, spots, i)
-    + (Int(spots[i].start) - track.starts[i]).abs()
-    + (Int(spots[i].end) - track.ends[i]).abs()
-}
-
-spec fn is_too_long(track: Track, rules: Rules, i: Int) -> Bool {
-  0 <= i < min(track.starts.size, track.ends.size)
-    and 0 < rules.max_duration < Int(track.ends[i]) - track.starts[i]
-}
-
-// How many of those frames are moved by the starts of subtitles that are too long.
-spec fn drift_to(track: Track, rules: Rules, spots: [Spot], count: Int) -> Int {
-  i = count - 1
-  if not (0 <= i < min(spots.size, min(track.starts.size, track.ends.size))) { return 0 }
-  drift_to(track, rules, spots, i)
-    + if is_too_long(track, rules, i) { (Int(spots[i].start) - track.starts[i]).abs() } else { 0 }
-}
-
-// Whether `spots` does as well as `other` for its subtitles, by listing, then moving, then
-// drifting.
-spec fn is_as_good(track: Track, rules: Rules, spots: [Spot], other: [Spot]) -> Bool {
-  count = spots.size
-  listed_count(spots, count) < listed_count(other, count)
-    or (listed_count(spots, count) == listed_count(other, count)
-      and (shift_to(track, spots, count) < shift_to(track, other, count)
-        or (shift_to(track, spots, count) == shift_to(track, other, count)
-          and drift_to(track, rules, spots, count) <= drift_to(track, rules, other, count))))
-}
-
 spec fn is_best_so_far(track: Track, cuts: [u32], rules: Rules, spots: [Spot]) -> Bool {
-  is_allowed(track, cuts, rules, spots) and every other: Timing {
-    if other.spots.size == track.starts.size and is_allowed(track, cuts, rules, other.spots) {
-      is_as_good(track, rules, spots, other.spots)
-    }
-  }
+  is_allowed(track, cuts, rules, spots) and is_unbeaten(track, cuts, rules, spots)
 }
 
 spec fn is_shortest(rules: Rules, chars: Int, room: Int) -> Bool {
@@ -122,10 +85,11 @@ proof fn totals_add_up(group: Group, own: [Spot], spots: [Spot], count: Int) {
   require group.is_valid(), group.is_share(own, spots), 0 <= count <= own.size
   claim listed_count(spots, group.first + count)
     == listed_count(spots, group.first) + listed_count(own, count)
-  claim shift_to(group.track, spots, group.first + count)
-    == shift_to(group.track, spots, group.first) + chain.movement(group.chain, own, count)
-  claim drift_to(group.track, group.rules, spots, group.first + count)
-    == drift_to(group.track, group.rules, spots, group.first) + chain.drift(group.chain, own, count)
+  claim total_shift(group.track, spots, group.first + count)
+    == total_shift(group.track, spots, group.first) + chain.movement(group.chain, own, count)
+  claim total_drift(group.track, group.rules, spots, group.first + count)
+    == total_drift(group.track, group.rules, spots, group.first)
+      + chain.drift(group.chain, own, count)
   decreases count
 
   if count > 0 {
@@ -143,8 +107,8 @@ proof fn earlier_totals_stay(
 ) {
   require 0 <= count <= min(before.size, spots.size), every i in 0..count { spots[i] == before[i] }
   claim listed_count(spots, count) == listed_count(before, count)
-  claim shift_to(track, spots, count) == shift_to(track, before, count)
-  claim drift_to(track, rules, spots, count) == drift_to(track, rules, before, count)
+  claim total_shift(track, spots, count) == total_shift(track, before, count)
+  claim total_drift(track, rules, spots, count) == total_drift(track, rules, before, count)
   decreases count
 
   if count > 0 { earlier_totals_stay(track, rules, before, spots, count - 1) }
@@ -179,12 +143,13 @@ proof fn best_so_far_grows(group: Group, before: [Spot], own: [Spot], spots: [Sp
   allowed_grows(group, before, own, spots)
   earlier_totals_stay(track, group.rules, before, spots, group.first)
   totals_add_up(group, own, spots, own.size)
-  prove every other: Timing {
+  prove every other: Rival {
     if other.spots.size == track.starts.size and is_allowed(track, cuts, group.rules, other.spots) {
-      is_as_good(track, group.rules, spots, other.spots)
+      score(track, group.rules, spots, spots.size)
+        <= score(track, group.rules, other.spots, spots.size)
     }
   } by {
-    spec rival = chain.Rival { spots: other.spots[group.first..group.end] }
+    spec rival = Rival { spots: other.spots[group.first..group.end] }
     share_fits(group, rival.spots, other.spots)
     totals_add_up(group, rival.spots, other.spots, own.size)
   }
@@ -267,19 +232,9 @@ spec fn Answer.is_right(self) -> Bool {
     and are_runs(@given, @sorted_cuts.frames, @rules, @spots, @runs, @spots.size)
 }
 
-spec fn blink_shows(track: Track, rules: Rules, spots: [Spot], j: Int) -> Bool {
-  not is_trimmed(track, rules, j) and blinks(spots, rules.min_gap, rules.min_pause, j)
-}
-
-proof fn answer_blinks_as_spots(answer: Answer, j: Int) {
+proof fn answer_is_its_spots(answer: Answer) {
   require answer.is_right()
-  claim has_blink_before(answer.given, answer.rules, answer.starts, answer.ends, j)
-    == blink_shows(answer.given, answer.rules, answer.spots, j)
-}
-
-proof fn answer_avoids_blinks(answer: Answer) {
-  require answer.is_right()
-  claim avoids_blinks(answer.given, answer.rules, answer.starts, answer.ends, answer.runs)
+  claim timing_of(answer.starts, answer.ends, answer.runs) == answer.spots
 }
 
 proof fn answer_is_allowed(answer: Answer) {
@@ -291,8 +246,7 @@ proof fn answer_is_allowed(answer: Answer) {
   require answer.is_right()
 
   claim every i in 0..starts.size { is_near(given, rules, i, starts[i], ends[i]) }
-  claim is_timed_or_listed(given, answer.cuts, rules, starts, ends, answer.runs)
-  claim keeps_gaps(rules, starts, ends, answer.runs)
+  claim is_allowed(given, answer.cuts, rules, answer.spots)
   claim every j in 0..starts.size {
     every i in 0..j { starts[i] <= starts[j] }
   }
@@ -300,80 +254,9 @@ proof fn answer_is_allowed(answer: Answer) {
   claim are_whole_and_ordered(given, rules, answer.runs)
 }
 
-proof fn shift_is_total(track: Track, spots: [Spot], starts: [u32], ends: [u32], count: Int) {
-  require starts.size == ends.size == spots.size, 0 <= count <= spots.size
-  require every i in 0..spots.size { starts[i] == spots[i].start and ends[i] == spots[i].end }
-  claim total_shift(track, starts, ends, count) == shift_to(track, spots, count)
-  decreases count
-
-  if count > 0 { shift_is_total(track, spots, starts, ends, count - 1) }
-}
-
-proof fn drift_is_total(track: Track, rules: Rules, spots: [Spot], starts: [u32], count: Int) {
-  require starts.size == spots.size, 0 <= count <= spots.size
-  require every i in 0..spots.size { starts[i] == spots[i].start }
-  claim total_drift(track, rules, starts, count) == drift_to(track, rules, spots, count)
-  decreases count
-
-  if count > 0 { drift_is_total(track, rules, spots, starts, count - 1) }
-}
-
-proof fn listed_are_in_runs(spots: [Spot], runs: [Run], count: Int) {
-  require 0 <= count <= spots.size, every i in 0..count { is_listed(runs, i) == spots[i].is_listed }
-  claim listed_count(spots, count) == range_list(0, count).count(i => is_listed(runs, i))
-  decreases count
-
-  if count > 0 { listed_are_in_runs(spots, runs, count - 1) }
-}
-
-proof fn answer_is_as_good(answer: Answer, other: Timing) {
-  spec given = answer.given
-  spec count = given.starts.size
-
-  require answer.is_right(), other.spots.size == count
-  require is_allowed(given, answer.cuts, answer.rules, other.spots)
-
-  claim is_as_good(given, answer.rules, answer.spots, other.spots)
-  claim listed_count(other.spots, count) == other.spots.count(spot => spot.is_listed)
-  claim shift_to(given, other.spots, count) == total_shift(
-    given,
-    other.spots.map(spot => spot.start),
-    other.spots.map(spot => spot.end),
-    count,
-  )
-  claim drift_to(given, answer.rules, other.spots, count)
-    == total_drift(given, answer.rules, other.spots.map(spot => spot.start), count)
-}
-
-proof fn answer_is_best(answer: Answer) {
-  spec given = answer.given
-  spec count = given.starts.size
-
+proof fn answer_is_unbeaten(answer: Answer) {
   require answer.is_right()
-
-  claim lists_fewest(given, answer.cuts, answer.rules, answer.runs)
-  claim moves_least(given, answer.cuts, answer.rules, answer.starts, answer.ends, answer.runs)
-  claim drifts_least(given, answer.cuts, answer.rules, answer.starts, answer.ends, answer.runs)
-
-  listed_are_in_runs(answer.spots, answer.runs, count)
-  drift_is_total(given, answer.rules, answer.spots, answer.starts, count)
-  shift_is_total(given, answer.spots, answer.starts, answer.ends, count)
-  prove every other: Timing {
-    if other.spots.size == count and is_allowed(given, answer.cuts, answer.rules, other.spots) {
-      is_as_good(given, answer.rules, answer.spots, other.spots)
-        and drift_to(given, answer.rules, other.spots, count)
-          == total_drift(given, answer.rules, other.spots.map(spot => spot.start), count)
-        and listed_count(other.spots, count) == other.spots.count(spot => spot.is_listed)
-        and shift_to(given, other.spots, count) == total_shift(
-          given,
-          other.spots.map(spot => spot.start),
-          other.spots.map(spot => spot.end),
-          count,
-        )
-    }
-  } by {
-    answer_is_as_good(answer, other)
-  }
+  claim is_unbeaten(answer.given, answer.cuts, answer.rules, answer.spots)
 }
 
 // Where runs may part, the subtitles on one side have their gap from those on the other, and the
@@ -390,7 +273,7 @@ proof fn parting_is_clear(
   require track.is_valid(), is_allowed(track, cuts, rules, spots), may_part(track, rules, spots, at)
   require 0 <= i < at <= j < spots.size
   claim spots[i].end + rules.min_gap <= spots[j].start
-  claim not blink_shows(track, rules, spots, at)
+  claim not has_blink_before(track, rules, spots, at)
 }
 
 proof fn one_fewer_is_listed(spots: [Spot], other: [Spot], at: Int, count: Int) {
@@ -406,7 +289,7 @@ proof fn one_fewer_is_listed(spots: [Spot], other: [Spot], at: Int, count: Int) 
 spec fn is_crowded(track: Track, rules: Rules, spots: [Spot], i: Int) -> Bool {
   0 <= i < spots.size - 1
     and (spots[i + 1].start < spots[i].end + rules.min_gap
-      or blink_shows(track, rules, spots, i + 1))
+      or has_blink_before(track, rules, spots, i + 1))
 }
 
 // If a run's first subtitle were fine, and so were the blank after it, it needn't have been listed.
@@ -419,7 +302,7 @@ proof fn fine_first_is_crowded(track: Track, cuts: [u32], rules: Rules, spots: [
   claim first + 1 < run.end and is_crowded(track, rules, spots, first)
 
   if first + 1 == run.end or not is_crowded(track, rules, spots, first) {
-    spec other = Timing {
+    spec other = Rival {
       spots: spots.with_item_at(first, Spot { ..spots[first], is_listed: false }),
     }
 
@@ -441,10 +324,8 @@ proof fn run_names_fault(answer: Answer, run: Run) {
 
   require answer.is_right(), is_run(given, cuts, rules, answer.spots, run)
 
-  claim names_first_fault(given, answer.cuts, rules, answer.starts, answer.ends, run)
+  claim names_first_fault(given, answer.cuts, rules, answer.spots, run)
 
-  answer_blinks_as_spots(answer, first)
-  answer_blinks_as_spots(answer, first + 1)
   if first > 0 {
     parting_is_clear(given, cuts, rules, answer.spots, 0, first, first)
   }
@@ -455,7 +336,7 @@ proof fn run_names_fault(answer: Answer, run: Run) {
 proof fn answer_names_faults(answer: Answer) {
   require answer.is_right()
   claim every run in answer.runs {
-    names_first_fault(answer.given, answer.cuts, answer.rules, answer.starts, answer.ends, run)
+    names_first_fault(answer.given, answer.cuts, answer.rules, answer.spots, run)
   } by {
     run_names_fault(answer, run)
   }
