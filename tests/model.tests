@@ -5,6 +5,8 @@ import random
 import ../cutsnap { Run }
 import ../house { Rate, Rules }
 
+// ---- The models ----
+
 data Subtitle { start: Int, end: Int, chars: Int }
 data Film { subtitles: List<Subtitle>, cuts: List<Int>, rules: Rules }
 
@@ -36,7 +38,7 @@ data Timing {
   score: (Int, Int, Int, Int) = (0, 0, 0, 0),
 }
 
-// Whether this timing is the one that NOTES.md asks for, of the two.
+// Whether this timing is the one that README.md asks for, of the two.
 fn Timing.beats(self, other: Timing) -> Bool {
   if @score != other.score { return @score < other.score }
   @times_backward() > other.times_backward()
@@ -188,8 +190,10 @@ fn Film.by_library(self) -> (List<Subtitle>, List<Run>) {
   (subtitles, runs)
 }
 
+// ---- Random films ----
+
 // Returns a short, crowded film. Its subtitles may overlap, and its cuts are in no order.
-fn random_film(edit rng: random.Rng) -> Film {
+fn random_sketch(edit rng: random.Rng) -> Film {
   max_shift = rng.below(5)
   var subtitles = List<Subtitle>(), start = rng.below(4)
   for _ in 0..1 + rng.below(if max_shift < 3 { 4 } else { 2 }) {
@@ -211,23 +215,6 @@ fn random_film(edit rng: random.Rng) -> Film {
   }
 
   Film { subtitles, cuts, rules }
-}
-
-test "the library gives what a search of every timing gives" {
-  set_time_limit(120s)
-  var rng = random.new(1), adjusted = 0, listed = 0, both = 0
-  for _ in 0..3_000 {
-    film = random_film(edit rng)
-    (subtitles, runs) = film.by_library()
-    expect (film, (subtitles, runs)) == (film, film.report(film.by_every_timing()))
-
-    adjusted += Int(subtitles != film.subtitles)
-    listed += Int(not runs.is_empty())
-    both += Int(subtitles != film.subtitles and not runs.is_empty())
-  }
-
-  // The films have to reach each outcome, or the comparison shows little.
-  expect adjusted > 1_000 and listed > 500 and both > 20
 }
 
 // Returns a scene of real proportions, in which most subtitles are near enough to crowd the next.
@@ -256,24 +243,6 @@ fn random_scene(edit rng: random.Rng) -> Film {
   Film { subtitles, cuts, rules }
 }
 
-test "in long scenes with wide shifts, the library gives what a search of every frame gives" {
-  set_time_limit(120s)
-  var rng = random.new(2), much_moved = 0, stuck_late = 0, several_listed = 0
-  for _ in 0..200 {
-    film = random_scene(edit rng)
-    (subtitles, runs) = film.by_library()
-    expected = film.report(film.by_every_frame())
-    expect (film, (subtitles, runs)) == (film, expected)
-
-    much_moved += Int(subtitles.count(subtitle => not film.subtitles.has(subtitle)) >= 10)
-    stuck_late += Int(runs.any(run => run.stuck_at > run.first))
-    several_listed += Int(runs.size >= 2)
-  }
-
-  // As above, the scenes have to reach each outcome.
-  expect much_moved > 50 and stuck_late > 20 and several_listed > 20
-}
-
 // Returns a heap of subtitles that overlap in every way. The numbers are few, so ties are common.
 fn random_tangle(edit rng: random.Rng) -> Film {
   var subtitles = List<Subtitle>(), start = rng.below(4)
@@ -298,22 +267,23 @@ fn random_tangle(edit rng: random.Rng) -> Film {
   Film { subtitles, cuts, rules }
 }
 
-test "among overlaps and ties, the library gives what a search of every frame gives" {
-  set_time_limit(120s)
-  var rng = random.new(3), mixed = 0
-  for _ in 0..10_000 {
-    film = random_tangle(edit rng)
-    (subtitles, runs) = film.by_library()
-    expect (film, (subtitles, runs)) == (film, film.report(film.by_every_frame()))
-
-    mixed += Int(subtitles != film.subtitles and not runs.is_empty())
-  }
-
-  expect mixed > 3_000
+// The kinds of film, how many of each a test tries, and about how long their subtitles last.
+table Kind | rounds: Int | length: Int {
+  sketch   | 3_000       | 6
+  scene    | 200         | 40
+  tangle   | 10_000      | 4
 }
 
-// Turns on some of the rules that are off at 0, for a film whose subtitles last about `length`.
-fn Film.with_stricter_rules(take self, edit rng: random.Rng, length: Int) -> Film {
+fn Kind.random_film(self, edit rng: random.Rng) -> Film {
+  match self {
+    :sketch => random_sketch(edit rng)
+    :scene => random_scene(edit rng)
+    :tangle => random_tangle(edit rng)
+  }
+}
+
+// Limits how long subtitles and blanks last, in some ways, where subtitles last about `length`.
+fn Film.with_pacing(take self, edit rng: random.Rng, length: Int) -> Film {
   if rng.below(3) > 0 { @rules.min_duration = u32(rng.below(length)) }
   if rng.below(3) > 0 {
     @rules.max_duration = @rules.min_duration + u32(rng.below(2 * length))
@@ -323,129 +293,119 @@ fn Film.with_stricter_rules(take self, edit rng: random.Rng, length: Int) -> Fil
   self
 }
 
-// Whether the stricter rules change the answer, and some of it is still adjusted.
-fn Film.shows_stricter_rules(self) -> Bool {
-  answer = @by_library()
-  plain = Film { ..self, rules: Rules { ..@rules, min_duration: 0, max_duration: 0, min_pause: 0 } }
-  answer != plain.by_library() and answer.0 != @subtitles
-}
-
-test "under stricter rules, the library gives what a search of every timing gives" {
-  set_time_limit(120s)
-  var rng = random.new(4), telling = 0
-  for _ in 0..3_000 {
-    film = random_film(edit rng).with_stricter_rules(edit rng, 6)
-    expect (film, film.by_library()) == (film, film.report(film.by_every_timing()))
-    telling += Int(film.shows_stricter_rules())
-  }
-
-  expect telling > 200
-}
-
-test "under stricter rules, long scenes get what a search of every frame gives" {
-  set_time_limit(120s)
-  var rng = random.new(5), telling = 0
-  for _ in 0..200 {
-    film = random_scene(edit rng).with_stricter_rules(edit rng, 40)
-    expect (film, film.by_library()) == (film, film.report(film.by_every_frame()))
-    telling += Int(film.shows_stricter_rules())
-  }
-
-  expect telling > 30
-}
-
-test "under stricter rules, overlaps and ties get what a search of every frame gives" {
-  set_time_limit(120s)
-  var rng = random.new(6), telling = 0
-  for _ in 0..10_000 {
-    film = random_tangle(edit rng).with_stricter_rules(edit rng, 4)
-    expect (film, film.by_library()) == (film, film.report(film.by_every_frame()))
-    telling += Int(film.shows_stricter_rules())
-  }
-
-  expect telling > 1_000
-}
-
-// Ends the video near the end of one of the last three subtitles. The stricter rules may be on too.
+// Ends the video near the end of one of the last three subtitles. The film may be paced too.
 fn Film.with_video_end(take self, edit rng: random.Rng, length: Int) -> Film {
   near = @subtitles[@subtitles.size - 1 - rng.below(min(3, @subtitles.size))].end
   reach = Int(@rules.max_shift) + 2
   @rules.video_end = u32(max(near - reach + rng.below(2 * reach), 1))
-  if rng.below(2) == 0 { self } else { @with_stricter_rules(edit rng, length) }
+  if rng.below(2) == 0 { self } else { @with_pacing(edit rng, length) }
 }
 
-// Whether the video's end changes the times, and some of them are still adjusted.
-fn Film.shows_video_end(self) -> Bool {
-  times = @by_library().0
-  endless = Film { ..self, rules: Rules { ..@rules, video_end: 0 } }
-  times != endless.by_library().0 and times != @subtitles
-}
-
-test "where the video ends, the library gives what a search of every timing gives" {
-  set_time_limit(120s)
-  var rng = random.new(7), telling = 0
-  for _ in 0..3_000 {
-    film = random_film(edit rng).with_video_end(edit rng, 6)
-    expect (film, film.by_library()) == (film, film.report(film.by_every_timing()))
-    telling += Int(film.shows_video_end())
-  }
-
-  expect telling > 200
-}
-
-test "where the video ends, long scenes get what a search of every frame gives" {
-  set_time_limit(120s)
-  var rng = random.new(8), telling = 0
-  for _ in 0..200 {
-    film = random_scene(edit rng).with_video_end(edit rng, 40)
-    expect (film, film.by_library()) == (film, film.report(film.by_every_frame()))
-    telling += Int(film.shows_video_end())
-  }
-
-  expect telling > 30
-}
-
-test "where the video ends, overlaps and ties get what a search of every frame gives" {
-  set_time_limit(120s)
-  var rng = random.new(9), telling = 0
-  for _ in 0..10_000 {
-    film = random_tangle(edit rng).with_video_end(edit rng, 4)
-    expect (film, film.by_library()) == (film, film.report(film.by_every_frame()))
-    telling += Int(film.shows_video_end())
-  }
-
-  expect telling > 1_000
-}
-
-// Ends the video on the start of any subtitle, or a little before it, with the stricter rules on.
+// Ends the video on the start of any subtitle, or a little before it, and paces the film.
 fn Film.with_trimmed_footage(take self, edit rng: random.Rng, length: Int) -> Film {
   first_trimmed = @subtitles[rng.below(@subtitles.size)]
   @rules.video_end = u32(max(first_trimmed.start - rng.below(2 + length / 4), 1))
-  @with_stricter_rules(edit rng, length)
+  @with_pacing(edit rng, length)
+}
+
+// ---- The comparisons ----
+
+// A film, and the answer that the library and a model agree on.
+data Trial { film: Film, best: Timing, runs: List<Run> }
+
+// Expects the library to agree with a model on each of the films, which are made from the round's
+// number. Only sketches are short enough for a search of every timing.
+fn compare(kind: Kind, seed: Int, make_film: fn(edit random.Rng, Int) -> Film) -> List<Trial> {
+  var rng = random.new(seed), trials = List<Trial>()
+  for round in 0..kind.rounds {
+    film = make_film(edit rng, round)
+    best = if kind is :sketch { film.by_every_timing() } else { film.by_every_frame() }
+    answer = film.by_library()
+    expect (film, answer) == (film, film.report(best))
+    trials.push(Trial { film, best, runs: answer.1 })
+  }
+
+  trials
+}
+
+fn Trial.is_adjusted(self) -> Bool { @best.subtitles != @film.subtitles }
+fn Trial.has_listed(self) -> Bool { not @runs.is_empty() }
+
+fn Trial.moved_count(self) -> Int {
+  @best.subtitles.count(subtitle => not @film.subtitles.has(subtitle))
+}
+
+// Whether pacing changes the answer, and some of it is still adjusted.
+fn Trial.shows_pacing(self) -> Bool {
+  rules = Rules { ..@film.rules, min_duration: 0, max_duration: 0, min_pause: 0 }
+  @is_adjusted() and (@best.subtitles, @runs) != Film { ..@film, rules }.by_library()
+}
+
+// Whether the video's end changes the times, and some of them are still adjusted.
+fn Trial.shows_video_end(self) -> Bool {
+  rules = Rules { ..@film.rules, video_end: 0 }
+  @is_adjusted() and @best.subtitles != Film { ..@film, rules }.by_library().0
 }
 
 // Whether the last subtitle that's shown is unlisted, and ends less than a pause before the next.
-fn Film.nears_trimmed_footage(self, timing: Timing) -> Bool {
-  shown = @subtitles.count(subtitle => subtitle.start < @rules.video_end)
-  0 < shown < @subtitles.size
-    and not timing.listed[shown - 1]
-    and @subtitles[shown].start - timing.subtitles[shown - 1].end < @rules.min_pause
+fn Trial.nears_trimmed_footage(self) -> Bool {
+  Film { subtitles, rules, .. } = @film
+  shown = subtitles.count(subtitle => subtitle.start < rules.video_end)
+  0 < shown < subtitles.size
+    and not @best.listed[shown - 1]
+    and subtitles[shown].start - @best.subtitles[shown - 1].end < rules.min_pause
+}
+
+// Each test also counts the films that reach its outcomes, or else it could show little.
+
+test "the library gives what a search of every timing gives" {
+  set_time_limit(120s)
+  trials = compare(:sketch, 1, (edit rng, _) => random_sketch(edit rng))
+  expect trials.count(trial => trial.is_adjusted()) > 1_000
+  expect trials.count(trial => trial.has_listed()) > 500
+  expect trials.count(trial => trial.is_adjusted() and trial.has_listed()) > 20
+}
+
+test "in long scenes with wide shifts, the library gives what a search of every frame gives" {
+  set_time_limit(120s)
+  trials = compare(:scene, 2, (edit rng, _) => random_scene(edit rng))
+  expect trials.count(trial => trial.moved_count() >= 10) > 50
+  expect trials.count(trial => trial.runs.any(run => run.stuck_at > run.first)) > 20
+  expect trials.count(trial => trial.runs.size >= 2) > 20
+}
+
+test "among overlaps and ties, the library gives what a search of every frame gives" {
+  set_time_limit(120s)
+  trials = compare(:tangle, 3, (edit rng, _) => random_tangle(edit rng))
+  expect trials.count(trial => trial.is_adjusted() and trial.has_listed()) > 3_000
+}
+
+test "with limits on durations and blanks, the library agrees with the models" {
+  set_time_limit(120s)
+  (kind, seed, enough) = each((Kind.sketch, 4, 200), (Kind.scene, 5, 30), (Kind.tangle, 6, 1_000))
+  trials = compare(kind, seed, (edit rng, _) => {
+    kind.random_film(edit rng).with_pacing(edit rng, kind.length)
+  })
+
+  expect trials.count(trial => trial.shows_pacing()) > enough
+}
+
+test "where the video ends, the library agrees with the models" {
+  set_time_limit(120s)
+  (kind, seed, enough) = each((Kind.sketch, 7, 200), (Kind.scene, 8, 30), (Kind.tangle, 9, 1_000))
+  trials = compare(kind, seed, (edit rng, _) => {
+    kind.random_film(edit rng).with_video_end(edit rng, kind.length)
+  })
+
+  expect trials.count(trial => trial.shows_video_end()) > enough
 }
 
 test "with trimmed footage, the library gives what a search of every frame gives" {
   set_time_limit(120s)
-  var rng = random.new(10), telling = 0
-  for round in 0..10_000 {
-    film = if round % 100 == 0 {
-      random_scene(edit rng).with_trimmed_footage(edit rng, 40)
-    } else {
-      random_tangle(edit rng).with_trimmed_footage(edit rng, 4)
-    }
+  trials = compare(:tangle, 10, (edit rng, round) => {
+    kind = if round % 100 == 0 { Kind.scene } else { Kind.tangle }
+    kind.random_film(edit rng).with_trimmed_footage(edit rng, kind.length)
+  })
 
-    best = film.by_every_frame()
-    expect (film, film.by_library()) == (film, film.report(best))
-    telling += Int(film.nears_trimmed_footage(best))
-  }
-
-  expect telling > 500
+  expect trials.count(trial => trial.nears_trimmed_footage()) > 500
 }
