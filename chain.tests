@@ -2,8 +2,22 @@ fn boundary(frame: u32, room: Length, behind: u32 = 0, ahead: u32 = 0) -> Bounda
   Boundary { frame, room, margin: Margin { behind, ahead } }
 }
 
-fn outcome(chain: [Boundary], cuts: [u32] = [], max_shift: u32 = 5) -> List<Spot> {
-  place(chain, Cuts.new(cuts), Limits { max_shift })
+// Each subtitle is its start, its end and the frames that it needs. The gap is 2.
+fn chain_of(subtitles: [(u32, u32, Int)]) -> List<Boundary> {
+  var chain = List<Boundary>()
+  for (start, end, room) in subtitles { chain.extend([boundary(start, room), boundary(end, 2)]) }
+  chain
+}
+
+fn outcome(
+  chain: [Boundary],
+  cuts: [u32] = [],
+  max_shift: u32 = 5,
+  longest: u32 = last_frame,
+  pause: u32 = 0,
+  ceiling: u32 = last_frame,
+) -> List<Spot> {
+  place(chain, Cuts.new(cuts), Limits { max_shift, longest, pause, ceiling })
 }
 
 fn at(start: u32, end: u32) -> Spot { Spot { start, end } }
@@ -57,76 +71,63 @@ test "frames that no earlier choice leaves free aren't weighed one by one" {
   expect outcome(far[..] + far, [], last_frame) == [listed(10, 20), at(20, 4_000_000_020)]
 }
 
-// Each subtitle is its start, its end and the frames that it needs. The gap is 2.
-fn chain_of(subtitles: [(u32, u32, Int)]) -> List<Boundary> {
-  var chain = List<Boundary>()
-  for (start, end, room) in subtitles { chain.extend([boundary(start, room), boundary(end, 2)]) }
-  chain
-}
-
-fn keeping(subtitles: [(u32, u32, Int)], cuts: [u32] = []) -> List<Spot> {
-  outcome(chain_of(subtitles), cuts)
-}
-
 test "a listed subtitle stays in the way of those on each side" {
-  expect keeping([(0, 20, 5), (20, 30, 99), (30, 50, 5)]) == [at(0, 18), listed(20, 30), at(32, 50)]
+  expect outcome(chain_of([(0, 20, 5), (20, 30, 99), (30, 50, 5)]))
+    == [at(0, 18), listed(20, 30), at(32, 50)]
 }
 
 test "a neighbor that can't make way is listed too, however near it is" {
-  expect keeping([(0, 30, 5), (20, 30, 99), (30, 50, 5)])
+  expect outcome(chain_of([(0, 30, 5), (20, 30, 99), (30, 50, 5)]))
     == [listed(0, 30), listed(20, 30), at(32, 50)]
 }
 
 test "a long listed subtitle is still in the way after shorter ones have ended" {
-  expect keeping([(0, 90, 5), (20, 30, 5), (50, 60, 5), (88, 120, 5)])
+  expect outcome(chain_of([(0, 90, 5), (20, 30, 5), (50, 60, 5), (88, 120, 5)]))
     == [listed(0, 90), listed(20, 30), listed(50, 60), at(92, 120)]
 }
 
 test "any movement is better than listing a subtitle" {
-  expect keeping([(10, 20, 20), (22, 40, 18), (42, 60, 18)]) == [at(5, 25), at(27, 45), at(47, 65)]
+  expect outcome(chain_of([(10, 20, 20), (22, 40, 18), (42, 60, 18)]))
+    == [at(5, 25), at(27, 45), at(47, 65)]
 }
 
 test "of two that can't both be mended, the one that moves less is" {
-  expect keeping([(10, 20, 19), (27, 37, 18)]) == [listed(10, 20), at(24, 42)]
-  expect keeping([(10, 20, 18), (27, 37, 19)]) == [at(7, 25), listed(27, 37)]
+  expect outcome(chain_of([(10, 20, 19), (27, 37, 18)])) == [listed(10, 20), at(24, 42)]
+  expect outcome(chain_of([(10, 20, 18), (27, 37, 19)])) == [at(7, 25), listed(27, 37)]
 }
 
 test "the cuts under a listed subtitle count toward a tie" {
-  pair: List<(u32, u32, Int)> = [(10, 20, 20), (27, 37, 20)]
-  expect keeping(pair) == [listed(10, 20), at(22, 42)]
-  expect keeping(pair, [each(27, 37)]) == [at(5, 25), listed(27, 37)]
+  pair = chain_of([(10, 20, 20), (27, 37, 20)])
+  expect outcome(pair) == [listed(10, 20), at(22, 42)]
+  expect outcome(pair, [each(27, 37)]) == [at(5, 25), listed(27, 37)]
 }
 
-// Here a blank of 3 to 7 frames blinks.
-fn pausing(subtitles: [(u32, u32, Int)], longest: u32 = last_frame) -> List<Spot> {
-  place(chain_of(subtitles), Cuts.new([]), Limits { max_shift: 5, longest, pause: 8 })
-}
-
+// With a pause of 8, a blank of 3 to 7 frames blinks.
 test "a blink is closed or opened, whichever moves less" {
-  expect pausing([(10, 20, 5), (23, 40, 5), (47, 60, 5)]) == [at(10, 21), at(23, 40), at(48, 60)]
+  expect outcome(chain_of([(10, 20, 5), (23, 40, 5), (47, 60, 5)]), pause: 8)
+    == [at(10, 21), at(23, 40), at(48, 60)]
 }
 
-test "there's no blink before the first subtitle" { expect pausing([(3, 20, 5)]) == [at(3, 20)] }
+test "there's no blink before the first subtitle" {
+  expect outcome(chain_of([(3, 20, 5)]), pause: 8) == [at(3, 20)]
+}
 
 test "a start goes earlier to close a blink if the end before it can't go later" {
-  expect pausing([(10, 20, 5), (23, 30, 5)], longest: 10) == [at(10, 20), at(22, 30)]
+  expect outcome(chain_of([(10, 20, 5), (23, 30, 5)]), longest: 10, pause: 8)
+    == [at(10, 20), at(22, 30)]
 }
 
 test "the neighbors of listed subtitles do all the moving, and a blank between those may blink" {
-  expect pausing([(0, 16, 5), (20, 30, 99), (35, 40, 99), (43, 60, 5)])
+  expect outcome(chain_of([(0, 16, 5), (20, 30, 99), (35, 40, 99), (43, 60, 5)]), pause: 8)
     == [at(0, 18), listed(20, 30), listed(35, 40), at(42, 60)]
 }
 
-fn under(ceiling: u32, subtitles: [(u32, u32, Int)]) -> List<Spot> {
-  place(chain_of(subtitles), Cuts.new([]), Limits { max_shift: 5, ceiling })
-}
-
 test "a subtitle grows up to the ceiling, and then the other way" {
-  expect under(42, [(10, 28, 5), (30, 40, 15)]) == [at(10, 25), at(27, 42)]
+  expect outcome(chain_of([(10, 28, 5), (30, 40, 15)]), ceiling: 42) == [at(10, 25), at(27, 42)]
 }
 
 test "a subtitle that's past the ceiling comes back, or else is listed" {
-  expect under(35, [(10, 40, 5)]) == [at(10, 35)]
-  expect under(34, [(10, 40, 5)]) == [listed(10, 40)]
-  expect under(38, [(10, 38, 5), (40, 42, 2)]) == [at(10, 34), at(36, 38)]
+  expect outcome(chain_of([(10, 40, 5)]), ceiling: 35) == [at(10, 35)]
+  expect outcome(chain_of([(10, 40, 5)]), ceiling: 34) == [listed(10, 40)]
+  expect outcome(chain_of([(10, 38, 5), (40, 42, 2)]), ceiling: 38) == [at(10, 34), at(36, 38)]
 }
