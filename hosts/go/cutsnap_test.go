@@ -2,25 +2,10 @@ package cutsnap
 
 import (
 	"errors"
-	"math"
 	"reflect"
 	"slices"
 	"testing"
 )
-
-// Every field differs, so that a mix-up on the way to the library shows.
-var house = Rules{
-	FrameRate:    Rate{24000, 1001},
-	ReadingSpeed: Rate{35, 2},
-	MinGap:       3,
-	MaxShift:     12,
-	BeforeCut:    10,
-	AfterCut:     6,
-}
-
-func (t Track) clone() Track {
-	return Track{slices.Clone(t.Starts), slices.Clone(t.Ends), slices.Clone(t.Chars)}
-}
 
 func TestRewritesTimesAndListsRuns(t *testing.T) {
 	track := Track{
@@ -39,14 +24,7 @@ func TestRewritesTimesAndListsRuns(t *testing.T) {
 	}
 }
 
-// strict turns on the rules that are off at 0.
-var strict = func() Rules {
-	rules := house
-	rules.MinDuration, rules.MaxDuration, rules.MinPause = 20, 168, 12
-	return rules
-}()
-
-func TestTheStricterRulesArrive(t *testing.T) {
+func TestTheDurationsAndThePauseArrive(t *testing.T) {
 	track := Track{
 		Starts: []uint32{100, 200, 400, 460},
 		Ends:   []uint32{115, 370, 450, 500},
@@ -57,7 +35,7 @@ func TestTheStricterRulesArrive(t *testing.T) {
 		Ends:   []uint32{120, 368, 450, 500},
 		Chars:  slices.Clone(track.Chars),
 	}
-	if runs, err := Snap(track, nil, strict); err != nil || runs != nil || !reflect.DeepEqual(track, want) {
+	if runs, err := Snap(track, nil, paced); err != nil || runs != nil || !reflect.DeepEqual(track, want) {
 		t.Fatalf("got %v, %v, %v", track, runs, err)
 	}
 }
@@ -71,7 +49,7 @@ func TestTheVideoEndArrives(t *testing.T) {
 		{1000, 952, 1000, nil},
 		{990, 960, 1005, []Run{{0, 1, 0}}},
 	} {
-		rules, track := strict, Track{[]uint32{960}, []uint32{1005}, []uint32{35}}
+		rules, track := paced, Track{[]uint32{960}, []uint32{1005}, []uint32{35}}
 		rules.VideoEnd = c.videoEnd
 		runs, err := Snap(track, nil, rules)
 		if err != nil || track.Starts[0] != c.start || track.Ends[0] != c.end || !slices.Equal(runs, c.runs) {
@@ -101,11 +79,11 @@ func TestEmptyTrack(t *testing.T) {
 }
 
 func TestAnErrorChangesNothing(t *testing.T) {
-	unlimited := house
-	unlimited.MaxShift, unlimited.MaxMemory = math.MaxUint32, 1<<20
+	unlimited := house.withShift(anyShift)
+	unlimited.MaxMemory = 1 << 20
 	crossed := house
 	crossed.MinDuration, crossed.MaxDuration = 21, 20
-	allOn := rulesWithShift(12)
+	allOn := round
 	allOn.VideoEnd = 1000
 	type frames = []uint32
 	for _, c := range []struct {

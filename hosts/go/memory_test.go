@@ -2,7 +2,6 @@ package cutsnap
 
 import (
 	"errors"
-	"math"
 	"reflect"
 	"runtime"
 	"testing"
@@ -10,8 +9,10 @@ import (
 	"cutsnap/internal/malloc"
 )
 
-// checkNothingLeaks fails if C's memory grows with the number of calls.
-func checkNothingLeaks(t *testing.T, call func()) {
+// checkMallocIsFreed fails if the memory that's taken from malloc grows with the number of calls.
+// That's all that a small call uses. It can't see what callmem.c maps for a larger one, which is
+// left to resident_test.go.
+func checkMallocIsFreed(t *testing.T, call func()) {
 	t.Helper()
 	if _, ok := malloc.InUse(); !ok {
 		t.Skip("this C library doesn't say how much memory is in use")
@@ -38,9 +39,9 @@ func checkNothingLeaks(t *testing.T, call func()) {
 	}
 }
 
-func TestACallFreesAllItsMemoryHoweverItEnds(t *testing.T) {
-	starved := house
-	starved.MaxShift, starved.MaxMemory = math.MaxUint32, 1<<17
+func TestASmallCallFreesAllItsMemoryHoweverItEnds(t *testing.T) {
+	starved := house.withShift(anyShift)
+	starved.MaxMemory = 1 << 17
 	type frames = []uint32
 	for _, c := range []struct {
 		name  string
@@ -55,7 +56,7 @@ func TestACallFreesAllItsMemoryHoweverItEnds(t *testing.T) {
 		{"out of memory", Track{frames{2e9}, frames{2e9}, frames{1e9}}, starved, 0, ErrOutOfMemory},
 	} {
 		t.Run(c.name, func(t *testing.T) {
-			checkNothingLeaks(t, func() {
+			checkMallocIsFreed(t, func() {
 				runs, err := Snap(c.track.clone(), frames{100}, c.rules)
 				if len(runs) != c.runs || !errors.Is(err, c.want) {
 					t.Fatalf("got %v, %v", runs, err)
@@ -63,17 +64,6 @@ func TestACallFreesAllItsMemoryHoweverItEnds(t *testing.T) {
 			})
 		})
 	}
-}
-
-// makeCrowd returns subtitles that are far apart, each of which has to grow by some 60 frames. With
-// no limit on the shift they're one group, so the memory that they need is in proportion to count.
-func makeCrowd(count int) (track Track) {
-	for i := range uint32(count) {
-		track.Starts = append(track.Starts, 1000+1000*i)
-		track.Ends = append(track.Ends, 1000+1000*i)
-		track.Chars = append(track.Chars, 44)
-	}
-	return track
 }
 
 // README.md promises 1 GiB, so this spells the number out. Neither track needs much more than that,
@@ -84,8 +74,10 @@ func TestMemoryIsCappedAtAGibibyteUnlessItsSet(t *testing.T) {
 		t.Errorf("DefaultMaxMemory is %d", DefaultMaxMemory)
 	}
 
-	// If the library's use of memory changes, the cases that set MaxMemory say to resize these.
-	under, over := makeCrowd(265_000), makeCrowd(295_000)
+	// These subtitles are far apart, and each has to grow by some 60 frames. With no limit on the
+	// shift they're one group, so the memory that they need is in proportion to their number. If the
+	// library's use of memory changes, the cases that set MaxMemory say to resize these.
+	under, over := makeSteady(265_000, 1000, 0, 44), makeSteady(295_000, 1000, 0, 44)
 	for _, c := range []struct {
 		track     Track
 		maxMemory uint
@@ -96,8 +88,8 @@ func TestMemoryIsCappedAtAGibibyteUnlessItsSet(t *testing.T) {
 		{over, 0, ErrOutOfMemory},
 		{over, gib + gib/10, nil},
 	} {
-		rules, track := house, c.track.clone()
-		rules.MaxShift, rules.MaxMemory = math.MaxUint32, c.maxMemory
+		rules, track := house.withShift(anyShift), c.track.clone()
+		rules.MaxMemory = c.maxMemory
 		runs, err := Snap(track, nil, rules)
 		if err != c.want || runs != nil || reflect.DeepEqual(track, c.track) != (err != nil) {
 			t.Errorf("%d subtitles with a MaxMemory of %d: wanted %v, got %d runs and %v",

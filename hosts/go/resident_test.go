@@ -58,28 +58,11 @@ func onNewThread(t *testing.T, call func()) <-chan struct{} {
 	return done
 }
 
-// makeSteady returns subtitles that are all alike, one of which starts every so many frames.
-func makeSteady(count int, every, length, chars uint32) Track {
-	track := Track{make([]uint32, count), make([]uint32, count), make([]uint32, count)}
-	for i := range uint32(count) {
-		track.Starts[i], track.Ends[i], track.Chars[i] = i*every, i*every+length, chars
-	}
-	return track
-}
-
-func rulesWithShift(shift uint32) Rules {
-	return Rules{
-		FrameRate: Rate{24, 1}, ReadingSpeed: Rate{12, 1},
-		MinGap: 2, MaxShift: shift, BeforeCut: 11, AfterCut: 11,
-		MinDuration: 20, MaxDuration: 168, MinPause: 12,
-	}
-}
-
 func TestTwelveCallsInTurnFitWhereOneDoes(t *testing.T) {
 	inOwnProcess(t, func() {
 		for range 12 {
 			<-onNewThread(t, func() {
-				if _, err := Snap(makeSteady(2000, 50, 200, 30), nil, rulesWithShift(1200)); err != nil {
+				if _, err := Snap(makeSteady(2000, 50, 200, 30), nil, round.withShift(1200)); err != nil {
 					t.Error(err)
 				}
 			})
@@ -118,7 +101,7 @@ func TestNoKindOfCallLeavesMoreThanAFewMiBAThread(t *testing.T) {
 	} {
 		t.Run(c.name, func(t *testing.T) {
 			inOwnProcess(t, func() {
-				rules := rulesWithShift(c.shift)
+				rules := round.withShift(c.shift)
 				rules.MaxMemory = maxMemory
 
 				// The tracks are made first, so that all that's added is the calls'.

@@ -26,8 +26,7 @@ func TestSharedMemoryIsRefusedBeforeTheRulesAre(t *testing.T) {
 // would get, and with their own Chars and cuts. A call that can't promise that has to be refused.
 func TestEveryWayOfSharingMemory(t *testing.T) {
 	original := []uint32{20, 22, 24, 26, 28, 30, 32, 34, 36}
-	rules := house
-	rules.MaxShift = 100
+	rules := house.withShift(100)
 
 	type span struct{ first, end int }
 	meet := func(a, b span) bool { return max(a.first, b.first) < min(a.end, b.end) }

@@ -1,5 +1,5 @@
-// Package malloc lets tests see the memory that C holds, which Go's own statistics leave out. It's a
-// package because a test file can't use cgo.
+// Package malloc lets tests see the memory that's taken from malloc, which Go's own statistics leave
+// out. It's a package because a test file can't use cgo.
 package malloc
 
 /*

@@ -38,7 +38,7 @@ func TestStopIsAnErrorAndChangesNothing(t *testing.T) {
 }
 
 func TestStopFreesAllItsMemory(t *testing.T) {
-	checkNothingLeaks(t, func() { stopAtIndex(t) })
+	checkMallocIsFreed(t, func() { stopAtIndex(t) })
 }
 
 func TestStopsAtOnceEachGetTheirOwnReason(t *testing.T) {
