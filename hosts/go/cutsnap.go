@@ -4,10 +4,7 @@
 package cutsnap
 
 // #cgo LDFLAGS: ${SRCDIR}/lib/libcutsnap.a
-// #include <stdlib.h>
-// #include "callmem.h"
 // #include "lib/cutsnap.h"
-// extern const cutsnap_Allocator cutsnap_call_allocator;
 import "C"
 
 import (
@@ -15,7 +12,6 @@ import (
 	"embed"
 	"errors"
 	"fmt"
-	"runtime"
 	"slices"
 	"unsafe"
 )
@@ -25,8 +21,6 @@ import (
 //
 //go:embed lib
 var _ embed.FS
-
-func init() { C.cutsnap_use_allocator(&C.cutsnap_call_allocator) }
 
 // A Track has one item in each slice for each subtitle, in the order of their starts.
 // Snap rewrites Starts and Ends, so neither may share memory with another slice or with the cuts.
@@ -106,31 +100,15 @@ func Snap(track Track, cuts []uint32, rules Rules) ([]Run, error) {
 		return nil, ErrSharedMemory
 	}
 
-	// A call's memory, and the reason that it stopped, are kept by its thread.
-	runtime.LockOSThread()
-	defer runtime.UnlockOSThread()
-	defer C.cutsnap_call_end()
-
-	// The library points into its heap, so that can't be Go's memory. Freeing it frees the result.
-	heap := (*C.cutsnap_Heap)(C.calloc(1, C.sizeof_cutsnap_Heap))
-	if heap == nil {
+	memory, ok := takeCallMemory(track, cmp.Or(rules.MaxMemory, DefaultMaxMemory))
+	if !ok {
 		return nil, ErrOutOfMemory
 	}
-	defer C.free(unsafe.Pointer(heap))
-	defer C.cutsnap_free_heap(heap)
-	heap.limit = C.size_t(cmp.Or(rules.MaxMemory, DefaultMaxMemory))
-
-	// A call that stops may leave anything in what it was editing, so it edits copies.
-	starts, ends := copyForCall(track.Starts), copyForCall(track.Ends)
-	defer release(starts)
-	defer release(ends)
-	if starts == nil || ends == nil {
-		return nil, ErrOutOfMemory
-	}
+	defer memory.release()
 
 	var result C.cutsnap_RunListOrRefusal
-	status := C.cutsnap_try_snap(heap, toEdit(starts), toEdit(ends), toRead(track.Chars),
-		toRead(cuts), rules.toC(), &result)
+	status := C.cutsnap_try_snap(memory.heap, toEdit(memory.starts), toEdit(memory.ends),
+		toRead(track.Chars), toRead(cuts), rules.toC(), &result)
 
 	switch {
 	case status == C.cutsnap_OUT_OF_MEMORY:
@@ -141,8 +119,8 @@ func Snap(track Track, cuts []uint32, rules Rules) ([]Run, error) {
 		return nil, toError((*C.cutsnap_Refusal)(unsafe.Pointer(&result.anon0)))
 	}
 
-	copy(track.Starts, starts)
-	copy(track.Ends, ends)
+	copy(track.Starts, memory.starts)
+	copy(track.Ends, memory.ends)
 	return toRuns((*C.cutsnap_RunList)(unsafe.Pointer(&result.anon0))), nil
 }
 
@@ -154,20 +132,6 @@ func overlapsAny(edited []uint32, others ...[]uint32) bool {
 			uintptr(unsafe.Pointer(&other[0])) <= uintptr(unsafe.Pointer(&edited[len(edited)-1]))
 	})
 }
-
-// copyForCall returns a copy that has to be released, or nil if there's no memory. One in Go's heap
-// would stay with the process long after the call.
-func copyForCall(numbers []uint32) []uint32 {
-	data := (*uint32)(C.cutsnap_call_allocate(C.size_t(len(numbers)) * C.sizeof_uint32_t))
-	if data == nil {
-		return nil
-	}
-	copied := unsafe.Slice(data, len(numbers))
-	copy(copied, numbers)
-	return copied
-}
-
-func release(copied []uint32) { C.cutsnap_call_release(unsafe.Pointer(unsafe.SliceData(copied))) }
 
 func toRead(numbers []uint32) C.cutsnap_U32Slice {
 	data := (*C.uint32_t)(unsafe.SliceData(numbers))
