@@ -67,6 +67,9 @@ static Block *at(Block *block, ptrdiff_t offset) { return (Block *)((char *)bloc
 
 static int highest_bit(uint32_t size) { return 31 - __builtin_clz(size); }
 
+static size_t round_down(size_t n, size_t step) { return n / step * step; }
+static size_t round_up(size_t n, size_t step) { return round_down(n + step - 1, step); }
+
 static void set_size(Block *block, size_t size) {
 	block->size = size;
 	at(block, size)->size_before = size;
@@ -149,18 +152,21 @@ static void give_back_unused(void) {
 
 	for (int bit = highest_bit(MAX_PAGE); bit < REGION_BITS; bit++) {
 		for (Hole *hole = call.holes[bit]; hole; hole = hole->next) {
-			uintptr_t first = ((uintptr_t)(hole + 1) + MAX_PAGE - 1) / MAX_PAGE * MAX_PAGE;
-			uintptr_t end = ((uintptr_t)hole + hole->block.size) / MAX_PAGE * MAX_PAGE;
+			uintptr_t first = round_up((uintptr_t)(hole + 1), MAX_PAGE);
+			uintptr_t end = round_down((uintptr_t)hole + hole->block.size, MAX_PAGE);
 			if (first < end) discard((void *)first, end - first);
 		}
 	}
 }
 
-// Returns the size of a block with room for this much data, and for a Hole when it's free. If that
-// overflows, it returns a size that no system would map.
+// Returns the size of a block with room for this much data. If that overflows, it returns a size
+// that no system would map.
 static size_t block_size(size_t data_size) {
-	if (data_size > SIZE_MAX - sizeof(Hole)) return SIZE_MAX;
-	return (data_size + sizeof(Hole)) / sizeof(Block) * sizeof(Block);
+	if (data_size > SIZE_MAX - 2 * sizeof(Block)) return SIZE_MAX;
+
+	// The data is padded to keep the next header aligned, and a free block has to hold a Hole.
+	size_t size = sizeof(Block) + round_up(data_size, sizeof(Block));
+	return size < sizeof(Hole) ? sizeof(Hole) : size;
 }
 
 // Writes the header of a block that isn't in a region, and returns its data.
@@ -192,37 +198,58 @@ void *cutsnap_call_allocate_zeros(size_t size) {
 	return data ? memset(data, 0, size) : NULL;
 }
 
+// Resizes a block that's from malloc and still suits it.
+static void *resize_by_malloc(Block *block, size_t size) {
+	size_t old_size = block->size;
+	block = realloc(block, size);
+	if (block) call.from_malloc -= old_size;
+	return label(block, size, FROM_MALLOC);
+}
+
+// Returns whether a block in a region can have this size where it lies. If the hole after it is
+// large enough, it takes that in.
+static int make_room_in_place(Block *block, size_t size) {
+	Block *next = at(block, block->size);
+	if (next->kind == HOLE && size <= block->size + next->size) {
+		remove_hole(next);
+		set_size(block, block->size + next->size);
+	}
+	return size <= block->size;
+}
+
+// Copies a block's data to a new block, and releases the old one unless that fails.
+static void *move_to_new_block(Block *block, size_t data_size) {
+	void *moved = cutsnap_call_allocate(data_size);
+	if (!moved) return NULL;
+	size_t old_data_size = block->size - sizeof(Block);
+	memcpy(moved, block + 1, data_size < old_data_size ? data_size : old_data_size);
+	cutsnap_call_release(block + 1);
+	return moved;
+}
+
 void *cutsnap_call_resize(void *data, size_t data_size) {
 	if (!data) return cutsnap_call_allocate(data_size);
 	Block *block = (Block *)data - 1;
-	size_t old_size = block->size, size = block_size(data_size);
+	size_t size = block_size(data_size);
 
-	if (block->kind == FROM_MALLOC && suits_malloc(size)) {
-		block = realloc(block, size);
-		if (block) call.from_malloc -= old_size;
-		return label(block, size, FROM_MALLOC);
+	// malloc may be able to resize its own block without a copy.
+	if (block->kind == FROM_MALLOC && suits_malloc(size)) return resize_by_malloc(block, size);
+
+	// A row that moved each time it grew would leave a hole that's just too small for the next.
+	if (block->kind == IN_REGION && size < LARGE && make_room_in_place(block, size)) {
+		return cut_to(block, size);
 	}
-	if (block->kind == IN_REGION && size < LARGE) {
-		// A row that moved each time it grew would leave a hole that's just too small for the next.
-		Block *next = at(block, old_size);
-		if (next->kind == HOLE && size <= old_size + next->size) {
-			remove_hole(next);
-			set_size(block, old_size + next->size);
-		}
-		if (size <= block->size) return cut_to(block, size);
-	}
+
 #ifdef __linux__
+	// Linux can move a mapping's pages without copying them, so a large block is never held twice.
 	if (block->kind == MAPPED && size >= LARGE) {
-		block = mremap(block, old_size, size, MREMAP_MAYMOVE);
+		block = mremap(block, block->size, size, MREMAP_MAYMOVE);
 		return block == MAP_FAILED ? NULL : label(block, size, MAPPED);
 	}
 #endif
 
-	void *moved = cutsnap_call_allocate(data_size);
-	if (!moved) return NULL;
-	memcpy(moved, data, (size < old_size ? size : old_size) - sizeof(Block));
-	cutsnap_call_release(data);
-	return moved;
+	// Otherwise its new size calls for another kind of block, or it can't grow where it is.
+	return move_to_new_block(block, data_size);
 }
 
 void cutsnap_call_release(void *data) {
