@@ -18,40 +18,56 @@ import (
 )
 
 type job struct {
-	Starts, Ends, Chars, Cuts numbers
+	Starts, Ends, Chars, Cuts []uint32
 	Rules                     cutsnap.Rules
-}
-
-// numbers refuses a null among its items, which a plain slice would take as 0.
-type numbers []uint32
-
-func (n *numbers) UnmarshalJSON(data []byte) error {
-	var items []*uint32
-	if err := json.Unmarshal(data, &items); err != nil {
-		return err
-	}
-	*n = make(numbers, len(items))
-	for i, item := range items {
-		if item == nil {
-			return errors.New("a list has a null in it")
-		}
-		(*n)[i] = *item
-	}
-	return nil
 }
 
 func main() { os.Exit(run(os.Stdin, os.Stdout, os.Stderr)) }
 
+// run does the job in the input, and returns the exit code.
 func run(input io.Reader, output, problems io.Writer) int {
-	runs, err := report(input, output)
-	if err != nil {
+	refuse := func(err error) int {
 		fmt.Fprintln(problems, "snapdemo:", err)
 		return 2
+	}
+
+	given, err := readJob(input)
+	if err != nil {
+		return refuse(fmt.Errorf("reading the job: %w", err))
+	}
+	snapped, runs, err := given.snap()
+	if err != nil {
+		return refuse(err)
+	}
+	if err := printAnswer(output, given, snapped, runs); err != nil {
+		return refuse(err)
 	}
 	if len(runs) > 0 {
 		return 1
 	}
 	return 0
+}
+
+// snap returns the new times, and leaves the job's as they were given.
+func (j job) snap() (cutsnap.Track, []cutsnap.Run, error) {
+	track := cutsnap.Track{Starts: slices.Clone(j.Starts), Ends: slices.Clone(j.Ends), Chars: j.Chars}
+	runs, err := cutsnap.Snap(track, j.Cuts, j.Rules)
+	return track, runs, err
+}
+
+func printAnswer(output io.Writer, given job, snapped cutsnap.Track, runs []cutsnap.Run) error {
+	out := bufio.NewWriter(output)
+	for i, start := range snapped.Starts {
+		fmt.Fprintf(out, "%d: %d-%d", i, given.Starts[i], given.Ends[i])
+		if end := snapped.Ends[i]; start != given.Starts[i] || end != given.Ends[i] {
+			fmt.Fprintf(out, " -> %d-%d", start, end)
+		}
+		fmt.Fprintln(out)
+	}
+	for _, r := range runs {
+		fmt.Fprintf(out, "can't meet the rules: %d to %d, stuck at %d\n", r.First, r.End-1, r.StuckAt)
+	}
+	return out.Flush()
 }
 
 func readJob(input io.Reader) (j job, err error) {
@@ -66,12 +82,12 @@ func readJob(input io.Reader) (j job, err error) {
 	if _, err := decoder.Token(); err != io.EOF {
 		return j, errors.New("there's more after its end")
 	}
-	return j, checkKeys(text.Bytes(), reflect.TypeOf(j))
+	return j, checkObject(text.Bytes(), reflect.TypeOf(j))
 }
 
-// checkKeys refuses what the decoder passes over in silence: a key that comes twice, and a null in
-// place of anything but a list. The object has already been decoded as a struct of this type.
-func checkKeys(object []byte, structType reflect.Type) error {
+// checkObject refuses what the decoder passes over in silence, which is a key that comes twice, or
+// a null. The object has already been decoded as a struct of this type.
+func checkObject(object []byte, structType reflect.Type) error {
 	decoder := json.NewDecoder(bytes.NewReader(object))
 	if _, err := decoder.Token(); err != nil {
 		return err
@@ -96,41 +112,29 @@ func checkKeys(object []byte, structType reflect.Type) error {
 			return fmt.Errorf("the key %q comes twice", key)
 		case isRepeat:
 			return fmt.Errorf("the key %q comes again as %q", first, key)
-		case string(value) == "null" && field.Type.Kind() != reflect.Slice:
-			return fmt.Errorf("the key %q has a null", key)
-		case field.Type.Kind() == reflect.Struct:
-			if err := checkKeys(value, field.Type); err != nil {
-				return err
-			}
 		}
 		spellings[field.Name] = key
+
+		if err := checkValue(key, value, field.Type); err != nil {
+			return err
+		}
 	}
 	return nil
 }
 
-func report(input io.Reader, output io.Writer) ([]cutsnap.Run, error) {
-	j, err := readJob(input)
-	if err != nil {
-		return nil, fmt.Errorf("reading the job: %w", err)
+// checkValue refuses a null, which the decoder would take as 0. One may stand for a whole list,
+// since that's how Go writes an empty one.
+func checkValue(key string, value []byte, valueType reflect.Type) error {
+	isNull, isList := string(value) == "null", valueType.Kind() == reflect.Slice
+	switch {
+	case isNull && isList:
+		return nil
+	case isNull:
+		return fmt.Errorf("the key %q has a null", key)
+	case isList && bytes.Contains(value, []byte("null")): // Its other items are all numbers.
+		return errors.New("a list has a null in it")
+	case valueType.Kind() == reflect.Struct:
+		return checkObject(value, valueType)
 	}
-
-	oldStarts, oldEnds := slices.Clone(j.Starts), slices.Clone(j.Ends)
-	track := cutsnap.Track{Starts: j.Starts, Ends: j.Ends, Chars: j.Chars}
-	runs, err := cutsnap.Snap(track, j.Cuts, j.Rules)
-	if err != nil {
-		return nil, err
-	}
-
-	out := bufio.NewWriter(output)
-	for i, start := range j.Starts {
-		fmt.Fprintf(out, "%d: %d-%d", i, oldStarts[i], oldEnds[i])
-		if start != oldStarts[i] || j.Ends[i] != oldEnds[i] {
-			fmt.Fprintf(out, " -> %d-%d", start, j.Ends[i])
-		}
-		fmt.Fprintln(out)
-	}
-	for _, r := range runs {
-		fmt.Fprintf(out, "can't meet the rules: %d to %d, stuck at %d\n", r.First, r.End-1, r.StuckAt)
-	}
-	return runs, out.Flush()
+	return nil
 }

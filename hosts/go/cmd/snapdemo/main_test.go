@@ -4,7 +4,6 @@ import (
 	_ "embed"
 	"encoding/json"
 	"fmt"
-	"io"
 	"regexp"
 	"strings"
 	"testing"
@@ -26,66 +25,74 @@ const sceneReport = `0: 97-202 -> 100-200
 can't meet the rules: 4 to 4, stuck at 4
 `
 
-func TestReportsAndExitCodes(t *testing.T) {
-	const rules = `"rules": {"frameRate": {"count": 24, "seconds": 1}, "maxShift": 5,
-		"readingSpeed": {"count": 12, "seconds": 1}}`
-	for _, c := range []struct {
-		input, output, problems string
-		code                    int
-	}{
-		{scene, sceneReport, "", 1},
-		{`{"starts": [0], "ends": [8], "chars": [5], ` + rules + `}`, "0: 0-8 -> 0-10\n", "", 0},
-		{`{"cuts": null, ` + rules + `}`, "", "", 0}, // That's how Go writes an empty slice.
-		{`{"starts": [9], "ends": [8], "chars": [5], ` + rules + `}`, "",
-			"snapdemo: subtitle 0 ends before it starts\n", 2},
-		{`{` + strings.TrimSuffix(rules, `}`) + `, "minDuration": 21, "maxDuration": 20}}`, "",
-			"snapdemo: MaxDuration is less than MinDuration\n", 2},
-		{`{` + rules + `}` + scene, "", "snapdemo: reading the job: there's more after its end\n", 2},
-		{`{` + rules + `}, "cuts": [2]}`, "",
-			"snapdemo: reading the job: there's more after its end\n", 2},
-		{`{"starts": [0], "ends": [8], "chars": [null], ` + rules + `}`, "",
-			"snapdemo: reading the job: a list has a null in it\n", 2},
-		{`{"rules": {"gap": 2}}`, "", "snapdemo: reading the job: json: unknown field \"gap\"\n", 2},
-	} {
-		checkRun(t, c.input, c.output, c.problems, c.code)
+const (
+	rates = `"frameRate": {"count": 24, "seconds": 1}, "readingSpeed": {"count": 12, "seconds": 1}`
+	rules = `"rules": {` + rates + `, "maxShift": 5}`
+
+	unreadable = "snapdemo: reading the job: "
+)
+
+// runDemo returns what the demo prints on each stream, and its exit code.
+func runDemo(input string) (output, problems string, code int) {
+	var out, errOut strings.Builder
+	code = run(strings.NewReader(input), &out, &errOut)
+	return out.String(), errOut.String(), code
+}
+
+// checkRun fails unless the demo prints just this, and exits with this code.
+func checkRun(t *testing.T, input, wantOutput, wantProblems string, wantCode int) {
+	t.Helper()
+	output, problems, code := runDemo(input)
+	if code != wantCode || output != wantOutput || problems != wantProblems {
+		t.Errorf("%s\ngave %d, %q, %q", input, code, output, problems)
 	}
+}
+
+// checkRefused fails unless the demo can't read the job, for this reason.
+func checkRefused(t *testing.T, input, reason string) {
+	t.Helper()
+	checkRun(t, input, "", unreadable+reason+"\n", 2)
+}
+
+func TestAnAnswerIsPrinted(t *testing.T) {
+	checkRun(t, scene, sceneReport, "", 1)
+	checkRun(t, `{"starts": [0], "ends": [8], "chars": [5], `+rules+`}`, "0: 0-8 -> 0-10\n", "", 0)
+	checkRun(t, `{"cuts": null, `+rules+`}`, "", "", 0)
+}
+
+func TestTheLibrarysRefusalIsPrinted(t *testing.T) {
+	checkRun(t, `{"starts": [9], "ends": [8], "chars": [5], `+rules+`}`,
+		"", "snapdemo: subtitle 0 ends before it starts\n", 2)
+	checkRun(t, `{"rules": {`+rates+`, "maxShift": 5, "minDuration": 21, "maxDuration": 20}}`,
+		"", "snapdemo: MaxDuration is less than MinDuration\n", 2)
+}
+
+func TestAMalformedJobIsRefused(t *testing.T) {
+	checkRefused(t, "", "EOF")
+	checkRefused(t, `{`+rules+`}`+scene, "there's more after its end")
+	checkRefused(t, `{`+rules+`}, "cuts": [2]}`, "there's more after its end")
+	checkRefused(t, `{"starts": [0], "ends": [8], "chars": [null], `+rules+`}`, "a list has a null in it")
+	checkRefused(t, `{"rules": {"gap": 2}}`, `json: unknown field "gap"`)
 }
 
 // With no shift, the overlap can't be mended. With no margin, the cut does no harm.
 func TestADistanceThatsLeftOutIs0(t *testing.T) {
-	checkRun(t, `{"starts": [100, 140], "ends": [145, 150], "chars": [10, 5], "cuts": [102], "rules": {
-		"frameRate": {"count": 24, "seconds": 1}, "readingSpeed": {"count": 12, "seconds": 1}}}`,
+	checkRun(t, `{"starts": [100, 140], "ends": [145, 150], "chars": [10, 5], "cuts": [102],
+		"rules": {`+rates+`}}`,
 		"0: 100-145\n1: 140-150\ncan't meet the rules: 0 to 1, stuck at 1\n", "", 1)
 }
-
-func TestNoInputIsRefused(t *testing.T) { checkRefused(t, "", "EOF") }
 
 func TestOnlyAWholeNumberIsTakenAsAFrameOrACount(t *testing.T) {
 	lists, _, _ := strings.Cut(scene, `"rules"`)
 	for _, at := range regexp.MustCompile(`\d+`).FindAllStringIndex(lists, -1) {
 		for _, item := range []string{`null`, `false`, `"7"`, `[]`, `{}`, `-1`, `7.5`, `4294967296`} {
 			input := scene[:at[0]] + item + scene[at[1]:]
-			if _, err := report(strings.NewReader(input), io.Discard); err == nil ||
-				!strings.HasPrefix(err.Error(), "reading the job") {
-				t.Fatalf("%s\ngave %v", input, err)
+			output, problems, code := runDemo(input)
+			if output != "" || !strings.HasPrefix(problems, unreadable) || code != 2 {
+				t.Fatalf("%s\ngave %d, %q, %q", input, code, output, problems)
 			}
 		}
 	}
-}
-
-// checkRun fails unless the demo prints just this, and exits with this code.
-func checkRun(t *testing.T, input, wantOutput, wantProblems string, wantCode int) {
-	t.Helper()
-	var output, problems strings.Builder
-	code := run(strings.NewReader(input), &output, &problems)
-	if code != wantCode || output.String() != wantOutput || problems.String() != wantProblems {
-		t.Errorf("%s\ngave %d, %q, %q", input, code, &output, &problems)
-	}
-}
-
-func checkRefused(t *testing.T, input, reason string) {
-	t.Helper()
-	checkRun(t, input, "", "snapdemo: reading the job: "+reason+"\n", 2)
 }
 
 func TestNoPartOfAJobIsDropped(t *testing.T) {
@@ -155,9 +162,8 @@ func TestANullOnlyStandsForAnEmptyList(t *testing.T) {
 				checkRefused(t, with("null"), fmt.Sprintf("the key %q has a null", spelling))
 				continue
 			}
-			var output, problems strings.Builder
-			code := run(strings.NewReader(with("[]")), &output, &problems)
-			checkRun(t, with("null"), output.String(), problems.String(), code)
+			output, problems, code := runDemo(with("[]"))
+			checkRun(t, with("null"), output, problems, code)
 			checkRefused(t, with(`null, "`+spelling+`": `+value), fmt.Sprintf("the key %q comes twice", spelling))
 		}
 	})
