@@ -5,6 +5,7 @@ import (
 	"math"
 	"reflect"
 	"slices"
+	"sort"
 	"sync"
 	"testing"
 )
@@ -90,25 +91,44 @@ func TestCallsAtOnceAgreeWithOneAlone(t *testing.T) {
 	group.Wait()
 }
 
+// BenchmarkFilm gives the figures in README.md.
 func BenchmarkFilm(b *testing.B) {
-	before, cuts := makeFilm(3, 2000)
-	for range b.N {
-		if _, err := Snap(before.clone(), cuts, house); err != nil {
-			b.Fatal(err)
+	ordinary, cuts := makeFilm(3, 2000)
+	for _, c := range []struct {
+		name  string
+		track Track
+		rules Rules
+	}{
+		{"ordinary", ordinary, house},
+		{"ordinary, paced", ordinary, paced},
+		{"overlapping, paced", makeSteady(2000, 50, 200, 30), paced},
+	} {
+		for _, shift := range []uint32{12, 24, 120, 1000, anyShift} {
+			b.Run(fmt.Sprint(c.name, "/", shift), func(b *testing.B) {
+				benchmarkSnap(b, c.track, cuts, c.rules.withShift(shift))
+			})
 		}
 	}
 }
 
-func BenchmarkPacedFilm(b *testing.B) {
-	before, cuts := makeFilm(3, 2000)
-	for _, shift := range []uint32{12, 24, 120, anyShift} {
-		rules := paced.withShift(shift)
-		b.Run(fmt.Sprint(shift), func(b *testing.B) {
-			for range b.N {
-				if _, err := Snap(before.clone(), cuts, rules); err != nil {
-					b.Fatal(err)
-				}
-			}
-		})
+// benchmarkSnap times a call, and reports the least MaxMemory that it needs, in whole MiB.
+func benchmarkSnap(b *testing.B, track Track, cuts []uint32, rules Rules) {
+	fits := func(mibs int) bool {
+		rules.MaxMemory = uint(mibs) * mib
+		_, err := Snap(track.clone(), cuts, rules)
+		return err == nil
 	}
+	const most = DefaultMaxMemory / mib
+	if !fits(most) {
+		b.Skip("it needs more than DefaultMaxMemory")
+	}
+	least := 1 + sort.Search(most-1, func(i int) bool { return fits(i + 1) })
+
+	b.ResetTimer()
+	for range b.N {
+		if !fits(least) {
+			b.Fatal("it no longer fits")
+		}
+	}
+	b.ReportMetric(float64(least), "MiB")
 }

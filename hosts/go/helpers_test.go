@@ -27,7 +27,10 @@ var round = Rules{
 	MinGap: 2, MaxShift: 12, BeforeCut: 11, AfterCut: 11,
 }.withPacing()
 
-const anyShift = math.MaxUint32
+const (
+	anyShift = math.MaxUint32
+	mib      = 1 << 20
+)
 
 func (r Rules) withPacing() Rules {
 	r.MinDuration, r.MaxDuration, r.MinPause = 20, 168, 12

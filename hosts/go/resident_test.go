@@ -9,8 +9,6 @@ import (
 	"testing"
 )
 
-const mib = 1 << 20
-
 // inOwnProcess runs the test's body in a new process, so that it sees no other test's memory.
 func inOwnProcess(t *testing.T, body func()) {
 	if runtime.GOOS != "linux" {
