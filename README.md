@@ -1,18 +1,49 @@
 # cutsnap
 
-A library for Go programs that moves subtitles as little as possible to meet shot changes, reading
-speeds, and rules on how long subtitles and the blanks between them last. You pass it start frames,
-end frames, character counts and the frames of cuts. It rewrites the times, and lists the subtitles
-that can't be mended.
+Subtitles seem to flicker when they appear just before a camera cut or vanish just after one. They
+can also be too quick to read, or too close together. cutsnap is a library for Go programs that
+mends such faults by moving subtitles as little as possible.
+
+You pass it each subtitle's start frame, end frame and count of characters, along with the frames of
+the cuts and your house rules. It rewrites the times. A subtitle that it can't mend is *listed*: it
+keeps its exact times, and you're told about it so that an editor can look.
 
 ## Try it
-You need Stet, Go 1.22 or later, and a C compiler. From this folder:
+You need Stet, Go 1.22 or later, and a C compiler. From this folder, build the library and run the
+demo:
 
 ```sh
 stet release cutsnap.stet --lib c -o hosts/go/lib
 cd hosts/go
 go run ./cmd/snapdemo < cmd/snapdemo/scene.json
 ```
+
+The demo reads a *job* as JSON. This is scene.json, which has nine subtitles, three cuts, and the
+rules that are explained below.
+
+```json
+{
+  "starts": [97, 300, 332, 500, 541, 700, 757,  900, 1150],
+  "ends":  [202, 330, 400, 540, 560, 750, 767, 1070, 1205],
+  "chars":  [40,  28,  20,  10,  80,  25,   4,   30,   20],
+  "cuts": [100, 200, 620],
+  "rules": {
+    "frameRate": {"count": 24000, "seconds": 1001},
+    "readingSpeed": {"count": 17, "seconds": 1},
+    "minGap": 2,
+    "maxShift": 12,
+    "beforeCut": 11,
+    "afterCut": 11,
+    "minDuration": 20,
+    "maxDuration": 168,
+    "minPause": 12,
+    "videoEnd": 1200
+  }
+}
+```
+
+It prints each subtitle's times, with the new ones if they changed, and then what it had to list.
+
 ```text
 0: 97-202 -> 100-200
 1: 300-330 -> 290-330
@@ -27,21 +58,27 @@ can't meet the rules: 4 to 4, stuck at 4
 exit status 1
 ```
 
-Subtitle 0 snaps to the cuts at 100 and 200. Subtitle 1 needs ten more frames, and starts sooner
-because staying longer would move subtitle 2 as well. Subtitle 4 has far too much text, so it's
-listed and left as it was. Subtitle 3 ends a frame sooner to keep its gap from it. Subtitle 6
-grows to the least duration, in a way that also closes the blink before it. Subtitle 7 is cut to the
-longest, and keeps its start. Subtitle 8 is brought back to the end of the video, at 1200.
+- Subtitle 0 snaps to the cuts at 100 and 200.
+- Subtitle 1 needs ten more frames. It starts sooner, because staying longer would move subtitle 2.
+- Subtitle 4 has far too much text, so it's listed. Subtitle 3 ends a frame sooner to keep its gap.
+- Subtitle 6 grows to the least duration, in a way that also closes the short blank before it.
+- Subtitle 7 is cut to the longest duration, and keeps its start.
+- Subtitle 8 is brought back to the end of the video.
 
-The demo exits with 1 if it lists anything, and with 2 if it refuses the job. It refuses a key
-that's unknown or comes twice, and a null in place of anything but a whole list.
+The demo exits with 0 if nothing is listed, and with 1 if anything is. The last line above is how
+`go run` reports that. If a job is malformed, or the library refuses it, the demo says why, prints
+no subtitles and exits with 2.
 
-## Call it
-Build the library as above, and then in your own module, with the path to this folder:
+## Call it from Go
+Build the library as above. Then run this in your own module, with the path from there to hosts/go:
 
 ```sh
 go mod edit -require cutsnap@v0.0.0 -replace cutsnap=../cutsnap/hosts/go
 ```
+
+This program snaps three subtitles. Any number of goroutines may call `Snap` at once, each with a
+track of its own.
+
 ```go
 package main
 
@@ -55,161 +92,161 @@ import (
 func main() {
 	track := cutsnap.Track{
 		Starts: []uint32{97, 205, 500},
-		Ends:   []uint32{202, 220, 510}, // The first frame without the subtitle.
+		Ends:   []uint32{202, 220, 510},
 		Chars:  []uint32{40, 5, 80},
 	}
-	cuts := []uint32{100, 200} // The first frame of each shot, in any order.
+	cuts := []uint32{100, 200}
 
 	runs, err := cutsnap.Snap(track, cuts, cutsnap.Rules{
 		FrameRate:    cutsnap.Rate{Count: 24000, Seconds: 1001},
-		ReadingSpeed: cutsnap.Rate{Count: 17, Seconds: 1}, // In characters.
-
-		MinGap:    2,  // Blank frames between subtitles.
-		MaxShift:  12, // No start or end moves farther, either way.
-		BeforeCut: 11, // A start 1 to 11 frames before a cut flickers.
-		AfterCut:  11, // So does an end 1 to 11 frames after one.
-
-		// Each of these is off at 0.
-		MinDuration: 20,   // A subtitle lasts this long, even if it's quicker to read.
-		MaxDuration: 168,  // It lasts no longer than this.
-		MinPause:    12,   // A blank of 3 to 11 frames blinks.
-		VideoEnd:    1000, // The first frame after the video.
+		ReadingSpeed: cutsnap.Rate{Count: 17, Seconds: 1},
+		MinDuration:  20,
+		MaxDuration:  168,
+		MinGap:       2,
+		MinPause:     12,
+		BeforeCut:    11,
+		AfterCut:     11,
+		VideoEnd:     1000,
+		MaxShift:     12,
 	})
 	if err != nil {
 		log.Fatal(err)
 	}
 
-	fmt.Println(track.Starts, track.Ends) // [100 202 500] [200 222 510]
-	fmt.Printf("%+v\n", runs)            // [{First:2 End:3 StuckAt:2}]
+	fmt.Println(track.Starts, track.Ends)
+	fmt.Printf("%+v\n", runs)
 }
 ```
 
-The *blank* before a subtitle runs from the latest end of any earlier one to its start. It *blinks*
-if it's longer than `MinGap` and shorter than `MinPause`. `Snap` closes a blink to exactly `MinGap`,
-or opens it to `MinPause` or more.
+It prints the new times, and that the last subtitle is listed.
 
-Each subtitle either meets every rule, or is *listed* and keeps its exact times. A listed subtitle
-stays in the way: its neighbors move to keep their gap from it and to avoid a blink, and one that
-can't is listed too. Two listed subtitles may overlap or blink, as they were given. One whose text
-takes longer than `MaxDuration` to read is always listed. `Snap` lists as few as it can, and then
-moves as few frames as it can. Where that leaves a choice, subtitles that were given longer than
-`MaxDuration` keep as near their starts as they can, so they come up when they're spoken.
+```text
+[100 202 500] [200 222 510]
+[{First:2 End:3 StuckAt:2}]
+```
 
-A *run* is a stretch of listed subtitles. It's as long as it can be, but ends at a pause of at least
-`max(MinGap, MinPause) + 2*MaxShift` frames in the given times. `End` is the index just past it, and
-`StuckAt` is where to start editing: its first subtitle that's too brief or too long, ends after
-`VideoEnd`, flickers, starts less than `MinGap` after an earlier one ends, or has a blink before it.
+## The rules
+A subtitle's start is its first frame, and its end is the first frame without it. A cut is the first
+frame of a new shot, and the cuts may be in any order. All distances are in frames. `MinDuration`,
+`MaxDuration`, `MinPause` and `VideoEnd` are each off at 0. NOTES.md has the finer points.
 
-Without `MinDuration`, a subtitle of very few characters may be cut to what they take to read.
+Every subtitle that isn't listed meets these five rules.
 
-A subtitle may end on `VideoEnd`, but no later. One that's given with a later end is brought back,
-and one that needs more time there starts sooner, which may move those before it. If that can't be
-done within `MaxShift` and the other rules, or if listing it in place of another moves less, it's
-listed and keeps its late end. So a track can only outlast its video if something is listed.
-`VideoEnd` isn't a cut, and the frames between the last subtitle and it aren't a blank. The cuts
-that you pass still count, even those at or after it.
-
-A subtitle that's given a start at or after `VideoEnd` is *trimmed*. It's always listed and keeps
-its times, whatever the shift. Nobody sees it, so the blank before it never blinks, but an unlisted
-subtitle still keeps `MinGap` from it.
+1. **It lasts long enough, and not too long.** It can be read at `ReadingSpeed`, which counts
+   characters, when the video plays at `FrameRate`. It also lasts at least one frame, at least
+   `MinDuration`, and at most `MaxDuration`. So one whose text takes longer than that to read is
+   always listed. Without `MinDuration`, a very short line may be cut to a flash.
+2. **It doesn't flicker.** A start flickers if it's up to `BeforeCut` frames before a cut, and an
+   end flickers if it's up to `AfterCut` frames after one. Either may be moved onto the cut or away
+   from it. One that's exactly on a cut never flickers, however near another cut is.
+3. **It keeps its distance.** It's at least `MinGap` frames from every other subtitle, listed or
+   not, and the blanks on each side of it don't blink. The *blank* before a subtitle runs from the
+   latest end of any earlier one to its start. It *blinks* if it's longer than `MinGap` and shorter
+   than `MinPause`, so it's either closed or opened.
+4. **It ends inside the video.** `VideoEnd` is the first frame after the video, so a subtitle may
+   end on it but no later. One that's given a start at or after it is *trimmed*, and is always
+   listed. Nobody sees a trimmed subtitle, so the blank before it never blinks.
+5. **It stays near its given times.** Subtitles keep their order, and no start or end moves farther
+   than `MaxShift`, either way.
 
 **An overlap is always taken as a mistake.** Two speakers' subtitles that are meant to be shown
 together are pulled apart if the shift allows it, and are otherwise listed.
 
-`Snap` returns an error, and changes nothing, if a rate has a zero in it, `MaxDuration` isn't 0 and
-is less than `MinDuration` (`ErrMaxBelowMin`), the slices differ in length, a subtitle ends before
-it starts, or the starts aren't in order. It does the same if `Starts` or `Ends` shares memory with
-another of the slices, or with the cuts. NOTES.md has the finer rules.
+### Which answer you get
+Of all the timings that meet the rules, `Snap` chooses by these in turn.
 
-## What a larger shift costs
+1. It lists the fewest subtitles. One that could be mended may be listed to make room for others.
+2. It moves the fewest frames in all. This holds even if the subtitle that's then listed ends after
+   the video.
+3. It moves the starts of the subtitles that were given longer than `MaxDuration` by the fewest
+   frames in all, so that they come up when they're spoken.
+4. It puts the most starts and ends on cuts.
+5. It takes the latest times. So a subtitle that's too quick stays longer before it starts sooner.
+
+### What to do about listed subtitles
+A listed subtitle may break any rule, and two of them may overlap or blink as they were given.
+`Snap` returns them in order, as *runs*. A run is a stretch of listed subtitles, from `First` up to
+but not including `End`. It's as long as it can be, but it ends where the given times have a pause
+of at least `max(MinGap, MinPause) + 2*MaxShift` frames.
+
+`StuckAt` is where to start editing. It's the run's first subtitle that's too brief or too long,
+flickers, ends after the video, starts less than `MinGap` after an earlier one ends, or has a blink
+before it.
+
+### What's refused
+`Snap` returns an error, and changes nothing, in these cases.
+
+| Error | Cause |
+|-|-|
+| `ErrSharedMemory` | `Starts` or `Ends` shares memory with another slice, or with the cuts. |
+| `ErrZeroRate` | `FrameRate` or `ReadingSpeed` has a zero in it. |
+| `ErrMaxBelowMin` | `MaxDuration` is on, and is less than `MinDuration`. |
+| `ErrSizesDiffer` | `Starts`, `Ends` and `Chars` differ in length. |
+| `ErrEndsBeforeStart` | A subtitle ends before it starts. A `SubtitleError` names the first one. |
+| `ErrOutOfOrder` | A subtitle starts before the previous one does. It's named in the same way. |
+| `ErrOutOfMemory` | The call needs more than `Rules.MaxMemory`, which is 1 GiB unless you set it. |
+
+## Time and memory
 Time and memory grow with how far subtitles may have to be pushed, up to `MaxShift`. In an ordinary
-film they soon level off. In one that's crowded throughout, they grow in step with the shift.
-`MaxDuration` and `MinPause` give each subtitle more times that are worth weighing. These figures
-are for 2,000 subtitles, with `MinDuration`, `MaxDuration` and `MinPause` at 0, or at 20, 168 and
-12.
+film they soon level off, but in one that's crowded throughout they go on growing. Memory is reused
+after each pause that would end a run, so on a long track, a shift that's wider than the pauses
+between scenes costs far more. Trimmed subtitles cost next to nothing.
 
-| Film | Rules | Shift of 24 | 120 | 1,000 |
+These figures are for 2,000 subtitles, on one core of an AMD EPYC under Linux. To get your own, run
+`go test -run '^$' -bench Film` in hosts/go. "Paced" means that `MinDuration`, `MaxDuration` and
+`MinPause` are 20, 168 and 12. The memory is the least `MaxMemory` that's enough, in whole MiB.
+
+| Film | Shift of 12 | 120 | 1,000 | No limit |
 |-|-|-|-|-|
-| Ordinary | off | 2 ms | 2 ms | 2 ms |
-| Ordinary | on | 10 ms | 20 ms, 4 MiB | The same, as with no limit |
-| Too quick to read throughout | off | 3 ms | 20 ms | 60 ms |
-| One crowded scene with no pause | on | 15 ms, 4 MiB | 45 ms, 13 MiB | 270 ms, 100 MiB |
-
-A call that needs more than `Rules.MaxMemory`, which is 1 GiB unless you set it, gives
-`ErrOutOfMemory` and changes nothing. Memory is reused after each pause that would end a run, so a
-shift that's wider than the pauses between scenes costs far more on a long track. With the rules on,
-a million subtitles in ordinary scenes take 6 s and under 64 MiB at a shift of 12, but don't fit in
-1 GiB at 120. Trimmed subtitles cost next to nothing, at any shift.
+| Ordinary | 1 ms, 1 MiB | 2 ms, 2 MiB | 2 ms, 2 MiB | 2 ms, 2 MiB |
+| Ordinary, paced | 6 ms, 1 MiB | 12 ms, 5 MiB | 12 ms, 5 MiB | 12 ms, 5 MiB |
+| Overlapping throughout, paced | 1 ms, 1 MiB | 30 ms, 15 MiB | 240 ms, 103 MiB | 520 ms, 325 MiB |
 
 **With no limit on the shift, one end that's days late can exhaust memory,** and the error doesn't
-say which it was. With the rules on, the ordinary film takes 450 MiB if its last end is four days
-late, and doesn't fit in 1 GiB if it's ten.
+say which it was. For example, give the demo's last subtitle an end of 21000000, which is ten days,
+and set `maxShift` to 4294967295 and `videoEnd` to 0.
 
-When a call returns, with an answer or an error, its memory goes back to the system, and you needn't
-set anything. Only about 4 MiB of it comes from `malloc`, which may keep that for the thread. The
-rest is mapped for the call and then unmapped, by hosts/go/callmem.c. That needs `mmap` or Windows'
-`VirtualAlloc`, and we know of no system with cgo that has neither. It has only been run on Linux.
+When a call returns, with an answer or an error, its memory goes back to the system, apart from a
+few MiB that `malloc` may keep for the thread. That needs `mmap` or Windows' `VirtualAlloc`, and it
+has only been run on Linux.
 
 ## What's proved
-These are the claims on `snap` in cutsnap.stet, and they hold for input of any size.
+The work is done by `snap`, in cutsnap.stet. Stet proves these claims on it, for input of any size.
 
-Of every call:
-- It finishes with an answer or a refusal, and never crashes, unless it runs out of memory.
-- It's refused if a rate has a zero in it, `MaxDuration` isn't 0 and is less than `MinDuration`, the
-  slices differ in length, a subtitle ends before it starts, or the starts aren't in order. Nothing
-  else is refused. The rates are checked first, and then the durations.
-- A refusal changes nothing, and gives a true reason. If it names a subtitle, that's the first one
-  at fault.
-
-Of every answer:
-- Starts stay in order, and no start or end moves farther than `MaxShift`.
-- A listed subtitle keeps its exact times. So it may break any rule, and may end after the video.
-- A trimmed subtitle is listed.
-- Every other subtitle:
-  - lasts long enough to read, at least `MinDuration`, and at most `MaxDuration` if that's set
-  - ends by `VideoEnd`, if that's set
-  - doesn't flicker. A start or an end that's exactly on a cut never counts as flickering, however
-    near another cut is
-  - keeps `MinGap` from all the others, listed or not, and has no blink on either side. The blank
-    before a trimmed subtitle never counts as one
-- No answer that follows these rules lists fewer subtitles. One that could be mended may still be
-  listed, to make room for others.
-- No such answer that lists as few moves fewer frames in all.
-- None that does as well on both moves the starts of the subtitles that were given longer than
-  `MaxDuration` by fewer frames in all.
-
-Of the runs:
-- They come in order, and no subtitle is in two of them.
-- Listed subtitles that are next to each other are in one run, unless the given times have a pause
-  of at least `max(MinGap, MinPause) + 2*MaxShift` frames between them. A run always ends there.
-- `StuckAt` is the run's first subtitle that's too brief or too long, ends after `VideoEnd`,
-  flickers, starts less than `MinGap` after an earlier one ends, or has a blink before it. Gaps and
-  blinks are measured in the answer, after its neighbors have moved.
-
-The proofs stop at `snap`. They don't cover the Go package, which also refuses slices that share
-memory, or the C that joins it to the library. They don't say how much time or memory a call takes,
-or which of two equally good answers is given.
+- Every call finishes with an answer or a refusal, and never crashes, unless it runs out of memory.
+- Input is refused for a zero rate, crossed durations, lengths that differ, an end before its start
+  or starts out of order, and for nothing else. A refusal changes nothing, and its reason is true.
+  If it names a subtitle, that's the first one at fault.
+- Every subtitle that isn't listed meets the five rules. Every listed one keeps its exact times,
+  every trimmed one is listed, and all of them stay in order.
+- No timing that meets the rules is better by the first three steps of "Which answer you get".
+- The runs and their `StuckAt` are as described above, and no subtitle is in two runs.
 
 ## What's only tested
-- How the remaining ties are broken, by cuts and then by lateness. tests/model.tests compares whole
-  answers with a search of every timing, for up to 4 subtitles, and with a search of every frame,
-  for up to 40 with shifts of up to 24 and for small heaps of overlapping subtitles, where ties are
-  common. It does each with the rules on durations and blinks at 0, with them on, and with a
-  `VideoEnd`, which may trim some. So it's only tested that a rule at 0 has no effect on a tie, and
-  that an end on `VideoEnd` doesn't count as on a cut in one.
-- That a call stays quick when one end is hours late, a margin is very wide, one subtitle can't be
-  mended at any shift or lies far past the video, or a run is very long.
-- The Go package and the demo, including a million subtitles and many calls at once. test/hosts.sh
-  runs those tests, and test/vendor.sh builds a caller that uses `go mod vendor`.
-- That slices which share memory are refused. The Go package checks that on every call.
-- That a call from Go frees all its memory, however it ends. That test needs glibc 2.33 or later,
-  and is skipped elsewhere.
-- That the memory then goes back to the system, for calls of many kinds, in turn and at once. Those
-  tests are skipped except on Linux. test/callmem.sh tests the allocator by itself.
-- The cap on memory, which is checked at run time. The default is tested with tracks that need a
-  little under and a little over 1 GiB.
-- That if the library did stop on a failed check, `Snap` would return an error and change nothing.
-  test/standin.sh links the Go package with a stand-in that does stop.
+- The last two steps of choosing an answer, by cuts and by lateness, are only tested. So it's only
+  tested that a rule at 0 has no effect on them. tests/model.tests compares whole answers with a
+  search of every timing for up to 4 subtitles, and with a search of every frame for up to 40.
+- The proofs say nothing of time. tests/speed.tests tests that a call stays quick when an end is
+  hours late, a margin is very wide, a subtitle can't be mended or lies far past the video, or a run
+  is very long.
+- The Go package, the C that joins it to the library, and the demo are only tested. That includes a
+  million subtitles, many calls at once, and a caller that uses `go mod vendor`.
+- Shared slices and the cap on memory are checked on every call, and those checks are tested. The
+  default cap is tried with tracks that need a little under and a little over 1 GiB.
+- Tests check that a small call frees all that it took from `malloc`, and that larger calls leave no
+  more than a few MiB a thread. The first needs glibc 2.33 or later and the second needs Linux, and
+  they're skipped elsewhere. The allocator has a stress test of its own.
+- If the library did stop on a failed check, `Snap` would return an error and change nothing. That's
+  tested with a stand-in for the library that does stop.
 
-The times that are given above were measured by hand, and `go test -bench Film` times an
-ordinary film.
+To check all of this, run `stet prove --thorough` and then `stet test --thorough --scripts`.
+
+## Where the code is
+| Path | What it holds |
+|-|-|
+| cutsnap.stet | It has `snap` and its claims, whose terms are defined in terms.stet. |
+| house.stet, track.stet, cuts.stet | They hold the rules, the subtitles and the cuts. |
+| chain.stet, chain/ | They search for the best times. The top of chain.stet outlines how. |
+| proofs/ | It has the lemmas that the proofs need. |
+| hosts/go/ | It has the Go package, its allocator and the demo. |
+| \*.tests, tests/, test/ | They hold the Stet tests, and the scripts that run the Go and C tests. |

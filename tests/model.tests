@@ -38,7 +38,7 @@ data Timing {
   score: (Int, Int, Int, Int) = (0, 0, 0, 0),
 }
 
-// Whether this timing is the one that README.md asks for, of the two.
+// Whether this timing is the one that README.md and NOTES.md ask for, of the two.
 fn Timing.beats(self, other: Timing) -> Bool {
   if @score != other.score { return @score < other.score }
   @times_backward() > other.times_backward()
