@@ -139,6 +139,8 @@ fn place_track(track: Track, cuts: Cuts, rules: Rules) -> List<Spot> {
     // The groups so far are as good as they can be, and none of them can crowd the next.
     invariant is_best_so_far(track, cuts.frames, rules, spots)
       and (spots.size == shown or track.breaks_at(spots.size, rules))
+
+    // Those that are placed keep their gap from the first trimmed subtitle.
     invariant spots.size <= shown and leave_room(track, rules, shown, spots)
 
     first = spots.size

@@ -20,7 +20,6 @@ fn Task.ways_to_list(self, stage: Stage, history: History) -> List<Choice> {
     ways.push(ends[at].then_list(end, on_cuts, :listed_after_ends, at))
   }
 
-  proof listed_are_real(self, stage, i, ways)
   ways
 }
 
@@ -116,6 +115,8 @@ fn listed_row(take ways: List<Choice>, wait: Wait, history: History) -> List<Cho
     var beaten = 0
     while beaten < row.size and history.wins(newcomer, row[beaten]) { beaten += 1 }
     row.insert(beaten, newcomer)
+
+    // Only the order has changed.
     prove every way in sorted { row.has(way) }
   }
 

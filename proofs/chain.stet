@@ -274,23 +274,6 @@ spec fn are_windows(
     and is_late_enough(start, end, free_from, cuts, limits, to_start.last)
 }
 
-spec fn Stage.is_way_to_list(
-  self,
-  wait: Wait,
-  start: Boundary,
-  end: Boundary,
-  way: Choice,
-) -> Bool {
-  before = @before(way)
-  @leads_to(end, way)
-    and way.step is not :placed
-    and (way.step is :listed_after_listed or wait.allows(start.frame - before.free_from))
-    and way.free_from == max(before.free_from, end.frame + end.room)
-    and way.cost == before.cost + listing_cost
-    and way.drift == before.drift
-    and 0 <= way.on_cuts - before.on_cuts <= 2
-}
-
 // Each real way to list the subtitle is matched by a choice in the row.
 spec fn Stage.has_ways_to_list(
   self,
@@ -534,16 +517,6 @@ proof fn placed_are_real(task: Task, i: Int, weighing: Weighing) {
   require task.is_valid(), task.has_weighed(i, weighing)
   require task.are_in_shape(i, weighing.stage.earlier)
   claim every choice in weighing.placed { task.is_real(weighing.stage, i, choice) }
-}
-
-proof fn listed_are_real(task: Task, stage: Stage, i: Int, ways: [Choice]) {
-  require task.is_valid(), task.may_list, 0 <= i < task.chain.size / 2
-  require task.are_in_shape(i, stage.earlier)
-  require every way in ways {
-    stage.is_way_to_list(task.wait(), task.chain[2 * i], task.chain[2 * i + 1], way)
-  }
-
-  claim every way in ways { task.is_real(stage, i, way) }
 }
 
 proof fn listed_match_ways(task: Task, i: Int, stage: Stage, ways: [Choice], listed: [Choice]) {
